@@ -1,0 +1,75 @@
+// The island as the rules see it: places, the lanes between them, and the groups that travel.
+// Everything here is a whole number of people or of minutes.
+
+// Minutes count from the siren, and the tide is at its highest at this one.
+pub const high_water = 180
+
+pub type Minute = Int where 0 <= it <= high_water
+pub type PlaceId = Size
+pub type LaneId = Size
+
+// A neighborhood has residents, an open shelter has beds, and a junction has neither.
+pub data Place { residents: Size = 0, beds: Size = 0, floods_at: Minute = high_water }
+
+// One side of a road. It takes `minutes` to drive, and `capacity` people may enter it each minute.
+// It runs from `start` to `end`, or the other way while it's reversed.
+pub data Lane {
+  start: PlaceId,
+  end: PlaceId,
+  minutes: Minute,
+  capacity: Size,
+  floods_at: Minute,
+  is_reversed: Bool = false,
+}
+
+pub data Network { places: List<Place>, lanes: List<Lane> }
+
+// One lane of a journey. A group files into it during the minute `enters`, and out of it during the
+// minute `exits`.
+pub data Leg { lane: LaneId, is_reversed: Bool, enters: Minute, exits: Minute } where enters < exits
+
+// People who leave home in the same minute, and drive to a shelter without stopping.
+pub data Group { people: Size, home: PlaceId, shelter: PlaceId, legs: List<Leg> }
+  where people > 0 and legs.size > 0
+
+pub fn Group.leaves_at(self) -> Minute { @legs[0].enters }
+
+pub fn Group.arrives_at(self) -> Minute { @legs[@legs.size - 1].exits }
+
+pub fn Lane.entrance(self, is_reversed: Bool) -> PlaceId {
+  if is_reversed { @end } else { @start }
+}
+
+pub fn Lane.exit(self, is_reversed: Bool) -> PlaceId {
+  if is_reversed { @start } else { @end }
+}
+
+// Whether the group's legs are real lanes, which lead from its home to its shelter with no gap in
+// place or in time.
+pub fn Network.is_journey(self, group: Group) -> Bool {
+  legs = group.legs
+  if group.home >= @places.size or group.shelter >= @places.size { return false }
+  if not legs.all(leg => @has_leg(leg)) { return false }
+
+  @entrance_of(legs[0]) == group.home
+    and @exit_of(legs[legs.size - 1]) == group.shelter
+    and every k in 1..legs.size { @follows(legs[k - 1], legs[k]) }
+}
+
+fn Network.has_leg(self, leg: Leg) -> Bool {
+  leg.lane < @lanes.size and leg.exits == leg.enters + @lanes[leg.lane].minutes
+}
+
+fn Network.follows(self, earlier: Leg, later: Leg) -> Bool {
+  later.enters == earlier.exits and @entrance_of(later) == @exit_of(earlier)
+}
+
+fn Network.entrance_of(self, leg: Leg) -> PlaceId { @lanes[leg.lane].entrance(leg.is_reversed) }
+
+fn Network.exit_of(self, leg: Leg) -> PlaceId { @lanes[leg.lane].exit(leg.is_reversed) }
+
+// Whether the group is out of its homes, and off each lane, before the water gets there.
+pub fn Network.stays_dry(self, group: Group) -> Bool {
+  group.leaves_at() < @places[group.home].floods_at
+    and group.legs.all(leg => leg.exits < @lanes[leg.lane].floods_at)
+}

@@ -1,0 +1,133 @@
+// The evacuation plan. Only this module can change one, so its rules hold whatever a planner
+// proposes and whatever the class builds.
+import ./network { Group, Leg, Network, PlaceId, high_water }
+import ./timetable { LaneLog, load }
+
+pub type Refusal = no_such_journey | wrong_way | floods | nobody_left | shelter_full | no_road_space
+
+// `unplanned` and `beds_taken` have a number for each place, and `logs` has a log for each lane.
+pub type Plan {
+  pub readonly network: Network,
+  pub readonly groups: List<Group>,
+  pub readonly unplanned: List<Size>,
+  pub readonly beds_taken: List<Size>,
+  pub readonly logs: List<LaneLog>,
+}
+  claim @unplanned.size == @network.places.size and @beds_taken.size == @network.places.size
+  claim @logs.size == @network.lanes.size
+  // Every group has an unbroken route from its home to its shelter.
+  claim every group in @groups { @network.is_journey(group) }
+  // No group is still at home when that floods, or on a lane that floods before it's across.
+  claim every group in @groups { group.leaves_at() < @network.places[group.home].floods_at }
+  claim every group in @groups {
+    every leg in group.legs {
+      leg.enters + @network.lanes[leg.lane].minutes < @network.lanes[leg.lane].floods_at
+    }
+  }
+  // No shelter is sent more people than it has beds.
+  claim every id, place in @network.places {
+    @beds_taken[id] == @groups.sum(group => bound_for(group, id)) and @beds_taken[id] <= place.beds
+  }
+  // Bookings never exceed a lane's capacity in any minute.
+  claim every id, lane in @network.lanes {
+    every minute in 0..=high_water {
+      @logs[id].entering[minute] == @groups.sum(group => load(group, id, minute))
+        and @logs[id].entering[minute] <= lane.capacity
+    }
+  }
+  // Each resident is in one group or is counted as having no plan.
+  claim every id, place in @network.places {
+    @unplanned[id] + @groups.sum(group => coming_from(group, id)) == place.residents
+  }
+  claim @unplanned.sum() + @groups.sum(group => group.people)
+    == @network.places.sum(p => p.residents)
+  // Two groups never meet head-on, however the lanes are reversed.
+  claim every i, one in @groups {
+    every other in @groups[..i] { never_meet(one, other) }
+  }
+  claim every group in @groups {
+    every leg in group.legs { leg.exits < @logs[leg.lane].busy_until(leg.is_reversed) }
+  }
+
+spec fn bound_for(group: Group, shelter: Int) -> Int {
+  if group.shelter == shelter { group.people } else { 0 }
+}
+
+spec fn coming_from(group: Group, home: Int) -> Int {
+  if group.home == home { group.people } else { 0 }
+}
+
+spec fn never_meet(one: Group, other: Group) -> Bool {
+  every a in one.legs {
+    every b in other.legs {
+      a.lane != b.lane or a.is_reversed == b.is_reversed or a.exits < b.enters or b.exits < a.enters
+    }
+  }
+}
+
+pub fn Plan.new(take network: Network) -> Plan {
+  claim result.network == network and result.groups.is_empty()
+
+  Plan {
+    groups: [],
+    unplanned: network.places.map(place => place.residents),
+    beds_taken: List.filled(network.places.size, 0),
+    logs: List.filled(network.lanes.size, LaneLog()),
+    network,
+  }
+}
+
+pub fn Plan.free_beds(self, place: PlaceId) -> Size {
+  @network.places[place].beds - @beds_taken[place]
+}
+
+// How many more people could take this leg. A reversed lane has no room until the last group that
+// was booked the other way is off it.
+pub fn Plan.room_on(self, leg: Leg) -> Size {
+  log = @logs[leg.lane]
+  if leg.enters < log.busy_until(not leg.is_reversed) { return 0 }
+  @network.lanes[leg.lane].capacity - log.entering[leg.enters]
+}
+
+// Adds a group to the plan, or fails with a Refusal.
+pub fn Plan.book(edit self, take group: Group) {
+  claim succeeds == (old @has_room_for(group) and follows_the_signs(old @network, group))
+  claim if fails { identical(self, old self) } else { @groups == old @groups + [group] }
+  claim @network == old @network
+
+  if not @network.is_journey(group) { fail Refusal.no_such_journey }
+  if group.legs.any(leg => leg.is_reversed != @network.lanes[leg.lane].is_reversed) {
+    fail Refusal.wrong_way
+  }
+
+  @admit(group)
+}
+
+spec fn follows_the_signs(network: Network, group: Group) -> Bool {
+  every leg in group.legs { leg.is_reversed == network.lanes[leg.lane].is_reversed }
+}
+
+spec fn Plan.has_room_for(self, group: Group) -> Bool {
+  @network.is_journey(group)
+    and @network.stays_dry(group)
+    and group.people <= @unplanned[group.home]
+    and group.people <= @free_beds(group.shelter)
+    and every leg in group.legs { group.people <= @room_on(leg) }
+}
+
+fn Plan.admit(edit self, take group: Group) {
+  claim succeeds == old @has_room_for(group)
+  claim if fails { identical(self, old self) } else { @groups == old @groups + [group] }
+  claim @network == old @network
+
+  if not @network.is_journey(group) { fail Refusal.no_such_journey }
+  if not @network.stays_dry(group) { fail Refusal.floods }
+  if group.people > @unplanned[group.home] { fail Refusal.nobody_left }
+  if group.people > @free_beds(group.shelter) { fail Refusal.shelter_full }
+  if group.legs.any(leg => group.people > @room_on(leg)) { fail Refusal.no_road_space }
+
+  timetable.reserve(edit @logs, group)
+  @unplanned[group.home] -= group.people
+  @beds_taken[group.shelter] += group.people
+  @groups.push(group)
+}

@@ -1,0 +1,69 @@
+import ./samples { uphill, village }
+
+test "a booking takes road space and beds, and its people have a plan" {
+  var plan = Plan(village())
+  plan.book(uphill(15, 4))
+  expect plan.unplanned == [85, 0, 0]
+  expect plan.free_beds(2) == 55
+  expect uphill(1, 4).legs.map(leg => plan.room_on(leg)) == [5, 35]
+  expect uphill(1, 5).legs.map(leg => plan.room_on(leg)) == [20, 50]
+}
+
+test "a lane takes its capacity in a minute, and not one more" {
+  var plan = Plan(village())
+  plan.book(uphill(15, 0))
+  expect plan.book(uphill(6, 0)) fails Refusal.no_road_space
+  plan.book(uphill(5, 0))
+}
+
+test "a group has to be across before the minute in which the lane floods" {
+  var plan = Plan(village())
+  plan.book(uphill(1, 6))
+  expect plan.book(uphill(1, 7)) fails Refusal.floods
+}
+
+test "a group has to leave before its homes flood" {
+  var network = village()
+  network.places[0].floods_at = 2
+  var plan = Plan(network)
+  plan.book(uphill(1, 1))
+  expect plan.book(uphill(1, 2)) fails Refusal.floods
+}
+
+test "a shelter takes as many as it has beds" {
+  var plan = Plan(village())
+  for minute in 0..3 { plan.book(uphill(20, minute)) }
+  expect plan.book(uphill(11, 3)) fails Refusal.shelter_full
+  plan.book(uphill(10, 3))
+}
+
+test "nobody is booked twice" {
+  var network = village()
+  network.places[0].residents = 25
+  var plan = Plan(network)
+  plan.book(uphill(20, 0))
+  expect plan.book(uphill(6, 1)) fails Refusal.nobody_left
+}
+
+test "the inbound lane can only be used once it's reversed" {
+  var network = village()
+  var plan = Plan(network)
+  expect plan.book(uphill(20, 0, lane: 1)) fails Refusal.wrong_way
+  network.lanes[1].is_reversed = true
+  plan = Plan(network)
+  plan.book(uphill(20, 0, lane: 1))
+  plan.book(uphill(20, 0, lane: 0))
+}
+
+test "a journey with a gap in it is refused" {
+  var plan = Plan(village()), group = uphill(1, 0)
+  match each("waits", "jumps", "speeds", "stops short", "no lane") {
+    "waits" => group.legs[1] = uphill(1, 1).legs[1]
+    "jumps" => group.legs = [group.legs[1]]
+    "speeds" => group.legs[1].exits = 4
+    "stops short" => group.legs = [group.legs[0]]
+    else => group.legs[0].lane = 9
+  }
+
+  expect plan.book(group) fails Refusal.no_such_journey
+}

@@ -1,0 +1,29 @@
+// A small network for the tests of the rules.
+import ./network { Group, Lane, Leg, Network, Place }
+
+// A village of 100 (place 0) is three minutes from a junction (1), which is two from a shelter with
+// 70 beds (2). Lanes 0 and 2 lead uphill, and lanes 1 and 3 lead back.
+pub fn village() -> Network {
+  Network {
+    places: [Place { residents: 100, floods_at: 30 }, Place {}, Place { beds: 70 }],
+    lanes: [
+      Lane { start: 0, end: 1, minutes: 3, capacity: 20, floods_at: 10 },
+      Lane { start: 1, end: 0, minutes: 3, capacity: 20, floods_at: 10 },
+      Lane { start: 1, end: 2, minutes: 2, capacity: 50, floods_at: 180 },
+      Lane { start: 2, end: 1, minutes: 2, capacity: 50, floods_at: 180 },
+    ],
+  }
+}
+
+// A group from the village to the shelter. On lane 1 it drives against the usual direction.
+pub fn uphill(people: Int, leaves_at: Int, lane: Int = 0) -> Group {
+  Group {
+    people,
+    home: 0,
+    shelter: 2,
+    legs: [
+      Leg { lane, is_reversed: lane == 1, enters: leaves_at, exits: leaves_at + 3 },
+      Leg { lane: 2, is_reversed: false, enters: leaves_at + 3, exits: leaves_at + 5 },
+    ],
+  }
+}
