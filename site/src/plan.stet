@@ -1,6 +1,6 @@
 // The evacuation plan. Only this module can change one, so its rules hold whatever a planner
 // proposes and whatever the class builds.
-import ./network { Group, Leg, Network, PlaceId, high_water }
+import ./network { Group, Leg, Minute, Network, PlaceId, high_water }
 import ./timetable { LaneLog, load }
 
 pub type Refusal = no_such_journey | wrong_way | floods | nobody_left | shelter_full | no_road_space
@@ -130,4 +130,21 @@ fn Plan.admit(edit self, take group: Group) {
   @unplanned[group.home] -= group.people
   @beds_taken[group.shelter] += group.people
   @groups.push(group)
+}
+
+// A plan for a changed network, with just the groups that left home before `minute`. It fails if
+// the change takes away something that one of them needs.
+pub fn Plan.revised(self, take network: Network, minute: Minute) -> Plan {
+  claim if succeeds {
+    result.groups == @groups.filter(group => group.leaves_at() < minute)
+  }
+
+  claim if succeeds { result.network == network }
+
+  var plan = Plan(network)
+  for group in @groups {
+    if group.leaves_at() < minute { plan.admit(group) }
+  }
+
+  plan
 }

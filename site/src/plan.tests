@@ -67,3 +67,34 @@ test "a journey with a gap in it is refused" {
 
   expect plan.book(group) fails Refusal.no_such_journey
 }
+
+test "a revised plan keeps those who have left, and frees the others' bookings" {
+  var plan = Plan(village())
+  for minute in [2, 0, 1] { plan.book(uphill(10 + minute, minute)) }
+  revised = plan.revised(village(), 2)
+  expect revised.groups == [uphill(10, 0), uphill(11, 1)]
+  expect (revised.unplanned[0], revised.free_beds(2)) == (79, 49)
+  expect revised.room_on(uphill(1, 2).legs[0]) == 20
+}
+
+test "a shelter can't be closed on people who are on their way to it" {
+  var plan = Plan(village()), closed = village()
+  plan.book(uphill(10, 3))
+  closed.places[2].beds = 0
+  expect plan.revised(closed, 3).groups.is_empty()
+  expect plan.revised(closed, 4) fails Refusal.shelter_full
+}
+
+test "a lane that's reversed takes nobody until the oncoming traffic is off it" {
+  var network = village()
+  network.places[1].residents = 10
+  network.places[0].beds = 10
+  var plan = Plan(network)
+  downhill = Leg { lane: 1, is_reversed: false, enters: 0, exits: 3 }
+  plan.book(Group { people: 10, home: 1, shelter: 0, legs: [downhill] })
+
+  network.lanes[1].is_reversed = true
+  plan = plan.revised(network, 1)
+  expect plan.book(uphill(5, 3, lane: 1)) fails Refusal.no_road_space
+  plan.book(uphill(5, 4, lane: 1))
+}
