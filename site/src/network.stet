@@ -5,6 +5,7 @@
 pub const high_water = 180
 
 pub type Minute = Int where 0 <= it <= high_water
+pub type DrivingTime = Int where it >= 1
 pub type PlaceId = Size
 pub type LaneId = Size
 
@@ -16,7 +17,7 @@ pub data Place { residents: Size = 0, beds: Size = 0, floods_at: Minute = high_w
 pub data Lane {
   start: PlaceId,
   end: PlaceId,
-  minutes: Minute,
+  minutes: DrivingTime,
   capacity: Size,
   floods_at: Minute,
   is_reversed: Bool = false,
@@ -64,9 +65,9 @@ fn Network.follows(self, earlier: Leg, later: Leg) -> Bool {
   later.enters == earlier.exits and @entrance_of(later) == @exit_of(earlier)
 }
 
-fn Network.entrance_of(self, leg: Leg) -> PlaceId { @lanes[leg.lane].entrance(leg.is_reversed) }
+pub fn Network.entrance_of(self, leg: Leg) -> PlaceId { @lanes[leg.lane].entrance(leg.is_reversed) }
 
-fn Network.exit_of(self, leg: Leg) -> PlaceId { @lanes[leg.lane].exit(leg.is_reversed) }
+pub fn Network.exit_of(self, leg: Leg) -> PlaceId { @lanes[leg.lane].exit(leg.is_reversed) }
 
 // Whether the group is out of its homes, and off each lane, before the water gets there.
 pub fn Network.stays_dry(self, group: Group) -> Bool {

@@ -1,0 +1,77 @@
+// Searches of the network. They only propose, since the plan checks whatever is booked.
+import ./network { LaneId, Leg, Minute, Network, PlaceId, high_water }
+import ./plan { Plan }
+
+// For each place, the first minute at which it's too late to set out for any open shelter, even on
+// empty roads.
+pub fn cut_off_minutes(network: Network) -> List<Minute> {
+  var cut_off: List<Minute> =
+    network.places.map(place => if place.beds > 0 { high_water } else { 0 })
+  var is_changing = true
+  while is_changing {
+    is_changing = false
+    for lane in network.lanes {
+      (from, to) = (lane.entrance(lane.is_reversed), lane.exit(lane.is_reversed))
+      too_late = min(lane.floods_at, cut_off[to]) - lane.minutes
+      if too_late > cut_off[from] { (cut_off[from], is_changing) = (too_late, true) }
+    }
+  }
+
+  List.filled_by(cut_off.size, id => min(cut_off[id], network.places[id].floods_at))
+}
+
+// The lanes that lead out of each place.
+pub type Signposts { exits: List<List<LaneId>> }
+
+pub fn Signposts.new(network: Network) -> Signposts {
+  var exits = List.filled(network.places.size, List<LaneId>())
+  for id, lane in network.lanes { exits[lane.entrance(lane.is_reversed)].push(id) }
+  Signposts { exits }
+}
+
+pub data Route { shelter: PlaceId, legs: List<Leg> }
+
+// The quickest way to a free bed for someone who leaves in this minute, along lanes that have room
+// and stay dry. This is Dijkstra's search, so no route passes a place twice.
+pub fn Signposts.quickest(self, plan: Plan, home: PlaceId, leaves_at: Minute) -> Route? {
+  var reached_by: List<Leg?> = List.filled(@exits.size, none)
+  var frontier = Heap<Arrival>()
+  frontier.push(Arrival { place: home, minute: leaves_at }, is_sooner)
+  while frontier.pop(is_sooner) is some(arrival) {
+    if reached_by[arrival.place] is some(best) and best.exits < arrival.minute { continue }
+    if arrival.place != home and plan.free_beds(arrival.place) > 0 {
+      return retrace(plan.network, reached_by, arrival.place)
+    }
+
+    for lane in @exits[arrival.place] {
+      leg = open_leg(plan, lane, arrival.minute) else continue
+      next = plan.network.exit_of(leg)
+      if next == home or (reached_by[next] is some(best) and best.exits <= leg.exits) { continue }
+      reached_by[next] = leg
+      frontier.push(Arrival { place: next, minute: leg.exits }, is_sooner)
+    }
+  }
+
+  none
+}
+
+data Arrival { place: PlaceId, minute: Minute }
+
+fn is_sooner(a: Arrival, b: Arrival) -> Bool { a.minute < b.minute }
+
+fn open_leg(plan: Plan, id: LaneId, enters: Minute) -> Leg? {
+  lane = plan.network.lanes[id]
+  if enters + lane.minutes >= lane.floods_at { return none }
+  leg = Leg { lane: id, is_reversed: lane.is_reversed, enters, exits: enters + lane.minutes }
+  if plan.room_on(leg) > 0 { leg } else { none }
+}
+
+fn retrace(network: Network, reached_by: [Leg?], shelter: PlaceId) -> Route {
+  var legs = List<Leg>(), place = shelter
+  while reached_by[place] is some(leg) {
+    legs.push(leg)
+    place = network.entrance_of(leg)
+  }
+
+  Route { shelter, legs: legs.reversed() }
+}
