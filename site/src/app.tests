@@ -1,0 +1,31 @@
+import shading { Vec2 }
+import test_tabs { BrowserTab, TestColor, css, open_blank_tab, open_tab, wait }
+
+with test_tabs
+
+fn open_island() -> BrowserTab {
+  tab = open_blank_tab()
+  tab.add_gpu()
+  tab.resize(840, 560)
+  tab.set_frame_rate(4)
+  tab.visit("/")
+  wait(500ms)
+  tab
+}
+
+fn color_on_map(tab: BrowserTab, at: Vec2) -> TestColor {
+  tab.color_at(css("canvas"), F64(at.x) * 5 + 420, F64(at.y) * 5 + 280)
+}
+
+fn is_water(color: TestColor) -> Bool { color.b > color.r + 30 and color.b > color.g + 15 }
+
+test "the sea surrounds the island, and the hills stand above it" {
+  set_time_limit(2m)
+  tab = open_island()
+  expect is_water(color_on_map(tab, vec2(-80, -50)))
+  for hill in Terrain(1).hills { expect not is_water(color_on_map(tab, hill.at)) }
+}
+
+test "a browser without WebGPU is told so" {
+  expect open_tab("/").is_visible("This page needs WebGPU.")
+}
