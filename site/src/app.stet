@@ -3,9 +3,10 @@ import browser
 import gpu
 import graphics
 import shading { Camera2d, vec2 }
+import ./island { Island }
 import ./network { high_water }
 import ./scene { Scene }
-import ./terrain { Terrain }
+import ./terrain
 import ./tide
 import ./world { World }
 
@@ -28,7 +29,7 @@ task find_gpu {
 task draw {
   run while @has_gpu == true and @screen is some(canvas)
 
-  world = World(Terrain(1))
+  world = World(Island(1))
   loop {
     seconds = F32(await Window.next_frame() / 1000)
     graphics.resize_to_display(canvas)

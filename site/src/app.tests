@@ -23,9 +23,23 @@ test "the sea surrounds the island, and the hills stand above it" {
   set_time_limit(2m)
   tab = open_island()
   expect is_water(color_on_map(tab, vec2(-80, -50)))
-  for hill in Terrain(1).hills { expect not is_water(color_on_map(tab, hill.at)) }
+  for hill in Island(1).terrain.hills { expect not is_water(color_on_map(tab, hill.at)) }
 }
 
 test "a browser without WebGPU is told so" {
   expect open_tab("/").is_visible("This page needs WebGPU.")
+}
+
+test "a road that crosses a creek is drawn, until the tide covers it" {
+  set_time_limit(2m)
+  (tab, island) = (open_island(), Island(1))
+  points = island.roads.flat_map(road => road.points)
+  bridge = points.min_by(point => island.terrain.height(point.at)) else panic("no roads")
+  expect island.terrain.height(bridge.at) < 0
+  expect not is_water(color_on_map(tab, bridge.at))
+  tab.set_gpu_drawing(false)
+  wait(60s)
+  tab.set_gpu_drawing(true)
+  wait(500ms)
+  expect is_water(color_on_map(tab, bridge.at))
 }

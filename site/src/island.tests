@@ -1,0 +1,25 @@
+import ./tide
+
+test "roads link every site to every other" {
+  island = Island(each(1..=8))
+  var reached = Set.of([0])
+  for _ in island.sites {
+    for road in island.roads {
+      if reached.has(road.start) { reached.add(road.end) }
+      if reached.has(road.end) { reached.add(road.start) }
+    }
+  }
+
+  expect reached.size == island.sites.size
+}
+
+test "a road runs between its sites, and is dry until the minute in which it's said to flood" {
+  island = Island(each(1..=8))
+  for road in island.roads {
+    expect (road.points[0].at - island.sites[road.start].at).length() < 0.01
+    expect (road.points[road.points.size - 1].at - island.sites[road.end].at).length() < 0.01
+    minute = F32(road.floods_at())
+    expect road.points.all(point => point.height >= tide.level(minute) - 0.0001)
+    expect minute == 180 or road.points.any(point => point.height < tide.level(minute + 1))
+  }
+}
