@@ -3,6 +3,8 @@ import browser
 import gpu
 import graphics
 import shading { Camera2d, vec2 }
+import ./drill { Drill }
+import ./ground
 import ./island { Island }
 import ./network { high_water }
 import ./scene { Scene }
@@ -29,7 +31,8 @@ task find_gpu {
 task draw {
   run while @has_gpu == true and @screen is some(canvas)
 
-  world = World(Island(1))
+  drill = Drill(Island(1))
+  world = World(ground.survey(drill.island.terrain), drill)
   loop {
     seconds = F32(await Window.next_frame() / 1000)
     graphics.resize_to_display(canvas)

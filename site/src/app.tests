@@ -1,5 +1,6 @@
 import shading { Vec2 }
 import test_tabs { BrowserTab, TestColor, css, open_blank_tab, open_tab, wait }
+import ./home_art
 
 with test_tabs
 
@@ -42,4 +43,15 @@ test "a road that crosses a creek is drawn, until the tide covers it" {
   tab.set_gpu_drawing(true)
   wait(500ms)
   expect is_water(color_on_map(tab, bridge.at))
+}
+
+test "homes are lit, and those with no plan are ringed" {
+  set_time_limit(2m)
+  (tab, roofs) = (open_island(), home_art.roofs(Drill(Island(1))))
+  for is_ringed in [true, false] {
+    roof = roofs.last_where(one => one.is_ringed() == is_ringed) else panic("no such home")
+    expect color_on_map(tab, roof.home.at).r > 140
+    ring = color_on_map(tab, roof.home.at + vec2(0.64, 0))
+    expect (ring.r > ring.g + 40) == is_ringed
+  }
 }

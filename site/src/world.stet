@@ -1,20 +1,29 @@
 // Draws the whole picture, a layer at a time.
 import browser
-import gpu
-import graphics { Frame, Texture }
+import gpu { Buffer }
+import graphics { Frame, RenderPass, Texture }
 import shading { black }
+import ./drill { Drill }
 import ./ground
-import ./scene { Scene }
-import ./island { Island }
+import ./home_art { Beacon, Roof }
 import ./road_art { Strip }
+import ./scene { Scene }
 
-// What's kept on the GPU from frame to frame.
-pub type World { relief: Texture, strips: gpu.Buffer<Strip> }
+// What's kept on the GPU for as long as the plan stays the same.
+pub type World {
+  relief: Texture,
+  strips: Buffer<Strip>,
+  roofs: Buffer<Roof>,
+  beacons: Buffer<Beacon>,
+}
 
-pub fn World.new(island: Island) -> World {
+// `relief` is the island's `ground.survey`.
+pub fn World.new(take relief: Texture, drill: Drill) -> World {
   World {
-    relief: ground.survey(island.terrain),
-    strips: gpu.Buffer.of(island.roads.flat_map(road_art.strips)),
+    relief,
+    strips: Buffer.of(drill.island.roads.flat_map(road_art.strips)),
+    roofs: Buffer.of(home_art.roofs(drill)),
+    beacons: Buffer.of(home_art.beacons(drill)),
   }
 }
 
@@ -28,5 +37,22 @@ pub fn World.draw(self, canvas: HTMLCanvasElement, scene: Scene) {
       strip => strip.quad(scene),
       (pixel, strip) => strip.color_at(pixel, scene),
     )
+    @draw_homes(edit pass, scene)
   })
+}
+
+fn World.draw_homes(self, edit pass: RenderPass, scene: Scene) {
+  pass.draw_quads(
+    @roofs,
+    :premultiplied,
+    roof => roof.quad(),
+    (pixel, roof) => roof.color_at(pixel, scene),
+  )
+  pass.draw_quads(@roofs, :alpha, roof => roof.quad(), (pixel, roof) => roof.ring_at(pixel, scene))
+  pass.draw_quads(
+    @beacons,
+    :alpha,
+    beacon => beacon.quad(),
+    (pixel, beacon) => beacon.color_at(pixel, scene),
+  )
 }
