@@ -40,7 +40,7 @@ task draw {
     pixel = max(terrain.extent.x / pixels.x, terrain.extent.y / pixels.y)
     camera = Camera2d { top_left: pixels * pixel * -0.5, size: pixels * pixel }
     minute = min(seconds, F32(high_water))
-    world.draw(canvas, Scene { camera, pixel, minute, tide: tide.level(minute), seconds })
+    world.draw(canvas, drill, Scene { camera, pixel, minute, tide: tide.level(minute), seconds })
   }
 }
 

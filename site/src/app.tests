@@ -49,9 +49,19 @@ test "homes are lit, and those with no plan are ringed" {
   set_time_limit(2m)
   (tab, roofs) = (open_island(), home_art.roofs(Drill(Island(1))))
   for is_ringed in [true, false] {
-    roof = roofs.last_where(one => one.is_ringed() == is_ringed) else panic("no such home")
+    // A neighbor's ring comes close enough to be mistaken for a home's own.
+    others = roofs.filter(one => one.is_ringed() != is_ringed)
+    roof = roofs.last_where(one => others.all(other => (other.home.at - one.home.at).length() > 3))
+      else panic("no such home")
     expect color_on_map(tab, roof.home.at).r > 140
     ring = color_on_map(tab, roof.home.at + vec2(0.64, 0))
     expect (ring.r > ring.g + 40) == is_ringed
   }
+}
+
+test "an open shelter shows a house, and a closed one doesn't" {
+  set_time_limit(2m)
+  (tab, sites) = (open_island(), Island(1).sites)
+  expect color_on_map(tab, sites[0].at + vec2(0.4, -0.3)).r > 220
+  expect color_on_map(tab, sites[5].at + vec2(0.5, -0.5)).r < 60
 }

@@ -1,5 +1,5 @@
 // Where everybody is as a minute begins.
-import ./network { Minute }
+import ./network { Minute, PlaceId }
 import ./plan { Plan }
 
 // `at_home` includes those who have no plan.
@@ -31,4 +31,17 @@ pub fn count(plan: Plan, minute: Minute) -> Census {
   }
 
   census
+}
+
+pub fn sheltered_at(plan: Plan, shelter: PlaceId, minute: Minute) -> Int {
+  require shelter < plan.network.places.size
+
+  // No shelter ever holds more people than it has beds.
+  claim result <= plan.network.places[shelter].beds
+
+  plan.groups.sum(group => if group.shelter == shelter and group.arrives_at() < minute {
+    group.people
+  } else {
+    0
+  })
 }

@@ -1,6 +1,7 @@
 // One run of the evacuation: an island, and the plan for it.
+import shading { Vec2 }
 import ./island { Island }
-import ./network { Lane, Network, Place }
+import ./network { Lane, LaneId, Network, Place }
 import ./plan { Plan }
 import ./planner
 import ./roads { Road }
@@ -17,6 +18,12 @@ pub fn Drill.new(take island: Island) -> Drill {
   var plan = Plan(Network { places: places_of(island), lanes: island.roads.flat_map(lanes_of) })
   planner.complete(edit plan, 0)
   Drill { island, plan }
+}
+
+// `along` runs from 0 at the lane's start to 1 at its end.
+pub fn Drill.point_on_lane(self, lane: LaneId, along: F32) -> Vec2 {
+  is_right = lane % 2 == 0
+  @island.roads[lane / 2].point_on_lane(if is_right { along } else { 1 - along }, is_right)
 }
 
 fn places_of(island: Island) -> List<Place> {

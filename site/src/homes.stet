@@ -45,7 +45,7 @@ fn best_plots(terrain: Terrain, middle: Vec2, roads: [Road], edit rng: Rng) -> L
       at = middle + vec2(F32(column), F32(row)).rotate(direction(angle)) * plot_size
       if roadside.any(point => (point.at - at).length() < 1.1) { continue }
       height = terrain.height(at)
-      dislike = (at - middle).length() + max(level - 0.25 - height, 0) * 25 + max(height - 4, 0) * 4
+      dislike = (at - middle).length() + max(level - 0.35 - height, 0) * 14 + max(height - 4, 0) * 4
       rated.push((dislike + F32(rng.float()) * 1.5, Home { at, height, angle }))
     }
   }

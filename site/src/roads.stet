@@ -39,6 +39,15 @@ pub fn Road.floods_at(self) -> Minute {
   @points.map(point => tide.floods_at(point.height)).min() else panic("a road has points")
 }
 
+// The middle of the right-hand lane, as seen from `start`, or else of the left.
+pub fn Road.point_on_lane(self, along: F32, is_right: Bool) -> Vec2 {
+  steps = along * F32(@points.size - 1)
+  k = steps.to_int_clamped(0, @points.size - 2)
+  (from, to) = (@points[k].at, @points[k + 1].at)
+  right = (to - from).normalize_or_zero().perpendicular() * (@grade.half_width / 2)
+  from.mix(to, steps - F32(k)) + (if is_right { right } else { -right })
+}
+
 pub fn Road.joins(self, a: PlaceId, b: PlaceId) -> Bool {
   (@start, @end) == (a, b) or (@start, @end) == (b, a)
 }

@@ -7,7 +7,7 @@ import ./tide
 pub type Kind = hilltop | neighborhood | junction
 
 // A junction has no name.
-pub data Site { kind: Kind, at: Vec2, name: Text = "" }
+pub data Site { kind: Kind, at: Vec2, height: F32, name: Text = "" }
 
 const spacing: F32 = 13
 
@@ -24,7 +24,12 @@ const neighborhood_names = [
 pub fn choose(terrain: Terrain, edit rng: Rng) -> List<Site> {
   var sites = List<Site>()
   for k, hill in terrain.hills {
-    sites.push(Site { kind: :hilltop, at: hill.at, name: hill_names[k] })
+    sites.push(Site {
+      kind: :hilltop,
+      at: hill.at,
+      height: terrain.height(hill.at),
+      name: hill_names[k],
+    })
   }
 
   spots = List.filled_by(1500, _ => (vec2(F32(rng.float()), F32(rng.float())) - 0.5) * extent)
@@ -35,12 +40,13 @@ pub fn choose(terrain: Terrain, edit rng: Rng) -> List<Site> {
   plots = spots.filter(spot => has_room_for_homes(terrain, spot))
   for name in names {
     at = plots.max_by(plot => distance_to_nearest(sites, plot)) else break
-    sites.push(Site { kind: :neighborhood, at, name })
+    sites.push(Site { kind: :neighborhood, at, height: terrain.height(at), name })
   }
 
   for at in spots {
-    if 1 < terrain.height(at) < 6 and distance_to_nearest(sites, at) > spacing {
-      sites.push(Site { kind: :junction, at })
+    height = terrain.height(at)
+    if 1 < height < 6 and distance_to_nearest(sites, at) > spacing {
+      sites.push(Site { kind: :junction, at, height })
     }
   }
 

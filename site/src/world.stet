@@ -6,8 +6,11 @@ import shading { black }
 import ./drill { Drill }
 import ./ground
 import ./home_art { Beacon, Roof }
+import ./lights
+import ./network { high_water }
 import ./road_art { Strip }
 import ./scene { Scene }
+import ./site_art
 
 // What's kept on the GPU for as long as the plan stays the same.
 pub type World {
@@ -27,7 +30,7 @@ pub fn World.new(take relief: Texture, drill: Drill) -> World {
   }
 }
 
-pub fn World.draw(self, canvas: HTMLCanvasElement, scene: Scene) {
+pub fn World.draw(self, canvas: HTMLCanvasElement, drill: Drill, scene: Scene) {
   Frame.new(canvas).render_to_screen(black, (edit pass) => {
     pass.camera = scene.camera
     pass.fill(pixel => ground.color_at(pixel, @relief, scene))
@@ -38,6 +41,7 @@ pub fn World.draw(self, canvas: HTMLCanvasElement, scene: Scene) {
       (pixel, strip) => strip.color_at(pixel, scene),
     )
     @draw_homes(edit pass, scene)
+    draw_evacuation(edit pass, drill, scene)
   })
 }
 
@@ -54,5 +58,20 @@ fn World.draw_homes(self, edit pass: RenderPass, scene: Scene) {
     :alpha,
     beacon => beacon.quad(),
     (pixel, beacon) => beacon.color_at(pixel, scene),
+  )
+}
+
+fn draw_evacuation(edit pass: RenderPass, drill: Drill, scene: Scene) {
+  pass.draw_quads(
+    Buffer.of(lights.at_minute(drill, scene.minute)),
+    :add,
+    light => light.quad(),
+    (pixel, light) => light.color_at(pixel, scene),
+  )
+  pass.draw_quads(
+    Buffer.of(site_art.markers(drill, scene.minute.to_int_clamped(0, high_water))),
+    :premultiplied,
+    marker => marker.quad(),
+    (pixel, marker) => marker.color_at(pixel, scene),
   )
 }
