@@ -1,52 +1,83 @@
-// One run of the evacuation: an island, and the plan for it.
+// One run of the evacuation: an island, what the class has done to it, and the plan that results.
 import shading { Vec2 }
 import ./island { Island }
-import ./network { Lane, LaneId, Network, Place }
+import ./layout
+import ./network { LaneId, Minute, PlaceId }
 import ./plan { Plan }
 import ./planner
 import ./roads { Road }
-import ./tide
+import ./works { Work, Works }
 
-// The first hilltops have large shelters that are always open.
-const standing_shelters = 2
-const standing_beds = 24_000
-
-// Lanes 2k and 2k + 1 of the plan's network are the two sides of road k.
-pub type Drill { pub readonly island: Island, pub readonly plan: Plan }
+// `roads` includes the causeways. Groups that leave before `revised_at` were booked before the
+// latest change.
+pub type Drill {
+  pub readonly island: Frozen<Island>,
+  pub readonly works: Works,
+  pub readonly roads: List<Road>,
+  pub readonly plan: Plan,
+  pub readonly revised_at: Minute,
+}
 
 pub fn Drill.new(take island: Island) -> Drill {
-  var plan = Plan(Network { places: places_of(island), lanes: island.roads.flat_map(lanes_of) })
-  planner.complete(edit plan, 0)
-  Drill { island, plan }
+  plan = Plan(layout.network_of(island, Works()))
+  completed(Frozen.of(island), Works(), plan, 0)
+}
+
+fn completed(
+  take island: Frozen<Island>,
+  take works: Works,
+  take plan: Plan,
+  from: Minute,
+) -> Drill {
+  planner.complete(edit plan, from)
+  Drill { roads: layout.roads_of(island, works), island, works, plan, revised_at: from }
+}
+
+// Plans afresh for everyone who's still at home at `minute`. If those who have left depend on
+// something that's been taken away, the drill starts again, and its `revised_at` is 0.
+pub fn Drill.revised(self, take works: Works, minute: Minute) -> Drill {
+  network = layout.network_of(@island, works)
+  kept = @plan.revised(network, minute) catch _ {
+    return completed(@island, works, Plan(network), 0)
+  }
+
+  completed(@island, works, kept, minute)
+}
+
+// The drill with this work added or taken away. It fails with a Shortage.
+pub fn Drill.toggled(self, work: Work, minute: Minute) -> Drill {
+  var works = @works
+  works.toggle(work)
+  @revised(works, minute)
+}
+
+pub fn Drill.without_a_plan(self) -> Int { @plan.unplanned.sum() }
+
+// What a tap on a road does. It takes down a causeway, and puts a one-way road back as it was. Any
+// other road becomes one-way in its busier direction, or uphill if neither is busier.
+pub fn Drill.work_on_road(self, id: Size) -> Work {
+  road = @roads[id]
+  if road.grade == :causeway { return causeway(@island, road.start, road.end) }
+  if @works.one_way_toward(id) is some(toward) { return :one_way(id, toward) }
+
+  (out, back) = (@plan.logs[id * 2].entering.sum(), @plan.logs[id * 2 + 1].entering.sum())
+  is_uphill = @island.sites[road.end].height > @island.sites[road.start].height
+  :one_way(id, if out > back or (out == back and is_uphill) { road.end } else { road.start })
+}
+
+// The causeway that could join two sites, or none if they're joined already.
+pub fn Drill.causeway_between(self, a: PlaceId, b: PlaceId) -> Work? {
+  if a == b or @roads.any(road => road.joins(a, b)) { return none }
+  causeway(@island, a, b)
+}
+
+fn causeway(island: Island, start: PlaceId, end: PlaceId) -> Work {
+  hundreds = (island.sites[start].at - island.sites[end].at).length().round()
+  :causeway(start, end, hundreds.to_int_clamped(1, 999) * 100)
 }
 
 // `along` runs from 0 at the lane's start to 1 at its end.
 pub fn Drill.point_on_lane(self, lane: LaneId, along: F32) -> Vec2 {
   is_right = lane % 2 == 0
-  @island.roads[lane / 2].point_on_lane(if is_right { along } else { 1 - along }, is_right)
-}
-
-fn places_of(island: Island) -> List<Place> {
-  var places = List.filled(island.sites.size, Place {})
-  for hilltop in 0..standing_shelters { places[hilltop].beds = standing_beds }
-  for neighborhood in island.neighborhoods {
-    places[neighborhood.place] = Place {
-      residents: neighborhood.residents(),
-      floods_at: tide.floods_at(neighborhood.homes[0].height),
-    }
-  }
-
-  places
-}
-
-fn lanes_of(road: Road) -> List<Lane> {
-  outward = Lane {
-    start: road.start,
-    end: road.end,
-    minutes: road.minutes(),
-    capacity: road.grade.capacity,
-    floods_at: road.floods_at(),
-  }
-
-  [outward, Lane { ..outward, start: road.end, end: road.start }]
+  @roads[lane / 2].point_on_lane(if is_right { along } else { 1 - along }, is_right)
 }

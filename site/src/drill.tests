@@ -1,4 +1,6 @@
+import random
 import ./census
+import ./tide
 
 test "sixty thousand residents are at home, moving or sheltered in every minute" {
   drill = Drill(Island(each(1..=4)))
@@ -10,4 +12,62 @@ test "sixty thousand residents are at home, moving or sheltered in every minute"
   expect census.count(drill.plan, 0).at_home == 60_000
   expect census.count(drill.plan, 20).moving > 2000
   expect census.count(drill.plan, network.high_water).moving == 0
+}
+
+test "a reversed lane runs the same way as its partner, and a second tap restores it" {
+  drill = Drill(Island(1))
+  for road in 0..drill.roads.size by 5 {
+    changed = drill.toggled(drill.work_on_road(road), 0)
+    (one, other) = (changed.plan.network.lanes[road * 2], changed.plan.network.lanes[road * 2 + 1])
+    expect one.exit(one.is_reversed) == other.exit(other.is_reversed)
+    expect changed.toggled(changed.work_on_road(road), 0).plan.groups == drill.plan.groups
+  }
+}
+
+test "a causeway is a new road that floods with its lower end, and a tap takes it down" {
+  drill = Drill(Island(1))
+  expect drill.causeway_between(drill.roads[0].end, drill.roads[0].start) is none
+  expect drill.causeway_between(7, 7) is none
+  work = some_causeway(drill, 7)
+  built = drill.toggled(work, 0)
+  expect built.roads.size == drill.roads.size + 1
+  road = built.roads[drill.roads.size]
+  lowest = min(drill.island.sites[road.start].height, drill.island.sites[road.end].height)
+  expect built.plan.network.lanes[drill.roads.size * 2].floods_at == tide.floods_at(lowest)
+  expect built.work_on_road(drill.roads.size) == work
+}
+
+fn some_causeway(drill: Drill, from: PlaceId) -> Work {
+  sites = drill.island.sites
+  ends =
+    List.filled_by(sites.size, id => id).sorted_by(id => (sites[id].at - sites[from].at).length())
+  ends.filter_map(end => drill.causeway_between(from, end))[0]
+}
+
+test "closing a shelter that people have left for starts the drill again" {
+  opened = Drill(Island(1)).toggled(:shelter(4), 30)
+  expect opened.plan.beds_taken[4] > 0
+  expect opened.toggled(:shelter(4), 30).revised_at == 30
+  expect opened.toggled(:shelter(4), 100).revised_at == 0
+}
+
+test "changes made during a drill never recall a group, or send one in the past" {
+  var drill = Drill(Island(each(1, 2))), rng = random.new(each(1..=3))
+  for minute in 5..100 by 8 {
+    work = match rng.below(4) {
+      0 => Work.shelter(1 + rng.below(2))
+      1 => some_causeway(drill, rng.below(drill.island.sites.size))
+      else => drill.work_on_road(rng.below(drill.roads.size))
+    }
+
+    changed = drill.toggled(work, minute) catch _ { continue }
+    if changed.revised_at == 0 {
+      expect drill.works.all.has(work) and work is not :one_way(_, _)
+    } else {
+      expect changed.plan.groups.filter(group => group.leaves_at() < minute)
+        == drill.plan.groups.filter(group => group.leaves_at() < minute)
+    }
+
+    drill = changed
+  }
 }

@@ -94,6 +94,15 @@ fn winding(terrain: Terrain, from: Vec2, to: Vec2, edit rng: Rng) -> List<Point>
   })
 }
 
+// A causeway runs straight, on piers that climb evenly from one end to the other. So it stays dry
+// for as long as both of its ends do.
+pub fn causeway(sites: [Site], start: PlaceId, end: PlaceId) -> Road {
+  (a, b) = (sites[start], sites[end])
+  points = spaced_along(a.at, b.at)
+    .map(along => Point { at: a.at.mix(b.at, along), height: mix(a.height, b.height, along) })
+  Road { start, end, grade: :causeway, points }
+}
+
 // Fractions from 0 to 1, one for each hundred meters or so of the way.
 fn spaced_along(from: Vec2, to: Vec2) -> List<F32> {
   steps = (to - from).length().to_int_clamped(1, 999)

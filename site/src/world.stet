@@ -24,7 +24,7 @@ pub type World {
 pub fn World.new(take relief: Texture, drill: Drill) -> World {
   World {
     relief,
-    strips: Buffer.of(drill.island.roads.flat_map(road_art.strips)),
+    strips: Buffer.of(drill.roads.flat_map(road_art.strips)),
     roofs: Buffer.of(home_art.roofs(drill)),
     beacons: Buffer.of(home_art.beacons(drill)),
   }
