@@ -1,0 +1,60 @@
+// Looks for the one work that would help most, by planning the evacuation with each in turn.
+import ./drill { Drill }
+import ./network { Minute }
+import ./works { Work }
+
+// Longer causeways would use up the allowance too quickly.
+const longest_causeway = 2600
+
+// `gain` is how many more people the work gives a plan.
+pub data Advice { work: Work, gain: Int }
+
+// The search goes a work at a time, so that the page can keep drawing meanwhile.
+pub type Search { minute: Minute, untried: List<Work>, pub readonly best: Advice? = none }
+
+pub fn Search.new(drill: Drill, minute: Minute) -> Search {
+  untried = causeways(drill) + reversals(drill) + shelters(drill)
+  Search { minute, untried: untried.filter(work => not drill.works.all.has(work)) }
+}
+
+// Returns false once there's nothing left to try.
+pub fn Search.try_next(edit self, drill: Drill) -> Bool {
+  work = @untried.pop() else return false
+  changed = drill.toggled(work, @minute) catch _ { return true }
+  gain = drill.without_a_plan() - changed.without_a_plan()
+  if gain > (@best?.gain else 0) { @best = Advice { work, gain } }
+  true
+}
+
+fn shelters(drill: Drill) -> List<Work> {
+  var found = List<Work>()
+  for id, site in drill.island.sites {
+    if site.kind == :hilltop and drill.plan.network.places[id].beds == 0 {
+      found.push(:shelter(id))
+    }
+  }
+
+  found
+}
+
+fn reversals(drill: Drill) -> List<Work> {
+  List.filled_by(drill.roads.size, id => drill.work_on_road(id))
+}
+
+// A causeway is only worth trying if it ends at a neighborhood that's short of a plan, or at an
+// open shelter.
+fn causeways(drill: Drill) -> List<Work> {
+  var found = List<Work>()
+  for end in 0..drill.island.sites.size {
+    for start in 0..end {
+      if not [start, end].any(id => drill.plan.unplanned[id] > 0 or drill.plan.free_beds(id) > 0) {
+        continue
+      }
+
+      work = drill.causeway_between(start, end) else continue
+      if work is :causeway(_, _, meters) and meters <= longest_causeway { found.push(work) }
+    }
+  }
+
+  found
+}

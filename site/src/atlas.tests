@@ -1,0 +1,22 @@
+import ./adviser { Search }
+import ./drill { Drill }
+import ./island { Island }
+
+test "each island starts with people left out, and the adviser's works give everyone a plan" {
+  set_time_limit(2m)
+  var drill = Drill(Island(Chart.all[each(0..Chart.all.size)].seed))
+  expect drill.without_a_plan() > 10_000
+  while drill.without_a_plan() > 0 {
+    var search = Search(drill, 0)
+    while search.try_next(drill) {}
+    advice = search.best else panic("{drill.without_a_plan()} are left, and nothing helps")
+    changed = drill.toggled(advice.work, 0)
+    expect changed.without_a_plan() == drill.without_a_plan() - advice.gain
+    drill = changed
+  }
+
+  // All three kinds of work have a part to play.
+  expect drill.works.all.any(work => work is :shelter(_))
+  expect drill.works.all.any(work => work is :one_way(_, _))
+  expect drill.works.all.any(work => work is :causeway(_, _, _))
+}
