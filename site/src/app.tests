@@ -1,67 +1,107 @@
-import shading { Vec2 }
-import test_tabs { BrowserTab, TestColor, css, open_blank_tab, open_tab, wait }
+// What the GPU draws. Each test looks at the picture where the rules say that something should be.
+import shading { vec2 }
+import test_tabs { css, open_tab, wait }
 import ./home_art
+import ./lights
+import ./viewer { color_at, first_drill, go_to, is_red, is_water, look, open_at }
 
 with test_tabs
 
-fn open_island() -> BrowserTab {
-  tab = open_blank_tab()
-  tab.add_gpu()
-  tab.resize(840, 560)
-  tab.set_frame_rate(4)
-  tab.visit("/")
-  wait(500ms)
-  tab
-}
-
-fn color_on_map(tab: BrowserTab, at: Vec2) -> TestColor {
-  tab.color_at(css("canvas"), F64(at.x) * 5 + 420, F64(at.y) * 5 + 280)
-}
-
-fn is_water(color: TestColor) -> Bool { color.b > color.r + 30 and color.b > color.g + 15 }
-
-test "the sea surrounds the island, and the hills stand above it" {
+test "the tide covers each neighborhood when it reaches its height, and never a hilltop" {
   set_time_limit(2m)
-  tab = open_island()
-  expect is_water(color_on_map(tab, vec2(-80, -50)))
-  for hill in Island(1).terrain.hills { expect not is_water(color_on_map(tab, hill.at)) }
-}
-
-test "a browser without WebGPU is told so" {
-  expect open_tab("/").is_visible("This page needs WebGPU.")
+  (tab, island) = (open_at(0), first_drill().island)
+  for minute in [0, 100, 180] {
+    go_to(tab, minute)
+    look(tab)
+    expect is_water(color_at(tab, vec2(-80, -50)))
+    for site in island.sites.filter(one => one.kind != :junction) {
+      depth = F32(minute) * 0.025 - site.height
+      if depth.abs() > 0.3 { expect is_water(color_at(tab, site.at)) == (depth > 0) }
+    }
+  }
 }
 
 test "a road that crosses a creek is drawn, until the tide covers it" {
   set_time_limit(2m)
-  (tab, island) = (open_island(), Island(1))
+  (tab, island) = (open_at(0), first_drill().island)
   points = island.roads.flat_map(road => road.points)
   bridge = points.min_by(point => island.terrain.height(point.at)) else panic("no roads")
   expect island.terrain.height(bridge.at) < 0
-  expect not is_water(color_on_map(tab, bridge.at))
-  tab.set_gpu_drawing(false)
-  wait(60s)
-  tab.set_gpu_drawing(true)
-  wait(500ms)
-  expect is_water(color_on_map(tab, bridge.at))
+  look(tab)
+  expect not is_water(color_at(tab, bridge.at))
+  go_to(tab, 60)
+  look(tab)
+  expect is_water(color_at(tab, bridge.at))
 }
 
-test "homes are lit, and those with no plan are ringed" {
+test "homes are lit until their people leave, and those with no plan are ringed" {
   set_time_limit(2m)
-  (tab, roofs) = (open_island(), home_art.roofs(Drill(Island(1))))
+  (tab, roofs) = (open_at(0), home_art.roofs(first_drill()))
   for is_ringed in [true, false] {
-    // A neighbor's ring comes close enough to be mistaken for a home's own.
+    // A neighbor's ring, or a wide one, could be mistaken for a home's own.
+    margin: F32 = if is_ringed { 3 } else { 10 }
     others = roofs.filter(one => one.is_ringed() != is_ringed)
-    roof = roofs.last_where(one => others.all(other => (other.home.at - one.home.at).length() > 3))
-      else panic("no such home")
-    expect color_on_map(tab, roof.home.at).r > 140
-    ring = color_on_map(tab, roof.home.at + vec2(0.64, 0))
-    expect (ring.r > ring.g + 40) == is_ringed
+    roof = roofs.last_where(
+      one => others.all(other => (other.home.at - one.home.at).length() > margin)
+    ) else panic("no such home")
+    go_to(tab, 0)
+    look(tab)
+    expect color_at(tab, roof.home.at).r > 140
+    expect is_red(color_at(tab, roof.home.at + vec2(0.64, 0))) == is_ringed
+    if not is_ringed {
+      go_to(tab, roof.empty_at.to_int_clamped() + 2)
+      look(tab)
+      expect color_at(tab, roof.home.at).r < 110
+    }
   }
 }
 
-test "an open shelter shows a house, and a closed one doesn't" {
+test "a wide ring goes round each neighborhood's homes that have no plan" {
   set_time_limit(2m)
-  (tab, sites) = (open_island(), Island(1).sites)
-  expect color_on_map(tab, sites[0].at + vec2(0.4, -0.3)).r > 220
-  expect color_on_map(tab, sites[5].at + vec2(0.5, -0.5)).r < 60
+  tab = open_at(0)
+  look(tab)
+  for beacon in home_art.beacons(first_drill()) {
+    expect any k in 0..12 {
+      is_red(color_at(tab, beacon.at + shading.direction(F32(k) * 0.52) * beacon.radius))
+    }
+  }
+}
+
+test "the roads are dark at the siren, and then have a light wherever people are" {
+  set_time_limit(2m)
+  (tab, drill) = (open_at(0), first_drill())
+  on_open_road = lights.at_minute(drill, 20)
+    .filter(light => drill.island.sites.all(site => (site.at - light.at).length() > 8))
+  sample = on_open_road.chunks(on_open_road.size / 10).map(chunk => chunk[0].at)
+  look(tab)
+  expect sample.count(at => color_at(tab, at).r > 180) <= 1
+  go_to(tab, 20)
+  look(tab)
+  expect sample.all(at => color_at(tab, at).r > 180)
+}
+
+test "an open shelter shows a house and a gauge that fills, and a closed one doesn't" {
+  set_time_limit(2m)
+  (tab, sites) = (open_at(0), first_drill().island.sites)
+  look(tab)
+  expect color_at(tab, sites[0].at + vec2(0.4, -0.3)).r > 220
+  expect color_at(tab, sites[5].at + vec2(0.5, -0.5)).r < 60
+  expect color_at(tab, sites[0].at + vec2(1.8, 0)).g < 140
+  go_to(tab, 180)
+  look(tab)
+  expect color_at(tab, sites[0].at + vec2(1.8, 0)).g > 220
+}
+
+test "the picture comes back after the GPU is lost" {
+  set_time_limit(2m)
+  tab = open_at(0)
+  tab.lose_gpu()
+  tab.set_gpu_drawing(true)
+  wait(7s)
+  expect is_water(color_at(tab, vec2(-80, -50)))
+  expect not is_water(color_at(tab, first_drill().island.sites[0].at + vec2(3, 3)))
+}
+
+test "a browser without WebGPU is told so" {
+  expect open_tab("/").is_visible("This page needs WebGPU.")
 }

@@ -1,0 +1,34 @@
+// The panel beside the map.
+import ./atlas { Chart }
+import ./session
+
+pub view Panel() {
+  <aside class="panel">
+    <header>
+      <h1>"Ahead of the High Water"</h1>
+      <select aria-label="Island" value={session.chart} on.change={session.choose(value)}>
+        for chart in Chart.all { <option value={chart.name}>{chart.title}</option> }
+      </select>
+    </header>
+    <Headcount/>
+  </aside>
+}
+
+view Headcount() {
+  <section class="headcount">
+    <p class="verdict" class.all-planned={session.without_a_plan == 0} role="status">
+      if session.without_a_plan == 0 {
+        <strong>"Everyone"</strong> " has a plan"
+      } else {
+        <strong>{session.without_a_plan.with_commas()}</strong> " have no plan"
+      }
+    </p>
+    <dl>
+      <div class="at-home"><dt>"At home"</dt><dd>{session.counted.at_home.with_commas()}</dd></div>
+      <div class="moving"><dt>"Moving"</dt><dd>{session.counted.moving.with_commas()}</dd></div>
+      <div class="sheltered">
+        <dt>"Sheltered"</dt><dd>{session.counted.sheltered.with_commas()}</dd>
+      </div>
+    </dl>
+  </section>
+}

@@ -1,0 +1,29 @@
+.timeline {
+  grid-area: timeline;
+  display: flex;
+  flex-wrap: wrap;
+  align-items: center;
+  justify-content: space-between;
+  gap: 8px 16px;
+  padding: 10px 16px;
+  background: var(--chrome);
+  border-top: 1px solid var(--rule);
+}
+
+.clock { display: grid; width: 5.4rem; line-height: 1.15; }
+.clock time { font-size: 1.6rem; font-weight: 600; }
+.clock small { color: var(--water); white-space: nowrap; }
+.transport { display: flex; align-items: center; gap: 6px; }
+
+.scrubber { position: relative; flex: 1 1 260px; height: 46px; }
+.scrubber svg, .scrubber input { position: absolute; inset: 0; width: 100%; height: 100%; margin: 0; }
+.scrubber svg { border-radius: 6px; }
+.scrubber rect, .scrubber polygon { fill: var(--tone); }
+.scrubber .to-come { fill: var(--chrome); opacity: 0.6; }
+
+/* The slider lies over the chart, and shows only its thumb. */
+.scrubber input { appearance: none; padding: 0; border: 0; background: none; cursor: ew-resize; }
+.scrubber input::-webkit-slider-runnable-track { height: 100%; background: none; }
+.scrubber input::-moz-range-track, .scrubber input::-moz-range-progress { background: none; }
+.scrubber input::-webkit-slider-thumb { appearance: none; margin-top: -4px; border: 0; width: 4px; height: 54px; border-radius: 2px; background: white; }
+.scrubber input::-moz-range-thumb { width: 4px; height: 54px; border: 0; border-radius: 2px; background: white; }

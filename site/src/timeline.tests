@@ -1,0 +1,42 @@
+import test_tabs { css, open_tab, wait }
+import ./viewer { first_drill, go_to }
+
+with test_tabs
+
+test "the clock runs, pauses, speeds up and goes back to the siren" {
+  tab = open_tab("/")
+  tab.set_frame_rate(10)
+  wait(12s)
+  expect tab.texts(css("time")) == ["18:10"]
+  tab.click("Pause")
+  wait(5s)
+  expect tab.texts(css("time")) == ["18:10"]
+  tab.click("4×")
+  tab.click("Play")
+  wait(10s)
+  expect tab.texts(css(".clock > *")) == ["18:42", "Tide +1.1 m"]
+  tab.click("Pause")
+  tab.click("Back to the siren")
+  wait(1s)
+  expect tab.texts(css("time")) == ["18:00"]
+}
+
+test "the headcount follows the slider" {
+  (tab, drill) = (open_tab("/"), first_drill())
+  expect tab.texts(css(".headcount dd")) == ["60,000", "0", "0"]
+  expect tab.texts(css(".verdict")) == ["16,110 have no plan"]
+  go_to(tab, 40)
+  counted = census.count(drill.plan, 40)
+  expect tab.texts(css(".headcount dd"))
+    == [counted.at_home, counted.moving, counted.sheltered].map(n => n.with_commas())
+  go_to(tab, 180)
+  expect tab.texts(css(".headcount dd")) == ["16,110", "0", "43,890"]
+}
+
+test "another island starts from its own siren" {
+  tab = open_tab("/")
+  go_to(tab, 40)
+  tab.type("Island", "Marram")
+  expect tab.texts(css("time")) == ["18:00"]
+  expect tab.texts(css(".verdict")) == ["12,190 have no plan"]
+}

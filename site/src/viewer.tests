@@ -1,0 +1,49 @@
+// Helpers for the tests that open the page.
+import shading { Vec2 }
+import test_tabs { BrowserTab, TestColor, css, open_blank_tab, wait }
+import ./atlas { Chart }
+import ./drill { Drill }
+import ./island { Island }
+import ./terrain
+
+// The drill that the page begins with.
+pub fn first_drill() -> Drill { Drill(Island(Chart.holmsea.seed)) }
+
+// Opens the page with a GPU, paused at this minute. It only draws while `look` asks it to.
+pub fn open_at(minute: Int) -> BrowserTab {
+  tab = open_blank_tab()
+  tab.add_gpu()
+  tab.resize(1400, 780)
+  tab.set_frame_rate(4)
+  tab.visit("/")
+  wait(250ms)
+  tab.set_gpu_drawing(false)
+  tab.click("Pause")
+  go_to(tab, minute)
+  tab
+}
+
+pub fn go_to(tab: BrowserTab, minute: Int) { tab.type("Minutes since the siren", "{minute}") }
+
+// Draws the picture afresh.
+pub fn look(tab: BrowserTab) {
+  tab.set_gpu_drawing(true)
+  wait(500ms)
+  tab.set_gpu_drawing(false)
+}
+
+// Where a point of the island is on the canvas, while the whole island is in view.
+pub fn on_canvas(tab: BrowserTab, at: Vec2) -> (F64, F64) {
+  box = tab.bounding_box(css("canvas"))
+  scale = min(box.width / F64(terrain.extent.x), box.height / F64(terrain.extent.y))
+  (box.width / 2.0 + F64(at.x) * scale, box.height / 2.0 + F64(at.y) * scale)
+}
+
+pub fn color_at(tab: BrowserTab, at: Vec2) -> TestColor {
+  (x, y) = on_canvas(tab, at)
+  tab.color_at(css("canvas"), x, y)
+}
+
+pub fn is_water(color: TestColor) -> Bool { color.b > color.r + 30 and color.b > color.g + 15 }
+
+pub fn is_red(color: TestColor) -> Bool { color.r > 140 and color.r > color.g + 50 }
