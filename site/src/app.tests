@@ -7,13 +7,15 @@ import ./viewer { color_at, first_drill, go_to, is_red, is_water, look, open_at 
 
 with test_tabs
 
+const open_sea = vec2(-55, -45)
+
 test "the tide covers each neighborhood when it reaches its height, and never a hilltop" {
   set_time_limit(2m)
   (tab, island) = (open_at(0), first_drill().island)
   for minute in [0, 100, 180] {
     go_to(tab, minute)
     look(tab)
-    expect is_water(color_at(tab, vec2(-80, -50)))
+    expect is_water(color_at(tab, open_sea))
     for site in island.sites.filter(one => one.kind != :junction) {
       depth = F32(minute) * 0.025 - site.height
       if depth.abs() > 0.3 { expect is_water(color_at(tab, site.at)) == (depth > 0) }
@@ -98,7 +100,7 @@ test "the picture comes back after the GPU is lost" {
   tab.lose_gpu()
   tab.set_gpu_drawing(true)
   wait(7s)
-  expect is_water(color_at(tab, vec2(-80, -50)))
+  expect is_water(color_at(tab, open_sea))
   expect not is_water(color_at(tab, first_drill().island.sites[0].at + vec2(3, 3)))
 }
 

@@ -9,6 +9,7 @@ import ./terrain { Terrain }
 import ./tide
 
 const charted = vec2(200, 140)
+const texels_a_unit = 6
 
 const meadow = srgb(0x2c4234)
 const stubble = srgb(0x454a35)
@@ -23,19 +24,22 @@ const foam = srgb(0xb0e6f5)
 // Works out the terrain once, as a texture of its height, its slope each way and how wooded it is.
 pub fn survey(terrain: Terrain) -> Texture {
   sampler = Sampler { repeats: false, srgb: false, mipmaps: false }
-  graphics.create_texture_by_drawing(1100, 770, transparent, sampler: sampler, (edit pass) => {
-    pass.camera = Camera2d { top_left: charted * -0.5, size: charted }
-    pass.fill_with_alpha(:replace, pixel => {
-      at = pixel.position_2d()
-      height = terrain.height(at)
-      east = terrain.height(at + vec2(0.1, 0)) - height
-      south = terrain.height(at + vec2(0, 0.1)) - height
-      rgba(max(height, -12), east * 10, south * 10, terrain.noise_at(at + 40, 0.11))
-    })
-  })
+  graphics.create_texture_by_drawing(
+    200 * texels_a_unit,
+    140 * texels_a_unit,
+    transparent,
+    sampler: sampler,
+    (edit pass) => {
+      pass.camera = Camera2d { top_left: charted * -0.5, size: charted }
+      pass.fill_with_alpha(:replace, pixel => {
+        at = pixel.position_2d()
+        height = terrain.height(at)
+        slope = pixel.derivative(_ => height) * texels_a_unit
+        rgba(max(height, -12), slope.x, slope.y, terrain.noise_at(at + 40, 0.11))
+      })
+    },
+  )
 }
-
-pub fn height_at(relief: Texture, at: Vec2) -> F32 { relief.sample(at / charted + 0.5).r }
 
 pub fn color_at(pixel: Fragment, relief: Texture, scene: Scene) -> Rgb {
   at = pixel.position_2d()

@@ -1,6 +1,10 @@
 // The map: the canvas, and what's shown over it.
 import browser
+import extra/zoomable/buttons
+import ./labels { Labels }
+import ./pointer
 import ./stage
+import ./viewport { most_zoom }
 
 pub view IslandMap() {
   <div class="map">
@@ -8,7 +12,21 @@ pub view IslandMap() {
       role="img"
       aria-label="A map of the island, with lights streaming uphill as the tide rises"
       on.mount={stage.draw_on(element)}
+      on.pointerdown={pointer.press(event)}
+      on.pointermove={pointer.move(event)}
+      on.pointerup={pointer.lift(event)}
+      on.pointercancel={pointer.cancel(event)}
+      on.wheel.prevent={pointer.turn_wheel(event)}
     ></canvas>
-    if stage.has_gpu == false { <p class="notice">"This page needs WebGPU."</p> }
+    if stage.has_gpu == true {
+      <Labels/>
+      <buttons.Buttons
+        can_zoom_in={stage.viewport.zoom < most_zoom}
+        can_zoom_out={stage.viewport.zoom > 1}
+        on.zoom={stage.zoom_by(value)}
+      />
+    } else if stage.has_gpu == false {
+      <p class="notice">"This page needs WebGPU."</p>
+    }
   </div>
 }

@@ -2,18 +2,24 @@
 import browser
 import gpu
 import graphics
-import shading { Camera2d, vec2 }
+import shading { Vec2, vec2 }
+import extra/gestures { Motion }
 import ./ground
 import ./scene { Scene }
 import ./session
-import ./terrain
 import ./tide
+import ./viewport { Viewport }
 import ./world { World }
 
 var screen: HTMLCanvasElement? = none
 pub var has_gpu: Bool? = none
+pub var viewport = Viewport(session.drill.island, Vec2.zero())
 
 pub fn draw_on(canvas: HTMLCanvasElement) { @screen = canvas }
+
+pub fn follow(motion: Motion) { @viewport.follow(motion) }
+
+pub fn zoom_by(scale: F64) { @viewport.zoom_by(scale) }
 
 // A browser may take its GPU away, as after a long sleep, and then have none for a while.
 task find_gpu {
@@ -32,6 +38,7 @@ task draw {
   run while @has_gpu == true and @screen is some(canvas)
   restart on session.chart
 
+  @viewport = Viewport(session.drill.island, size_of(canvas))
   relief = ground.survey(session.drill.island.terrain)
   var world = World(relief, session.drill), edition = session.edition
   loop {
@@ -41,14 +48,19 @@ task draw {
     }
 
     graphics.resize_to_display(canvas)
+    resized = @viewport.resized(size_of(canvas))
+    if resized != @viewport { @viewport = resized }
     world.draw(canvas, session.drill, scene_at(canvas, now))
   }
 }
 
+fn size_of(canvas: HTMLCanvasElement) -> Vec2 {
+  vec2(F32(canvas.client_width), F32(canvas.client_height))
+}
+
 fn scene_at(canvas: HTMLCanvasElement, milliseconds: F64) -> Scene {
-  pixels = vec2(F32(canvas.width), F32(canvas.height))
-  pixel = max(terrain.extent.x / pixels.x, terrain.extent.y / pixels.y)
-  camera = Camera2d { top_left: pixels * pixel * -0.5, size: pixels * pixel }
+  camera = @viewport.camera()
+  pixel = camera.size.y / F32(max(canvas.height, 1))
   minute = F32(session.playhead.minute)
 
   // The seconds start over each hour, before an F32 gets too coarse to move the waves smoothly.

@@ -42,6 +42,19 @@ pub fn Terrain.height(self, at: Vec2) -> F32 {
   @lowland(at, bent) + @upland(at, bent)
 }
 
+// The top left and bottom right corners of a rectangle that just holds the land.
+pub fn Terrain.bounds(self) -> (Vec2, Vec2) {
+  var low = Vec2.zero(), high = Vec2.zero()
+  for row in -20..=20 {
+    for column in -30..=30 {
+      at = vec2(F32(column) / 60, F32(row) / 40) * extent
+      if @height(at) > 0 { (low, high) = (low.min(at), high.max(at)) }
+    }
+  }
+
+  (low, high)
+}
+
 fn Terrain.lowland(self, at: Vec2, bent: Vec2) -> F32 {
   outward = (bent / vec2(80, 52)).length()
   swell = @noise_at(bent + 90, 0.055) * 2.2 + @noise_at(bent, 0.14) * 0.7

@@ -1,13 +1,15 @@
 // Helpers for the tests that open the page.
-import shading { Vec2 }
+import shading { Vec2, vec2 }
 import test_tabs { BrowserTab, TestColor, css, open_blank_tab, wait }
 import ./atlas { Chart }
 import ./drill { Drill }
 import ./island { Island }
-import ./terrain
+import ./viewport { Viewport }
+
+fn first_island() -> Island { Island(Chart.holmsea.seed) }
 
 // The drill that the page begins with.
-pub fn first_drill() -> Drill { Drill(Island(Chart.holmsea.seed)) }
+pub fn first_drill() -> Drill { Drill(first_island()) }
 
 // Opens the page with a GPU, paused at this minute. It only draws while `look` asks it to.
 pub fn open_at(minute: Int) -> BrowserTab {
@@ -35,8 +37,8 @@ pub fn look(tab: BrowserTab) {
 // Where a point of the island is on the canvas, while the whole island is in view.
 pub fn on_canvas(tab: BrowserTab, at: Vec2) -> (F64, F64) {
   box = tab.bounding_box(css("canvas"))
-  scale = min(box.width / F64(terrain.extent.x), box.height / F64(terrain.extent.y))
-  (box.width / 2.0 + F64(at.x) * scale, box.height / 2.0 + F64(at.y) * scale)
+  point = Viewport(first_island(), vec2(F32(box.width), F32(box.height))).to_screen(at)
+  (F64(point.x), F64(point.y))
 }
 
 pub fn color_at(tab: BrowserTab, at: Vec2) -> TestColor {

@@ -1,0 +1,34 @@
+import test_tabs { css, wait }
+import ./viewer { color_at, first_drill, go_to, look, on_canvas, open_at }
+
+with test_tabs
+
+test "labels stand by their places, with the beds taken and the people left out" {
+  set_time_limit(2m)
+  (tab, drill) = (open_at(180), first_drill())
+  expect tab.texts(css(".labels .hilltop"))[..2] == [
+    "Beacon Hill {drill.plan.beds_taken[0].with_commas()} / 24,000",
+    "Kestrel Tor 8,000 beds, closed",
+  ]
+  expect tab.texts(css(".labels .stranded"))
+    == drill.plan.unplanned.filter(people => people > 0).map(people => people.with_commas())
+  label = tab.bounding_boxes(css(".labels li"))[4]
+  (x, y) = on_canvas(tab, drill.island.sites[4].at)
+  expect (label.x + label.width / 2.0 - x).abs() < 2.0 and 0.0 < label.y - y < 20.0
+}
+
+test "the map zooms in, is dragged, and shows the whole island again" {
+  set_time_limit(2m)
+  tab = open_at(0)
+  before = tab.bounding_boxes(css(".labels li"))
+  tab.click("Zoom in")
+  zoomed = tab.bounding_boxes(css(".labels li"))
+  expect ((zoomed[8].y - zoomed[7].y) - (before[8].y - before[7].y) * 2.0).abs() < 3.0
+  tab.point_at(css("canvas"), 20.0, 20.0)
+  tab.pointer_down()
+  tab.point_at(css("canvas"), 20.0, 80.0)
+  tab.pointer_up()
+  expect (tab.bounding_boxes(css(".labels li"))[7].y - zoomed[7].y - 60.0).abs() < 2.0
+  tab.click("Zoom out")
+  expect tab.bounding_boxes(css(".labels li")) == before
+}
