@@ -30,5 +30,8 @@ main {
 .no-plan { --tone: var(--no-plan); }
 
 @media (max-width: 800px) {
+  main .toasts { --toasts-inset: auto 12px 12px auto; }
   main { grid-template: "map" min(55dvh, 100vw) "timeline" auto "panel" minmax(0, 1fr) / minmax(0, 1fr); }
 }
+
+.toasts { --toasts-inset: 12px 352px auto auto; }

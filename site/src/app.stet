@@ -1,4 +1,5 @@
 // The page: a map, a timeline under it and a panel beside it.
+import widgets/toasts
 import widgets/tooltips
 import ./map { IslandMap }
 import ./panel { Panel }
@@ -10,5 +11,6 @@ view Page() {
     <Timeline/>
     <Panel/>
     <tooltips.Tooltips/>
+    <toasts.ToastList/>
   </main>
 }

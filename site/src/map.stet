@@ -3,6 +3,7 @@ import browser
 import extra/zoomable/buttons
 import ./labels { Labels }
 import ./pointer
+import ./session
 import ./stage
 import ./viewport { most_zoom }
 
@@ -10,12 +11,14 @@ pub view IslandMap() {
   <div class="map">
     <canvas
       role="img"
+      class.aimed={session.aim is not none}
       aria-label="A map of the island, with lights streaming uphill as the tide rises"
       on.mount={stage.draw_on(element)}
       on.pointerdown={pointer.press(event)}
       on.pointermove={pointer.move(event)}
       on.pointerup={pointer.lift(event)}
       on.pointercancel={pointer.cancel(event)}
+      on.pointerleave={pointer.leave()}
       on.wheel.prevent={pointer.turn_wheel(event)}
     ></canvas>
     if stage.has_gpu == true {

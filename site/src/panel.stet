@@ -1,6 +1,7 @@
 // The panel beside the map.
 import ./atlas { Chart }
 import ./session
+import ./toolbox { Toolbox }
 
 pub view Panel() {
   <aside class="panel">
@@ -11,6 +12,7 @@ pub view Panel() {
       </select>
     </header>
     <Headcount/>
+    <Toolbox/>
   </aside>
 }
 

@@ -1,19 +1,62 @@
-// What the pointer does on the map.
+// What the pointer does on the map. A tap does a work, a drag from a site draws a causeway, and any
+// other drag moves the map.
 import extra/gestures
+import ./aim { Aim }
+import ./network { PlaceId }
+import ./session
 import ./stage
 
+// How many pixels off a mouse or a finger may be.
+const mouse_reach: F32 = 8
+const finger_reach: F32 = 14
+
 var pointers = gestures.Pointers.new()
+var causeway_start: PlaceId? = none
 
 pub fn press(event: PointerEvent) {
-  if event.button == 0 { @pointers.press(event) }
+  if event.button != 0 { return }
+  @pointers.press(event)
+  session.aim_at(if @pointers.count() == 1 { aim_of(event) } else { none })
+  @causeway_start = if session.aim is some(:site(id)) { id } else { none }
 }
 
 pub fn move(event: PointerEvent) {
-  if @pointers.move(event) is some(motion) { stage.follow(motion) }
+  if @pointers.count() == 0 { return session.aim_at(aim_of(event)) }
+  motion = @pointers.move(event) else return
+  if @causeway_start is some(start) {
+    session.aim_at(
+      aim.drawing_from(session.drill, start, stage.viewport.to_island(event.x, event.y))
+    )
+  } else {
+    session.aim_at(none)
+    stage.follow(motion)
+  }
 }
 
-pub fn lift(event: PointerEvent) { @pointers.lift(event) }
+pub fn lift(event: PointerEvent) {
+  is_tap = @pointers.lift(event)
+  if (is_tap or session.aim is some(:joining(_, _)))
+      and session.aim?.work(session.drill) is some(work) {
+    session.toggle(work)
+  }
 
-pub fn cancel(event: PointerEvent) { @pointers.cancel(event) }
+  @causeway_start = none
+  session.aim_at(none)
+}
+
+pub fn cancel(event: PointerEvent) {
+  @pointers.cancel(event)
+  @causeway_start = none
+  session.aim_at(none)
+}
+
+pub fn leave() {
+  if @pointers.count() == 0 { session.aim_at(none) }
+}
 
 pub fn turn_wheel(event: PointerEvent) { stage.follow(gestures.wheel(event, always_zooms: true)) }
+
+fn aim_of(event: PointerEvent) -> Aim? {
+  reach = (if event.touch { finger_reach } else { mouse_reach }) / stage.viewport.scale()
+  aim.at_point(session.drill, stage.viewport.to_island(event.x, event.y), reach)
+}

@@ -1,53 +1,104 @@
-// Draws the roads, as many short strips.
+// Draws the roads and causeways, as many short strips.
 import graphics { Fragment }
-import shading { Quad, Rgba, Vec2, abs, fract, mix, sin, smoothstep, srgb }
+import shading { Quad, Rgb, Rgba, abs, fract, mix, sin, smoothstep, srgb }
+import ./drill { Drill }
+import ./network { high_water }
 import ./roads { Point, Road }
 import ./scene { Scene }
-import ./network
 
-const tarmac = srgb(0x8d97a0)
+const paint = srgb(0x8d97a0)
 const verge = srgb(0x0d1719)
+const concrete = srgb(0xe4dcff)
+const mint = srgb(0x3fe0a4)
 const warning = srgb(0x62c8ff)
 const drowned = srgb(0x06204a)
 
-// `distance` is how far along its road the strip begins.
-pub data Strip { from: Point, to: Point, distance: F32, half_width: F32, floods_at: F32 }
+// `distance` is how far along its road the strip begins. `flow` is 1 on a road that's one-way
+// toward its end, -1 on one that's one-way toward its start, and otherwise 0.
+pub data Strip {
+  from: Point,
+  to: Point,
+  distance: F32,
+  half_width: F32,
+  floods_at: F32,
+  flow: F32,
+  is_causeway: Bool,
+}
 
-pub fn strips(road: Road) -> List<Strip> {
-  var strips = List<Strip>(), distance: F32 = 0
-  floods_at = F32(road.floods_at())
-  for k in 1..road.points.size {
-    (from, to) = (road.points[k - 1], road.points[k])
-    strips.push(Strip { from, to, distance, half_width: road.grade.half_width, floods_at })
-    distance += (to.at - from.at).length()
+pub fn strips(drill: Drill) -> List<Strip> {
+  var all = List<Strip>()
+  for id, road in drill.roads {
+    flow: F32 = match drill.works.one_way_toward(id) {
+      some(toward) => if toward == road.end { 1 } else { -1 }
+      none => 0
+    }
+
+    all.append(strips_of(road, flow))
   }
 
-  strips
+  all
+}
+
+fn strips_of(road: Road, flow: F32) -> List<Strip> {
+  floods_at: F32 = if road.floods_at() < high_water { F32(road.floods_at()) } else { 9999 }
+  spacing = road.length() / F32(road.points.size - 1)
+  List.filled_by(road.points.size - 1, k => Strip {
+    from: road.points[k],
+    to: road.points[k + 1],
+    distance: F32(k) * spacing,
+    half_width: road.grade.half_width + abs(flow) * 0.12,
+    floods_at,
+    flow,
+    is_causeway: road.grade == :causeway,
+  })
 }
 
 // Strips overlap a little, so that no gap opens at a bend.
 pub fn Strip.quad(self, scene: Scene) -> Quad {
   forward = @to.at - @from.at
-  side = forward.normalize_or_zero().perpendicular() * (@half_width + 0.15 + scene.pixel)
-  Quad { center: @from.at + forward * 0.5, across: forward * 0.51, down: side }
+  side = forward.normalize_or_zero().perpendicular() * (@half_width + 0.5 + scene.pixel)
+  Quad { center: @from.at + forward * 0.5, across: forward * 0.52, down: side }
 }
 
 pub fn Strip.color_at(self, pixel: Fragment, scene: Scene) -> Rgba {
   offset = pixel.position_2d() - @from.at
   forward = (@to.at - @from.at).normalize_or_zero()
   (along, aside) = (@distance + offset.dot(forward), abs(offset.cross(forward)))
+
+  // A causeway's piers stick out on both sides.
+  piers = if @is_causeway {
+    scene.cover(max(stripes(along, 1.6) - 0.16, aside - @half_width - 0.42))
+  } else {
+    0
+  }
+
+  deck = scene.cover(aside - @half_width - 0.12)
+  color = (@trim(scene) * 0.6).mix(@surface(along, aside, scene), deck)
+
   depth = scene.tide - mix(@from.height, @to.height, pixel.uv.x)
-
-  // A road's edges blink in its last ten minutes, and go dull once it's cut.
-  minutes_left = if @floods_at >= F32(network.high_water) { 99 } else { @floods_at - scene.minute }
-  alarm = smoothstep(12, 8, minutes_left) * (0.65 + sin(scene.seconds * 5) * 0.35)
-  edge = if minutes_left > 0 { tarmac.mix(warning, alarm) } else { tarmac * 0.25 }
-  dashes = scene.cover(aside - 0.025) * scene.cover(abs(fract(along * 1.5) - 0.5) / 1.5 - 0.17)
-  lines = max(scene.cover(abs(aside - @half_width) - 0.035), dashes * 0.35)
-  surface = verge.mix(edge * 0.16, scene.cover(aside - @half_width)).mix(edge * 0.75, lines)
-
   sunk = smoothstep(0, 0.03, depth)
-  surface.mix(drowned, sunk).with_alpha(
-    scene.cover(aside - @half_width - 0.12) * mix(1, 0.2 + smoothstep(1.5, 0, depth) * 0.25, sunk)
-  )
+  color.mix(drowned, sunk)
+    .with_alpha(max(deck, piers) * mix(1, 0.2 + smoothstep(1.5, 0, depth) * 0.25, sunk))
 }
+
+fn Strip.surface(self, along: F32, aside: F32, scene: Scene) -> Rgb {
+  edges = scene.cover(abs(aside - @half_width) - 0.035 - abs(@flow) * 0.03)
+  dashes = scene.cover(max(aside - 0.025, stripes(along, 0.7) - 0.17)) * 0.35
+  arrows = scene.cover(
+    max(stripes(along * @flow + aside - scene.seconds * 1.2, 1.5) - 0.16, aside - @half_width)
+  )
+  markings = max(edges, if @flow == 0 { dashes } else { arrows * 0.7 })
+  trim = @trim(scene)
+  verge.mix(trim * 0.14, scene.cover(aside - @half_width)).mix(trim * 0.75, markings)
+}
+
+// A road's markings blink in its last ten minutes, and go dull once it's cut.
+fn Strip.trim(self, scene: Scene) -> Rgb {
+  usual = if @is_causeway { concrete } else { paint.mix(mint, abs(@flow)) }
+  minutes_left = @floods_at - scene.minute
+  alarm = smoothstep(12, 8, minutes_left) * (0.65 + sin(scene.seconds * 5) * 0.35)
+  if minutes_left > 0 { usual.mix(warning, alarm) } else { usual * 0.25 }
+}
+
+// The distance to the nearest of a row of lines that are `spacing` apart.
+fn stripes(along: F32, spacing: F32) -> F32 { abs(fract(along / spacing) - 0.5) * spacing }

@@ -1,14 +1,20 @@
 // The page's state: the drill that's running, and the time in it.
+import extra/undo
+import widgets/toasts
+import ./aim { Aim }
 import ./atlas { Chart }
 import ./census
 import ./drill { Drill }
 import ./island { Island }
 import ./network { Minute, high_water }
 import ./playhead { Pace, Playhead }
+import ./works { Work, Works }
 
 pub var chart = Chart.holmsea
 pub var drill = Drill(Island(Chart.holmsea.seed))
 pub var playhead = Playhead()
+pub var history = undo.History<Works>.new()
+pub var aim: Aim? = none
 
 // This goes up whenever the drill is replaced, which is much quicker to notice than a change in it.
 pub var edition = 0
@@ -38,15 +44,51 @@ fn replan_if_earlier() {
 }
 
 fn adopt(take next: Drill) {
+  // An aim names a road by its number, which may now be another's.
+  if next.roads.size != @drill.roads.size { @aim = none }
   @drill = next
   @edition += 1
 }
 
 pub fn choose(next: Chart) {
-  @chart = next
+  (@chart, @aim) = (next, none)
+  @history.clear()
   adopt(Drill(Island(next.seed)))
   @playhead.jump_to(0)
 }
+
+pub fn aim_at(next: Aim?) {
+  if next != @aim { @aim = next }
+}
+
+// ## Works
+
+pub fn toggle(work: Work) {
+  var works = @drill.works
+  works.toggle(work) catch shortage { return toasts.show(shortage.message, kind: :warning) }
+  @history.record(@drill.works)
+  set_works(works)
+}
+
+pub fn undo_work() {
+  var works = @drill.works
+  if @history.undo(edit works) { set_works(works) }
+}
+
+pub fn clear_works() {
+  @history.record(@drill.works)
+  set_works(Works())
+}
+
+fn set_works(take works: Works) {
+  adopt(@drill.revised(works, @open_minute))
+  if @drill.revised_at < @open_minute {
+    toasts.show("People were counting on that, so the drill starts again.")
+    @playhead.ebb()
+  }
+}
+
+// ## The clock
 
 pub fn toggle_pause() { @playhead.is_paused = not @playhead.is_paused }
 

@@ -2,9 +2,10 @@
 import browser
 import gpu
 import graphics
-import shading { Vec2, vec2 }
+import shading { Vec2, gray, vec2 }
 import extra/gestures { Motion }
 import ./ground
+import ./highlight
 import ./scene { Scene }
 import ./session
 import ./tide
@@ -14,6 +15,12 @@ import ./world { World }
 var screen: HTMLCanvasElement? = none
 pub var has_gpu: Bool? = none
 pub var viewport = Viewport(session.drill.island, Vec2.zero())
+
+live aim_glows = if session.aim is some(aim) {
+  highlight.glows(session.drill, aim, gray(0.8))
+} else {
+  []
+}
 
 pub fn draw_on(canvas: HTMLCanvasElement) { @screen = canvas }
 
@@ -50,7 +57,7 @@ task draw {
     graphics.resize_to_display(canvas)
     resized = @viewport.resized(size_of(canvas))
     if resized != @viewport { @viewport = resized }
-    world.draw(canvas, session.drill, scene_at(canvas, now))
+    world.draw(canvas, session.drill, @aim_glows, scene_at(canvas, now))
   }
 }
 

@@ -49,3 +49,18 @@ pub fn color_at(tab: BrowserTab, at: Vec2) -> TestColor {
 pub fn is_water(color: TestColor) -> Bool { color.b > color.r + 30 and color.b > color.g + 15 }
 
 pub fn is_red(color: TestColor) -> Bool { color.r > 140 and color.r > color.g + 50 }
+
+pub fn point_at(tab: BrowserTab, at: Vec2) {
+  (x, y) = on_canvas(tab, at)
+  tab.point_at(css("canvas"), x, y)
+}
+
+// With no `to`, this is a click.
+pub fn press_on(tab: BrowserTab, at: Vec2, to: Vec2? = none) {
+  point_at(tab, at)
+  tab.pointer_down()
+  if to is some(end) { point_at(tab, end) }
+  tab.pointer_up()
+}
+
+pub fn verdict(tab: BrowserTab) -> Text { tab.texts(css(".verdict"))[0] }

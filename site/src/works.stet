@@ -11,7 +11,11 @@ pub type Work =
   | one_way(road: Size, toward: PlaceId)
   | causeway(start: PlaceId, end: PlaceId, meters: Size)
 
-pub type Shortage = shelters | reversals | causeway
+pub table Shortage | message: Str {
+  shelters         | "There's no staff for another shelter."
+  reversals        | "There's no crew for another lane."
+  causeway         | "There isn't enough causeway left."
+}
 
 // The class never has more than it can afford.
 pub type Works { pub readonly all: List<Work> }

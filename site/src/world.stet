@@ -5,6 +5,7 @@ import graphics { Frame, RenderPass, Texture }
 import shading { black }
 import ./drill { Drill }
 import ./ground
+import ./highlight { Glow }
 import ./home_art { Beacon, Roof }
 import ./lights
 import ./network { high_water }
@@ -24,16 +25,22 @@ pub type World {
 pub fn World.new(take relief: Texture, drill: Drill) -> World {
   World {
     relief,
-    strips: Buffer.of(drill.roads.flat_map(road_art.strips)),
+    strips: Buffer.of(road_art.strips(drill)),
     roofs: Buffer.of(home_art.roofs(drill)),
     beacons: Buffer.of(home_art.beacons(drill)),
   }
 }
 
-pub fn World.draw(self, canvas: HTMLCanvasElement, drill: Drill, scene: Scene) {
+pub fn World.draw(self, canvas: HTMLCanvasElement, drill: Drill, glows: [Glow], scene: Scene) {
   Frame.new(canvas).render_to_screen(black, (edit pass) => {
     pass.camera = scene.camera
     pass.fill(pixel => ground.color_at(pixel, @relief, scene))
+    pass.draw_quads(
+      Buffer.of(glows),
+      :max,
+      glow => glow.quad(),
+      (pixel, glow) => glow.color_at(pixel),
+    )
     pass.draw_quads(
       @strips,
       :alpha,

@@ -1,0 +1,85 @@
+// What the pointer is aimed at on the map, and the work that letting go there would do.
+import shading { Vec2, saturate }
+import ./drill { Drill }
+import ./layout
+import ./network { PlaceId }
+import ./roads { Road }
+import ./site_art { shelter_radius }
+import ./sites { Site }
+import ./works { Work }
+
+// A causeway that's being drawn is `loose` until its end comes near a site, and is then `joining`.
+pub type Aim =
+  | site(PlaceId)
+  | road(Size)
+  | loose(start: PlaceId, end: Vec2)
+  | joining(start: PlaceId, end: PlaceId)
+
+// How near the end of a causeway has to be to a site to snap to it.
+const snap: F32 = 5
+
+// `reach` is how far off the pointer may be. Sites lie on top of roads.
+pub fn at_point(drill: Drill, at: Vec2, reach: F32) -> Aim? {
+  if site_near(drill, at, reach) is some(site) { return :site(site) }
+  (road, distance) = nearest(drill.roads.map(one => distance_to_road(one, at)))
+  if distance < reach { :road(road) } else { none }
+}
+
+pub fn drawing_from(drill: Drill, start: PlaceId, at: Vec2) -> Aim {
+  if site_near(drill, at, snap) is some(end) and end != start {
+    :joining(start, end)
+  } else {
+    :loose(start, at)
+  }
+}
+
+pub fn Aim.work(self, drill: Drill) -> Work? {
+  match self {
+    :site(id) if drill.island.sites[id].kind == :hilltop and not layout.standing_shelters.has(id) =>
+      :shelter(id)
+    :road(id) => drill.work_on_road(id)
+    :joining(start, end) => drill.causeway_between(start, end)
+    else => none
+  }
+}
+
+// Where one would aim to build this work.
+pub fn Aim.of_work(work: Work) -> Aim {
+  match work {
+    :shelter(hilltop) => :site(hilltop)
+    :one_way(road, _) => :road(road)
+    :causeway(start, end, _) => :joining(start, end)
+  }
+}
+
+fn site_near(drill: Drill, at: Vec2, reach: F32) -> PlaceId? {
+  (site, distance) = nearest(drill.island.sites.map(one => distance_to_site(one, at)))
+  if distance < reach { site } else { none }
+}
+
+fn nearest(distances: [F32]) -> (Size, F32) {
+  var best = 0
+  for k, distance in distances {
+    if distance < distances[best] { best = k }
+  }
+
+  (best, distances[best])
+}
+
+fn distance_to_site(site: Site, at: Vec2) -> F32 {
+  (site.at - at).length() - (if site.kind == :hilltop { shelter_radius - 0.8 } else { 0.4 })
+}
+
+fn distance_to_road(road: Road, at: Vec2) -> F32 {
+  var least: F32 = 1000
+  for k in 1..road.points.size {
+    least = min(least, distance_to_line(at, road.points[k - 1].at, road.points[k].at))
+  }
+
+  least
+}
+
+pub fn distance_to_line(at: Vec2, from: Vec2, to: Vec2) -> F32 {
+  along = saturate((at - from).dot(to - from) / ((to - from).length_squared() + 0.0001))
+  (at - from.mix(to, along)).length()
+}

@@ -1,0 +1,26 @@
+import shading { vec2 }
+import ./island { Island }
+
+test "every site and every road can be aimed at, and the open sea can't" {
+  drill = Drill(Island(each(24, 20, 31, 29)))
+  for id, site in drill.island.sites { expect at_point(drill, site.at + 0.5, 1.2) == Aim.site(id) }
+  for id, road in drill.roads {
+    expect road.points.any(point => at_point(drill, point.at + 0.3, 1.2) == Aim.road(id))
+  }
+
+  expect at_point(drill, vec2(-80, -55), 1.2) is none
+}
+
+test "only a hilltop with no standing shelter can be opened" {
+  drill = Drill(Island(24))
+  expect [0, 1, 3, 7].map(id => Aim.site(id).work(drill))
+    == [none, some(Work.shelter(1)), none, none]
+}
+
+test "a causeway snaps to a site near its end, but not to the one that it began at" {
+  drill = Drill(Island(24))
+  (start, end) = (drill.island.sites[12].at, drill.island.sites[4].at)
+  expect drawing_from(drill, 12, end + 2) == Aim.joining(12, 4)
+  expect drawing_from(drill, 12, start + 1) == Aim.loose(12, start + 1)
+  expect Aim.joining(12, 4).work(drill) == Work.causeway(12, 4, 2100)
+}

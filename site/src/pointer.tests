@@ -1,0 +1,92 @@
+import shading { vec2 }
+import test_tabs { css, wait }
+import ./home_art
+import ./viewer {
+  color_at, first_drill, go_to, is_red, look, on_canvas, open_at, point_at, press_on, verdict,
+}
+
+with test_tabs
+
+test "a tap on a hilltop opens its shelter and clears rings, and Undo brings them back" {
+  set_time_limit(3m)
+  (tab, drill) = (open_at(0), first_drill())
+  hilltop = drill.island.sites[5].at
+  press_on(tab, hilltop)
+  expect verdict(tab) == "9,450 have no plan"
+  expect tab.texts(css(".tools data")) == ["1 left", "6 left", "5.0 km left"]
+  look(tab)
+  expect color_at(tab, hilltop + vec2(0.4, -0.3)).r > 220
+  ringed = home_art.roofs(drill.toggled(:shelter(5), 0)).filter(roof => roof.is_ringed())
+  saved = home_art.roofs(drill).first_where(
+    roof => roof.is_ringed() and ringed.all(other => (other.home.at - roof.home.at).length() > 10)
+  ) else panic("the shelter helps somebody")
+  expect not is_red(color_at(tab, saved.home.at + vec2(0.64, 0)))
+  tab.click("Undo")
+  look(tab)
+  expect verdict(tab) == "16,110 have no plan"
+  expect is_red(color_at(tab, saved.home.at + vec2(0.64, 0)))
+}
+
+test "a road glows under the pointer, and a tap paints it as one-way" {
+  set_time_limit(3m)
+  (tab, drill) = (open_at(0), first_drill())
+  road = drill.roads[41]
+  (from, to) = (road.points[5].at, road.points[6].at)
+  edge = from + (to - from).normalize_or_zero().perpendicular() * (road.grade.half_width + 0.12)
+  beside = edge + (edge - from) * 0.4
+  point_at(tab, from)
+  look(tab)
+  expect color_at(tab, beside).r > 130
+  press_on(tab, from)
+  look(tab)
+  painted = color_at(tab, edge)
+  expect painted.g > painted.r + 50
+  expect tab.texts(css(".tools data"))[1] == "5 left"
+  press_on(tab, from)
+  expect tab.texts(css(".tools data"))[1] == "6 left"
+}
+
+test "a drag between sites builds a causeway, and taking it down once it's used starts again" {
+  set_time_limit(3m)
+  (tab, sites) = (open_at(0), first_drill().island.sites)
+  (start, end) = (sites[12].at, sites[4].at)
+  middle = start.mix(end, 0.6)
+  look(tab)
+  before = color_at(tab, middle)
+  press_on(tab, start, to: end + 1)
+  expect tab.texts(css(".tools data"))[2] == "2.9 km left"
+  look(tab)
+  expect color_at(tab, middle).b > before.b + 30
+
+  go_to(tab, 60)
+  press_on(tab, middle)
+  wait(2s)
+  expect tab.is_visible("People were counting on that, so the drill starts again.")
+  expect (tab.texts(css("time"))[0], verdict(tab)) == ("18:00", "16,110 have no plan")
+}
+
+test "a late shelter helps fewer, until the clock goes back, and a third can't be opened" {
+  set_time_limit(3m)
+  (tab, sites) = (open_at(170), first_drill().island.sites)
+  press_on(tab, sites[5].at)
+  expect verdict(tab) == "16,110 have no plan"
+  tab.click("Back to the siren")
+  expect verdict(tab) == "9,450 have no plan"
+  press_on(tab, sites[2].at)
+  press_on(tab, sites[4].at)
+  expect tab.is_visible("There's no staff for another shelter.")
+  tab.click("Clear")
+  expect verdict(tab) == "16,110 have no plan"
+}
+
+test "a pinch that begins on a hilltop zooms, and builds nothing" {
+  set_time_limit(3m)
+  (tab, sites) = (open_at(0), first_drill().island.sites)
+  ((x, y), (end_x, end_y)) = (on_canvas(tab, sites[4].at), on_canvas(tab, sites[12].at))
+  tab.finger_down(css("canvas"), x, y)
+  tab.finger_down(css("canvas"), x + 30.0, y, finger: 2)
+  tab.finger_move(css("canvas"), end_x, end_y)
+  tab.finger_up()
+  tab.finger_up(finger: 2)
+  expect tab.is_enabled("Zoom out") and tab.is_disabled("Undo")
+}

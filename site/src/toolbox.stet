@@ -1,0 +1,39 @@
+// Says what the class can do and how much of it is left.
+import icons { Icon }
+import ./session
+
+pub view Toolbox() {
+  live works = session.drill.works
+
+  <section aria-label="Works">
+    <ul class="tools">
+      <li class="shelter">
+        <Icon name={icons.house}/>
+        <span><b>"Open a shelter"</b><small>"Tap a hilltop marked +"</small></span>
+        <data>"{@works.shelters_left()} left"</data>
+      </li>
+      <li class="reversal">
+        <Icon name={icons.chevrons_right}/>
+        <span><b>"Reverse an inbound lane"</b><small>"Tap a busy road"</small></span>
+        <data>"{@works.reversals_left()} left"</data>
+      </li>
+      <li class="causeway">
+        <Icon name={icons.pencil_line}/>
+        <span><b>"Draw a causeway"</b><small>"Drag from one dot to another"</small></span>
+        <data>"{(F64(@works.meters_left()) / 1000.0).to_fixed(1)} km left"</data>
+      </li>
+    </ul>
+    <div class="row">
+      <button
+        class="ghost"
+        disabled={not session.history.can_undo()}
+        on.click={session.undo_work()}
+      >
+        "Undo"
+      </button>
+      <button class="ghost" disabled={@works.all.is_empty()} on.click={session.clear_works()}>
+        "Clear"
+      </button>
+    </div>
+  </section>
+}
