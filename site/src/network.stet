@@ -45,6 +45,10 @@ pub fn Lane.exit(self, is_reversed: Bool) -> PlaceId {
   if is_reversed { @start } else { @end }
 }
 
+pub fn Network.lane_between(self, start: PlaceId, end: PlaceId) -> LaneId? {
+  @lanes.find_where(lane => lane.start == start and lane.end == end)
+}
+
 // Whether the group's legs are real lanes, which lead from its home to its shelter with no gap in
 // place or in time.
 pub fn Network.is_journey(self, group: Group) -> Bool {

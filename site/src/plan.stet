@@ -1,6 +1,6 @@
 // The evacuation plan. Only this module can change one, so its rules hold whatever a planner
 // proposes and whatever the class builds.
-import ./network { Group, Leg, Minute, Network, PlaceId, high_water }
+import ./network { Group, LaneId, Leg, Minute, Network, PlaceId, high_water }
 import ./timetable { LaneLog, load }
 
 pub type Refusal = no_such_journey | wrong_way | floods | nobody_left | shelter_full | no_road_space
@@ -136,15 +136,32 @@ fn Plan.admit(edit self, take group: Group) {
 // the change takes away something that one of them needs.
 pub fn Plan.revised(self, take network: Network, minute: Minute) -> Plan {
   claim if succeeds {
-    result.groups == @groups.filter(group => group.leaves_at() < minute)
+    result.groups.map(itinerary)
+      == @groups.filter(group => group.leaves_at() < minute).map(itinerary)
   }
 
   claim if succeeds { result.network == network }
 
+  // Lanes are known by their ends, since their numbers shift when a causeway is taken down.
+  new_ids = @network.lanes.map(lane => network.lane_between(lane.start, lane.end))
   var plan = Plan(network)
   for group in @groups {
-    if group.leaves_at() < minute { plan.admit(group) }
+    if group.leaves_at() < minute { plan.admit(renumbered(group, new_ids)) }
   }
 
   plan
+}
+
+spec fn itinerary(group: Group) -> (Int, Int, Int, Int, Int) {
+  (group.people, group.home, group.shelter, group.leaves_at(), group.arrives_at())
+}
+
+fn renumbered(take group: Group, new_ids: [LaneId?]) -> Group {
+  claim if succeeds { itinerary(result) == itinerary(old group) }
+
+  for edit leg in group.legs {
+    leg.lane = new_ids[leg.lane] else fail Refusal.no_such_journey
+  }
+
+  group
 }
