@@ -43,6 +43,14 @@ pub fn Aim.work(self, drill: Drill) -> Work? {
   }
 }
 
+pub fn Aim.position(self, drill: Drill) -> Vec2 {
+  match self {
+    :site(id) | :joining(_, id) => drill.island.sites[id].at
+    :road(id) => drill.roads[id].point_on_lane(0.5, true)
+    :loose(_, end) => end
+  }
+}
+
 // Where one would aim to build this work.
 pub fn Aim.of_work(work: Work) -> Aim {
   match work {

@@ -1,6 +1,7 @@
 // The map: the canvas, and what's shown over it.
 import browser
 import extra/zoomable/buttons
+import ./hint { Hint }
 import ./labels { Labels }
 import ./pointer
 import ./session
@@ -23,6 +24,7 @@ pub view IslandMap() {
     ></canvas>
     if stage.has_gpu == true {
       <Labels/>
+      if session.aim is some(aim) { <Hint aim={aim}/> }
       <buttons.Buttons
         can_zoom_in={stage.viewport.zoom < most_zoom}
         can_zoom_out={stage.viewport.zoom > 1}

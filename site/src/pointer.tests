@@ -11,6 +11,9 @@ test "a tap on a hilltop opens its shelter and clears rings, and Undo brings the
   set_time_limit(3m)
   (tab, drill) = (open_at(0), first_drill())
   hilltop = drill.island.sites[5].at
+  point_at(tab, hilltop)
+  expect tab.texts(css(".hint > *"))
+    == ["Raven Law", "It has room for 8,000.", "Open the shelter", "6,660 more would have a plan."]
   press_on(tab, hilltop)
   expect verdict(tab) == "9,450 have no plan"
   expect tab.texts(css(".tools data")) == ["1 left", "6 left", "5.0 km left"]

@@ -1,6 +1,7 @@
 // Says what the class can do and how much of it is left.
 import icons { Icon }
 import ./session
+import ./wording
 
 pub view Toolbox() {
   live works = session.drill.works
@@ -20,7 +21,7 @@ pub view Toolbox() {
       <li class="causeway">
         <Icon name={icons.pencil_line}/>
         <span><b>"Draw a causeway"</b><small>"Drag from one dot to another"</small></span>
-        <data>"{(F64(@works.meters_left()) / 1000.0).to_fixed(1)} km left"</data>
+        <data>"{wording.kilometers(@works.meters_left())} left"</data>
       </li>
     </ul>
     <div class="row">

@@ -7,10 +7,16 @@ import ./island { Island }
 pub const most_zoom: F32 = 5
 
 // The sea that's left showing round the coast.
-const margin: F32 = 3
+const margin: F32 = 4.5
 
 // At a `zoom` of 1, all that's between `low` and `high` just fits.
-pub type Viewport { size: Vec2, low: Vec2, high: Vec2, center: Vec2, pub readonly zoom: F32 = 1 }
+pub type Viewport {
+  pub readonly size: Vec2,
+  low: Vec2,
+  high: Vec2,
+  center: Vec2,
+  pub readonly zoom: F32 = 1,
+}
 
 pub fn Viewport.new(island: Island, size: Vec2) -> Viewport {
   (low, high) = island.terrain.bounds()

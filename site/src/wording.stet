@@ -1,0 +1,112 @@
+// Puts what's on the map, and what a work would do, into words.
+import ./aim { Aim }
+import ./drill { Drill }
+import ./layout
+import ./network { Minute, PlaceId, high_water }
+import ./playhead { time_of_day }
+import ./roads
+import ./routes
+import ./works { Work }
+
+pub data Caption { title: Text, facts: Text }
+
+pub type Tone = good | neutral | bad
+
+pub data Outcome { tone: Tone, text: Text }
+
+pub fn kilometers(meters: Int) -> Text { "{(F64(meters) / 1000.0).to_fixed(1)} km" }
+
+pub fn caption(drill: Drill, aim: Aim) -> Caption {
+  match aim {
+    :site(id) => site_caption(drill, id)
+    :road(id) => road_caption(drill, id)
+    :loose(_, _) => Caption {
+      title: "New causeway",
+      facts: "Let go on another dot, or on a hilltop.",
+    }
+    :joining(start, end) => causeway_caption(drill, start, end)
+  }
+}
+
+fn site_caption(drill: Drill, id: PlaceId) -> Caption {
+  (site, place) = (drill.island.sites[id], drill.plan.network.places[id])
+  match site.kind {
+    :junction => Caption { title: "Junction", facts: "Drag from here to draw a causeway." }
+    :hilltop if place.beds == 0 => Caption {
+      title: site.name,
+      facts: "It has room for {layout.opened_beds.with_commas()}.",
+    }
+    :hilltop => Caption {
+      title: site.name,
+      facts: "{drill.plan.beds_taken[id].with_commas()} of its {place.beds.with_commas()} beds are booked.",
+    }
+    :neighborhood => {
+      cut_off = time_of_day(routes.cut_off_minutes(drill.plan.network)[id])
+      Caption {
+        title: site.name,
+        facts: "{place.residents.with_commas()} residents, cut off at {cut_off}. Drag from here to draw a causeway.",
+      }
+    }
+  }
+}
+
+fn road_caption(drill: Drill, id: Size) -> Caption {
+  road = drill.roads[id]
+  capacity = road.grade.capacity
+  full = max(minutes_full(drill, id * 2), minutes_full(drill, id * 2 + 1))
+  busy = if full > 0 { " Fully booked for {full.with_noun("minute", "minutes")}." } else { "" }
+  Caption {
+    title: road.grade.label,
+    facts: "Each lane takes {capacity} a minute. {flooding(road.floods_at())}{busy}",
+  }
+}
+
+fn minutes_full(drill: Drill, lane: Size) -> Int {
+  drill.plan.logs[lane].entering.count(people => people == drill.plan.network.lanes[lane].capacity)
+}
+
+fn causeway_caption(drill: Drill, start: PlaceId, end: PlaceId) -> Caption {
+  some(:causeway(_, _, meters)) = drill.causeway_between(start, end)
+    else return Caption { title: "New causeway", facts: "These two are joined already." }
+  road = roads.causeway(drill.island.sites, start, end)
+  Caption { title: "New causeway", facts: "{kilometers(meters)}. {flooding(road.floods_at())}" }
+}
+
+fn flooding(minute: Minute) -> Text {
+  if minute == high_water { "It stays dry." } else { "It floods at {time_of_day(minute)}." }
+}
+
+// What toggling the work would do, as an order.
+pub fn order(drill: Drill, work: Work) -> Str {
+  is_there = drill.works.all.has(work)
+  match work {
+    :shelter(_) => if is_there { "Close the shelter" } else { "Open the shelter" }
+    :one_way(_, _) => if is_there { "Make it two-way again" } else { "Reverse the inbound lane" }
+    :causeway(_, _, _) => if is_there { "Take it down" } else { "Build the causeway" }
+  }
+}
+
+// Plans the evacuation with the work toggled, to see what would come of it.
+pub fn outcome(drill: Drill, work: Work, minute: Minute) -> Outcome {
+  changed = drill.toggled(work, minute) catch shortage {
+    return Outcome { tone: :bad, text: shortage.message }
+  }
+
+  if changed.revised_at < minute {
+    return Outcome { tone: :neutral, text: "The drill would start again." }
+  }
+
+  of_gain(drill.without_a_plan() - changed.without_a_plan())
+}
+
+pub fn of_gain(gain: Int) -> Outcome {
+  if gain > 0 {
+    return Outcome { tone: :good, text: "{gain.with_commas()} more would have a plan." }
+  }
+
+  if gain < 0 {
+    return Outcome { tone: :bad, text: "{(-gain).with_commas()} fewer would have a plan." }
+  }
+
+  Outcome { tone: :neutral, text: "It wouldn't change how many have a plan." }
+}

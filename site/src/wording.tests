@@ -1,0 +1,23 @@
+import ./island { Island }
+
+test "an outcome says what the work would gain, lose or run short of" {
+  drill = Drill(Island(24))
+  opened = drill.toggled(:shelter(5), 0)
+  expect outcome(drill, :shelter(5), 0).text == "6,660 more would have a plan."
+  expect outcome(drill, :shelter(5), 175).tone == :neutral
+  expect outcome(opened, :shelter(5), 0).text == "6,660 fewer would have a plan."
+  expect outcome(opened, :shelter(5), 50).text == "The drill would start again."
+  expect outcome(drill, :causeway(6, 7, 5100), 0).text == "There isn't enough causeway left."
+  expect [order(drill, :shelter(5)), order(opened, :shelter(5))]
+    == ["Open the shelter", "Close the shelter"]
+}
+
+test "a road's caption has its capacity and the time at which it floods" {
+  drill = Drill(Island(24))
+  lane = drill.plan.network.lanes[41 * 2]
+  expect caption(drill, :road(41)).facts.starts_with(
+    "Each lane takes {lane.capacity} a minute. It floods at {time_of_day(lane.floods_at)}. Fully booked for "
+  )
+  expect caption(drill, :joining(lane.start, lane.end)).facts == "These two are joined already."
+  expect caption(drill, :joining(12, 4)).facts.starts_with("2.1 km. It floods at ")
+}
