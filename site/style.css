@@ -18,6 +18,14 @@
 html, body { height: 100%; margin: 0; background: var(--chrome); }
 
 main {
+  --background: var(--chrome);
+  --card: var(--chrome);
+  --popover: #13223b;
+  --muted: #13223b;
+  --secondary: #1d2d47;
+  --accent: #1d2d47;
+  --border: var(--rule);
+  --muted-foreground: var(--faint);
   display: grid;
   grid-template: "map panel" minmax(0, 1fr) "timeline panel" auto / minmax(0, 1fr) 340px;
   height: 100dvh;

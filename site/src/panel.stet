@@ -1,5 +1,6 @@
 // The panel beside the map.
 import ./atlas { Chart }
+import ./board { Board }
 import ./session
 import ./toolbox { Toolbox }
 
@@ -13,6 +14,7 @@ pub view Panel() {
     </header>
     <Headcount/>
     <Toolbox/>
+    <Board/>
   </aside>
 }
 

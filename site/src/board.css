@@ -1,0 +1,10 @@
+.board { flex: none; margin: 0 -6px; font-size: 12px; }
+.board :global(table) { font-size: inherit; }
+.board :global(:is(td, th)) { height: auto; padding: 4px 6px; font-size: inherit; white-space: nowrap; }
+svg { display: block; width: 100%; min-width: 84px; height: 15px; border-radius: 2px; background: #13223b; }
+polygon { fill: var(--moving); }
+.water { fill: #175a99; }
+.now { fill: white; }
+.passed { color: var(--water); }
+b { color: var(--no-plan); }
+.board :global(:is(div, table, thead, tr, th)) { --row-background: var(--chrome); background-color: var(--chrome); }
