@@ -21,7 +21,7 @@ pub view Hint(aim: Aim) {
 }
 
 // It opens toward the middle of the map, so that it stays on it.
-view Card(at: Vec2, children: view()) {
+pub view Card(at: Vec2, children: view()) {
   live point = stage.viewport.to_screen(at).to_f64()
   live middle = stage.viewport.size.to_f64() / 2.0
 

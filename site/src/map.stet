@@ -6,6 +6,7 @@ import ./labels { Labels }
 import ./pointer
 import ./session
 import ./stage
+import ./suggestion { Suggestion }
 import ./viewport { most_zoom }
 
 pub view IslandMap() {
@@ -24,6 +25,7 @@ pub view IslandMap() {
     ></canvas>
     if stage.has_gpu == true {
       <Labels/>
+      if suggestion.work is some(work) { <Suggestion offered={work}/> }
       if session.aim is some(aim) { <Hint aim={aim}/> }
       <buttons.Buttons
         can_zoom_in={stage.viewport.zoom < most_zoom}

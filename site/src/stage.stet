@@ -2,12 +2,14 @@
 import browser
 import gpu
 import graphics
-import shading { Vec2, gray, vec2 }
+import shading { Vec2, gray, srgb, vec2 }
 import extra/gestures { Motion }
+import ./aim { Aim }
 import ./ground
 import ./highlight
 import ./scene { Scene }
 import ./session
+import ./suggestion
 import ./tide
 import ./viewport { Viewport }
 import ./world { World }
@@ -22,9 +24,17 @@ live aim_glows = if session.aim is some(aim) {
   []
 }
 
+live suggestion_glows = if suggestion.work is some(work) {
+  highlight.glows(session.drill, Aim.of_work(work), srgb(0xffc94d))
+} else {
+  []
+}
+
 pub fn draw_on(canvas: HTMLCanvasElement) { @screen = canvas }
 
 pub fn follow(motion: Motion) { @viewport.follow(motion) }
+
+pub fn show_all() { @viewport.zoom_by(0.0) }
 
 pub fn zoom_by(scale: F64) { @viewport.zoom_by(scale) }
 
@@ -57,7 +67,7 @@ task draw {
     graphics.resize_to_display(canvas)
     resized = @viewport.resized(size_of(canvas))
     if resized != @viewport { @viewport = resized }
-    world.draw(canvas, session.drill, @aim_glows, scene_at(canvas, now))
+    world.draw(canvas, session.drill, @suggestion_glows + @aim_glows, scene_at(canvas, now))
   }
 }
 

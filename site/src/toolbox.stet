@@ -1,6 +1,7 @@
 // Says what the class can do and how much of it is left.
 import icons { Icon }
 import ./session
+import ./suggestion
 import ./wording
 
 pub view Toolbox() {
@@ -25,6 +26,14 @@ pub view Toolbox() {
       </li>
     </ul>
     <div class="row">
+      <button
+        class="primary"
+        disabled={session.without_a_plan == 0}
+        aria-busy={suggestion.ask.running}
+        on.click={suggestion.ask()}
+      >
+        "Suggest"
+      </button>
       <button
         class="ghost"
         disabled={not session.history.can_undo()}

@@ -1,0 +1,3 @@
+.suggestion { pointer-events: auto; }
+p { margin: 0 0 8px; color: var(--faint); }
+.good { color: var(--sheltered); }

@@ -1,0 +1,31 @@
+import shading { vec2 }
+import test_tabs { becomes_true, css }
+import ./viewer { color_at, first_drill, look, open_at, verdict }
+
+with test_tabs
+
+test "a suggestion is marked on the map, and does what it says" {
+  set_time_limit(3m)
+  tab = open_at(0)
+  tab.click("Zoom in")
+  tab.click("Suggest")
+  expect becomes_true(60s, () => tab.is_visible("Do it"))
+  expect tab.texts(css(".suggestion > :is(b, p)"))
+    == ["Open the shelter", "6,660 more would have a plan."]
+  look(tab)
+  glow = color_at(tab, first_drill().island.sites[5].at + vec2(0, -2.48))
+  expect glow.r > 170 and glow.r > glow.b + 50
+  tab.click("Do it")
+  expect verdict(tab) == "9,450 have no plan"
+  expect not tab.is_visible("Do it")
+}
+
+test "when it's too late for any work, the adviser says so" {
+  set_time_limit(3m)
+  tab = open_at(175)
+  tab.click("Suggest")
+  expect becomes_true(
+    60s,
+    () => tab.is_visible("No single work would help now. Go back to the siren, or undo one."),
+  )
+}
