@@ -1,12 +1,38 @@
 // The page: a map, a timeline under it and a panel beside it.
+import widgets/shortcuts { Command }
 import widgets/toasts
 import widgets/tooltips
 import ./map { IslandMap }
 import ./panel { Panel }
+import ./session
+import ./suggestion
 import ./timeline { Timeline }
 
+type Shortcut = pause | rewind | suggest | undo
+
+const commands = [
+  Command { id: Shortcut.pause, label: "Pause or play", keys: "p" },
+  Command { id: Shortcut.rewind, label: "Back to the siren", keys: "r" },
+  Command { id: Shortcut.suggest, label: "Suggest a work", keys: "s" },
+  Command { id: Shortcut.undo, label: "Undo", keys: "mod+z" },
+]
+
+var listener = shortcuts.Listener()
+
+fn run(shortcut: Shortcut) {
+  match shortcut {
+    :pause => session.toggle_pause()
+    :rewind => session.rewind()
+    :suggest => if session.without_a_plan > 0 { suggestion.ask() }
+    :undo => session.undo_work()
+  }
+}
+
 view Page() {
-  <main class="dark">
+  <main
+    class="dark"
+    on.keydown={if @listener.press(event, commands) is some(shortcut) { run(shortcut) }}
+  >
     <IslandMap/>
     <Timeline/>
     <Panel/>

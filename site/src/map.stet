@@ -1,6 +1,7 @@
 // The map: the canvas, and what's shown over it.
 import browser
 import extra/zoomable/buttons
+import ./finale { Finale }
 import ./hint { Hint }
 import ./labels { Labels }
 import ./pointer
@@ -35,5 +36,6 @@ pub view IslandMap() {
     } else if stage.has_gpu == false {
       <p class="notice">"This page needs WebGPU."</p>
     }
+    if session.is_at_high_water { <Finale/> }
   </div>
 }

@@ -21,3 +21,5 @@ dl { display: grid; grid-template-columns: repeat(3, 1fr); gap: 8px; margin: 0; 
 dl div { display: block; padding-top: 4px; border-top: 3px solid var(--tone); }
 dt { color: var(--faint); font-size: 0.8rem; }
 dd { margin: 0; font-size: 1.15rem; font-weight: 600; line-height: 1.2; }
+
+.key { margin: 0; color: var(--faint); font-size: 0.8rem; }

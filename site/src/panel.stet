@@ -15,6 +15,10 @@ pub view Panel() {
     <Headcount/>
     <Toolbox/>
     <Board/>
+    <p class="key">
+      "Each light is ten people, and a ringed home has no plan. A work only helps those who are still "
+      "at home, so go back to the siren to get the most from it."
+    </p>
   </aside>
 }
 

@@ -21,10 +21,11 @@ pub var edition = 0
 
 pub live minute = @playhead.next_minute()
 pub live open_minute = @playhead.open_minute()
+pub live is_at_high_water = @playhead.is_at_high_water()
 pub live counted = census.count(@drill.plan, @minute)
 pub live without_a_plan = @drill.without_a_plan()
 
-live quiet_from: Minute = @drill.plan.groups.map(group => group.arrives_at()).max() else 0
+pub live last_arrival: Minute = @drill.plan.groups.map(group => group.arrives_at()).max() else 0
 
 task run_clock {
   var last_frame = await Window.next_frame()
@@ -32,7 +33,7 @@ task run_clock {
     now = await Window.next_frame()
 
     // A hidden tab gets no frames, so the gap is limited.
-    @playhead.advance(min(now - last_frame, 250.0) / 1000.0, @quiet_from)
+    @playhead.advance(min(now - last_frame, 250.0) / 1000.0, @last_arrival)
     last_frame = now
     replan_if_earlier()
   }

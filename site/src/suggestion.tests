@@ -1,6 +1,6 @@
 import shading { vec2 }
 import test_tabs { becomes_true, css }
-import ./viewer { color_at, first_drill, look, open_at, verdict }
+import ./viewer { color_at, first_drill, go_to, look, open_at, verdict }
 
 with test_tabs
 
@@ -28,4 +28,20 @@ test "when it's too late for any work, the adviser says so" {
     60s,
     () => tab.is_visible("No single work would help now. Go back to the siren, or undo one."),
   )
+}
+
+test "following every suggestion from the siren gets everyone to a shelter" {
+  set_time_limit(5m)
+  tab = open_at(0)
+  tab.set_frame_rate(60)
+  while tab.is_enabled("Suggest") {
+    tab.click("Suggest")
+    expect becomes_true(10s, () => tab.is_visible("Do it"))
+    tab.click("Do it")
+  }
+
+  expect verdict(tab) == "Everyone has a plan"
+  go_to(tab, 180)
+  expect tab.texts(css(".finale :is(h2, p)"))
+    == ["60,000 are safe at high water", "That's everyone. The last of them came in at 20:03."]
 }

@@ -21,6 +21,7 @@ pub view Timeline() {
         class="icon ghost"
         aria-label="Back to the siren"
         data-tip="Back to the siren, keeping your works"
+        data-tip-keys="R"
         on.click={session.rewind()}
       >
         <Icon name={icons.skip_back}/>
@@ -28,6 +29,8 @@ pub view Timeline() {
       <button
         class="icon"
         aria-label={if @is_paused { "Play" } else { "Pause" }}
+        data-tip="Pause or play"
+        data-tip-keys="P"
         on.click={session.toggle_pause()}
       >
         <Icon name={if @is_paused { icons.play } else { icons.pause }}/>

@@ -40,3 +40,15 @@ test "another island starts from its own siren" {
   expect tab.texts(css("time")) == ["18:00"]
   expect tab.texts(css(".verdict")) == ["12,190 have no plan"]
 }
+
+test "keys pause the clock and send it back" {
+  tab = open_tab("/")
+  tab.set_frame_rate(10)
+  wait(12s)
+  tab.press("p")
+  wait(5s)
+  expect tab.texts(css("time")) == ["18:10"]
+  tab.press("r")
+  wait(1s)
+  expect tab.texts(css("time")) == ["18:00"]
+}

@@ -30,6 +30,8 @@ pub view Toolbox() {
         class="primary"
         disabled={session.without_a_plan == 0}
         aria-busy={suggestion.ask.running}
+        data-tip="Find the work that would help most"
+        data-tip-keys="S"
         on.click={suggestion.ask()}
       >
         "Suggest"
