@@ -1,6 +1,6 @@
 // What the GPU draws. Each test looks at the picture where the rules say that something should be.
-import shading { vec2 }
-import test_tabs { css, open_tab, wait }
+import shading { Vec2, vec2 }
+import test_tabs { BrowserTab, css, open_tab, wait }
 import ./home_art
 import ./lights
 import ./viewer { color_at, first_drill, go_to, is_red, is_water, look, open_at }
@@ -82,16 +82,24 @@ test "the roads are dark at the siren, and then have a light wherever people are
   expect sample.all(at => color_at(tab, at).r > 180)
 }
 
-test "an open shelter shows a house and a gauge that fills, and a closed one doesn't" {
+fn has_lanterns(tab: BrowserTab, hilltop: Vec2) -> Bool {
+  any k in 0..12 {
+    color_at(tab, hilltop + shading.direction(F32(k) * 0.07) * 4.34).r > 175
+  }
+}
+
+test "an open shelter shows a house, a gauge and a camp that grow, and a closed one doesn't" {
   set_time_limit(2m)
   (tab, sites) = (open_at(0), first_drill().island.sites)
   look(tab)
   expect color_at(tab, sites[0].at + vec2(0.4, -0.3)).r > 220
   expect color_at(tab, sites[5].at + vec2(0.5, -0.5)).r < 60
   expect color_at(tab, sites[0].at + vec2(1.8, 0)).g < 140
+  expect not has_lanterns(tab, sites[0].at)
   go_to(tab, 180)
   look(tab)
   expect color_at(tab, sites[0].at + vec2(1.8, 0)).g > 220
+  expect has_lanterns(tab, sites[0].at)
 }
 
 test "the picture comes back after the GPU is lost" {

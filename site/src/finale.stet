@@ -17,7 +17,7 @@ pub view Finale() {
         </p>
       }
     </div>
-    <button class.primary={session.without_a_plan > 0} on.click={session.rewind()}>
+    <button class.primary={session.without_a_plan > 0} on.click={session.run_again()}>
       "Run it again"
     </button>
     <button class.primary={session.without_a_plan == 0} on.click={session.choose(@next)}>

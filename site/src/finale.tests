@@ -20,3 +20,12 @@ test "the result leads on to the next island" {
   tab.click("Next island")
   expect (tab.value("Island"), verdict(tab)) == ("long_ebb", "12,170 have no plan")
 }
+
+test "running it again starts a paused clock" {
+  tab = open_tab("/")
+  tab.set_frame_rate(4)
+  tab.click("Pause")
+  go_to(tab, 180)
+  tab.click("Run it again")
+  expect becomes_true(20s, () => tab.texts(css("time")) == ["18:05"])
+}

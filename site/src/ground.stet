@@ -50,9 +50,14 @@ pub fn color_at(pixel: Fragment, relief: Texture, scene: Scene) -> Rgb {
   rise = max(slope.length(), 0.03) * scene.pixel
   land = land_color(at, height, here.a, scene) * lighting(slope) * contours(height, rise)
   depth = scene.tide - height
-  dry = land.mix(shallows * 0.3, damp(depth))
+  dry = (land * daylight(scene)).mix(shallows * 0.3, damp(depth))
   if depth < -rise { return dry }
   dry.mix(sea_color(at, land, depth, rise, scene), smoothstep(-rise, rise, depth))
+}
+
+// The drill begins at sunset, and night falls as the tide rises.
+fn daylight(scene: Scene) -> Rgb {
+  rgb(1.25, 1.1, 0.95).mix(rgb(0.5, 0.62, 0.85), smoothstep(0, 110, scene.minute))
 }
 
 // Ground darkens to blue in the last minutes before it floods.

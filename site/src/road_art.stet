@@ -97,7 +97,7 @@ fn Strip.trim(self, scene: Scene) -> Rgb {
   usual = if @is_causeway { concrete } else { paint.mix(mint, abs(@flow)) }
   minutes_left = @floods_at - scene.minute
   alarm = smoothstep(12, 8, minutes_left) * (0.65 + sin(scene.seconds * 5) * 0.35)
-  if minutes_left > 0 { usual.mix(warning, alarm) } else { usual * 0.25 }
+  if minutes_left > 0 { usual.mix(warning, alarm) } else { usual * 0.5 }
 }
 
 // The distance to the nearest of a row of lines that are `spacing` apart.

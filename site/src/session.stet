@@ -100,6 +100,11 @@ pub fn rewind() {
   replan_if_earlier()
 }
 
+pub fn run_again() {
+  rewind()
+  @playhead.is_paused = false
+}
+
 pub fn jump_to(wanted: Int) {
   @playhead.jump_to(wanted.clamp(0, high_water))
   replan_if_earlier()

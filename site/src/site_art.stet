@@ -1,7 +1,10 @@
 // Draws the junctions, and the shelters with a gauge of their beds.
 import graphics { Fragment }
 import math { tau }
-import shading { Quad, Rgb, Rgba, Vec2, abs, exp, fract, mix, sin, smoothstep, srgb, step }
+import shading {
+  Quad, Rgb, Rgba, Vec2, abs, direction, exp, fract, mix, modulo, random, round, sin, smoothstep,
+  sqrt, srgb, step,
+}
 import ./census
 import ./drill { Drill }
 import ./network { Minute }
@@ -13,13 +16,23 @@ const safe = srgb(0x7dffb0)
 const hearth = srgb(0xffe2a8)
 
 pub const shelter_radius: F32 = 2.3
+const lantern_spacing: F32 = 0.62
 
 // `booked` and `filled` are shares of a shelter's beds.
-pub data Marker { at: Vec2, height: F32, is_hilltop: Bool, is_open: Bool, booked: F32, filled: F32 }
+pub data Marker {
+  at: Vec2,
+  height: F32,
+  is_hilltop: Bool,
+  is_open: Bool,
+  booked: F32,
+  filled: F32,
+  people: F32,
+}
 
 pub fn markers(drill: Drill, minute: Minute) -> List<Marker> {
   List.filled_by(drill.island.sites.size, id => {
     (site, beds) = (drill.island.sites[id], drill.plan.network.places[id].beds)
+    people = if beds > 0 { F32(census.sheltered_at(drill.plan, id, minute)) } else { 0 }
     share = 1 / F32(max(beds, 1))
     Marker {
       at: site.at,
@@ -27,7 +40,8 @@ pub fn markers(drill: Drill, minute: Minute) -> List<Marker> {
       is_hilltop: site.kind == :hilltop,
       is_open: beds > 0,
       booked: F32(drill.plan.beds_taken[id]) * share,
-      filled: if beds > 0 { F32(census.sheltered_at(drill.plan, id, minute)) * share } else { 0 },
+      filled: people * share,
+      people,
     }
   })
 }
@@ -43,11 +57,26 @@ pub fn Marker.color_at(self, pixel: Fragment, scene: Scene) -> Rgba {
 
   // A shelter lights up its hill as it fills.
   distance = offset.length()
-  warmth = if @is_open { 0.12 + @filled * 0.5 } else { 0 }
-  glow = hearth * (warmth * exp(-distance * 0.42) * smoothstep(12, 6, distance))
+  warmth = if @is_open { 0.1 + @filled * 0.25 } else { 0 }
+  glow =
+    hearth * (warmth * exp(-distance * 0.42) * smoothstep(12, 6, distance) + @camp(offset, scene))
   face = if @is_open { @open_face(offset, scene) } else { closed_face(offset, scene) }
   inside = scene.cover(distance - shelter_radius)
   glow.mix(face, inside).with_alpha(inside)
+}
+
+// Lanterns spread out from a shelter in rings, over an area that grows with the people in it.
+fn Marker.camp(self, offset: Vec2, scene: Scene) -> F32 {
+  ring = round(offset.length() / lantern_spacing)
+  in_ring = max(ring * 6, 1)
+  seat = round(offset.y.atan2(offset.x) / tau * in_ring)
+  chance = random((ring * 200 + modulo(seat, in_ring)).to_int_clamped(0, 99_999))
+  lantern =
+    direction(seat / in_ring * tau) * (ring * lantern_spacing) + direction(chance * 90) * 0.14
+  reach = sqrt(shelter_radius * shelter_radius + @people / 900)
+  if (ring + chance) * lantern_spacing > reach { return 0 }
+  scene.cover((offset - lantern).length() - 0.1)
+    * (0.75 + sin(scene.seconds * 2 + chance * 40) * 0.25)
 }
 
 fn Marker.junction(self, offset: Vec2, scene: Scene) -> Rgba {

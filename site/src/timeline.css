@@ -25,5 +25,5 @@
 .scrubber input { appearance: none; padding: 0; border: 0; background: none; cursor: ew-resize; }
 .scrubber input::-webkit-slider-runnable-track { height: 100%; background: none; }
 .scrubber input::-moz-range-track, .scrubber input::-moz-range-progress { background: none; }
-.scrubber input::-webkit-slider-thumb { appearance: none; margin-top: -4px; border: 0; width: 4px; height: 54px; border-radius: 2px; background: white; }
+.scrubber input::-webkit-slider-thumb { appearance: none; margin-top: -4px; border: 0; box-shadow: none; width: 4px; height: 54px; border-radius: 2px; background: white; }
 .scrubber input::-moz-range-thumb { width: 4px; height: 54px; border: 0; border-radius: 2px; background: white; }
