@@ -102,6 +102,15 @@ test "an open shelter shows a house, a gauge and a camp that grow, and a closed 
   expect has_lanterns(tab, sites[0].at)
 }
 
+test "a junction is a dark dot in a pale ring" {
+  set_time_limit(2m)
+  tab = open_at(0)
+  look(tab)
+  for site in first_drill().island.sites.filter(one => one.kind == :junction) {
+    expect color_at(tab, site.at).g < 50 and color_at(tab, site.at + vec2(0.55, 0)).g > 90
+  }
+}
+
 test "the picture comes back after the GPU is lost" {
   set_time_limit(2m)
   tab = open_at(0)

@@ -1,6 +1,7 @@
 import ./adviser { Search }
 import ./drill { Drill }
 import ./island { Island }
+import ./tide
 
 test "each island starts with people left out, and the adviser's works give everyone a plan" {
   set_time_limit(2m)
@@ -19,4 +20,21 @@ test "each island starts with people left out, and the adviser's works give ever
   expect drill.works.all.any(work => work is :shelter(_))
   expect drill.works.all.any(work => work is :one_way(_, _))
   expect drill.works.all.any(work => work is :causeway(_, _, _))
+}
+
+// This goes by the heights that are drawn, and not by the flood times that the plan was given.
+test "on each island, with works, the last of every group is across before its road is wet" {
+  var drill = Drill(Island(Chart.all[each(0..Chart.all.size)].seed))
+  for minute in [0, 5, 10, 15, 20] {
+    var search = Search(drill, minute)
+    while search.try_next(drill) {}
+    if search.best is some(advice) { drill = drill.toggled(advice.work, minute) }
+  }
+
+  for group in drill.plan.groups {
+    for leg in group.legs {
+      water = tide.level(F32(leg.exits + 1))
+      expect drill.roads[leg.lane / 2].points.all(point => point.height > water - 0.0001)
+    }
+  }
 }

@@ -13,3 +13,5 @@ test "the board begins with the neighborhood that's cut off first, and can be so
   expect tab.texts(css(".board tbody tr"))[0].starts_with("Reedham")
   expect tab.texts(css(".board b"))[..2] == ["3,480", "3,360"]
 }
+
+expect skyline([50, 0, 999]) == "0,200 0,150 1,150 1,200 2,200 2,0 3,0"

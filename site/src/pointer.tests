@@ -1,6 +1,7 @@
 import shading { vec2 }
 import test_tabs { css, wait }
 import ./home_art
+import ./lights
 import ./viewer {
   color_at, first_drill, go_to, is_red, look, on_canvas, open_at, point_at, press_on, verdict,
 }
@@ -30,7 +31,7 @@ test "a tap on a hilltop opens its shelter and clears rings, and Undo brings the
   expect is_red(color_at(tab, saved.home.at + vec2(0.64, 0)))
 }
 
-test "a road glows under the pointer, and a tap paints it as one-way" {
+test "a road glows under the pointer, and a tap makes it one-way, with green lights" {
   set_time_limit(3m)
   (tab, drill) = (open_at(0), first_drill())
   road = drill.roads[41]
@@ -45,6 +46,12 @@ test "a road glows under the pointer, and a tap paints it as one-way" {
   painted = color_at(tab, edge)
   expect painted.g > painted.r + 50
   expect tab.texts(css(".tools data"))[1] == "5 left"
+  go_to(tab, 15)
+  look(tab)
+  reversed = lights.at_minute(drill.toggled(drill.work_on_road(41), 0), 15)
+    .filter(light => light.is_reversed)
+  lit = color_at(tab, reversed[reversed.size / 2].at)
+  expect lit.g > 230 and lit.g > lit.r
   press_on(tab, from)
   expect tab.texts(css(".tools data"))[1] == "6 left"
 }

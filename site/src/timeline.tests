@@ -52,3 +52,10 @@ test "keys pause the clock and send it back" {
   wait(1s)
   expect tab.texts(css("time")) == ["18:00"]
 }
+
+test "the chart rises to the people who end up sheltered, under a band for those left out" {
+  tab = open_tab("/")
+  points = tab.attribute(css("polygon.sheltered"), "points") else ""
+  expect points.starts_with("0,60000 0,60000 ") and points.ends_with(" 180,16110 180,60000")
+  expect tab.attribute(css("rect.no-plan"), "height") == "16110"
+}
