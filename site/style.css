@@ -43,3 +43,6 @@ main {
 }
 
 .toasts { --toasts-inset: 12px 352px auto auto; }
+
+/* The pointer passes through a card, to the map under it. */
+.map-card { border-radius: 8px; padding: 9px 12px; border: 1px solid #34496b; background: #091426ee; pointer-events: none; }

@@ -1,5 +1,6 @@
 // A card beside whatever is aimed at, which says what it is and what a work there would do.
 import shading { Vec2 }
+import widgets/floating
 import ./aim { Aim }
 import ./session
 import ./stage
@@ -10,7 +11,7 @@ pub view Hint(aim: Aim) {
   live work = aim.work(session.drill)
   live outcome = @work.map(one => wording.outcome(session.drill, one, session.open_minute))
 
-  <Card at={aim.position(session.drill)}>
+  <Card id="hint" at={aim.position(session.drill)}>
     <b>{@caption.title}</b>
     <p class="facts">{@caption.facts}</p>
     if @work is some(work) and @outcome is some(outcome) {
@@ -20,18 +21,16 @@ pub view Hint(aim: Aim) {
   </Card>
 }
 
-// It opens toward the middle of the map, so that it stays on it.
-pub view Card(at: Vec2, children: view()) {
+// The map is at the window's top left corner, so a point on it is the same point in the window.
+pub view Card(id: HtmlName, at: Vec2, children: view()) {
   live point = stage.viewport.to_screen(at).to_f64()
-  live middle = stage.viewport.size.to_f64() / 2.0
 
-  <div
-    class="hint"
-    class.leftward={@point.x > @middle.x}
-    class.upward={@point.y > @middle.y}
-    style.--x="{@point.x.round()}px"
-    style.top="{@point.y.round()}px"
+  <floating.Panel
+    id={id}
+    anchor={:point(@point.x, @point.y)}
+    placement={floating.Placement { side: :top, align: :center, gap: 34 }}
+    popup_class="map-card"
   >
-    children()
-  </div>
+    <div class="hint">children()</div>
+  </floating.Panel>
 }

@@ -43,7 +43,7 @@ pub action ask() {
 pub view Suggestion(offered: Work) {
   live outcome = wording.outcome(session.drill, offered, session.open_minute)
 
-  <Card at={Aim.of_work(offered).position(session.drill)}>
+  <Card id="suggestion" at={Aim.of_work(offered).position(session.drill)}>
     <div class="suggestion" role="status">
       <b>{wording.order(session.drill, offered)}</b>
       <p class.good={@outcome.tone == :good}>{@outcome.text}</p>
