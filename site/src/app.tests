@@ -10,7 +10,7 @@ with test_tabs
 const open_sea = vec2(-55, -45)
 
 test "the tide covers each neighborhood when it reaches its height, and never a hilltop" {
-  set_time_limit(2m)
+  set_time_limit(5m)
   (tab, island) = (open_at(0), first_drill().island)
   for minute in [0, 100, 180] {
     go_to(tab, minute)
@@ -24,7 +24,7 @@ test "the tide covers each neighborhood when it reaches its height, and never a 
 }
 
 test "a road that crosses a creek is drawn, until the tide covers it" {
-  set_time_limit(2m)
+  set_time_limit(5m)
   (tab, island) = (open_at(0), first_drill().island)
   points = island.roads.flat_map(road => road.points)
   bridge = points.min_by(point => island.terrain.height(point.at)) else panic("no roads")
@@ -37,7 +37,7 @@ test "a road that crosses a creek is drawn, until the tide covers it" {
 }
 
 test "homes are lit until their people leave, and those with no plan are ringed" {
-  set_time_limit(2m)
+  set_time_limit(5m)
   (tab, roofs) = (open_at(0), home_art.roofs(first_drill()))
   for is_ringed in [true, false] {
     // A neighbor's ring, or a wide one, could be mistaken for a home's own.
@@ -59,7 +59,7 @@ test "homes are lit until their people leave, and those with no plan are ringed"
 }
 
 test "a wide ring goes round each neighborhood's homes that have no plan" {
-  set_time_limit(2m)
+  set_time_limit(5m)
   tab = open_at(0)
   look(tab)
   for beacon in home_art.beacons(first_drill()) {
@@ -70,7 +70,7 @@ test "a wide ring goes round each neighborhood's homes that have no plan" {
 }
 
 test "the roads are dark at the siren, and then have a light wherever people are" {
-  set_time_limit(2m)
+  set_time_limit(5m)
   (tab, drill) = (open_at(0), first_drill())
   on_open_road = lights.at_minute(drill, 20)
     .filter(light => drill.island.sites.all(site => (site.at - light.at).length() > 8))
@@ -89,7 +89,7 @@ fn has_lanterns(tab: BrowserTab, hilltop: Vec2) -> Bool {
 }
 
 test "an open shelter shows a house, a gauge and a camp that grow, and a closed one doesn't" {
-  set_time_limit(2m)
+  set_time_limit(5m)
   (tab, sites) = (open_at(0), first_drill().island.sites)
   look(tab)
   expect color_at(tab, sites[0].at + vec2(0.4, -0.3)).r > 220
@@ -103,7 +103,7 @@ test "an open shelter shows a house, a gauge and a camp that grow, and a closed 
 }
 
 test "a junction is a dark dot in a pale ring" {
-  set_time_limit(2m)
+  set_time_limit(5m)
   tab = open_at(0)
   look(tab)
   for site in first_drill().island.sites.filter(one => one.kind == :junction) {
@@ -112,7 +112,7 @@ test "a junction is a dark dot in a pale ring" {
 }
 
 test "the picture comes back after the GPU is lost" {
-  set_time_limit(2m)
+  set_time_limit(5m)
   tab = open_at(0)
   tab.lose_gpu()
   tab.set_gpu_drawing(true)

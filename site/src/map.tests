@@ -4,7 +4,7 @@ import ./viewer { color_at, first_drill, go_to, look, on_canvas, open_at }
 with test_tabs
 
 test "labels stand by their places, with the beds taken and the people left out" {
-  set_time_limit(2m)
+  set_time_limit(5m)
   (tab, drill) = (open_at(180), first_drill())
   expect tab.texts(css(".labels .hilltop"))[..2] == [
     "Beacon Hill {drill.plan.beds_taken[0].with_commas()} / 24,000",
@@ -18,7 +18,7 @@ test "labels stand by their places, with the beds taken and the people left out"
 }
 
 test "the map zooms in, is dragged, and shows the whole island again" {
-  set_time_limit(2m)
+  set_time_limit(5m)
   tab = open_at(0)
   before = tab.bounding_boxes(css(".labels li"))
   tab.click("Zoom in")

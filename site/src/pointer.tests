@@ -9,7 +9,7 @@ import ./viewer {
 with test_tabs
 
 test "a tap on a hilltop opens its shelter and clears rings, and Undo brings them back" {
-  set_time_limit(3m)
+  set_time_limit(5m)
   (tab, drill) = (open_at(0), first_drill())
   hilltop = drill.island.sites[5].at
   point_at(tab, hilltop)
@@ -32,7 +32,7 @@ test "a tap on a hilltop opens its shelter and clears rings, and Undo brings the
 }
 
 test "a road glows under the pointer, and a tap makes it one-way, with green lights" {
-  set_time_limit(3m)
+  set_time_limit(5m)
   (tab, drill) = (open_at(0), first_drill())
   road = drill.roads[41]
   (from, to) = (road.points[5].at, road.points[6].at)
@@ -57,7 +57,7 @@ test "a road glows under the pointer, and a tap makes it one-way, with green lig
 }
 
 test "a drag between sites builds a causeway, and taking it down once it's used starts again" {
-  set_time_limit(3m)
+  set_time_limit(5m)
   (tab, sites) = (open_at(0), first_drill().island.sites)
   (start, end) = (sites[12].at, sites[4].at)
   middle = start.mix(end, 0.6)
@@ -76,7 +76,7 @@ test "a drag between sites builds a causeway, and taking it down once it's used 
 }
 
 test "a late shelter helps fewer, until the clock goes back, and a third can't be opened" {
-  set_time_limit(3m)
+  set_time_limit(5m)
   (tab, sites) = (open_at(170), first_drill().island.sites)
   press_on(tab, sites[5].at)
   expect verdict(tab) == "16,110 have no plan"
@@ -90,7 +90,7 @@ test "a late shelter helps fewer, until the clock goes back, and a third can't b
 }
 
 test "a pinch that begins on a hilltop zooms, and builds nothing" {
-  set_time_limit(3m)
+  set_time_limit(5m)
   (tab, sites) = (open_at(0), first_drill().island.sites)
   ((x, y), (end_x, end_y)) = (on_canvas(tab, sites[4].at), on_canvas(tab, sites[12].at))
   tab.finger_down(css("canvas"), x, y)

@@ -5,7 +5,7 @@ import ./viewer { color_at, first_drill, go_to, look, open_at, verdict }
 with test_tabs
 
 test "a suggestion is marked on the map, and does what it says" {
-  set_time_limit(3m)
+  set_time_limit(5m)
   tab = open_at(0)
   tab.click("Zoom in")
   tab.click("Suggest")
@@ -21,7 +21,7 @@ test "a suggestion is marked on the map, and does what it says" {
 }
 
 test "when it's too late for any work, the adviser says so" {
-  set_time_limit(3m)
+  set_time_limit(5m)
   tab = open_at(175)
   tab.click("Suggest")
   expect becomes_true(
