@@ -1,7 +1,11 @@
 // The evacuation plan. Only this module can change one, so its rules hold whatever a planner
 // proposes and whatever the class builds.
 import ./network { Group, LaneId, Leg, Minute, Network, PlaceId, high_water }
-import ./timetable { LaneLog, load }
+import ./rules {
+  bound_for, can_take, coming_from, departure, follows_the_signs, is_busy, is_unbroken, never_meet,
+  traffic,
+}
+import ./timetable { LaneLog }
 
 pub type Refusal = no_such_journey | wrong_way | floods | nobody_left | shelter_full | no_road_space
 
@@ -16,9 +20,9 @@ pub type Plan {
   claim @unplanned.size == @network.places.size and @beds_taken.size == @network.places.size
   claim @logs.size == @network.lanes.size
   // Every group has an unbroken route from its home to its shelter.
-  claim every group in @groups { @network.is_journey(group) }
+  claim every group in @groups { is_unbroken(@network, group.home, group.legs, group.shelter) }
   // No group is still at home when that floods, or on a lane that floods before it's across.
-  claim every group in @groups { group.leaves_at() < @network.places[group.home].floods_at }
+  claim every group in @groups { departure(group) < @network.places[group.home].floods_at }
   claim every group in @groups {
     every leg in group.legs {
       leg.enters + @network.lanes[leg.lane].minutes < @network.lanes[leg.lane].floods_at
@@ -26,18 +30,18 @@ pub type Plan {
   }
   // No shelter is sent more people than it has beds.
   claim every id, place in @network.places {
-    @beds_taken[id] == @groups.sum(group => bound_for(group, id)) and @beds_taken[id] <= place.beds
+    @beds_taken[id] == bound_for(@groups, id) and @beds_taken[id] <= place.beds
   }
   // Bookings never exceed a lane's capacity in any minute.
   claim every id, lane in @network.lanes {
     every minute in 0..=high_water {
-      @logs[id].entering[minute] == @groups.sum(group => load(group, id, minute))
+      @logs[id].entering[minute] == traffic(@groups, id, minute)
         and @logs[id].entering[minute] <= lane.capacity
     }
   }
   // Each resident is in one group or is counted as having no plan.
   claim every id, place in @network.places {
-    @unplanned[id] + @groups.sum(group => coming_from(group, id)) == place.residents
+    @unplanned[id] + coming_from(@groups, id) == place.residents
   }
   claim @unplanned.sum() + @groups.sum(group => group.people)
     == @network.places.sum(p => p.residents)
@@ -45,25 +49,14 @@ pub type Plan {
   claim every i, one in @groups {
     every other in @groups[..i] { never_meet(one, other) }
   }
-  claim every group in @groups {
-    every leg in group.legs { leg.exits < @logs[leg.lane].busy_until(leg.is_reversed) }
-  }
-
-spec fn bound_for(group: Group, shelter: Int) -> Int {
-  if group.shelter == shelter { group.people } else { 0 }
-}
-
-spec fn coming_from(group: Group, home: Int) -> Int {
-  if group.home == home { group.people } else { 0 }
-}
-
-spec fn never_meet(one: Group, other: Group) -> Bool {
-  every a in one.legs {
-    every b in other.legs {
-      a.lane != b.lane or a.is_reversed == b.is_reversed or a.exits < b.enters or b.exits < a.enters
+  // The logs hold a lane for oncoming traffic for as long as there is any, and no longer.
+  claim every id, log in @logs {
+    every is_reversed: Bool {
+      every minute in 0..=high_water {
+        (minute < log.busy_until(is_reversed)) == is_busy(@groups, id, is_reversed, minute)
+      }
     }
   }
-}
 
 pub fn Plan.new(take network: Network) -> Plan {
   claim result.network == network and result.groups.is_empty()
@@ -78,12 +71,25 @@ pub fn Plan.new(take network: Network) -> Plan {
 }
 
 pub fn Plan.free_beds(self, place: PlaceId) -> Size {
+  require place < @network.places.size
+
+  claim result == @network.places[place].beds - bound_for(@groups, place)
+
   @network.places[place].beds - @beds_taken[place]
 }
 
 // How many more people could take this leg. A reversed lane has no room until the last group that
 // was booked the other way is off it.
 pub fn Plan.room_on(self, leg: Leg) -> Size {
+  require leg.lane < @network.lanes.size
+
+  claim result
+    == if is_busy(@groups, leg.lane, not leg.is_reversed, leg.enters) {
+      0
+    } else {
+      @network.lanes[leg.lane].capacity - traffic(@groups, leg.lane, leg.enters)
+    }
+
   log = @logs[leg.lane]
   if leg.enters < log.busy_until(not leg.is_reversed) { return 0 }
   @network.lanes[leg.lane].capacity - log.entering[leg.enters]
@@ -91,7 +97,8 @@ pub fn Plan.room_on(self, leg: Leg) -> Size {
 
 // Adds a group to the plan, or fails with a Refusal.
 pub fn Plan.book(edit self, take group: Group) {
-  claim succeeds == (old @has_room_for(group) and follows_the_signs(old @network, group))
+  claim succeeds
+    == (can_take(@network, old @groups, group) and follows_the_signs(@network, group.legs))
   claim if fails { identical(self, old self) } else { @groups == old @groups + [group] }
   claim @network == old @network
 
@@ -103,20 +110,8 @@ pub fn Plan.book(edit self, take group: Group) {
   @admit(group)
 }
 
-spec fn follows_the_signs(network: Network, group: Group) -> Bool {
-  every leg in group.legs { leg.is_reversed == network.lanes[leg.lane].is_reversed }
-}
-
-spec fn Plan.has_room_for(self, group: Group) -> Bool {
-  @network.is_journey(group)
-    and @network.stays_dry(group)
-    and group.people <= @unplanned[group.home]
-    and group.people <= @free_beds(group.shelter)
-    and every leg in group.legs { group.people <= @room_on(leg) }
-}
-
 fn Plan.admit(edit self, take group: Group) {
-  claim succeeds == old @has_room_for(group)
+  claim succeeds == can_take(@network, old @groups, group)
   claim if fails { identical(self, old self) } else { @groups == old @groups + [group] }
   claim @network == old @network
 

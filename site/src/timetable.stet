@@ -1,5 +1,6 @@
 // The space that's been reserved on each lane, minute by minute.
 import ./network { Group, LaneId, Leg, Minute, high_water }
+import ./rules { drives, enters }
 
 // `entering` has the people who are booked into a lane in each minute. The other two are the first
 // minutes from which nobody is driving it each way.
@@ -12,29 +13,26 @@ pub fn LaneLog.busy_until(self, is_reversed: Bool) -> Int {
   if is_reversed { @reversed_until } else { @forward_until }
 }
 
-// How many of a group's people enter this lane in this minute.
-pub spec fn load(group: Group, lane: Int, minute: Int) -> Int {
-  if enters(group.legs, lane, minute) { group.people } else { 0 }
-}
-
-spec fn enters(legs: [Leg], lane: Int, minute: Int) -> Bool {
-  legs.any(leg => leg.lane == lane and leg.enters == minute)
-}
-
 pub fn reserve(edit logs: List<LaneLog>, group: Group) {
   proved require every leg in group.legs { leg.lane < logs.size }
   proved require every k in 1..group.legs.size { group.legs[k].enters == group.legs[k - 1].exits }
   claim logs.size == old logs.size
   claim every lane in 0..logs.size {
     every minute in 0..=high_water {
-      logs[lane].entering[minute] == (old logs)[lane].entering[minute] + load(group, lane, minute)
+      logs[lane].entering[minute]
+        == (old logs)[lane].entering[minute]
+          + (if enters(group.legs, lane, minute) { group.people } else { 0 })
     }
   }
 
-  claim every leg in group.legs { leg.exits < logs[leg.lane].busy_until(leg.is_reversed) }
   claim every lane in 0..logs.size {
-    logs[lane].forward_until >= (old logs)[lane].forward_until
-      and logs[lane].reversed_until >= (old logs)[lane].reversed_until
+    every is_reversed: Bool {
+      every minute in 0..=high_water {
+        (minute < logs[lane].busy_until(is_reversed))
+          == (minute < (old logs)[lane].busy_until(is_reversed)
+            or drives(group.legs, lane, is_reversed, minute))
+      }
+    }
   }
 
   for k, leg in group.legs {

@@ -1,0 +1,95 @@
+// What the claims mean by an unbroken route, a dry one, and room for a group. None of this is
+// built. It reads only the network and the groups, and calls nothing that the code calls, so that
+// no one slip can change both. Keep it that way, however alike the two look.
+import ./network { Group, Leg, Network }
+
+// ## Routes
+
+pub spec fn start_of(network: Network, leg: Leg) -> Int {
+  if leg.is_reversed { network.lanes[leg.lane].end } else { network.lanes[leg.lane].start }
+}
+
+pub spec fn end_of(network: Network, leg: Leg) -> Int {
+  if leg.is_reversed { network.lanes[leg.lane].start } else { network.lanes[leg.lane].end }
+}
+
+pub spec fn departure(group: Group) -> Int { group.legs[0].enters }
+
+pub spec fn arrival(group: Group) -> Int { group.legs[group.legs.size - 1].exits }
+
+// Each leg is a real lane, takes as long as that lane does, and begins where and when the one
+// before it ended.
+pub spec fn is_unbroken(network: Network, from: Int, legs: [Leg], to: Int) -> Bool {
+  legs.size > 0
+    and 0 <= from < network.places.size
+    and 0 <= to < network.places.size
+    and every leg in legs {
+      leg.lane < network.lanes.size and leg.exits - leg.enters == network.lanes[leg.lane].minutes
+    }
+    and start_of(network, legs[0]) == from
+    and end_of(network, legs[legs.size - 1]) == to
+    and every k in 1..legs.size {
+      legs[k].enters == legs[k - 1].exits
+        and start_of(network, legs[k]) == end_of(network, legs[k - 1])
+    }
+}
+
+pub spec fn is_dry(network: Network, group: Group) -> Bool {
+  departure(group) < network.places[group.home].floods_at and every leg in group.legs {
+    leg.enters + network.lanes[leg.lane].minutes < network.lanes[leg.lane].floods_at
+  }
+}
+
+pub spec fn follows_the_signs(network: Network, legs: [Leg]) -> Bool {
+  every leg in legs { leg.is_reversed == network.lanes[leg.lane].is_reversed }
+}
+
+// ## Room
+
+pub spec fn coming_from(groups: [Group], home: Int) -> Int {
+  groups.sum(group => if group.home == home { group.people } else { 0 })
+}
+
+pub spec fn bound_for(groups: [Group], shelter: Int) -> Int {
+  groups.sum(group => if group.shelter == shelter { group.people } else { 0 })
+}
+
+pub spec fn enters(legs: [Leg], lane: Int, minute: Int) -> Bool {
+  legs.any(leg => leg.lane == lane and leg.enters == minute)
+}
+
+// How many people enter this lane in this minute.
+pub spec fn traffic(groups: [Group], lane: Int, minute: Int) -> Int {
+  groups.sum(group => if enters(group.legs, lane, minute) { group.people } else { 0 })
+}
+
+// Whether one of the legs is on this lane, this way, in this minute or a later one.
+pub spec fn drives(legs: [Leg], lane: Int, is_reversed: Bool, minute: Int) -> Bool {
+  any leg in legs {
+    leg.lane == lane and leg.is_reversed == is_reversed and minute <= leg.exits
+  }
+}
+
+pub spec fn is_busy(groups: [Group], lane: Int, is_reversed: Bool, minute: Int) -> Bool {
+  any group in groups { drives(group.legs, lane, is_reversed, minute) }
+}
+
+// Whether a plan that has these groups can take one more.
+pub spec fn can_take(network: Network, groups: [Group], group: Group) -> Bool {
+  is_unbroken(network, group.home, group.legs, group.shelter)
+    and is_dry(network, group)
+    and coming_from(groups, group.home) + group.people <= network.places[group.home].residents
+    and bound_for(groups, group.shelter) + group.people <= network.places[group.shelter].beds
+    and every leg in group.legs {
+      traffic(groups, leg.lane, leg.enters) + group.people <= network.lanes[leg.lane].capacity
+        and not is_busy(groups, leg.lane, not leg.is_reversed, leg.enters)
+    }
+}
+
+pub spec fn never_meet(one: Group, other: Group) -> Bool {
+  every a in one.legs {
+    every b in other.legs {
+      a.lane != b.lane or a.is_reversed == b.is_reversed or a.exits < b.enters or b.exits < a.enters
+    }
+  }
+}
