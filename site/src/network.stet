@@ -45,9 +45,14 @@ pub fn Lane.exit(self, is_reversed: Bool) -> PlaceId {
   if is_reversed { @start } else { @end }
 }
 
-pub fn Network.lane_between(self, start: PlaceId, end: PlaceId) -> LaneId? {
-  @lanes.find_where(lane => lane.start == start and lane.end == end)
+// The number that another network's lane has in this one. Lanes are known by their ends, since
+// their numbers shift when a causeway is taken down. If several have those ends, it keeps its own.
+pub fn Network.counterpart(self, id: LaneId, lane: Lane) -> LaneId? {
+  if id < @lanes.size and @lanes[id].has_ends_of(lane) { return id }
+  @lanes.find_where(other => other.has_ends_of(lane))
 }
+
+fn Lane.has_ends_of(self, other: Lane) -> Bool { @start == other.start and @end == other.end }
 
 // Whether the group's legs are real lanes, which lead from its home to its shelter with no gap in
 // place or in time.

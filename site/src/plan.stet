@@ -2,10 +2,12 @@
 // proposes and whatever the class builds.
 import ./network { Group, LaneId, Leg, Minute, Network, PlaceId, high_water }
 import ./rules {
-  bound_for, can_take, coming_from, departure, follows_the_signs, is_busy, is_unbroken, never_meet,
-  traffic,
+  bound_for, can_take, coming_from, departure, follows_the_signs, gone_before, is_busy,
+  is_lane_spared, is_same_lane, is_same_trip, is_spared, is_unbroken, never_meet, traffic,
 }
 import ./timetable { LaneLog }
+
+part proofs/plan
 
 pub type Refusal = no_such_journey | wrong_way | floods | nobody_left | shelter_full | no_road_space
 
@@ -49,6 +51,8 @@ pub type Plan {
   claim every i, one in @groups {
     every other in @groups[..i] { never_meet(one, other) }
   }
+  // Each group had room beside those that were booked before it.
+  claim every i, group in @groups { can_take(@network, @groups[..i], group) }
   // The logs hold a lane for oncoming traffic for as long as there is any, and no longer.
   claim every id, log in @logs {
     every is_reversed: Bool {
@@ -130,32 +134,62 @@ fn Plan.admit(edit self, take group: Group) {
 // A plan for a changed network, with just the groups that left home before `minute`. It fails if
 // the change takes away something that one of them needs.
 pub fn Plan.revised(self, take network: Network, minute: Minute) -> Plan {
+  spec gone = gone_before(@groups, minute)
   claim if succeeds {
-    result.groups.map(itinerary)
-      == @groups.filter(group => group.leaves_at() < minute).map(itinerary)
+    result.network == network and result.groups.size == gone.size
   }
 
-  claim if succeeds { result.network == network }
+  // Nobody who has left is recalled, delayed, or moved to another road.
+  claim if succeeds {
+    every k, group in gone { is_same_trip(@network, group, network, result.groups[k]) }
+  }
 
-  // Lanes are known by their ends, since their numbers shift when a causeway is taken down.
-  new_ids = @network.lanes.map(lane => network.lane_between(lane.start, lane.end))
+  spec are_all_spared = every group in gone { is_spared(@network, group, old network) }
+  claim if are_all_spared { succeeds }
+
   var plan = Plan(network)
-  for group in @groups {
-    if group.leaves_at() < minute { plan.admit(renumbered(group, new_ids)) }
+  for k, group in @groups {
+    invariant plan.network == network
+    invariant plan.groups.size == gone_before(@groups[..k], minute).size
+    invariant every j, one in gone_before(@groups[..k], minute) {
+      is_same_trip(@network, one, network, plan.groups[j])
+    }
+
+    invariant if are_all_spared { uses_no_more(@network, @groups[..k], network, plan.groups) }
+
+    prove @groups[..k + 1] == @groups[..k] + [group]
+    if group.leaves_at() >= minute {
+      prove if are_all_spared {
+        uses_no_more(@network, @groups[..k + 1], network, plan.groups)
+      } by {
+        dropping_uses_no_more(@network, @groups[..k], group, network, plan.groups)
+      }
+
+      continue
+    }
+
+    prove if are_all_spared { is_spared(@network, group, old network) }
+    kept = renumbered(@network, group, network)
+    prove if are_all_spared {
+      can_take(network, plan.groups, kept)
+        and uses_no_more(@network, @groups[..k + 1], network, plan.groups + [kept])
+    } by {
+      spared_group_fits(@network, @groups[..k], group, network, plan.groups, kept)
+      keeping_uses_no_more(@network, @groups[..k], group, network, plan.groups, kept)
+    }
+
+    plan.admit(kept)
   }
 
   plan
 }
 
-spec fn itinerary(group: Group) -> (Int, Int, Int, Int, Int) {
-  (group.people, group.home, group.shelter, group.leaves_at(), group.arrives_at())
-}
-
-fn renumbered(take group: Group, new_ids: [LaneId?]) -> Group {
-  claim if succeeds { itinerary(result) == itinerary(old group) }
+fn renumbered(before: Network, take group: Group, after: Network) -> Group {
+  claim if succeeds { is_same_trip(before, old group, after, result) }
+  claim if is_spared(before, old group, after) { succeeds }
 
   for edit leg in group.legs {
-    leg.lane = new_ids[leg.lane] else fail Refusal.no_such_journey
+    leg.lane = after.counterpart(leg.lane, before.lanes[leg.lane]) else fail Refusal.no_such_journey
   }
 
   group

@@ -77,6 +77,23 @@ test "a revised plan keeps those who have left, and frees the others' bookings" 
   expect revised.room_on(uphill(1, 2).legs[0]) == 20
 }
 
+test "a group that has left stays on its own lane, when another joins the same two places" {
+  var network = village()
+  network.lanes.push(network.lanes[0])
+  var plan = Plan(network)
+  for lane in [0, 4] { plan.book(uphill(each(5, 20), 0, lane: lane)) }
+  expect plan.revised(network, 1).groups == plan.groups
+}
+
+test "a group keeps its roads when their numbers shift, and they can't be taken from under it" {
+  var plan = Plan(village()), changed = village()
+  plan.book(uphill(10, 0))
+  _ = changed.lanes.remove(1)
+  expect plan.revised(changed, 1).groups[0].legs.map(leg => leg.lane) == [0, 1]
+  _ = changed.lanes.remove(1)
+  expect plan.revised(changed, 1) fails Refusal.no_such_journey
+}
+
 test "a shelter can't be closed on people who are on their way to it" {
   var plan = Plan(village()), closed = village()
   plan.book(uphill(10, 3))

@@ -93,3 +93,59 @@ pub spec fn never_meet(one: Group, other: Group) -> Bool {
     }
   }
 }
+
+// ## Revisions
+
+pub spec fn gone_before(groups: [Group], minute: Int) -> [Group] {
+  groups.filter(group => departure(group) < minute)
+}
+
+// Whether `after` has a lane of this number, with the same ends as lane `id` of `before`.
+pub spec fn is_same_lane(before: Network, id: Int, after: Network, new_id: Int) -> Bool {
+  0 <= id < before.lanes.size
+    and 0 <= new_id < after.lanes.size
+    and after.lanes[new_id].start == before.lanes[id].start
+    and after.lanes[new_id].end == before.lanes[id].end
+}
+
+// The same people, on the same lanes, the same way, in the same minutes. A lane's number only
+// changes if that number is now another road's, or nobody's.
+pub spec fn is_same_trip(before: Network, group: Group, after: Network, kept: Group) -> Bool {
+  (kept.people, kept.home, kept.shelter) == (group.people, group.home, group.shelter)
+    and kept.legs.size == group.legs.size
+    and every k, leg in group.legs {
+      kept.legs[k].is_reversed == leg.is_reversed
+        and kept.legs[k].enters == leg.enters
+        and kept.legs[k].exits == leg.exits
+        and is_same_lane(before, leg.lane, after, kept.legs[k].lane)
+        and (kept.legs[k].lane == leg.lane or not is_same_lane(before, leg.lane, after, leg.lane))
+    }
+}
+
+// Whether the change leaves the group its home, its shelter and its lanes, as good as they were.
+// Anything else may be added or taken away, and any lane may be reversed.
+pub spec fn is_spared(before: Network, group: Group, after: Network) -> Bool {
+  group.home < min(before.places.size, after.places.size)
+    and group.shelter < min(before.places.size, after.places.size)
+    and after.places[group.home].residents >= before.places[group.home].residents
+    and after.places[group.home].floods_at >= before.places[group.home].floods_at
+    and after.places[group.shelter].beds >= before.places[group.shelter].beds
+    and every leg in group.legs {
+      any new_id in 0..after.lanes.size { is_lane_spared(before, leg.lane, after, new_id) }
+    }
+}
+
+// A lane that gets a new number can only be told from the others if none has the same ends.
+pub spec fn is_lane_spared(before: Network, id: Int, after: Network, new_id: Int) -> Bool {
+  is_same_lane(before, id, after, new_id)
+    and after.lanes[new_id].minutes == before.lanes[id].minutes
+    and after.lanes[new_id].capacity >= before.lanes[id].capacity
+    and after.lanes[new_id].floods_at >= before.lanes[id].floods_at
+    and (new_id == id or (has_no_twin(before, id) and has_no_twin(after, new_id)))
+}
+
+pub spec fn has_no_twin(network: Network, id: Int) -> Bool {
+  every other in 0..network.lanes.size {
+    other == id or not is_same_lane(network, id, network, other)
+  }
+}
