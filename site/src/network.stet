@@ -24,6 +24,7 @@ pub data Lane {
 }
 
 pub data Network { places: List<Place>, lanes: List<Lane> }
+  where lanes.all(lane => lane.start < places.size and lane.end < places.size)
 
 // One lane of a journey. A group files into it during the minute `enters`, and out of it during the
 // minute `exits`.

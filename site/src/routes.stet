@@ -1,23 +1,62 @@
 // Searches of the network. They only propose, since the plan checks whatever is booked.
-import ./network { LaneId, Leg, Minute, Network, PlaceId, high_water }
+import ./network { Group, Lane, LaneId, Leg, Minute, Network, PlaceId, high_water }
 import ./plan { Plan }
+import ./rules { can_escape, can_take, departure, entrance, exit, follows_the_signs, start_of }
+
+part proofs/routes
 
 // For each place, the first minute at which it's too late to set out for any open shelter, even on
 // empty roads.
 pub fn cut_off_minutes(network: Network) -> List<Minute> {
+  claim result.size == network.places.size
+  claim every id, place in network.places {
+    every minute in 0..=high_water {
+      (minute < result[id]) == (minute < place.floods_at and can_escape(network, id, minute))
+    }
+  }
+
+  claim never panics
+  claim terminates
+
   var cut_off: List<Minute> =
     network.places.map(place => if place.beds > 0 { high_water } else { 0 })
   var is_changing = true
   while is_changing {
+    invariant is_never_late(network, cut_off)
+    invariant is_changing or every lane in network.lanes { allows_for(cut_off, lane) }
+    decreases high_water * cut_off.size - cut_off.sum() + (if is_changing { 1 } else { 0 })
+
+    spec before = cut_off
     is_changing = false
-    for lane in network.lanes {
+    for k, lane in network.lanes {
+      invariant is_never_late(network, cut_off)
+      invariant is_changing or every done in network.lanes[..k] { allows_for(cut_off, done) }
+      invariant cut_off.sum() >= before.sum() + (if is_changing { 1 } else { 0 })
+
       (from, to) = (lane.entrance(lane.is_reversed), lane.exit(lane.is_reversed))
       too_late = min(lane.floods_at, cut_off[to]) - lane.minutes
       if too_late > cut_off[from] { (cut_off[from], is_changing) = (too_late, true) }
     }
   }
 
+  prove every id in 0..cut_off.size {
+    every minute in 0..=high_water {
+      if can_escape(network, id, minute) { minute < cut_off[id] }
+    }
+  } by {
+    is_never_early(network, cut_off, id, minute)
+  }
+
   List.filled_by(cut_off.size, id => min(cut_off[id], network.places[id].floods_at))
+}
+
+// A place is never called cut off while a group could still be booked from it.
+pub proof fn nobody_leaves_once_cut_off(network: Network, groups: [Group], group: Group) {
+  require can_take(network, groups, group), follows_the_signs(network, group.legs)
+
+  claim departure(group) < cut_off_minutes(network)[group.home]
+
+  bookable_groups_escape(network, groups, group, 0)
 }
 
 // The lanes that lead out of each place.

@@ -1,7 +1,7 @@
 // What the claims mean by an unbroken route, a dry one, and room for a group. None of this is
 // built. It reads only the network and the groups, and calls nothing that the code calls, so that
 // no one slip can change both. Keep it that way, however alike the two look.
-import ./network { Group, Leg, Network }
+import ./network { Group, Lane, Leg, Network, high_water }
 
 // ## Routes
 
@@ -91,6 +91,28 @@ pub spec fn never_meet(one: Group, other: Group) -> Bool {
     every b in other.legs {
       a.lane != b.lane or a.is_reversed == b.is_reversed or a.exits < b.enters or b.exits < a.enters
     }
+  }
+}
+
+// ## Escapes
+
+pub spec fn entrance(lane: Lane) -> Int {
+  if lane.is_reversed { lane.end } else { lane.start }
+}
+
+pub spec fn exit(lane: Lane) -> Int {
+  if lane.is_reversed { lane.start } else { lane.end }
+}
+
+// Whether someone who's at this place in this minute can get to an open shelter, on empty roads.
+pub spec fn can_escape(network: Network, place: Int, minute: Int) -> Bool {
+  decreases max(high_water - minute, 0)
+
+  if place < 0 or place >= network.places.size or minute >= high_water { return false }
+  network.places[place].beds > 0 or any lane in network.lanes {
+    entrance(lane) == place
+      and minute + lane.minutes < lane.floods_at
+      and can_escape(network, exit(lane), minute + lane.minutes)
   }
 }
 
