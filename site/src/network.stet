@@ -68,7 +68,7 @@ pub fn Network.is_journey(self, group: Group) -> Bool {
 }
 
 fn Network.has_leg(self, leg: Leg) -> Bool {
-  leg.lane < @lanes.size and leg.exits == leg.enters + @lanes[leg.lane].minutes
+  leg.lane < @lanes.size and leg.exits - leg.enters == @lanes[leg.lane].minutes
 }
 
 fn Network.follows(self, earlier: Leg, later: Leg) -> Bool {

@@ -105,6 +105,7 @@ pub fn Plan.book(edit self, take group: Group) {
     == (can_take(@network, old @groups, group) and follows_the_signs(@network, group.legs))
   claim if fails { identical(self, old self) } else { @groups == old @groups + [group] }
   claim @network == old @network
+  claim never panics
 
   if not @network.is_journey(group) { fail Refusal.no_such_journey }
   if group.legs.any(leg => leg.is_reversed != @network.lanes[leg.lane].is_reversed) {
@@ -118,6 +119,7 @@ fn Plan.admit(edit self, take group: Group) {
   claim succeeds == can_take(@network, old @groups, group)
   claim if fails { identical(self, old self) } else { @groups == old @groups + [group] }
   claim @network == old @network
+  claim never panics
 
   if not @network.is_journey(group) { fail Refusal.no_such_journey }
   if not @network.stays_dry(group) { fail Refusal.floods }

@@ -1,7 +1,10 @@
 // Searches of the network. They only propose, since the plan checks whatever is booked.
 import ./network { Group, Lane, LaneId, Leg, Minute, Network, PlaceId, high_water }
 import ./plan { Plan }
-import ./rules { can_escape, can_take, departure, entrance, exit, follows_the_signs, start_of }
+import ./rules {
+  can_escape, can_take, departure, entrance, exit, follows_the_signs, start_of, end_of, is_open,
+  is_unbroken, bound_for,
+}
 
 part proofs/routes
 
@@ -62,7 +65,19 @@ pub proof fn nobody_leaves_once_cut_off(network: Network, groups: [Group], group
 // The lanes that lead out of each place.
 pub type Signposts { exits: List<List<LaneId>> }
 
+pub spec fn Signposts.are_for(self, network: Network) -> Bool {
+  @exits.size == network.places.size
+    and every place, lanes in @exits {
+      every id in lanes {
+        id < network.lanes.size and entrance(network.lanes[id]) == place
+      }
+    }
+    and every id, lane in network.lanes { @exits[entrance(lane)].has(id) }
+}
+
 pub fn Signposts.new(network: Network) -> Signposts {
+  claim result.are_for(network)
+
   var exits = List.filled(network.places.size, List<LaneId>())
   for id, lane in network.lanes { exits[lane.entrance(lane.is_reversed)].push(id) }
   Signposts { exits }
@@ -70,19 +85,47 @@ pub fn Signposts.new(network: Network) -> Signposts {
 
 pub data Route { shelter: PlaceId, legs: List<Leg> }
 
+// Whether one more person could take this route, leaving this home in this minute.
+pub spec fn Route.is_free(self, plan: Plan, home: Int, leaves_at: Int) -> Bool {
+  is_unbroken(plan.network, home, @legs, @shelter)
+    and @legs[0].enters == leaves_at
+    and bound_for(plan.groups, @shelter) < plan.network.places[@shelter].beds
+    and every leg in @legs { is_open(plan.network, plan.groups, leg) }
+}
+
 // The quickest way to a free bed for someone who leaves in this minute, along lanes that have room
 // and stay dry. This is Dijkstra's search, so no route passes a place twice.
 pub fn Signposts.quickest(self, plan: Plan, home: PlaceId, leaves_at: Minute) -> Route? {
+  proved require @are_for(plan.network), home < plan.network.places.size
+  claim if result is some(route) { route.is_free(plan, home, leaves_at) }
+  claim never panics
+  claim terminates
+
   var reached_by: List<Leg?> = List.filled(@exits.size, none)
   var frontier = Heap<Arrival>()
   frontier.push(Arrival { place: home, minute: leaves_at }, is_sooner)
+  spec var now = leaves_at
   while frontier.pop(is_sooner) is some(arrival) {
+    invariant is_heap(frontier.items(), is_sooner)
+    invariant is_tree(plan, reached_by, home, leaves_at, now)
+    invariant is_frontier(frontier.items(), reached_by, home, leaves_at, now)
+    decreases (reached_by.sum(minute_of), frontier.size)
+
     if reached_by[arrival.place] is some(best) and best.exits < arrival.minute { continue }
+    spec now = arrival.minute
     if arrival.place != home and plan.free_beds(arrival.place) > 0 {
-      return retrace(plan.network, reached_by, arrival.place)
+      return retrace(plan, reached_by, home, leaves_at, arrival.place)
     }
 
+    spec (total, waiting) = (reached_by.sum(minute_of), frontier.size)
     for lane in @exits[arrival.place] {
+      invariant is_heap(frontier.items(), is_sooner)
+      invariant is_tree(plan, reached_by, home, leaves_at, now)
+      invariant is_frontier(frontier.items(), reached_by, home, leaves_at, now)
+      invariant time_at(reached_by, home, leaves_at, arrival.place) == now
+      invariant reached_by.sum(minute_of) < total
+        or (reached_by.sum(minute_of) == total and frontier.size == waiting)
+
       leg = open_leg(plan, lane, arrival.minute) else continue
       next = plan.network.exit_of(leg)
       if next == home or (reached_by[next] is some(best) and best.exits <= leg.exits) { continue }
@@ -99,18 +142,48 @@ data Arrival { place: PlaceId, minute: Minute }
 fn is_sooner(a: Arrival, b: Arrival) -> Bool { a.minute < b.minute }
 
 fn open_leg(plan: Plan, id: LaneId, enters: Minute) -> Leg? {
+  proved require id < plan.network.lanes.size
+  claim if result is some(leg) {
+    leg.lane == id and leg.enters == enters and is_open(plan.network, plan.groups, leg)
+  }
+
   lane = plan.network.lanes[id]
-  if enters + lane.minutes >= lane.floods_at { return none }
+  if lane.minutes >= lane.floods_at - enters { return none }
   leg = Leg { lane: id, is_reversed: lane.is_reversed, enters, exits: enters + lane.minutes }
   if plan.room_on(leg) > 0 { leg } else { none }
 }
 
-fn retrace(network: Network, reached_by: [Leg?], shelter: PlaceId) -> Route {
+fn retrace(
+  plan: Plan,
+  reached_by: [Leg?],
+  home: PlaceId,
+  leaves_at: Minute,
+  shelter: PlaceId,
+) -> Route {
+  proved require is_tree(plan, reached_by, home, leaves_at, high_water)
+  proved require shelter < reached_by.size and reached_by[shelter] is not none
+  claim result.shelter == shelter and is_unbroken(plan.network, home, result.legs, shelter)
+  claim result.legs[0].enters == leaves_at
+    and result.legs[result.legs.size - 1].exits == minute_of(reached_by[shelter])
+  claim every leg in result.legs { is_open(plan.network, plan.groups, leg) }
+
   var legs = List<Leg>(), place = shelter
   while reached_by[place] is some(leg) {
-    legs.push(leg)
-    place = network.entrance_of(leg)
+    invariant place < reached_by.size and time_at(reached_by, home, leaves_at, place) <= high_water
+    invariant every one in legs { is_open(plan.network, plan.groups, one) }
+    invariant if legs.is_empty() {
+      place == shelter
+    } else {
+      is_unbroken(plan.network, place, legs, shelter)
+        and legs[0].enters == time_at(reached_by, home, leaves_at, place)
+        and legs[legs.size - 1].exits == minute_of(reached_by[shelter])
+    }
+
+    decreases time_at(reached_by, home, leaves_at, place)
+
+    legs.insert(0, leg)
+    place = plan.network.entrance_of(leg)
   }
 
-  Route { shelter, legs: legs.reversed() }
+  Route { shelter, legs }
 }

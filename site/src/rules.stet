@@ -116,6 +116,21 @@ pub spec fn can_escape(network: Network, place: Int, minute: Int) -> Bool {
   }
 }
 
+// Whether one more person could enter this lane in this minute, the way that its signs point.
+pub spec fn has_room(network: Network, groups: [Group], id: Int, minute: Int) -> Bool {
+  traffic(groups, id, minute) < network.lanes[id].capacity
+    and not is_busy(groups, id, not network.lanes[id].is_reversed, minute)
+}
+
+// Whether one more person could drive this leg.
+pub spec fn is_open(network: Network, groups: [Group], leg: Leg) -> Bool {
+  leg.lane < network.lanes.size
+    and leg.is_reversed == network.lanes[leg.lane].is_reversed
+    and leg.exits == leg.enters + network.lanes[leg.lane].minutes
+    and leg.exits < network.lanes[leg.lane].floods_at
+    and has_room(network, groups, leg.lane, leg.enters)
+}
+
 // ## Revisions
 
 pub spec fn gone_before(groups: [Group], minute: Int) -> [Group] {

@@ -44,3 +44,44 @@ proof fn bookable_groups_escape(network: Network, groups: [Group], group: Group,
   spec lane = network.lanes[group.legs[k].lane]
   prove can_escape(network, exit(lane), group.legs[k].enters + lane.minutes)
 }
+
+// ## The search for a route
+
+spec fn minute_of(reached_by: Leg?) -> Int {
+  if reached_by is some(leg) { leg.exits } else { high_water + 1 }
+}
+
+// The earliest that the search has got to a place, which is after high water if it hasn't.
+spec fn time_at(reached_by: [Leg?], home: Int, leaves_at: Int, place: Int) -> Int {
+  if place == home { leaves_at } else { minute_of(reached_by[place]) }
+}
+
+// Each place was reached by an open leg, which began as its own start was reached, and by `now`.
+spec fn is_tree(plan: Plan, reached_by: [Leg?], home: Int, leaves_at: Int, now: Int) -> Bool {
+  reached_by.size == plan.network.places.size
+    and 0 <= home < reached_by.size
+    and reached_by[home] is none
+    and every place, entry in reached_by {
+      if entry is some(leg) {
+        is_open(plan.network, plan.groups, leg)
+          and end_of(plan.network, leg) == place
+          and leg.enters == time_at(reached_by, home, leaves_at, start_of(plan.network, leg))
+          and leaves_at <= leg.enters <= now
+      }
+    }
+}
+
+// Nothing that's waiting is before `now`, so a place that has been left is never reached sooner.
+spec fn is_frontier(
+  waiting: [Arrival],
+  reached_by: [Leg?],
+  home: Int,
+  leaves_at: Int,
+  now: Int,
+) -> Bool {
+  leaves_at <= now and every arrival in waiting {
+    arrival.place < reached_by.size
+      and arrival.minute >= max(now, time_at(reached_by, home, leaves_at, arrival.place))
+      and (arrival.place != home or arrival.minute == leaves_at)
+  }
+}
