@@ -6,8 +6,14 @@ import ./works { Work }
 // Longer causeways would use up the allowance too quickly.
 const longest_causeway = 2600
 
-// `gain` is how many more people the work gives a plan.
-pub data Advice { work: Work, gain: Int }
+// `gain` is how many more people the work gives a plan. Works often tie once the beds run out, and
+// then the one that leaves fewer people on detours is better.
+pub data Advice { work: Work, gain: Int, on_detours: Int }
+
+fn Advice.beats(self, other: Advice?) -> Bool {
+  rival = other else return @gain > 0
+  @gain > rival.gain or (@gain == rival.gain and @on_detours < rival.on_detours)
+}
 
 // The search goes a work at a time, so that the page can keep drawing meanwhile.
 pub type Search { minute: Minute, untried: List<Work>, pub readonly best: Advice? = none }
@@ -22,7 +28,8 @@ pub fn Search.try_next(edit self, drill: Drill) -> Bool {
   work = @untried.pop() else return false
   changed = drill.toggled(work, @minute) catch _ { return true }
   gain = drill.without_a_plan() - changed.without_a_plan()
-  if gain > (@best?.gain else 0) { @best = Advice { work, gain } }
+  advice = Advice { work, gain, on_detours: changed.on_detours }
+  if advice.beats(@best) { @best = advice }
   true
 }
 

@@ -9,13 +9,14 @@ import ./roads { Road }
 import ./works { Work, Works }
 
 // `roads` includes the causeways. Groups that leave before `revised_at` were booked before the
-// latest change.
+// latest change, and `on_detours` is how many people have been booked on a detour since.
 pub type Drill {
   pub readonly island: Frozen<Island>,
   pub readonly works: Works,
   pub readonly roads: List<Road>,
   pub readonly plan: Plan,
   pub readonly revised_at: Minute,
+  pub readonly on_detours: Int,
 }
 
 pub fn Drill.new(take island: Island) -> Drill {
@@ -29,8 +30,9 @@ fn completed(
   take plan: Plan,
   from: Minute,
 ) -> Drill {
-  planner.complete(edit plan, from)
-  Drill { roads: layout.roads_of(island, works), island, works, plan, revised_at: from }
+  first_detour = planner.complete(edit plan, from)
+  on_detours = plan.groups[first_detour..].sum(group => group.people)
+  Drill { roads: layout.roads_of(island, works), island, works, plan, revised_at: from, on_detours }
 }
 
 // Plans afresh for everyone who's still at home at `minute`. If those who have left depend on

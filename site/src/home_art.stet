@@ -27,8 +27,8 @@ pub fn roofs(drill: Drill) -> List<Roof> {
 
 fn roofs_in(neighborhood: Neighborhood, plan: Plan) -> List<Roof> {
   var empty_at = List.filled(neighborhood.homes.size, never_empty), gone = 0
-  for group in plan.groups {
-    if group.home != neighborhood.place { continue }
+  for id in plan.leaving(neighborhood.place) {
+    group = plan.groups[id]
     for k in gone / residents_each..(gone + group.people) / residents_each {
       empty_at[k] = F32(group.leaves_at() + 1)
     }

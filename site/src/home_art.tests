@@ -15,3 +15,16 @@ test "every home that has a plan is empty before the water reaches it" {
     expect roof.is_ringed() or roof.empty_at * 0.025 <= roof.home.height
   }
 }
+
+test "homes go dark as their people leave, lowest first, though detours are booked last" {
+  drill = Drill(Island(24))
+  expect drill.on_detours > 0
+  for neighborhood in drill.island.neighborhoods {
+    groups = drill.plan.groups.filter(group => group.home == neighborhood.place)
+    homes = roofs_in(neighborhood, drill.plan)
+    for minute in 0..=180 {
+      gone = groups.sum(group => if group.leaves_at() < minute { group.people } else { 0 })
+      expect every k, roof in homes { (roof.empty_at <= F32(minute)) == (k < gone / 100) }
+    }
+  }
+}

@@ -19,8 +19,8 @@ pub fn at_minute(drill: Drill, minute: F32) -> List<Light> {
   var lights = List<Light>()
   for neighborhood in drill.island.neighborhoods {
     var gone = 0
-    for group in drill.plan.groups {
-      if group.home != neighborhood.place { continue }
+    for id in drill.plan.leaving(neighborhood.place) {
+      group = drill.plan.groups[id]
       if F32(group.leaves_at()) < minute < F32(group.arrives_at() + 1) {
         for person in 0..group.people by people_each {
           home = neighborhood.homes[(gone + person) / residents_each]

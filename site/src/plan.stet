@@ -82,6 +82,20 @@ pub fn Plan.free_beds(self, place: PlaceId) -> Size {
   @network.places[place].beds - @beds_taken[place]
 }
 
+pub fn Plan.has_free_beds(self) -> Bool {
+  any id, place in @network.places { @beds_taken[id] < place.beds }
+}
+
+// The positions in `groups` of a neighborhood's groups, in the order in which they leave.
+pub fn Plan.leaving(self, home: PlaceId) -> List<Size> {
+  var found = List<Size>()
+  for k, group in @groups {
+    if group.home == home { found.push(k) }
+  }
+
+  found.sorted_by(k => @groups[k].leaves_at())
+}
+
 // How many more people could take this leg. A reversed lane has no room until the last group that
 // was booked the other way is off it.
 pub fn Plan.room_on(self, leg: Leg) -> Size {

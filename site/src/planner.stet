@@ -1,27 +1,77 @@
 // The planner reserves road space minute by minute, beginning with the neighborhoods that will be
 // cut off first. Departures are staggered because each minute's space runs out.
-import ./network { Group, Minute, Network, PlaceId }
+import ./network { Group, Minute, Network, PlaceId, high_water }
 import ./plan { Plan }
 import ./routes { Route, Signposts }
-import ./rules { can_take, departure, follows_the_signs }
+import ./rules { can_take, departure, coming_from, follows_the_signs, is_stuck }
 
-// Books as many as it can of those who have no plan, to leave at `from` or later.
-pub fn complete(edit plan: Plan, from: Minute) {
+part proofs/planner
+
+// Detours get only the space that's left over, so they never take a plan from anyone.
+type Round = quick_routes | detours
+
+// Books as many as it can of those who have no plan, to leave at `from` or later. It returns the
+// position in `plan.groups` at which those on detours begin.
+pub fn complete(edit plan: Plan, from: Minute) -> Size {
   spec kept = old plan.groups.size
   claim plan.network == old plan.network and plan.groups.starts_with(old plan.groups)
+  claim kept <= result <= plan.groups.size
 
   // Nobody is sent in the past.
   claim every group in plan.groups[kept..] { departure(group) >= from }
 
-  // It books in the order of its list, and each neighborhood a minute at a time.
-  claim is_in_order(plan.groups[kept..], routes.cut_off_minutes(plan.network))
+  // Each round goes in the order of the list, and takes each neighborhood a minute at a time.
+  claim is_in_order(plan.groups[kept..result], routes.cut_off_minutes(plan.network))
+  claim is_in_order(plan.groups[result..], routes.cut_off_minutes(plan.network))
 
-  // A refusal would be a panic, so it only proposes what the plan accepts.
-  claim never panics
+  // Nobody is left without a plan who could still be booked.
+  claim every home in 0..plan.network.places.size {
+    every minute in from..=high_water { is_stuck(plan.network, plan.groups, home, minute) }
+  }
+
+  // A refusal would be a panic, so it only proposes what the plan accepts. The search for a detour
+  // recurses once for each place on the way.
+  claim never panics except ["deep recursion"]
   claim terminates
 
   cut_off = routes.cut_off_minutes(plan.network)
   signposts = Signposts(plan.network)
+  book_round(edit plan, :quick_routes, signposts, cut_off, from)
+  first_detour = plan.groups.size
+  spec first_round = plan.groups
+  book_round(edit plan, :detours, signposts, cut_off, from)
+  prove plan.groups[kept..first_detour] == first_round[kept..]
+  prove every home in 0..plan.network.places.size {
+    every minute in from..=high_water { is_stuck(plan.network, plan.groups, home, minute) }
+  } by {
+    empty_or_cut_off_is_stuck(plan, home, minute)
+  }
+
+  first_detour
+}
+
+fn book_round(
+  edit plan: Plan,
+  round: Round,
+  signposts: Signposts,
+  cut_off: [Minute],
+  from: Minute,
+) {
+  proved require signposts.are_for(plan.network) and cut_off.size == plan.network.places.size
+  proved require every id, place in plan.network.places { cut_off[id] <= place.floods_at }
+  spec kept = old plan.groups.size
+  claim plan.network == old plan.network and plan.groups.starts_with(old plan.groups)
+  claim every group in plan.groups[kept..] { departure(group) >= from }
+  claim is_in_order(plan.groups[kept..], cut_off)
+  claim if round == :detours {
+    every home, place in plan.network.places {
+      place.residents == 0 or stays_stuck(plan.network, plan.groups, home, from, cut_off[home])
+    }
+  }
+
+  claim never panics except ["deep recursion"]
+  claim terminates
+
   homes = by_urgency(plan.network, cut_off)
   for k, home in homes {
     invariant plan.network == old plan.network and plan.groups.starts_with(old plan.groups)
@@ -30,9 +80,20 @@ pub fn complete(edit plan: Plan, from: Minute) {
       departure(group) >= from and homes[..k].has(group.home)
     }
 
+    invariant if round == :detours {
+      every done in homes[..k] {
+        stays_stuck(plan.network, plan.groups, done, from, cut_off[done])
+      }
+    }
+
     spec earlier = plan.groups
-    book_from(edit plan, signposts, home, from, cut_off[home])
+    book_from(edit plan, round, signposts, home, from, cut_off[home])
     prove plan.groups[kept..] == earlier[kept..] + plan.groups[earlier.size..]
+    prove every done in homes[..k] {
+      round == :quick_routes or stays_stuck(plan.network, plan.groups, done, from, cut_off[done])
+    } by {
+      bookings_free_nobody(plan.network, earlier, plan.groups, done, from, cut_off[done])
+    }
   }
 }
 
@@ -75,37 +136,68 @@ pub fn by_urgency(network: Network, cut_off: [Minute]) -> List<PlaceId> {
   homes.sorted_by(home => cut_off[home])
 }
 
-fn book_from(edit plan: Plan, signposts: Signposts, home: PlaceId, from: Minute, cut_off: Minute) {
+fn book_from(
+  edit plan: Plan,
+  round: Round,
+  signposts: Signposts,
+  home: PlaceId,
+  from: Minute,
+  cut_off: Minute,
+) {
   proved require signposts.are_for(plan.network), home < plan.network.places.size
   proved require cut_off <= plan.network.places[home].floods_at
   spec kept = old plan.groups.size
   claim plan.network == old plan.network and plan.groups.starts_with(old plan.groups)
   claim is_staggered(plan.groups[kept..], home, from, cut_off)
-  claim never panics
+  claim if round == :detours { stays_stuck(plan.network, plan.groups, home, from, cut_off) }
+  claim never panics except ["deep recursion"]
   claim terminates
 
   for minute in from..cut_off {
     invariant plan.network == old plan.network and plan.groups.starts_with(old plan.groups)
     invariant is_staggered(plan.groups[kept..], home, from, minute)
+    invariant if round == :detours { stays_stuck(plan.network, plan.groups, home, from, minute) }
 
-    while plan.unplanned[home] > 0 and signposts.quickest(plan, home, minute) is some(route) {
-      invariant plan.network == old plan.network and plan.groups.starts_with(old plan.groups)
+    spec earlier = plan.groups
+    while next_group(plan, round, signposts, home, minute) is some(group) {
+      invariant plan.network == old plan.network and plan.groups.starts_with(earlier)
       invariant is_staggered(plan.groups[kept..], home, from, minute + 1)
       decreases plan.unplanned[home]
 
-      plan.book(largest_group(plan, home, route)) catch refusal {
+      plan.book(group) catch refusal {
         panic("the planner proposed a group that was refused: {refusal.name}")
       }
     }
+
+    proof bookings_free_nobody(plan.network, earlier, plan.groups, home, from, minute)
   }
 }
 
-spec fn is_staggered(groups: [Group], home: Int, from: Int, until: Int) -> Bool {
-  every k, group in groups {
+fn next_group(
+  plan: Plan,
+  round: Round,
+  signposts: Signposts,
+  home: PlaceId,
+  minute: Minute,
+) -> Group? {
+  proved require signposts.are_for(plan.network), home < plan.network.places.size
+  proved require minute < plan.network.places[home].floods_at
+  claim if result is some(group) {
     group.home == home
-      and from <= departure(group) < until
-      and every earlier in groups[..k] { departure(earlier) <= departure(group) }
+      and departure(group) == minute
+      and can_take(plan.network, plan.groups, group)
+      and follows_the_signs(plan.network, group.legs)
+  } else {
+    round == :quick_routes or is_stuck(plan.network, plan.groups, home, minute)
   }
+
+  if plan.unplanned[home] == 0 or not plan.has_free_beds() { return none }
+  route = try match round {
+    :quick_routes => signposts.quickest(plan, home, minute)
+    :detours => signposts.detour(plan, home, minute)
+  }
+
+  largest_group(plan, home, route)
 }
 
 fn largest_group(plan: Plan, home: PlaceId, take route: Route) -> Group {

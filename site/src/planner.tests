@@ -1,9 +1,12 @@
-import ./network { Lane, Place }
+import ./atlas { Chart }
+import ./drill { Drill }
+import ./island { Island }
+import ./network { Lane, Leg, Place }
 import ./samples { uphill, village }
 
 fn planned(take network: Network, from: Minute = 0) -> Plan {
   var plan = Plan(network)
-  complete(edit plan, from)
+  _ = complete(edit plan, from)
   plan
 }
 
@@ -68,26 +71,66 @@ fn network_of(places: [(Few, Few, Minute); 6], links: [Link]) -> Network {
   }
 }
 
-// A refusal would be a panic, so this also shows that the planner only proposes what's allowed.
-test "on any network, nobody is left who could have driven straight to a free bed" (
+// Tries every route that passes no place twice, and lets the plan say whether it has room.
+fn can_book_onward(
+  edit plan: Plan,
+  home: PlaceId,
+  minute: Int,
+  legs: [Leg],
+  passed: [PlaceId],
+) -> Bool {
+  for id, lane in copy plan.network.lanes {
+    (start, end) = if lane.is_reversed { (lane.end, lane.start) } else { (lane.start, lane.end) }
+    exits = minute + lane.minutes
+    if start != passed[passed.size - 1] or passed.has(end) or exits >= lane.floods_at { continue }
+    leg = Leg { lane: id, is_reversed: lane.is_reversed, enters: minute, exits }
+    if plan.room_on(leg) == 0 { continue }
+    if is_booked(edit plan, Group { people: 1, home, shelter: end, legs: legs + [leg] })
+        or can_book_onward(edit plan, home, exits, legs + [leg], passed + [end]) {
+      return true
+    }
+  }
+
+  false
+}
+
+fn is_booked(edit plan: Plan, take group: Group) -> Bool {
+  plan.book(group) catch _ { return false }
+  true
+}
+
+fn expect_no_route_is_missed(take plan: Plan, from: Minute) {
+  for home in 0..plan.network.places.size {
+    if plan.unplanned[home] == 0 { continue }
+    for minute in from..network.high_water {
+      expect not can_book_onward(edit plan, home, minute, [], [home])
+    }
+  }
+}
+
+test "on any network, nobody is left who could have driven to a free bed" (
   places: [(Few, Few, Minute); 6],
   links: List<Link>,
   from: Minute,
 ) {
-  var plan = planned(network_of(places, links), from)
+  plan = planned(network_of(places, links), from)
   expect plan.groups.all(group => group.leaves_at() >= from)
-  for id, lane in copy plan.network.lanes {
-    (home, shelter) = (lane.entrance(lane.is_reversed), lane.exit(lane.is_reversed))
-    if home == shelter { continue }
-    for enters in from..network.high_water - lane.minutes {
-      leg = network.Leg {
-        lane: id,
-        is_reversed: lane.is_reversed,
-        enters,
-        exits: enters + lane.minutes,
-      }
+  expect_no_route_is_missed(plan, from)
+}
 
-      expect plan.book(Group { people: 1, home, shelter, legs: [leg] }) fails _
-    }
-  }
+test "on each island, nobody is left who could have driven to a free bed" {
+  drill = Drill(Island(Chart.all[each(0..Chart.all.size)].seed))
+  expect_no_route_is_missed(drill.plan, 0)
+  expect_no_route_is_missed(drill.toggled(:shelter(each(1, 2, 4, 5)), 12).plan, 12)
+}
+
+test "a group takes the slow way to a junction, if the road on is full for those who take the quick one" {
+  var network = village()
+  network.places[0].floods_at = 1
+  network.lanes[2].capacity = 20
+  network.lanes.push(Lane { start: 0, end: 1, minutes: 4, capacity: 20, floods_at: 10 })
+  network.lanes[0].capacity = 25
+  expect planned(network).groups
+      .map(group => (group.people, group.legs[0].lane, group.arrives_at()))
+    == [(20, 0, 5), (20, 4, 6)]
 }

@@ -2,8 +2,8 @@
 import ./network { Group, Lane, LaneId, Leg, Minute, Network, PlaceId, high_water }
 import ./plan { Plan }
 import ./rules {
-  can_escape, can_take, departure, entrance, exit, follows_the_signs, start_of, end_of, is_open,
-  is_unbroken, bound_for,
+  can_escape, can_take, departure, entrance, exit, follows_the_signs, start_of, end_of, has_room,
+  is_open, is_stuck, never_doubles_back, is_unbroken, bound_for,
 }
 
 part proofs/routes
@@ -93,8 +93,8 @@ pub spec fn Route.is_free(self, plan: Plan, home: Int, leaves_at: Int) -> Bool {
     and every leg in @legs { is_open(plan.network, plan.groups, leg) }
 }
 
-// The quickest way to a free bed for someone who leaves in this minute, along lanes that have room
-// and stay dry. This is Dijkstra's search, so no route passes a place twice.
+// A quick way to a free bed for someone who leaves in this minute, along lanes that have room and
+// stay dry. This is Dijkstra's search, so it gets to each place as soon as it can, and only once.
 pub fn Signposts.quickest(self, plan: Plan, home: PlaceId, leaves_at: Minute) -> Route? {
   proved require @are_for(plan.network), home < plan.network.places.size
   claim if result is some(route) { route.is_free(plan, home, leaves_at) }
@@ -137,12 +137,64 @@ pub fn Signposts.quickest(self, plan: Plan, home: PlaceId, leaves_at: Minute) ->
   none
 }
 
+// Nobody waits on the way, so a lane that's full when `quickest` gets to it may have room for those
+// who come by a slower road. This tries every route that passes no place twice.
+pub fn Signposts.detour(self, plan: Plan, home: PlaceId, leaves_at: Minute) -> Route? {
+  proved require @are_for(plan.network), home < plan.network.places.size
+  claim if result is some(route) { route.is_free(plan, home, leaves_at) }
+  claim result is not none or is_stuck(plan.network, plan.groups, home, leaves_at)
+  claim never panics except ["deep recursion"]
+  claim terminates
+
+  var passed = List<PlaceId>()
+  found = @onward(plan, home, leaves_at, edit passed)
+  proof dead_ends_are_stuck(plan.network, plan.groups, home, leaves_at)
+  found
+}
+
+fn Signposts.onward(
+  self,
+  plan: Plan,
+  place: PlaceId,
+  minute: Minute,
+  edit passed: List<PlaceId>,
+) -> Route? {
+  proved require @are_for(plan.network), place < plan.network.places.size
+  decreases high_water - minute
+  claim if result is some(route) { route.is_free(plan, place, minute) }
+  claim if result is none {
+    passed == old passed and not leads_on(plan.network, plan.groups, place, minute, old passed)
+  }
+
+  claim never panics except ["deep recursion"]
+  claim terminates
+
+  passed.push(place)
+  for k, lane in @exits[place] {
+    invariant passed == old passed + [place]
+    invariant every tried in @exits[place][..k] {
+      not is_way_on(plan.network, plan.groups, tried, minute, passed)
+    }
+
+    leg = open_leg(plan, lane, minute) else continue
+    next = plan.network.exit_of(leg)
+    if passed.has(next) { continue }
+    if plan.free_beds(next) > 0 { return Route { shelter: next, legs: [leg] } }
+    rest = @onward(plan, next, leg.exits, edit passed) else continue
+    return Route { shelter: rest.shelter, legs: [leg] + rest.legs }
+  }
+
+  _ = passed.pop()
+  none
+}
+
 data Arrival { place: PlaceId, minute: Minute }
 
 fn is_sooner(a: Arrival, b: Arrival) -> Bool { a.minute < b.minute }
 
 fn open_leg(plan: Plan, id: LaneId, enters: Minute) -> Leg? {
   proved require id < plan.network.lanes.size
+  claim (result is not none) == is_passable(plan.network, plan.groups, id, enters)
   claim if result is some(leg) {
     leg.lane == id and leg.enters == enters and is_open(plan.network, plan.groups, leg)
   }

@@ -131,6 +131,23 @@ pub spec fn is_open(network: Network, groups: [Group], leg: Leg) -> Bool {
     and has_room(network, groups, leg.lane, leg.enters)
 }
 
+pub spec fn never_doubles_back(network: Network, legs: [Leg]) -> Bool {
+  every k, leg in legs {
+    every earlier in 0..=k { start_of(network, legs[earlier]) != end_of(network, leg) }
+  }
+}
+
+// Whether no more people could be booked to leave this home in this minute, by any route at all
+// that passes no place twice.
+pub spec fn is_stuck(network: Network, groups: [Group], home: Int, minute: Int) -> Bool {
+  opaque
+  every group: Group {
+    if group.home == home and departure(group) == minute and can_take(network, groups, group) {
+      not (follows_the_signs(network, group.legs) and never_doubles_back(network, group.legs))
+    }
+  }
+}
+
 // ## Revisions
 
 pub spec fn gone_before(groups: [Group], minute: Int) -> [Group] {

@@ -24,13 +24,13 @@ test "the clock runs, pauses, speeds up and goes back to the siren" {
 test "the headcount follows the slider" {
   (tab, drill) = (open_tab("/"), first_drill())
   expect tab.texts(css(".headcount dd")) == ["60,000", "0", "0"]
-  expect tab.texts(css(".verdict")) == ["16,110 have no plan"]
+  expect tab.texts(css(".verdict")) == ["15,940 have no plan"]
   go_to(tab, 40)
   counted = census.count(drill.plan, 40)
   expect tab.texts(css(".headcount dd"))
     == [counted.at_home, counted.moving, counted.sheltered].map(n => n.with_commas())
   go_to(tab, 180)
-  expect tab.texts(css(".headcount dd")) == ["16,110", "0", "43,890"]
+  expect tab.texts(css(".headcount dd")) == ["15,940", "0", "44,060"]
 }
 
 test "another island starts from its own siren" {
@@ -38,7 +38,7 @@ test "another island starts from its own siren" {
   go_to(tab, 40)
   tab.type("Island", "Marram")
   expect tab.texts(css("time")) == ["18:00"]
-  expect tab.texts(css(".verdict")) == ["12,190 have no plan"]
+  expect tab.texts(css(".verdict")) == ["12,000 have no plan"]
 }
 
 test "keys pause the clock and send it back" {
@@ -56,6 +56,6 @@ test "keys pause the clock and send it back" {
 test "the chart rises to the people who end up sheltered, under a band for those left out" {
   tab = open_tab("/")
   points = tab.attribute(css("polygon.sheltered"), "points") else ""
-  expect points.starts_with("0,60000 0,60000 ") and points.ends_with(" 180,16110 180,60000")
-  expect tab.attribute(css("rect.no-plan"), "height") == "16110"
+  expect points.starts_with("0,60000 0,60000 ") and points.ends_with(" 180,15940 180,60000")
+  expect tab.attribute(css("rect.no-plan"), "height") == "15940"
 }

@@ -85,3 +85,86 @@ spec fn is_frontier(
       and (arrival.place != home or arrival.minute == leaves_at)
   }
 }
+
+// ## The search for a detour
+
+spec fn is_passable(network: Network, groups: [Group], id: Int, minute: Int) -> Bool {
+  minute + network.lanes[id].minutes < network.lanes[id].floods_at
+    and has_room(network, groups, id, minute)
+}
+
+// Whether open lanes lead from this place to a free bed, without coming back to it or to `passed`.
+spec fn leads_on(
+  network: Network,
+  groups: [Group],
+  place: PlaceId,
+  minute: Int,
+  passed: [PlaceId],
+) -> Bool {
+  decreases (max(high_water - minute, 0), 1)
+
+  any id, lane in network.lanes {
+    entrance(lane) == place and is_way_on(network, groups, id, minute, passed + [place])
+  }
+}
+
+spec fn is_way_on(
+  network: Network,
+  groups: [Group],
+  id: Int,
+  minute: Int,
+  passed: [PlaceId],
+) -> Bool {
+  decreases (max(high_water - minute, 0), 0)
+
+  if id < 0 or id >= network.lanes.size or not is_passable(network, groups, id, minute) {
+    return false
+  }
+
+  lane = network.lanes[id]
+  next = if lane.is_reversed { lane.start } else { lane.end }
+  not passed.has(next)
+    and (bound_for(groups, next) < network.places[next].beds
+      or leads_on(network, groups, next, minute + lane.minutes, passed))
+}
+
+proof fn dead_ends_are_stuck(network: Network, groups: [Group], home: PlaceId, minute: Int) {
+  claim leads_on(network, groups, home, minute, []) or is_stuck(network, groups, home, minute)
+
+  prove every group: Group {
+    if group.home == home
+        and departure(group) == minute
+        and can_take(network, groups, group)
+        and follows_the_signs(network, group.legs)
+        and never_doubles_back(network, group.legs) {
+      leads_on(network, groups, home, minute, [])
+    }
+  } by {
+    bookable_groups_lead_on(network, groups, group, 0, home, [])
+  }
+}
+
+proof fn bookable_groups_lead_on(
+  network: Network,
+  groups: [Group],
+  group: Group,
+  k: Int,
+  place: PlaceId,
+  passed: [PlaceId],
+) {
+  require can_take(network, groups, group),
+    follows_the_signs(network, group.legs),
+    never_doubles_back(network, group.legs)
+  require 0 <= k < group.legs.size, place == start_of(network, group.legs[k])
+  require passed.size == k and every j in 0..k { passed[j] == start_of(network, group.legs[j]) }
+  decreases group.legs.size - k
+
+  claim leads_on(network, groups, place, group.legs[k].enters, passed)
+
+  spec leg = group.legs[k]
+  if k + 1 < group.legs.size {
+    bookable_groups_lead_on(network, groups, group, k + 1, end_of(network, leg), passed + [place])
+  }
+
+  prove is_way_on(network, groups, leg.lane, leg.enters, passed + [place])
+}
