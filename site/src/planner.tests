@@ -134,3 +134,65 @@ test "a group takes the slow way to a junction, if the road on is full for those
       .map(group => (group.people, group.legs[0].lane, group.arrives_at()))
     == [(20, 0, 5), (20, 4, 6)]
 }
+
+// A slow model of the quick search. It spreads out from the home a minute at a time, and gives the
+// minute in which it first gets to a free bed.
+fn soonest_arrival(plan: Plan, home: PlaceId, leaves_at: Minute) -> Int? {
+  var reached = List.filled(plan.network.places.size, 999)
+  reached[home] = leaves_at
+  for minute in leaves_at..network.high_water {
+    if not reached.has(minute) { continue }
+    if any id, at in reached { at == minute and id != home and plan.free_beds(id) > 0 } {
+      return minute
+    }
+
+    for id, lane in plan.network.lanes {
+      (start, end) = if lane.is_reversed { (lane.end, lane.start) } else { (lane.start, lane.end) }
+      exits = minute + lane.minutes
+      if reached[start] != minute or exits >= lane.floods_at { continue }
+      if plan.room_on(Leg { lane: id, is_reversed: lane.is_reversed, enters: minute, exits }) > 0 {
+        reached[end] = min(reached[end], exits)
+      }
+    }
+  }
+
+  none
+}
+
+// Books the planner's groups again, and expects each of the first round's just when the model has a
+// route for the most urgent neighborhood. Routes can tie, so it only compares when they arrive.
+fn expect_the_urgent_go_first(take network: Network, from: Minute) {
+  var plan = Plan(network), replay = Plan(network)
+  first_detour = complete(edit plan, from)
+  cut_off = routes.cut_off_minutes(network)
+  for home in List.filled_by(cut_off.size, id => id).sorted_by(id => cut_off[id]) {
+    for minute in from..network.places[home].floods_at {
+      while replay.unplanned[home] > 0 and soonest_arrival(replay, home, minute) is some(arrival) {
+        expect replay.groups.size < first_detour
+        group = plan.groups[replay.groups.size]
+        expect (group.home, group.leaves_at(), group.arrives_at()) == (home, minute, arrival)
+        expect not is_booked(edit replay, Group { ..group, people: group.people + 1 })
+        replay.book(group)
+      }
+    }
+  }
+
+  expect replay.groups.size == first_detour
+  for group in plan.groups {
+    passed = [group.home] + group.legs.map(leg => network.exit_of(leg))
+    expect Set.of(passed).size == passed.size
+  }
+}
+
+test "on any network, the most urgent are given the quickest routes, and none doubles back" (
+  places: [(Few, Few, Minute); 6],
+  links: List<Link>,
+  from: Minute,
+) {
+  expect_the_urgent_go_first(network_of(places, links), from)
+}
+
+test "on each island, the most urgent are given the quickest routes, and none doubles back" {
+  drill = Drill(Island(Chart.all[each(0..Chart.all.size)].seed))
+  expect_the_urgent_go_first(drill.toggled(drill.work_on_road(20), 0).plan.network, each(0, 25))
+}
