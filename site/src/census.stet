@@ -1,6 +1,7 @@
 // Where everybody is as a minute begins.
-import ./network { Minute, PlaceId }
+import ./network { Minute, PlaceId, high_water }
 import ./plan { Plan }
+import ./rules { arrival, departure }
 
 // `at_home` includes those who have no plan.
 pub data Census { at_home: Int, moving: Int, sheltered: Int }
@@ -10,11 +11,16 @@ pub fn count(plan: Plan, minute: Minute) -> Census {
   claim result.at_home + result.moving + result.sheltered
     == plan.network.places.sum(place => place.residents)
   claim result.moving == plan.groups.sum(group => {
-    if group.leaves_at() < minute <= group.arrives_at() { group.people } else { 0 }
+    if departure(group) < minute <= arrival(group) { group.people } else { 0 }
   })
 
   claim result.sheltered
-    == plan.groups.sum(group => if group.arrives_at() < minute { group.people } else { 0 })
+    == plan.groups.sum(group => if arrival(group) < minute { group.people } else { 0 })
+
+  // Nobody is still on the road at high water, so those at home are those who had no plan.
+  claim if minute == high_water {
+    result.moving == 0 and result.at_home == plan.unplanned.sum()
+  }
 
   var census = Census { at_home: plan.unplanned.sum(), moving: 0, sheltered: 0 }
   for k, group in plan.groups {
@@ -36,8 +42,12 @@ pub fn count(plan: Plan, minute: Minute) -> Census {
 pub fn sheltered_at(plan: Plan, shelter: PlaceId, minute: Minute) -> Int {
   require shelter < plan.network.places.size
 
-  // No shelter ever holds more people than it has beds.
+  claim result == rules.bound_for(plan.groups.filter(group => arrival(group) < minute), shelter)
+
+  // No shelter ever holds more people than it has beds, and by high water all who were booked are
+  // in.
   claim result <= plan.network.places[shelter].beds
+  claim if minute == high_water { result == plan.beds_taken[shelter] }
 
   plan.groups.sum(group => if group.shelter == shelter and group.arrives_at() < minute {
     group.people
