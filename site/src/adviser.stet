@@ -59,7 +59,7 @@ fn causeways(drill: Drill) -> List<Work> {
       }
 
       work = drill.causeway_between(start, end) else continue
-      if work is :causeway(_, _, meters) and meters <= longest_causeway { found.push(work) }
+      if drill.works.meters_of(work) <= longest_causeway { found.push(work) }
     }
   }
 

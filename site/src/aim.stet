@@ -56,7 +56,7 @@ pub fn Aim.of_work(work: Work) -> Aim {
   match work {
     :shelter(hilltop) => :site(hilltop)
     :one_way(road, _) => :road(road)
-    :causeway(start, end, _) => :joining(start, end)
+    :causeway(start, end) => :joining(start, end)
   }
 }
 

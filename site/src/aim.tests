@@ -22,5 +22,5 @@ test "a causeway snaps to a site near its end, but not to the one that it began 
   (start, end) = (drill.island.sites[12].at, drill.island.sites[4].at)
   expect drawing_from(drill, 12, end + 2) == Aim.joining(12, 4)
   expect drawing_from(drill, 12, start + 1) == Aim.loose(12, start + 1)
-  expect Aim.joining(12, 4).work(drill) == Work.causeway(12, 4, 2100)
+  expect Aim.joining(12, 4).work(drill) == Work.causeway(12, 4)
 }

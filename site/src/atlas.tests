@@ -19,7 +19,7 @@ test "each island starts with people left out, and the adviser's works give ever
   // All three kinds of work have a part to play.
   expect drill.works.all.any(work => work is :shelter(_))
   expect drill.works.all.any(work => work is :one_way(_, _))
-  expect drill.works.all.any(work => work is :causeway(_, _, _))
+  expect drill.works.all.any(work => work is :causeway(_, _))
 }
 
 // This goes by the heights that are drawn, and not by the flood times that the plan was given.

@@ -20,30 +20,30 @@ pub type Drill {
 }
 
 pub fn Drill.new(take island: Island) -> Drill {
-  plan = Plan(layout.network_of(island, Works()))
-  completed(Frozen.of(island), Works(), plan, 0)
+  works = Works(Frozen.of(island))
+  completed(works, Plan(layout.network_of(works)), 0)
 }
 
-fn completed(
-  take island: Frozen<Island>,
-  take works: Works,
-  take plan: Plan,
-  from: Minute,
-) -> Drill {
+fn completed(take works: Works, take plan: Plan, from: Minute) -> Drill {
   first_detour = planner.complete(edit plan, from)
   on_detours = plan.groups[first_detour..].sum(group => group.people)
-  Drill { roads: layout.roads_of(island, works), island, works, plan, revised_at: from, on_detours }
+  Drill {
+    island: works.island,
+    roads: layout.roads_of(works),
+    works,
+    plan,
+    revised_at: from,
+    on_detours,
+  }
 }
 
 // Plans afresh for everyone who's still at home at `minute`. If those who have left depend on
 // something that's been taken away, the drill starts again, and its `revised_at` is 0.
 pub fn Drill.revised(self, take works: Works, minute: Minute) -> Drill {
-  network = layout.network_of(@island, works)
-  kept = @plan.revised(network, minute) catch _ {
-    return completed(@island, works, Plan(network), 0)
-  }
+  network = layout.network_of(works)
+  kept = @plan.revised(network, minute) catch _ { return completed(works, Plan(network), 0) }
 
-  completed(@island, works, kept, minute)
+  completed(works, kept, minute)
 }
 
 // The drill with this work added or taken away. It fails with a Shortage.
@@ -59,7 +59,7 @@ pub fn Drill.without_a_plan(self) -> Int { @plan.unplanned.sum() }
 // other road becomes one-way in its busier direction, or uphill if neither is busier.
 pub fn Drill.work_on_road(self, id: Size) -> Work {
   road = @roads[id]
-  if road.grade == :causeway { return causeway(@island, road.start, road.end) }
+  if road.grade == :causeway { return :causeway(road.start, road.end) }
   if @works.one_way_toward(id) is some(toward) { return :one_way(id, toward) }
 
   (out, back) = (@plan.logs[id * 2].entering.sum(), @plan.logs[id * 2 + 1].entering.sum())
@@ -70,12 +70,7 @@ pub fn Drill.work_on_road(self, id: Size) -> Work {
 // The causeway that could join two sites, or none if they're joined already.
 pub fn Drill.causeway_between(self, a: PlaceId, b: PlaceId) -> Work? {
   if a == b or @roads.any(road => road.joins(a, b)) { return none }
-  causeway(@island, a, b)
-}
-
-fn causeway(island: Island, start: PlaceId, end: PlaceId) -> Work {
-  hundreds = (island.sites[start].at - island.sites[end].at).length().round()
-  :causeway(start, end, hundreds.to_int_clamped(1, 999) * 100)
+  :causeway(a, b)
 }
 
 // `along` runs from 0 at the lane's start to 1 at its end.

@@ -74,13 +74,14 @@ test "changes made during a drill never recall a group, or send one in the past"
 
 test "taking down an unused causeway doesn't disturb the people on a later one" {
   var drill = Drill(Island(24))
-  (unused, used) = (Work.causeway(1, 5, 100), Work.causeway(12, 4, 2100))
+  (unused, used) = (Work.causeway(19, 28), Work.causeway(12, 4))
   drill = drill.toggled(used, 0).toggled(unused, 30)
 
   // The unused one goes first, so that taking it down changes the other's lane numbers.
-  var reordered = Works()
+  var reordered = Works(drill.island)
   for work in [unused, used] { reordered.toggle(work) }
   moving = census.count(drill.plan, 30).moving
   drill = drill.revised(reordered, 30).toggled(unused, 30)
+  expect drill.plan.logs[drill.island.roads.size * 2].entering[..30].sum() > 0
   expect drill.revised_at == 30 and census.count(drill.plan, 30).moving == moving
 }

@@ -103,6 +103,11 @@ pub fn causeway(sites: [Site], start: PlaceId, end: PlaceId) -> Road {
   Road { start, end, grade: :causeway, points }
 }
 
+// A causeway's length, to the nearest hundred meters, which is one unit of the map.
+pub fn causeway_meters(from: Vec2, to: Vec2) -> Size {
+  (from - to).length().round().to_int_clamped(1, 999) * 100
+}
+
 // Fractions from 0 to 1, one for each hundred meters or so of the way.
 fn spaced_along(from: Vec2, to: Vec2) -> List<F32> {
   steps = (to - from).length().to_int_clamped(1, 999)

@@ -78,7 +78,7 @@ pub fn undo_work() {
 
 pub fn clear_works() {
   @history.record(@drill.works)
-  set_works(Works())
+  set_works(Works(@drill.island))
 }
 
 fn set_works(take works: Works) {

@@ -66,10 +66,13 @@ fn minutes_full(drill: Drill, lane: Size) -> Int {
 }
 
 fn causeway_caption(drill: Drill, start: PlaceId, end: PlaceId) -> Caption {
-  some(:causeway(_, _, meters)) = drill.causeway_between(start, end)
+  work = drill.causeway_between(start, end)
     else return Caption { title: "New causeway", facts: "These two are joined already." }
   road = roads.causeway(drill.island.sites, start, end)
-  Caption { title: "New causeway", facts: "{kilometers(meters)}. {flooding(road.floods_at())}" }
+  Caption {
+    title: "New causeway",
+    facts: "{kilometers(drill.works.meters_of(work))}. {flooding(road.floods_at())}",
+  }
 }
 
 fn flooding(minute: Minute) -> Text {
@@ -82,7 +85,7 @@ pub fn order(drill: Drill, work: Work) -> Str {
   match work {
     :shelter(_) => if is_there { "Close the shelter" } else { "Open the shelter" }
     :one_way(_, _) => if is_there { "Make it two-way again" } else { "Reverse the inbound lane" }
-    :causeway(_, _, _) => if is_there { "Take it down" } else { "Build the causeway" }
+    :causeway(_, _) => if is_there { "Take it down" } else { "Build the causeway" }
   }
 }
 

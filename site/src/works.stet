@@ -1,5 +1,7 @@
 // What the class can do to the island, and how much of each it can afford.
+import ./island { Island }
 import ./network { PlaceId }
+import ./roads
 
 pub const most_shelters = 2
 pub const most_reversals = 6
@@ -9,7 +11,7 @@ pub const most_causeway_meters = 5000
 pub type Work =
   | shelter(hilltop: PlaceId)
   | one_way(road: Size, toward: PlaceId)
-  | causeway(start: PlaceId, end: PlaceId, meters: Size)
+  | causeway(start: PlaceId, end: PlaceId)
 
 pub table Shortage | message: Str {
   shelters         | "There's no staff for another shelter."
@@ -17,32 +19,77 @@ pub table Shortage | message: Str {
   causeway         | "There isn't enough causeway left."
 }
 
-// The class never has more than it can afford.
-pub type Works { pub readonly all: List<Work> }
-  claim @all.count(is_shelter) <= most_shelters and @all.count(is_one_way) <= most_reversals
-  claim @all.sum(meters_of) <= most_causeway_meters
+// The works on one island. Causeways are measured on it, so no caller is trusted for a length.
+pub type Works { pub readonly island: Frozen<Island>, pub readonly all: List<Work> }
+  // The class never has more than it can afford.
+  claim are_affordable(@island, @all)
+  claim every k, work in @all { is_on(@island, work) and not @all[..k].has(work) }
+
+// This counts for itself, and not with the code's helpers, so that no one slip can change both.
+spec fn are_affordable(island: Island, all: [Work]) -> Bool {
+  all.count(work => work is :shelter(_)) <= most_shelters
+    and all.count(work => work is :one_way(_, _)) <= most_reversals
+    and all.sum(work => length_of(island, work)) <= most_causeway_meters
+}
+
+spec fn length_of(island: Island, work: Work) -> Int {
+  claim result >= 0
+
+  if work is :causeway(start, end) and max(start, end) < island.sites.size {
+    roads.causeway_meters(island.sites[start].at, island.sites[end].at)
+  } else {
+    0
+  }
+}
+
+fn is_on(island: Island, work: Work) -> Bool {
+  match work {
+    :shelter(hilltop) => hilltop < island.sites.size
+    :one_way(road, toward) => road < island.roads.size and toward < island.sites.size
+    :causeway(start, end) => start < island.sites.size and end < island.sites.size
+  }
+}
 
 fn is_shelter(work: Work) -> Bool { work is :shelter(_) }
 
 fn is_one_way(work: Work) -> Bool { work is :one_way(_, _) }
 
-fn meters_of(work: Work) -> Size {
-  if work is :causeway(_, _, meters) { meters } else { 0 }
+pub fn Works.new(take island: Frozen<Island>) -> Works {
+  claim identical(result.island, old island) and result.all.is_empty()
+
+  Works { island, all: [] }
 }
 
-pub fn Works.new() -> Works { Works { all: [] } }
+// How much of the causeway allowance a work takes.
+pub fn Works.meters_of(self, work: Work) -> Size {
+  require is_on(@island, work)
+
+  claim result == length_of(@island, work)
+
+  :causeway(start, end) = work else return 0
+  roads.causeway_meters(@island.sites[start].at, @island.sites[end].at)
+}
 
 pub fn Works.shelters_left(self) -> Size { most_shelters - @all.count(is_shelter) }
 
 pub fn Works.reversals_left(self) -> Size { most_reversals - @all.count(is_one_way) }
 
-pub fn Works.meters_left(self) -> Size { most_causeway_meters - @all.sum(meters_of) }
+pub fn Works.meters_left(self) -> Size {
+  claim result == most_causeway_meters - @all.sum(work => length_of(@island, work))
+
+  most_causeway_meters - @all.sum(work => @meters_of(work))
+}
 
 // Takes the work away if it's there. Otherwise adds it, or fails with a Shortage.
 pub fn Works.toggle(edit self, work: Work) {
+  require is_on(@island, work)
+
+  spec is_there = old @all.has(work)
+  claim succeeds == (is_there or are_affordable(@island, old @all + [work]))
   claim if fails { identical(self, old self) }
-  claim if old @all.has(work) { succeeds and @all.size == old @all.size - 1 }
-  claim if succeeds and not old @all.has(work) { @all == old @all + [work] }
+  claim if is_there { @all == old @all.filter(other => other != work) }
+  claim if succeeds and not is_there { @all == old @all + [work] }
+  claim identical(@island, old @island)
 
   if @all.find(work) is some(k) {
     _ = @all.remove(k)
@@ -51,7 +98,7 @@ pub fn Works.toggle(edit self, work: Work) {
 
   if is_shelter(work) and @shelters_left() == 0 { fail Shortage.shelters }
   if is_one_way(work) and @reversals_left() == 0 { fail Shortage.reversals }
-  if meters_of(work) > @meters_left() { fail Shortage.causeway }
+  if @meters_of(work) > @meters_left() { fail Shortage.causeway }
   @all.push(work)
 }
 

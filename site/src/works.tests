@@ -1,14 +1,39 @@
+import shading { vec2 }
+import ./atlas { Chart }
+import ./sites { Site }
+
+// An island whose sites 2, 3 and 4 are 3 km, 2.1 km and 2 km from site 1.
+fn no_works() -> Works {
+  var island = Island(1)
+  for id, at in [vec2(9, 9), vec2(0, 0), vec2(18, -24), vec2(-21, 0), vec2(0, 20)] {
+    island.sites[id] = Site { kind: :hilltop, at, height: 9 }
+  }
+
+  Works(Frozen.of(island))
+}
+
 test "each allowance can be spent exactly, and is given back when a work is taken away" {
-  var works = Works()
+  var works = no_works()
   for hilltop in 0..2 { works.toggle(:shelter(hilltop)) }
   for road in 0..6 { works.toggle(:one_way(road, 9)) }
-  works.toggle(:causeway(1, 2, 3000))
+  works.toggle(:causeway(1, 2))
   expect works.toggle(:shelter(2)) fails Shortage.shelters
   expect works.toggle(:one_way(6, 9)) fails Shortage.reversals
-  expect works.toggle(:causeway(1, 3, 2001)) fails Shortage.causeway
-  works.toggle(:causeway(1, 3, 2000))
+  expect works.toggle(:causeway(1, 3)) fails Shortage.causeway
+  works.toggle(:causeway(1, 4))
 
-  for work in [Work.shelter(1), :one_way(3, 9), :causeway(1, 2, 3000)] { works.toggle(work) }
+  for work in [Work.shelter(1), :one_way(3, 9), :causeway(1, 2)] { works.toggle(work) }
   expect (works.shelters_left(), works.reversals_left(), works.meters_left()) == (1, 1, 3000)
   expect (works.one_way_toward(3), works.one_way_toward(4)) == (none, some(9))
+}
+
+test "every causeway is charged for within 50 meters of the length that's built" {
+  works = Works(Frozen.of(Island(Chart.all[each(0..Chart.all.size)].seed)))
+  for start in 0..works.island.sites.size {
+    for end in 0..works.island.sites.size {
+      if start == end { continue }
+      built = roads.causeway(works.island.sites, start, end).length() * 100
+      expect (F32(works.meters_of(:causeway(start, end))) - built).abs() <= 50.1
+    }
+  }
 }
