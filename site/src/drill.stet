@@ -2,10 +2,11 @@
 import shading { Vec2 }
 import ./island { Island }
 import ./layout
-import ./network { LaneId, Minute, PlaceId }
+import ./network { LaneId, Minute, PlaceId, high_water }
 import ./plan { Plan }
 import ./planner
 import ./roads { Road }
+import ./rules { departure, gone_before, is_same_trip, is_spared, is_stuck }
 import ./works { Work, Works }
 
 // `roads` includes the causeways. Groups that leave before `revised_at` were booked before the
@@ -18,6 +19,13 @@ pub type Drill {
   pub readonly revised_at: Minute,
   pub readonly on_detours: Int,
 }
+  // The plan and the roads that are drawn are those of the works that the class has now.
+  claim identical(@island, @works.island) and identical(@roads, layout.roads_of(@works))
+  claim @plan.network == layout.network_of(@works)
+  // Nobody is left without a plan who could still be booked.
+  claim every home in 0..@plan.network.places.size {
+    every minute in @revised_at..=high_water { is_stuck(@plan.network, @plan.groups, home, minute) }
+  }
 
 pub fn Drill.new(take island: Island) -> Drill {
   works = Works(Frozen.of(island))
@@ -25,6 +33,8 @@ pub fn Drill.new(take island: Island) -> Drill {
 }
 
 fn completed(take works: Works, take plan: Plan, from: Minute) -> Drill {
+  proved require plan.network == layout.network_of(works)
+
   first_detour = planner.complete(edit plan, from)
   on_detours = plan.groups[first_detour..].sum(group => group.people)
   Drill {
@@ -40,6 +50,26 @@ fn completed(take works: Works, take plan: Plan, from: Minute) -> Drill {
 // Plans afresh for everyone who's still at home at `minute`. If those who have left depend on
 // something that's been taken away, the drill starts again, and its `revised_at` is 0.
 pub fn Drill.revised(self, take works: Works, minute: Minute) -> Drill {
+  spec gone = gone_before(@plan.groups, minute)
+  claim identical(result.works, old works)
+  claim result.revised_at == minute or result.revised_at == 0
+
+  // It only starts again if something that they need has gone.
+  claim if every group in gone { is_spared(@plan.network, group, result.plan.network) } {
+    result.revised_at == minute
+  }
+
+  // Otherwise those who have left drive on as they were, and nobody else is sent in the past.
+  claim if result.revised_at == minute {
+    result.plan.groups.size >= gone.size and every k, group in result.plan.groups {
+      if k < gone.size {
+        is_same_trip(@plan.network, gone[k], result.plan.network, group)
+      } else {
+        departure(group) >= minute
+      }
+    }
+  }
+
   network = layout.network_of(works)
   kept = @plan.revised(network, minute) catch _ { return completed(works, Plan(network), 0) }
 

@@ -22,6 +22,30 @@ pub fn roads_of(works: Works) -> List<Road> {
 
 // Lane 2k is the side of road k that leads from its start to its end, and 2k + 1 leads back.
 pub fn network_of(works: Works) -> Network {
+  spec all = roads_of(works)
+  claim result.lanes.size == all.size * 2
+  claim every id, road in all {
+    is_side_of(road, result.lanes[id * 2], road.start, road.end)
+      and is_side_of(road, result.lanes[id * 2 + 1], road.end, road.start)
+  }
+
+  // The class gets no reversed lane and no bed that it hasn't paid for.
+  claim every id, lane in result.lanes {
+    not lane.is_reversed or works.all.has(:one_way(id / 2, lane.start))
+  }
+
+  claim every id, place in result.places {
+    place.beds == 0
+      or place.beds
+        == (if standing_shelters.has(id) {
+          standing_beds
+        } else if works.all.has(:shelter(id)) {
+          opened_beds
+        } else {
+          0
+        })
+  }
+
   var lanes = List<Lane>()
   for id, road in roads_of(works) {
     toward = works.one_way_toward(id)
@@ -30,6 +54,13 @@ pub fn network_of(works: Works) -> Network {
   }
 
   Network { places: places_of(works), lanes }
+}
+
+spec fn is_side_of(road: Road, lane: Lane, start: Int, end: Int) -> Bool {
+  (lane.start, lane.end) == (start, end)
+    and lane.minutes == road.minutes()
+    and lane.capacity == road.grade.capacity
+    and lane.floods_at == road.floods_at()
 }
 
 fn lane_of(road: Road, start: PlaceId, end: PlaceId, one_way_toward: PlaceId?) -> Lane {

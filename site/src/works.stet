@@ -104,6 +104,8 @@ pub fn Works.toggle(edit self, work: Work) {
 
 // The end that a road leads to, if it's been made one-way.
 pub fn Works.one_way_toward(self, road: Size) -> PlaceId? {
+  claim if result is some(toward) { @all.has(:one_way(road, toward)) }
+
   for work in @all {
     if work is :one_way(reversed, toward) and reversed == road { return toward }
   }
