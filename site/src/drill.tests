@@ -1,9 +1,10 @@
 import random
 import ./census
+import ./samples { each_seed }
 import ./tide
 
 test "sixty thousand residents are at home, moving or sheltered in every minute" {
-  drill = Drill(Island(each(1..=4)))
+  drill = Drill(Island(each_seed()))
   for minute in 0..=network.high_water {
     counted = census.count(drill.plan, minute)
     expect counted.at_home + counted.moving + counted.sheltered == 60_000

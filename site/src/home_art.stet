@@ -6,7 +6,8 @@ import shading {
 }
 import ./drill { Drill }
 import ./homes { Home, Neighborhood, residents_each }
-import ./plan { Plan }
+import ./plan { Plan, people_in }
+import ./rules { coming_from }
 import ./scene { Scene }
 
 const slate = srgb(0x4a5560)
@@ -26,10 +27,26 @@ pub fn roofs(drill: Drill) -> List<Roof> {
 }
 
 fn roofs_in(neighborhood: Neighborhood, plan: Plan) -> List<Roof> {
+  // A home is ringed unless it, and every lower one, has a plan for all of its people.
+  claim result.size == neighborhood.homes.size
+  claim every k, roof in result {
+    identical(roof.home, neighborhood.homes[k])
+      and roof.is_ringed()
+        == ((k + 1) * residents_each > coming_from(plan.groups, neighborhood.place))
+  }
+
   var empty_at = List.filled(neighborhood.homes.size, never_empty), gone = 0
-  for id in plan.leaving(neighborhood.place) {
+  leaving = plan.leaving(neighborhood.place)
+  for n, id in leaving {
+    invariant gone == leaving[..n].sum(done => people_in(plan.groups, done))
+    invariant every k, minute in empty_at {
+      (minute == never_empty) == (k >= gone / residents_each)
+    }
+
     group = plan.groups[id]
     for k in gone / residents_each..(gone + group.people) / residents_each {
+      invariant every j, minute in empty_at { (minute == never_empty) == (j >= k) }
+
       empty_at[k] = F32(group.leaves_at() + 1)
     }
 

@@ -1,17 +1,31 @@
 import ./island { Island }
+import ./samples { each_seed }
+
+// Each island as it begins, and after a shelter is opened during the drill.
+fn each_drill() -> Drill {
+  drill = Drill(Island(each_seed()))
+  if each(false, true) { drill.toggled(:shelter(5), 20) } else { drill }
+}
 
 test "the homes that are ringed are those of the people who have no plan" {
-  drill = Drill(Island(each(1..=4)))
+  drill = each_drill()
+  all = roofs(drill)
+  expect all.size * 100 == 60_000
   for neighborhood in drill.island.neighborhoods {
-    ringed = roofs_in(neighborhood, drill.plan).count(roof => roof.is_ringed())
-    expect ringed == drill.plan.unplanned[neighborhood.place].ceil_div(100)
+    own = all.filter(roof => neighborhood.homes.has(roof.home))
+    ringed = own.filter(roof => roof.is_ringed())
+    expect own.size * 100 == drill.plan.network.places[neighborhood.place].residents
+    expect ringed.size == drill.plan.unplanned[neighborhood.place].ceil_div(100)
+    expect ringed.all(
+      roof => beacons(drill).any(ring => (roof.home.at - ring.at).length() < ring.radius)
+    )
   }
 
   expect beacons(drill).size == drill.plan.unplanned.count(people => people > 0)
 }
 
 test "every home that has a plan is empty before the water reaches it" {
-  for roof in roofs(Drill(Island(each(1..=4)))) {
+  for roof in roofs(each_drill()) {
     expect roof.is_ringed() or roof.empty_at * 0.025 <= roof.home.height
   }
 }

@@ -1,7 +1,8 @@
+import ./samples { each_seed }
 import ./tide
 
 test "roads link every site to every other" {
-  island = Island(each(1..=8))
+  island = Island(each_seed())
   var reached = Set.of([0])
   for _ in island.sites {
     for road in island.roads {
@@ -14,12 +15,20 @@ test "roads link every site to every other" {
 }
 
 test "a road runs between its sites, and is dry until the minute in which it's said to flood" {
-  island = Island(each(1..=8))
+  island = Island(each_seed())
   for road in island.roads {
     expect (road.points[0].at - island.sites[road.start].at).length() < 0.01
     expect (road.points[road.points.size - 1].at - island.sites[road.end].at).length() < 0.01
     minute = F32(road.floods_at())
     expect road.points.all(point => point.height >= tide.level(minute) - 0.0001)
     expect minute == 180 or road.points.any(point => point.height < tide.level(minute + 1))
+  }
+}
+
+// A revised plan finds its lanes again by their ends.
+test "no two roads join the same sites" {
+  island = Island(each_seed())
+  for road in island.roads {
+    expect island.roads.count(other => other.joins(road.start, road.end)) == 1
   }
 }

@@ -1,8 +1,9 @@
 import ./census
 import ./island { Island }
+import ./samples { each_seed }
 
 test "there's a light for each ten people on the road" {
-  drill = Drill(Island(1))
+  drill = Drill(Island(each_seed()))
   expect at_minute(drill, 0).is_empty() and at_minute(drill, 180).is_empty()
   for minute in 1..180 by 7 {
     expect at_minute(drill, F32(minute)).size * 10 == census.count(drill.plan, minute).moving

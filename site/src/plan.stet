@@ -88,12 +88,22 @@ pub fn Plan.has_free_beds(self) -> Bool {
 
 // The positions in `groups` of a neighborhood's groups, in the order in which they leave.
 pub fn Plan.leaving(self, home: PlaceId) -> List<Size> {
+  claim every k in result { k < @groups.size }
+  claim result.sum(k => people_in(@groups, k)) == coming_from(@groups, home)
+
   var found = List<Size>()
   for k, group in @groups {
+    invariant every id in found { id < k }
+    invariant found.sum(id => people_in(@groups, id)) == coming_from(@groups[..k], home)
+
     if group.home == home { found.push(k) }
   }
 
   found.sorted_by(k => @groups[k].leaves_at())
+}
+
+pub spec fn people_in(groups: [Group], k: Int) -> Int {
+  if 0 <= k < groups.size { groups[k].people } else { 0 }
 }
 
 // How many more people could take this leg. A reversed lane has no room until the last group that

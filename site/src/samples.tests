@@ -1,5 +1,12 @@
-// A small network for the tests of the rules.
+// A small network for the tests of the rules, and the islands to try them on.
+import ./atlas { Chart }
 import ./network { Group, Lane, Leg, Network, Place }
+
+// Every island that the class plays, and a few others.
+pub fn each_seed() -> Int {
+  seeds = Chart.all.map(chart => chart.seed) + [1, 2, 3, 4, 5, 6, 7, 8]
+  seeds[each(0..seeds.size)]
+}
 
 // A village of 100 (place 0) is three minutes from a junction (1), which is two from a shelter with
 // 70 beds (2). Lanes 0 and 2 lead uphill, and lanes 1 and 3 lead back.
