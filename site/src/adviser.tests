@@ -17,3 +17,11 @@ test "no shelter or reversal helps more than the advice does" {
 test "there's no advice once every road is under water" {
   expect advice_at(Drill(Island(24)), 175) is none
 }
+
+test "advice has to gain something, and a tie goes to the one with fewer people on detours" {
+  advice = Advice { work: :shelter(1), gain: 50, on_detours: 20 }
+  expect advice.beats(none) and not Advice { ..advice, gain: 0 }.beats(none)
+  expect advice.beats(Advice { ..advice, gain: 40, on_detours: 0 })
+  expect advice.beats(Advice { ..advice, on_detours: 30 })
+  expect not advice.beats(advice)
+}

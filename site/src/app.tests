@@ -1,7 +1,10 @@
 // What the GPU draws. Each test looks at the picture where the rules say that something should be.
 import shading { Vec2, vec2 }
 import test_tabs { BrowserTab, css, open_tab, wait }
+import ./atlas { Chart }
+import ./drill { Drill }
 import ./home_art
+import ./island { Island }
 import ./lights
 import ./viewer { color_at, first_drill, go_to, is_red, is_water, look, open_at }
 
@@ -65,6 +68,22 @@ test "a wide ring goes round each neighborhood's homes that have no plan" {
   for beacon in home_art.beacons(first_drill()) {
     expect any k in 0..12 {
       is_red(color_at(tab, beacon.at + shading.direction(F32(k) * 0.52) * beacon.radius))
+    }
+  }
+}
+
+// This goes by the plan's own figures, and not by the list of roofs that's drawn.
+test "on each island, a neighborhood's highest home is ringed just if some of its people have no plan" {
+  set_time_limit(5m)
+  tab = open_at(0)
+  for chart in Chart.all {
+    drill = Drill(Island(chart.seed))
+    tab.type("Island", chart.title)
+    look(tab)
+    for neighborhood in drill.island.neighborhoods {
+      highest = neighborhood.homes[neighborhood.homes.size - 1]
+      expect is_red(color_at(tab, highest.at + vec2(0.64, 0)))
+        == (drill.plan.unplanned[neighborhood.place] > 0)
     }
   }
 }

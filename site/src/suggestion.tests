@@ -20,6 +20,17 @@ test "a suggestion is marked on the map, and does what it says" {
   expect not tab.is_visible("Do it")
 }
 
+test "a suggestion doesn't follow the class to another island" {
+  set_time_limit(5m)
+  tab = open_at(0)
+  tab.type("Island", "Curlew Flats")
+  tab.click("Suggest")
+  expect becomes_true(60s, () => tab.is_visible("Do it"))
+  tab.type("Island", "Marram")
+  expect not tab.is_visible("Do it")
+  expect verdict(tab) == "12,000 have no plan"
+}
+
 test "when it's too late for any work, the adviser says so" {
   set_time_limit(5m)
   tab = open_at(175)

@@ -1,4 +1,5 @@
 import test_tabs { css, open_tab, wait }
+import ./atlas { Chart }
 import ./viewer { first_drill, go_to }
 
 with test_tabs
@@ -31,6 +32,32 @@ test "the headcount follows the slider" {
     == [counted.at_home, counted.moving, counted.sheltered].map(n => n.with_commas())
   go_to(tab, 180)
   expect tab.texts(css(".headcount dd")) == ["15,940", "0", "44,060"]
+}
+
+fn numbers_in(texts: [Text]) -> List<Int> {
+  texts.map(text => text.replace(",", "").to_int() else panic("{text} isn't a number"))
+}
+
+test "on each island, the headcount comes to sixty thousand, and those with no plan stay at home" {
+  (chart, left_out) = each(
+    (Chart.holmsea, 15_940),
+    (Chart.long_ebb, 12_170),
+    (Chart.marram, 12_000),
+    (Chart.curlew, 18_150),
+  )
+  tab = open_tab("/")
+  tab.click("Pause")
+  tab.type("Island", chart.title)
+  expect tab.texts(css(".verdict")) == ["{left_out.with_commas()} have no plan"]
+  expect numbers_in(tab.texts(css(".board b"))).sum() == left_out
+  for minute in [1, 20, 45, 90] {
+    go_to(tab, minute)
+    counts = numbers_in(tab.texts(css(".headcount dd")))
+    expect counts.sum() == 60_000 and counts[1] > 0
+  }
+
+  go_to(tab, 180)
+  expect numbers_in(tab.texts(css(".headcount dd"))) == [left_out, 0, 60_000 - left_out]
 }
 
 test "another island starts from its own siren" {

@@ -6,10 +6,13 @@ import ./drill { Drill }
 import ./island { Island }
 import ./viewport { Viewport }
 
-fn first_island() -> Island { Island(Chart.holmsea.seed) }
+fn island_of(tab: BrowserTab) -> Island {
+  chart = Chart.from_name(tab.value("Island")) else panic("no such island")
+  Island(chart.seed)
+}
 
 // The drill that the page begins with.
-pub fn first_drill() -> Drill { Drill(first_island()) }
+pub fn first_drill() -> Drill { Drill(Island(Chart.holmsea.seed)) }
 
 // Opens the page with a GPU, paused at this minute. It only draws while `look` asks it to.
 pub fn open_at(minute: Int) -> BrowserTab {
@@ -37,7 +40,7 @@ pub fn look(tab: BrowserTab) {
 // Where a point of the island is on the canvas, while the whole island is in view.
 pub fn on_canvas(tab: BrowserTab, at: Vec2) -> (F64, F64) {
   box = tab.bounding_box(css("canvas"))
-  point = Viewport(first_island(), vec2(F32(box.width), F32(box.height))).to_screen(at)
+  point = Viewport(island_of(tab), vec2(F32(box.width), F32(box.height))).to_screen(at)
   (F64(point.x), F64(point.y))
 }
 
