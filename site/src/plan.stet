@@ -93,7 +93,6 @@ pub fn Plan.leaving(self, home: PlaceId) -> List<Size> {
 
   var found = List<Size>()
   for k, group in @groups {
-    invariant every id in found { id < k }
     invariant found.sum(id => people_in(@groups, id)) == coming_from(@groups[..k], home)
 
     if group.home == home { found.push(k) }
@@ -175,15 +174,14 @@ pub fn Plan.revised(self, take network: Network, minute: Minute) -> Plan {
 
   var plan = Plan(network)
   for k, group in @groups {
-    invariant plan.network == network
     invariant plan.groups.size == gone_before(@groups[..k], minute).size
     invariant every j, one in gone_before(@groups[..k], minute) {
       is_same_trip(@network, one, network, plan.groups[j])
     }
 
+    // The groups that are kept need no more room than they did, so the next one still fits.
     invariant if are_all_spared { uses_no_more(@network, @groups[..k], network, plan.groups) }
 
-    prove @groups[..k + 1] == @groups[..k] + [group]
     if group.leaves_at() >= minute {
       prove if are_all_spared {
         uses_no_more(@network, @groups[..k + 1], network, plan.groups)
@@ -194,7 +192,6 @@ pub fn Plan.revised(self, take network: Network, minute: Minute) -> Plan {
       continue
     }
 
-    prove if are_all_spared { is_spared(@network, group, old network) }
     kept = renumbered(@network, group, network)
     prove if are_all_spared {
       can_take(network, plan.groups, kept)

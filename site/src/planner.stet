@@ -38,9 +38,7 @@ pub fn complete(edit plan: Plan, from: Minute) -> Size {
   signposts = Signposts(plan.network)
   book_round(edit plan, :quick_routes, signposts, cut_off, from)
   first_detour = plan.groups.size
-  spec first_round = plan.groups
   book_round(edit plan, :detours, signposts, cut_off, from)
-  prove plan.groups[kept..first_detour] == first_round[kept..]
   prove every home in 0..plan.network.places.size {
     every minute in from..=high_water { is_stuck(plan.network, plan.groups, home, minute) }
   } by {
@@ -74,12 +72,11 @@ fn book_round(
 
   homes = by_urgency(plan.network, cut_off)
   for k, home in homes {
-    invariant plan.network == old plan.network and plan.groups.starts_with(old plan.groups)
-    invariant is_in_order(plan.groups[kept..], cut_off)
     invariant every group in plan.groups[kept..] {
       departure(group) >= from and homes[..k].has(group.home)
     }
 
+    // A neighborhood that's had its turn has no route left, and later bookings don't give it one.
     invariant if round == :detours {
       every done in homes[..k] {
         stays_stuck(plan.network, plan.groups, done, from, cut_off[done])
@@ -88,7 +85,6 @@ fn book_round(
 
     spec earlier = plan.groups
     book_from(edit plan, round, signposts, home, from, cut_off[home])
-    prove plan.groups[kept..] == earlier[kept..] + plan.groups[earlier.size..]
     prove every done in homes[..k] {
       round == :quick_routes or stays_stuck(plan.network, plan.groups, done, from, cut_off[done])
     } by {

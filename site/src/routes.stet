@@ -25,16 +25,14 @@ pub fn cut_off_minutes(network: Network) -> List<Minute> {
     network.places.map(place => if place.beds > 0 { high_water } else { 0 })
   var is_changing = true
   while is_changing {
+    // The times are never too late, and once a pass changes nothing they aren't too early either.
     invariant is_never_late(network, cut_off)
     invariant is_changing or every lane in network.lanes { allows_for(cut_off, lane) }
     decreases high_water * cut_off.size - cut_off.sum() + (if is_changing { 1 } else { 0 })
 
-    spec before = cut_off
     is_changing = false
     for k, lane in network.lanes {
-      invariant is_never_late(network, cut_off)
       invariant is_changing or every done in network.lanes[..k] { allows_for(cut_off, done) }
-      invariant cut_off.sum() >= before.sum() + (if is_changing { 1 } else { 0 })
 
       (from, to) = (lane.entrance(lane.is_reversed), lane.exit(lane.is_reversed))
       too_late = min(lane.floods_at, cut_off[to]) - lane.minutes

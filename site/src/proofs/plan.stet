@@ -1,21 +1,6 @@
 // Why a revision that spares the groups that have left has room for them all.
 part of plan
 
-// No two lanes that are spared end up with one number.
-proof fn spared_lanes_stay_apart(
-  before: Network,
-  group: Group,
-  after: Network,
-  kept: Group,
-  id: Int,
-  new_id: Int,
-) {
-  require is_same_trip(before, group, after, kept), is_spared(before, group, after)
-  require is_lane_spared(before, id, after, new_id)
-
-  claim every k, leg in group.legs { (kept.legs[k].lane == new_id) == (leg.lane == id) }
-}
-
 proof fn spared_lanes_carry_the_same(
   before: Network,
   group: Group,
@@ -37,8 +22,6 @@ proof fn spared_lanes_carry_the_same(
         == rules.drives(group.legs, id, is_reversed, minute)
     }
   }
-
-  spared_lanes_stay_apart(before, group, after, kept, id, new_id)
 }
 
 // The groups that are kept use no more of any home, shelter or spared lane than `groups` did.

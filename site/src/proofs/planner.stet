@@ -28,18 +28,9 @@ proof fn bookings_free_nobody(
     stays_stuck(network, later, home, from, until)
   }
 
-  prove later == earlier + later[earlier.size..]
   prove every group: Group {
     if can_take(network, later, group) { can_take(network, earlier, group) }
-  } by {
-    fits_with_fewer(network, earlier, later[earlier.size..], group)
   }
-}
-
-proof fn fits_with_fewer(network: Network, groups: [Group], more: [Group], group: Group) {
-  require can_take(network, groups + more, group)
-
-  claim can_take(network, groups, group)
 }
 
 proof fn empty_or_cut_off_is_stuck(plan: Plan, home: Int, minute: Int) {
