@@ -79,6 +79,8 @@ pub fn Network.entrance_of(self, leg: Leg) -> PlaceId { @lanes[leg.lane].entranc
 
 pub fn Network.exit_of(self, leg: Leg) -> PlaceId { @lanes[leg.lane].exit(leg.is_reversed) }
 
+pub fn Network.leads_to(self, id: LaneId) -> PlaceId { @lanes[id].exit(@lanes[id].is_reversed) }
+
 // Whether the group is out of its homes, and off each lane, before the water gets there.
 pub fn Network.stays_dry(self, group: Group) -> Bool {
   group.leaves_at() < @places[group.home].floods_at

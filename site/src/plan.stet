@@ -130,8 +130,7 @@ pub fn Plan.book(edit self, take group: Group) {
   claim @network == old @network
   claim never panics
 
-  if not @network.is_journey(group) { fail Refusal.no_such_journey }
-  if group.legs.any(leg => leg.is_reversed != @network.lanes[leg.lane].is_reversed) {
+  if group.legs.any(leg => @network.lanes.get(leg.lane)?.is_reversed == some(not leg.is_reversed)) {
     fail Refusal.wrong_way
   }
 

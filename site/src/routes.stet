@@ -124,9 +124,13 @@ pub fn Signposts.quickest(self, plan: Plan, home: PlaceId, leaves_at: Minute) ->
       invariant reached_by.sum(minute_of) < total
         or (reached_by.sum(minute_of) == total and frontier.size == waiting)
 
+      (next, minutes) = (plan.network.leads_to(lane), plan.network.lanes[lane].minutes)
+      if next == home
+          or (reached_by[next] is some(best) and best.exits - arrival.minute <= minutes) {
+        continue
+      }
+
       leg = open_leg(plan, lane, arrival.minute) else continue
-      next = plan.network.exit_of(leg)
-      if next == home or (reached_by[next] is some(best) and best.exits <= leg.exits) { continue }
       reached_by[next] = leg
       frontier.push(Arrival { place: next, minute: leg.exits }, is_sooner)
     }
@@ -174,9 +178,9 @@ fn Signposts.onward(
       not is_way_on(plan.network, plan.groups, tried, minute, passed)
     }
 
-    leg = open_leg(plan, lane, minute) else continue
-    next = plan.network.exit_of(leg)
+    next = plan.network.leads_to(lane)
     if passed.has(next) { continue }
+    leg = open_leg(plan, lane, minute) else continue
     if plan.free_beds(next) > 0 { return Route { shelter: next, legs: [leg] } }
     rest = @onward(plan, next, leg.exits, edit passed) else continue
     return Route { shelter: rest.shelter, legs: [leg] + rest.legs }
