@@ -7,40 +7,63 @@ A civics class has three hours to get sixty thousand people off the low ground o
     stet test     # runs the tests, some of them in Chromium
 
 ## What you can do
-- **Open a shelter** by tapping a hilltop, **reverse an inbound lane** by tapping a road, and **draw a causeway** by dragging from one dot to another. You have two shelters, six reversals and five kilometers of causeway. Another tap takes a work away.
+- **Open a shelter** by tapping a hilltop, **reverse an inbound lane** by tapping a road, and **draw a causeway** by dragging from one dot to another. You have two shelters, six reversals and five kilometers of causeway, each measured to the nearest hundred meters. Another tap takes a work away.
 - Point at anything to see when it floods or is cut off, and how many people a work there would help. **Suggest** (S) looks for the work that helps most.
 - Pause (P), scrub along the timeline, or go back to the siren (R). Zoom with the wheel or a pinch.
 - Try the four islands. On each, the allowances are enough for everyone if they're spent at the siren.
 
 A work takes effect at once, for those who are still at home. Works are kept when the clock goes back, and the drill runs again by itself after high water. Taking away a shelter or a causeway that people have already set out for starts the drill again.
 
-The planner is greedy, and doesn't find the best possible plan. So a work can leave fewer people with a plan, and the card by the pointer says so beforehand.
+The planner is greedy, and doesn't find the best possible plan. So a work can leave fewer people with a plan, and the card by the pointer says so beforehand. It goes down its list twice: first for quick routes, and then for detours in the space that's left. So a neighborhood that needs a detour may find that a less urgent one has taken the road or the beds. Of two works that help as many, Suggest takes the one with fewer people on detours.
 
 ## The rules
-These are **proved** of every plan, on any network, whatever the planner proposes (plan.stet and census.stet):
+The claims take their meaning from rules.stet, which reads only the network and the groups, and calls none of the code's checks. Keep the two apart.
+
+### Proved
+Of every plan, on any network, whatever the planner proposes (plan.stet and census.stet):
+- Every group has an unbroken route, with no waiting, from its home to its shelter.
 - No group is sent along a lane that floods before it's across, or leaves home after that has flooded.
-- No shelter is sent more people than it has beds.
+- No shelter is sent more people than it has beds. Its headcount is just those who have arrived, and by high water that's all who were booked.
 - The people who are booked into a lane in any minute never exceed its capacity. A road is two lanes.
 - Residents at home, moving and sheltered total the same in every minute. Each resident is in one group, or is counted as having no plan.
 - Two groups never meet head-on, however the lanes are reversed.
-- A booking is accepted exactly when it passes the plan's checks, and one that's refused changes nothing.
-- When a plan is revised, the groups that have left keep their size, home, shelter, and times of leaving and arriving. Otherwise the revision is refused.
+- A booking is accepted exactly when it keeps those rules, follows the lanes' signs, and enters each lane after the oncoming traffic that's booked there is off it. One that's refused changes nothing.
 
-It's also proved that the class never exceeds its allowances (works.stet), and that the planner's list has every neighborhood, sorted by the cut-off times that it's given (planner.stet). The proofs are about calls that return, and don't rule out a panic.
+Of the planner, on any network (planner.stet and routes.stet):
+- A place's cut-off time is exactly the first minute at which it's flooded, or has no dry way to an open shelter on empty roads.
+- It only proposes what the plan accepts, never sends a group before the minute that it's given, and leaves earlier bookings alone.
+- In each of its two rounds, it books the neighborhoods in the order in which they're cut off, and each of them a minute at a time.
+- When it's done, nobody who has no plan could still be booked, at that minute or later, by any route that passes no place twice. That's beside the bookings that it made, and other bookings might have saved more.
+- It always ends, and doesn't panic unless it runs out of stack or memory. The search for a detour recurses once for each place on a route.
 
-These are **only tested**:
-- That the checks of an unbroken route and of the room left on a lane mean what they should. The claims use the same functions as the code.
-- That the planner finds routes, works out the cut-off times and follows that list, and never sends a group in the past. If it proposed a group that the plan refused, it would panic.
-- That the island is turned into the right network: sixty thousand residents, the lengths of causeways, and flood times that match the heights that are drawn.
-- That each of the four islands can be emptied.
-- The picture and the page. Tests with a GPU look for the sea, roads, causeways, homes, rings, lights and shelters where the plan says that they are, and read the page's figures. That GPU is drawn in software, so the frame rate on a real one hasn't been measured.
+Of the class's works (works.stet, layout.stet and drill.stet):
+- The class never exceeds its allowances. A new work is accepted exactly when it's affordable, and taking one away removes just that one. Causeways are measured on the island, and no caller gives a length.
+- A drill's plan is always for the works that it has now. Each lane has its road's capacity, driving time and flood time. No lane is reversed, and no shelter but the two standing ones has beds, without a work.
+- After a change, the groups that have left keep their people, roads, directions and times, and nobody else leaves in the past. Or else the drill starts again, which it never does if their homes, shelters and roads are all as good as they were. A lane is known by its ends, so that assumes that no lane whose number shifts has the same ends as another.
+
+Of the rings (home_art.stet):
+- A neighborhood's homes are given to those with a plan in order, a hundred to each, and just those that aren't filled are marked for a ring.
+
+Outside `planner.complete`, `Plan.book` and the searches, the proofs are about calls that return, and don't rule out a panic. Many rely on what Stet's own library claims of itself.
+
+### Checked at run time
+- A network's lanes end at real places, and a work names a real site or road. Only a bug could break either, and it would panic.
+
+### Only tested
+- That the first round takes the routes that it should, and leaves none of them to the second. It's compared with a slow model, on generated networks and on the four islands. The same tests check that no route passes a place twice.
+- That each of the four islands has sixty thousand residents, as many rings as its plan calls for, and no two roads between the same sites. A second causeway between two sites is refused by the page, and not by `Works`.
+- Whatever is worked out from positions and heights: driving times, flood times that match the heights that are drawn, and causeways' lengths. The claims use the code's own measures there.
+- That a work gives the beds or reverses the lane that it should, and that the page passes the drill the right minute.
+- That each of the four islands can be emptied, by taking every suggestion from the siren. The seeds were picked for that, and a small change to the planner or the adviser can spoil it.
+- The picture and the page. Tests with a GPU look for the sea, roads, causeways, homes, rings, lights and shelters where the plan says that they are, and read the page's figures. They check the rings and the headcount on all four islands, and the rest on Holmsea. That GPU is drawn in software, so the frame rate on a real one hasn't been measured.
 
 ## The code
 It's all in site/src.
 
 | Part | Files |
 |-|-|
-| The rules, in whole numbers | network, timetable, plan, census, works |
+| What the claims mean, and their lemmas | rules, proofs/ |
+| The rules | network, timetable, plan, census, works |
 | Planning | routes, planner, adviser, departures |
 | The island | terrain, tide, sites, roads, homes, island, atlas |
 | Joining the two | layout, drill, playhead |
