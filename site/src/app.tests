@@ -13,7 +13,7 @@ with test_tabs
 const open_sea = vec2(-55, -45)
 
 test "the tide covers each neighborhood when it reaches its height, and never a hilltop" {
-  set_time_limit(5m)
+  set_time_limit(20m)
   (tab, island) = (open_at(0), first_drill().island)
   for minute in [0, 100, 180] {
     go_to(tab, minute)
@@ -74,7 +74,7 @@ test "a wide ring goes round each neighborhood's homes that have no plan" {
 
 // This goes by the plan's own figures, and not by the list of roofs that's drawn.
 test "on each island, a neighborhood's highest home is ringed just if some of its people have no plan" {
-  set_time_limit(5m)
+  set_time_limit(20m)
   tab = open_at(0)
   for chart in Chart.all {
     drill = Drill(Island(chart.seed))

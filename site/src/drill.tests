@@ -36,6 +36,7 @@ test "a causeway is a new road that floods with its lower end, and a tap takes i
   lowest = min(drill.island.sites[road.start].height, drill.island.sites[road.end].height)
   expect built.plan.network.lanes[drill.roads.size * 2].floods_at == tide.floods_at(lowest)
   expect built.work_on_road(drill.roads.size) == work
+  expect built.causeway_between(road.end, road.start) is none
 }
 
 fn some_causeway(drill: Drill, from: PlaceId) -> Work {

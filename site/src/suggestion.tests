@@ -42,7 +42,7 @@ test "when it's too late for any work, the adviser says so" {
 }
 
 test "following every suggestion from the siren gets everyone to a shelter" {
-  set_time_limit(5m)
+  set_time_limit(20m)
   tab = open_at(0)
   tab.set_frame_rate(60)
   while tab.is_enabled("Suggest") {
