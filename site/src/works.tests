@@ -37,3 +37,9 @@ test "every causeway is charged for within 50 meters of the length that's built"
     }
   }
 }
+
+test "a causeway of 5,046 meters is more than the class can afford" {
+  var works = Works(Frozen.of(Island(Chart.holmsea.seed)))
+  expect roads.causeway(works.island.sites, 19, 25).length() > 50.4
+  expect works.toggle(:causeway(19, 25)) fails Shortage.causeway
+}
