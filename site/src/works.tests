@@ -27,13 +27,13 @@ test "each allowance can be spent exactly, and is given back when a work is take
   expect (works.one_way_toward(3), works.one_way_toward(4)) == (none, some(9))
 }
 
-test "every causeway is charged for within 50 meters of the length that's built" {
+test "every causeway is charged for all that's built, and for less than 100 meters more" {
   works = Works(Frozen.of(Island(Chart.all[each(0..Chart.all.size)].seed)))
   for start in 0..works.island.sites.size {
     for end in 0..works.island.sites.size {
       if start == end { continue }
       built = roads.causeway(works.island.sites, start, end).length() * 100
-      expect (F32(works.meters_of(:causeway(start, end))) - built).abs() <= 50.1
+      expect 0 <= F32(works.meters_of(:causeway(start, end))) - built < 100
     }
   }
 }
