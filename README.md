@@ -7,7 +7,7 @@ A civics class has three hours to get sixty thousand people off the low ground o
     stet test     # runs the tests, some of them in Chromium
 
 ## What you can do
-- **Open a shelter** by tapping a hilltop, **reverse an inbound lane** by tapping a road, and **draw a causeway** by dragging from one dot to another. You have two shelters, six reversals and five kilometers of causeway, each measured to the nearest hundred meters. Another tap takes a work away.
+- **Open a shelter** by tapping a hilltop, **reverse an inbound lane** by tapping a road, and **draw a causeway** by dragging from one dot to another. You have two shelters, six reversals and five kilometers of causeway, each span rounded up to a hundred meters. Another tap takes a work away.
 - Point at anything to see when it floods or is cut off, and how many people a work there would help. **Suggest** (S) looks for the work that helps most.
 - Pause (P), scrub along the timeline, or go back to the siren (R). Zoom with the wheel or a pinch.
 - Try the four islands. On each, the allowances are enough for everyone if they're spent at the siren.

@@ -4,7 +4,7 @@ import ./network { Minute }
 import ./works { Work }
 
 // Longer causeways would use up the allowance too quickly.
-const longest_causeway = 2600
+const longest_causeway = 2700
 
 // `gain` is how many more people the work gives a plan. Works often tie once the beds run out, and
 // then the one that leaves fewer people on detours is better.

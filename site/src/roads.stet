@@ -103,9 +103,9 @@ pub fn causeway(sites: [Site], start: PlaceId, end: PlaceId) -> Road {
   Road { start, end, grade: :causeway, points }
 }
 
-// A causeway's length, to the nearest hundred meters, which is one unit of the map.
+// A causeway's length, rounded up to a hundred meters, which is one unit of the map.
 pub fn causeway_meters(from: Vec2, to: Vec2) -> Size {
-  (from - to).length().round().to_int_clamped(1, 999) * 100
+  (from - to).length().ceil().to_int_clamped(1, 999) * 100
 }
 
 // Fractions from 0 to 1, one for each hundred meters or so of the way.
