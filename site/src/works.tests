@@ -43,3 +43,22 @@ test "a causeway of 5,046 meters is more than the class can afford" {
   expect roads.causeway(works.island.sites, 19, 25).length() > 50.4
   expect works.toggle(:causeway(19, 25)) fails Shortage.causeway
 }
+
+test "a work that makes no sense where it is, or doubles another, is refused" {
+  var works = Works(Frozen.of(Island(Chart.holmsea.seed)))
+  (start, end) = (works.island.roads[0].start, works.island.roads[0].end)
+  works.toggle(:causeway(12, 4))
+  works.toggle(:one_way(0, start))
+
+  // Site 21 is a junction that floods at 18:41, and the shelter on site 0 is always open.
+  work = each(
+    Work.shelter(21),
+    :shelter(0),
+    :causeway(4, 12),
+    :causeway(7, 7),
+    :causeway(start, end),
+    :one_way(0, end),
+    :one_way(1, 21),
+  )
+  expect works.toggle(work) fails _
+}
