@@ -1,7 +1,6 @@
 // What the pointer is aimed at on the map, and the work that letting go there would do.
 import shading { Vec2, saturate }
 import ./drill { Drill }
-import ./layout
 import ./network { PlaceId }
 import ./roads { Road }
 import ./site_art { shelter_radius }
@@ -35,8 +34,7 @@ pub fn drawing_from(drill: Drill, start: PlaceId, at: Vec2) -> Aim {
 
 pub fn Aim.work(self, drill: Drill) -> Work? {
   match self {
-    :site(id) if drill.island.sites[id].kind == :hilltop and not layout.standing_shelters.has(id) =>
-      :shelter(id)
+    :site(id) if drill.island.has_spare_shelter(id) => :shelter(id)
     :road(id) => drill.work_on_road(id)
     :joining(start, end) => drill.causeway_between(start, end)
     else => none

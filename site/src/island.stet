@@ -1,9 +1,13 @@
 // An invented island. The same seed always gives the same one.
 import random
 import ./homes { Neighborhood }
+import ./network { PlaceId }
 import ./roads { Road }
 import ./sites { Site }
 import ./terrain { Terrain }
+
+// The hilltops whose shelters are always open.
+pub const standing_shelters: List<PlaceId> = [0, 3]
 
 // A site's position in `sites` is its PlaceId.
 pub data Island {
@@ -20,4 +24,9 @@ pub fn Island.new(seed: Int) -> Island {
   laid = roads.lay(terrain, places, edit rng)
   neighborhoods = homes.settle(terrain, places, laid, edit rng)
   Island { terrain, sites: places, roads: laid, neighborhoods }
+}
+
+// Whether this site has a shelter that's for the class to open and close.
+pub fn Island.has_spare_shelter(self, site: PlaceId) -> Bool {
+  site < @sites.size and @sites[site].kind == :hilltop and not standing_shelters.has(site)
 }

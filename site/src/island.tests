@@ -25,6 +25,13 @@ test "a road runs between its sites, and is dry until the minute in which it's s
   }
 }
 
+// The plan's rules don't ask whether a shelter floods.
+test "the standing shelters are on hilltops, and the tide never reaches a hilltop" {
+  island = Island(each_seed())
+  expect standing_shelters.all(id => island.sites[id].kind == :hilltop)
+  expect island.sites.all(site => site.kind != :hilltop or site.height > tide.highest)
+}
+
 // A revised plan finds its lanes again by their ends.
 test "no two roads join the same sites" {
   island = Island(each_seed())

@@ -1,12 +1,12 @@
 // Turns the class's works, and the island that they're on, into the whole numbers that the plan is
 // made of.
+import ./island { standing_shelters }
 import ./network { Lane, Network, Place, PlaceId }
 import ./roads { Road }
 import ./tide
 import ./works { Works }
 
-// Two hilltops have large shelters that are always open, and the class may open smaller ones.
-pub const standing_shelters: List<PlaceId> = [0, 3]
+// The shelters that are always open are larger than those that the class may open.
 pub const standing_beds = 24_000
 pub const opened_beds = 8000
 
@@ -29,21 +29,26 @@ pub fn network_of(works: Works) -> Network {
       and is_side_of(road, result.lanes[id * 2 + 1], road.end, road.start)
   }
 
-  // The class gets no reversed lane and no bed that it hasn't paid for.
+  // The class gets the reversed lanes and the beds that it has paid for, and no others.
   claim every id, lane in result.lanes {
-    not lane.is_reversed or works.all.has(:one_way(id / 2, lane.start))
+    lane.is_reversed == works.all.has(:one_way(id / 2, lane.start))
   }
 
+  claim result.places.size == works.island.sites.size
   claim every id, place in result.places {
-    place.beds == 0
-      or place.beds
-        == (if standing_shelters.has(id) {
-          standing_beds
-        } else if works.all.has(:shelter(id)) {
-          opened_beds
-        } else {
-          0
-        })
+    place.beds
+      == (if standing_shelters.has(id) {
+        standing_beds
+      } else if works.all.has(:shelter(id)) {
+        opened_beds
+      } else {
+        0
+      })
+  }
+
+  // No work puts a bed on the low ground.
+  claim every id, place in result.places {
+    place.beds == 0 or standing_shelters.has(id) or works.island.sites[id].kind == :hilltop
   }
 
   var lanes = List<Lane>()

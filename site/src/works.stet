@@ -23,7 +23,10 @@ pub table Shortage | message: Str {
 pub type Works { pub readonly island: Frozen<Island>, pub readonly all: List<Work> }
   // The class never has more than it can afford.
   claim are_affordable(@island, @all)
-  claim every k, work in @all { is_on(@island, work) and not @all[..k].has(work) }
+  // Each work makes sense where it is, and has its hilltop, its road or its two ends to itself.
+  claim every k, work in @all {
+    belongs_on(@island, work) and every earlier in @all[..k] { not overlap(earlier, work) }
+  }
 
 // This counts for itself, and not with the code's helpers, so that no one slip can change both.
 spec fn are_affordable(island: Island, all: [Work]) -> Bool {
@@ -47,6 +50,25 @@ fn is_on(island: Island, work: Work) -> Bool {
     :shelter(hilltop) => hilltop < island.sites.size
     :one_way(road, toward) => road < island.roads.size and toward < island.sites.size
     :causeway(start, end) => start < island.sites.size and end < island.sites.size
+  }
+}
+
+fn belongs_on(island: Island, work: Work) -> Bool {
+  match work {
+    :shelter(hilltop) => island.has_spare_shelter(hilltop)
+    :one_way(id, toward) =>
+      island.roads.get(id) is some(road) and (toward == road.start or toward == road.end)
+    :causeway(start, end) => start != end
+      and max(start, end) < island.sites.size
+      and not island.roads.any(road => road.joins(start, end))
+  }
+}
+
+fn overlap(one: Work, other: Work) -> Bool {
+  match (one, other) {
+    (:one_way(road, _), :one_way(other_road, _)) => road == other_road
+    (:causeway(start, end), _) => other == one or other == :causeway(end, start)
+    else => other == one
   }
 }
 
