@@ -76,7 +76,7 @@ pub fn Drill.revised(self, take works: Works, minute: Minute) -> Drill {
   completed(works, kept, minute)
 }
 
-// The drill with this work added or taken away. It fails with a Shortage.
+// The drill with this work added or taken away. It fails with an Objection.
 pub fn Drill.toggled(self, work: Work, minute: Minute) -> Drill {
   var works = @works
   works.toggle(work)

@@ -87,10 +87,9 @@ fn places_of(works: Works) -> List<Place> {
 
   for hilltop in standing_shelters { places[hilltop].beds = standing_beds }
   for neighborhood in works.island.neighborhoods {
-    places[neighborhood.place] = Place {
-      residents: neighborhood.residents(),
-      floods_at: tide.floods_at(neighborhood.homes[0].height),
-    }
+    edit place = places[neighborhood.place]
+    place.residents = neighborhood.residents()
+    place.floods_at = tide.floods_at(neighborhood.homes[0].height)
   }
 
   places

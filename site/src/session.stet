@@ -66,7 +66,7 @@ pub fn aim_at(next: Aim?) {
 
 pub fn toggle(work: Work) {
   var works = @drill.works
-  works.toggle(work) catch shortage { return toasts.show(shortage.message, kind: :warning) }
+  works.toggle(work) catch objection { return toasts.show(objection.message, kind: :warning) }
   @history.record(@drill.works)
   set_works(works)
 }

@@ -91,8 +91,8 @@ pub fn order(drill: Drill, work: Work) -> Str {
 
 // Plans the evacuation with the work toggled, to see what would come of it.
 pub fn outcome(drill: Drill, work: Work, minute: Minute) -> Outcome {
-  changed = drill.toggled(work, minute) catch shortage {
-    return Outcome { tone: :bad, text: shortage.message }
+  changed = drill.toggled(work, minute) catch objection {
+    return Outcome { tone: :bad, text: objection.message }
   }
 
   if changed.revised_at < minute {

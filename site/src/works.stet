@@ -13,10 +13,11 @@ pub type Work =
   | one_way(road: Size, toward: PlaceId)
   | causeway(start: PlaceId, end: PlaceId)
 
-pub table Shortage | message: Str {
-  shelters         | "There's no staff for another shelter."
-  reversals        | "There's no crew for another lane."
-  causeway         | "There isn't enough causeway left."
+pub table Objection | message: Str {
+  shelters          | "There's no staff for another shelter."
+  reversals         | "There's no crew for another lane."
+  causeway          | "There isn't enough causeway left."
+  place             | "That can't go there."
 }
 
 // The works on one island. Causeways are measured on it, so no caller is trusted for a length.
@@ -42,14 +43,6 @@ spec fn length_of(island: Island, work: Work) -> Int {
     roads.causeway_meters(island.sites[start].at, island.sites[end].at)
   } else {
     0
-  }
-}
-
-fn is_on(island: Island, work: Work) -> Bool {
-  match work {
-    :shelter(hilltop) => hilltop < island.sites.size
-    :one_way(road, toward) => road < island.roads.size and toward < island.sites.size
-    :causeway(start, end) => start < island.sites.size and end < island.sites.size
   }
 }
 
@@ -84,8 +77,6 @@ pub fn Works.new(take island: Frozen<Island>) -> Works {
 
 // How much of the causeway allowance a work takes.
 pub fn Works.meters_of(self, work: Work) -> Size {
-  require is_on(@island, work)
-
   claim result == length_of(@island, work)
 
   :causeway(start, end) = work else return 0
@@ -102,12 +93,12 @@ pub fn Works.meters_left(self) -> Size {
   most_causeway_meters - @all.sum(work => @meters_of(work))
 }
 
-// Takes the work away if it's there. Otherwise adds it, or fails with a Shortage.
+// Takes the work away if it's there. Otherwise adds it, or fails with an Objection.
 pub fn Works.toggle(edit self, work: Work) {
-  require is_on(@island, work)
-
   spec is_there = old @all.has(work)
-  claim succeeds == (is_there or are_affordable(@island, old @all + [work]))
+  spec has_a_place = belongs_on(old @island, work)
+    and every other in old @all { not overlap(other, work) }
+  claim succeeds == (is_there or (has_a_place and are_affordable(@island, old @all + [work])))
   claim if fails { identical(self, old self) }
   claim if is_there { @all == old @all.filter(other => other != work) }
   claim if succeeds and not is_there { @all == old @all + [work] }
@@ -118,15 +109,19 @@ pub fn Works.toggle(edit self, work: Work) {
     return
   }
 
-  if is_shelter(work) and @shelters_left() == 0 { fail Shortage.shelters }
-  if is_one_way(work) and @reversals_left() == 0 { fail Shortage.reversals }
-  if @meters_of(work) > @meters_left() { fail Shortage.causeway }
+  if not belongs_on(@island, work) or @all.any(other => overlap(other, work)) {
+    fail Objection.place
+  }
+
+  if is_shelter(work) and @shelters_left() == 0 { fail Objection.shelters }
+  if is_one_way(work) and @reversals_left() == 0 { fail Objection.reversals }
+  if @meters_of(work) > @meters_left() { fail Objection.causeway }
   @all.push(work)
 }
 
 // The end that a road leads to, if it's been made one-way.
 pub fn Works.one_way_toward(self, road: Size) -> PlaceId? {
-  claim if result is some(toward) { @all.has(:one_way(road, toward)) }
+  claim every toward: PlaceId { (result == toward) == @all.has(:one_way(road, toward)) }
 
   for work in @all {
     if work is :one_way(reversed, toward) and reversed == road { return toward }

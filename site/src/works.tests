@@ -2,29 +2,31 @@ import shading { vec2 }
 import ./atlas { Chart }
 import ./sites { Site }
 
-// An island whose sites 2, 3 and 4 are 3 km, 2.1 km and 2 km from site 1.
+// An island whose sites 2, 3 and 4 are 3 km, 2.1 km and 2 km from site 1, with no road to it.
 fn no_works() -> Works {
   var island = Island(1)
   for id, at in [vec2(9, 9), vec2(0, 0), vec2(18, -24), vec2(-21, 0), vec2(0, 20)] {
     island.sites[id] = Site { kind: :hilltop, at, height: 9 }
   }
 
+  island.roads.retain(road => road.end > 4)
   Works(Frozen.of(island))
 }
 
 test "each allowance can be spent exactly, and is given back when a work is taken away" {
   var works = no_works()
-  for hilltop in 0..2 { works.toggle(:shelter(hilltop)) }
-  for road in 0..6 { works.toggle(:one_way(road, 9)) }
+  ends = works.island.roads.map(road => road.end)
+  for hilltop in [1, 4] { works.toggle(:shelter(hilltop)) }
+  for road in 0..6 { works.toggle(:one_way(road, ends[road])) }
   works.toggle(:causeway(1, 2))
-  expect works.toggle(:shelter(2)) fails Shortage.shelters
-  expect works.toggle(:one_way(6, 9)) fails Shortage.reversals
-  expect works.toggle(:causeway(1, 3)) fails Shortage.causeway
+  expect works.toggle(:shelter(2)) fails Objection.shelters
+  expect works.toggle(:one_way(6, ends[6])) fails Objection.reversals
+  expect works.toggle(:causeway(1, 3)) fails Objection.causeway
   works.toggle(:causeway(1, 4))
 
-  for work in [Work.shelter(1), :one_way(3, 9), :causeway(1, 2)] { works.toggle(work) }
+  for work in [Work.shelter(1), :one_way(3, ends[3]), :causeway(1, 2)] { works.toggle(work) }
   expect (works.shelters_left(), works.reversals_left(), works.meters_left()) == (1, 1, 3000)
-  expect (works.one_way_toward(3), works.one_way_toward(4)) == (none, some(9))
+  expect (works.one_way_toward(3), works.one_way_toward(4)) == (none, some(ends[4]))
 }
 
 test "every causeway is charged for all that's built, and for less than 100 meters more" {
@@ -41,7 +43,7 @@ test "every causeway is charged for all that's built, and for less than 100 mete
 test "a causeway of 5,046 meters is more than the class can afford" {
   var works = Works(Frozen.of(Island(Chart.holmsea.seed)))
   expect roads.causeway(works.island.sites, 19, 25).length() > 50.4
-  expect works.toggle(:causeway(19, 25)) fails Shortage.causeway
+  expect works.toggle(:causeway(19, 25)) fails Objection.causeway
 }
 
 test "a work that makes no sense where it is, or doubles another, is refused" {
