@@ -1,3 +1,5 @@
+import ./aim { Aim }
+import ./atlas { Chart }
 import ./island { Island }
 
 fn advice_at(drill: Drill, minute: Minute) -> Advice? {
@@ -37,4 +39,26 @@ test "a long causeway is advised when nothing else would help" {
 
   expect advice_at(drill, 45).map(advice => (advice.work, advice.gain))
     == (Work.causeway(7, 14), 1470)
+}
+
+// This goes by what can be done on the map, and not by the adviser's own lists.
+fn new_works(drill: Drill) -> List<Work> {
+  var aims = List.filled_by(drill.roads.size, id => Aim.road(id))
+  for end in 0..drill.island.sites.size {
+    aims.push(:site(end))
+    for start in 0..end { aims.push(:joining(start, end)) }
+  }
+
+  aims.filter_map(one => one.work(drill)).filter(work => not drill.works.all.has(work))
+}
+
+test "on each island, the advice only runs out when no new work would help" {
+  set_time_limit(10m)
+  minute = each(10, 45, 70)
+  var drill = Drill(Island(Chart.all[each(0..Chart.all.size)].seed))
+  while advice_at(drill, minute) is some(advice) { drill = drill.toggled(advice.work, minute) }
+  for work in new_works(drill) {
+    changed = drill.toggled(work, minute) catch _ { continue }
+    expect changed.without_a_plan() >= drill.without_a_plan()
+  }
 }
