@@ -8,13 +8,15 @@ A civics class has three hours to get sixty thousand people off the low ground o
 
 ## What you can do
 - **Open a shelter** by tapping a hilltop, **reverse an inbound lane** by tapping a road, and **draw a causeway** by dragging from one dot to another. You have two shelters, six reversals and five kilometers of causeway, each span rounded up to a hundred meters. Another tap takes a work away.
-- Point at anything to see when it floods or is cut off, and how many people a work there would help. **Suggest** (S) looks for the work that helps most.
+- Point at anything to see when it floods or is cut off, and how many people a work there would help. **Suggest** (S) looks for a work that helps.
 - Pause (P), scrub along the timeline, or go back to the siren (R). Zoom with the wheel or a pinch.
 - Try the four islands. On each, the allowances are enough for everyone if they're spent at the siren.
 
 A work takes effect at once, for those who are still at home. Works are kept when the clock goes back, and the drill runs again by itself after high water. Taking away a shelter or a causeway that people have already set out for starts the drill again.
 
-The planner is greedy, and doesn't find the best possible plan. So a work can leave fewer people with a plan, and the card by the pointer says so beforehand. It goes down its list twice: first for quick routes, and then for detours in the space that's left. So a neighborhood that needs a detour may find that a less urgent one has taken the road or the beds. Of two works that help as many, Suggest takes the one with fewer people on detours.
+The planner is greedy, and doesn't find the best possible plan. So a work can leave fewer people with a plan, and the card by the pointer says so beforehand. It goes down its list twice: first for quick routes, and then for detours in the space that's left. So a neighborhood that needs a detour may find that a less urgent one has taken the road or the beds.
+
+Suggest takes whichever helps most of the shelters, the reversals, and the causeways of up to 2.7 km that end at free beds or at people with no plan. It only tries other causeways if none of those helps, so one of them may help more than what it offers. Of two works that help as many, it takes the one with fewer people on detours.
 
 ## The rules
 The claims take their meaning from rules.stet, which reads only the network and the groups, and calls none of the code's checks. Keep the two apart.

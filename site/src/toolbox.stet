@@ -30,7 +30,7 @@ pub view Toolbox() {
         class="primary"
         disabled={session.without_a_plan == 0}
         aria-busy={suggestion.ask.running}
-        data-tip="Find the work that would help most"
+        data-tip="Find a work that would help"
         data-tip-keys="S"
         on.click={suggestion.ask()}
       >
