@@ -21,3 +21,9 @@ test "a road's caption has its capacity and the time at which it floods" {
   expect caption(drill, :joining(lane.start, lane.end)).facts == "These two are joined already."
   expect caption(drill, :joining(12, 4)).facts.starts_with("2.1 km. It floods at ")
 }
+
+test "a one-way road isn't called full while its reversed lane has room" {
+  drill = Drill(Island(24))
+  one_way = drill.toggled(drill.work_on_road(25), 0)
+  expect caption(one_way, :road(25)).facts == "Each lane takes 40 a minute. It floods at 18:53."
+}
