@@ -1,3 +1,4 @@
+import ./atlas { Chart }
 import ./island { Island }
 
 test "an outcome says what the work would gain, lose or run short of" {
@@ -26,4 +27,38 @@ test "a one-way road isn't called full while its reversed lane has room" {
   drill = Drill(Island(24))
   one_way = drill.toggled(drill.work_on_road(25), 0)
   expect caption(one_way, :road(25)).facts == "Each lane takes 40 a minute. It floods at 18:53."
+}
+
+// This counts from the groups, and not from the lanes' logs.
+fn minutes_with(people: Int, drill: Drill, road: Size, toward: PlaceId) -> Int {
+  var entering = List.filled(high_water, 0)
+  for group in drill.plan.groups {
+    for leg in group.legs {
+      if leg.lane / 2 == road and drill.plan.network.exit_of(leg) == toward {
+        entering[leg.enters] += group.people
+      }
+    }
+  }
+
+  entering.count(booked => booked == people)
+}
+
+test "every road is called full for just the minutes in which its fuller direction has no room" {
+  set_time_limit(2m)
+  first = Drill(Island(Chart.all[each(0..Chart.all.size)].seed))
+  lanes_abreast = each(1, 2)
+  for id, road in first.roads {
+    drill = if lanes_abreast == 2 { first.toggled(first.work_on_road(id), 0) } else { first }
+    capacity = road.grade.capacity * lanes_abreast
+    full = max(
+      minutes_with(capacity, drill, id, road.start),
+      minutes_with(capacity, drill, id, road.end),
+    )
+    facts = caption(drill, :road(id)).facts
+    expect if full == 0 {
+      not facts.contains("Fully")
+    } else {
+      facts.contains("Fully booked for {full} minute")
+    }
+  }
 }
