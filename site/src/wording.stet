@@ -53,7 +53,7 @@ fn site_caption(drill: Drill, id: PlaceId) -> Caption {
 fn road_caption(drill: Drill, id: Size) -> Caption {
   road = drill.roads[id]
   capacity = road.grade.capacity
-  full = max(minutes_full(drill, id * 2), minutes_full(drill, id * 2 + 1))
+  full = minutes_full(drill, id)
   busy = if full > 0 { " Fully booked for {full.with_noun("minute", "minutes")}." } else { "" }
   Caption {
     title: road.grade.label,
@@ -61,8 +61,17 @@ fn road_caption(drill: Drill, id: Size) -> Caption {
   }
 }
 
-fn minutes_full(drill: Drill, lane: Size) -> Int {
-  drill.plan.logs[lane].entering.count(people => people == drill.plan.network.lanes[lane].capacity)
+// This goes by the road's fuller direction, and a one-way road is only full when both lanes are.
+fn minutes_full(drill: Drill, road: Size) -> Int {
+  capacity = drill.roads[road].grade.capacity
+  (out, back) = (drill.plan.logs[road * 2].entering, drill.plan.logs[road * 2 + 1].entering)
+  if drill.works.one_way_toward(road) is none {
+    return max(out.count(people => people == capacity), back.count(people => people == capacity))
+  }
+
+  List
+    .filled_by(out.size, minute => out[minute] + back[minute])
+    .count(people => people == capacity * 2)
 }
 
 fn causeway_caption(drill: Drill, start: PlaceId, end: PlaceId) -> Caption {
