@@ -1,6 +1,8 @@
 import shading { vec2 }
 import test_tabs { css, wait }
+import ./atlas { Chart }
 import ./home_art
+import ./island { Island }
 import ./lights
 import ./viewer {
   color_at, first_drill, go_to, is_red, look, on_canvas, open_at, point_at, press_on, verdict,
@@ -99,4 +101,16 @@ test "a pinch that begins on a hilltop zooms, and builds nothing" {
   tab.finger_up()
   tab.finger_up(finger: 2)
   expect tab.is_enabled("Zoom out") and tab.is_disabled("Undo")
+}
+
+test "a drag from a junction that the next island doesn't have ends quietly" {
+  set_time_limit(5m)
+  tab = open_at(0)
+  tab.type("Island", "Curlew Flats")
+  (x, y) = on_canvas(tab, Island(Chart.curlew.seed).sites[35].at)
+  tab.finger_down(css("canvas"), x, y)
+  expect tab.texts(css(".hint b")) == ["Junction"]
+  tab.type("Island", "Holmsea")
+  tab.finger_move(css("canvas"), x + 50.0, y)
+  expect tab.texts(css(".hint b")) == []
 }
