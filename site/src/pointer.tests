@@ -114,3 +114,19 @@ test "a drag from a junction that the next island doesn't have ends quietly" {
   tab.finger_move(css("canvas"), x + 50.0, y)
   expect tab.texts(css(".hint b")) == []
 }
+
+test "no press that began on one island builds anything on the next" {
+  set_time_limit(5m)
+  (tab, sites, next_sites) =
+    (open_at(0), first_drill().island.sites, Island(Chart.long_ebb.seed).sites)
+  for id, site in sites {
+    tab.type("Island", "Holmsea")
+    (x, y) = on_canvas(tab, site.at)
+    tab.finger_down(css("canvas"), x, y)
+    tab.type("Island", "Long Ebb")
+    (end_x, end_y) = on_canvas(tab, next_sites[(id + 1) % next_sites.size].at)
+    tab.finger_move(css("canvas"), end_x, end_y)
+    tab.finger_up()
+    expect tab.texts(css(".tools data")) == ["2 left", "6 left", "5.0 km left"]
+  }
+}
