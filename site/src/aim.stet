@@ -32,6 +32,14 @@ pub fn drawing_from(drill: Drill, start: PlaceId, at: Vec2) -> Aim {
   }
 }
 
+// Where a causeway begins, if one is being drawn or could be from here.
+pub fn Aim.causeway_start(self) -> PlaceId? {
+  match self {
+    :site(start) | :loose(start, _) | :joining(start, _) => start
+    :road(_) => none
+  }
+}
+
 pub fn Aim.work(self, drill: Drill) -> Work? {
   match self {
     :site(id) if drill.island.has_spare_shelter(id) => :shelter(id)

@@ -2,7 +2,6 @@
 // other drag moves the map.
 import extra/gestures
 import ./aim { Aim }
-import ./network { PlaceId }
 import ./session
 import ./stage
 
@@ -11,19 +10,17 @@ const mouse_reach: F32 = 8
 const finger_reach: F32 = 14
 
 var pointers = gestures.Pointers.new()
-var causeway_start: PlaceId? = none
 
 pub fn press(event: PointerEvent) {
   if event.button != 0 { return }
   @pointers.press(event)
   session.aim_at(if @pointers.count() == 1 { aim_of(event) } else { none })
-  @causeway_start = if session.aim is some(:site(id)) { id } else { none }
 }
 
 pub fn move(event: PointerEvent) {
   if @pointers.count() == 0 { return session.aim_at(aim_of(event)) }
   motion = @pointers.move(event) else return
-  if @causeway_start is some(start) {
+  if session.aim?.causeway_start() is some(start) {
     session.aim_at(
       aim.drawing_from(session.drill, start, stage.viewport.to_island(event.x, event.y))
     )
@@ -40,13 +37,11 @@ pub fn lift(event: PointerEvent) {
     session.toggle(work)
   }
 
-  @causeway_start = none
   session.aim_at(none)
 }
 
 pub fn cancel(event: PointerEvent) {
   @pointers.cancel(event)
-  @causeway_start = none
   session.aim_at(none)
 }
 
