@@ -1,5 +1,8 @@
-import test_tabs { css }
-import ./viewer { first_drill, open_at, press_on, verdict }
+import random
+import test_tabs { BrowserTab, css, wait }
+import ./atlas { Chart }
+import ./island { Island }
+import ./viewer { first_drill, go_to, open_at, press_on, verdict }
 
 with test_tabs
 
@@ -13,4 +16,38 @@ test "an island's works are still there after a look at another, or a reload" {
   expect verdict(tab) == "9,250 have no plan"
   tab.reload()
   expect verdict(tab) == "9,250 have no plan"
+}
+
+fn standing(tab: BrowserTab) -> List<Text> { tab.texts(css(".verdict, .tools data")) }
+
+test "whatever is built, undone or cleared, each island is found as it was left" {
+  set_time_limit(10m)
+  tab = open_at(0)
+  var left = Map<Chart, List<Text>>(), rng = random.new(1)
+  for turn in 0..16 {
+    if turn % 6 == 5 {
+      tab.reload()
+      tab.click("Pause")
+    }
+
+    visited = Chart.all[turn % Chart.all.size]
+    tab.type("Island", visited.title)
+    go_to(tab, 0)
+    wait(250ms)
+    if left.get(visited) is some(before) { expect standing(tab) == before }
+
+    island = Island(visited.seed)
+    for _ in 0..4 {
+      site = island.sites[rng.below(island.sites.size)].at
+      match rng.below(8) {
+        0 => if tab.is_enabled("Clear") { tab.click("Clear") }
+        1 => if tab.is_enabled("Undo") { tab.click("Undo") }
+        2 | 3 => press_on(tab, island.sites[rng.below(6)].at)
+        4 | 5 => press_on(tab, island.roads[rng.below(island.roads.size)].points[6].at)
+        else => press_on(tab, site, to: island.sites[rng.below(6)].at)
+      }
+    }
+
+    left[visited] = standing(tab)
+  }
 }
