@@ -12,7 +12,7 @@ A civics class has three hours to get sixty thousand people off the low ground o
 - Pause (P), scrub along the timeline, or go back to the siren (R). Zoom with the wheel or a pinch.
 - Try the four islands. On each, the allowances are enough for everyone if they're spent at the siren.
 
-A work takes effect at once, for those who are still at home. Works are kept when the clock goes back, and the drill runs again by itself after high water. Taking away a shelter or a causeway that people have already set out for starts the drill again.
+A work takes effect at once, for those who are still at home. Works are kept when the clock goes back, and the drill runs again by itself after high water. The browser saves each island's works, and its tabs share them. Taking away a shelter or a causeway that people have already set out for starts the drill again.
 
 The planner is greedy, and doesn't find the best possible plan. So a work can leave fewer people with a plan, and the card by the pointer says so beforehand. It goes down its list twice: first for quick routes, and then for detours in the space that's left. So a neighborhood that needs a detour may find that a less urgent one has taken the road or the beds.
 

@@ -27,8 +27,10 @@ pub type Drill {
     every minute in @revised_at..=high_water { is_stuck(@plan.network, @plan.groups, home, minute) }
   }
 
-pub fn Drill.new(take island: Island) -> Drill {
-  works = Works(Frozen.of(island))
+pub fn Drill.new(take island: Island) -> Drill { Drill.of_works(Works(Frozen.of(island))) }
+
+// A drill in which these works stand from the siren.
+pub fn Drill.of_works(take works: Works) -> Drill {
   completed(works, Plan(layout.network_of(works)), 0)
 }
 

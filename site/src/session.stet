@@ -1,4 +1,5 @@
 // The page's state: the drill that's running, and the time in it.
+import storage
 import extra/undo
 import widgets/toasts
 import ./aim { Aim }
@@ -10,8 +11,11 @@ import ./network { Minute, high_water }
 import ./playhead { Pace, Playhead }
 import ./works { Work, Works }
 
+// Each island's works, by its seed.
+live saved = storage.slot("works", Map<Int, List<Work>>(), on.outside_change: follow_other_tab())
+
 pub var chart = Chart.holmsea
-pub var drill = Drill(Island(Chart.holmsea.seed))
+pub var drill = drill_on(Chart.holmsea)
 pub var playhead = Playhead()
 pub var history = undo.History<Works>.new()
 pub var aim: Aim? = none
@@ -51,10 +55,14 @@ fn adopt(take next: Drill) {
   @edition += 1
 }
 
+fn drill_on(chosen: Chart) -> Drill {
+  Drill.of_works(saved_works(chosen, Frozen.of(Island(chosen.seed))))
+}
+
 pub fn choose(next: Chart) {
   (@chart, @aim) = (next, none)
   @history.clear()
-  adopt(Drill(Island(next.seed)))
+  adopt(drill_on(next))
   @playhead.jump_to(0)
 }
 
@@ -81,7 +89,25 @@ pub fn clear_works() {
   set_works(Works(@drill.island))
 }
 
+fn saved_works(chosen: Chart, take island: Frozen<Island>) -> Works {
+  Works.restored(island, @saved.value.get(chosen.seed) else [])
+}
+
+// Otherwise the next work or Undo here would erase what was built there.
+fn follow_other_tab() {
+  works = saved_works(@chart, @drill.island)
+  if works.all == @drill.works.all { return }
+  @history.clear()
+  plan_for(works)
+}
+
 fn set_works(take works: Works) {
+  seed = @chart.seed
+  @saved.change(it => it[seed] = copy works.all)
+  plan_for(works)
+}
+
+fn plan_for(take works: Works) {
   adopt(@drill.revised(works, @open_minute))
   if @drill.revised_at < @open_minute {
     toasts.show("People were counting on that, so the drill starts again.")

@@ -1,4 +1,5 @@
 // What the class can do to the island, and how much of each it can afford.
+import json { Json }
 import ./island { Island }
 import ./network { PlaceId }
 import ./roads
@@ -12,6 +13,8 @@ pub type Work =
   | shelter(hilltop: PlaceId)
   | one_way(road: Size, toward: PlaceId)
   | causeway(start: PlaceId, end: PlaceId)
+
+pub Work is Json
 
 pub table Objection | message: Str {
   shelters          | "There's no staff for another shelter."
@@ -73,6 +76,16 @@ pub fn Works.new(take island: Frozen<Island>) -> Works {
   claim identical(result.island, old island) and result.all.is_empty()
 
   Works { island, all: [] }
+}
+
+// Builds a saved list again. Anyone could have written it, so what can't be built is left out.
+pub fn Works.restored(take island: Frozen<Island>, saved: [Work]) -> Works {
+  var works = Works(island)
+  for work in saved {
+    if not works.all.has(work) { works.toggle(work) catch _ { continue } }
+  }
+
+  works
 }
 
 // How much of the causeway allowance a work takes.
