@@ -1,4 +1,4 @@
-// What the pointer is aimed at on the map, and the work that letting go there would do.
+// What the pointer or the keys are aimed at on the map, and the work that could be done there.
 import shading { Vec2, saturate }
 import ./drill { Drill }
 import ./network { PlaceId }
@@ -30,6 +30,33 @@ pub fn drawing_from(drill: Drill, start: PlaceId, at: Vec2) -> Aim {
   } else {
     :loose(start, at)
   }
+}
+
+pub fn nearest_to(drill: Drill, at: Vec2) -> Aim {
+  sites_and_roads(drill).min_by(one => (one.position(drill) - at).length())
+    else panic("an island has sites")
+}
+
+// Where an arrow key leads, which is to the nearest thing that's within 45 degrees of it. Distance
+// is the sum of the ways across and down, so that some arrow always gets nearer to any goal.
+pub fn Aim.step(self, drill: Drill, arrow: Vec2) -> Aim {
+  from = @position(drill)
+  stops = match self {
+    :loose(start, _) | :joining(start, _) =>
+      drill.island.sites.map(site => drawing_from(drill, start, site.at))
+    else => sites_and_roads(drill)
+  }
+
+  ahead = stops
+    .map(stop => (stop, stop.position(drill) - from))
+    .filter(((stop, offset)) => stop != self and offset.dot(arrow) >= offset.cross(arrow).abs())
+  (next, _) = ahead.min_by(((_, offset)) => offset.x.abs() + offset.y.abs()) else return self
+  next
+}
+
+fn sites_and_roads(drill: Drill) -> List<Aim> {
+  List.filled_by(drill.island.sites.size, id => Aim.site(id))
+    + List.filled_by(drill.roads.size, id => Aim.road(id))
 }
 
 // Where a causeway begins, if one is being drawn or could be from here.

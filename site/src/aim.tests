@@ -1,5 +1,6 @@
 import shading { vec2 }
 import ./island { Island }
+import ./samples { each_seed }
 
 test "every site and every road can be aimed at, and the open sea can't" {
   drill = Drill(Island(each(24, 20, 31, 29)))
@@ -23,4 +24,36 @@ test "a causeway snaps to a site near its end, but not to the one that it began 
   expect drawing_from(drill, 12, end + 2) == Aim.joining(12, 4)
   expect drawing_from(drill, 12, start + 1) == Aim.loose(12, start + 1)
   expect Aim.joining(12, 4).work(drill) == Work.causeway(12, 4)
+}
+
+fn reached_by_arrows(drill: Drill, from: Aim) -> List<Aim> {
+  var reached: List<Aim> = [from], done = 0
+  while done < reached.size {
+    for arrow in [vec2(1, 0), vec2(-1, 0), vec2(0, 1), vec2(0, -1)] {
+      next = reached[done].step(drill, arrow)
+      if not reached.has(next) { reached.push(next) }
+    }
+
+    done += 1
+  }
+
+  reached
+}
+
+test "from any site, the arrows reach every site, road and causeway, and every end for a new one" {
+  set_time_limit(2m)
+  var drill = Drill(Island(each_seed()))
+  for end in 0..drill.island.sites.size {
+    drill = drill.toggled(:causeway(7, end), 0) catch _ { continue }
+  }
+
+  sites = drill.island.sites.size
+  expect drill.roads.size > drill.island.roads.size
+  for start in 0..sites {
+    reached = reached_by_arrows(drill, :site(start))
+    expect every id in 0..sites { reached.has(:site(id)) }
+    expect every id in 0..drill.roads.size { reached.has(:road(id)) }
+    drawn = reached_by_arrows(drill, :loose(start, drill.island.sites[start].at))
+    expect every end in 0..sites { drawn.has(:joining(start, end)) == (end != start) }
+  }
 }
