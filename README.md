@@ -9,6 +9,7 @@ A civics class has three hours to get sixty thousand people off the low ground o
 ## What you can do
 - **Open a shelter** by tapping a hilltop, **reverse an inbound lane** by tapping a road, and **draw a causeway** by dragging from one dot to another. You have two shelters, six reversals and five kilometers of causeway, each span rounded up to a hundred meters. Another tap takes a work away.
 - Point at anything to see when it floods or is cut off, and how many people a work there would help. **Suggest** (S) looks for a work that helps.
+- With only a keyboard, tab to the map. The arrows go from site to road, Enter does the work there, C starts a causeway and Esc drops it.
 - Pause (P), scrub along the timeline, or go back to the siren (R). Zoom with the wheel or a pinch.
 - Try the four islands. On each, the allowances are enough for everyone if they're spent at the siren.
 
@@ -70,7 +71,7 @@ It's all in site/src.
 | The island | terrain, tide, sites, roads, homes, island, atlas |
 | Joining the two | layout, drill, playhead |
 | Drawing | world, scene, ground, road_art, home_art, site_art, lights, highlight |
-| The page's state and input | session, stage, viewport, pointer, aim |
+| The page's state and input | session, stage, viewport, pointer, keyboard, aim |
 | The page's views | app, map, labels, hint, wording, suggestion, finale, timeline, panel, toolbox, board |
 
 The page uses Stet's look, icons, data table, gestures, zoom buttons, undo, floating panel, toasts, tooltips and shortcuts. It leaves out three parts that might have fitted:

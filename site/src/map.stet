@@ -3,6 +3,7 @@ import browser
 import extra/zoomable/buttons
 import ./finale { Finale }
 import ./hint { Hint }
+import ./keyboard
 import ./labels { Labels }
 import ./pointer
 import ./session
@@ -13,7 +14,9 @@ import ./viewport { most_zoom }
 pub view IslandMap() {
   <div class="map">
     <canvas
-      role="img"
+      role="application"
+      tabindex="0"
+      aria-describedby="map-keys"
       class.aimed={session.aim is not none}
       aria-label="A map of the island, with lights streaming uphill as the tide rises"
       on.mount={stage.draw_on(element)}
@@ -23,7 +26,10 @@ pub view IslandMap() {
       on.pointercancel={pointer.cancel(event)}
       on.pointerleave={pointer.leave()}
       on.wheel.prevent={pointer.turn_wheel(event)}
+      on.keydown={keyboard.press(event)}
+      on.blur={pointer.leave()}
     ></canvas>
+    <p id="map-keys" class="keys">"Arrows aim. Enter does the work. C starts a causeway, and Esc drops it."</p>
     if stage.has_gpu == true {
       <Labels/>
       if suggestion.work is some(work) { <Suggestion offered={work}/> }

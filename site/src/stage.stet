@@ -34,6 +34,8 @@ pub fn draw_on(canvas: HTMLCanvasElement) { @screen = canvas }
 
 pub fn follow(motion: Motion) { @viewport.follow(motion) }
 
+pub fn center_on(at: Vec2) { @viewport.center_on(at) }
+
 pub fn show_all() { @viewport.zoom_by(0.0) }
 
 pub fn zoom_by(scale: F64) { @viewport.zoom_by(scale) }

@@ -14,7 +14,7 @@ pub type Viewport {
   pub readonly size: Vec2,
   low: Vec2,
   high: Vec2,
-  center: Vec2,
+  pub readonly center: Vec2,
   pub readonly zoom: F32 = 1,
 }
 
@@ -53,7 +53,11 @@ pub fn Viewport.camera(self) -> Camera2d {
 pub fn Viewport.follow(edit self, motion: Motion) {
   held = @to_island(motion.x - motion.dx, motion.y - motion.dy)
   @zoom = clamp(@zoom * F32(motion.scale), 1, most_zoom)
-  wanted = @center + held - @to_island(motion.x, motion.y)
+  @center_on(@center + held - @to_island(motion.x, motion.y))
+}
+
+// It stops short where the island's edge would come away from the map's.
+pub fn Viewport.center_on(edit self, wanted: Vec2) {
   inset = (@high - @low) / (2 * @zoom)
   @center = wanted.max(@low + inset).min(@high - inset)
 }

@@ -22,7 +22,7 @@ pub fn caption(drill: Drill, aim: Aim) -> Caption {
     :road(id) => road_caption(drill, id)
     :loose(_, _) => Caption {
       title: "New causeway",
-      facts: "Let go on another dot, or on a hilltop.",
+      facts: "End it on another dot, or on a hilltop.",
     }
     :joining(start, end) => causeway_caption(drill, start, end)
   }
