@@ -6,6 +6,13 @@ A civics class has three hours to get sixty thousand people off the low ground o
     stet prove    # proves the claims
     stet test     # runs the tests, some of them in Chromium
 
+## Questions for the owner
+The spec leaves these open, so each says what the program does today.
+1. **Should taking away a reversal that people are counting on start the drill again,** as it does for a shelter or a causeway? Today those who have left still drive the lane in reverse, some of them over half an hour later, and the reversal can be spent elsewhere at once. They meet nobody head-on, but eleven lanes have been in reverse use together, on an allowance of six.
+2. **Should urgency outrank a quick route?** Today detours come after everyone's quick routes. At the siren on Holmsea, less urgent neighborhoods take space that 240 people in Tern Quay could have used. A single round would be strictly fair, but left more people out on Long Ebb.
+3. **Should a neighborhood's higher homes go on leaving after its lowest has flooded?** Today that cuts them all off. Mussel Row on Holmsea stops at 18:43 with 1,670 at home, though it has a dry way out until 19:06.
+4. **Should Suggest always take the largest gain?** Today it passes over long causeways. If it didn't, following it would empty only Holmsea.
+
 ## What you can do
 - **Open a shelter** by tapping a hilltop, **reverse an inbound lane** by tapping a road, and **draw a causeway** by dragging from one dot to another. You have two shelters, six reversals and five kilometers of causeway, each span rounded up to a hundred meters. Another tap takes a work away.
 - Point at anything to see when it floods or is cut off, and how many people a work there would help. **Suggest** (S) looks for a work that helps.
@@ -40,8 +47,10 @@ Of the planner, on any network (planner.stet and routes.stet):
 - It always ends, and doesn't panic unless it runs out of stack or memory. The search for a detour recurses once for each place on a route.
 
 Of the class's works (works.stet, layout.stet and drill.stet):
-- The class never exceeds its allowances. A new work is accepted exactly when it's affordable, and taking one away removes just that one. Causeways are measured on the island, and no caller gives a length.
-- A drill's plan is always for the works that it has now. Each lane has its road's capacity, driving time and flood time. No lane is reversed, and no shelter but the two standing ones has beds, without a work.
+- The works that stand at any one time are within the allowances. Groups that have left may still use a reversal that's gone (question 1).
+- The class's shelters are on hilltops that have no standing one, a one-way road leads to just one of its own ends, and a causeway joins two sites that nothing else does.
+- A new work is accepted exactly when it keeps those rules, and taking one away removes just that one. Causeways are measured on the island, and no caller gives a length.
+- A drill's plan is always for the works that it has now. Each lane has its road's capacity, driving time and flood time. A lane is signed as reversed exactly when a work says so, and the beds are just those of the two standing shelters and the opened ones.
 - After a change, the groups that have left keep their people, roads, directions and times, and nobody else leaves in the past. Or else the drill starts again, which it never does if their homes, shelters and roads are all as good as they were. A lane is known by its ends, so that assumes that no lane whose number shifts has the same ends as another.
 
 Of the rings (home_art.stet):
@@ -50,13 +59,15 @@ Of the rings (home_art.stet):
 Outside `planner.complete`, `Plan.book` and the searches, the proofs are about calls that return, and don't rule out a panic. Many rely on what Stet's own library claims of itself.
 
 ### Checked at run time
-- A network's lanes end at real places, and a work names a real site or road. Only a bug could break either, and it would panic.
+- A network's lanes end at real places. Only a bug could break that, and it would panic.
 
 ### Only tested
 - That the first round takes the routes that it should, and leaves none of them to the second. It's compared with a slow model, on generated networks and on the four islands. The same tests check that no route passes a place twice.
-- That each of the four islands has sixty thousand residents, as many rings as its plan calls for, and no two roads between the same sites. A second causeway between two sites is refused by the page, and not by `Works`.
-- Whatever is worked out from positions and heights: driving times, flood times that match the heights that are drawn, and causeways' lengths. The claims use the code's own measures there.
-- That a work gives the beds or reverses the lane that it should, and that the page passes the drill the right minute.
+- That each of the four islands has sixty thousand residents, as many rings as its plan calls for, and no two roads between the same sites.
+- That no shelter floods, and that no home floods before its people leave. The plan's claims don't ask whether a shelter is dry, and take a neighborhood's flood time as given.
+- Whatever is worked out from positions and heights: driving times, flood times that match the heights that are drawn, and that a causeway is charged for all of its length. The claims use the code's own measures there.
+- That the page passes the drill the right minute, that each island is found as it was left, and that the arrow keys reach every site and road. Saved works name sites and roads by number, so a change to how islands are made would move them.
+- That Suggest only gives up when no new work would help.
 - That each of the four islands can be emptied, by taking every suggestion from the siren. The seeds were picked for that, and a small change to the planner or the adviser can spoil it.
 - The picture and the page. Tests with a GPU look for the sea, roads, causeways, homes, rings, lights and shelters where the plan says that they are, and read the page's figures. They check the rings and the headcount on all four islands, and the rest on Holmsea. That GPU is drawn in software, so the frame rate on a real one hasn't been measured.
 
@@ -74,7 +85,8 @@ It's all in site/src.
 | The page's state and input | session, stage, viewport, pointer, keyboard, aim |
 | The page's views | app, map, labels, hint, wording, suggestion, finale, timeline, panel, toolbox, board |
 
-The page uses Stet's look, icons, data table, gestures, zoom buttons, undo, floating panel, toasts, tooltips and shortcuts. It leaves out three parts that might have fitted:
+The page uses Stet's look, icons, data table, gestures, zoom buttons, undo, floating panel, toasts, tooltips and shortcuts. It leaves out four parts that might have fitted:
 - extra/zoomable's frame takes every drag to move its picture, and here a drag may be a causeway.
 - widgets/dialog is modal, and the result at high water shouldn't block the map.
+- widgets/list_keys moves along a list, and the map's arrows go by direction.
 - extra/panes isn't needed, since the panel has one useful width and the map zooms.
