@@ -29,7 +29,9 @@ pub view IslandMap() {
       on.keydown={keyboard.press(event)}
       on.blur={pointer.leave()}
     ></canvas>
-    <p id="map-keys" class="keys">"Arrows aim. Enter does the work. C starts a causeway, and Esc drops it."</p>
+    <p id="map-keys" class="keys">
+      "Arrows aim. Enter does the work. C starts a causeway, and Esc drops it."
+    </p>
     if stage.has_gpu == true {
       <Labels/>
       if suggestion.work is some(work) { <Suggestion offered={work}/> }

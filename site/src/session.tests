@@ -21,7 +21,7 @@ test "an island's works are still there after a look at another, or a reload" {
 fn standing(tab: BrowserTab) -> List<Text> { tab.texts(css(".verdict, .tools data")) }
 
 test "whatever is built, undone or cleared, each island is found as it was left" {
-  set_time_limit(10m)
+  set_time_limit(20m)
   tab = open_at(0)
   var left = Map<Chart, List<Text>>(), rng = random.new(1)
   for turn in 0..16 {

@@ -82,7 +82,9 @@ pub fn Works.new(take island: Frozen<Island>) -> Works {
 pub fn Works.restored(take island: Frozen<Island>, saved: [Work]) -> Works {
   var works = Works(island)
   for work in saved {
-    if not works.all.has(work) { works.toggle(work) catch _ { continue } }
+    if not works.all.has(work) {
+      works.toggle(work) catch _ { continue }
+    }
   }
 
   works
