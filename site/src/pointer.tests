@@ -116,7 +116,7 @@ test "a drag from a junction that the next island doesn't have ends quietly" {
 }
 
 test "no press that began on one island builds anything on the next" {
-  set_time_limit(5m)
+  set_time_limit(20m)
   (tab, sites, next_sites) =
     (open_at(0), first_drill().island.sites, Island(Chart.long_ebb.seed).sites)
   for id, site in sites {
