@@ -87,3 +87,26 @@ test "taking down an unused causeway doesn't disturb the people on a later one" 
   expect drill.plan.logs[drill.island.roads.size * 2].entering[..30].sum() > 0
   expect drill.revised_at == 30 and census.count(drill.plan, 30).moving == moving
 }
+
+// On Holmsea, from Netherwick to Beacon Hill.
+const reversal = Work.one_way(5, 0)
+
+test "taking away a reversal that people have left for starts the drill again, across or not" {
+  bare = Drill(Island(24))
+  reversed = bare.toggled(reversal, 0)
+  expect reversed.plan.groups.all(
+    group => group.legs.all(leg => leg.lane / 2 != 5 or leg.exits < 150)
+  )
+  again = reversed.toggled(reversal, each(10, 150))
+  expect (again.revised_at, again.works.reversals_left()) == (0, 6)
+  expect again.plan.groups.all(group => group.legs.all(leg => not leg.is_reversed))
+  expect again.plan.groups == bare.plan.groups
+}
+
+test "the drill runs on when a reversal goes before anyone has left for it" {
+  bare = Drill(Island(24))
+  again = bare.toggled(reversal, 10).toggled(reversal, 10)
+  expect again.revised_at == 10
+  expect again.plan.groups.filter(group => group.leaves_at() < 10)
+    == bare.plan.groups.filter(group => group.leaves_at() < 10)
+}

@@ -1,8 +1,9 @@
 import random
+import shading { Vec2 }
 import test_tabs { BrowserTab, css, open_blank_tab, open_tab, wait }
 import ./atlas { Chart }
 import ./island { Island }
-import ./viewer { first_drill, go_to, open_at, press_on, verdict }
+import ./viewer { first_drill, go_to, open_at, point_at, press_on, verdict }
 
 with test_tabs
 
@@ -86,4 +87,56 @@ test "a work is still built when the browser has no room to save it" {
   tab.set_storage_full(true)
   press_on(tab, first_drill().island.sites[5].at)
   expect verdict(tab) == "9,250 have no plan"
+}
+
+const starts_again = "People were counting on that, so the drill starts again."
+
+// On Holmsea, a point on the road from Netherwick to Beacon Hill.
+fn netherwick_road() -> Vec2 { first_drill().roads[5].point_on_lane(0.5, true) }
+
+test "however a reversal is taken from people who have left, the card warns and the drill starts again" {
+  set_time_limit(10m)
+  (tab, road) = (open_at(0), netherwick_road())
+  for (way, minute) in [("tap", 10), ("tap", 150), ("enter", 10), ("Undo", 10), ("Clear", 10)] {
+    press_on(tab, road)
+    go_to(tab, minute)
+    point_at(tab, road)
+    expect tab.texts(css(".hint :is(.order, .outcome)"))
+      == ["Make it two-way again", "The drill would start again."]
+    expect not tab.is_visible(starts_again)
+    match way {
+      "tap" => press_on(tab, road)
+      "enter" => tab.press_in(css("canvas"), "enter")
+      else => tab.click(way)
+    }
+
+    wait(3s)
+    expect tab.is_visible(starts_again)
+    expect tab.texts(css("time, .tools .reversal data")) == ["18:00", "6 left"]
+    wait(20s)
+  }
+}
+
+test "the drill starts again when another tab takes away a reversal that people have left for" {
+  one = open_with(`[[24, [{"one_way": [5, 0]}]]]`)
+  go_to(one, 10)
+  expect one.texts(css("time, .tools .reversal data")) == ["18:10", "5 left"]
+  open_tab("/").click("Clear")
+  wait(1s)
+  expect one.is_visible(starts_again)
+  expect one.texts(css("time, .tools .reversal data")) == ["18:00", "6 left"]
+}
+
+test "a reversal that comes and goes while the clock stands still leaves the drill as it was" {
+  set_time_limit(5m)
+  (tab, road) = (open_at(10), netherwick_road())
+  before = tab.texts(css(".headcount dd"))
+  for left in ["5 left", "6 left"] {
+    press_on(tab, road)
+    wait(1s)
+    expect tab.texts(css("time, .tools .reversal data")) == ["18:10", left]
+    expect not tab.is_visible(starts_again)
+  }
+
+  expect tab.texts(css(".headcount dd")) == before
 }
