@@ -6,7 +6,7 @@ import ./network { LaneId, Minute, PlaceId, high_water }
 import ./plan { Plan }
 import ./planner
 import ./roads { Road }
-import ./rules { departure, gone_before, is_same_trip, is_spared, is_stuck }
+import ./rules { departure, end_of, gone_before, is_same_trip, is_spared, is_stuck }
 import ./works { Work, Works }
 
 // `roads` includes the causeways. Groups that leave before `revised_at` were booked before the
@@ -22,6 +22,14 @@ pub type Drill {
   // The plan and the roads that are drawn are those of the works that the class has now.
   claim identical(@island, @works.island) and identical(@roads, layout.roads_of(@works))
   claim @plan.network == layout.network_of(@works)
+  // Every lane that anyone drives in reverse is one of the reversals that stand now.
+  claim every group in @plan.groups {
+    every leg in group.legs {
+      if leg.is_reversed {
+        @works.all.has(:one_way(leg.lane / 2, end_of(@plan.network, leg)))
+      }
+    }
+  }
   // Nobody is left without a plan who could still be booked.
   claim every home in 0..@plan.network.places.size {
     every minute in @revised_at..=high_water { is_stuck(@plan.network, @plan.groups, home, minute) }

@@ -110,3 +110,33 @@ test "the drill runs on when a reversal goes before anyone has left for it" {
   expect again.plan.groups.filter(group => group.leaves_at() < 10)
     == bare.plan.groups.filter(group => group.leaves_at() < 10)
 }
+
+// The roads that these groups drive in reverse, as the works that would allow it.
+fn reversals_used(drill: Drill, before: Int) -> List<Work> {
+  drill.plan.groups
+    .filter(group => group.leaves_at() < before)
+    .flat_map(group => group.legs.filter(leg => leg.is_reversed))
+    .map(leg => Work.one_way(leg.lane / 2, drill.plan.network.exit_of(leg)))
+}
+
+// Undo, Clear and another tab can change several works at once, or turn one round.
+test "whatever reversals are swapped, the drill starts again just if someone has left for one that goes" {
+  set_time_limit(2m)
+  var drill = Drill(Island(each_seed())), rng = random.new(1), minute = 0
+  for _ in 0..20 {
+    var wanted = drill.works.all.filter(_ => rng.below(6) > 0)
+    for _ in 0..2 {
+      id = rng.below(drill.island.roads.size)
+      toward = if rng.below(2) == 0 { drill.roads[id].start } else { drill.roads[id].end }
+      wanted.insert(0, :one_way(id, toward))
+    }
+
+    works = Works.restored(drill.island, wanted)
+    is_counted_on = reversals_used(drill, minute).any(work => not works.all.has(work))
+    drill = drill.revised(works, minute)
+    used = Set.of(reversals_used(drill, network.high_water))
+    expect used.size <= 6 and every work in used { works.all.has(work) }
+    expect drill.revised_at == if is_counted_on { 0 } else { minute }
+    minute = min(drill.revised_at + rng.below(20), network.high_water)
+  }
+}

@@ -47,6 +47,10 @@ pub type Plan {
   }
   claim @unplanned.sum() + @groups.sum(group => group.people)
     == @network.places.sum(p => p.residents)
+  // Nobody drives a lane in reverse unless it's reversed now.
+  claim every group in @groups {
+    every leg in group.legs { if leg.is_reversed { @network.lanes[leg.lane].is_reversed } }
+  }
   // Two groups never meet head-on, however the lanes are reversed.
   claim every i, one in @groups {
     every other in @groups[..i] { never_meet(one, other) }
