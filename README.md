@@ -8,10 +8,9 @@ A civics class has three hours to get sixty thousand people off the low ground o
 
 ## Questions for the owner
 The spec leaves these open, so each says what the program does today.
-1. **Should taking away a reversal that people are counting on start the drill again,** as it does for a shelter or a causeway? Today those who have left still drive the lane in reverse, some of them over half an hour later, and the reversal can be spent elsewhere at once. They meet nobody head-on, but eleven lanes have been in reverse use together, on an allowance of six.
-2. **Should urgency outrank a quick route?** Today detours come after everyone's quick routes. At the siren on Holmsea, less urgent neighborhoods take space that 240 people in Tern Quay could have used. A single round would be strictly fair, but left more people out on Long Ebb.
-3. **Should a neighborhood's higher homes go on leaving after its lowest has flooded?** Today that cuts them all off. Mussel Row on Holmsea stops at 18:43 with 1,670 at home, though it has a dry way out until 19:06.
-4. **Should Suggest always take the largest gain?** Today it passes over long causeways. If it didn't, following it would empty only Holmsea.
+1. **Should urgency outrank a quick route?** Today detours come after everyone's quick routes. At the siren on Holmsea, less urgent neighborhoods take space that 240 people in Tern Quay could have used. A single round would be strictly fair, but left more people out on Long Ebb.
+2. **Should a neighborhood's higher homes go on leaving after its lowest has flooded?** Today that cuts them all off. Mussel Row on Holmsea stops at 18:43 with 1,670 at home, though it has a dry way out until 19:06.
+3. **Should Suggest always take the largest gain?** Today it passes over long causeways. If it didn't, following it would empty only Holmsea.
 
 ## What you can do
 - **Open a shelter** by tapping a hilltop, **reverse an inbound lane** by tapping a road, and **draw a causeway** by dragging from one dot to another. You have two shelters, six reversals and five kilometers of causeway, each span rounded up to a hundred meters. Another tap takes a work away.
@@ -20,7 +19,7 @@ The spec leaves these open, so each says what the program does today.
 - Pause (P), scrub along the timeline, or go back to the siren (R). Zoom with the wheel or a pinch.
 - Try the four islands. On each, the allowances are enough for everyone if they're spent at the siren.
 
-A work takes effect at once, for those who are still at home. Works are kept when the clock goes back, and the drill runs again by itself after high water. The browser saves each island's works, and its tabs share them. Taking away a shelter or a causeway that people have already set out for starts the drill again.
+A work takes effect at once, for those who are still at home. Works are kept when the clock goes back, and the drill runs again by itself after high water. The browser saves each island's works, and its tabs share them. Taking away a shelter, a causeway or a reversal that people have already set out for starts the drill again, whether or not they've got there. That goes for a tap, Enter, Undo, Clear and a change from another tab. A reversal only counts for those who drive its lane in reverse.
 
 The planner is greedy, and doesn't find the best possible plan. So a work can leave fewer people with a plan, and the card by the pointer says so beforehand. It goes down its list twice: first for quick routes, and then for detours in the space that's left. So a neighborhood that needs a detour may find that a less urgent one has taken the road or the beds.
 
@@ -47,11 +46,11 @@ Of the planner, on any network (planner.stet and routes.stet):
 - It always ends, and doesn't panic unless it runs out of stack or memory. The search for a detour recurses once for each place on a route.
 
 Of the class's works (works.stet, layout.stet and drill.stet):
-- The works that stand at any one time are within the allowances. Groups that have left may still use a reversal that's gone (question 1).
+- The works that stand at any one time are within the allowances. Every lane that anyone in the plan drives in reverse is one of the reversals that stand now, so a plan never uses more than six.
 - The class's shelters are on hilltops that have no standing one, a one-way road leads to just one of its own ends, and a causeway joins two sites that nothing else does.
 - A new work is accepted exactly when it keeps those rules, and taking one away removes just that one. Causeways are measured on the island, and no caller gives a length.
 - A drill's plan is always for the works that it has now. Each lane has its road's capacity, driving time and flood time. A lane is signed as reversed exactly when a work says so, and the beds are just those of the two standing shelters and the opened ones.
-- After a change, the groups that have left keep their people, roads, directions and times, and nobody else leaves in the past. Or else the drill starts again, which it never does if their homes, shelters and roads are all as good as they were. A lane is known by its ends, so that assumes that no lane whose number shifts has the same ends as another.
+- After a change, the groups that have left keep their people, roads, directions and times, and nobody else leaves in the past. Or else the drill starts again, which it never does if their homes, shelters and roads are all as good as they were, and their reversals still stand. A lane is known by its ends, so that assumes that no lane whose number shifts has the same ends as another.
 
 Of the rings (home_art.stet):
 - A neighborhood's homes are given to those with a plan in order, a hundred to each, and just those that aren't filled are marked for a ring.

@@ -43,7 +43,7 @@ pub fn Drill.of_works(take works: Works) -> Drill {
 }
 
 fn completed(take works: Works, take plan: Plan, from: Minute) -> Drill {
-  proved require plan.network == layout.network_of(works)
+  proved require plan.network == layout.network_of(works), layout.is_signed_by(works, plan.network)
 
   first_detour = planner.complete(edit plan, from)
   on_detours = plan.groups[first_detour..].sum(group => group.people)

@@ -64,7 +64,8 @@ test "changes made during a drill never recall a group, or send one in the past"
 
     changed = drill.toggled(work, minute) catch _ { continue }
     if changed.revised_at == 0 {
-      expect drill.works.all.has(work) and work is not :one_way(_, _)
+      expect drill.works.all.has(work)
+      expect work is not :one_way(_, _) or reversals_used(drill, minute).has(work)
     } else {
       expect changed.plan.groups.filter(group => group.leaves_at() < minute)
         == drill.plan.groups.filter(group => group.leaves_at() < minute)

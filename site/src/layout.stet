@@ -30,10 +30,7 @@ pub fn network_of(works: Works) -> Network {
   }
 
   // The class gets the reversed lanes and the beds that it has paid for, and no others.
-  claim every id, lane in result.lanes {
-    lane.is_reversed == works.all.has(:one_way(id / 2, lane.start))
-  }
-
+  claim is_signed_by(works, result)
   claim result.places.size == works.island.sites.size
   claim every id, place in result.places {
     place.beds
@@ -59,6 +56,12 @@ pub fn network_of(works: Works) -> Network {
   }
 
   Network { places: places_of(works), lanes }
+}
+
+pub spec fn is_signed_by(works: Works, network: Network) -> Bool {
+  every id, lane in network.lanes {
+    lane.is_reversed == works.all.has(:one_way(id / 2, lane.start))
+  }
 }
 
 spec fn is_side_of(road: Road, lane: Lane, start: Int, end: Int) -> Bool {

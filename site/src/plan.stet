@@ -2,8 +2,8 @@
 // proposes and whatever the class builds.
 import ./network { Group, LaneId, Leg, Minute, Network, PlaceId, high_water }
 import ./rules {
-  bound_for, can_take, coming_from, departure, follows_the_signs, gone_before, is_busy,
-  is_lane_spared, is_same_lane, is_same_trip, is_spared, is_unbroken, never_meet, traffic,
+  bound_for, can_take, coming_from, departure, follows_the_signs, gone_before, has_its_reversals,
+  is_busy, is_lane_spared, is_same_lane, is_same_trip, is_spared, is_unbroken, never_meet, traffic,
 }
 import ./timetable { LaneLog }
 
@@ -48,9 +48,7 @@ pub type Plan {
   claim @unplanned.sum() + @groups.sum(group => group.people)
     == @network.places.sum(p => p.residents)
   // Nobody drives a lane in reverse unless it's reversed now.
-  claim every group in @groups {
-    every leg in group.legs { if leg.is_reversed { @network.lanes[leg.lane].is_reversed } }
-  }
+  claim every group in @groups { has_its_reversals(@network, group.legs) }
   // Two groups never meet head-on, however the lanes are reversed.
   claim every i, one in @groups {
     every other in @groups[..i] { never_meet(one, other) }
@@ -142,12 +140,17 @@ pub fn Plan.book(edit self, take group: Group) {
 }
 
 fn Plan.admit(edit self, take group: Group) {
-  claim succeeds == can_take(@network, old @groups, group)
+  claim succeeds
+    == (can_take(@network, old @groups, group) and has_its_reversals(@network, group.legs))
   claim if fails { identical(self, old self) } else { @groups == old @groups + [group] }
   claim @network == old @network
   claim never panics
 
   if not @network.is_journey(group) { fail Refusal.no_such_journey }
+  if group.legs.any(leg => leg.is_reversed and not @network.lanes[leg.lane].is_reversed) {
+    fail Refusal.wrong_way
+  }
+
   if not @network.stays_dry(group) { fail Refusal.floods }
   if group.people > @unplanned[group.home] { fail Refusal.nobody_left }
   if group.people > @free_beds(group.shelter) { fail Refusal.shelter_full }
@@ -198,6 +201,7 @@ pub fn Plan.revised(self, take network: Network, minute: Minute) -> Plan {
     kept = renumbered(@network, group, network)
     prove if are_all_spared {
       can_take(network, plan.groups, kept)
+        and has_its_reversals(network, kept.legs)
         and uses_no_more(@network, @groups[..k + 1], network, plan.groups + [kept])
     } by {
       spared_group_fits(@network, @groups[..k], group, network, plan.groups, kept)

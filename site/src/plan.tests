@@ -115,3 +115,17 @@ test "a lane that's reversed takes nobody until the oncoming traffic is off it" 
   expect plan.book(uphill(5, 3, lane: 1)) fails Refusal.no_road_space
   plan.book(uphill(5, 4, lane: 1))
 }
+
+test "a reversal can't be taken from people who have left, but a lane can be reversed behind them" {
+  var reversed = village()
+  reversed.lanes[1].is_reversed = true
+  var plan = Plan(reversed)
+  plan.book(uphill(10, 3, lane: 1))
+  expect plan.revised(village(), 3).groups.is_empty()
+  expect plan.revised(village(), each(4, 100)) fails Refusal.wrong_way
+
+  reversed.lanes[2].is_reversed = true
+  behind = plan.revised(reversed, 4)
+  reversed.lanes[2].is_reversed = false
+  expect behind.groups == plan.groups and behind.revised(reversed, 4).groups == plan.groups
+}

@@ -44,6 +44,14 @@ pub spec fn follows_the_signs(network: Network, legs: [Leg]) -> Bool {
   every leg in legs { leg.is_reversed == network.lanes[leg.lane].is_reversed }
 }
 
+// This asks less than the signs do, since those who have left may drive a lane the usual way after
+// it's been reversed.
+pub spec fn has_its_reversals(network: Network, legs: [Leg]) -> Bool {
+  every leg in legs {
+    if leg.is_reversed { network.lanes[leg.lane].is_reversed }
+  }
+}
+
 // ## Room
 
 pub spec fn coming_from(groups: [Group], home: Int) -> Int {
@@ -177,7 +185,8 @@ pub spec fn is_same_trip(before: Network, group: Group, after: Network, kept: Gr
 }
 
 // Whether the change leaves the group its home, its shelter and its lanes, as good as they were.
-// Anything else may be added or taken away, and any lane may be reversed.
+// A lane that it drives in reverse has to stay reversed. Anything else may be added or taken away,
+// and any lane may be reversed.
 pub spec fn is_spared(before: Network, group: Group, after: Network) -> Bool {
   group.home < min(before.places.size, after.places.size)
     and group.shelter < min(before.places.size, after.places.size)
@@ -185,7 +194,10 @@ pub spec fn is_spared(before: Network, group: Group, after: Network) -> Bool {
     and after.places[group.home].floods_at >= before.places[group.home].floods_at
     and after.places[group.shelter].beds >= before.places[group.shelter].beds
     and every leg in group.legs {
-      any new_id in 0..after.lanes.size { is_lane_spared(before, leg.lane, after, new_id) }
+      any new_id, lane in after.lanes {
+        is_lane_spared(before, leg.lane, after, new_id)
+          and (lane.is_reversed or not leg.is_reversed)
+      }
     }
 }
 

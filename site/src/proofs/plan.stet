@@ -93,7 +93,7 @@ proof fn spared_group_fits(
   require uses_no_more(before, groups, after, kept), can_take(before, groups, group)
   require is_same_trip(before, group, after, next), is_spared(before, group, after)
 
-  claim can_take(after, kept, next)
+  claim can_take(after, kept, next) and has_its_reversals(after, next.legs)
 
   prove every k, leg in group.legs { is_lane_spared(before, leg.lane, after, next.legs[k].lane) }
   prove every k, leg in group.legs { is_no_busier(groups, leg.lane, kept, next.legs[k].lane) }
