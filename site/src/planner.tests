@@ -1,8 +1,9 @@
 import ./atlas { Chart }
+import ./doorsteps
 import ./drill { Drill }
 import ./island { Island }
 import ./network { Lane, Leg, Place }
-import ./samples { uphill, village }
+import ./samples { each_seed, uphill, village }
 
 fn planned(take network: Network, from: Minute = 0) -> Plan {
   var plan = Plan(network)
@@ -195,4 +196,20 @@ test "on any network, the most urgent are given the quickest routes, and none do
 test "on each island, the most urgent are given the quickest routes, and none doubles back" {
   drill = Drill(Island(Chart.all[each(0..Chart.all.size)].seed))
   expect_the_urgent_go_first(drill.toggled(drill.work_on_road(20), 0).plan.network, each(0, 25))
+}
+
+// This goes by the heights that are drawn, and not by the flood times that the plan was given.
+test "on any island, everyone leaves a dry home, and nobody in one is left while a route is free" {
+  set_time_limit(2m)
+  var drill = Drill(Island(each_seed()))
+  if each(false, true) { drill = drill.toggled(:shelter(5), 45) }
+  for neighborhood in drill.island.neighborhoods {
+    homes = doorsteps.homes_of(neighborhood)
+    leaving = doorsteps.leaving_by_minute(drill.plan.groups, neighborhood.place)
+    expect doorsteps.move_out(homes, leaving) is not none
+    for minute in drill.revised_at..network.high_water {
+      if soonest_arrival(drill.plan, neighborhood.place, minute) is none { continue }
+      expect not doorsteps.can_spare(homes, leaving, 1, minute)
+    }
+  }
 }

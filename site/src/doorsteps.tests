@@ -1,0 +1,44 @@
+// A slow model of who leaves which home, written from the words of the rule.
+import ./homes { Neighborhood }
+import ./network { Group, PlaceId, high_water }
+import ./tide
+
+// Each home's residents and flood time, going by the heights that are drawn.
+pub fn homes_of(neighborhood: Neighborhood) -> List<(Int, Int)> {
+  neighborhood.homes.map(home => (100, tide.floods_at(home.height)))
+}
+
+// How many people leave the place in each minute.
+pub fn leaving_by_minute(groups: [Group], place: PlaceId) -> List<Int> {
+  var leaving = List.filled(high_water, 0)
+  for group in groups {
+    if group.home == place { leaving[group.leaves_at()] += group.people }
+  }
+
+  leaving
+}
+
+// For each home, lowest first, how many of its people leave in each minute. It's none if someone
+// who leaves has no dry home to come from.
+pub fn move_out(homes: [(Int, Int)], leaving: [Int]) -> List<List<Int>>? {
+  var inside = homes.map(((residents, _)) => residents)
+  var moved = List.filled(homes.size, List.filled(high_water, 0))
+  for minute, people in leaving {
+    var wanted = people
+    for k, (_, floods_at) in homes {
+      if minute >= floods_at { continue }
+      moved[k][minute] = min(wanted, inside[k])
+      inside[k] -= moved[k][minute]
+      wanted -= moved[k][minute]
+    }
+
+    if wanted > 0 { return none }
+  }
+
+  moved
+}
+
+pub fn can_spare(homes: [(Int, Int)], take leaving: List<Int>, people: Int, minute: Int) -> Bool {
+  leaving[minute] += people
+  move_out(homes, leaving) is not none
+}
