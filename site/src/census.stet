@@ -1,15 +1,14 @@
 // Where everybody is as a minute begins.
 import ./network { Minute, PlaceId, high_water }
 import ./plan { Plan }
-import ./rules { arrival, departure }
+import ./rules { arrival, departure, residents_of }
 
 // `at_home` includes those who have no plan.
 pub data Census { at_home: Int, moving: Int, sheltered: Int }
 
 pub fn count(plan: Plan, minute: Minute) -> Census {
   // Nobody is ever lost or counted twice.
-  claim result.at_home + result.moving + result.sheltered
-    == plan.network.places.sum(place => place.residents)
+  claim result.at_home + result.moving + result.sheltered == plan.network.places.sum(residents_of)
   claim result.moving == plan.groups.sum(group => {
     if departure(group) < minute <= arrival(group) { group.people } else { 0 }
   })

@@ -14,7 +14,7 @@ test "the homes that are ringed are those of the people who have no plan" {
   for neighborhood in drill.island.neighborhoods {
     own = all.filter(roof => neighborhood.homes.has(roof.home))
     ringed = own.filter(roof => roof.is_ringed())
-    expect own.size * 100 == drill.plan.network.places[neighborhood.place].residents
+    expect own.size * 100 == drill.plan.network.places[neighborhood.place].residents()
     expect ringed.size == drill.plan.unplanned[neighborhood.place].ceil_div(100)
     expect ringed.all(
       roof => beacons(drill).any(ring => (roof.home.at - ring.at).length() < ring.radius)

@@ -18,8 +18,6 @@ pub data Home { at: Vec2, height: F32, angle: F32 }
 // The homes are in order of height, and the lowest are the first to be emptied.
 pub data Neighborhood { place: PlaceId, homes: List<Home> } where homes.size > 0
 
-pub fn Neighborhood.residents(self) -> Size { @homes.size * residents_each }
-
 pub fn settle(terrain: Terrain, sites: [Site], roads: [Road], edit rng: Rng) -> List<Neighborhood> {
   var unused: List<Int> = counts[..].map(count => count), neighborhoods = List<Neighborhood>()
   rng.shuffle(edit unused)

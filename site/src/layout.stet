@@ -1,7 +1,8 @@
 // Turns the class's works, and the island that they're on, into the whole numbers that the plan is
 // made of.
+import ./homes { residents_each }
 import ./island { standing_shelters }
-import ./network { Lane, Network, Place, PlaceId }
+import ./network { Dwelling, Lane, Network, Place, PlaceId }
 import ./roads { Road }
 import ./tide
 import ./works { Works }
@@ -90,9 +91,10 @@ fn places_of(works: Works) -> List<Place> {
 
   for hilltop in standing_shelters { places[hilltop].beds = standing_beds }
   for neighborhood in works.island.neighborhoods {
-    edit place = places[neighborhood.place]
-    place.residents = neighborhood.residents()
-    place.floods_at = tide.floods_at(neighborhood.homes[0].height)
+    places[neighborhood.place].homes = neighborhood.homes.map(home => Dwelling {
+      residents: residents_each,
+      floods_at: tide.floods_at(home.height),
+    })
   }
 
   places

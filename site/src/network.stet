@@ -9,8 +9,16 @@ pub type DrivingTime = Int where it >= 1
 pub type PlaceId = Size
 pub type LaneId = Size
 
-// A neighborhood has residents, an open shelter has beds, and a junction has neither.
-pub data Place { residents: Size = 0, beds: Size = 0, floods_at: Minute = high_water }
+// One home. Its people may leave in any minute before the one in which it floods.
+pub data Dwelling { residents: Size, floods_at: Minute } where residents > 0
+
+// A neighborhood has homes, lowest first. An open shelter has beds, and a junction has neither.
+pub data Place { homes: List<Dwelling> = [], beds: Size = 0 }
+  where every k in 1..homes.size { homes[k - 1].floods_at <= homes[k].floods_at }
+
+pub fn Place.residents(self) -> Size { @homes.sum(home => home.residents) }
+
+pub fn Place.floods_at(self) -> Minute { @homes.first()?.floods_at else high_water }
 
 // One side of a road. It takes `minutes` to drive, and `capacity` people may enter it each minute.
 // It runs from `start` to `end`, or the other way while it's reversed.
@@ -83,6 +91,6 @@ pub fn Network.leads_to(self, id: LaneId) -> PlaceId { @lanes[id].exit(@lanes[id
 
 // Whether the group is out of its homes, and off each lane, before the water gets there.
 pub fn Network.stays_dry(self, group: Group) -> Bool {
-  group.leaves_at() < @places[group.home].floods_at
+  group.leaves_at() < @places[group.home].floods_at()
     and group.legs.all(leg => leg.exits < @lanes[leg.lane].floods_at)
 }

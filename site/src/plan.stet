@@ -3,7 +3,8 @@
 import ./network { Group, LaneId, Leg, Minute, Network, PlaceId, high_water }
 import ./rules {
   bound_for, can_take, coming_from, departure, follows_the_signs, gone_before, has_its_reversals,
-  is_busy, is_lane_spared, is_same_lane, is_same_trip, is_spared, is_unbroken, never_meet, traffic,
+  is_busy, is_flooded, is_lane_spared, is_same_lane, is_same_trip, is_spared, is_unbroken,
+  never_meet, residents_of, traffic,
 }
 import ./timetable { LaneLog }
 
@@ -24,7 +25,9 @@ pub type Plan {
   // Every group has an unbroken route from its home to its shelter.
   claim every group in @groups { is_unbroken(@network, group.home, group.legs, group.shelter) }
   // No group is still at home when that floods, or on a lane that floods before it's across.
-  claim every group in @groups { departure(group) < @network.places[group.home].floods_at }
+  claim every group in @groups {
+    not is_flooded(@network.places[group.home], departure(group))
+  }
   claim every group in @groups {
     every leg in group.legs {
       leg.enters + @network.lanes[leg.lane].minutes < @network.lanes[leg.lane].floods_at
@@ -43,10 +46,9 @@ pub type Plan {
   }
   // Each resident is in one group or is counted as having no plan.
   claim every id, place in @network.places {
-    @unplanned[id] + coming_from(@groups, id) == place.residents
+    @unplanned[id] + coming_from(@groups, id) == residents_of(place)
   }
-  claim @unplanned.sum() + @groups.sum(group => group.people)
-    == @network.places.sum(p => p.residents)
+  claim @unplanned.sum() + @groups.sum(group => group.people) == @network.places.sum(residents_of)
   // Nobody drives a lane in reverse unless it's reversed now.
   claim every group in @groups { has_its_reversals(@network, group.legs) }
   // Two groups never meet head-on, however the lanes are reversed.
@@ -69,7 +71,7 @@ pub fn Plan.new(take network: Network) -> Plan {
 
   Plan {
     groups: [],
-    unplanned: network.places.map(place => place.residents),
+    unplanned: network.places.map(place => place.residents()),
     beds_taken: List.filled(network.places.size, 0),
     logs: List.filled(network.lanes.size, LaneLog()),
     network,

@@ -1,4 +1,4 @@
-import ./samples { uphill, village }
+import ./samples { one_home, uphill, village }
 
 test "a booking takes road space and beds, and its people have a plan" {
   var plan = Plan(village())
@@ -24,7 +24,7 @@ test "a group has to be across before the minute in which the lane floods" {
 
 test "a group has to leave before its homes flood" {
   var network = village()
-  network.places[0].floods_at = 2
+  network.places[0].homes[0].floods_at = 2
   var plan = Plan(network)
   plan.book(uphill(1, 1))
   expect plan.book(uphill(1, 2)) fails Refusal.floods
@@ -39,7 +39,7 @@ test "a shelter takes as many as it has beds" {
 
 test "nobody is booked twice" {
   var network = village()
-  network.places[0].residents = 25
+  network.places[0].homes[0].residents = 25
   var plan = Plan(network)
   plan.book(uphill(20, 0))
   expect plan.book(uphill(6, 1)) fails Refusal.nobody_left
@@ -104,7 +104,7 @@ test "a shelter can't be closed on people who are on their way to it" {
 
 test "a lane that's reversed takes nobody until the oncoming traffic is off it" {
   var network = village()
-  network.places[1].residents = 10
+  network.places[1] = one_home(10)
   network.places[0].beds = 10
   var plan = Plan(network)
   downhill = Leg { lane: 1, is_reversed: false, enters: 0, exits: 3 }

@@ -56,14 +56,14 @@ fn book_round(
   from: Minute,
 ) {
   proved require signposts.are_for(plan.network) and cut_off.size == plan.network.places.size
-  proved require every id, place in plan.network.places { cut_off[id] <= place.floods_at }
+  proved require every id, place in plan.network.places { cut_off[id] <= place.floods_at() }
   spec kept = old plan.groups.size
   claim plan.network == old plan.network and plan.groups.starts_with(old plan.groups)
   claim every group in plan.groups[kept..] { departure(group) >= from }
   claim is_in_order(plan.groups[kept..], cut_off)
   claim if round == :detours {
     every home, place in plan.network.places {
-      place.residents == 0 or stays_stuck(plan.network, plan.groups, home, from, cut_off[home])
+      place.homes.is_empty() or stays_stuck(plan.network, plan.groups, home, from, cut_off[home])
     }
   }
 
@@ -114,7 +114,7 @@ spec fn is_more_urgent(home: Int, other: Int, cut_off: [Minute]) -> Bool {
 pub fn by_urgency(network: Network, cut_off: [Minute]) -> List<PlaceId> {
   require cut_off.size == network.places.size
 
-  claim every id, place in network.places { result.has(id) == (place.residents > 0) }
+  claim every id, place in network.places { result.has(id) == not place.homes.is_empty() }
   claim every home in result { home < network.places.size }
   claim every k, home in result {
     every earlier in result[..k] { is_more_urgent(earlier, home, cut_off) }
@@ -126,7 +126,7 @@ pub fn by_urgency(network: Network, cut_off: [Minute]) -> List<PlaceId> {
       home < id and every earlier in homes[..k] { earlier < home }
     }
 
-    if place.residents > 0 { homes.push(id) }
+    if not place.homes.is_empty() { homes.push(id) }
   }
 
   homes.sorted_by(home => cut_off[home])
@@ -141,7 +141,7 @@ fn book_from(
   cut_off: Minute,
 ) {
   proved require signposts.are_for(plan.network), home < plan.network.places.size
-  proved require cut_off <= plan.network.places[home].floods_at
+  proved require cut_off <= plan.network.places[home].floods_at()
   spec kept = old plan.groups.size
   claim plan.network == old plan.network and plan.groups.starts_with(old plan.groups)
   claim is_staggered(plan.groups[kept..], home, from, cut_off)
@@ -177,7 +177,7 @@ fn next_group(
   minute: Minute,
 ) -> Group? {
   proved require signposts.are_for(plan.network), home < plan.network.places.size
-  proved require minute < plan.network.places[home].floods_at
+  proved require minute < plan.network.places[home].floods_at()
   claim if result is some(group) {
     group.home == home
       and departure(group) == minute
@@ -199,7 +199,7 @@ fn next_group(
 fn largest_group(plan: Plan, home: PlaceId, take route: Route) -> Group {
   proved require route.legs.size > 0 and route.is_free(plan, home, route.legs[0].enters)
   proved require plan.unplanned[home] > 0
-    and route.legs[0].enters < plan.network.places[home].floods_at
+    and route.legs[0].enters < plan.network.places[home].floods_at()
   claim result.home == home and result.legs == old route.legs
   claim can_take(plan.network, plan.groups, result) and follows_the_signs(plan.network, result.legs)
   claim never panics

@@ -3,7 +3,7 @@ import ./doorsteps
 import ./drill { Drill }
 import ./island { Island }
 import ./network { Lane, Leg, Place }
-import ./samples { each_seed, uphill, village }
+import ./samples { each_seed, one_home, uphill, village }
 
 fn planned(take network: Network, from: Minute = 0) -> Plan {
   var plan = Plan(network)
@@ -29,7 +29,7 @@ test "reversing the inbound lane doubles the flow" {
 test "the neighborhood that's cut off first gets the last beds" {
   var network = village()
   floods_at = each(9, 11)
-  network.places.push(Place { residents: 100 })
+  network.places.push(one_home(100))
   network.lanes.push(Lane { start: 3, end: 1, minutes: 3, capacity: 20, floods_at })
   expect planned(network).unplanned
     == (if floods_at == 9 { [100, 0, 0, 30] } else { [30, 0, 0, 100] })
@@ -57,9 +57,8 @@ data Link {
 fn network_of(places: [(Few, Few, Minute); 6], links: [Link]) -> Network {
   Network {
     places: places.map(((residents, beds, floods_at)) => Place {
-      residents: residents * 9,
+      homes: if residents > 0 { one_home(residents * 9, floods_at: floods_at).homes } else { [] },
       beds: beds * 9,
-      floods_at,
     }),
     lanes: links.map(link => Lane {
       start: link.start,
@@ -127,7 +126,7 @@ test "on each island, nobody is left who could have driven to a free bed" {
 
 test "a group takes the slow way to a junction, if the road on is full for those who take the quick one" {
   var network = village()
-  network.places[0].floods_at = 1
+  network.places[0].homes[0].floods_at = 1
   network.lanes[2].capacity = 20
   network.lanes.push(Lane { start: 0, end: 1, minutes: 4, capacity: 20, floods_at: 10 })
   network.lanes[0].capacity = 25
@@ -167,7 +166,7 @@ fn expect_the_urgent_go_first(take network: Network, from: Minute) {
   first_detour = complete(edit plan, from)
   cut_off = routes.cut_off_minutes(network)
   for home in List.filled_by(cut_off.size, id => id).sorted_by(id => cut_off[id]) {
-    for minute in from..network.places[home].floods_at {
+    for minute in from..network.places[home].floods_at() {
       while replay.unplanned[home] > 0 and soonest_arrival(replay, home, minute) is some(arrival) {
         expect replay.groups.size < first_detour
         group = plan.groups[replay.groups.size]

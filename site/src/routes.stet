@@ -3,7 +3,7 @@ import ./network { Group, Lane, LaneId, Leg, Minute, Network, PlaceId, high_wate
 import ./plan { Plan }
 import ./rules {
   can_escape, can_take, departure, entrance, exit, follows_the_signs, start_of, end_of, has_room,
-  is_open, is_stuck, never_doubles_back, is_unbroken, bound_for,
+  is_flooded, is_open, is_stuck, never_doubles_back, is_unbroken, bound_for,
 }
 
 part proofs/routes
@@ -14,7 +14,7 @@ pub fn cut_off_minutes(network: Network) -> List<Minute> {
   claim result.size == network.places.size
   claim every id, place in network.places {
     every minute in 0..=high_water {
-      (minute < result[id]) == (minute < place.floods_at and can_escape(network, id, minute))
+      (minute < result[id]) == (not is_flooded(place, minute) and can_escape(network, id, minute))
     }
   }
 
@@ -48,7 +48,7 @@ pub fn cut_off_minutes(network: Network) -> List<Minute> {
     is_never_early(network, cut_off, id, minute)
   }
 
-  List.filled_by(cut_off.size, id => min(cut_off[id], network.places[id].floods_at))
+  List.filled_by(cut_off.size, id => min(cut_off[id], network.places[id].floods_at()))
 }
 
 // A place is never called cut off while a group could still be booked from it.

@@ -6,7 +6,7 @@ test "a place is cut off by whichever comes first, of its own flood and any on t
   expect cut_off_minutes(network) == [7, 178, 180]
   network.lanes[2].floods_at = 8
   expect cut_off_minutes(network) == [3, 6, 180]
-  network.places[0].floods_at = 2
+  network.places[0].homes[0].floods_at = 2
   expect cut_off_minutes(network) == [2, 6, 180]
 }
 

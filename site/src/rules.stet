@@ -1,7 +1,7 @@
 // What the claims mean by an unbroken route, a dry one, and room for a group. None of this is
 // built. It reads only the network and the groups, and calls nothing that the code calls, so that
 // no one slip can change both. Keep it that way, however alike the two look.
-import ./network { Group, Lane, Leg, Network, high_water }
+import ./network { Group, Lane, Leg, Network, Place, high_water }
 
 // ## Routes
 
@@ -35,7 +35,7 @@ pub spec fn is_unbroken(network: Network, from: Int, legs: [Leg], to: Int) -> Bo
 }
 
 pub spec fn is_dry(network: Network, group: Group) -> Bool {
-  departure(group) < network.places[group.home].floods_at and every leg in group.legs {
+  not is_flooded(network.places[group.home], departure(group)) and every leg in group.legs {
     leg.enters + network.lanes[leg.lane].minutes < network.lanes[leg.lane].floods_at
   }
 }
@@ -50,6 +50,14 @@ pub spec fn has_its_reversals(network: Network, legs: [Leg]) -> Bool {
   every leg in legs {
     if leg.is_reversed { network.lanes[leg.lane].is_reversed }
   }
+}
+
+// ## Homes
+
+pub spec fn residents_of(place: Place) -> Int { place.homes.sum(home => home.residents) }
+
+pub spec fn is_flooded(place: Place, minute: Int) -> Bool {
+  any home in place.homes { home.floods_at <= minute }
 }
 
 // ## Room
@@ -86,7 +94,7 @@ pub spec fn is_busy(groups: [Group], lane: Int, is_reversed: Bool, minute: Int) 
 pub spec fn can_take(network: Network, groups: [Group], group: Group) -> Bool {
   is_unbroken(network, group.home, group.legs, group.shelter)
     and is_dry(network, group)
-    and coming_from(groups, group.home) + group.people <= network.places[group.home].residents
+    and coming_from(groups, group.home) + group.people <= residents_of(network.places[group.home])
     and bound_for(groups, group.shelter) + group.people <= network.places[group.shelter].beds
     and every leg in group.legs {
       traffic(groups, leg.lane, leg.enters) + group.people <= network.lanes[leg.lane].capacity
@@ -190,8 +198,8 @@ pub spec fn is_same_trip(before: Network, group: Group, after: Network, kept: Gr
 pub spec fn is_spared(before: Network, group: Group, after: Network) -> Bool {
   group.home < min(before.places.size, after.places.size)
     and group.shelter < min(before.places.size, after.places.size)
-    and after.places[group.home].residents >= before.places[group.home].residents
-    and after.places[group.home].floods_at >= before.places[group.home].floods_at
+    and residents_of(after.places[group.home]) >= residents_of(before.places[group.home])
+    and not is_flooded(after.places[group.home], departure(group))
     and after.places[group.shelter].beds >= before.places[group.shelter].beds
     and every leg in group.legs {
       any new_id, lane in after.lanes {

@@ -1,6 +1,6 @@
 // A small network for the tests of the rules, and the islands to try them on.
 import ./atlas { Chart }
-import ./network { Group, Lane, Leg, Network, Place }
+import ./network { Dwelling, Group, Lane, Leg, Minute, Network, Place, high_water }
 
 // Every island that the class plays, and a few others.
 pub fn each_seed() -> Int {
@@ -8,11 +8,15 @@ pub fn each_seed() -> Int {
   seeds[each(0..seeds.size)]
 }
 
+pub fn one_home(residents: Size, floods_at: Minute = high_water) -> Place {
+  Place { homes: [Dwelling { residents, floods_at }] }
+}
+
 // A village of 100 (place 0) is three minutes from a junction (1), which is two from a shelter with
 // 70 beds (2). Lanes 0 and 2 lead uphill, and lanes 1 and 3 lead back.
 pub fn village() -> Network {
   Network {
-    places: [Place { residents: 100, floods_at: 30 }, Place {}, Place { beds: 70 }],
+    places: [one_home(100, floods_at: 30), Place {}, Place { beds: 70 }],
     lanes: [
       Lane { start: 0, end: 1, minutes: 3, capacity: 20, floods_at: 10 },
       Lane { start: 1, end: 0, minutes: 3, capacity: 20, floods_at: 10 },

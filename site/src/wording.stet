@@ -44,7 +44,7 @@ fn site_caption(drill: Drill, id: PlaceId) -> Caption {
       cut_off = time_of_day(routes.cut_off_minutes(drill.plan.network)[id])
       Caption {
         title: site.name,
-        facts: "{place.residents.with_commas()} residents, cut off at {cut_off}. Drag from here to draw a causeway.",
+        facts: "{place.residents().with_commas()} residents, cut off at {cut_off}. Drag from here to draw a causeway.",
       }
     }
   }

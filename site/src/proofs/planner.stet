@@ -36,7 +36,7 @@ proof fn bookings_free_nobody(
 proof fn empty_or_cut_off_is_stuck(plan: Plan, home: Int, minute: Int) {
   require 0 <= home < plan.network.places.size
 
-  claim if plan.network.places[home].residents == 0
+  claim if plan.network.places[home].homes.is_empty()
       or minute >= routes.cut_off_minutes(plan.network)[home] {
     is_stuck(plan.network, plan.groups, home, minute)
   }
