@@ -5,9 +5,10 @@ import shading {
   Quad, Rgba, Vec2, abs, direction, exp, fract, mix, random, saturate, sin, smoothstep, srgb, vec2,
 }
 import ./drill { Drill }
-import ./homes { Home, Neighborhood, residents_each }
-import ./plan { Plan, people_in }
-import ./rules { coming_from }
+import ./homes { Home, Neighborhood }
+import ./network { high_water }
+import ./parties { gone_from }
+import ./plan { Plan }
 import ./scene { Scene }
 
 const slate = srgb(0x4a5560)
@@ -27,36 +28,22 @@ pub fn roofs(drill: Drill) -> List<Roof> {
 }
 
 fn roofs_in(neighborhood: Neighborhood, plan: Plan) -> List<Roof> {
-  // A home is ringed unless it, and every lower one, has a plan for all of its people.
+  spec homes = plan.network.places[neighborhood.place].homes
+  spec leaving = parties.of_place(plan, neighborhood.place)
+
+  // A home is ringed exactly when some of its own people have no plan.
   claim result.size == neighborhood.homes.size
   claim every k, roof in result {
     identical(roof.home, neighborhood.homes[k])
-      and roof.is_ringed()
-        == ((k + 1) * residents_each > coming_from(plan.groups, neighborhood.place))
+      and roof.is_ringed() == (gone_from(leaving, k, high_water) < homes[k].residents)
   }
 
-  var empty_at = List.filled(neighborhood.homes.size, never_empty), gone = 0
-  leaving = plan.leaving(neighborhood.place)
-  for n, id in leaving {
-    invariant gone == leaving[..n].sum(done => people_in(plan.groups, done))
-    invariant every k, minute in empty_at {
-      (minute == never_empty) == (k >= gone / residents_each)
-    }
-
-    group = plan.groups[id]
-    for k in gone / residents_each..(gone + group.people) / residents_each {
-      invariant every j, minute in empty_at { (minute == never_empty) == (j >= k) }
-
-      empty_at[k] = F32(group.leaves_at() + 1)
-    }
-
-    gone += group.people
-  }
-
-  List.filled_by(empty_at.size, k => Roof {
+  place = neighborhood.place
+  emptied_at = parties.emptied_at(plan.network.places[place].homes, parties.of_place(plan, place))
+  List.filled_by(neighborhood.homes.size, k => Roof {
     home: neighborhood.homes[k],
-    shape: random(neighborhood.place * 100 + k),
-    empty_at: empty_at[k],
+    shape: random(place * 100 + k),
+    empty_at: if emptied_at[k] is some(minute) { F32(minute + 1) } else { never_empty },
   })
 }
 

@@ -2,8 +2,9 @@
 import graphics { Fragment }
 import shading { Quad, Rgba, Vec2, exp, random, saturate, smoothstep, srgb }
 import ./drill { Drill }
-import ./homes { Home, residents_each }
+import ./homes { Home }
 import ./network { Group }
+import ./parties
 import ./scene { Scene }
 
 const people_each = 10
@@ -18,17 +19,13 @@ pub data Light { at: Vec2, tail: Vec2, is_reversed: Bool }
 pub fn at_minute(drill: Drill, minute: F32) -> List<Light> {
   var lights = List<Light>()
   for neighborhood in drill.island.neighborhoods {
-    var gone = 0
-    for id in drill.plan.leaving(neighborhood.place) {
-      group = drill.plan.groups[id]
+    for party in parties.of_place(drill.plan, neighborhood.place) {
+      (group, home) = (drill.plan.groups[party.group], neighborhood.homes[party.home])
       if F32(group.leaves_at()) < minute < F32(group.arrives_at() + 1) {
-        for person in 0..group.people by people_each {
-          home = neighborhood.homes[(gone + person) / residents_each]
+        for person in party.first..party.first + party.people by people_each {
           if light_of(drill, group, person, home, minute) is some(light) { lights.push(light) }
         }
       }
-
-      gone += group.people
     }
   }
 
