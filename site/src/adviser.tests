@@ -31,14 +31,14 @@ test "advice has to gain something, and a tie goes to the one with fewer people 
 test "a long causeway is advised when nothing else would help" {
   var drill = Drill(Island(20))
   for work in [
-    Work.shelter(2), :one_way(3, 0), :one_way(4, 12), :one_way(21, 23), :causeway(5, 14),
-    :one_way(7, 15), :one_way(36, 27),
+    Work.shelter(2), :one_way(3, 0), :one_way(4, 12), :causeway(5, 14), :one_way(36, 27),
+    :one_way(7, 15), :one_way(41, 29),
   ] {
     drill = drill.toggled(work, 45)
   }
 
   expect advice_at(drill, 45).map(advice => (advice.work, advice.gain))
-    == (Work.causeway(7, 14), 1470)
+    == (Work.causeway(7, 14), 1510)
 }
 
 // This goes by what can be done on the map, and not by the adviser's own lists.

@@ -7,11 +7,15 @@ test "the board begins with the neighborhood that's cut off first, and can be so
   rows = tab.texts(css(".board tbody tr"))
   expect rows.size == 12
   expect not tab.overflows_horizontally(css(".board div"))
-  expect rows[0].contains("18:38") and rows[11].contains("19:59")
+  expect every k, cut_off in ["18:41", "18:46", "19:01", "19:02", "19:06"] {
+    rows[k].contains(cut_off)
+  }
+
+  expect rows[4].starts_with("Mussel Row") and rows[11].contains("19:59")
   tab.click("No plan")
   tab.click("No plan")
-  expect tab.texts(css(".board tbody tr"))[0].starts_with("Reedham")
-  expect tab.texts(css(".board b"))[..2] == ["3,480", "3,360"]
+  expect tab.texts(css(".board tbody tr"))[0].starts_with("Cockle Bay")
+  expect tab.texts(css(".board b"))[..2] == ["4,320", "3,720"]
 }
 
 expect skyline([50, 0, 999]) == "0,200 0,150 1,150 1,200 2,200 2,0 3,0"

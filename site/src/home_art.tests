@@ -1,3 +1,4 @@
+import ./doorsteps
 import ./island { Island }
 import ./samples { each_seed }
 
@@ -5,6 +6,12 @@ import ./samples { each_seed }
 fn each_drill() -> Drill {
   drill = Drill(Island(each_seed()))
   if each(false, true) { drill.toggled(:shelter(5), 20) } else { drill }
+}
+
+// How many leave each home in each minute, by the slow model.
+fn modeled(drill: Drill, neighborhood: Neighborhood) -> List<List<Int>> {
+  leaving = doorsteps.leaving_by_minute(drill.plan.groups, neighborhood.place)
+  doorsteps.move_out(doorsteps.homes_of(neighborhood), leaving) else panic("a home was wet")
 }
 
 test "the homes that are ringed are those of the people who have no plan" {
@@ -15,7 +22,8 @@ test "the homes that are ringed are those of the people who have no plan" {
     own = all.filter(roof => neighborhood.homes.has(roof.home))
     ringed = own.filter(roof => roof.is_ringed())
     expect own.size * 100 == drill.plan.network.places[neighborhood.place].residents()
-    expect ringed.size == drill.plan.unplanned[neighborhood.place].ceil_div(100)
+    expect own.map(roof => roof.is_ringed())
+      == modeled(drill, neighborhood).map(leaving => leaving.sum() < 100)
     expect ringed.all(
       roof => beacons(drill).any(ring => (roof.home.at - ring.at).length() < ring.radius)
     )

@@ -18,7 +18,18 @@ pub data Place { homes: List<Dwelling> = [], beds: Size = 0 }
 
 pub fn Place.residents(self) -> Size { @homes.sum(home => home.residents) }
 
-pub fn Place.floods_at(self) -> Minute { @homes.first()?.floods_at else high_water }
+// The minute in which the last of its homes floods.
+pub fn Place.floods_at(self) -> Minute { @homes.last()?.floods_at else high_water }
+
+// For each minute, how many people live in homes that are still dry.
+pub fn Place.dry_by_minute(self) -> List<Size> {
+  var dry: List<Size> = List.filled(high_water + 1, 0)
+  for home in @homes {
+    for minute in 0..home.floods_at { dry[minute] += home.residents }
+  }
+
+  dry
+}
 
 // One side of a road. It takes `minutes` to drive, and `capacity` people may enter it each minute.
 // It runs from `start` to `end`, or the other way while it's reversed.
@@ -89,8 +100,7 @@ pub fn Network.exit_of(self, leg: Leg) -> PlaceId { @lanes[leg.lane].exit(leg.is
 
 pub fn Network.leads_to(self, id: LaneId) -> PlaceId { @lanes[id].exit(@lanes[id].is_reversed) }
 
-// Whether the group is out of its homes, and off each lane, before the water gets there.
+// Whether the group is off each lane before the water gets there.
 pub fn Network.stays_dry(self, group: Group) -> Bool {
-  group.leaves_at() < @places[group.home].floods_at()
-    and group.legs.all(leg => leg.exits < @lanes[leg.lane].floods_at)
+  group.legs.all(leg => leg.exits < @lanes[leg.lane].floods_at)
 }

@@ -3,8 +3,8 @@
 import ./network { Group, LaneId, Leg, Minute, Network, PlaceId, high_water }
 import ./rules {
   bound_for, can_take, coming_from, departure, follows_the_signs, gone_before, has_its_reversals,
-  is_busy, is_flooded, is_lane_spared, is_same_lane, is_same_trip, is_spared, is_unbroken,
-  never_meet, residents_of, traffic,
+  is_busy, leaving_from, dry_residents, is_lane_spared, is_same_lane, is_same_trip, is_spared,
+  is_unbroken, never_meet, residents_of, traffic,
 }
 import ./timetable { LaneLog }
 
@@ -13,21 +13,27 @@ part proofs/plan
 pub type Refusal = no_such_journey | wrong_way | floods | nobody_left | shelter_full | no_road_space
 
 // `unplanned` and `beds_taken` have a number for each place, and `logs` has a log for each lane.
+// `dry_to_spare` has one for each place and minute: the people whose homes are dry in that minute,
+// less those who are booked to leave then or later.
 pub type Plan {
   pub readonly network: Network,
   pub readonly groups: List<Group>,
   pub readonly unplanned: List<Size>,
   pub readonly beds_taken: List<Size>,
   pub readonly logs: List<LaneLog>,
+  dry_to_spare: List<List<Size>>,
 }
   claim @unplanned.size == @network.places.size and @beds_taken.size == @network.places.size
-  claim @logs.size == @network.lanes.size
+  claim @logs.size == @network.lanes.size and @dry_to_spare.size == @network.places.size
   // Every group has an unbroken route from its home to its shelter.
   claim every group in @groups { is_unbroken(@network, group.home, group.legs, group.shelter) }
-  // No group is still at home when that floods, or on a lane that floods before it's across.
-  claim every group in @groups {
-    not is_flooded(@network.places[group.home], departure(group))
+  // Those who leave in a minute or after it never outnumber the people whose homes are dry in it.
+  claim every id, place in @network.places {
+    @dry_to_spare[id].size == high_water + 1 and every minute in 0..=high_water {
+      @dry_to_spare[id][minute] + leaving_from(@groups, id, minute) == dry_residents(place, minute)
+    }
   }
+  // No group is on a lane that floods before it's across.
   claim every group in @groups {
     every leg in group.legs {
       leg.enters + @network.lanes[leg.lane].minutes < @network.lanes[leg.lane].floods_at
@@ -74,6 +80,7 @@ pub fn Plan.new(take network: Network) -> Plan {
     unplanned: network.places.map(place => place.residents()),
     beds_taken: List.filled(network.places.size, 0),
     logs: List.filled(network.lanes.size, LaneLog()),
+    dry_to_spare: network.places.map(place => place.dry_by_minute()),
     network,
   }
 }
@@ -84,6 +91,16 @@ pub fn Plan.free_beds(self, place: PlaceId) -> Size {
   claim result == @network.places[place].beds - bound_for(@groups, place)
 
   @network.places[place].beds - @beds_taken[place]
+}
+
+// How many more people could leave a place in this minute, with a dry home for them and for all who
+// are booked already.
+pub fn Plan.able_to_leave(self, home: PlaceId, minute: Minute) -> Size {
+  require home < @network.places.size
+
+  var people = @unplanned[home]
+  for spare in @dry_to_spare[home][..minute + 1] { people = min(people, spare) }
+  people
 }
 
 pub fn Plan.has_free_beds(self) -> Bool {
@@ -155,10 +172,12 @@ fn Plan.admit(edit self, take group: Group) {
 
   if not @network.stays_dry(group) { fail Refusal.floods }
   if group.people > @unplanned[group.home] { fail Refusal.nobody_left }
+  if group.people > @able_to_leave(group.home, group.leaves_at()) { fail Refusal.floods }
   if group.people > @free_beds(group.shelter) { fail Refusal.shelter_full }
   if group.legs.any(leg => group.people > @room_on(leg)) { fail Refusal.no_road_space }
 
   timetable.reserve(edit @logs, group)
+  for edit spare in @dry_to_spare[group.home][..group.leaves_at() + 1] { spare -= group.people }
   @unplanned[group.home] -= group.people
   @beds_taken[group.shelter] += group.people
   @groups.push(group)

@@ -56,7 +56,6 @@ fn book_round(
   from: Minute,
 ) {
   proved require signposts.are_for(plan.network) and cut_off.size == plan.network.places.size
-  proved require every id, place in plan.network.places { cut_off[id] <= place.floods_at() }
   spec kept = old plan.groups.size
   claim plan.network == old plan.network and plan.groups.starts_with(old plan.groups)
   claim every group in plan.groups[kept..] { departure(group) >= from }
@@ -141,7 +140,6 @@ fn book_from(
   cut_off: Minute,
 ) {
   proved require signposts.are_for(plan.network), home < plan.network.places.size
-  proved require cut_off <= plan.network.places[home].floods_at()
   spec kept = old plan.groups.size
   claim plan.network == old plan.network and plan.groups.starts_with(old plan.groups)
   claim is_staggered(plan.groups[kept..], home, from, cut_off)
@@ -177,7 +175,6 @@ fn next_group(
   minute: Minute,
 ) -> Group? {
   proved require signposts.are_for(plan.network), home < plan.network.places.size
-  proved require minute < plan.network.places[home].floods_at()
   claim if result is some(group) {
     group.home == home
       and departure(group) == minute
@@ -187,7 +184,7 @@ fn next_group(
     round == :quick_routes or is_stuck(plan.network, plan.groups, home, minute)
   }
 
-  if plan.unplanned[home] == 0 or not plan.has_free_beds() { return none }
+  if plan.able_to_leave(home, minute) == 0 or not plan.has_free_beds() { return none }
   route = try match round {
     :quick_routes => signposts.quickest(plan, home, minute)
     :detours => signposts.detour(plan, home, minute)
@@ -198,13 +195,12 @@ fn next_group(
 
 fn largest_group(plan: Plan, home: PlaceId, take route: Route) -> Group {
   proved require route.legs.size > 0 and route.is_free(plan, home, route.legs[0].enters)
-  proved require plan.unplanned[home] > 0
-    and route.legs[0].enters < plan.network.places[home].floods_at()
+  proved require plan.able_to_leave(home, route.legs[0].enters) > 0
   claim result.home == home and result.legs == old route.legs
   claim can_take(plan.network, plan.groups, result) and follows_the_signs(plan.network, result.legs)
   claim never panics
 
-  var people = min(plan.unplanned[home], plan.free_beds(route.shelter))
+  var people = min(plan.able_to_leave(home, route.legs[0].enters), plan.free_beds(route.shelter))
   for leg in route.legs { people = min(people, plan.room_on(leg)) }
   Group { people, home, shelter: route.shelter, legs: route.legs }
 }

@@ -16,9 +16,9 @@ test "a tap on a hilltop opens its shelter and clears rings, and Undo brings the
   hilltop = drill.island.sites[5].at
   point_at(tab, hilltop)
   expect tab.texts(css(".hint > *"))
-    == ["Raven Law", "It has room for 8,000.", "Open the shelter", "6,690 more would have a plan."]
+    == ["Raven Law", "It has room for 8,000.", "Open the shelter", "7,110 more would have a plan."]
   press_on(tab, hilltop)
-  expect verdict(tab) == "9,250 have no plan"
+  expect verdict(tab) == "7,360 have no plan"
   expect tab.texts(css(".tools data")) == ["1 left", "6 left", "5.0 km left"]
   look(tab)
   expect color_at(tab, hilltop + vec2(0.4, -0.3)).r > 220
@@ -29,7 +29,7 @@ test "a tap on a hilltop opens its shelter and clears rings, and Undo brings the
   expect not is_red(color_at(tab, saved.home.at + vec2(0.64, 0)))
   tab.click("Undo")
   look(tab)
-  expect verdict(tab) == "15,940 have no plan"
+  expect verdict(tab) == "14,470 have no plan"
   expect is_red(color_at(tab, saved.home.at + vec2(0.64, 0)))
 }
 
@@ -74,21 +74,21 @@ test "a drag between sites builds a causeway, and taking it down once it's used 
   press_on(tab, middle)
   wait(2s)
   expect tab.is_visible("People were counting on that, so the drill starts again.")
-  expect (tab.texts(css("time"))[0], verdict(tab)) == ("18:00", "15,940 have no plan")
+  expect (tab.texts(css("time"))[0], verdict(tab)) == ("18:00", "14,470 have no plan")
 }
 
 test "a late shelter helps fewer, until the clock goes back, and a third can't be opened" {
   set_time_limit(5m)
   (tab, sites) = (open_at(170), first_drill().island.sites)
   press_on(tab, sites[5].at)
-  expect verdict(tab) == "15,940 have no plan"
+  expect verdict(tab) == "14,470 have no plan"
   tab.click("Back to the siren")
-  expect verdict(tab) == "9,250 have no plan"
+  expect verdict(tab) == "7,360 have no plan"
   press_on(tab, sites[2].at)
   press_on(tab, sites[4].at)
   expect tab.is_visible("There's no staff for another shelter.")
   tab.click("Clear")
-  expect verdict(tab) == "15,940 have no plan"
+  expect verdict(tab) == "14,470 have no plan"
 }
 
 test "a pinch that begins on a hilltop zooms, and builds nothing" {

@@ -9,7 +9,7 @@ import ./rules {
 part proofs/routes
 
 // For each place, the first minute at which it's too late to set out for any open shelter, even on
-// empty roads.
+// empty roads, or at which all of its homes have flooded.
 pub fn cut_off_minutes(network: Network) -> List<Minute> {
   claim result.size == network.places.size
   claim every id, place in network.places {

@@ -35,7 +35,7 @@ pub spec fn is_unbroken(network: Network, from: Int, legs: [Leg], to: Int) -> Bo
 }
 
 pub spec fn is_dry(network: Network, group: Group) -> Bool {
-  not is_flooded(network.places[group.home], departure(group)) and every leg in group.legs {
+  every leg in group.legs {
     leg.enters + network.lanes[leg.lane].minutes < network.lanes[leg.lane].floods_at
   }
 }
@@ -56,8 +56,33 @@ pub spec fn has_its_reversals(network: Network, legs: [Leg]) -> Bool {
 
 pub spec fn residents_of(place: Place) -> Int { place.homes.sum(home => home.residents) }
 
+// Whether the place has homes, and all of them have flooded.
 pub spec fn is_flooded(place: Place, minute: Int) -> Bool {
-  any home in place.homes { home.floods_at <= minute }
+  place.homes.size > 0 and every home in place.homes { home.floods_at <= minute }
+}
+
+// How many people live in homes that are still dry in this minute.
+pub spec fn dry_residents(place: Place, minute: Int) -> Int {
+  place.homes.sum(home => if minute < home.floods_at { home.residents } else { 0 })
+}
+
+// How many people leave this place in this minute or a later one.
+pub spec fn leaving_from(groups: [Group], home: Int, minute: Int) -> Int {
+  groups.sum(group => if group.home == home and departure(group) >= minute {
+    group.people
+  } else {
+    0
+  })
+}
+
+// Whether there'd still be a dry home for everyone who leaves, with this group among them. Those
+// who leave in a minute or after it have to come from the homes that are dry in it. parties.stet
+// proves that this is enough.
+pub spec fn has_dry_homes(network: Network, groups: [Group], group: Group) -> Bool {
+  every minute in 0..=departure(group) {
+    leaving_from(groups, group.home, minute) + group.people
+      <= dry_residents(network.places[group.home], minute)
+  }
 }
 
 // ## Room
@@ -94,6 +119,7 @@ pub spec fn is_busy(groups: [Group], lane: Int, is_reversed: Bool, minute: Int) 
 pub spec fn can_take(network: Network, groups: [Group], group: Group) -> Bool {
   is_unbroken(network, group.home, group.legs, group.shelter)
     and is_dry(network, group)
+    and has_dry_homes(network, groups, group)
     and coming_from(groups, group.home) + group.people <= residents_of(network.places[group.home])
     and bound_for(groups, group.shelter) + group.people <= network.places[group.shelter].beds
     and every leg in group.legs {
@@ -199,7 +225,10 @@ pub spec fn is_spared(before: Network, group: Group, after: Network) -> Bool {
   group.home < min(before.places.size, after.places.size)
     and group.shelter < min(before.places.size, after.places.size)
     and residents_of(after.places[group.home]) >= residents_of(before.places[group.home])
-    and not is_flooded(after.places[group.home], departure(group))
+    and every minute in 0..=departure(group) {
+      dry_residents(after.places[group.home], minute)
+        >= dry_residents(before.places[group.home], minute)
+    }
     and after.places[group.shelter].beds >= before.places[group.shelter].beds
     and every leg in group.legs {
       any new_id, lane in after.lanes {

@@ -14,9 +14,9 @@ test "an island's works are still there after a look at another, or a reload" {
   tab.type("Island", "Marram")
   expect verdict(tab) == "12,000 have no plan"
   tab.type("Island", "Holmsea")
-  expect verdict(tab) == "9,250 have no plan"
+  expect verdict(tab) == "7,360 have no plan"
   tab.reload()
-  expect verdict(tab) == "9,250 have no plan"
+  expect verdict(tab) == "7,360 have no plan"
 }
 
 fn standing(tab: BrowserTab) -> List<Text> { tab.texts(css(".verdict, .tools data")) }
@@ -64,21 +64,21 @@ fn open_with(works: Str) -> BrowserTab {
 test "two tabs share an island's works, and neither erases another island's" {
   one = open_with(`[[24, [{"shelter": 5}]], [31, [{"shelter": 1}]]]`)
   other = open_tab("/")
-  expect verdict(other) == "9,250 have no plan"
+  expect verdict(other) == "7,360 have no plan"
   other.click("Clear")
   wait(100ms)
-  expect verdict(one) == "15,940 have no plan"
+  expect verdict(one) == "14,470 have no plan"
   one.type("Island", "Marram")
   expect standing(one)[1] == "1 left"
 }
 
 test "saved works that can't be built are left out, and the rest are kept" {
   tab = open_with(`[[24, [{"shelter": 99}, {"shelter": 5}, {"shelter": 5}, {"causeway": [6, 7]}]]]`)
-  expect standing(tab) == ["9,250 have no plan", "1 left", "6 left", "5.0 km left"]
+  expect standing(tab) == ["7,360 have no plan", "1 left", "6 left", "5.0 km left"]
 }
 
 test "a save that can't be read leaves the island bare" {
-  expect verdict(open_with("[[24,")) == "15,940 have no plan"
+  expect verdict(open_with("[[24,")) == "14,470 have no plan"
 }
 
 test "a work is still built when the browser has no room to save it" {
@@ -86,7 +86,7 @@ test "a work is still built when the browser has no room to save it" {
   tab = open_at(0)
   tab.set_storage_full(true)
   press_on(tab, first_drill().island.sites[5].at)
-  expect verdict(tab) == "9,250 have no plan"
+  expect verdict(tab) == "7,360 have no plan"
 }
 
 const starts_again = "People were counting on that, so the drill starts again."

@@ -11,12 +11,12 @@ test "a suggestion is marked on the map, and does what it says" {
   tab.click("Suggest")
   expect becomes_true(60s, () => tab.is_visible("Do it"))
   expect tab.texts(css(".suggestion > :is(b, p)"))
-    == ["Open the shelter", "6,690 more would have a plan."]
+    == ["Open the shelter", "7,110 more would have a plan."]
   look(tab)
   glow = color_at(tab, first_drill().island.sites[5].at + vec2(0, -2.48))
   expect glow.r > 170 and glow.r > glow.b + 50
   tab.click("Do it")
-  expect verdict(tab) == "9,250 have no plan"
+  expect verdict(tab) == "7,360 have no plan"
   expect not tab.is_visible("Do it")
 }
 
@@ -54,5 +54,5 @@ test "following every suggestion from the siren gets everyone to a shelter" {
   expect verdict(tab) == "Everyone has a plan"
   go_to(tab, 180)
   expect tab.texts(css(".finale :is(h2, p)"))
-    == ["60,000 are safe at high water", "That's everyone. The last of them came in at 20:03."]
+    == ["60,000 are safe at high water", "That's everyone. The last of them came in at 19:57."]
 }

@@ -25,13 +25,13 @@ test "the clock runs, pauses, speeds up and goes back to the siren" {
 test "the headcount follows the slider" {
   (tab, drill) = (open_tab("/"), first_drill())
   expect tab.texts(css(".headcount dd")) == ["60,000", "0", "0"]
-  expect tab.texts(css(".verdict")) == ["15,940 have no plan"]
+  expect tab.texts(css(".verdict")) == ["14,470 have no plan"]
   go_to(tab, 40)
   counted = census.count(drill.plan, 40)
   expect tab.texts(css(".headcount dd"))
     == [counted.at_home, counted.moving, counted.sheltered].map(n => n.with_commas())
   go_to(tab, 180)
-  expect tab.texts(css(".headcount dd")) == ["15,940", "0", "44,060"]
+  expect tab.texts(css(".headcount dd")) == ["14,470", "0", "45,530"]
 }
 
 fn numbers_in(texts: [Text]) -> List<Int> {
@@ -40,10 +40,10 @@ fn numbers_in(texts: [Text]) -> List<Int> {
 
 test "on each island, the headcount comes to sixty thousand, and those with no plan stay at home" {
   (chart, left_out) = each(
-    (Chart.holmsea, 15_940),
-    (Chart.long_ebb, 12_170),
+    (Chart.holmsea, 14_470),
+    (Chart.long_ebb, 12_300),
     (Chart.marram, 12_000),
-    (Chart.curlew, 18_150),
+    (Chart.curlew, 16_230),
   )
   tab = open_tab("/")
   tab.click("Pause")
@@ -83,6 +83,6 @@ test "keys pause the clock and send it back" {
 test "the chart rises to the people who end up sheltered, under a band for those left out" {
   tab = open_tab("/")
   points = tab.attribute(css("polygon.sheltered"), "points") else ""
-  expect points.starts_with("0,60000 0,60000 ") and points.ends_with(" 180,15940 180,60000")
-  expect tab.attribute(css("rect.no-plan"), "height") == "15940"
+  expect points.starts_with("0,60000 0,60000 ") and points.ends_with(" 180,14470 180,60000")
+  expect tab.attribute(css("rect.no-plan"), "height") == "14470"
 }

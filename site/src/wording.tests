@@ -4,9 +4,9 @@ import ./island { Island }
 test "an outcome says what the work would gain, lose or run short of" {
   drill = Drill(Island(24))
   opened = drill.toggled(:shelter(5), 0)
-  expect outcome(drill, :shelter(5), 0).text == "6,690 more would have a plan."
+  expect outcome(drill, :shelter(5), 0).text == "7,110 more would have a plan."
   expect outcome(drill, :shelter(5), 175).tone == :neutral
-  expect outcome(opened, :shelter(5), 0).text == "6,690 fewer would have a plan."
+  expect outcome(opened, :shelter(5), 0).text == "7,110 fewer would have a plan."
   expect outcome(opened, :shelter(5), 50).text == "The drill would start again."
   expect outcome(drill, :causeway(6, 7), 0).text == "There isn't enough causeway left."
   expect [order(drill, :shelter(5)), order(opened, :shelter(5))]
