@@ -88,6 +88,26 @@ test "on each island, a neighborhood's highest home is ringed just if some of it
   }
 }
 
+test "a home that floods with its people in it is ringed, though higher ones are emptied" {
+  set_time_limit(5m)
+  tab = open_at(0)
+  tab.store(:local, "works", `[[24, [{"one_way": [2, 11]}, {"one_way": [10, 11]}]]]`)
+  tab.reload()
+  tab.click("Pause")
+  go_to(tab, 50)
+  tab.click("Clear")
+  look(tab)
+  fleet_green = first_drill().island.neighborhoods.filter(one => one.place == 11)[0]
+  for k, home in fleet_green.homes[..12] {
+    // A neighbor's ring may touch a home's own, but not all the way round.
+    is_ringed = every turn in 0..6 {
+      is_red(color_at(tab, home.at + shading.direction(F32(turn)) * 0.64))
+    }
+
+    expect is_ringed == (k == 0 or k >= 10)
+  }
+}
+
 test "the roads are dark at the siren, and then have a light wherever people are" {
   set_time_limit(5m)
   (tab, drill) = (open_at(0), first_drill())

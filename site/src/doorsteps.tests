@@ -1,11 +1,14 @@
 // A slow model of who leaves which home, written from the words of the rule.
 import ./homes { Neighborhood }
-import ./network { Group, PlaceId, high_water }
+import ./network { Dwelling, Group, PlaceId, high_water }
 import ./tide
 
 // Each home's residents and flood time, going by the heights that are drawn.
-pub fn homes_of(neighborhood: Neighborhood) -> List<(Int, Int)> {
-  neighborhood.homes.map(home => (100, tide.floods_at(home.height)))
+pub fn homes_of(neighborhood: Neighborhood) -> List<Dwelling> {
+  neighborhood.homes.map(home => Dwelling {
+    residents: 100,
+    floods_at: tide.floods_at(home.height),
+  })
 }
 
 // How many people leave the place in each minute.
@@ -20,13 +23,13 @@ pub fn leaving_by_minute(groups: [Group], place: PlaceId) -> List<Int> {
 
 // For each home, lowest first, how many of its people leave in each minute. It's none if someone
 // who leaves has no dry home to come from.
-pub fn move_out(homes: [(Int, Int)], leaving: [Int]) -> List<List<Int>>? {
-  var inside = homes.map(((residents, _)) => residents)
+pub fn move_out(homes: [Dwelling], leaving: [Int]) -> List<List<Int>>? {
+  var inside = homes.map(home => Int(home.residents))
   var moved = List.filled(homes.size, List.filled(high_water, 0))
   for minute, people in leaving {
     var wanted = people
-    for k, (_, floods_at) in homes {
-      if minute >= floods_at { continue }
+    for k, home in homes {
+      if minute >= home.floods_at { continue }
       moved[k][minute] = min(wanted, inside[k])
       inside[k] -= moved[k][minute]
       wanted -= moved[k][minute]
@@ -38,7 +41,7 @@ pub fn move_out(homes: [(Int, Int)], leaving: [Int]) -> List<List<Int>>? {
   moved
 }
 
-pub fn can_spare(homes: [(Int, Int)], take leaving: List<Int>, people: Int, minute: Int) -> Bool {
+pub fn can_spare(homes: [Dwelling], take leaving: List<Int>, people: Int, minute: Int) -> Bool {
   leaving[minute] += people
   move_out(homes, leaving) is not none
 }

@@ -1,9 +1,11 @@
 import ./doorsteps
 import ./island { Island }
-import ./samples { each_seed }
+import ./samples { each_seed, fleet_green_held_back }
 
-// Each island as it begins, and after a shelter is opened during the drill.
+// Each island as it begins and after a shelter is opened during the drill, and one drill in which a
+// low home is ringed and higher ones aren't.
 fn each_drill() -> Drill {
+  if each(false, true) { return fleet_green_held_back() }
   drill = Drill(Island(each_seed()))
   if each(false, true) { drill.toggled(:shelter(5), 20) } else { drill }
 }
@@ -49,4 +51,21 @@ test "homes go dark as their people leave, lowest first, though detours are book
       expect every k, roof in homes { (roof.empty_at <= F32(minute)) == (k < gone / 100) }
     }
   }
+}
+
+test "each home goes dark when the last of its own people leave, and one that keeps any stays lit" {
+  drill = each_drill()
+  for neighborhood in drill.island.neighborhoods {
+    expect roofs_in(neighborhood, drill.plan).map(roof => roof.empty_at)
+      == modeled(drill, neighborhood).map(leaving => {
+        last = leaving.find_last_where(people => people > 0) else 0
+        if leaving.sum() < 100 { never_empty } else { F32(last + 1) }
+      })
+  }
+}
+
+test "on Holmsea, no home in Mussel Row is ringed" {
+  drill = Drill(Island(24))
+  row = drill.island.neighborhoods.filter(one => drill.island.sites[one.place].name == "Mussel Row")
+  expect roofs_in(row[0], drill.plan).all(roof => not roof.is_ringed())
 }

@@ -3,7 +3,7 @@ import ./doorsteps
 import ./drill { Drill }
 import ./island { Island }
 import ./network { Lane, Leg, Place }
-import ./samples { each_seed, one_home, uphill, village }
+import ./samples { Few, Homes, dwellings, each_seed, one_home, uphill, village }
 
 fn planned(take network: Network, from: Minute = 0) -> Plan {
   var plan = Plan(network)
@@ -43,7 +43,6 @@ test "when the nearest shelter is full, groups drive on to the next" {
 }
 
 type Spot = Int where 0 <= it < 6
-type Few = Int where 0 <= it <= 40
 
 data Link {
   start: Spot,
@@ -54,12 +53,9 @@ data Link {
   is_reversed: Bool,
 }
 
-fn network_of(places: [(Few, Few, Minute); 6], links: [Link]) -> Network {
+fn network_of(places: [(Homes, Few); 6], links: [Link]) -> Network {
   Network {
-    places: places.map(((residents, beds, floods_at)) => Place {
-      homes: if residents > 0 { one_home(residents * 9, floods_at: floods_at).homes } else { [] },
-      beds: beds * 9,
-    }),
+    places: places.map(((homes, beds)) => Place { homes: dwellings(homes), beds: beds * 9 }),
     lanes: links.map(link => Lane {
       start: link.start,
       end: link.end,
@@ -109,7 +105,7 @@ fn expect_no_route_is_missed(take plan: Plan, from: Minute) {
 }
 
 test "on any network, nobody is left who could have driven to a free bed" (
-  places: [(Few, Few, Minute); 6],
+  places: [(Homes, Few); 6],
   links: List<Link>,
   from: Minute,
 ) {
@@ -159,6 +155,11 @@ fn soonest_arrival(plan: Plan, home: PlaceId, leaves_at: Minute) -> Int? {
   none
 }
 
+fn can_spare_one(plan: Plan, home: PlaceId, minute: Minute) -> Bool {
+  leaving = doorsteps.leaving_by_minute(plan.groups, home)
+  doorsteps.can_spare(plan.network.places[home].homes, leaving, 1, minute)
+}
+
 // Books the planner's groups again, and expects each of the first round's just when the model has a
 // route for the most urgent neighborhood. Routes can tie, so it only compares when they arrive.
 fn expect_the_urgent_go_first(take network: Network, from: Minute) {
@@ -166,8 +167,10 @@ fn expect_the_urgent_go_first(take network: Network, from: Minute) {
   first_detour = complete(edit plan, from)
   cut_off = routes.cut_off_minutes(network)
   for home in List.filled_by(cut_off.size, id => id).sorted_by(id => cut_off[id]) {
-    for minute in from..network.places[home].floods_at() {
-      while replay.unplanned[home] > 0 and soonest_arrival(replay, home, minute) is some(arrival) {
+    for minute in from..high_water {
+      while replay.unplanned[home] > 0
+          and soonest_arrival(replay, home, minute) is some(arrival)
+          and can_spare_one(replay, home, minute) {
         expect replay.groups.size < first_detour
         group = plan.groups[replay.groups.size]
         expect (group.home, group.leaves_at(), group.arrives_at()) == (home, minute, arrival)
@@ -185,7 +188,7 @@ fn expect_the_urgent_go_first(take network: Network, from: Minute) {
 }
 
 test "on any network, the most urgent are given the quickest routes, and none doubles back" (
-  places: [(Few, Few, Minute); 6],
+  places: [(Homes, Few); 6],
   links: List<Link>,
   from: Minute,
 ) {

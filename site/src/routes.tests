@@ -1,5 +1,5 @@
 import ./network { Place }
-import ./samples { village }
+import ./samples { hamlet, village }
 
 test "a place is cut off by whichever comes first, of its own flood and any on the way" {
   var network = village()
@@ -22,4 +22,10 @@ test "a place is cut off from the start if its lanes lead inward, or no shelter 
   expect cut_off_minutes(network) == [0, 178, 180]
   network.places[2] = Place {}
   expect cut_off_minutes(network) == [0, 0, 0]
+}
+
+test "a place isn't cut off by its own flood until the last of its homes goes under" {
+  expect cut_off_minutes(hamlet([2, 10, 10]))[0] == 10
+  expect cut_off_minutes(hamlet([2, 4, 30]))[0] == 30
+  expect cut_off_minutes(hamlet([0, 180]))[0] == 177
 }

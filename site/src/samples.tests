@@ -1,5 +1,7 @@
 // A small network for the tests of the rules, and the islands to try them on.
 import ./atlas { Chart }
+import ./drill { Drill }
+import ./island { Island }
 import ./network { Dwelling, Group, Lane, Leg, Minute, Network, Place, high_water }
 
 // Every island that the class plays, and a few others.
@@ -37,4 +39,34 @@ pub fn uphill(people: Int, leaves_at: Int, lane: Int = 0) -> Group {
       Leg { lane: 2, is_reversed: false, enters: leaves_at + 3, exits: leaves_at + 5 },
     ],
   }
+}
+
+// Homes of a hundred that flood in these minutes (place 0), and one dry lane that takes 20 a minute
+// to a shelter (1).
+pub fn hamlet(floods: [Minute]) -> Network {
+  Network {
+    places: [
+      Place { homes: floods.map(floods_at => Dwelling { residents: 100, floods_at }) },
+      Place { beds: 1000 },
+    ],
+    lanes: [Lane { start: 0, end: 1, minutes: 3, capacity: 20, floods_at: high_water }],
+  }
+}
+
+pub type Few = Int where 0 <= it <= 40
+
+// The sizes and flood times of a generated place's homes.
+pub type Homes = List<(Few, Minute)> where it.size <= 4
+
+pub fn dwellings(homes: Homes) -> List<Dwelling> {
+  homes
+    .map(((size, floods_at)) => Dwelling { residents: size * 3 + 1, floods_at })
+    .sorted_by(home => home.floods_at)
+}
+
+// On Holmsea, both of Fleet Green's roads lead inward until 18:50, so its lowest home floods with
+// its people in it, and the next nine are emptied.
+pub fn fleet_green_held_back() -> Drill {
+  bare = Drill(Island(Chart.holmsea.seed))
+  bare.toggled(:one_way(2, 11), 0).toggled(:one_way(10, 11), 0).revised(bare.works, 50)
 }

@@ -23,6 +23,13 @@ test "a road's caption has its capacity and the time at which it floods" {
   expect caption(drill, :joining(12, 4)).facts.starts_with("2.1 km. It floods at ")
 }
 
+test "a neighborhood's card is cut off with its last dry way out, and not its lowest home" {
+  expect caption(Drill(Island(24)), :site(8)) == Caption {
+    title: "Mussel Row",
+    facts: "6,400 residents, cut off at 19:06. Drag from here to draw a causeway.",
+  }
+}
+
 test "a one-way road isn't called full while its reversed lane has room" {
   drill = Drill(Island(24))
   one_way = drill.toggled(drill.work_on_road(25), 0)
