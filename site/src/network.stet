@@ -21,14 +21,20 @@ pub fn Place.residents(self) -> Size { @homes.sum(home => home.residents) }
 // The minute in which the last of its homes floods.
 pub fn Place.floods_at(self) -> Minute { @homes.last()?.floods_at else high_water }
 
-// For each minute, how many people live in homes that are still dry.
-pub fn Place.dry_by_minute(self) -> List<Size> {
-  var dry: List<Size> = List.filled(high_water + 1, 0)
+// How many of its homes have flooded by this minute.
+pub fn Place.homes_flooded(self, minute: Minute) -> Size {
+  @homes.find_where(home => minute < home.floods_at) else @homes.size
+}
+
+// For each home, how many people live in the higher ones.
+pub fn Place.residents_above_each(self) -> List<Size> {
+  var above = List<Size>(), people = @residents()
   for home in @homes {
-    for minute in 0..home.floods_at { dry[minute] += home.residents }
+    people -= home.residents
+    above.push(people)
   }
 
-  dry
+  above
 }
 
 // One side of a road. It takes `minutes` to drive, and `capacity` people may enter it each minute.

@@ -3,7 +3,7 @@
 import ./network { Group, LaneId, Leg, Minute, Network, PlaceId, high_water }
 import ./rules {
   bound_for, can_take, coming_from, departure, follows_the_signs, gone_before, has_its_reversals,
-  is_busy, leaving_from, dry_residents, is_lane_spared, is_same_lane, is_same_trip, is_spared,
+  is_busy, leaving_from, residents_above, is_lane_spared, is_same_lane, is_same_trip, is_spared,
   is_unbroken, never_meet, residents_of, traffic,
 }
 import ./timetable { LaneLog }
@@ -13,24 +13,24 @@ part proofs/plan
 pub type Refusal = no_such_journey | wrong_way | floods | nobody_left | shelter_full | no_road_space
 
 // `unplanned` and `beds_taken` have a number for each place, and `logs` has a log for each lane.
-// `dry_to_spare` has one for each place and minute: the people whose homes are dry in that minute,
-// less those who are booked to leave then or later.
+// `spare_above` has one for each of a place's homes: the people in the higher homes, less those who
+// are booked to leave once it has flooded.
 pub type Plan {
   pub readonly network: Network,
   pub readonly groups: List<Group>,
   pub readonly unplanned: List<Size>,
   pub readonly beds_taken: List<Size>,
   pub readonly logs: List<LaneLog>,
-  dry_to_spare: List<List<Size>>,
+  spare_above: List<List<Size>>,
 }
   claim @unplanned.size == @network.places.size and @beds_taken.size == @network.places.size
-  claim @logs.size == @network.lanes.size and @dry_to_spare.size == @network.places.size
+  claim @logs.size == @network.lanes.size and @spare_above.size == @network.places.size
   // Every group has an unbroken route from its home to its shelter.
   claim every group in @groups { is_unbroken(@network, group.home, group.legs, group.shelter) }
-  // Those who leave in a minute or after it never outnumber the people whose homes are dry in it.
+  // Those who leave once a home has flooded never outnumber the people in the higher homes.
   claim every id, place in @network.places {
-    @dry_to_spare[id].size == high_water + 1 and every minute in 0..=high_water {
-      @dry_to_spare[id][minute] + leaving_from(@groups, id, minute) == dry_residents(place, minute)
+    @spare_above[id].size == place.homes.size and every k, home in place.homes {
+      @spare_above[id][k] + leaving_from(@groups, id, home.floods_at) == residents_above(place, k)
     }
   }
   // No group is on a lane that floods before it's across.
@@ -80,7 +80,7 @@ pub fn Plan.new(take network: Network) -> Plan {
     unplanned: network.places.map(place => place.residents()),
     beds_taken: List.filled(network.places.size, 0),
     logs: List.filled(network.lanes.size, LaneLog()),
-    dry_to_spare: network.places.map(place => place.dry_by_minute()),
+    spare_above: network.places.map(place => place.residents_above_each()),
     network,
   }
 }
@@ -99,7 +99,10 @@ pub fn Plan.able_to_leave(self, home: PlaceId, minute: Minute) -> Size {
   require home < @network.places.size
 
   var people = @unplanned[home]
-  for spare in @dry_to_spare[home][..minute + 1] { people = min(people, spare) }
+  for k in 0..@network.places[home].homes_flooded(minute) {
+    people = min(people, @spare_above[home][k])
+  }
+
   people
 }
 
@@ -177,7 +180,10 @@ fn Plan.admit(edit self, take group: Group) {
   if group.legs.any(leg => group.people > @room_on(leg)) { fail Refusal.no_road_space }
 
   timetable.reserve(edit @logs, group)
-  for edit spare in @dry_to_spare[group.home][..group.leaves_at() + 1] { spare -= group.people }
+  for k in 0..@network.places[group.home].homes_flooded(group.leaves_at()) {
+    @spare_above[group.home][k] -= group.people
+  }
+
   @unplanned[group.home] -= group.people
   @beds_taken[group.shelter] += group.people
   @groups.push(group)

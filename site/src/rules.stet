@@ -61,9 +61,9 @@ pub spec fn is_flooded(place: Place, minute: Int) -> Bool {
   place.homes.size > 0 and every home in place.homes { home.floods_at <= minute }
 }
 
-// How many people live in homes that are still dry in this minute.
-pub spec fn dry_residents(place: Place, minute: Int) -> Int {
-  place.homes.sum(home => if minute < home.floods_at { home.residents } else { 0 })
+// How many people live in the homes that are higher than home `k`.
+pub spec fn residents_above(place: Place, k: Int) -> Int {
+  place.homes[k + 1..].sum(home => home.residents)
 }
 
 // How many people leave this place in this minute or a later one.
@@ -76,12 +76,13 @@ pub spec fn leaving_from(groups: [Group], home: Int, minute: Int) -> Int {
 }
 
 // Whether there'd still be a dry home for everyone who leaves, with this group among them. Those
-// who leave in a minute or after it have to come from the homes that are dry in it. parties.stet
-// proves that this is enough.
+// who leave once a home has flooded have to come from the higher ones. parties.stet proves that
+// this is enough.
 pub spec fn has_dry_homes(network: Network, groups: [Group], group: Group) -> Bool {
-  every minute in 0..=departure(group) {
-    leaving_from(groups, group.home, minute) + group.people
-      <= dry_residents(network.places[group.home], minute)
+  every k, home in network.places[group.home].homes {
+    departure(group) < home.floods_at
+      or leaving_from(groups, group.home, home.floods_at) + group.people
+        <= residents_above(network.places[group.home], k)
   }
 }
 
@@ -224,11 +225,7 @@ pub spec fn is_same_trip(before: Network, group: Group, after: Network, kept: Gr
 pub spec fn is_spared(before: Network, group: Group, after: Network) -> Bool {
   group.home < min(before.places.size, after.places.size)
     and group.shelter < min(before.places.size, after.places.size)
-    and residents_of(after.places[group.home]) >= residents_of(before.places[group.home])
-    and every minute in 0..=departure(group) {
-      dry_residents(after.places[group.home], minute)
-        >= dry_residents(before.places[group.home], minute)
-    }
+    and are_homes_spared(before.places[group.home], after.places[group.home])
     and after.places[group.shelter].beds >= before.places[group.shelter].beds
     and every leg in group.legs {
       any new_id, lane in after.lanes {
@@ -236,6 +233,12 @@ pub spec fn is_spared(before: Network, group: Group, after: Network) -> Bool {
           and (lane.is_reversed or not leg.is_reversed)
       }
     }
+}
+
+pub spec fn are_homes_spared(before: Place, after: Place) -> Bool {
+  after.homes.size == before.homes.size and every k, home in before.homes {
+    after.homes[k].residents >= home.residents and after.homes[k].floods_at >= home.floods_at
+  }
 }
 
 // A lane that gets a new number can only be told from the others if none has the same ends.
