@@ -6,7 +6,7 @@ import shading {
 }
 import ./drill { Drill }
 import ./homes { Home, Neighborhood }
-import ./network { high_water }
+import ./network { Minute }
 import ./parties { gone_from }
 import ./plan { Plan }
 import ./scene { Scene }
@@ -35,7 +35,7 @@ fn roofs_in(neighborhood: Neighborhood, plan: Plan) -> List<Roof> {
   claim result.size == neighborhood.homes.size
   claim every k, roof in result {
     identical(roof.home, neighborhood.homes[k])
-      and roof.is_ringed() == (gone_from(leaving, k, high_water) < homes[k].residents)
+      and roof.is_ringed() == (gone_from(leaving, k) < homes[k].residents)
   }
 
   place = neighborhood.place
@@ -43,8 +43,14 @@ fn roofs_in(neighborhood: Neighborhood, plan: Plan) -> List<Roof> {
   List.filled_by(neighborhood.homes.size, k => Roof {
     home: neighborhood.homes[k],
     shape: random(place * 100 + k),
-    empty_at: if emptied_at[k] is some(minute) { F32(minute + 1) } else { never_empty },
+    empty_at: dark_at(emptied_at[k]),
   })
+}
+
+fn dark_at(emptied_at: Minute?) -> F32 {
+  claim (result == never_empty) == (emptied_at is none)
+
+  if emptied_at is some(minute) { F32(minute + 1) } else { never_empty }
 }
 
 pub fn Roof.quad(self) -> Quad { Quad.square(@home.at, 1.4) }

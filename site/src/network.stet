@@ -1,5 +1,6 @@
 // The island as the rules see it: places, the lanes between them, and the groups that travel.
 // Everything here is a whole number of people or of minutes.
+import ./rules
 
 // Minutes count from the siren, and the tide is at its highest at this one.
 pub const high_water = 180
@@ -23,13 +24,21 @@ pub fn Place.floods_at(self) -> Minute { @homes.last()?.floods_at else high_wate
 
 // How many of its homes have flooded by this minute.
 pub fn Place.homes_flooded(self, minute: Minute) -> Size {
+  claim result <= @homes.size
+  claim every k, home in @homes { (k < result) == (home.floods_at <= minute) }
+
   @homes.find_where(home => minute < home.floods_at) else @homes.size
 }
 
 // For each home, how many people live in the higher ones.
 pub fn Place.residents_above_each(self) -> List<Size> {
+  claim result.size == @homes.size
+  claim every k, people in result { people == rules.residents_above(self, k) }
+
   var above = List<Size>(), people = @residents()
-  for home in @homes {
+  for k, home in @homes {
+    invariant people == @homes[k..].sum(higher => higher.residents)
+
     people -= home.residents
     above.push(people)
   }

@@ -1,10 +1,10 @@
 // The evacuation plan. Only this module can change one, so its rules hold whatever a planner
 // proposes and whatever the class builds.
-import ./network { Group, LaneId, Leg, Minute, Network, PlaceId, high_water }
+import ./network { Group, LaneId, Leg, Minute, Network, Place, PlaceId, high_water }
 import ./rules {
-  bound_for, can_take, coming_from, departure, follows_the_signs, gone_before, has_its_reversals,
-  is_busy, leaving_from, residents_above, is_lane_spared, is_same_lane, is_same_trip, is_spared,
-  is_unbroken, never_meet, residents_of, traffic,
+  bound_for, can_take, coming_from, departure, follows_the_signs, gone_before, has_dry_homes,
+  has_its_reversals, is_busy, leaving_from, residents_above, is_lane_spared, is_same_lane,
+  is_same_trip, is_spared, is_unbroken, never_meet, residents_of, traffic,
 }
 import ./timetable { LaneLog }
 
@@ -98,8 +98,17 @@ pub fn Plan.free_beds(self, place: PlaceId) -> Size {
 pub fn Plan.able_to_leave(self, home: PlaceId, minute: Minute) -> Size {
   require home < @network.places.size
 
+  claim result <= @unplanned[home]
+  claim every people in 1..=@unplanned[home] {
+    (people <= result) == has_dry_homes(@network, @groups, home, minute, people)
+  }
+
   var people = @unplanned[home]
   for k in 0..@network.places[home].homes_flooded(minute) {
+    invariant people <= @unplanned[home]
+      and every done in 0..k { people <= @spare_above[home][done] }
+    invariant people == @unplanned[home] or any done in 0..k { people == @spare_above[home][done] }
+
     people = min(people, @spare_above[home][k])
   }
 
@@ -112,12 +121,21 @@ pub fn Plan.has_free_beds(self) -> Bool {
 
 // The positions in `groups` of a neighborhood's groups, in the order in which they leave.
 pub fn Plan.leaving(self, home: PlaceId) -> List<Size> {
-  claim every k in result { k < @groups.size }
-  claim result.sum(k => people_in(@groups, k)) == coming_from(@groups, home)
+  claim every n, k in result {
+    k < @groups.size
+      and every earlier in result[..n] { departure(@groups[earlier]) <= departure(@groups[k]) }
+  }
+
+  claim every minute in 0..=high_water {
+    result.sum(k => people_from(@groups, k, minute)) == leaving_from(@groups, home, minute)
+  }
 
   var found = List<Size>()
   for k, group in @groups {
-    invariant found.sum(id => people_in(@groups, id)) == coming_from(@groups[..k], home)
+    invariant every id in found { id < k }
+    invariant every minute in 0..=high_water {
+      found.sum(id => people_from(@groups, id, minute)) == leaving_from(@groups[..k], home, minute)
+    }
 
     if group.home == home { found.push(k) }
   }
@@ -125,8 +143,11 @@ pub fn Plan.leaving(self, home: PlaceId) -> List<Size> {
   found.sorted_by(k => @groups[k].leaves_at())
 }
 
-pub spec fn people_in(groups: [Group], k: Int) -> Int {
-  if 0 <= k < groups.size { groups[k].people } else { 0 }
+// The people in group `k`, if it leaves in this minute or a later one.
+pub spec fn people_from(groups: [Group], k: Int, minute: Int) -> Int {
+  claim result >= 0
+
+  if 0 <= k < groups.size and departure(groups[k]) >= minute { groups[k].people } else { 0 }
 }
 
 // How many more people could take this leg. A reversed lane has no room until the last group that
@@ -169,6 +190,7 @@ fn Plan.admit(edit self, take group: Group) {
   claim never panics
 
   if not @network.is_journey(group) { fail Refusal.no_such_journey }
+  prove every leg in group.legs { leg.lane < @network.lanes.size }
   if group.legs.any(leg => leg.is_reversed and not @network.lanes[leg.lane].is_reversed) {
     fail Refusal.wrong_way
   }
@@ -180,13 +202,23 @@ fn Plan.admit(edit self, take group: Group) {
   if group.legs.any(leg => group.people > @room_on(leg)) { fail Refusal.no_road_space }
 
   timetable.reserve(edit @logs, group)
-  for k in 0..@network.places[group.home].homes_flooded(group.leaves_at()) {
-    @spare_above[group.home][k] -= group.people
-  }
-
+  flooded = @network.places[group.home].homes_flooded(group.leaves_at())
+  take_from_first(edit @spare_above[group.home], flooded, group.people)
   @unplanned[group.home] -= group.people
   @beds_taken[group.shelter] += group.people
   @groups.push(group)
+}
+
+fn take_from_first(edit counts: List<Size>, how_many: Size, people: Size) {
+  proved require how_many <= counts.size and every k in 0..how_many { people <= counts[k] }
+  claim counts.size == old counts.size
+  claim every k, count in counts {
+    count == (old counts)[k] - (if k < how_many { people } else { 0 })
+  }
+
+  claim never panics
+
+  for k in 0..how_many { counts[k] -= people }
 }
 
 // A plan for a changed network, with just the groups that left home before `minute`. It fails if

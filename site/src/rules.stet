@@ -75,14 +75,20 @@ pub spec fn leaving_from(groups: [Group], home: Int, minute: Int) -> Int {
   })
 }
 
-// Whether there'd still be a dry home for everyone who leaves, with this group among them. Those
-// who leave once a home has flooded have to come from the higher ones. parties.stet proves that
-// this is enough.
-pub spec fn has_dry_homes(network: Network, groups: [Group], group: Group) -> Bool {
-  every k, home in network.places[group.home].homes {
-    departure(group) < home.floods_at
-      or leaving_from(groups, group.home, home.floods_at) + group.people
-        <= residents_above(network.places[group.home], k)
+// Whether there'd still be a dry home for everyone who leaves, if these people left in this minute.
+// Those who leave once a home has flooded have to come from the higher ones. parties.stet proves
+// that this is enough.
+pub spec fn has_dry_homes(
+  network: Network,
+  groups: [Group],
+  place: Int,
+  minute: Int,
+  people: Int,
+) -> Bool {
+  every k, home in network.places[place].homes {
+    minute < home.floods_at
+      or leaving_from(groups, place, home.floods_at) + people
+        <= residents_above(network.places[place], k)
   }
 }
 
@@ -120,7 +126,7 @@ pub spec fn is_busy(groups: [Group], lane: Int, is_reversed: Bool, minute: Int) 
 pub spec fn can_take(network: Network, groups: [Group], group: Group) -> Bool {
   is_unbroken(network, group.home, group.legs, group.shelter)
     and is_dry(network, group)
-    and has_dry_homes(network, groups, group)
+    and has_dry_homes(network, groups, group.home, departure(group), group.people)
     and coming_from(groups, group.home) + group.people <= residents_of(network.places[group.home])
     and bound_for(groups, group.shelter) + group.people <= network.places[group.shelter].beds
     and every leg in group.legs {

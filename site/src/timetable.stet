@@ -16,6 +16,11 @@ pub fn LaneLog.busy_until(self, is_reversed: Bool) -> Int {
 pub fn reserve(edit logs: List<LaneLog>, group: Group) {
   proved require every leg in group.legs { leg.lane < logs.size }
   proved require every k in 1..group.legs.size { group.legs[k].enters == group.legs[k - 1].exits }
+  proved require every leg in group.legs {
+    logs[leg.lane].entering[leg.enters] + group.people <= Size.largest()
+  }
+
+  claim never panics
   claim logs.size == old logs.size
   claim every lane in 0..logs.size {
     every minute in 0..=high_water {

@@ -30,6 +30,9 @@ spec fn uses_no_more(before: Network, groups: [Group], after: Network, kept: [Gr
   every place in 0..before.places.size {
     coming_from(kept, place) <= coming_from(groups, place)
       and bound_for(kept, place) <= bound_for(groups, place)
+      and every minute in 0..=high_water {
+        leaving_from(kept, place, minute) <= leaving_from(groups, place, minute)
+      }
   }
     and every id in 0..before.lanes.size {
       every new_id in 0..after.lanes.size {
@@ -98,4 +101,44 @@ proof fn spared_group_fits(
   prove every k, leg in group.legs { is_lane_spared(before, leg.lane, after, next.legs[k].lane) }
   prove every k, leg in group.legs { is_no_busier(groups, leg.lane, kept, next.legs[k].lane) }
   prove is_unbroken(after, next.home, next.legs, next.shelter)
+
+  spared_homes_have_the_people(before, groups, group, after, kept)
+}
+
+proof fn spared_homes_have_the_people(
+  before: Network,
+  groups: [Group],
+  group: Group,
+  after: Network,
+  kept: [Group],
+) {
+  require uses_no_more(before, groups, after, kept), is_spared(before, group, after)
+  require has_dry_homes(before, groups, group.home, departure(group), group.people)
+
+  claim has_dry_homes(after, kept, group.home, departure(group), group.people)
+  claim residents_of(after.places[group.home]) >= residents_of(before.places[group.home])
+
+  spec (was, now) = (before.places[group.home], after.places[group.home])
+  spared_homes_hold_as_many(was, now, 0)
+  prove every k in 0..now.homes.size { residents_above(now, k) >= residents_above(was, k) } by {
+    spared_homes_hold_as_many(was, now, k + 1)
+  }
+
+  prove every k, home in now.homes {
+    leaving_from(kept, group.home, home.floods_at)
+      <= leaving_from(groups, group.home, was.homes[k].floods_at)
+  } by {
+    prove leaving_from(kept, group.home, home.floods_at)
+      <= leaving_from(groups, group.home, home.floods_at)
+  }
+}
+
+proof fn spared_homes_hold_as_many(before: Place, after: Place, from: Int) {
+  require rules.are_homes_spared(before, after), 0 <= from <= before.homes.size
+  decreases before.homes.size - from
+
+  claim after.homes[from..].sum(home => home.residents)
+    >= before.homes[from..].sum(home => home.residents)
+
+  if from < before.homes.size { spared_homes_hold_as_many(before, after, from + 1) }
 }
