@@ -133,9 +133,6 @@ pub fn Plan.leaving(self, home: PlaceId) -> List<Size> {
   var found = List<Size>()
   for k, group in @groups {
     invariant every id in found { id < k }
-    invariant every minute in 0..=high_water {
-      found.sum(id => people_from(@groups, id, minute)) == leaving_from(@groups[..k], home, minute)
-    }
 
     if group.home == home { found.push(k) }
   }

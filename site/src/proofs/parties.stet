@@ -31,8 +31,6 @@ proof fn filling_keeps_the_order(parties: [Party], homes: [Dwelling], taken: Int
     taken + party.people <= homes[party.home].residents
 
   claim is_filled_up_to(parties + [party], homes, party.home, taken + party.people, party.leaves_at)
-
-  prove every k in 0..party.home { gone_from(parties + [party], k) == gone_from(parties, k) }
 }
 
 // Once a home has flooded, the groups that are still to go fit in the higher ones.
@@ -53,7 +51,6 @@ proof fn the_rest_fit_above(plan: Plan, place: Int, leaving: [Size], n: Int, hom
   }
 
   if floods_at <= departure(plan.groups[leaving[n]]) {
-    prove waiting(plan, leaving[n..], 0) == waiting(plan, leaving[n..], floods_at)
     prove waiting(plan, leaving, floods_at)
       == waiting(plan, leaving[..n], floods_at) + waiting(plan, leaving[n..], floods_at)
   }

@@ -119,26 +119,9 @@ proof fn spared_homes_have_the_people(
   claim residents_of(after.places[group.home]) >= residents_of(before.places[group.home])
 
   spec (was, now) = (before.places[group.home], after.places[group.home])
-  spared_homes_hold_as_many(was, now, 0)
-  prove every k in 0..now.homes.size { residents_above(now, k) >= residents_above(was, k) } by {
-    spared_homes_hold_as_many(was, now, k + 1)
-  }
 
   prove every k, home in now.homes {
     leaving_from(kept, group.home, home.floods_at)
       <= leaving_from(groups, group.home, was.homes[k].floods_at)
-  } by {
-    prove leaving_from(kept, group.home, home.floods_at)
-      <= leaving_from(groups, group.home, home.floods_at)
   }
-}
-
-proof fn spared_homes_hold_as_many(before: Place, after: Place, from: Int) {
-  require rules.are_homes_spared(before, after), 0 <= from <= before.homes.size
-  decreases before.homes.size - from
-
-  claim after.homes[from..].sum(home => home.residents)
-    >= before.homes[from..].sum(home => home.residents)
-
-  if from < before.homes.size { spared_homes_hold_as_many(before, after, from + 1) }
 }
