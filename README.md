@@ -6,12 +6,6 @@ A civics class has three hours to get sixty thousand people off the low ground o
     stet prove    # proves the claims
     stet test     # runs the tests, some of them in Chromium
 
-## Questions for the owner
-The spec leaves these open, so each says what the program does today.
-1. **Should urgency outrank a quick route?** Today detours come after everyone's quick routes. At the siren on Holmsea, less urgent neighborhoods take space that 240 people in Tern Quay could have used. A single round would be strictly fair, but left more people out on Long Ebb.
-2. **Should a neighborhood's higher homes go on leaving after its lowest has flooded?** Today that cuts them all off. Mussel Row on Holmsea stops at 18:43 with 1,670 at home, though it has a dry way out until 19:06.
-3. **Should Suggest always take the largest gain?** Today it passes over long causeways. If it didn't, following it would empty only Holmsea.
-
 ## What you can do
 - **Open a shelter** by tapping a hilltop, **reverse an inbound lane** by tapping a road, and **draw a causeway** by dragging from one dot to another. You have two shelters, six reversals and five kilometers of causeway, each span rounded up to a hundred meters. Another tap takes a work away.
 - Point at anything to see when it floods or is cut off, and how many people a work there would help. **Suggest** (S) looks for a work that helps.
@@ -21,9 +15,13 @@ The spec leaves these open, so each says what the program does today.
 
 A work takes effect at once, for those who are still at home. Works are kept when the clock goes back, and the drill runs again by itself after high water. The browser saves each island's works, and its tabs share them. Taking away a shelter, a causeway or a reversal that people have already set out for starts the drill again, whether or not they've got there. That goes for a tap, Enter, Undo, Clear and a change from another tab. A reversal only counts for those who drive its lane in reverse.
 
-The planner is greedy, and doesn't find the best possible plan. So a work can leave fewer people with a plan, and the card by the pointer says so beforehand. It goes down its list twice: first for quick routes, and then for detours in the space that's left. So a neighborhood that needs a detour may find that a less urgent one has taken the road or the beds.
+Each home floods at its own minute, by its height, and its hundred people may leave in any minute before that one. Those who leave in a minute come from the neighborhood's lowest home that's still dry and still has people, and then from the next, whatever order they were booked in. Whoever is still in a home when it floods has no plan and counts as at home, and the higher homes go on leaving. So a low home may be ringed while a higher one isn't. A home's windows go dark when the last of its own people leave.
 
-Suggest takes whichever helps most of the shelters, the reversals, and the causeways of up to 2.7 km that end at free beds or at people with no plan. It only tries other causeways if none of those helps, so one of them may help more than what it offers. Of two works that help as many, it takes the one with fewer people on detours.
+A neighborhood is cut off at the first minute at which it has no dry way to an open shelter on empty roads, or all of its homes have flooded. The order of urgency, the card and the departure board all use that time.
+
+The planner is greedy, and doesn't find the best possible plan. So a work can leave fewer people with a plan, and the card by the pointer says so beforehand. It goes down its list twice: first for quick routes, and then for detours in the space that's left. By design, the order of urgency holds within each round, and not across the two. So a neighborhood that needs a detour may find that a less urgent one has taken the road or the beds.
+
+Suggest takes whichever helps most of the shelters, the reversals, and the causeways of up to 2.7 km that end at free beds or at people with no plan. It only tries other causeways if none of those helps, so one of them may help more than what it offers. That's by design, since long causeways use up the allowance. Of two works that help as many, it takes the one with fewer people on detours.
 
 ## The rules
 The claims take their meaning from rules.stet, which reads only the network and the groups, and calls none of the code's checks. Keep the two apart.
@@ -31,7 +29,9 @@ The claims take their meaning from rules.stet, which reads only the network and 
 ### Proved
 Of every plan, on any network, whatever the planner proposes (plan.stet and census.stet):
 - Every group has an unbroken route, with no waiting, from its home to its shelter.
-- No group is sent along a lane that floods before it's across, or leaves home after that has flooded.
+- No group is sent along a lane that floods before it's across.
+- Those who leave once a home has flooded never outnumber the people in the higher homes.
+- Nobody drives a lane in reverse unless it's reversed now.
 - No shelter is sent more people than it has beds. Its headcount is just those who have arrived, and by high water that's all who were booked.
 - The people who are booked into a lane in any minute never exceed its capacity. A road is two lanes.
 - Residents at home, moving and sheltered total the same in every minute. Each resident is in one group, or is counted as having no plan.
@@ -39,7 +39,7 @@ Of every plan, on any network, whatever the planner proposes (plan.stet and cens
 - A booking is accepted exactly when it keeps those rules, follows the lanes' signs, and enters each lane after the oncoming traffic that's booked there is off it. One that's refused changes nothing.
 
 Of the planner, on any network (planner.stet and routes.stet):
-- A place's cut-off time is exactly the first minute at which it's flooded, or has no dry way to an open shelter on empty roads.
+- A place's cut-off time is exactly the first minute at which all of its homes have flooded, or it has no dry way to an open shelter on empty roads.
 - It only proposes what the plan accepts, never sends a group before the minute that it's given, and leaves earlier bookings alone.
 - In each of its two rounds, it books the neighborhoods in the order in which they're cut off, and each of them a minute at a time.
 - When it's done, nobody who has no plan could still be booked, at that minute or later, by any route that passes no place twice. That's beside the bookings that it made, and other bookings might have saved more.
@@ -52,20 +52,24 @@ Of the class's works (works.stet, layout.stet and drill.stet):
 - A drill's plan is always for the works that it has now. Each lane has its road's capacity, driving time and flood time. A lane is signed as reversed exactly when a work says so, and the beds are just those of the two standing shelters and the opened ones.
 - After a change, the groups that have left keep their people, roads, directions and times, and nobody else leaves in the past. Or else the drill starts again, which it never does if their homes, shelters and roads are all as good as they were, and their reversals still stand. A lane is known by its ends, so that assumes that no lane whose number shifts has the same ends as another.
 
-Of the rings (home_art.stet):
-- A neighborhood's homes are given to those with a plan in order, a hundred to each, and just those that aren't filled are marked for a ring.
+Of the homes and their rings, for every plan (parties.stet and home_art.stet):
+- Nobody leaves a home once it has flooded. Everyone who leaves in a minute is found a home that's dry in it, and no home sends more people than it has.
+- They come from the lowest home that's dry and still has people, by when they leave.
+- A home is marked for a ring exactly when some of its own people have no plan. Any other counts as emptied in the minute when the last of them leave.
 
-Outside `planner.complete`, `Plan.book` and the searches, the proofs are about calls that return, and don't rule out a panic. Many rely on what Stet's own library claims of itself.
+Outside `planner.complete`, `Plan.book`, `parties.of_place` and the searches, the proofs are about calls that return, and don't rule out a panic. Many rely on what Stet's own library claims of itself.
 
 ### Checked at run time
-- A network's lanes end at real places. Only a bug could break that, and it would panic.
+- A network's lanes end at real places, and a place's homes are listed in the order in which they flood. Only a bug could break either, and it would panic.
 
 ### Only tested
 - That the first round takes the routes that it should, and leaves none of them to the second. It's compared with a slow model, on generated networks and on the four islands. The same tests check that no route passes a place twice.
-- That each of the four islands has sixty thousand residents, as many rings as its plan calls for, and no two roads between the same sites.
-- That no shelter floods, and that no home floods before its people leave. The plan's claims don't ask whether a shelter is dry, and take a neighborhood's flood time as given.
+- That the plan refuses nobody who could have had a dry home. Its limit on those who leave after a flood is compared with a slow model that empties the homes minute by minute.
+- That each group is made up of its own share of those who leave in its minute, that its lights set out from their homes, and that the windows go dark as that minute ends.
+- That each of the four islands has sixty thousand residents, and no two roads between the same sites.
+- That no shelter floods, and that the plan is given the homes that are drawn, each with a hundred people and the flood time of its height. The plan's claims don't ask whether a shelter is dry, and take the homes as given.
 - Whatever is worked out from positions and heights: driving times, flood times that match the heights that are drawn, and that a causeway is charged for all of its length. The claims use the code's own measures there.
-- That the page passes the drill the right minute, that each island is found as it was left, and that the arrow keys reach every site and road. Saved works name sites and roads by number, so a change to how islands are made would move them.
+- That the page passes the drill the right minute, that it warns of a restart and then announces it, that each island is found as it was left, and that the arrow keys reach every site and road. Saved works name sites and roads by number, so a change to how islands are made would move them.
 - That Suggest only gives up when no new work would help.
 - That each of the four islands can be emptied, by taking every suggestion from the siren. The seeds were picked for that, and a small change to the planner or the adviser can spoil it.
 - The picture and the page. Tests with a GPU look for the sea, roads, causeways, homes, rings, lights and shelters where the plan says that they are, and read the page's figures. They check the rings and the headcount on all four islands, and the rest on Holmsea. That GPU is drawn in software, so the frame rate on a real one hasn't been measured.
@@ -76,7 +80,7 @@ It's all in site/src.
 | Part | Files |
 |-|-|
 | What the claims mean, and their lemmas | rules, proofs/ |
-| The rules | network, timetable, plan, census, works |
+| The rules | network, timetable, plan, parties, census, works |
 | Planning | routes, planner, adviser, departures |
 | The island | terrain, tide, sites, roads, homes, island, atlas |
 | Joining the two | layout, drill, playhead |
