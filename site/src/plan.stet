@@ -1,10 +1,10 @@
 // The evacuation plan. Only this module can change one, so its rules hold whatever a planner
 // proposes and whatever the class builds.
-import ./network { Group, LaneId, Leg, Minute, Network, Place, PlaceId, high_water }
+import ./network { Group, LaneId, Leg, Minute, Network, PlaceId, high_water }
 import ./rules {
   bound_for, can_take, coming_from, departure, follows_the_signs, gone_before, has_dry_homes,
-  has_its_reversals, is_busy, leaving_from, residents_above, is_lane_spared, is_same_lane,
-  is_same_trip, is_spared, is_unbroken, never_meet, residents_of, traffic,
+  has_its_reversals, is_busy, is_lane_spared, is_same_lane, is_same_trip, is_spared, is_unbroken,
+  leaving_from, never_meet, residents_above, residents_of, traffic,
 }
 import ./timetable { LaneLog }
 
@@ -199,6 +199,8 @@ fn Plan.admit(edit self, take group: Group) {
   if group.legs.any(leg => group.people > @room_on(leg)) { fail Refusal.no_road_space }
 
   timetable.reserve(edit @logs, group)
+
+  // The group has to come from above each home that has flooded by the time it leaves.
   flooded = @network.places[group.home].homes_flooded(group.leaves_at())
   take_from_first(edit @spare_above[group.home], flooded, group.people)
   @unplanned[group.home] -= group.people

@@ -119,7 +119,6 @@ proof fn spared_homes_have_the_people(
   claim residents_of(after.places[group.home]) >= residents_of(before.places[group.home])
 
   spec (was, now) = (before.places[group.home], after.places[group.home])
-
   prove every k, home in now.homes {
     leaving_from(kept, group.home, home.floods_at)
       <= leaving_from(groups, group.home, was.homes[k].floods_at)
