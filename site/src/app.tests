@@ -92,7 +92,11 @@ test "a home that floods with its people in it is ringed, though higher ones are
   set_time_limit(5m)
   tab = open_at(0)
   tab.store(:local, "works", `[[24, [{"one_way": [2, 11]}, {"one_way": [10, 11]}]]]`)
+
+  // The ground is surveyed as the page loads, and that needs the GPU to be drawing.
+  tab.set_gpu_drawing(true)
   tab.reload()
+  look(tab)
   tab.click("Pause")
   go_to(tab, 50)
   tab.click("Clear")
