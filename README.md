@@ -8,16 +8,22 @@ A civics class has three hours to get sixty thousand people off the low ground o
 
 ## What you can do
 - **Open a shelter** by tapping a hilltop, **reverse an inbound lane** by tapping a road, and **draw a causeway** by dragging from one dot to another. You have two shelters, six reversals and five kilometers of causeway, each span rounded up to a hundred meters. Another tap takes a work away.
+- **Open a neighborhood's sheet** by tapping its dot, or its name on the board. The sheet lists the shelters that its people go to, with how many and when they leave, and says why any have no plan. The map picks out their roads. Esc closes it.
+- **Give departure orders** on the sheet: to wait until a minute from 18:01 to 20:59, to go only to one open shelter, or both. They use no allowance. The sheet says beforehand how many more or fewer would have a plan, and an order that harms is still allowed.
 - Point at anything to see when it floods or is cut off, and how many people a work there would help. **Suggest** (S) looks for a work that helps.
-- With only a keyboard, tab to the map. The arrows go from site to road, Enter does the work there, C starts a causeway and Esc drops it.
+- With only a keyboard, tab to the map. The arrows go from site to road, Enter does the work there or opens the sheet, C starts a causeway and Esc drops it.
 - Pause (P), scrub along the timeline, or go back to the siren (R). Zoom with the wheel or a pinch.
 - Try the four islands. On each, the allowances are enough for everyone if they're spent at the siren.
 
 A work takes effect at once, for those who are still at home. Works are kept when the clock goes back, and the drill runs again by itself after high water. The browser saves each island's works, and its tabs share them. Taking away a shelter, a causeway or a reversal that people have already set out for starts the drill again, whether or not they've got there. That goes for a tap, Enter, Undo, Clear and a change from another tab. A reversal only counts for those who drive its lane in reverse.
 
+Giving, changing or lifting an order takes effect at once too, and never starts the drill again. Those who have left drive on. Those who wait may leave in the minute that's ordered, or later. Those who are sent to one shelter may drive past others, but never end there, even if theirs is full. Going back in time, Undo, Clear, saving and other tabs treat orders as they treat works, and a saved order that can't be given is left out. Closing a shelter lifts the orders to go there and leaves any waits, and one Undo brings back both. Suggest offers only works, and it and the cards count gains with the orders kept.
+
+A sheet counts those who have left with the rest. If some have no plan, it gives the first reason that fits: they're told to wait until their cut-off or later, or every shelter that they may go to is fully booked, or else no road with room reaches the free beds in time.
+
 Each home floods at its own minute, by its height, and its hundred people may leave in any minute before that one. Those who leave in a minute come from the neighborhood's lowest home that's still dry and still has people, and then from the next, whatever order they were booked in. Whoever is still in a home when it floods has no plan and counts as at home, and the higher homes go on leaving. So a low home may be ringed while a higher one isn't. A home's windows go dark when the last of its own people leave.
 
-A neighborhood is cut off at the first minute at which it has no dry way to an open shelter on empty roads, or all of its homes have flooded. The order of urgency, the card and the departure board all use that time.
+A neighborhood is cut off at the first minute at which it has no dry way to an open shelter on empty roads, or all of its homes have flooded. If it's ordered to one shelter, only that one counts, and a wait doesn't move the time. The order of urgency, the card and the departure board all use that time.
 
 The planner is greedy, and doesn't find the best possible plan. So a work can leave fewer people with a plan, and the card by the pointer says so beforehand. It goes down its list twice: first for quick routes, and then for detours in the space that's left. By design, the order of urgency holds within each round, and not across the two. So a neighborhood that needs a detour may find that a less urgent one has taken the road or the beds.
 
