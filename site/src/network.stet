@@ -1,5 +1,6 @@
 // The island as the rules see it: places, the lanes between them, and the groups that travel.
 // Everything here is a whole number of people or of minutes.
+import ./orders { Orders }
 import ./rules
 
 // Minutes count from the siren, and the tide is at its highest at this one.
@@ -13,8 +14,9 @@ pub type LaneId = Size
 // One home. Its people may leave in any minute before the one in which it floods.
 pub data Dwelling { residents: Size, floods_at: Minute } where residents > 0
 
-// A neighborhood has homes, lowest first. An open shelter has beds, and a junction has neither.
-pub data Place { homes: List<Dwelling> = [], beds: Size = 0 }
+// A neighborhood has homes, lowest first, and may have orders. An open shelter has beds, and a
+// junction has neither.
+pub data Place { homes: List<Dwelling> = [], beds: Size = 0, orders: Orders = Orders {} }
   where every k in 1..homes.size { homes[k - 1].floods_at <= homes[k].floods_at }
 
 pub fn Place.residents(self) -> Size { @homes.sum(home => home.residents) }

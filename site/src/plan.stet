@@ -2,15 +2,22 @@
 // proposes and whatever the class builds.
 import ./network { Group, LaneId, Leg, Minute, Network, PlaceId, high_water }
 import ./rules {
-  bound_for, can_take, coming_from, departure, follows_the_signs, gone_before, has_dry_homes,
-  has_its_reversals, is_busy, is_lane_spared, is_same_lane, is_same_trip, is_spared, is_unbroken,
-  leaving_from, never_meet, residents_above, residents_of, traffic,
+  bound_for, can_take, coming_from, departure, follows_its_orders, follows_the_signs, gone_before,
+  has_dry_homes, has_its_reversals, is_busy, is_lane_spared, is_same_lane, is_same_trip, is_spared,
+  is_unbroken, leaving_from, never_meet, residents_above, residents_of, traffic,
 }
 import ./timetable { LaneLog }
 
 part proofs/plan
 
-pub type Refusal = no_such_journey | wrong_way | floods | nobody_left | shelter_full | no_road_space
+pub type Refusal =
+  | no_such_journey
+  | wrong_way
+  | against_orders
+  | floods
+  | nobody_left
+  | shelter_full
+  | no_road_space
 
 // `unplanned` and `beds_taken` have a number for each place, and `logs` has a log for each lane.
 // `spare_above` has one for each of a place's homes: the people in the higher homes, less those who
@@ -167,13 +174,21 @@ pub fn Plan.room_on(self, leg: Leg) -> Size {
 // Adds a group to the plan, or fails with a Refusal.
 pub fn Plan.book(edit self, take group: Group) {
   claim succeeds
-    == (can_take(@network, old @groups, group) and follows_the_signs(@network, group.legs))
+    == (can_take(@network, old @groups, group)
+      and follows_the_signs(@network, group.legs)
+      and follows_its_orders(@network, group))
   claim if fails { identical(self, old self) } else { @groups == old @groups + [group] }
   claim @network == old @network
   claim never panics
 
   if group.legs.any(leg => @network.lanes.get(leg.lane)?.is_reversed == some(not leg.is_reversed)) {
     fail Refusal.wrong_way
+  }
+
+  if @network.places.get(group.home) is some(home)
+      and not (home.orders.may_leave_in(group.leaves_at())
+        and home.orders.may_end_at(group.shelter)) {
+    fail Refusal.against_orders
   }
 
   @admit(group)

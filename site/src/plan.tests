@@ -1,3 +1,4 @@
+import ./orders { Orders }
 import ./samples { one_home, uphill, village }
 
 test "a booking takes road space and beds, and its people have a plan" {
@@ -128,4 +129,28 @@ test "a reversal can't be taken from people who have left, but a lane can be rev
   behind = plan.revised(reversed, 4)
   reversed.lanes[2].is_reversed = false
   expect behind.groups == plan.groups and behind.revised(reversed, 4).groups == plan.groups
+}
+
+test "a group that's told to wait may leave in that minute, and not before" {
+  var network = village()
+  network.places[0].orders.wait_until = 3
+  var plan = Plan(network)
+  expect plan.book(uphill(1, 2)) fails Refusal.against_orders
+  plan.book(uphill(1, 3))
+}
+
+test "a group that's sent to one shelter can't end at another" {
+  var network = village()
+  network.places[1].beds = 10
+  network.places[0].orders.only_to = 1
+  var plan = Plan(network)
+  expect plan.book(uphill(1, 0)) fails Refusal.against_orders
+  plan.book(Group { ..uphill(1, 0), shelter: 1, legs: [uphill(1, 0).legs[0]] })
+}
+
+test "those who have left drive on, whatever their neighborhood is then told" {
+  var plan = Plan(village()), ordered = village()
+  plan.book(uphill(10, 0))
+  ordered.places[0].orders = Orders { wait_until: 5, only_to: 1 }
+  expect plan.revised(ordered, 1).groups == plan.groups
 }

@@ -2,6 +2,7 @@
 // built. It reads only the network and the groups, and calls nothing that the code calls, so that
 // no one slip can change both. Keep it that way, however alike the two look.
 import ./network { Group, Lane, Leg, Network, Place, high_water }
+import ./orders { Orders }
 
 // ## Routes
 
@@ -50,6 +51,25 @@ pub spec fn has_its_reversals(network: Network, legs: [Leg]) -> Bool {
   every leg in legs {
     if leg.is_reversed { network.lanes[leg.lane].is_reversed }
   }
+}
+
+// ## Orders
+
+pub spec fn is_in_time(orders: Orders, minute: Int) -> Bool {
+  if orders.wait_until is some(until) { until <= minute } else { true }
+}
+
+pub spec fn is_allowed(orders: Orders, shelter: Int) -> Bool {
+  orders.only_to is none or orders.only_to == shelter
+}
+
+pub spec fn obeys(orders: Orders, group: Group) -> Bool {
+  is_in_time(orders, departure(group)) and is_allowed(orders, group.shelter)
+}
+
+// Like the signs, orders bind new bookings, and not those who have left.
+pub spec fn follows_its_orders(network: Network, group: Group) -> Bool {
+  group.home < network.places.size and obeys(network.places[group.home].orders, group)
 }
 
 // ## Homes
