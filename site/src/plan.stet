@@ -1,6 +1,7 @@
 // The evacuation plan. Only this module can change one, so its rules hold whatever a planner
 // proposes and whatever the class builds.
 import ./network { Group, LaneId, Leg, Minute, Network, PlaceId, high_water }
+import ./orders { Orders }
 import ./rules {
   bound_for, can_take, coming_from, departure, follows_its_orders, follows_the_signs, gone_before,
   has_dry_homes, has_its_reversals, is_busy, is_lane_spared, is_same_lane, is_same_trip, is_spared,
@@ -122,8 +123,17 @@ pub fn Plan.able_to_leave(self, home: PlaceId, minute: Minute) -> Size {
   people
 }
 
-pub fn Plan.has_free_beds(self) -> Bool {
-  any id, place in @network.places { @beds_taken[id] < place.beds }
+// Whether people who have these orders could end their journey here.
+pub fn Plan.has_bed_at(self, place: PlaceId, orders: Orders) -> Bool {
+  require place < @network.places.size
+
+  claim result == (rules.is_allowed(orders.only_to, place) and bound_for(@groups, place) < @network.places[place].beds)
+
+  @free_beds(place) > 0 and orders.may_end_at(place)
+}
+
+pub fn Plan.has_free_beds(self, orders: Orders) -> Bool {
+  any id in 0..@network.places.size { @has_bed_at(id, orders) }
 }
 
 // The positions in `groups` of a neighborhood's groups, in the order in which they leave.

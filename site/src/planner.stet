@@ -3,7 +3,7 @@
 import ./network { Group, Minute, Network, PlaceId, high_water }
 import ./plan { Plan }
 import ./routes { Route, Signposts }
-import ./rules { can_take, departure, coming_from, follows_the_signs, is_stuck }
+import ./rules { can_take, departure, coming_from, follows_its_orders, follows_the_signs, is_stuck }
 
 part proofs/planner
 
@@ -17,14 +17,15 @@ pub fn complete(edit plan: Plan, from: Minute) -> Size {
   claim plan.network == old plan.network and plan.groups.starts_with(old plan.groups)
   claim kept <= result <= plan.groups.size
 
-  // Nobody is sent in the past.
+  // Nobody is sent in the past, or against their orders.
   claim every group in plan.groups[kept..] { departure(group) >= from }
+  claim every group in plan.groups[kept..] { follows_its_orders(plan.network, group) }
 
   // Each round goes in the order of the list, and takes each neighborhood a minute at a time.
   claim is_in_order(plan.groups[kept..result], routes.cut_off_minutes(plan.network))
   claim is_in_order(plan.groups[result..], routes.cut_off_minutes(plan.network))
 
-  // Nobody is left without a plan who could still be booked.
+  // Nobody is left without a plan who could still be booked, within their orders.
   claim every home in 0..plan.network.places.size {
     every minute in from..=high_water { is_stuck(plan.network, plan.groups, home, minute) }
   }
@@ -59,6 +60,7 @@ fn book_round(
   spec kept = old plan.groups.size
   claim plan.network == old plan.network and plan.groups.starts_with(old plan.groups)
   claim every group in plan.groups[kept..] { departure(group) >= from }
+  claim every group in plan.groups[kept..] { follows_its_orders(plan.network, group) }
   claim is_in_order(plan.groups[kept..], cut_off)
   claim if round == :detours {
     every home, place in plan.network.places {
@@ -72,7 +74,9 @@ fn book_round(
   homes = by_urgency(plan.network, cut_off)
   for k, home in homes {
     invariant every group in plan.groups[kept..] {
-      departure(group) >= from and homes[..k].has(group.home)
+      departure(group) >= from
+        and follows_its_orders(plan.network, group)
+        and homes[..k].has(group.home)
     }
 
     // A neighborhood that's had its turn has no route left, and later bookings don't give it one.
@@ -143,6 +147,7 @@ fn book_from(
   spec kept = old plan.groups.size
   claim plan.network == old plan.network and plan.groups.starts_with(old plan.groups)
   claim is_staggered(plan.groups[kept..], home, from, cut_off)
+  claim every group in plan.groups[kept..] { follows_its_orders(plan.network, group) }
   claim if round == :detours { stays_stuck(plan.network, plan.groups, home, from, cut_off) }
   claim never panics except ["deep recursion"]
   claim terminates
@@ -150,12 +155,14 @@ fn book_from(
   for minute in from..cut_off {
     invariant plan.network == old plan.network and plan.groups.starts_with(old plan.groups)
     invariant is_staggered(plan.groups[kept..], home, from, minute)
+    invariant every group in plan.groups[kept..] { follows_its_orders(plan.network, group) }
     invariant if round == :detours { stays_stuck(plan.network, plan.groups, home, from, minute) }
 
     spec earlier = plan.groups
     while next_group(plan, round, signposts, home, minute) is some(group) {
       invariant plan.network == old plan.network and plan.groups.starts_with(earlier)
       invariant is_staggered(plan.groups[kept..], home, from, minute + 1)
+      invariant every booked in plan.groups[kept..] { follows_its_orders(plan.network, booked) }
       decreases plan.unplanned[home]
 
       plan.book(group) catch refusal {
@@ -180,11 +187,14 @@ fn next_group(
       and departure(group) == minute
       and can_take(plan.network, plan.groups, group)
       and follows_the_signs(plan.network, group.legs)
+      and follows_its_orders(plan.network, group)
   } else {
     round == :quick_routes or is_stuck(plan.network, plan.groups, home, minute)
   }
 
-  if plan.able_to_leave(home, minute) == 0 or not plan.has_free_beds() { return none }
+  orders = plan.network.places[home].orders
+  if not orders.may_leave_in(minute) { return none }
+  if plan.able_to_leave(home, minute) == 0 or not plan.has_free_beds(orders) { return none }
   route = try match round {
     :quick_routes => signposts.quickest(plan, home, minute)
     :detours => signposts.detour(plan, home, minute)
@@ -196,7 +206,9 @@ fn next_group(
 fn largest_group(plan: Plan, home: PlaceId, take route: Route) -> Group {
   proved require route.legs.size > 0 and route.is_free(plan, home, route.legs[0].enters)
   proved require plan.able_to_leave(home, route.legs[0].enters) > 0
-  claim result.home == home and result.legs == old route.legs
+  claim result.home == home
+    and result.legs == old route.legs
+    and result.shelter == old route.shelter
   claim can_take(plan.network, plan.groups, result) and follows_the_signs(plan.network, result.legs)
   claim never panics
 

@@ -3,6 +3,7 @@ import ./doorsteps
 import ./drill { Drill }
 import ./island { Island }
 import ./network { Lane, Leg, Place }
+import ./orders { Orders }
 import ./samples { Few, Homes, dwellings, each_seed, one_home, uphill, village }
 
 fn planned(take network: Network, from: Minute = 0) -> Plan {
@@ -42,6 +43,25 @@ test "when the nearest shelter is full, groups drive on to the next" {
   expect planned(network).beds_taken == [0, 0, 70, 30]
 }
 
+test "a neighborhood that waits leaves from that minute, and its beds go to another" {
+  var network = village()
+  network.places.push(one_home(100))
+  network.lanes.push(Lane { start: 3, end: 1, minutes: 3, capacity: 20, floods_at: 11 })
+  network.places[0].orders.wait_until = 5
+  plan = planned(network)
+  expect plan.groups[..2] == [uphill(20, 5), uphill(20, 6)]
+  expect plan.unplanned == [60, 0, 0, 70]
+}
+
+test "those who are sent to one shelter drive past another, and stay at home once theirs is full" {
+  var network = village()
+  network.places.push(Place { beds: 30 })
+  network.lanes.push(Lane { start: 2, end: 3, minutes: 4, capacity: 50, floods_at: 180 })
+  network.places[0].orders.only_to = 3
+  plan = planned(network)
+  expect (plan.beds_taken, plan.unplanned[0]) == ([0, 0, 0, 30], 70)
+}
+
 type Spot = Int where 0 <= it < 6
 
 data Link {
@@ -53,8 +73,11 @@ data Link {
   is_reversed: Bool,
 }
 
-fn network_of(places: [(Homes, Few); 6], links: [Link]) -> Network {
-  Network {
+// A place, the minute that it waits until, and the only place that it may go to.
+type Told = List<(Spot, Few?, Spot?)> where it.size <= 4
+
+fn network_of(places: [(Homes, Few); 6], links: [Link], told: Told) -> Network {
+  var network = Network {
     places: places.map(((homes, beds)) => Place { homes: dwellings(homes), beds: beds * 9 }),
     lanes: links.map(link => Lane {
       start: link.start,
@@ -65,6 +88,12 @@ fn network_of(places: [(Homes, Few); 6], links: [Link]) -> Network {
       is_reversed: link.is_reversed,
     }),
   }
+
+  for (home, until, shelter) in told {
+    network.places[home].orders = Orders { wait_until: until, only_to: shelter }
+  }
+
+  network
 }
 
 // Tries every route that passes no place twice, and lets the plan say whether it has room.
@@ -108,8 +137,9 @@ test "on any network, nobody is left who could have driven to a free bed" (
   places: [(Homes, Few); 6],
   links: List<Link>,
   from: Minute,
+  told: Told,
 ) {
-  plan = planned(network_of(places, links), from)
+  plan = planned(network_of(places, links, each([], told)), from)
   expect plan.groups.all(group => group.leaves_at() >= from)
   expect_no_route_is_missed(plan, from)
 }
@@ -132,13 +162,20 @@ test "a group takes the slow way to a junction, if the road on is full for those
 }
 
 // A slow model of the quick search. It spreads out from the home a minute at a time, and gives the
-// minute in which it first gets to a free bed.
+// minute in which it first gets to a free bed, within the home's orders.
 fn soonest_arrival(plan: Plan, home: PlaceId, leaves_at: Minute) -> Int? {
+  orders = plan.network.places[home].orders
+  if orders.wait_until is some(until) and leaves_at < until { return none }
   var reached = List.filled(plan.network.places.size, 999)
   reached[home] = leaves_at
   for minute in leaves_at..network.high_water {
     if not reached.has(minute) { continue }
-    if any id, at in reached { at == minute and id != home and plan.free_beds(id) > 0 } {
+    if any id, at in reached {
+      at == minute
+        and id != home
+        and plan.free_beds(id) > 0
+        and (orders.only_to is none or orders.only_to == id)
+    } {
       return minute
     }
 
@@ -191,8 +228,9 @@ test "on any network, the most urgent are given the quickest routes, and none do
   places: [(Homes, Few); 6],
   links: List<Link>,
   from: Minute,
+  told: Told,
 ) {
-  expect_the_urgent_go_first(network_of(places, links), from)
+  expect_the_urgent_go_first(network_of(places, links, each([], told)), from)
 }
 
 test "on each island, the most urgent are given the quickest routes, and none doubles back" {

@@ -1,32 +1,62 @@
 // Searches of the network. They only propose, since the plan checks whatever is booked.
 import ./network { Group, Lane, LaneId, Leg, Minute, Network, PlaceId, high_water }
+import ./orders { Orders }
 import ./plan { Plan }
 import ./rules {
   can_escape, can_take, departure, entrance, exit, follows_the_signs, start_of, end_of, has_room,
-  is_flooded, is_open, is_stuck, never_doubles_back, is_unbroken, bound_for,
+  is_flooded, is_open, is_stuck, never_doubles_back, is_unbroken, bound_for, follows_its_orders,
+  is_allowed,
 }
 
 part proofs/routes
 
-// For each place, the first minute at which it's too late to set out for any open shelter, even on
-// empty roads, or at which all of its homes have flooded.
+// For each place, the first minute at which it's too late to set out for any open shelter that it
+// may go to, even on empty roads, or at which all of its homes have flooded.
 pub fn cut_off_minutes(network: Network) -> List<Minute> {
   claim result.size == network.places.size
   claim every id, place in network.places {
     every minute in 0..=high_water {
-      (minute < result[id]) == (not is_flooded(place, minute) and can_escape(network, id, minute))
+      (minute < result[id])
+        == (not is_flooded(place, minute) and can_escape(network, place.orders.only_to, id, minute))
     }
   }
 
   claim never panics
   claim terminates
 
-  var cut_off: List<Minute> =
-    network.places.map(place => if place.beds > 0 { high_water } else { 0 })
+  for_any_shelter = too_late_for(network, Orders {})
+  List.filled_by(network.places.size, id => {
+    place = network.places[id]
+    too_late = if place.orders.only_to is none {
+      for_any_shelter[id]
+    } else {
+      too_late_for(network, place.orders)[id]
+    }
+
+    min(too_late, place.floods_at())
+  })
+}
+
+// For each place, the first minute at which it has no dry way to a shelter that these orders allow.
+fn too_late_for(network: Network, orders: Orders) -> List<Minute> {
+  claim result.size == network.places.size
+  claim every id in 0..result.size {
+    every minute in 0..=high_water {
+      (minute < result[id]) == can_escape(network, orders.only_to, id, minute)
+    }
+  }
+
+  claim never panics
+  claim terminates
+
+  var cut_off: List<Minute> = List.filled_by(network.places.size, id => {
+    if network.places[id].beds > 0 and orders.may_end_at(id) { high_water } else { 0 }
+  })
+
   var is_changing = true
   while is_changing {
     // The times are never too late, and once a pass changes nothing they aren't too early either.
-    invariant is_never_late(network, cut_off)
+    invariant is_never_late(network, orders.only_to, cut_off)
     invariant is_changing or every lane in network.lanes { allows_for(cut_off, lane) }
     decreases high_water * cut_off.size - cut_off.sum() + (if is_changing { 1 } else { 0 })
 
@@ -42,18 +72,20 @@ pub fn cut_off_minutes(network: Network) -> List<Minute> {
 
   prove every id in 0..cut_off.size {
     every minute in 0..=high_water {
-      if can_escape(network, id, minute) { minute < cut_off[id] }
+      if can_escape(network, orders.only_to, id, minute) { minute < cut_off[id] }
     }
   } by {
-    is_never_early(network, cut_off, id, minute)
+    is_never_early(network, orders.only_to, cut_off, id, minute)
   }
 
-  List.filled_by(cut_off.size, id => min(cut_off[id], network.places[id].floods_at()))
+  cut_off
 }
 
 // A place is never called cut off while a group could still be booked from it.
 pub proof fn nobody_leaves_once_cut_off(network: Network, groups: [Group], group: Group) {
-  require can_take(network, groups, group), follows_the_signs(network, group.legs)
+  require can_take(network, groups, group),
+    follows_the_signs(network, group.legs),
+    follows_its_orders(network, group)
 
   claim departure(group) < cut_off_minutes(network)[group.home]
 
@@ -91,14 +123,20 @@ pub spec fn Route.is_free(self, plan: Plan, home: Int, leaves_at: Int) -> Bool {
     and every leg in @legs { is_open(plan.network, plan.groups, leg) }
 }
 
-// A quick way to a free bed for someone who leaves in this minute, along lanes that have room and
-// stay dry. This is Dijkstra's search, so it gets to each place as soon as it can, and only once.
+// A quick way to a free bed that the home's orders allow, for someone who leaves in this minute,
+// along lanes that have room and stay dry. This is Dijkstra's search, so it gets to each place as
+// soon as it can, and only once.
 pub fn Signposts.quickest(self, plan: Plan, home: PlaceId, leaves_at: Minute) -> Route? {
   proved require @are_for(plan.network), home < plan.network.places.size
-  claim if result is some(route) { route.is_free(plan, home, leaves_at) }
+  claim if result is some(route) {
+    route.is_free(plan, home, leaves_at)
+      and is_allowed(plan.network.places[home].orders.only_to, route.shelter)
+  }
+
   claim never panics
   claim terminates
 
+  orders = plan.network.places[home].orders
   var reached_by: List<Leg?> = List.filled(@exits.size, none)
   var frontier = Heap<Arrival>()
   frontier.push(Arrival { place: home, minute: leaves_at }, is_sooner)
@@ -111,7 +149,7 @@ pub fn Signposts.quickest(self, plan: Plan, home: PlaceId, leaves_at: Minute) ->
 
     if reached_by[arrival.place] is some(best) and best.exits < arrival.minute { continue }
     spec now = arrival.minute
-    if arrival.place != home and plan.free_beds(arrival.place) > 0 {
+    if arrival.place != home and plan.has_bed_at(arrival.place, orders) {
       return retrace(plan, reached_by, home, leaves_at, arrival.place)
     }
 
@@ -143,13 +181,17 @@ pub fn Signposts.quickest(self, plan: Plan, home: PlaceId, leaves_at: Minute) ->
 // who come by a slower road. This tries every route that passes no place twice.
 pub fn Signposts.detour(self, plan: Plan, home: PlaceId, leaves_at: Minute) -> Route? {
   proved require @are_for(plan.network), home < plan.network.places.size
-  claim if result is some(route) { route.is_free(plan, home, leaves_at) }
+  claim if result is some(route) {
+    route.is_free(plan, home, leaves_at)
+      and is_allowed(plan.network.places[home].orders.only_to, route.shelter)
+  }
+
   claim result is not none or is_stuck(plan.network, plan.groups, home, leaves_at)
   claim never panics except ["deep recursion"]
   claim terminates
 
   var passed = List<PlaceId>()
-  found = @onward(plan, home, leaves_at, edit passed)
+  found = @onward(plan, plan.network.places[home].orders, home, leaves_at, edit passed)
   proof dead_ends_are_stuck(plan.network, plan.groups, home, leaves_at)
   found
 }
@@ -157,15 +199,20 @@ pub fn Signposts.detour(self, plan: Plan, home: PlaceId, leaves_at: Minute) -> R
 fn Signposts.onward(
   self,
   plan: Plan,
+  orders: Orders,
   place: PlaceId,
   minute: Minute,
   edit passed: List<PlaceId>,
 ) -> Route? {
   proved require @are_for(plan.network), place < plan.network.places.size
   decreases high_water - minute
-  claim if result is some(route) { route.is_free(plan, place, minute) }
+  claim if result is some(route) {
+    route.is_free(plan, place, minute) and is_allowed(orders.only_to, route.shelter)
+  }
+
   claim if result is none {
-    passed == old passed and not leads_on(plan.network, plan.groups, place, minute, old passed)
+    passed == old passed
+      and not leads_on(plan.network, plan.groups, orders.only_to, place, minute, old passed)
   }
 
   claim never panics except ["deep recursion"]
@@ -175,14 +222,14 @@ fn Signposts.onward(
   for k, lane in @exits[place] {
     invariant passed == old passed + [place]
     invariant every tried in @exits[place][..k] {
-      not is_way_on(plan.network, plan.groups, tried, minute, passed)
+      not is_way_on(plan.network, plan.groups, orders.only_to, tried, minute, passed)
     }
 
     next = plan.network.leads_to(lane)
     if passed.has(next) { continue }
     leg = open_leg(plan, lane, minute) else continue
-    if plan.free_beds(next) > 0 { return Route { shelter: next, legs: [leg] } }
-    rest = @onward(plan, next, leg.exits, edit passed) else continue
+    if plan.has_bed_at(next, orders) { return Route { shelter: next, legs: [leg] } }
+    rest = @onward(plan, orders, next, leg.exits, edit passed) else continue
     return Route { shelter: rest.shelter, legs: [leg] + rest.legs }
   }
 

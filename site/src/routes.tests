@@ -29,3 +29,15 @@ test "a place isn't cut off by its own flood until the last of its homes goes un
   expect cut_off_minutes(hamlet([2, 4, 30]))[0] == 30
   expect cut_off_minutes(hamlet([0, 180]))[0] == 177
 }
+
+test "a place that's sent to one shelter is cut off from that one, and a wait changes nothing" {
+  var network = village()
+  network.places.push(Place { beds: 500 })
+  network.lanes.push(Lane { start: 2, end: 3, minutes: 4, capacity: 50, floods_at: 12 })
+  network.places[0].orders.wait_until = 20
+  expect cut_off_minutes(network) == [7, 178, 180, 180]
+  network.places[0].orders.only_to = 3
+  expect cut_off_minutes(network) == [3, 178, 180, 180]
+  network.places[0].homes[0].floods_at = 2
+  expect cut_off_minutes(network)[0] == 2
+}

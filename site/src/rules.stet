@@ -59,12 +59,12 @@ pub spec fn is_in_time(orders: Orders, minute: Int) -> Bool {
   if orders.wait_until is some(until) { until <= minute } else { true }
 }
 
-pub spec fn is_allowed(orders: Orders, shelter: Int) -> Bool {
-  orders.only_to is none or orders.only_to == shelter
+pub spec fn is_allowed(only_to: Int?, shelter: Int) -> Bool {
+  only_to is none or only_to == shelter
 }
 
 pub spec fn obeys(orders: Orders, group: Group) -> Bool {
-  is_in_time(orders, departure(group)) and is_allowed(orders, group.shelter)
+  is_in_time(orders, departure(group)) and is_allowed(orders.only_to, group.shelter)
 }
 
 // Like the signs, orders bind new bookings, and not those who have left.
@@ -174,14 +174,15 @@ pub spec fn exit(lane: Lane) -> Int {
 }
 
 // Whether someone who's at this place in this minute can get to an open shelter, on empty roads.
-pub spec fn can_escape(network: Network, place: Int, minute: Int) -> Bool {
+// With `only_to`, no other shelter counts.
+pub spec fn can_escape(network: Network, only_to: Int?, place: Int, minute: Int) -> Bool {
   decreases max(high_water - minute, 0)
 
   if place < 0 or place >= network.places.size or minute >= high_water { return false }
-  network.places[place].beds > 0 or any lane in network.lanes {
+  (network.places[place].beds > 0 and is_allowed(only_to, place)) or any lane in network.lanes {
     entrance(lane) == place
       and minute + lane.minutes < lane.floods_at
-      and can_escape(network, exit(lane), minute + lane.minutes)
+      and can_escape(network, only_to, exit(lane), minute + lane.minutes)
   }
 }
 
@@ -206,13 +207,13 @@ pub spec fn never_doubles_back(network: Network, legs: [Leg]) -> Bool {
   }
 }
 
-// Whether no more people could be booked to leave this home in this minute, by any route at all
-// that passes no place twice.
+// Whether no more people could be booked to leave this home in this minute, within its
+// orders, by any route at all that passes no place twice.
 pub spec fn is_stuck(network: Network, groups: [Group], home: Int, minute: Int) -> Bool {
   opaque
   every group: Group {
     if group.home == home and departure(group) == minute and can_take(network, groups, group) {
-      not (follows_the_signs(network, group.legs) and never_doubles_back(network, group.legs))
+      not (follows_the_signs(network, group.legs) and follows_its_orders(network, group) and never_doubles_back(network, group.legs))
     }
   }
 }

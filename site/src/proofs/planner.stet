@@ -42,7 +42,9 @@ proof fn empty_or_cut_off_is_stuck(plan: Plan, home: Int, minute: Int) {
   }
 
   prove every group: Group {
-    if can_take(plan.network, plan.groups, group) and follows_the_signs(plan.network, group.legs) {
+    if can_take(plan.network, plan.groups, group)
+        and follows_the_signs(plan.network, group.legs)
+        and follows_its_orders(plan.network, group) {
       departure(group) < routes.cut_off_minutes(plan.network)[group.home]
     }
   } by {

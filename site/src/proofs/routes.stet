@@ -3,11 +3,12 @@ part of routes
 
 // ## Cut-off times
 
-// Anyone who sets out before these times can get away, and a shelter is never cut off.
-spec fn is_never_late(network: Network, cut_off: [Minute]) -> Bool {
+// Anyone who sets out before these times can get away, and a shelter that they may go to is never
+// cut off.
+spec fn is_never_late(network: Network, only_to: Int?, cut_off: [Minute]) -> Bool {
   cut_off.size == network.places.size and every id, place in network.places {
-    (place.beds == 0 or cut_off[id] == high_water)
-      and every minute in 0..cut_off[id] { can_escape(network, id, minute) }
+    (place.beds == 0 or not is_allowed(only_to, id) or cut_off[id] == high_water)
+      and every minute in 0..cut_off[id] { can_escape(network, only_to, id, minute) }
   }
 }
 
@@ -15,34 +16,43 @@ spec fn allows_for(cut_off: [Minute], lane: Lane) -> Bool {
   cut_off[entrance(lane)] >= min(lane.floods_at, cut_off[exit(lane)]) - lane.minutes
 }
 
-proof fn is_never_early(network: Network, cut_off: [Minute], place: Int, minute: Int) {
-  require is_never_late(network, cut_off), 0 <= place < cut_off.size
+proof fn is_never_early(
+  network: Network,
+  only_to: Int?,
+  cut_off: [Minute],
+  place: Int,
+  minute: Int,
+) {
+  require is_never_late(network, only_to, cut_off), 0 <= place < cut_off.size
   require every lane in network.lanes { allows_for(cut_off, lane) }
   decreases max(high_water - minute, 0)
 
-  claim if can_escape(network, place, minute) { minute < cut_off[place] }
+  claim if can_escape(network, only_to, place, minute) { minute < cut_off[place] }
 
   if minute < high_water {
     prove every lane in network.lanes {
-      if can_escape(network, exit(lane), minute + lane.minutes) {
+      if can_escape(network, only_to, exit(lane), minute + lane.minutes) {
         minute + lane.minutes < cut_off[exit(lane)]
       }
     } by {
-      is_never_early(network, cut_off, exit(lane), minute + lane.minutes)
+      is_never_early(network, only_to, cut_off, exit(lane), minute + lane.minutes)
     }
   }
 }
 
 proof fn bookable_groups_escape(network: Network, groups: [Group], group: Group, k: Int) {
-  require can_take(network, groups, group), follows_the_signs(network, group.legs)
+  require can_take(network, groups, group),
+    follows_the_signs(network, group.legs),
+    follows_its_orders(network, group)
   require 0 <= k < group.legs.size
   decreases group.legs.size - k
 
-  claim can_escape(network, start_of(network, group.legs[k]), group.legs[k].enters)
+  spec only_to = network.places[group.home].orders.only_to
+  claim can_escape(network, only_to, start_of(network, group.legs[k]), group.legs[k].enters)
 
   if k + 1 < group.legs.size { bookable_groups_escape(network, groups, group, k + 1) }
   spec lane = network.lanes[group.legs[k].lane]
-  prove can_escape(network, exit(lane), group.legs[k].enters + lane.minutes)
+  prove can_escape(network, only_to, exit(lane), group.legs[k].enters + lane.minutes)
 }
 
 // ## The search for a route
@@ -93,10 +103,12 @@ spec fn is_passable(network: Network, groups: [Group], id: Int, minute: Int) -> 
     and has_room(network, groups, id, minute)
 }
 
-// Whether open lanes lead from this place to a free bed, without coming back to it or to `passed`.
+// Whether open lanes lead from this place to a free bed that's allowed, without coming back to it
+// or to `passed`.
 spec fn leads_on(
   network: Network,
   groups: [Group],
+  only_to: Int?,
   place: PlaceId,
   minute: Int,
   passed: [PlaceId],
@@ -104,13 +116,14 @@ spec fn leads_on(
   decreases (max(high_water - minute, 0), 1)
 
   any id, lane in network.lanes {
-    entrance(lane) == place and is_way_on(network, groups, id, minute, passed + [place])
+    entrance(lane) == place and is_way_on(network, groups, only_to, id, minute, passed + [place])
   }
 }
 
 spec fn is_way_on(
   network: Network,
   groups: [Group],
+  only_to: Int?,
   id: Int,
   minute: Int,
   passed: [PlaceId],
@@ -124,20 +137,25 @@ spec fn is_way_on(
   lane = network.lanes[id]
   next = if lane.is_reversed { lane.start } else { lane.end }
   not passed.has(next)
-    and (bound_for(groups, next) < network.places[next].beds
-      or leads_on(network, groups, next, minute + lane.minutes, passed))
+    and ((bound_for(groups, next) < network.places[next].beds and is_allowed(only_to, next))
+      or leads_on(network, groups, only_to, next, minute + lane.minutes, passed))
 }
 
 proof fn dead_ends_are_stuck(network: Network, groups: [Group], home: PlaceId, minute: Int) {
-  claim leads_on(network, groups, home, minute, []) or is_stuck(network, groups, home, minute)
+  require home < network.places.size
+
+  spec only_to = network.places[home].orders.only_to
+  claim leads_on(network, groups, only_to, home, minute, [])
+    or is_stuck(network, groups, home, minute)
 
   prove every group: Group {
     if group.home == home
         and departure(group) == minute
         and can_take(network, groups, group)
         and follows_the_signs(network, group.legs)
+        and follows_its_orders(network, group)
         and never_doubles_back(network, group.legs) {
-      leads_on(network, groups, home, minute, [])
+      leads_on(network, groups, only_to, home, minute, [])
     }
   } by {
     bookable_groups_lead_on(network, groups, group, 0, home, [])
@@ -154,17 +172,19 @@ proof fn bookable_groups_lead_on(
 ) {
   require can_take(network, groups, group),
     follows_the_signs(network, group.legs),
+    follows_its_orders(network, group),
     never_doubles_back(network, group.legs)
   require 0 <= k < group.legs.size, place == start_of(network, group.legs[k])
   require passed.size == k and every j in 0..k { passed[j] == start_of(network, group.legs[j]) }
   decreases group.legs.size - k
 
-  claim leads_on(network, groups, place, group.legs[k].enters, passed)
+  spec only_to = network.places[group.home].orders.only_to
+  claim leads_on(network, groups, only_to, place, group.legs[k].enters, passed)
 
   spec leg = group.legs[k]
   if k + 1 < group.legs.size {
     bookable_groups_lead_on(network, groups, group, k + 1, end_of(network, leg), passed + [place])
   }
 
-  prove is_way_on(network, groups, leg.lane, leg.enters, passed + [place])
+  prove is_way_on(network, groups, only_to, leg.lane, leg.enters, passed + [place])
 }
