@@ -3,10 +3,11 @@ import shading { Vec2 }
 import ./island { Island }
 import ./layout
 import ./network { LaneId, Minute, PlaceId, high_water }
+import ./orders { Orders }
 import ./plan { Plan }
 import ./planner
 import ./roads { Road }
-import ./rules { departure, end_of, gone_before, is_same_trip, is_spared, is_stuck }
+import ./rules { departure, end_of, gone_before, is_same_trip, is_spared, is_stuck, obeys }
 import ./works { Work, Works }
 
 // `roads` includes the causeways. Groups that leave before `revised_at` were booked before the
@@ -30,7 +31,11 @@ pub type Drill {
       }
     }
   }
-  // Nobody is left without a plan who could still be booked.
+  // Nobody who was at home at the latest change leaves before their time, or for another shelter.
+  claim every group in @plan.groups {
+    if departure(group) >= @revised_at { obeys(@works.orders[group.home], group) }
+  }
+  // Nobody is left without a plan who could still be booked, within their orders.
   claim every home in 0..@plan.network.places.size {
     every minute in @revised_at..=high_water { is_stuck(@plan.network, @plan.groups, home, minute) }
   }
@@ -44,6 +49,7 @@ pub fn Drill.of_works(take works: Works) -> Drill {
 
 fn completed(take works: Works, take plan: Plan, from: Minute) -> Drill {
   proved require plan.network == layout.network_of(works), layout.is_signed_by(works, plan.network)
+  proved require every group in plan.groups { departure(group) < from }
 
   first_detour = planner.complete(edit plan, from)
   on_detours = plan.groups[first_detour..].sum(group => group.people)
@@ -69,6 +75,11 @@ pub fn Drill.revised(self, take works: Works, minute: Minute) -> Drill {
     result.revised_at == minute
   }
 
+  // So a change of orders alone never starts it again.
+  claim if identical(old works.island, @island) and identical(old works.all, @works.all) {
+    result.revised_at == minute
+  }
+
   // Otherwise those who have left drive on as they were, and nobody else is sent in the past.
   claim if result.revised_at == minute {
     result.plan.groups.size >= gone.size and every k, group in result.plan.groups {
@@ -90,6 +101,13 @@ pub fn Drill.revised(self, take works: Works, minute: Minute) -> Drill {
 pub fn Drill.toggled(self, work: Work, minute: Minute) -> Drill {
   var works = @works
   works.toggle(work)
+  @revised(works, minute)
+}
+
+// The drill with these orders in place of the neighborhood's. It fails with an Objection.
+pub fn Drill.ordered(self, home: PlaceId, orders: Orders, minute: Minute) -> Drill {
+  var works = @works
+  works.give(home, orders)
   @revised(works, minute)
 }
 

@@ -1,6 +1,6 @@
 import random
 import ./census
-import ./samples { each_seed }
+import ./samples { each_seed, random_orders }
 import ./tide
 
 test "sixty thousand residents are at home, moving or sheltered in every minute" {
@@ -139,5 +139,44 @@ test "whatever reversals are swapped, the drill starts again just if someone has
     expect used.size <= 6 and every work in used { works.all.has(work) }
     expect drill.revised_at == if is_counted_on { 0 } else { minute }
     minute = min(drill.revised_at + rng.below(20), network.high_water)
+  }
+}
+
+// Works come and go between the orders, and the clock goes both ways. `waits_since` and
+// `sent_since` have the minute from which each order has stood.
+test "an order binds all who were at home when it took effect, and never disturbs those who had left" {
+  set_time_limit(2m)
+  var drill = Drill(Island(each_seed())), rng = random.new(2), minute = 0
+  var waits_since = List.filled(drill.island.sites.size, 0), sent_since = copy waits_since
+  for _ in 0..25 {
+    before = copy drill
+    if rng.below(3) == 0 {
+      work = if rng.below(2) == 0 {
+        Work.shelter(4 + rng.below(2))
+      } else {
+        drill.work_on_road(rng.below(drill.roads.size))
+      }
+
+      drill = drill.toggled(work, minute) catch _ { continue }
+    } else {
+      (home, orders) = random_orders(drill, edit rng)
+      drill = drill.ordered(home, orders, minute)
+      expect drill.revised_at == minute
+      expect drill.plan.groups.filter(group => group.leaves_at() < minute)
+        == before.plan.groups.filter(group => group.leaves_at() < minute)
+      if orders.wait_until != before.works.orders[home].wait_until { waits_since[home] = minute }
+      if orders.only_to != before.works.orders[home].only_to { sent_since[home] = minute }
+    }
+
+    for edit since in waits_since { since = min(since, drill.revised_at) }
+    for edit since in sent_since { since = min(since, drill.revised_at) }
+    for group in drill.plan.groups {
+      (orders, leaves_at) = (drill.works.orders[group.home], group.leaves_at())
+      expect not (waits_since[group.home] <= leaves_at < (orders.wait_until else 0))
+      expect leaves_at < sent_since[group.home]
+        or group.shelter == (orders.only_to else group.shelter)
+    }
+
+    minute = (drill.revised_at + rng.below(16) - 4).clamp(0, network.high_water)
   }
 }

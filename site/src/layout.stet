@@ -44,6 +44,9 @@ pub fn network_of(works: Works) -> Network {
       })
   }
 
+  // Each place has the orders that the class gave it.
+  claim every id, place in result.places { place.orders == works.orders[id] }
+
   // No work puts a bed on the low ground.
   claim every id, place in result.places {
     place.beds == 0 or standing_shelters.has(id) or works.island.sites[id].kind == :hilltop
@@ -84,7 +87,7 @@ fn lane_of(road: Road, start: PlaceId, end: PlaceId, one_way_toward: PlaceId?) -
 }
 
 fn places_of(works: Works) -> List<Place> {
-  var places = List.filled(works.island.sites.size, Place {})
+  var places = works.orders.map(orders => Place { orders })
   for work in works.all {
     if work is :shelter(hilltop) { places[hilltop].beds = opened_beds }
   }

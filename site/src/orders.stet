@@ -1,5 +1,10 @@
 // What the class can tell a neighborhood about when to leave, and where to go.
 import json { Json }
+import ./network { high_water }
+
+// A wait may be until any minute from 18:01 to 20:59.
+pub const first_wait = 1
+pub const last_wait = high_water - 1
 
 // Its people may leave in the minute `wait_until` or later, and may only end at the shelter
 // `only_to`. These are plain numbers, so that a save that has a wrong one can still be read.

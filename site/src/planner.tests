@@ -1,10 +1,11 @@
+import random
 import ./atlas { Chart }
 import ./doorsteps
 import ./drill { Drill }
 import ./island { Island }
 import ./network { Lane, Leg, Place }
 import ./orders { Orders }
-import ./samples { Few, Homes, dwellings, each_seed, one_home, uphill, village }
+import ./samples { Few, Homes, dwellings, each_seed, one_home, random_orders, uphill, village }
 
 fn planned(take network: Network, from: Minute = 0) -> Plan {
   var plan = Plan(network)
@@ -236,6 +237,19 @@ test "on any network, the most urgent are given the quickest routes, and none do
 test "on each island, the most urgent are given the quickest routes, and none doubles back" {
   drill = Drill(Island(Chart.all[each(0..Chart.all.size)].seed))
   expect_the_urgent_go_first(drill.toggled(drill.work_on_road(20), 0).plan.network, each(0, 25))
+}
+
+test "on each island, with orders, the most urgent go first and nobody is left who could have gone" {
+  set_time_limit(2m)
+  var drill = Drill(Island(Chart.all[each(0..Chart.all.size)].seed)).toggled(:shelter(5), 0)
+  var rng = random.new(each(1, 2))
+  for _ in 0..8 {
+    (home, orders) = random_orders(drill, edit rng)
+    drill = drill.ordered(home, orders, 0)
+  }
+
+  expect_the_urgent_go_first(drill.plan.network, 0)
+  expect_no_route_is_missed(drill.plan, 0)
 }
 
 // This goes by the heights that are drawn, and not by the flood times that the plan was given.

@@ -1,8 +1,20 @@
 // A small network for the tests of the rules, and the islands to try them on.
+import random { Rng }
 import ./atlas { Chart }
 import ./drill { Drill }
 import ./island { Island }
 import ./network { Dwelling, Group, Lane, Leg, Minute, Network, Place, high_water }
+import ./orders { Orders }
+
+// Some of Holmsea's sites.
+pub const beacon_hill = 0
+pub const gorse_knoll = 3
+pub const raven_law = 5
+pub const samphire = 6
+pub const mussel_row = 8
+pub const tern_quay = 9
+pub const dunlin = 14
+pub const osier_end = 15
 
 // Every island that the class plays, and a few others.
 pub fn each_seed() -> Int {
@@ -69,4 +81,15 @@ pub fn dwellings(homes: Homes) -> List<Dwelling> {
 pub fn fleet_green_held_back() -> Drill {
   bare = Drill(Island(Chart.holmsea.seed))
   bare.toggled(:one_way(2, 11), 0).toggled(:one_way(10, 11), 0).revised(bare.works, 50)
+}
+
+// Either order, both or neither, for any neighborhood.
+pub fn random_orders(drill: Drill, edit rng: Rng) -> (Size, Orders) {
+  homes = drill.island.neighborhoods
+  open = [0, 1, 2, 3, 4, 5].filter(id => drill.plan.network.places[id].beds > 0)
+  home = homes[rng.below(homes.size)].place
+  var orders = Orders {}
+  if rng.below(2) == 0 { orders.wait_until = 1 + rng.below(90) }
+  if rng.below(2) == 0 { orders.only_to = open[rng.below(open.size)] }
+  (home, orders)
 }

@@ -1,7 +1,8 @@
 // What the class can do to the island, and how much of each it can afford.
 import json { Json }
-import ./island { Island }
-import ./network { PlaceId }
+import ./island { Island, standing_shelters }
+import ./network { PlaceId, high_water }
+import ./orders { Orders, first_wait, last_wait }
 import ./roads
 
 pub const most_shelters = 2
@@ -21,16 +22,27 @@ pub table Objection | message: Str {
   reversals         | "There's no crew for another lane."
   causeway          | "There isn't enough causeway left."
   place             | "That can't go there."
+  order             | "That order can't be given."
 }
 
 // The works on one island. Causeways are measured on it, so no caller is trusted for a length.
-pub type Works { pub readonly island: Frozen<Island>, pub readonly all: List<Work> }
+// `orders` has each site's, and is kept here so that whatever keeps or undoes works does so for
+// both.
+pub type Works {
+  pub readonly island: Frozen<Island>,
+  pub readonly all: List<Work>,
+  pub readonly orders: List<Orders>,
+}
   // The class never has more than it can afford.
   claim are_affordable(@island, @all)
   // Each work makes sense where it is, and has its hilltop, its road or its two ends to itself.
   claim every k, work in @all {
     belongs_on(@island, work) and every earlier in @all[..k] { not overlap(earlier, work) }
   }
+  // Only a neighborhood has orders. A wait ends within the drill, and nobody is sent to a closed
+  // shelter.
+  claim @orders.size == @island.sites.size
+  claim every home, orders in @orders { can_be_given(@island, @all, home, orders) }
 
 // This counts for itself, and not with the code's helpers, so that no one slip can change both.
 spec fn are_affordable(island: Island, all: [Work]) -> Bool {
@@ -47,6 +59,18 @@ spec fn length_of(island: Island, work: Work) -> Int {
   } else {
     0
   }
+}
+
+spec fn can_be_given(island: Island, all: [Work], home: Int, orders: Orders) -> Bool {
+  0 <= home < island.sites.size
+    and (orders == Orders {} or island.sites[home].kind == :neighborhood)
+    and (if orders.wait_until is some(until) { 0 < until < high_water } else { true })
+    and (if orders.only_to is some(shelter) {
+      0 <= shelter < island.sites.size
+        and (standing_shelters.has(shelter) or all.has(:shelter(shelter)))
+    } else {
+      true
+    })
 }
 
 fn belongs_on(island: Island, work: Work) -> Bool {
@@ -74,8 +98,9 @@ fn is_one_way(work: Work) -> Bool { work is :one_way(_, _) }
 
 pub fn Works.new(take island: Frozen<Island>) -> Works {
   claim identical(result.island, old island) and result.all.is_empty()
+  claim every orders in result.orders { orders == Orders {} }
 
-  Works { island, all: [] }
+  Works { orders: List.filled(island.sites.size, Orders {}), island, all: [] }
 }
 
 // Builds a saved list again. Anyone could have written it, so what can't be built is left out.
@@ -108,7 +133,8 @@ pub fn Works.meters_left(self) -> Size {
   most_causeway_meters - @all.sum(work => @meters_of(work))
 }
 
-// Takes the work away if it's there. Otherwise adds it, or fails with an Objection.
+// Takes the work away if it's there. Otherwise adds it, or fails with an Objection. Closing a
+// shelter lifts the orders to go there.
 pub fn Works.toggle(edit self, work: Work) {
   spec is_there = old @all.has(work)
   spec has_a_place = belongs_on(old @island, work)
@@ -118,9 +144,24 @@ pub fn Works.toggle(edit self, work: Work) {
   claim if is_there { @all == old @all.filter(other => other != work) }
   claim if succeeds and not is_there { @all == old @all + [work] }
   claim identical(@island, old @island)
+  claim every home, was in old @orders {
+    @orders[home].wait_until == was.wait_until
+      and @orders[home].only_to
+        == (if is_there and work is :shelter(hilltop) and was.only_to == hilltop {
+          none
+        } else {
+          was.only_to
+        })
+  }
 
   if @all.find(work) is some(k) {
     _ = @all.remove(k)
+    if work is :shelter(hilltop) {
+      for edit orders in @orders {
+        if orders.only_to == hilltop { orders.only_to = none }
+      }
+    }
+
     return
   }
 
@@ -132,6 +173,34 @@ pub fn Works.toggle(edit self, work: Work) {
   if is_one_way(work) and @reversals_left() == 0 { fail Objection.reversals }
   if @meters_of(work) > @meters_left() { fail Objection.causeway }
   @all.push(work)
+}
+
+// Puts these orders in place of the ones that a neighborhood had, or fails with an Objection.
+pub fn Works.give(edit self, home: Int, orders: Orders) {
+  claim succeeds == can_be_given(old @island, old @all, home, orders)
+  claim if fails { identical(self, old self) }
+  claim if succeeds {
+    every id, was in old @orders {
+      @orders[id] == (if id == home { orders } else { was })
+    }
+  }
+
+  // Orders use no allowance.
+  claim identical(@island, old @island) and identical(@all, old @all)
+
+  site = @island.sites.get(home) else fail Objection.order
+  if site.kind != :neighborhood and not orders.is_empty() { fail Objection.order }
+  if orders.wait_until is some(until) and not (first_wait <= until <= last_wait) {
+    fail Objection.order
+  }
+
+  if orders.only_to is some(shelter) and not @is_open(shelter) { fail Objection.order }
+  @orders[home] = orders
+}
+
+pub fn Works.is_open(self, shelter: Int) -> Bool {
+  0 <= shelter < @island.sites.size
+    and (standing_shelters.has(shelter) or @all.has(:shelter(shelter)))
 }
 
 // The end that a road leads to, if it's been made one-way.

@@ -1,5 +1,6 @@
 import shading { vec2 }
 import ./atlas { Chart }
+import ./samples { beacon_hill, dunlin, mussel_row, raven_law }
 import ./sites { Site }
 
 // An island whose sites 2, 3 and 4 are 3 km, 2.1 km and 2 km from site 1, with no road to it.
@@ -63,4 +64,35 @@ test "a work that makes no sense where it is, or doubles another, is refused" {
     :one_way(1, 21),
   )
   expect works.toggle(work) fails _
+}
+
+test "a neighborhood may wait from 18:01 to 20:59, and be sent to any open shelter, and no more" {
+  var works = Works(Frozen.of(Island(Chart.holmsea.seed)))
+  for until in [1, 179] {
+    works.give(dunlin, Orders { wait_until: until, only_to: beacon_hill })
+  }
+
+  (home, orders) = each(
+    (dunlin, Orders { wait_until: 0 }),
+    (dunlin, Orders { wait_until: 180 }),
+    (dunlin, Orders { only_to: raven_law }),
+    (dunlin, Orders { only_to: mussel_row }),
+    (dunlin, Orders { only_to: -1 }),
+    (beacon_hill, Orders { wait_until: 20 }),
+    (21, Orders { wait_until: 20 }),
+    (99, Orders { wait_until: 20 }),
+  )
+  expect works.give(home, orders) fails Objection.order
+}
+
+test "closing a shelter lifts the orders to go there, and leaves the rest" {
+  var works = Works(Frozen.of(Island(Chart.holmsea.seed)))
+  works.toggle(:shelter(raven_law))
+  works.give(dunlin, Orders { wait_until: 20, only_to: raven_law })
+  works.give(mussel_row, Orders { only_to: beacon_hill })
+  for _ in 0..2 {
+    works.toggle(:shelter(raven_law))
+    expect works.orders[dunlin] == Orders { wait_until: 20 }
+    expect works.orders[mussel_row] == Orders { only_to: beacon_hill }
+  }
 }
