@@ -8,11 +8,17 @@ import ./census
 import ./drill { Drill }
 import ./island { Island }
 import ./network { Minute, high_water }
+import ./orders { Orders }
 import ./playhead { Pace, Playhead }
 import ./works { Work, Works }
 
 // Each island's works, by its seed.
 live saved = storage.slot("works", Map<Int, List<Work>>(), on.outside_change: follow_other_tab())
+
+// Each island's orders, by its seed and then by neighborhood. They have a slot to themselves, so
+// that a tab from before there were orders can still read the works.
+live saved_orders =
+  storage.slot("orders", Map<Int, Map<Int, Orders>>(), on.outside_change: follow_other_tab())
 
 pub var chart = Chart.holmsea
 pub var drill = drill_on(Chart.holmsea)
@@ -70,7 +76,7 @@ pub fn aim_at(next: Aim?) {
   if next != @aim { @aim = next }
 }
 
-// ## Works
+// ## Works and orders
 
 pub fn toggle(work: Work) {
   var works = @drill.works
@@ -90,19 +96,26 @@ pub fn clear_works() {
 }
 
 fn saved_works(chosen: Chart, take island: Frozen<Island>) -> Works {
-  Works.restored(island, @saved.value.get(chosen.seed) else [])
+  Works.restored(
+    island,
+    @saved.value.get(chosen.seed) else [],
+    @saved_orders.value.get(chosen.seed) else Map(),
+  )
 }
 
 // Otherwise the next work or Undo here would erase what was built there.
 fn follow_other_tab() {
   works = saved_works(@chart, @drill.island)
-  if works.all == @drill.works.all { return }
+  if works.all == @drill.works.all and works.orders == @drill.works.orders { return }
   @history.clear()
   plan_for(works)
 }
 
 fn set_works(take works: Works) {
   seed = @chart.seed
+
+  // The orders go first, or another tab could see a shelter open beside an old order to go there.
+  @saved_orders.change(it => it[seed] = works.orders_given())
   @saved.change(it => it[seed] = copy works.all)
   plan_for(works)
 }

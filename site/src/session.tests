@@ -1,9 +1,9 @@
 import random
 import shading { Vec2 }
-import test_tabs { BrowserTab, css, open_blank_tab, open_tab, wait }
+import test_tabs { BrowserTab, css, open_tab, wait }
 import ./atlas { Chart }
 import ./island { Island }
-import ./viewer { first_drill, go_to, open_at, point_at, press_on, verdict }
+import ./viewer { first_drill, go_to, open_at, open_with, point_at, press_on, verdict }
 
 with test_tabs
 
@@ -51,14 +51,6 @@ test "whatever is built, undone or cleared, each island is found as it was left"
 
     left[visited] = standing(tab)
   }
-}
-
-fn open_with(works: Str) -> BrowserTab {
-  tab = open_blank_tab()
-  tab.store(:local, "works", works)
-  tab.visit("/")
-  tab.click("Pause")
-  tab
 }
 
 test "two tabs share an island's works, and neither erases another island's" {
@@ -139,4 +131,38 @@ test "a reversal that comes and goes while the clock stands still leaves the dri
   }
 
   expect tab.texts(css(".headcount dd")) == before
+}
+
+const raven_law_open = `[[24, [{"shelter": 5}]]]`
+
+test "a save from before there were orders opens with none" {
+  expect verdict(open_with(raven_law_open)) == "7,360 have no plan"
+}
+
+test "saved orders hold in a second tab, and Clear and Undo treat them as works" {
+  one = open_with(raven_law_open, `[[24, [[8, {"only_to": 0}], [14, {"wait_until": 20}]]]]`)
+  other = open_tab("/")
+  other.click("Pause")
+  for (button, left_out) in [("Clear", "14,470"), ("Undo", "6,610")] {
+    other.click(button)
+    wait(100ms)
+    for tab in [one, other] { expect verdict(tab) == "{left_out} have no plan" }
+  }
+
+  one.type("Island", "Marram")
+  expect verdict(one) == "12,000 have no plan"
+  one.type("Island", "Holmsea")
+  expect verdict(one) == "6,610 have no plan"
+}
+
+test "Clear takes away an order when there are no works, in every tab" {
+  one = open_with("[]", `[[24, [[6, {"wait_until": 41}]]]]`)
+  expect verdict(one) == "17,210 have no plan"
+  open_tab("/").click("Clear")
+  wait(100ms)
+  expect verdict(one) == "14,470 have no plan" and one.is_disabled("Clear")
+}
+
+test "saved orders that can't be read leave the works standing" {
+  expect verdict(open_with(raven_law_open, "[[24,")) == "7,360 have no plan"
 }

@@ -43,7 +43,7 @@ pub view Toolbox() {
       >
         "Undo"
       </button>
-      <button class="ghost" disabled={@works.all.is_empty()} on.click={session.clear_works()}>
+      <button class="ghost" disabled={@works.all.is_empty() and @works.orders_given().is_empty()} on.click={session.clear_works()}>
         "Clear"
       </button>
     </div>

@@ -28,6 +28,16 @@ pub fn open_at(minute: Int) -> BrowserTab {
   tab
 }
 
+// Opens the page with this save and no GPU, paused at the siren.
+pub fn open_with(works: Str, orders: Str? = none) -> BrowserTab {
+  tab = open_blank_tab()
+  tab.store(:local, "works", works)
+  if orders is some(text) { tab.store(:local, "orders", text) }
+  tab.visit("/")
+  tab.click("Pause")
+  tab
+}
+
 pub fn go_to(tab: BrowserTab, minute: Int) { tab.type("Minutes since the siren", "{minute}") }
 
 // Draws the picture afresh.

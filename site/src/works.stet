@@ -103,8 +103,12 @@ pub fn Works.new(take island: Frozen<Island>) -> Works {
   Works { orders: List.filled(island.sites.size, Orders {}), island, all: [] }
 }
 
-// Builds a saved list again. Anyone could have written it, so what can't be built is left out.
-pub fn Works.restored(take island: Frozen<Island>, saved: [Work]) -> Works {
+// Builds a save again. Anyone could have written it, so what can't be built or given is left out.
+pub fn Works.restored(
+  take island: Frozen<Island>,
+  saved: [Work],
+  orders: Map<Int, Orders> = Map(),
+) -> Works {
   var works = Works(island)
   for work in saved {
     if not works.all.has(work) {
@@ -112,7 +116,24 @@ pub fn Works.restored(take island: Frozen<Island>, saved: [Work]) -> Works {
     }
   }
 
+  for home, both in orders {
+    for kept in [both, Orders { ..both, only_to: none }, Orders { ..both, wait_until: none }] {
+      works.give(home, kept) catch _ { continue }
+      break
+    }
+  }
+
   works
+}
+
+// The orders of just the neighborhoods that have any.
+pub fn Works.orders_given(self) -> Map<Int, Orders> {
+  var given = Map<Int, Orders>()
+  for home, orders in @orders {
+    if not orders.is_empty() { given[home] = orders }
+  }
+
+  given
 }
 
 // How much of the causeway allowance a work takes.

@@ -96,3 +96,19 @@ test "closing a shelter lifts the orders to go there, and leaves the rest" {
     expect works.orders[mussel_row] == Orders { only_to: beacon_hill }
   }
 }
+
+test "a saved order that can't be given is left out, even beside one that can" {
+  saved = Map.of(
+    [
+      (dunlin, Orders { wait_until: 20, only_to: raven_law }),
+      (mussel_row, Orders { only_to: raven_law }),
+      (6, Orders { wait_until: -5, only_to: beacon_hill }),
+      (-1, Orders { wait_until: 20 }),
+      (beacon_hill, Orders { wait_until: 20 }),
+    ],
+    pair => pair,
+  )
+  given = Works.restored(Frozen.of(Island(Chart.holmsea.seed)), [], saved).orders_given()
+  expect given.map((home, orders) => (home, orders))
+    == [(6, Orders { only_to: beacon_hill }), (dunlin, Orders { wait_until: 20 })]
+}
