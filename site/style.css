@@ -13,6 +13,7 @@
   --no-plan: #ff6675;
   --water: #2f9fe0;
   --reversed: #6dffc4;
+  --picked-out: #e08cff;
 }
 
 html, body { height: 100%; margin: 0; background: var(--chrome); }

@@ -76,6 +76,11 @@ pub fn Aim.work(self, drill: Drill) -> Work? {
   }
 }
 
+// The neighborhood whose sheet would open.
+pub fn Aim.home(self, drill: Drill) -> PlaceId? {
+  if self is :site(id) and drill.island.sites[id].kind == :neighborhood { id } else { none }
+}
+
 pub fn Aim.position(self, drill: Drill) -> Vec2 {
   match self {
     :site(id) | :joining(_, id) => drill.island.sites[id].at

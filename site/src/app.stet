@@ -5,16 +5,18 @@ import widgets/tooltips
 import ./map { IslandMap }
 import ./panel { Panel }
 import ./session
+import ./sheet
 import ./suggestion
 import ./timeline { Timeline }
 
-type Shortcut = pause | rewind | suggest | undo
+type Shortcut = pause | rewind | suggest | undo | close_sheet
 
 const commands = [
   Command { id: Shortcut.pause, label: "Pause or play", keys: "p" },
   Command { id: Shortcut.rewind, label: "Back to the siren", keys: "r" },
   Command { id: Shortcut.suggest, label: "Suggest a work", keys: "s" },
   Command { id: Shortcut.undo, label: "Undo", keys: "mod+z" },
+  Command { id: Shortcut.close_sheet, label: "Close the sheet", keys: "escape" },
 ]
 
 var listener = shortcuts.Listener()
@@ -25,6 +27,7 @@ fn run(shortcut: Shortcut) {
     :rewind => session.rewind()
     :suggest => if session.without_a_plan > 0 { suggestion.ask() }
     :undo => session.undo_work()
+    :close_sheet => sheet.close()
   }
 }
 

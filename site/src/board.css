@@ -8,3 +8,5 @@ polygon { fill: var(--moving); }
 .passed { color: var(--water); }
 b { color: var(--no-plan); }
 .board :global(:is(div, table, thead, tr, th)) { --row-background: var(--chrome); background-color: var(--chrome); }
+button { color: inherit; font: inherit; text-decoration: underline dotted var(--faint); text-underline-offset: 3px; }
+button[aria-expanded=true] { color: var(--picked-out); }

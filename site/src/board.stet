@@ -4,6 +4,7 @@ import ./departures { Departures }
 import ./network { high_water }
 import ./playhead { time_of_day }
 import ./session
+import ./sheet
 
 // A bar of the chart is at its full height when this many people leave in one minute.
 const tallest_bar = 200
@@ -22,12 +23,16 @@ pub view Board() {
     <data_table.Table table={@table} label="Neighborhoods" cards={false}>
       view cell(row, field) {
         match field {
-          "name" => <span
+          "name" => <button
+            id="board-name-{row.place}"
+            class="link"
+            aria-expanded={session.sheet_home == row.place}
+            on.click={sheet.open(row.place, :board)}
             on.pointerenter={session.aim_at(:site(row.place))}
             on.pointerleave={session.aim_at(none)}
           >
             {row.name}
-          </span>
+          </button>
           "leaving" => <Stagger row={row}/>
           "cut_off" => <span class.passed={session.minute >= row.cut_off}>
             {time_of_day(row.cut_off)}

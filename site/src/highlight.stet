@@ -1,4 +1,4 @@
-// Draws a glow under whatever is aimed at.
+// Draws a glow under whatever is aimed at, or has its sheet open.
 import graphics { Fragment }
 import shading { Quad, Rgb, Rgba, Vec2, smoothstep }
 import ./aim { Aim, distance_to_line }

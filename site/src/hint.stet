@@ -17,6 +17,8 @@ pub view Hint(aim: Aim) {
     if @work is some(work) and @outcome is some(outcome) {
       <p class="order">{wording.order(session.drill, work)}</p>
       <p class="outcome {outcome.tone.name}">{outcome.text}</p>
+    } else if aim.home(session.drill) is some(home) and home != session.sheet_home {
+      <p class="order">"Open its sheet"</p>
     }
   </Card>
 }

@@ -2,6 +2,7 @@
 import shading { Vec2, vec2 }
 import ./aim
 import ./session
+import ./sheet
 import ./stage
 
 pub fn press(event: KeyEvent) {
@@ -13,13 +14,19 @@ pub fn press(event: KeyEvent) {
     "ArrowDown" => step(vec2(0, 1))
     "Enter" => if not event.repeat { do_work() }
     "c" | "C" => begin_causeway()
-    "Escape" => session.aim_at(
-      if session.aim is some(:loose(start, _) | :joining(start, _)) { :site(start) } else { none }
-    )
+    "Escape" => return back_out(event)
     else => return
   }
 
   event.prevent_default()
+}
+
+// The page closes the sheet, unless the key was for a causeway that's being drawn.
+fn back_out(event: KeyEvent) {
+  some(:loose(start, _) | :joining(start, _)) = session.aim else return session.aim_at(none)
+  session.aim_at(:site(start))
+  event.prevent_default()
+  event.stop_propagation()
 }
 
 fn step(arrow: Vec2) {
@@ -31,6 +38,7 @@ fn step(arrow: Vec2) {
 
 fn do_work() {
   aimed = session.aim else return
+  if aimed.home(session.drill) is some(home) { return sheet.open(home, :keys) }
   work = aimed.work(session.drill) else return
   at = aimed.position(session.drill)
   session.toggle(work)

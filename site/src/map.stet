@@ -14,6 +14,7 @@ import ./viewport { most_zoom }
 pub view IslandMap() {
   <div class="map">
     <canvas
+      id="map"
       role="application"
       tabindex="0"
       aria-describedby="map-keys"
@@ -30,7 +31,7 @@ pub view IslandMap() {
       on.blur={pointer.leave()}
     ></canvas>
     <p id="map-keys" class="keys">
-      "Arrows aim. Enter does the work. C starts a causeway, and Esc drops it."
+      "Arrows aim. Enter does the work, or opens a sheet. C starts a causeway, and Esc drops it."
     </p>
     if stage.has_gpu == true {
       <Labels/>

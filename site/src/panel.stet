@@ -2,6 +2,7 @@
 import ./atlas { Chart }
 import ./board { Board }
 import ./session
+import ./sheet { Sheet }
 import ./toolbox { Toolbox }
 
 pub view Panel() {
@@ -14,6 +15,7 @@ pub view Panel() {
     </header>
     <Headcount/>
     <Toolbox/>
+    if session.sheet_home is some(home) { <Sheet key={home} home={home}/> }
     <Board/>
     <p class="key">
       "Each light is ten people, and a ringed home has no plan. A work only helps those who are still "

@@ -1,8 +1,9 @@
-// What the pointer does on the map. A tap does a work, a drag from a site draws a causeway, and any
-// other drag moves the map.
+// What the pointer does on the map. A tap does a work or opens a sheet, a drag from a site draws a
+// causeway, and any other drag moves the map.
 import extra/gestures
 import ./aim { Aim }
 import ./session
+import ./sheet
 import ./stage
 
 // How many pixels off a mouse or a finger may be.
@@ -35,6 +36,8 @@ pub fn lift(event: PointerEvent) {
   if (is_tap or session.aim is some(:joining(_, _)))
       and session.aim?.work(session.drill) is some(work) {
     session.toggle(work)
+  } else if is_tap and session.aim?.home(session.drill) is some(home) {
+    sheet.open(home, :pointer)
   }
 
   session.aim_at(none)

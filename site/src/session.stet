@@ -7,7 +7,7 @@ import ./atlas { Chart }
 import ./census
 import ./drill { Drill }
 import ./island { Island }
-import ./network { Minute, high_water }
+import ./network { Minute, PlaceId, high_water }
 import ./orders { Orders }
 import ./playhead { Pace, Playhead }
 import ./works { Work, Works }
@@ -25,6 +25,9 @@ pub var drill = drill_on(Chart.holmsea)
 pub var playhead = Playhead()
 pub var history = undo.History<Works>.new()
 pub var aim: Aim? = none
+
+// The neighborhood whose sheet is open.
+pub var sheet_home: PlaceId? = none
 
 // This goes up whenever the drill is replaced, which is much quicker to notice than a change in it.
 pub var edition = 0
@@ -66,7 +69,7 @@ fn drill_on(chosen: Chart) -> Drill {
 }
 
 pub fn choose(next: Chart) {
-  (@chart, @aim) = (next, none)
+  (@chart, @aim, @sheet_home) = (next, none, none)
   @history.clear()
   adopt(drill_on(next))
   @playhead.jump_to(0)
@@ -75,6 +78,8 @@ pub fn choose(next: Chart) {
 pub fn aim_at(next: Aim?) {
   if next != @aim { @aim = next }
 }
+
+pub fn show_sheet(home: PlaceId?) { @sheet_home = home }
 
 // ## Works and orders
 

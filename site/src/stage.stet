@@ -30,6 +30,12 @@ live suggestion_glows = if suggestion.work is some(work) {
   []
 }
 
+live sheet_glows = if session.sheet_home is some(home) {
+  highlight.glows(session.drill, :site(home), srgb(0xe08cff))
+} else {
+  []
+}
+
 pub fn draw_on(canvas: HTMLCanvasElement) { @screen = canvas }
 
 pub fn follow(motion: Motion) { @viewport.follow(motion) }
@@ -69,7 +75,7 @@ task draw {
     graphics.resize_to_display(canvas)
     resized = @viewport.resized(size_of(canvas))
     if resized != @viewport { @viewport = resized }
-    world.draw(canvas, session.drill, @suggestion_glows + @aim_glows, scene_at(canvas, now))
+    world.draw(canvas, session.drill, @sheet_glows + @suggestion_glows + @aim_glows, scene_at(canvas, now))
   }
 }
 

@@ -40,14 +40,17 @@ fn site_caption(drill: Drill, id: PlaceId) -> Caption {
       title: site.name,
       facts: "{drill.plan.beds_taken[id].with_commas()} of its {place.beds.with_commas()} beds are booked.",
     }
-    :neighborhood => {
-      cut_off = time_of_day(routes.cut_off_minutes(drill.plan.network)[id])
-      Caption {
-        title: site.name,
-        facts: "{place.residents().with_commas()} residents, cut off at {cut_off}. Drag from here to draw a causeway.",
-      }
+    :neighborhood => Caption {
+      title: site.name,
+      facts: "{residents_and_cut_off(drill, id)} Drag from here to draw a causeway.",
     }
   }
+}
+
+pub fn residents_and_cut_off(drill: Drill, home: PlaceId) -> Text {
+  residents = drill.plan.network.places[home].residents()
+  cut_off = routes.cut_off_minutes(drill.plan.network)[home]
+  "{residents.with_commas()} residents, cut off at {time_of_day(cut_off)}."
 }
 
 fn road_caption(drill: Drill, id: Size) -> Caption {
