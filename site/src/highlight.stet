@@ -1,11 +1,13 @@
 // Draws a glow under whatever is aimed at, or has its sheet open.
 import graphics { Fragment }
-import shading { Quad, Rgb, Rgba, Vec2, smoothstep }
+import shading { Quad, Rgb, Rgba, Vec2, smoothstep, srgb }
 import ./aim { Aim, distance_to_line }
 import ./drill { Drill }
 import ./network { PlaceId }
 import ./roads { Road }
 import ./site_art { shelter_radius }
+
+const picked_out = srgb(0xe08cff)
 
 pub data Glow { from: Vec2, to: Vec2, radius: F32, color: Rgb }
 
@@ -24,6 +26,12 @@ pub fn glows(drill: Drill, aim: Aim, color: Rgb) -> List<Glow> {
       Glow { from: sites[start].at, to: sites[end].at, radius: 0.35, color },
     ]
   }
+}
+
+// This is bolder than an aim's glow, since it has to show on a phone and beside that one.
+pub fn sheet_glows(drill: Drill, home: PlaceId) -> List<Glow> {
+  all = routes_of(drill, home, picked_out * 0.8) + [at_site(drill, home, picked_out)]
+  all.map(glow => Glow { ..glow, radius: glow.radius + 0.2 })
 }
 
 fn at_site(drill: Drill, id: PlaceId, color: Rgb) -> Glow {

@@ -90,6 +90,13 @@ pub fn toggle(work: Work) {
   set_works(works)
 }
 
+pub fn give(home: PlaceId, orders: Orders) {
+  var works = @drill.works
+  works.give(home, orders) catch objection { return toasts.show(objection.message, kind: :warning) }
+  @history.record(@drill.works)
+  set_works(works)
+}
+
 pub fn undo_work() {
   var works = @drill.works
   if @history.undo(edit works) { set_works(works) }

@@ -3,7 +3,7 @@ import shading { Vec2 }
 import test_tabs { BrowserTab, css, open_tab, wait }
 import ./atlas { Chart }
 import ./island { Island }
-import ./viewer { first_drill, go_to, open_at, open_with, point_at, press_on, verdict }
+import ./viewer { first_drill, go_to, open_at, open_with, point_at, press_on, raven_law_open, verdict }
 
 with test_tabs
 
@@ -132,8 +132,6 @@ test "a reversal that comes and goes while the clock stands still leaves the dri
 
   expect tab.texts(css(".headcount dd")) == before
 }
-
-const raven_law_open = `[[24, [{"shelter": 5}]]]`
 
 test "a save from before there were orders opens with none" {
   expect verdict(open_with(raven_law_open)) == "7,360 have no plan"

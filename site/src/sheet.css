@@ -18,7 +18,7 @@ p { margin: 0; line-height: 1.3; }
 hgroup p, .nobody { color: var(--faint); font-size: 0.88rem; }
 .reason b { color: var(--no-plan); }
 
-.destinations { margin: 0 -6px; font-size: 12px; }
+.destinations { margin: 0 4px; font-size: 12px; }
 .destinations :global(table) { font-size: inherit; }
 .destinations :global(:is(td, th)) { height: auto; padding: 4px 6px; font-size: inherit; white-space: nowrap; }
 .destinations :global(:is(td, th):first-child) { text-align: start; }

@@ -1,9 +1,10 @@
-// A neighborhood's sheet: where its people go, and why some have no plan. It's in the panel, so
-// that it never covers the map.
+// A neighborhood's sheet: where its people go, why some have no plan, and its orders. It's in the
+// panel, so that it never covers the map.
 import icons { Icon }
 import extra/data_table
 import ./destinations
 import ./network { PlaceId }
+import ./order_forms { OrderForms }
 import ./playhead { time_of_day }
 import ./session
 import ./stage
@@ -51,6 +52,7 @@ pub view Sheet(home: PlaceId) {
     if @reason is some(reason) {
       <p class="reason"><b>"{@unplanned.with_commas()} have no plan."</b> " {reason.text}"</p>
     }
+    <OrderForms home={home}/>
   </section>
 }
 
@@ -59,8 +61,8 @@ view Destinations(home: PlaceId) {
   live columns = [
     data_table.column("shelter", "To", sortable: false),
     data_table.column("people", "People", sortable: false),
-    data_table.column("first", "First leave", sortable: false),
-    data_table.column("last", "Last leave", sortable: false),
+    data_table.column("first", "First leaves", sortable: false),
+    data_table.column("last", "Last leaves", sortable: false),
   ]
   live table = data_table.table(@rows, row => "{row.shelter}", @columns)
 

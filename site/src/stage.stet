@@ -31,7 +31,7 @@ live suggestion_glows = if suggestion.work is some(work) {
 }
 
 live sheet_glows = if session.sheet_home is some(home) {
-  highlight.glows(session.drill, :site(home), srgb(0xe08cff))
+  highlight.sheet_glows(session.drill, home)
 } else {
   []
 }

@@ -7,4 +7,5 @@ small { color: var(--faint); }
 .shelter { color: #ffe2a8; }
 .reversal { color: var(--reversed); }
 .causeway { color: #d6ccff; }
+.orders { color: var(--picked-out); }
 .row { --gap: 4px; }

@@ -24,6 +24,10 @@ pub view Toolbox() {
         <span><b>"Draw a causeway"</b><small>"Drag from one dot to another"</small></span>
         <data>"{wording.kilometers(@works.meters_left())} left"</data>
       </li>
+      <li class="orders">
+        <Icon name={icons.megaphone}/>
+        <span><b>"Give departure orders"</b><small>"Tap a neighborhood's dot or its name below"</small></span>
+      </li>
     </ul>
     <div class="row">
       <button

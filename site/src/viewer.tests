@@ -78,6 +78,8 @@ pub fn press_on(tab: BrowserTab, at: Vec2, to: Vec2? = none) {
 
 pub fn verdict(tab: BrowserTab) -> Text { tab.texts(css(".verdict"))[0] }
 
+pub const raven_law_open = `[[24, [{"shelter": 5}]]]`
+
 // The open sheet's name, its rows and any reason, or nothing if none is open.
 pub fn sheet_of(tab: BrowserTab) -> List<Text> {
   tab.texts(css("#sheet :is(h2, tbody tr, .nobody, .reason)"))

@@ -1,8 +1,9 @@
-// Puts what's on the map, and what a work would do, into words.
+// Puts what's on the map, and what a work or an order would do, into words.
 import ./aim { Aim }
 import ./drill { Drill }
 import ./layout
 import ./network { Minute, PlaceId, high_water }
+import ./orders { Orders }
 import ./playhead { time_of_day }
 import ./roads
 import ./routes
@@ -109,6 +110,14 @@ pub fn outcome(drill: Drill, work: Work, minute: Minute) -> Outcome {
 
   if changed.revised_at < minute {
     return Outcome { tone: :neutral, text: "The drill would start again." }
+  }
+
+  of_gain(drill.without_a_plan() - changed.without_a_plan())
+}
+
+pub fn outcome_of_orders(drill: Drill, home: PlaceId, orders: Orders, minute: Minute) -> Outcome {
+  changed = drill.ordered(home, orders, minute) catch objection {
+    return Outcome { tone: :bad, text: objection.message }
   }
 
   of_gain(drill.without_a_plan() - changed.without_a_plan())
