@@ -2,6 +2,7 @@
 import extra/data_table
 import ./departures { Departures }
 import ./network { high_water }
+import ./order_marks { OrderMarks }
 import ./playhead { time_of_day }
 import ./session
 import ./sheet
@@ -23,16 +24,19 @@ pub view Board() {
     <data_table.Table table={@table} label="Neighborhoods" cards={false}>
       view cell(row, field) {
         match field {
-          "name" => <button
-            id="board-name-{row.place}"
-            class="link"
-            aria-expanded={session.sheet_home == row.place}
-            on.click={sheet.open(row.place, :board)}
-            on.pointerenter={session.aim_at(:site(row.place))}
-            on.pointerleave={session.aim_at(none)}
-          >
-            {row.name}
-          </button>
+          "name" => <span class="name">
+            <button
+              id="board-name-{row.place}"
+              class="link"
+              aria-expanded={session.sheet_home == row.place}
+              on.click={sheet.open(row.place, :board)}
+              on.pointerenter={session.aim_at(:site(row.place))}
+              on.pointerleave={session.aim_at(none)}
+            >
+              {row.name}
+            </button>
+            <OrderMarks home={row.place}/>
+          </span>
           "leaving" => <Stagger row={row}/>
           "cut_off" => <span class.passed={session.minute >= row.cut_off}>
             {time_of_day(row.cut_off)}
@@ -47,6 +51,7 @@ pub view Board() {
 view Stagger(row: Departures) {
   <svg viewBox="0 0 {high_water} {tallest_bar}" preserveAspectRatio="none" aria-hidden="true">
     <rect class="water" x={row.cut_off} width={high_water} height={tallest_bar}/>
+    if row.wait_until is some(until) { <rect class="wait" width={until} height={tallest_bar}/> }
     <polygon points={skyline(row.leaving)}/>
     <rect class="now" x={session.minute} width="1.5" height={tallest_bar}/>
   </svg>

@@ -1,4 +1,5 @@
 import test_tabs { css, open_tab }
+import ./viewer { open_with }
 
 with test_tabs
 
@@ -16,6 +17,18 @@ test "the board begins with the neighborhood that's cut off first, and can be so
   tab.click("No plan")
   expect tab.texts(css(".board tbody tr"))[0].starts_with("Cockle Bay")
   expect tab.texts(css(".board b"))[..2] == ["4,320", "3,720"]
+}
+
+test "the board marks each order, and its chart shows the wait" {
+  tab = open_with("[]", `[[24, [[7, {"wait_until": 20, "only_to": 3}], [8, {"only_to": 0}]]]]`)
+  expect tab.texts(css(".board .name:has([aria-label='Waits until 18:20'])")) == ["Withy Cross"]
+  expect tab.texts(css(".board .name:has([aria-label='Goes only to Beacon Hill'])"))
+    == ["Mussel Row"]
+  expect tab.count(css(".board .order-mark")) == 3
+  expect tab.attribute(css(".board .wait"), "width") == "20"
+  expect not tab.overflows_horizontally(css(".board div"))
+  tab.click("Clear")
+  expect tab.count(css(".board :is(.order-mark, .wait)")) == 0
 }
 
 expect skyline([50, 0, 999]) == "0,200 0,150 1,150 1,200 2,200 2,0 3,0"

@@ -10,6 +10,7 @@ pub data Departures {
   place: PlaceId,
   name: Text,
   leaving: List<Int>,
+  wait_until: Int?,
   cut_off: Minute,
   unplanned: Int,
 }
@@ -28,6 +29,7 @@ pub fn of_drill(drill: Drill) -> List<Departures> {
       place,
       name: drill.island.sites[place].name,
       leaving,
+      wait_until: drill.works.orders[place].wait_until,
       cut_off: cut_off[place],
       unplanned: drill.plan.unplanned[place],
     }

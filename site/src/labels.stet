@@ -1,8 +1,9 @@
-// The names on the map, with the beds in each shelter and the people who have no plan.
+// The names on the map, with each shelter's beds, and each neighborhood's orders and people with no plan.
 import shading { Vec2, vec2 }
 import ./census
 import ./island { Island }
 import ./layout
+import ./order_marks { OrderMarks }
 import ./session
 import ./stage
 
@@ -18,7 +19,7 @@ pub view Labels() {
         style.top="{F64(at.y).round()}px"
       >
         <b>{site.name}</b>
-        if site.kind == :hilltop { <Beds hilltop={id}/> } else { <Stranded home={id}/> }
+        if site.kind == :hilltop { <Beds hilltop={id}/> } else { <OrderMarks home={id}/> <Stranded home={id}/> }
       </li>
     }
   </ul>

@@ -32,3 +32,12 @@ test "the map zooms in, is dragged, and shows the whole island again" {
   tab.click("Zoom out")
   expect tab.bounding_boxes(css(".labels li")) == before
 }
+
+test "the map marks the neighborhoods that have orders" {
+  set_time_limit(5m)
+  tab = open_at(0)
+  expect tab.count(css(".labels .order-mark")) == 0
+  tab.store(:local, "orders", `[[24, [[14, {"wait_until": 20}], [8, {"only_to": 0}]]]]`)
+  wait(250ms)
+  expect tab.texts(css(".labels li:has(.order-mark) b")) == ["Mussel Row", "Dunlin"]
+}
