@@ -13,6 +13,7 @@ li {
 }
 
 li.hilltop { flex-direction: column; align-items: center; gap: 0; }
+li.hilltop:has(.open) { padding: 0 4px; border-radius: 4px; background: #07121fd0; line-height: 13px; }
 li.neighborhood { padding: 0 0 0 4px; border-radius: 4px; background: #07121fb0; }
 li.neighborhood:not(:has(small)) { padding-right: 4px; }
 b { font-weight: 600; }

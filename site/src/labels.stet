@@ -1,10 +1,11 @@
 // The names on the map, with each shelter's beds, and each neighborhood's orders and people with no plan.
 import shading { Vec2, vec2 }
 import ./census
-import ./island { Island }
+import ./drill { Drill }
 import ./layout
 import ./order_marks { OrderMarks }
 import ./session
+import ./site_art
 import ./stage
 
 pub view Labels() {
@@ -12,7 +13,7 @@ pub view Labels() {
   <ul class="labels" class.crowded={stage.viewport.scale() < 4.5} aria-label="Places">
     for id, site in session.drill.island.sites key id {
       if site.kind == :junction { continue }
-      at = stage.viewport.to_screen(anchor(session.drill.island, id))
+      at = stage.viewport.to_screen(anchor(session.drill, id))
       <li
         class={site.kind.name}
         style.left="{F64(at.x).round()}px"
@@ -25,11 +26,12 @@ pub view Labels() {
   </ul>
 }
 
-// A label hangs under its shelter, or under its neighborhood's homes so as not to hide any.
-fn anchor(island: Island, place: Size) -> Vec2 {
-  site = island.sites[place]
-  neighborhood =
-    island.neighborhoods.first_where(one => one.place == place) else return site.at + vec2(0, 2.6)
+// A label hangs under the lanterns that its shelter would have if it were full, or under its
+// neighborhood's homes so as not to hide any.
+fn anchor(drill: Drill, place: Size) -> Vec2 {
+  (site, beds) = (drill.island.sites[place], drill.plan.network.places[place].beds)
+  neighborhood = drill.island.neighborhoods.first_where(one => one.place == place)
+    else return site.at + vec2(0, site_art.camp_radius(F32(beds)) + 0.3)
   var south = site.at.y
   for home in neighborhood.homes { south = max(south, home.at.y) }
   vec2(site.at.x, south + 0.9)

@@ -1,4 +1,5 @@
-import test_tabs { css, wait }
+import shading { vec2 }
+import test_tabs { BrowserTab, css, wait }
 import ./viewer { color_at, first_drill, go_to, look, on_canvas, open_at }
 
 with test_tabs
@@ -40,4 +41,17 @@ test "the map marks the neighborhoods that have orders" {
   tab.store(:local, "orders", `[[24, [[14, {"wait_until": 20}], [8, {"only_to": 0}]]]]`)
   wait(250ms)
   expect tab.texts(css(".labels li:has(.order-mark) b")) == ["Mussel Row", "Dunlin"]
+}
+
+fn is_lantern(tab: BrowserTab, x: F64, y: F64) -> Bool { tab.color_at(css("canvas"), x, y).r > 175 }
+
+test "a full shelter's label is clear of its lanterns" {
+  set_time_limit(5m)
+  (tab, hilltop) = (open_at(180), first_drill().island.sites[0].at)
+  look(tab)
+  label = tab.bounding_box(css(".labels li", text: "Beacon Hill 24,000 / 24,000"))
+  (x, among) = on_canvas(tab, hilltop + vec2(0, 4.34))
+  expect any k in -8..8 { is_lantern(tab, x + F64(k), among) }
+  (_, outermost) = on_canvas(tab, hilltop + vec2(0, 5.8))
+  expect outermost < label.y < outermost + 4.0
 }

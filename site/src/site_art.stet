@@ -73,11 +73,12 @@ fn Marker.camp(self, offset: Vec2, scene: Scene) -> F32 {
   chance = random((ring * 200 + modulo(seat, in_ring)).to_int_clamped(0, 99_999))
   lantern =
     direction(seat / in_ring * tau) * (ring * lantern_spacing) + direction(chance * 90) * 0.14
-  reach = sqrt(shelter_radius * shelter_radius + @people / 900)
-  if (ring + chance) * lantern_spacing > reach { return 0 }
+  if (ring + chance) * lantern_spacing > camp_radius(@people) { return 0 }
   scene.cover((offset - lantern).length() - 0.1)
     * (0.75 + sin(scene.seconds * 2 + chance * 40) * 0.25)
 }
+
+pub fn camp_radius(people: F32) -> F32 { sqrt(shelter_radius * shelter_radius + people / 900) }
 
 fn Marker.junction(self, offset: Vec2, scene: Scene) -> Rgba {
   dry = smoothstep(0.1, 0, scene.tide - @height)
