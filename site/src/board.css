@@ -12,3 +12,6 @@ b { color: var(--no-plan); }
 .name { display: flex; align-items: center; gap: 2px; }
 button { color: inherit; font: inherit; text-decoration: underline dotted var(--faint); text-underline-offset: 3px; }
 button[aria-expanded=true] { color: var(--picked-out); }
+
+/* The charts give up some room, or a long name would lose its second mark. */
+.board:has(:global(.order-mark)) svg { min-width: 66px; }

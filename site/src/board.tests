@@ -26,6 +26,9 @@ test "the board marks each order, and its chart shows the wait" {
     == ["Mussel Row"]
   expect tab.count(css(".board .order-mark")) == 3
   expect tab.attribute(css(".board .wait"), "width") == "20"
+  tab.resize(1400, 780)
+  chart = tab.bounding_boxes(css(".board td:nth-child(2)"))[0]
+  expect tab.bounding_boxes(css(".board .order-mark")).all(mark => mark.x + mark.width <= chart.x)
   expect not tab.overflows_horizontally(css(".board div"))
   tab.click("Clear")
   expect tab.count(css(".board :is(.order-mark, .wait)")) == 0
