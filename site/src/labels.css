@@ -20,4 +20,6 @@ b { font-weight: 600; }
 small { font-size: 10px; color: #c3cfca; }
 .open { color: #9dffc8; }
 .stranded { padding: 0 4px; border-radius: 0 4px 4px 0; background: #d92b42; color: white; font-weight: 700; text-shadow: none; }
-.crowded li { display: none; }
+.picked-out { z-index: 1; outline: 1px solid var(--picked-out); }
+.crowded li { gap: 2px; font-size: 10px; }
+.crowded .ringed { color: #ffb3ba; }

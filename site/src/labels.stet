@@ -2,28 +2,82 @@
 import shading { Vec2, vec2 }
 import ./census
 import ./drill { Drill }
+import ./homes { Neighborhood }
 import ./layout
+import ./name_tags { Patch, Tag }
 import ./order_marks { OrderMarks }
 import ./session
 import ./site_art
 import ./stage
 
 pub view Labels() {
-  // On a small map the names would cover the island, so they wait for a closer look.
-  <ul class="labels" class.crowded={stage.viewport.scale() < 4.5} aria-label="Places">
+  // On a small map the names would cover the island, so most of them wait for a closer look.
+  if stage.viewport.scale() < 4.5 { <FewLabels/> } else { <AllLabels/> }
+}
+
+view AllLabels() {
+  <ul class="labels" aria-label="Places">
     for id, site in session.drill.island.sites key id {
       if site.kind == :junction { continue }
-      at = stage.viewport.to_screen(anchor(session.drill, id))
-      <li
-        class={site.kind.name}
-        style.left="{F64(at.x).round()}px"
-        style.top="{F64(at.y).round()}px"
-      >
-        <b>{site.name}</b>
-        if site.kind == :hilltop { <Beds hilltop={id}/> } else { <OrderMarks home={id}/> <Stranded home={id}/> }
-      </li>
+      <Label place={id} at={stage.viewport.to_screen(anchor(session.drill, id))}>
+        if site.kind == :hilltop {
+          <Beds hilltop={id}/>
+        } else {
+          <OrderMarks home={id}/> <Stranded home={id}/>
+        }
+      </Label>
     }
   </ul>
+}
+
+// The neighborhoods that are ringed, have orders, or have their sheet open.
+view FewLabels() {
+  live named = session.drill.island.neighborhoods.filter(one => {
+    session.drill.plan.unplanned[one.place] > 0
+      or not session.drill.works.orders[one.place].is_empty()
+      or session.sheet_home == one.place
+  })
+  live hilltops = session.drill.island.sites
+    .filter(site => site.kind == :hilltop)
+    .map(site => Patch.around(stage.viewport.to_screen(site.at), vec2(16, 16)))
+  live patches = name_tags.arrange(@named.map(one => tag_of(one)), @hilltops, stage.viewport.size)
+
+  <ul class="labels crowded" aria-label="Places">
+    for k, one in @named key one.place {
+      patch = @patches[k]
+      <Label place={one.place} at={vec2((patch.low.x + patch.high.x) / 2, patch.low.y)}>
+        <OrderMarks home={one.place}/>
+      </Label>
+    }
+  </ul>
+}
+
+// The width is a guess that leaves a little to spare, since nothing is measured.
+fn tag_of(neighborhood: Neighborhood) -> Tag {
+  (site, orders) = (session.drill.island.sites[neighborhood.place], session.drill.works.orders[neighborhood.place])
+  var (low, high) = (site.at, site.at)
+  for home in neighborhood.homes { (low, high) = (low.min(home.at), high.max(home.at)) }
+  marks = [orders.wait_until, orders.only_to].count(order => order is not none)
+  Tag {
+    homes: Patch { low: stage.viewport.to_screen(low - 0.9), high: stage.viewport.to_screen(high + 0.9) },
+    width: F32(site.name.size * 6 + marks * 13 + 10),
+  }
+}
+
+// `at` is the middle of its top edge, on the screen.
+view Label(place: Size, at: Vec2, children: view()) {
+  live site = session.drill.island.sites[place]
+
+  <li
+    class={@site.kind.name}
+    class.ringed={session.drill.plan.unplanned[place] > 0}
+    class.picked-out={session.sheet_home == place}
+    style.left="{F64(at.x).round()}px"
+    style.top="{F64(at.y).round()}px"
+  >
+    <b>{@site.name}</b>
+    children()
+  </li>
 }
 
 // A label hangs under the lanterns that its shelter would have if it were full, or under its

@@ -1,5 +1,6 @@
 import shading { vec2 }
 import test_tabs { BrowserTab, css, wait }
+import ./atlas { Chart }
 import ./viewer { color_at, first_drill, go_to, look, on_canvas, open_at }
 
 with test_tabs
@@ -54,4 +55,53 @@ test "a full shelter's label is clear of its lanterns" {
   expect any k in -8..8 { is_lantern(tab, x + F64(k), among) }
   (_, outermost) = on_canvas(tab, hilltop + vec2(0, 5.8))
   expect outermost < label.y < outermost + 4.0
+}
+
+test "a phone's map names the neighborhoods that are ringed, have orders or have their sheet open" {
+  set_time_limit(5m)
+  tab = open_at(0)
+  tab.resize(390, 800)
+  wait(500ms)
+  ringed: List<Text> = [
+    "Cockle Bay", "Fleet Green", "Netherwick", "Osier End", "Reedham", "Samphire", "Tern Quay",
+    "Withy Cross",
+  ]
+  expect tab.texts(css(".labels b")).sorted() == ringed
+  tab.click("Mussel Row")
+  expect tab.texts(css(".labels .picked-out")) == ["Mussel Row"]
+  tab.type("Go only to", "Beacon Hill")
+  tab.click("Give the shelter order")
+  tab.press("escape")
+  expect tab.texts(css(".labels li:has(.order-mark)")) == ["Mussel Row"]
+}
+
+test "on a phone, all of each island's names fit on the map, and none covers another" {
+  set_time_limit(5m)
+  tab = open_at(0)
+  all_waiting = List.filled_by(12, k => "[{k + 6}, \{\"wait_until\": 179}]").join(", ")
+  tab.store(
+    :local,
+    "orders",
+    "[{Chart.all.map(chart => "[{chart.seed}, [{all_waiting}]]").join(", ")}]",
+  )
+  for width in [360, 390] {
+    tab.resize(width, 800)
+    for chart in Chart.all {
+      tab.type("Island", chart.title)
+      wait(500ms)
+      (map, names) = (tab.bounding_box(css("canvas")), tab.bounding_boxes(css(".labels li")))
+      expect names.size == 12
+      for k, one in names {
+        expect one.x >= 0.0
+          and one.x + one.width <= map.width
+          and one.y >= 0.0
+          and one.y + one.height <= map.height
+        for other in names[..k] {
+          across = min(one.x + one.width, other.x + other.width) - max(one.x, other.x)
+          down = min(one.y + one.height, other.y + other.height) - max(one.y, other.y)
+          expect across <= 0.0 or down <= 0.0
+        }
+      }
+    }
+  }
 }
