@@ -5,6 +5,7 @@ import ./finale { Finale }
 import ./hint { Hint }
 import ./keyboard
 import ./labels { Labels }
+import ./legend { RoadLegend }
 import ./pointer
 import ./session
 import ./stage
@@ -34,6 +35,7 @@ pub view IslandMap() {
       "Arrows aim. Enter does the work, or opens a sheet. C starts a causeway, and Esc drops it."
     </p>
     if stage.has_gpu == true {
+      <RoadLegend/>
       <Labels/>
       if suggestion.work is some(work) { <Suggestion offered={work}/> }
       if session.aim is some(aim) { <Hint aim={aim}/> }

@@ -1,6 +1,7 @@
 // The bar under the map, with the clock, its buttons and a chart of the whole plan to scrub along.
 import icons { Icon }
 import ./census
+import ./legend { BandLegend }
 import ./network { high_water }
 import ./playhead { Pace, time_of_day }
 import ./session
@@ -43,16 +44,19 @@ pub view Timeline() {
         }
       </div>
     </div>
-    <div class="scrubber">
-      <Forecast/>
-      <input
-        type="range"
-        aria-label="Minutes since the siren"
-        min="0"
-        max={high_water}
-        value={session.minute}
-        on.input={session.jump_to(value)}
-      />
+    <div class="forecast">
+      <div class="scrubber">
+        <Forecast/>
+        <input
+          type="range"
+          aria-label="Minutes since the siren"
+          min="0"
+          max={high_water}
+          value={session.minute}
+          on.input={session.jump_to(value)}
+        />
+      </div>
+      <BandLegend/>
     </div>
   </footer>
 }
