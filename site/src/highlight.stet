@@ -30,7 +30,7 @@ pub fn glows(drill: Drill, aim: Aim, color: Rgb) -> List<Glow> {
 
 // This is bolder than an aim's glow, since it has to show on a phone and beside that one.
 pub fn sheet_glows(drill: Drill, home: PlaceId) -> List<Glow> {
-  all = routes_of(drill, home, picked_out * 0.8) + [at_site(drill, home, picked_out)]
+  all = routes_of(drill, home, picked_out * 0.55) + [at_site(drill, home, picked_out)]
   all.map(glow => Glow { ..glow, radius: glow.radius + 0.2 })
 }
 

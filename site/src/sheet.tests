@@ -71,7 +71,9 @@ fn is_picked_out(tab: BrowserTab, drill: Drill, id: Size) -> Bool {
     tab,
     from + (to - from).normalize_or_zero().perpendicular() * (road.grade.half_width + 0.24),
   )
-  color.r > color.g + 25 and color.b > color.r
+
+  // A red ring may lie across the glow, and has hardly more blue than green by itself.
+  color.r > color.g + 25 and color.b > color.g + 50
 }
 
 test "the map picks out just the roads that the sheet's people use, as the plan changes" {
