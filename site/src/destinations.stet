@@ -31,6 +31,12 @@ pub fn of_home(plan: Plan, home: PlaceId) -> List<Destination> {
 
   var rows = List<Destination>()
   for shelter in 0..plan.network.places.size {
+    invariant every group in plan.groups {
+      if group.home == home and group.shelter < shelter {
+        any row in rows { row.shelter == group.shelter }
+      }
+    }
+
     if between(plan.groups, home, shelter) is some(row) { rows.push(row) }
   }
 

@@ -7,7 +7,9 @@ import ./orders { Orders }
 import ./plan { Plan }
 import ./planner
 import ./roads { Road }
-import ./rules { departure, end_of, gone_before, is_same_trip, is_spared, is_stuck, obeys }
+import ./rules {
+  departure, end_of, gone_before, is_same_trip, is_spared, is_stuck, follows_its_orders,
+}
 import ./works { Work, Works }
 
 // `roads` includes the causeways. Groups that leave before `revised_at` were booked before the
@@ -23,6 +25,8 @@ pub type Drill {
   // The plan and the roads that are drawn are those of the works that the class has now.
   claim identical(@island, @works.island) and identical(@roads, layout.roads_of(@works))
   claim @plan.network == layout.network_of(@works)
+  claim @plan.network.places.size == @works.orders.size
+    and every id, place in @plan.network.places { place.orders == @works.orders[id] }
   // Every lane that anyone drives in reverse is one of the reversals that stand now.
   claim every group in @plan.groups {
     every leg in group.legs {
@@ -33,7 +37,7 @@ pub type Drill {
   }
   // Nobody who was at home at the latest change leaves before their time, or for another shelter.
   claim every group in @plan.groups {
-    if departure(group) >= @revised_at { obeys(@works.orders[group.home], group) }
+    if departure(group) >= @revised_at { follows_its_orders(@plan.network, group) }
   }
   // Nobody is left without a plan who could still be booked, within their orders.
   claim every home in 0..@plan.network.places.size {
@@ -49,6 +53,8 @@ pub fn Drill.of_works(take works: Works) -> Drill {
 
 fn completed(take works: Works, take plan: Plan, from: Minute) -> Drill {
   proved require plan.network == layout.network_of(works), layout.is_signed_by(works, plan.network)
+  proved require plan.network.places.size == works.orders.size
+    and every id, place in plan.network.places { place.orders == works.orders[id] }
   proved require every group in plan.groups { departure(group) < from }
 
   first_detour = planner.complete(edit plan, from)

@@ -1,4 +1,5 @@
-// The names on the map, with each shelter's beds, and each neighborhood's orders and people with no plan.
+// The names on the map, with each shelter's beds, and each neighborhood's orders and people with no
+// plan.
 import shading { Vec2, vec2 }
 import ./census
 import ./drill { Drill }
@@ -37,6 +38,7 @@ view FewLabels() {
       or not session.drill.works.orders[one.place].is_empty()
       or session.sheet_home == one.place
   })
+
   live hilltops = session.drill.island.sites
     .filter(site => site.kind == :hilltop)
     .map(site => Patch.around(stage.viewport.to_screen(site.at), vec2(16, 16)))
@@ -54,12 +56,16 @@ view FewLabels() {
 
 // The width is a guess that leaves a little to spare, since nothing is measured.
 fn tag_of(neighborhood: Neighborhood) -> Tag {
-  (site, orders) = (session.drill.island.sites[neighborhood.place], session.drill.works.orders[neighborhood.place])
+  (site, orders) =
+    (session.drill.island.sites[neighborhood.place], session.drill.works.orders[neighborhood.place])
   var (low, high) = (site.at, site.at)
   for home in neighborhood.homes { (low, high) = (low.min(home.at), high.max(home.at)) }
   marks = [orders.wait_until, orders.only_to].count(order => order is not none)
   Tag {
-    homes: Patch { low: stage.viewport.to_screen(low - 0.9), high: stage.viewport.to_screen(high + 0.9) },
+    homes: Patch {
+      low: stage.viewport.to_screen(low - 0.9),
+      high: stage.viewport.to_screen(high + 0.9),
+    },
     width: F32(site.name.size * 6 + marks * 13 + 10),
   }
 }

@@ -6,7 +6,9 @@ const tag_height: F32 = 14
 // `low` is the top left corner.
 pub data Patch { low: Vec2, high: Vec2 }
 
-pub fn Patch.around(at: Vec2, size: Vec2) -> Patch { Patch { low: at - size / 2, high: at + size / 2 } }
+pub fn Patch.around(at: Vec2, size: Vec2) -> Patch {
+  Patch { low: at - size / 2, high: at + size / 2 }
+}
 
 fn Patch.area_shared_with(self, other: Patch) -> F32 {
   shared = (@high.min(other.high) - @low.max(other.low)).max(Vec2.zero())
@@ -28,6 +30,7 @@ pub fn arrange(tags: [Tag], landmarks: [Patch], map_size: Vec2) -> List<Patch> {
       for landmark in landmarks { lost += patch.area_shared_with(landmark) / 10 }
       lost.to_int_clamped()
     }) else panic("there are always choices")
+
     placed.push(best)
   }
 
@@ -39,7 +42,8 @@ fn choices(tag: Tag) -> List<Patch> {
   middle = tag.homes.low.mix(tag.homes.high, 0.5)
   away = (tag.homes.high - tag.homes.low + size) / 2
   steps: List<Vec2> = [
-    vec2(0, 1), vec2(0, -1), vec2(-0.4, 1), vec2(0.4, 1), vec2(-0.4, -1), vec2(0.4, -1), vec2(-1, 0), vec2(1, 0),
+    vec2(0, 1), vec2(0, -1), vec2(-0.4, 1), vec2(0.4, 1), vec2(-0.4, -1), vec2(0.4, -1),
+    vec2(-1, 0), vec2(1, 0),
   ]
   steps.map(step => Patch.around(middle + away * step, size))
 }

@@ -127,7 +127,9 @@ pub fn Plan.able_to_leave(self, home: PlaceId, minute: Minute) -> Size {
 pub fn Plan.has_bed_at(self, place: PlaceId, orders: Orders) -> Bool {
   require place < @network.places.size
 
-  claim result == (rules.is_allowed(orders.only_to, place) and bound_for(@groups, place) < @network.places[place].beds)
+  claim result
+    == (rules.is_allowed(orders.only_to, place)
+      and bound_for(@groups, place) < @network.places[place].beds)
 
   @free_beds(place) > 0 and orders.may_end_at(place)
 }

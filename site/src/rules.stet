@@ -63,13 +63,11 @@ pub spec fn is_allowed(only_to: Int?, shelter: Int) -> Bool {
   only_to is none or only_to == shelter
 }
 
-pub spec fn obeys(orders: Orders, group: Group) -> Bool {
-  is_in_time(orders, departure(group)) and is_allowed(orders.only_to, group.shelter)
-}
-
 // Like the signs, orders bind new bookings, and not those who have left.
 pub spec fn follows_its_orders(network: Network, group: Group) -> Bool {
-  group.home < network.places.size and obeys(network.places[group.home].orders, group)
+  group.home < network.places.size
+    and is_in_time(network.places[group.home].orders, departure(group))
+    and is_allowed(network.places[group.home].orders.only_to, group.shelter)
 }
 
 // ## Homes
@@ -213,7 +211,9 @@ pub spec fn is_stuck(network: Network, groups: [Group], home: Int, minute: Int) 
   opaque
   every group: Group {
     if group.home == home and departure(group) == minute and can_take(network, groups, group) {
-      not (follows_the_signs(network, group.legs) and follows_its_orders(network, group) and never_doubles_back(network, group.legs))
+      not (follows_the_signs(network, group.legs)
+        and follows_its_orders(network, group)
+        and never_doubles_back(network, group.legs))
     }
   }
 }

@@ -3,7 +3,9 @@ import shading { Vec2 }
 import test_tabs { BrowserTab, css, open_tab, wait }
 import ./atlas { Chart }
 import ./island { Island }
-import ./viewer { first_drill, go_to, open_at, open_with, point_at, press_on, raven_law_open, verdict }
+import ./viewer {
+  first_drill, go_to, open_at, open_with, point_at, press_on, raven_law_open, verdict,
+}
 
 with test_tabs
 

@@ -1,4 +1,3 @@
-import shading { Vec2 }
 import test_tabs { BrowserTab, css, wait }
 import ./drill { Drill }
 import ./samples { dunlin, raven_law, samphire }

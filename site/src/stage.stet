@@ -75,7 +75,12 @@ task draw {
     graphics.resize_to_display(canvas)
     resized = @viewport.resized(size_of(canvas))
     if resized != @viewport { @viewport = resized }
-    world.draw(canvas, session.drill, @sheet_glows + @suggestion_glows + @aim_glows, scene_at(canvas, now))
+    world.draw(
+      canvas,
+      session.drill,
+      @sheet_glows + @suggestion_glows + @aim_glows,
+      scene_at(canvas, now),
+    )
   }
 }
 

@@ -26,7 +26,9 @@ pub view Toolbox() {
       </li>
       <li class="orders">
         <Icon name={icons.megaphone}/>
-        <span><b>"Give departure orders"</b><small>"Tap a neighborhood's dot or its name below"</small></span>
+        <span>
+          <b>"Give departure orders"</b><small>"Tap a neighborhood's dot or its name below"</small>
+        </span>
       </li>
     </ul>
     <div class="row">
@@ -47,7 +49,11 @@ pub view Toolbox() {
       >
         "Undo"
       </button>
-      <button class="ghost" disabled={@works.all.is_empty() and @works.orders_given().is_empty()} on.click={session.clear_works()}>
+      <button
+        class="ghost"
+        disabled={@works.all.is_empty() and @works.orders_given().is_empty()}
+        on.click={session.clear_works()}
+      >
         "Clear"
       </button>
     </div>
