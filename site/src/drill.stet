@@ -2,7 +2,7 @@
 import shading { Vec2 }
 import ./island { Island }
 import ./layout
-import ./network { LaneId, Minute, PlaceId, high_water }
+import ./network { LaneId, Minute, Network, PlaceId, high_water }
 import ./orders { Orders }
 import ./plan { Plan }
 import ./planner
@@ -11,6 +11,8 @@ import ./rules {
   departure, end_of, gone_before, is_same_trip, is_spared, is_stuck, follows_its_orders,
 }
 import ./works { Work, Works }
+
+part proofs/drill
 
 // `roads` includes the causeways. Groups that leave before `revised_at` were booked before the
 // latest change, and `on_detours` is how many people have been booked on a detour since.
@@ -24,6 +26,7 @@ pub type Drill {
 }
   // The plan and the roads that are drawn are those of the works that the class has now.
   claim identical(@island, @works.island) and identical(@roads, layout.roads_of(@works))
+  claim layout.network_of(@works) returns _
   claim @plan.network == layout.network_of(@works)
   claim @plan.network.places.size == @works.orders.size
     and every id, place in @plan.network.places { place.orders == @works.orders[id] }
@@ -52,6 +55,7 @@ pub fn Drill.of_works(take works: Works) -> Drill {
 }
 
 fn completed(take works: Works, take plan: Plan, from: Minute) -> Drill {
+  proved require layout.network_of(works) returns _
   proved require plan.network == layout.network_of(works), layout.is_signed_by(works, plan.network)
   proved require plan.network.places.size == works.orders.size
     and every id, place in plan.network.places { place.orders == works.orders[id] }
@@ -82,9 +86,9 @@ pub fn Drill.revised(self, take works: Works, minute: Minute) -> Drill {
   }
 
   // So a change of orders alone never starts it again.
-  claim if identical(old works.island, @island) and identical(old works.all, @works.all) {
-    result.revised_at == minute
-  }
+  spec are_works_the_same =
+    identical(old works.island, @works.island) and identical(old works.all, @works.all)
+  claim if are_works_the_same { result.revised_at == minute }
 
   // Otherwise those who have left drive on as they were, and nobody else is sent in the past.
   claim if result.revised_at == minute {
@@ -98,6 +102,16 @@ pub fn Drill.revised(self, take works: Works, minute: Minute) -> Drill {
   }
 
   network = layout.network_of(works)
+  prove if are_works_the_same { differs_only_in_orders(@plan.network, network) } by {
+    orders_change_nothing_else(@works, works)
+  }
+
+  prove if are_works_the_same {
+    every group in gone { is_spared(@plan.network, group, network) }
+  } by {
+    orders_spare_everyone(@plan, network)
+  }
+
   kept = @plan.revised(network, minute) catch _ { return completed(works, Plan(network), 0) }
 
   completed(works, kept, minute)

@@ -1,21 +1,24 @@
 // Turns the class's works, and the island that they're on, into the whole numbers that the plan is
 // made of.
 import ./homes { residents_each }
-import ./island { standing_shelters }
+import ./island { Island, standing_shelters }
 import ./network { Dwelling, Lane, Network, Place, PlaceId }
 import ./roads { Road }
 import ./tide
-import ./works { Works }
+import ./works { Work, Works }
 
 // The shelters that are always open are larger than those that the class may open.
 pub const standing_beds = 24_000
 pub const opened_beds = 8000
 
 // The island's own roads, and then the causeways.
-pub fn roads_of(works: Works) -> List<Road> {
-  var all = works.island.roads
-  for work in works.all {
-    if work is :causeway(start, end) { all.push(roads.causeway(works.island.sites, start, end)) }
+pub fn roads_of(works: Works) -> List<Road> { roads_with(works.island, works.all) }
+
+// This isn't given the orders, so they can't change a road.
+fn roads_with(island: Island, works: [Work]) -> List<Road> {
+  var all = island.roads
+  for work in works {
+    if work is :causeway(start, end) { all.push(roads.causeway(island.sites, start, end)) }
   }
 
   all
@@ -44,8 +47,11 @@ pub fn network_of(works: Works) -> Network {
       })
   }
 
-  // Each place has the orders that the class gave it.
-  claim every id, place in result.places { place.orders == works.orders[id] }
+  // Each place has its own homes, and the orders that the class gave it.
+  claim bare_places(works.island) returns _
+  claim every id, place in result.places {
+    place.homes == bare_places(works.island)[id].homes and place.orders == works.orders[id]
+  }
 
   // No work puts a bed on the low ground.
   claim every id, place in result.places {
@@ -87,13 +93,21 @@ fn lane_of(road: Road, start: PlaceId, end: PlaceId, one_way_toward: PlaceId?) -
 }
 
 fn places_of(works: Works) -> List<Place> {
-  var places = works.orders.map(orders => Place { orders })
+  var places = bare_places(works.island)
   for work in works.all {
     if work is :shelter(hilltop) { places[hilltop].beds = opened_beds }
   }
 
   for hilltop in standing_shelters { places[hilltop].beds = standing_beds }
-  for neighborhood in works.island.neighborhoods {
+  for id, orders in works.orders { places[id].orders = orders }
+  places
+}
+
+fn bare_places(island: Island) -> List<Place> {
+  claim result.size == island.sites.size and every place in result { place.beds == 0 }
+
+  var places = List.filled(island.sites.size, Place {})
+  for neighborhood in island.neighborhoods {
     places[neighborhood.place].homes = neighborhood.homes.map(home => Dwelling {
       residents: residents_each,
       floods_at: tide.floods_at(home.height),
