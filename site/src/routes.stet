@@ -55,8 +55,10 @@ fn too_late_for(network: Network, orders: Orders) -> List<Minute> {
 
   var is_changing = true
   while is_changing {
-    // The times are never too late, and once a pass changes nothing they aren't too early either.
+    // The times are never too late.
     invariant is_never_late(network, orders.only_to, cut_off)
+
+    // Once a pass changes nothing, they aren't too early either.
     invariant is_changing or every lane in network.lanes { allows_for(cut_off, lane) }
     decreases high_water * cut_off.size - cut_off.sum() + (if is_changing { 1 } else { 0 })
 

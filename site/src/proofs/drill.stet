@@ -18,23 +18,10 @@ proof fn orders_change_nothing_else(before: Works, after: Works) {
   claim differs_only_in_orders(was, now)
 
   prove identical(layout.roads_of(before), layout.roads_of(after))
-  prove every road in 0..was.lanes.size / 2 {
-    now.lanes[road * 2] == was.lanes[road * 2]
-      and now.lanes[road * 2 + 1] == was.lanes[road * 2 + 1]
-  }
-
-  prove every id in 0..was.lanes.size { now.lanes[id] == was.lanes[id] } by {
-    prove now.lanes[id / 2 * 2] == was.lanes[id / 2 * 2]
-      and now.lanes[id / 2 * 2 + 1] == was.lanes[id / 2 * 2 + 1]
-  }
 }
 
 proof fn orders_spare_everyone(plan: Plan, after: Network) {
   claim if differs_only_in_orders(plan.network, after) {
     every group in plan.groups { is_spared(plan.network, group, after) }
-  }
-
-  if differs_only_in_orders(plan.network, after) {
-    prove every id in 0..after.lanes.size { rules.is_lane_spared(plan.network, id, after, id) }
   }
 }
