@@ -1,6 +1,9 @@
 import ./aim { Aim }
 import ./atlas { Chart }
 import ./island { Island }
+import ./orders { Orders }
+import ./samples { beacon_hill, raven_law }
+import ./wording
 
 fn advice_at(drill: Drill, minute: Minute) -> Advice? {
   var search = Search(drill, minute)
@@ -61,4 +64,23 @@ test "on each island, the advice only runs out when no new work would help" {
     changed = drill.toggled(work, minute) catch _ { continue }
     expect changed.without_a_plan() >= drill.without_a_plan()
   }
+}
+
+test "with every order given, the advice and the cards count gains with the orders kept" {
+  set_time_limit(2m)
+  var drill = Drill(Island(24))
+  for k, one in copy drill.island.neighborhoods {
+    drill = drill.ordered(one.place, Orders { wait_until: k + 1, only_to: beacon_hill }, 0)
+  }
+
+  // With no orders, Raven Law helps most. Now nobody may go there.
+  expect wording.outcome(drill, :shelter(raven_law), 0).text
+    == "It wouldn't change how many have a plan."
+  expect drill.plan.free_beds(beacon_hill) == 0 and advice_at(drill, 0) is none
+
+  drill = drill.ordered(17, Orders {}, 0)
+  advice = advice_at(drill, 0) else panic("Cockle Bay may go anywhere")
+  changed = drill.toggled(advice.work, 0)
+  expect changed.works.orders == drill.works.orders
+  expect changed.without_a_plan() == drill.without_a_plan() - advice.gain
 }

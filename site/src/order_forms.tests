@@ -140,6 +140,14 @@ test "a saved order to a shelter that isn't open is left out" {
   expect chosen(tab) == ["", ""]
 }
 
+test "an order is still given when the browser has no room to save it" {
+  tab = open_with(raven_law_open)
+  tab.set_storage_full(true)
+  give_wait(tab, "Dunlin", "18:20")
+  wait(100ms)
+  expect verdict(tab) == "6,710 have no plan"
+}
+
 test "the keys alone give an order and lift it, on a phone's screen" {
   set_time_limit(2m)
   tab = open_with(raven_law_open)

@@ -18,8 +18,8 @@ pub view Panel() {
     if session.sheet_home is some(home) { <Sheet key={home} home={home}/> }
     <Board/>
     <p class="key">
-      "Each light is ten people, and a ringed home has no plan. A work only helps those who are still "
-      "at home, so go back to the siren to get the most from it."
+      "Each light is ten people, and a ringed home has no plan. A work or an order only helps those "
+      "who are still at home, so go back to the siren to get the most from it."
     </p>
   </aside>
 }

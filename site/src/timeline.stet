@@ -21,7 +21,7 @@ pub view Timeline() {
       <button
         class="icon ghost"
         aria-label="Back to the siren"
-        data-tip="Back to the siren, keeping your works"
+        data-tip="Back to the siren, keeping your works and orders"
         data-tip-keys="R"
         on.click={session.rewind()}
       >
