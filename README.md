@@ -25,6 +25,8 @@ Each home floods at its own minute, by its height, and its hundred people may le
 
 A neighborhood is cut off at the first minute at which it has no dry way to an open shelter on empty roads, or all of its homes have flooded. If it's ordered to one shelter, only that one counts, and a wait doesn't move the time. The order of urgency, the card and the departure board all use that time.
 
+On a small map, such as a phone's, only the neighborhoods that are ringed, have orders or have their sheet open are named, until you zoom in. A clock beside a name marks a wait, and a flag an order to one shelter.
+
 The planner is greedy, and doesn't find the best possible plan. So a work can leave fewer people with a plan, and the card by the pointer says so beforehand. It goes down its list twice: first for quick routes, and then for detours in the space that's left. By design, the order of urgency holds within each round, and not across the two. So a neighborhood that needs a detour may find that a less urgent one has taken the road or the beds.
 
 Suggest takes whichever helps most of the shelters, the reversals, and the causeways of up to 2.7 km that end at free beds or at people with no plan. It only tries other causeways if none of those helps, so one of them may help more than what it offers. That's by design, since long causeways use up the allowance. Of two works that help as many, it takes the one with fewer people on detours.
@@ -42,13 +44,13 @@ Of every plan, on any network, whatever the planner proposes (plan.stet and cens
 - The people who are booked into a lane in any minute never exceed its capacity. A road is two lanes.
 - Residents at home, moving and sheltered total the same in every minute. Each resident is in one group, or is counted as having no plan.
 - Two groups never meet head-on, however the lanes are reversed.
-- A booking is accepted exactly when it keeps those rules, follows the lanes' signs, and enters each lane after the oncoming traffic that's booked there is off it. One that's refused changes nothing.
+- A booking is accepted exactly when it keeps those rules, follows the lanes' signs and its neighborhood's orders, and enters each lane after the oncoming traffic that's booked there is off it. One that's refused changes nothing.
 
 Of the planner, on any network (planner.stet and routes.stet):
-- A place's cut-off time is exactly the first minute at which all of its homes have flooded, or it has no dry way to an open shelter on empty roads.
-- It only proposes what the plan accepts, never sends a group before the minute that it's given, and leaves earlier bookings alone.
+- A place's cut-off time is exactly the first minute at which all of its homes have flooded, or it has no dry way on empty roads to an open shelter that it may go to.
+- It only proposes what the plan accepts, never sends a group before the minute that it's given or against its orders, and leaves earlier bookings alone.
 - In each of its two rounds, it books the neighborhoods in the order in which they're cut off, and each of them a minute at a time.
-- When it's done, nobody who has no plan could still be booked, at that minute or later, by any route that passes no place twice. That's beside the bookings that it made, and other bookings might have saved more.
+- When it's done, nobody who has no plan could still be booked within their orders, at that minute or later, by any route that passes no place twice. That's beside the bookings that it made, and other bookings might have saved more.
 - It always ends, and doesn't panic unless it runs out of stack or memory. The search for a detour recurses once for each place on a route.
 
 Of the class's works (works.stet, layout.stet and drill.stet):
@@ -57,6 +59,16 @@ Of the class's works (works.stet, layout.stet and drill.stet):
 - A new work is accepted exactly when it keeps those rules, and taking one away removes just that one. Causeways are measured on the island, and no caller gives a length.
 - A drill's plan is always for the works that it has now. Each lane has its road's capacity, driving time and flood time. A lane is signed as reversed exactly when a work says so, and the beds are just those of the two standing shelters and the opened ones.
 - After a change, the groups that have left keep their people, roads, directions and times, and nobody else leaves in the past. Or else the drill starts again, which it never does if their homes, shelters and roads are all as good as they were, and their reversals still stand. A lane is known by its ends, so that assumes that no lane whose number shifts has the same ends as another.
+
+Of the orders (works.stet, layout.stet and drill.stet):
+- Orders are accepted exactly when they're for a neighborhood, any wait is until 18:01 to 20:59, and any shelter is open. Giving them changes no work, and no other neighborhood's orders.
+- Closing a shelter lifts just the orders to go there. No other work changes an order.
+- Everyone who was still at home at the latest change keeps the orders that stand. Those who had left keep the trips that they had, so an order binds all who were at home when it took effect, for as long as it stands.
+- A change of orders alone never starts the drill again.
+
+Of what's worked out for a sheet, for every plan (destinations.stet):
+- Each shelter that the neighborhood's people go to is listed once, with just how many go there, and the first and last minutes in which they leave.
+- There's a reason exactly when some have no plan, and it's the first of the three that fits.
 
 Of the homes and their rings, for every plan (parties.stet and home_art.stet):
 - Nobody leaves a home once it has flooded. Everyone who leaves in a minute is found a home that's dry in it, and no home sends more people than it has.
@@ -69,16 +81,17 @@ Outside `planner.complete`, `Plan.book`, `parties.of_place` and the searches, th
 - A network's lanes end at real places, and a place's homes are listed in the order in which they flood. Only a bug could break either, and it would panic.
 
 ### Only tested
-- That the first round takes the routes that it should, and leaves none of them to the second. It's compared with a slow model, on generated networks and on the four islands. The same tests check that no route passes a place twice.
+- That the first round takes the routes that it should, and leaves none of them to the second. It's compared with a slow model, on generated networks and on the four islands, with orders and without. The same tests check that no route passes a place twice.
 - That the plan refuses nobody who could have had a dry home. Its limit on those who leave after a flood is compared with a slow model that empties the homes minute by minute.
 - That each group is made up of its own share of those who leave in its minute, that its lights set out from their homes, and that the windows go dark as that minute ends.
 - That each of the four islands has sixty thousand residents, and no two roads between the same sites.
 - That no shelter floods, and that the plan is given the homes that are drawn, each with a hundred people and the flood time of its height. The plan's claims don't ask whether a shelter is dry, and take the homes as given.
 - Whatever is worked out from positions and heights: driving times, flood times that match the heights that are drawn, and that a causeway is charged for all of its length. The claims use the code's own measures there.
 - That the page passes the drill the right minute, that it warns of a restart and then announces it, that each island is found as it was left, and that the arrow keys reach every site and road. Saved works name sites and roads by number, so a change to how islands are made would move them.
-- That Suggest only gives up when no new work would help.
+- That the page gives the order that was chosen, says beforehand what it would do, and saves, shares, undoes and clears orders with the works. That a saved order that can't be given is the only one left out.
+- That Suggest only gives up when no new work would help, and counts with the orders kept.
 - That each of the four islands can be emptied, by taking every suggestion from the siren. The seeds were picked for that, and a small change to the planner or the adviser can spoil it.
-- The picture and the page. Tests with a GPU look for the sea, roads, causeways, homes, rings, lights and shelters where the plan says that they are, and read the page's figures. They check the rings and the headcount on all four islands, and the rest on Holmsea. That GPU is drawn in software, so the frame rate on a real one hasn't been measured.
+- The picture and the page. Tests with a GPU look for the sea, roads, causeways, homes, rings, lights, shelters and a sheet's roads where the plan says that they are, and read the page's figures. They check the rings, the headcount and that a phone's names don't overlap on all four islands, and the rest on Holmsea. That GPU is drawn in software, so the frame rate on a real one hasn't been measured.
 
 ## The code
 It's all in site/src.
@@ -86,16 +99,17 @@ It's all in site/src.
 | Part | Files |
 |-|-|
 | What the claims mean, and their lemmas | rules, proofs/ |
-| The rules | network, timetable, plan, parties, census, works |
-| Planning | routes, planner, adviser, departures |
+| The rules | network, timetable, plan, parties, census, works, orders |
+| Planning | routes, planner, adviser, departures, destinations |
 | The island | terrain, tide, sites, roads, homes, island, atlas |
 | Joining the two | layout, drill, playhead |
 | Drawing | world, scene, ground, road_art, home_art, site_art, lights, highlight |
 | The page's state and input | session, stage, viewport, pointer, keyboard, aim |
-| The page's views | app, map, labels, hint, wording, suggestion, finale, timeline, panel, toolbox, board |
+| The page's views | app, map, labels, name_tags, legend, hint, wording, suggestion, finale, timeline, panel, toolbox, board, sheet, order_forms, order_marks |
 
-The page uses Stet's look, icons, data table, gestures, zoom buttons, undo, floating panel, toasts, tooltips and shortcuts. It leaves out four parts that might have fitted:
+The page uses Stet's look, icons, data table, gestures, zoom buttons, undo, floating panel, toasts, tooltips and shortcuts. It leaves out five parts that might have fitted:
 - extra/zoomable's frame takes every drag to move its picture, and here a drag may be a causeway.
-- widgets/dialog is modal, and the result at high water shouldn't block the map.
+- widgets/dialog is modal, and so is its Sheet. Neither a neighborhood's sheet nor the result at high water should block the map.
+- widgets/menus has a select, but an order's choices are plain text, for which the browser's own does the job.
 - widgets/list_keys moves along a list, and the map's arrows go by direction.
 - extra/panes isn't needed, since the panel has one useful width and the map zooms.
