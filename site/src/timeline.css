@@ -15,8 +15,8 @@
 .clock small { color: var(--water); white-space: nowrap; }
 .transport { display: flex; align-items: center; gap: 6px; }
 
-.forecast { flex: 1 1 310px; display: grid; gap: 4px; margin-bottom: -5px; }
-.scrubber { position: relative; height: 36px; }
+.forecast { flex: 1 1 310px; display: grid; gap: 4px; margin-bottom: -7px; }
+.scrubber { position: relative; height: 34px; }
 .scrubber svg, .scrubber input { position: absolute; inset: 0; width: 100%; height: 100%; margin: 0; }
 .scrubber svg { border-radius: 6px; }
 .scrubber rect, .scrubber polygon { fill: var(--tone); }
@@ -26,5 +26,5 @@
 .scrubber input { appearance: none; padding: 0; border: 0; background: none; cursor: ew-resize; }
 .scrubber input::-webkit-slider-runnable-track { height: 100%; background: none; }
 .scrubber input::-moz-range-track, .scrubber input::-moz-range-progress { background: none; }
-.scrubber input::-webkit-slider-thumb { appearance: none; margin-top: -4px; border: 0; box-shadow: none; width: 4px; height: 44px; border-radius: 2px; background: white; }
-.scrubber input::-moz-range-thumb { width: 4px; height: 44px; border: 0; border-radius: 2px; background: white; }
+.scrubber input::-webkit-slider-thumb { appearance: none; margin-top: -4px; border: 0; box-shadow: none; width: 4px; height: 42px; border-radius: 2px; background: white; }
+.scrubber input::-moz-range-thumb { width: 4px; height: 42px; border: 0; border-radius: 2px; background: white; }
