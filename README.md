@@ -10,14 +10,19 @@ A civics class has three hours to get sixty thousand people off the low ground o
 - **Open a shelter** by tapping a hilltop, **reverse an inbound lane** by tapping a road, and **draw a causeway** by dragging from one dot to another. You have two shelters, six reversals and five kilometers of causeway, each span rounded up to a hundred meters. Another tap takes a work away.
 - **Open a neighborhood's sheet** by tapping its dot, or its name on the board. The sheet lists the shelters that its people go to, with how many and when they leave, and says why any have no plan. The map picks out their roads. Esc closes it.
 - **Give departure orders** on the sheet: to wait until a minute from 18:01 to 20:59, to go only to one open shelter, or both. They use no allowance. The sheet says beforehand how many more or fewer would have a plan, and an order that harms is still allowed.
+- **Switch on a storm surge**, beside the clock, to see what the plan is worth when the forecast is wrong. It's off at first, and uses no allowance.
 - Point at anything to see when it floods or is cut off, and how many people a work there would help. **Suggest** (S) looks for a work that helps.
 - With only a keyboard, tab to the map. The arrows go from site to road, Enter does the work there or opens the sheet, C starts a causeway and Esc drops it.
 - Pause (P), scrub along the timeline, or go back to the siren (R). Zoom with the wheel or a pinch.
-- Try the four islands. On each, the allowances are enough for everyone if they're spent at the siren.
+- Try the four islands. On each, the allowances are enough for everyone if they're spent at the siren. They needn't be in a surge.
 
 A work takes effect at once, for those who are still at home. Works are kept when the clock goes back, and the drill runs again by itself after high water. The browser saves each island's works, and its tabs share them. Taking away a shelter, a causeway or a reversal that people have already set out for starts the drill again, whether or not they've got there. That goes for a tap, Enter, Undo, Clear and a change from another tab. A reversal only counts for those who drive its lane in reverse.
 
 Giving, changing or lifting an order takes effect at once too, and never starts the drill again. Those who have left drive on. Those who wait may leave in the minute that's ordered, or later. Those who are sent to one shelter may drive past others, but never end there, even if theirs is full. Going back in time, Undo, Clear, saving and other tabs treat orders as they treat works, and a saved order that can't be given is left out. Closing a shelter lifts the orders to go there and leaves any waits, and one Undo brings back both. Suggest offers only works, and it and the cards count gains with the orders kept.
+
+In a surge the sea stands a quarter of a meter higher in every minute of the drill, so each home, road and causeway floods ten minutes sooner. High water is still at 21:00, and covers a little ground that otherwise stays dry. The picture, the figures and the order of urgency all go by the sea as it's set, and so do the gains that Suggest, the cards and the sheets count. Suggest never offers to switch it. It may be switched at any minute, takes effect at once, and never changes a work or an order. Going back in time, Undo, Clear, saving and other tabs treat it as they treat works, so each island has its own. An older save opens with it off.
+
+No group is ever on a road that floods before it's across, and nobody leaves a flooded home. So if the higher sea would catch anyone who has already left, whether or not they've got there, switching it on starts the drill again, with the surge on. Otherwise they drive on, as they always do when it's switched off.
 
 A sheet counts those who have left with the rest. If some have no plan, it gives the first reason that fits: they're told to wait until their cut-off or later, or every shelter that they may go to is fully booked, or else no road with room reaches the free beds in time.
 
