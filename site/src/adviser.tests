@@ -84,3 +84,12 @@ test "with every order given, the advice and the cards count gains with the orde
   expect changed.works.orders == drill.works.orders
   expect changed.without_a_plan() == drill.without_a_plan() - advice.gain
 }
+
+test "in a surge, the advice and the cards count gains with the higher sea, and leave it on" {
+  drill = Drill(Island(24)).with_sea(:surge, 0)
+  expect wording.outcome(drill, :shelter(raven_law), 0).text == "7,190 more would have a plan."
+  advice = advice_at(drill, 0) else panic("there's plenty to do")
+  changed = drill.toggled(advice.work, 0)
+  expect advice.gain >= 7190 and changed.without_a_plan() == 19_430 - advice.gain
+  expect changed.works.sea == :surge
+}

@@ -1,7 +1,7 @@
 import ./adviser { Search }
 import ./drill { Drill }
 import ./island { Island }
-import ./tide
+import ./tide { Sea }
 
 test "each island starts with people left out, and the adviser's works give everyone a plan" {
   set_time_limit(2m)
@@ -24,7 +24,9 @@ test "each island starts with people left out, and the adviser's works give ever
 
 // This goes by the heights that are drawn, and not by the flood times that the plan was given.
 test "on each island, with works, the last of every group is across before its road is wet" {
-  var drill = Drill(Island(Chart.all[each(0..Chart.all.size)].seed))
+  set_time_limit(2m)
+  sea = each(Sea.usual, Sea.surge)
+  var drill = Drill(Island(Chart.all[each(0..Chart.all.size)].seed)).with_sea(sea, 0)
   for minute in [0, 5, 10, 15, 20] {
     var search = Search(drill, minute)
     while search.try_next(drill) {}
@@ -33,7 +35,7 @@ test "on each island, with works, the last of every group is across before its r
 
   for group in drill.plan.groups {
     for leg in group.legs {
-      water = tide.level(F32(leg.exits + 1))
+      water = sea.level(F32(leg.exits + 1))
       expect drill.roads[leg.lane / 2].points.all(point => point.height > water - 0.0001)
     }
   }

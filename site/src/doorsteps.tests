@@ -1,14 +1,11 @@
 // A slow model of who leaves which home, written from the words of the rule.
 import ./homes { Neighborhood }
 import ./network { Dwelling, Group, PlaceId, high_water }
-import ./tide
+import ./tide { Sea }
 
 // Each home's residents and flood time, going by the heights that are drawn.
-pub fn homes_of(neighborhood: Neighborhood) -> List<Dwelling> {
-  neighborhood.homes.map(home => Dwelling {
-    residents: 100,
-    floods_at: tide.floods_at(home.height),
-  })
+pub fn homes_of(neighborhood: Neighborhood, sea: Sea = :usual) -> List<Dwelling> {
+  neighborhood.homes.map(home => Dwelling { residents: 100, floods_at: sea.floods_at(home.height) })
 }
 
 // How many people leave the place in each minute.

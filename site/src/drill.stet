@@ -10,6 +10,7 @@ import ./roads { Road }
 import ./rules {
   departure, end_of, gone_before, is_same_trip, is_spared, is_stuck, follows_its_orders,
 }
+import ./tide { Sea }
 import ./works { Work, Works }
 
 part proofs/drill
@@ -86,8 +87,9 @@ pub fn Drill.revised(self, take works: Works, minute: Minute) -> Drill {
   }
 
   // So a change of orders alone never starts it again.
-  spec are_works_the_same =
-    identical(old works.island, @works.island) and identical(old works.all, @works.all)
+  spec are_works_the_same = identical(old works.island, @works.island)
+    and identical(old works.all, @works.all)
+    and (old works.sea) == @works.sea
   claim if are_works_the_same { result.revised_at == minute }
 
   // Otherwise those who have left drive on as they were, and nobody else is sent in the past.
@@ -128,6 +130,13 @@ pub fn Drill.toggled(self, work: Work, minute: Minute) -> Drill {
 pub fn Drill.ordered(self, home: PlaceId, orders: Orders, minute: Minute) -> Drill {
   var works = @works
   works.give(home, orders)
+  @revised(works, minute)
+}
+
+// The drill with the surge switched on or off.
+pub fn Drill.with_sea(self, sea: Sea, minute: Minute) -> Drill {
+  var works = @works
+  works.set_sea(sea)
   @revised(works, minute)
 }
 

@@ -1,7 +1,8 @@
 import random
+import ./atlas { Chart }
 import ./census
+import ./doorsteps
 import ./samples { each_seed, random_orders }
-import ./tide
 
 test "sixty thousand residents are at home, moving or sheltered in every minute" {
   drill = Drill(Island(each_seed()))
@@ -26,7 +27,8 @@ test "a reversed lane runs the same way as its partner, and a second tap restore
 }
 
 test "a causeway is a new road that floods with its lower end, and a tap takes it down" {
-  drill = Drill(Island(1))
+  sea = each(Sea.usual, Sea.surge)
+  drill = Drill(Island(1)).with_sea(sea, 0)
   expect drill.causeway_between(drill.roads[0].end, drill.roads[0].start) is none
   expect drill.causeway_between(7, 7) is none
   work = some_causeway(drill, 7)
@@ -34,7 +36,7 @@ test "a causeway is a new road that floods with its lower end, and a tap takes i
   expect built.roads.size == drill.roads.size + 1
   road = built.roads[drill.roads.size]
   lowest = min(drill.island.sites[road.start].height, drill.island.sites[road.end].height)
-  expect built.plan.network.lanes[drill.roads.size * 2].floods_at == tide.floods_at(lowest)
+  expect built.plan.network.lanes[drill.roads.size * 2].floods_at == sea.floods_at(lowest)
   expect built.work_on_road(drill.roads.size) == work
   expect built.causeway_between(road.end, road.start) is none
 }
@@ -179,4 +181,59 @@ test "an order binds all who were at home when it took effect, and never disturb
 
     minute = (drill.revised_at + rng.below(16) - 4).clamp(0, network.high_water)
   }
+}
+
+// A slow model of whether this sea would catch anyone who left before `minute`, on a road or at
+// home. It goes by the heights that are drawn, and not by the plan's flood times.
+fn catches_anyone(drill: Drill, sea: Sea, minute: Int) -> Bool {
+  gone = drill.plan.groups.filter(group => group.leaves_at() < minute)
+  surge: F32 = if sea == :surge { 0.25 } else { 0 }
+  gone.any(group => group.legs.any(leg => {
+    drill.roads[leg.lane / 2].points.any(point => point.height < F32(leg.exits + 1) * 0.025 + surge)
+  }))
+    or drill.island.neighborhoods.any(one => {
+      leaving = doorsteps.leaving_by_minute(gone, one.place)
+      doorsteps.move_out(doorsteps.homes_of(one, sea: sea), leaving) is none
+    })
+}
+
+test "with no works, a surge starts the drill again from the first minute that it would catch anyone" {
+  (chart, too_late) =
+    each((Chart.holmsea, 1), (Chart.long_ebb, 1), (Chart.marram, 13), (Chart.curlew, 1))
+  drill = Drill(Island(chart.seed))
+  expect not catches_anyone(drill, :surge, too_late - 1) and catches_anyone(drill, :surge, too_late)
+  expect drill.with_sea(:surge, too_late - 1).revised_at == too_late - 1
+  for minute in [too_late, 90, high_water] {
+    again = drill.with_sea(:surge, minute)
+    expect (again.revised_at, again.works.sea) == (0, :surge)
+    expect again.plan.groups == drill.with_sea(:surge, 0).plan.groups
+  }
+}
+
+// Works and orders come between the switches.
+test "switching the surge starts the drill again just if it would catch someone who has left" {
+  set_time_limit(2m)
+  var drill = Drill(Island(each_seed())), rng = random.new(3), minute = 0
+  for _ in 0..24 {
+    (home, orders) = random_orders(drill, edit rng)
+    work = drill.work_on_road(rng.below(drill.roads.size))
+    if rng.below(3) == 0 { drill = drill.ordered(home, orders, minute) }
+    if rng.below(3) == 0 and drill.works.reversals_left() > 0 and not drill.works.all.has(work) {
+      drill = drill.toggled(work, minute)
+    }
+
+    sea = if drill.works.sea == :usual { Sea.surge } else { Sea.usual }
+    switched = drill.with_sea(sea, minute)
+    expect switched.revised_at == if catches_anyone(drill, sea, minute) { 0 } else { minute }
+    expect switched.plan.groups.filter(group => group.leaves_at() < switched.revised_at)
+      == drill.plan.groups.filter(group => group.leaves_at() < switched.revised_at)
+    expect not catches_anyone(switched, sea, high_water)
+    expect (switched.works.all, switched.works.orders) == (drill.works.all, drill.works.orders)
+    (drill, minute) = (switched, min(switched.revised_at + rng.below(12), high_water))
+  }
+}
+
+test "a surge that's switched off at the siren leaves the plan as it was" {
+  drill = Drill(Island(each_seed()))
+  expect drill.with_sea(:surge, 0).with_sea(:usual, 0).plan.groups == drill.plan.groups
 }

@@ -6,7 +6,6 @@ import shading {
 }
 import ./scene { Scene }
 import ./terrain { Terrain }
-import ./tide
 
 const charted = vec2(200, 140)
 const texels_a_unit = 6
@@ -48,7 +47,7 @@ pub fn color_at(pixel: Fragment, relief: Texture, scene: Scene) -> Rgb {
 
   // How much the ground rises across one pixel, which keeps lines of equal height evenly thin.
   rise = max(slope.length(), 0.03) * scene.pixel
-  land = land_color(at, height, here.a, scene) * lighting(slope) * contours(height, rise)
+  land = land_color(at, height, here.a, scene) * lighting(slope) * contours(height, rise, scene)
   depth = scene.tide - height
   dry = (land * daylight(scene)).mix(shallows * 0.3, damp(depth))
   if depth < -rise { return dry }
@@ -94,8 +93,8 @@ fn lighting(slope: Vec2) -> Rgb {
 }
 
 // The contours count from the height of the highest tide, so the first marks what will stay dry.
-fn contours(height: F32, rise: F32) -> F32 {
-  above = height - tide.highest
+fn contours(height: F32, rise: F32, scene: Scene) -> F32 {
+  above = height - scene.highest_tide
   to_line = abs(fract(above / 2.5 + 0.5) - 0.5) * 2.5
   1 + smoothstep(rise, 0, to_line) * smoothstep(-1, -0.5, above) * 0.7
 }

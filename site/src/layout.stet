@@ -4,7 +4,7 @@ import ./homes { residents_each }
 import ./island { Island, standing_shelters }
 import ./network { Dwelling, Lane, Network, Place, PlaceId }
 import ./roads { Road }
-import ./tide
+import ./tide { Sea }
 import ./works { Work, Works }
 
 // The shelters that are always open are larger than those that the class may open.
@@ -29,8 +29,8 @@ pub fn network_of(works: Works) -> Network {
   spec all = roads_of(works)
   claim result.lanes.size == all.size * 2
   claim every id, road in all {
-    is_side_of(road, result.lanes[id * 2], road.start, road.end)
-      and is_side_of(road, result.lanes[id * 2 + 1], road.end, road.start)
+    is_side_of(road, works.sea, result.lanes[id * 2], road.start, road.end)
+      and is_side_of(road, works.sea, result.lanes[id * 2 + 1], road.end, road.start)
   }
 
   // The class gets the reversed lanes and the beds that it has paid for, and no others.
@@ -48,9 +48,10 @@ pub fn network_of(works: Works) -> Network {
   }
 
   // Each place has its own homes, and the orders that the class gave it.
-  claim bare_places(works.island) returns _
+  claim bare_places(works.island, works.sea) returns _
   claim every id, place in result.places {
-    place.homes == bare_places(works.island)[id].homes and place.orders == works.orders[id]
+    place.homes == bare_places(works.island, works.sea)[id].homes
+      and place.orders == works.orders[id]
   }
 
   // No work puts a bed on the low ground.
@@ -61,8 +62,8 @@ pub fn network_of(works: Works) -> Network {
   var lanes = List<Lane>()
   for id, road in roads_of(works) {
     toward = works.one_way_toward(id)
-    lanes.push(lane_of(road, road.start, road.end, toward))
-    lanes.push(lane_of(road, road.end, road.start, toward))
+    lanes.push(lane_of(road, works.sea, road.start, road.end, toward))
+    lanes.push(lane_of(road, works.sea, road.end, road.start, toward))
   }
 
   Network { places: places_of(works), lanes }
@@ -74,26 +75,26 @@ pub spec fn is_signed_by(works: Works, network: Network) -> Bool {
   }
 }
 
-spec fn is_side_of(road: Road, lane: Lane, start: Int, end: Int) -> Bool {
+spec fn is_side_of(road: Road, sea: Sea, lane: Lane, start: Int, end: Int) -> Bool {
   (lane.start, lane.end) == (start, end)
     and lane.minutes == road.minutes()
     and lane.capacity == road.grade.capacity
-    and lane.floods_at == road.floods_at()
+    and lane.floods_at == road.floods_at(sea)
 }
 
-fn lane_of(road: Road, start: PlaceId, end: PlaceId, one_way_toward: PlaceId?) -> Lane {
+fn lane_of(road: Road, sea: Sea, start: PlaceId, end: PlaceId, one_way_toward: PlaceId?) -> Lane {
   Lane {
     start,
     end,
     minutes: road.minutes(),
     capacity: road.grade.capacity,
-    floods_at: road.floods_at(),
+    floods_at: road.floods_at(sea),
     is_reversed: one_way_toward == start,
   }
 }
 
 fn places_of(works: Works) -> List<Place> {
-  var places = bare_places(works.island)
+  var places = bare_places(works.island, works.sea)
   for work in works.all {
     if work is :shelter(hilltop) { places[hilltop].beds = opened_beds }
   }
@@ -103,14 +104,14 @@ fn places_of(works: Works) -> List<Place> {
   places
 }
 
-fn bare_places(island: Island) -> List<Place> {
+fn bare_places(island: Island, sea: Sea) -> List<Place> {
   claim result.size == island.sites.size and every place in result { place.beds == 0 }
 
   var places = List.filled(island.sites.size, Place {})
   for neighborhood in island.neighborhoods {
     places[neighborhood.place].homes = neighborhood.homes.map(home => Dwelling {
       residents: residents_each,
-      floods_at: tide.floods_at(home.height),
+      floods_at: sea.floods_at(home.height),
     })
   }
 

@@ -154,3 +154,12 @@ test "those who have left drive on, whatever their neighborhood is then told" {
   ordered.places[0].orders = Orders { wait_until: 5, only_to: 1 }
   expect plan.revised(ordered, 1).groups == plan.groups
 }
+
+test "a home can't be flooded sooner than someone who has already left it" {
+  var plan = Plan(village()), higher = village()
+  plan.book(uphill(10, 3))
+  higher.places[0].homes[0].floods_at = 4
+  expect plan.revised(higher, 5).groups == plan.groups
+  higher.places[0].homes[0].floods_at = 3
+  expect plan.revised(higher, 5) fails Refusal.floods
+}

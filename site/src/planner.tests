@@ -6,6 +6,7 @@ import ./island { Island }
 import ./network { Lane, Leg, Place }
 import ./orders { Orders }
 import ./samples { Few, Homes, dwellings, each_seed, one_home, random_orders, uphill, village }
+import ./tide { Sea }
 
 fn planned(take network: Network, from: Minute = 0) -> Plan {
   var plan = Plan(network)
@@ -255,10 +256,11 @@ test "on each island, with orders, the most urgent go first and nobody is left w
 // This goes by the heights that are drawn, and not by the flood times that the plan was given.
 test "on any island, everyone leaves a dry home, and nobody in one is left while a route is free" {
   set_time_limit(2m)
-  var drill = Drill(Island(each_seed()))
+  sea = each(Sea.usual, Sea.surge)
+  var drill = Drill(Island(each_seed())).with_sea(sea, 0)
   if each(false, true) { drill = drill.toggled(:shelter(5), 45) }
   for neighborhood in drill.island.neighborhoods {
-    homes = doorsteps.homes_of(neighborhood)
+    homes = doorsteps.homes_of(neighborhood, sea: sea)
     leaving = doorsteps.leaving_by_minute(drill.plan.groups, neighborhood.place)
     expect doorsteps.move_out(homes, leaving) is not none
     for minute in drill.revised_at..network.high_water {

@@ -5,6 +5,7 @@ import ./drill { Drill }
 import ./network { high_water }
 import ./roads { Point, Road }
 import ./scene { Scene }
+import ./tide { Sea }
 
 const paint = srgb(0x8d97a0)
 const verge = srgb(0x0d1719)
@@ -33,14 +34,15 @@ pub fn strips(drill: Drill) -> List<Strip> {
       none => 0
     }
 
-    all.append(strips_of(road, flow))
+    all.append(strips_of(road, drill.works.sea, flow))
   }
 
   all
 }
 
-fn strips_of(road: Road, flow: F32) -> List<Strip> {
-  floods_at: F32 = if road.floods_at() < high_water { F32(road.floods_at()) } else { 9999 }
+fn strips_of(road: Road, sea: Sea, flow: F32) -> List<Strip> {
+  minute = road.floods_at(sea)
+  floods_at: F32 = if minute < high_water { F32(minute) } else { 9999 }
   spacing = road.length() / F32(road.points.size - 1)
   List.filled_by(road.points.size - 1, k => Strip {
     from: road.points[k],

@@ -11,3 +11,14 @@ test "a one-way road's arrows point at the end that it leads to" {
     ) > 0
   })
 }
+
+test "in a surge, each road's markings blink and go dull in the minute that the plan has" {
+  drill = Drill(Island(20)).with_sea(:surge, 0)
+  var planned = List<F32>()
+  for id, road in drill.roads {
+    minute = drill.plan.network.lanes[id * 2].floods_at
+    planned.grow_by(road.points.size - 1, if minute < high_water { F32(minute) } else { 9999 })
+  }
+
+  expect strips(drill).map(strip => strip.floods_at) == planned
+}

@@ -5,7 +5,7 @@ import shading { Vec2, mix, sin }
 import ./network { DrivingTime, Minute, PlaceId }
 import ./sites { Site }
 import ./terrain { Terrain }
-import ./tide
+import ./tide { Sea }
 
 // `capacity` is the people that each of a road's two lanes takes in a minute.
 pub table Grade | label: Str    | capacity: Size | half_width: F32 {
@@ -35,8 +35,8 @@ pub fn Road.minutes(self) -> DrivingTime {
 }
 
 // A road is closed as soon as its lowest point is under water.
-pub fn Road.floods_at(self) -> Minute {
-  @points.map(point => tide.floods_at(point.height)).min() else panic("a road has points")
+pub fn Road.floods_at(self, sea: Sea) -> Minute {
+  @points.map(point => sea.floods_at(point.height)).min() else panic("a road has points")
 }
 
 // The middle of the right-hand lane, as seen from `start`, or else of the left.

@@ -3,7 +3,14 @@ import shading { Camera2d, smoothstep }
 
 // `minute` is the drill's clock, which can stop or run backward. `seconds` always runs on, and
 // moves the waves. `pixel` is the size of one of the canvas's pixels on the map.
-pub data Scene { camera: Camera2d, pixel: F32, minute: F32, tide: F32, seconds: F32 }
+pub data Scene {
+  camera: Camera2d,
+  pixel: F32,
+  minute: F32,
+  tide: F32,
+  highest_tide: F32,
+  seconds: F32,
+}
 
 // How much of a pixel a shape covers, given how far outside the shape the pixel is.
 pub fn Scene.cover(self, outside: F32) -> F32 { smoothstep(@pixel * 0.7, @pixel * -0.7, outside) }

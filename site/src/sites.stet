@@ -2,7 +2,7 @@
 import random { Rng }
 import shading { Vec2, direction, vec2 }
 import ./terrain { Terrain, extent }
-import ./tide
+import ./tide { Sea }
 
 pub type Kind = hilltop | neighborhood | junction
 
@@ -54,8 +54,9 @@ pub fn choose(terrain: Terrain, edit rng: Rng) -> List<Site> {
 }
 
 fn has_room_for_homes(terrain: Terrain, at: Vec2) -> Bool {
-  1.5 < terrain.height(at) < tide.highest - 0.8 and every k in 0..7 {
-    1.1 < terrain.height(at + direction(F32(k) * 0.9) * 3.5) < tide.highest
+  highest = Sea.usual.highest()
+  1.5 < terrain.height(at) < highest - 0.8 and every k in 0..7 {
+    1.1 < terrain.height(at + direction(F32(k) * 0.9) * 3.5) < highest
   }
 }
 

@@ -10,7 +10,6 @@ import ./highlight
 import ./scene { Scene }
 import ./session
 import ./suggestion
-import ./tide
 import ./viewport { Viewport }
 import ./world { World }
 
@@ -91,9 +90,9 @@ fn size_of(canvas: HTMLCanvasElement) -> Vec2 {
 fn scene_at(canvas: HTMLCanvasElement, milliseconds: F64) -> Scene {
   camera = @viewport.camera()
   pixel = camera.size.y / F32(max(canvas.height, 1))
-  minute = F32(session.playhead.minute)
+  (minute, sea) = (F32(session.playhead.minute), session.drill.works.sea)
 
   // The seconds start over each hour, before an F32 gets too coarse to move the waves smoothly.
   seconds = F32(milliseconds / 1000.0 % 3600.0)
-  Scene { camera, pixel, minute, tide: tide.level(minute), seconds }
+  Scene { camera, pixel, minute, tide: sea.level(minute), highest_tide: sea.highest(), seconds }
 }

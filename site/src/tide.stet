@@ -3,12 +3,22 @@ import ./network { Minute, high_water }
 
 const meters_a_minute: F32 = 0.025
 
-pub const highest: F32 = meters_a_minute * F32(high_water)
+// A surge stands a quarter of a meter higher, which is where the usual tide will be in ten minutes.
+// It's counted in minutes, so that no rounding can make that nine or eleven.
+pub table Sea | minutes_ahead: Minute {
+  usual       | 0
+  surge       | 10
+}
 
-// The sea's height, in meters above where it stood at the siren.
-pub fn level(minute: F32) -> F32 { minute * meters_a_minute }
+// The sea's height, in meters above where the usual tide stands at the siren.
+pub fn Sea.level(self, minute: F32) -> F32 { (minute + F32(@minutes_ahead)) * meters_a_minute }
+
+pub fn Sea.highest(self) -> F32 { @level(F32(high_water)) }
 
 // The minute in which the water reaches this height. It's rounded down, to be on the safe side.
-pub fn floods_at(height: F32) -> Minute { (height / meters_a_minute).to_int_clamped(0, high_water) }
+pub fn Sea.floods_at(self, height: F32) -> Minute {
+  ahead = @minutes_ahead
+  (height / meters_a_minute).to_int_clamped(ahead, high_water + ahead) - ahead
+}
 
-expect (floods_at(-1), floods_at(1.02), floods_at(30)) == (0, 40, 180)
+expect [-1, 1.02, 30].map(height => Sea.usual.floods_at(F32(height))) == [0, 40, 180]

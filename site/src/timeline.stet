@@ -5,7 +5,6 @@ import ./legend { BandLegend }
 import ./network { high_water }
 import ./playhead { Pace, time_of_day }
 import ./session
-import ./tide
 
 const chart_step = 2
 
@@ -15,7 +14,7 @@ pub view Timeline() {
   <footer class="timeline">
     <div class="clock">
       <time>{time_of_day(session.minute)}</time>
-      <small>"Tide +{tide.level(F32(session.minute)).to_fixed(1)} m"</small>
+      <small>"Tide +{session.drill.works.sea.level(F32(session.minute)).to_fixed(1)} m"</small>
     </div>
     <div class="transport">
       <button

@@ -5,7 +5,7 @@ import ./layout
 import ./network { Minute, PlaceId, high_water }
 import ./orders { Orders }
 import ./playhead { time_of_day }
-import ./roads
+import ./roads { Road }
 import ./routes
 import ./works { Work }
 
@@ -61,7 +61,7 @@ fn road_caption(drill: Drill, id: Size) -> Caption {
   busy = if full > 0 { " Fully booked for {full.with_noun("minute", "minutes")}." } else { "" }
   Caption {
     title: road.grade.label,
-    facts: "Each lane takes {capacity} a minute. {flooding(road.floods_at())}{busy}",
+    facts: "Each lane takes {capacity} a minute. {flooding(drill, road)}{busy}",
   }
 }
 
@@ -84,11 +84,12 @@ fn causeway_caption(drill: Drill, start: PlaceId, end: PlaceId) -> Caption {
   road = roads.causeway(drill.island.sites, start, end)
   Caption {
     title: "New causeway",
-    facts: "{kilometers(drill.works.meters_of(work))}. {flooding(road.floods_at())}",
+    facts: "{kilometers(drill.works.meters_of(work))}. {flooding(drill, road)}",
   }
 }
 
-fn flooding(minute: Minute) -> Text {
+fn flooding(drill: Drill, road: Road) -> Text {
+  minute = road.floods_at(drill.works.sea)
   if minute == high_water { "It stays dry." } else { "It floods at {time_of_day(minute)}." }
 }
 

@@ -1,5 +1,7 @@
 import ./atlas { Chart }
 import ./island { Island }
+import ./samples { beacon_hill, dunlin, osier_end, raven_law }
+import ./tide { Sea }
 
 test "an outcome says what the work would gain, lose or run short of" {
   drill = Drill(Island(24))
@@ -68,4 +70,28 @@ test "every road is called full for just the minutes in which its fuller directi
       facts.contains("Fully booked for {full} minute")
     }
   }
+}
+
+// The sentence of a road's card that says when it floods.
+fn flooding_of(drill: Drill, a: PlaceId, b: PlaceId) -> Text {
+  road = drill.roads.find_where(one => one.joins(a, b)) else panic("no such road")
+  caption(drill, :road(road)).facts.split('.').list()[1].trim()
+}
+
+test "in a surge a road floods ten minutes sooner, and one that stayed dry may flood" {
+  (holmsea, long_ebb) = (Drill(Island(Chart.holmsea.seed)), Drill(Island(Chart.long_ebb.seed)))
+  expect Sea.all.map(sea => flooding_of(holmsea.with_sea(sea, 0), dunlin, osier_end))
+    == ["It floods at 18:53", "It floods at 18:43"]
+  expect Sea.all.map(sea => flooding_of(long_ebb.with_sea(sea, 0), beacon_hill, raven_law))
+    == ["It stays dry", "It floods at 20:59"]
+}
+
+test "a causeway's card goes by the surge, before it's built and after" {
+  drill = Drill(Island(24))
+  floods =
+    "It floods at {time_of_day(roads.causeway(drill.island.sites, 12, 4).floods_at(:usual) - 10)}."
+  surging = drill.with_sea(:surge, 0)
+  expect caption(surging, :joining(12, 4)).facts == "2.1 km. {floods}"
+  expect caption(surging.toggled(:causeway(12, 4), 0), :road(drill.roads.size)).facts
+    .contains(floods)
 }

@@ -4,6 +4,7 @@ import ./island { Island, standing_shelters }
 import ./network { PlaceId, high_water }
 import ./orders { Orders, first_wait, last_wait }
 import ./roads
+import ./tide { Sea }
 
 pub const most_shelters = 2
 pub const most_reversals = 6
@@ -26,12 +27,13 @@ pub table Objection | message: Str {
 }
 
 // The works on one island. Causeways are measured on it, so no caller is trusted for a length.
-// `orders` has each site's, and is kept here so that whatever keeps or undoes works does so for
-// both.
+// `orders` has each site's. It and `sea` are kept here so that whatever keeps or undoes works does
+// so for all three.
 pub type Works {
   pub readonly island: Frozen<Island>,
   pub readonly all: List<Work>,
   pub readonly orders: List<Orders>,
+  pub readonly sea: Sea,
 }
   // The class never has more than it can afford.
   claim are_affordable(@island, @all)
@@ -97,10 +99,10 @@ fn is_shelter(work: Work) -> Bool { work is :shelter(_) }
 fn is_one_way(work: Work) -> Bool { work is :one_way(_, _) }
 
 pub fn Works.new(take island: Frozen<Island>) -> Works {
-  claim identical(result.island, old island) and result.all.is_empty()
+  claim identical(result.island, old island) and result.all.is_empty() and result.sea == :usual
   claim every orders in result.orders { orders == Orders {} }
 
-  Works { orders: List.filled(island.sites.size, Orders {}), island, all: [] }
+  Works { orders: List.filled(island.sites.size, Orders {}), island, all: [], sea: :usual }
 }
 
 // Builds a save again. Anyone could have written it, so what can't be built or given is left out.
@@ -164,7 +166,7 @@ pub fn Works.toggle(edit self, work: Work) {
   claim if fails { identical(self, old self) }
   claim if is_there { @all == old @all.filter(other => other != work) }
   claim if succeeds and not is_there { @all == old @all + [work] }
-  claim identical(@island, old @island)
+  claim identical(@island, old @island) and @sea == old @sea
   claim every home, was in old @orders {
     @orders[home].wait_until == was.wait_until
       and @orders[home].only_to
@@ -207,7 +209,7 @@ pub fn Works.give(edit self, home: Int, orders: Orders) {
   }
 
   // Orders use no allowance.
-  claim identical(@island, old @island) and identical(@all, old @all)
+  claim identical(@island, old @island) and identical(@all, old @all) and @sea == old @sea
 
   site = @island.sites.get(home) else fail Objection.order
   if site.kind != :neighborhood and not orders.is_empty() { fail Objection.order }
@@ -217,6 +219,16 @@ pub fn Works.give(edit self, home: Int, orders: Orders) {
 
   if orders.only_to is some(shelter) and not @is_open(shelter) { fail Objection.order }
   @orders[home] = orders
+}
+
+pub fn Works.set_sea(edit self, sea: Sea) {
+  // It uses no allowance, and never takes away or changes a work or an order.
+  claim @sea == sea
+  claim identical(@island, old @island)
+    and identical(@all, old @all)
+    and identical(@orders, old @orders)
+
+  @sea = sea
 }
 
 pub fn Works.is_open(self, shelter: Int) -> Bool {

@@ -11,7 +11,9 @@ spec fn differs_only_in_orders(before: Network, after: Network) -> Bool {
 }
 
 proof fn orders_change_nothing_else(before: Works, after: Works) {
-  require identical(before.island, after.island), identical(before.all, after.all)
+  require identical(before.island, after.island),
+    identical(before.all, after.all),
+    before.sea == after.sea
   require layout.network_of(before) returns _, layout.network_of(after) returns _
 
   spec (was, now) = (layout.network_of(before), layout.network_of(after))
