@@ -10,6 +10,7 @@ import ./island { Island }
 import ./network { Minute, PlaceId, high_water }
 import ./orders { Orders }
 import ./playhead { Pace, Playhead }
+import ./tide { Sea }
 import ./works { Work, Works }
 
 // Each island's works, by its seed.
@@ -19,6 +20,9 @@ live saved = storage.slot("works", Map<Int, List<Work>>(), on.outside_change: fo
 // that a tab from before there were orders can still read the works.
 live saved_orders =
   storage.slot("orders", Map<Int, Map<Int, Orders>>(), on.outside_change: follow_other_tab())
+
+// Each island's sea, by its seed. It has a slot to itself for the same reason.
+live saved_seas = storage.slot("seas", Map<Int, Sea>(), on.outside_change: follow_other_tab())
 
 pub var chart = Chart.holmsea
 pub var drill = drill_on(Chart.holmsea)
@@ -81,7 +85,7 @@ pub fn aim_at(next: Aim?) {
 
 pub fn show_sheet(home: PlaceId?) { @sheet_home = home }
 
-// ## Works and orders
+// ## Works, orders and the surge
 
 pub fn toggle(work: Work) {
   var works = @drill.works
@@ -93,6 +97,13 @@ pub fn toggle(work: Work) {
 pub fn give(home: PlaceId, orders: Orders) {
   var works = @drill.works
   works.give(home, orders) catch objection { return toasts.show(objection.message, kind: :warning) }
+  @history.record(@drill.works)
+  set_works(works)
+}
+
+pub fn set_sea(sea: Sea) {
+  var works = @drill.works
+  works.set_sea(sea)
   @history.record(@drill.works)
   set_works(works)
 }
@@ -112,13 +123,19 @@ fn saved_works(chosen: Chart, take island: Frozen<Island>) -> Works {
     island,
     @saved.value.get(chosen.seed) else [],
     @saved_orders.value.get(chosen.seed) else Map(),
+    @saved_seas.value.get(chosen.seed) else :usual,
   )
 }
 
 // Otherwise the next work or Undo here would erase what was built there.
 fn follow_other_tab() {
   works = saved_works(@chart, @drill.island)
-  if works.all == @drill.works.all and works.orders == @drill.works.orders { return }
+  if works.all == @drill.works.all
+      and works.orders == @drill.works.orders
+      and works.sea == @drill.works.sea {
+    return
+  }
+
   @history.clear()
   plan_for(works)
 }
@@ -129,6 +146,7 @@ fn set_works(take works: Works) {
   // The orders go first, or another tab could see a shelter open beside an old order to go there.
   @saved_orders.change(it => it[seed] = works.orders_given())
   @saved.change(it => it[seed] = copy works.all)
+  @saved_seas.change(it => it[seed] = works.sea)
   plan_for(works)
 }
 

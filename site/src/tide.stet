@@ -1,4 +1,5 @@
 // The tide rises at a steady rate, and covers whatever is lower than it is.
+import json { Json }
 import ./network { Minute, high_water }
 
 const meters_a_minute: F32 = 0.025
@@ -9,6 +10,8 @@ pub table Sea | minutes_ahead: Minute {
   usual       | 0
   surge       | 10
 }
+
+pub Sea is Json
 
 // The sea's height, in meters above where the usual tide stands at the siren.
 pub fn Sea.level(self, minute: F32) -> F32 { (minute + F32(@minutes_ahead)) * meters_a_minute }

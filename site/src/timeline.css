@@ -10,6 +10,11 @@
   border-top: 1px solid var(--rule);
 }
 
+/* On a phone the clock, the switch and the buttons share a row. */
+@media (max-width: 420px) {
+  .timeline { column-gap: 6px; }
+}
+
 .clock { display: grid; width: 5.4rem; line-height: 1.15; }
 .clock time { font-size: 1.6rem; font-weight: 600; }
 .clock small { color: var(--water); white-space: nowrap; }

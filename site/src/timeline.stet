@@ -5,6 +5,7 @@ import ./legend { BandLegend }
 import ./network { high_water }
 import ./playhead { Pace, time_of_day }
 import ./session
+import ./surge { SurgeSwitch }
 
 const chart_step = 2
 
@@ -16,6 +17,7 @@ pub view Timeline() {
       <time>{time_of_day(session.minute)}</time>
       <small>"Tide +{session.drill.works.sea.level(F32(session.minute)).to_fixed(1)} m"</small>
     </div>
+    <SurgeSwitch/>
     <div class="transport">
       <button
         class="icon ghost"

@@ -51,7 +51,9 @@ pub view Toolbox() {
       </button>
       <button
         class="ghost"
-        disabled={@works.all.is_empty() and @works.orders_given().is_empty()}
+        disabled={
+          @works.all.is_empty() and @works.orders_given().is_empty() and @works.sea == :usual
+        }
         on.click={session.clear_works()}
       >
         "Clear"

@@ -110,8 +110,10 @@ pub fn Works.restored(
   take island: Frozen<Island>,
   saved: [Work],
   orders: Map<Int, Orders> = Map(),
+  sea: Sea = :usual,
 ) -> Works {
   var works = Works(island)
+  works.set_sea(sea)
   for work in saved {
     if not works.all.has(work) {
       works.toggle(work) catch _ { continue }
