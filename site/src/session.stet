@@ -151,9 +151,15 @@ fn set_works(take works: Works) {
 }
 
 fn plan_for(take works: Works) {
+  cause = if works.sea == :surge and @drill.works.sea == :usual {
+    "The surge would catch people who have already left"
+  } else {
+    "People were counting on that"
+  }
+
   adopt(@drill.revised(works, @open_minute))
   if @drill.revised_at < @open_minute {
-    toasts.show("People were counting on that, so the drill starts again.")
+    toasts.show("{cause}, so the drill starts again.")
     @playhead.ebb()
   }
 }

@@ -1,14 +1,36 @@
-// The switch for a storm surge.
+// The switch for a storm surge, with a card that warns if it would start the drill again.
+import widgets/floating
+import widgets/tooltips
 import ./session
 
+// A plain tooltip would keep its first words while the clock ran on.
 pub view SurgeSwitch() {
-  <label class="surge">
-    <input
-      type="checkbox"
-      role="switch"
-      checked={session.drill.works.sea == :surge}
-      on.change={session.set_sea(if checked { :surge } else { :usual })}
-    />
-    "Storm surge"
-  </label>
+  <tooltips.HoverCard placement={floating.Placement { side: :top, align: :center }} delay={300ms}>
+    view label() {
+      <label class="surge">
+        <input
+          type="checkbox"
+          role="switch"
+          checked={session.drill.works.sea == :surge}
+          on.change={session.set_sea(if checked { :surge } else { :usual })}
+        />
+        "Storm surge"
+      </label>
+    }
+    <Outlook/>
+  </tooltips.HoverCard>
+}
+
+// This plans the drill afresh each minute, but only while the card shows.
+view Outlook() {
+  live would_restart =
+    session.drill.with_sea(:surge, session.open_minute).revised_at < session.open_minute
+
+  <p class="outlook" class.restart={@would_restart}>
+    if @would_restart {
+      "It would catch people who have already left, so the drill would start again."
+    } else {
+      "In a surge, everything floods ten minutes sooner."
+    }
+  </p>
 }

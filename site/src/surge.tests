@@ -146,6 +146,40 @@ test "a surge that catches nobody who has left leaves the clock alone" {
   expect verdict(tab) == "14,700 have no plan" and tab.texts(css("time, .headcount dd")) == before
 }
 
+const starts_again =
+  "The surge would catch people who have already left, so the drill starts again."
+
+test "the card warns from the minute that a surge would catch someone who has left" {
+  tab = open_with("[]")
+  tab.type("Island", "Marram")
+  go_to(tab, 11)
+  tab.click("Play")
+  if each(false, true) {
+    tab.hover("Storm surge")
+  } else {
+    tab.press_in("Back to the siren", "shift+tab")
+  }
+
+  wait(1s)
+  expect tab.texts(css("time, .outlook"))
+    == ["18:12", "In a surge, everything floods ten minutes sooner."]
+  wait(1s)
+  expect tab.texts(css("time, .outlook"))
+    == ["18:13", "It would catch people who have already left, so the drill would start again."]
+}
+
+test "however a surge comes on that would catch someone who has left, the drill starts again with it on" {
+  tab = open_with(raven_law_open, `[[24, [[14, {"wait_until": 20}]]]]`)
+  way = each("Storm surge", "Undo", "another tab")
+  for _ in 0..2 { tab.click("Storm surge") }
+  go_to(tab, 30)
+  expect not tab.is_visible(starts_again)
+  if way == "another tab" { open_tab("/").click("Storm surge") } else { tab.click(way) }
+  wait(1s)
+  expect tab.is_visible(starts_again) and tab.texts(css("time")) == ["18:00"]
+  expect is_on(tab) and verdict(tab) == "12,130 have no plan"
+}
+
 test "a save from before there were surges opens with it off, as does one that can't be read" {
   tab = open_with(raven_law_open, `[[24, [[14, {"wait_until": 20}]]]]`)
   if each(false, true) {
