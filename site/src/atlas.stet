@@ -7,3 +7,6 @@ pub table Chart | title: Str     | seed: Int {
   marram        | "Marram"       | 31
   curlew        | "Curlew Flats" | 29
 }
+
+// Whether a place's name goes to the east of its homes, since below them it would hide a junction.
+pub fn Chart.puts_name_east(self, name: Str) -> Bool { self == :holmsea and name == "Mussel Row" }

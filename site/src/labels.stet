@@ -20,7 +20,7 @@ view AllLabels() {
   <ul class="labels" aria-label="Places">
     for id, site in session.drill.island.sites key id {
       if site.kind == :junction { continue }
-      <Label place={id} at={stage.viewport.to_screen(anchor(session.drill, id))}>
+      <Label place={id} at={stage.viewport.to_screen(anchor(session.drill, id))} is_flush_left={goes_east(id)}>
         if site.kind == :hilltop {
           <Beds hilltop={id}/>
         } else {
@@ -67,15 +67,19 @@ fn tag_of(neighborhood: Neighborhood) -> Tag {
       high: stage.viewport.to_screen(high + 0.9),
     },
     width: F32(site.name.size * 6 + marks * 13 + 10),
+    goes_east: goes_east(neighborhood.place),
   }
 }
 
-// `at` is the middle of its top edge, on the screen.
-view Label(place: Size, at: Vec2, children: view()) {
+fn goes_east(place: Size) -> Bool { session.chart.puts_name_east(session.drill.island.sites[place].name) }
+
+// `at` is the middle of its top edge on the screen, or else its top left corner.
+view Label(place: Size, at: Vec2, is_flush_left: Bool = false, children: view()) {
   live site = session.drill.island.sites[place]
 
   <li
     class={@site.kind.name}
+    class.flush-left={is_flush_left}
     class.ringed={session.drill.plan.unplanned[place] > 0}
     class.picked-out={session.sheet_home == place}
     style.left="{F64(at.x).round()}px"
@@ -86,15 +90,15 @@ view Label(place: Size, at: Vec2, children: view()) {
   </li>
 }
 
-// A label hangs under the lanterns that its shelter would have if it were full, or under its
-// neighborhood's homes so as not to hide any.
+// A label hangs under the lanterns that its shelter would have if it were full, or under or
+// beside its neighborhood's homes so as not to hide any.
 fn anchor(drill: Drill, place: Size) -> Vec2 {
   (site, beds) = (drill.island.sites[place], drill.plan.network.places[place].beds)
   neighborhood = drill.island.neighborhoods.first_where(one => one.place == place)
     else return site.at + vec2(0, site_art.camp_radius(F32(beds)) + 0.3)
-  var south = site.at.y
-  for home in neighborhood.homes { south = max(south, home.at.y) }
-  vec2(site.at.x, south + 0.9)
+  var southeast = site.at
+  for home in neighborhood.homes { southeast = southeast.max(home.at) }
+  if goes_east(place) { vec2(southeast.x + 0.9, site.at.y) } else { vec2(site.at.x, southeast.y + 0.9) }
 }
 
 view Beds(hilltop: Size) {

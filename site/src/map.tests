@@ -1,6 +1,7 @@
 import shading { vec2 }
 import test_tabs { BrowserTab, css, wait }
 import ./atlas { Chart }
+import ./viewport { Viewport }
 import ./viewer { color_at, first_drill, go_to, look, on_canvas, open_at }
 
 with test_tabs
@@ -101,6 +102,34 @@ test "on a phone, all of each island's names fit on the map, and none covers ano
           down = min(one.y + one.height, other.y + other.height) - max(one.y, other.y)
           expect across <= 0.0 or down <= 0.0
         }
+      }
+    }
+  }
+}
+
+test "on Holmsea, Mussel Row's name is clear of every road, site and home, however long it gets" {
+  set_time_limit(10m)
+  (tab, island) = (open_at(0), first_drill().island)
+  spots = island.roads.flat_map(road => road.points.map(point => point.at))
+    + island.neighborhoods.flat_map(one => one.homes.map(home => home.at))
+  tab.click("Mussel Row")
+  for orders in ["[]", `[[24, [[8, {"wait_until": 50, "only_to": 0}]]]]`] {
+    tab.store(:local, "orders", orders)
+    for (width, height) in [
+      (1920, 1080), (1400, 780), (1200, 600), (768, 1024), (800, 700), (360, 700), (667, 375),
+    ] {
+      tab.resize(width, height)
+      wait(500ms)
+      (map, key) = (tab.bounding_box(css("canvas")), tab.bounding_box(css(".legend.roads")))
+      name = tab.bounding_box(css(".labels .picked-out"))
+      (low, size) = (vec2(F32(name.x), F32(name.y)), vec2(F32(name.width), F32(name.height)))
+      view = Viewport(island, vec2(F32(map.width), F32(map.height)))
+      expect name.x + name.width <= map.width
+      expect name.y >= key.y + key.height or name.x >= key.x + key.width
+
+      // A junction is the widest of these, with a radius of 0.8.
+      for spot in spots.map(at => view.to_screen(at)) {
+        expect (spot - spot.max(low).min(low + size)).length() > view.scale() * 0.8
       }
     }
   }

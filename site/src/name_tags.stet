@@ -15,8 +15,8 @@ fn Patch.area_shared_with(self, other: Patch) -> F32 {
   shared.x * shared.y
 }
 
-// `homes` is the patch that the name is for.
-pub data Tag { homes: Patch, width: F32 }
+// `homes` is the patch that the name is for, and one that `goes_east` of it has no other choice.
+pub data Tag { homes: Patch, width: F32, goes_east: Bool }
 
 // Each name goes below its homes, or else above or beside them, wherever it covers least of
 // `landmarks` and of the earlier names, and least is off the map.
@@ -41,6 +41,7 @@ fn choices(tag: Tag) -> List<Patch> {
   size = vec2(tag.width, tag_height)
   middle = tag.homes.low.mix(tag.homes.high, 0.5)
   away = (tag.homes.high - tag.homes.low + size) / 2
+  if tag.goes_east { return [Patch.around(middle + away * vec2(1, 0.2), size)] }
   steps: List<Vec2> = [
     vec2(0, 1), vec2(0, -1), vec2(-0.4, 1), vec2(0.4, 1), vec2(-0.4, -1), vec2(0.4, -1),
     vec2(-1, 0), vec2(1, 0),
