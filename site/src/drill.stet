@@ -2,7 +2,7 @@
 import shading { Vec2 }
 import ./island { Island }
 import ./layout
-import ./network { LaneId, Minute, Network, PlaceId, high_water }
+import ./network { Lane, LaneId, Minute, Network, PlaceId, high_water }
 import ./orders { Orders }
 import ./plan { Plan }
 import ./planner
@@ -86,11 +86,11 @@ pub fn Drill.revised(self, take works: Works, minute: Minute) -> Drill {
     result.revised_at == minute
   }
 
-  // So a change of orders alone never starts it again.
-  spec are_works_the_same = identical(old works.island, @works.island)
+  // So a change of orders alone never starts it again, and nor does switching the surge off.
+  spec is_no_worse = identical(old works.island, @works.island)
     and identical(old works.all, @works.all)
-    and (old works.sea) == @works.sea
-  claim if are_works_the_same { result.revised_at == minute }
+    and ((old works.sea) == @works.sea or (old works.sea) == :usual)
+  claim if is_no_worse { result.revised_at == minute }
 
   // Otherwise those who have left drive on as they were, and nobody else is sent in the past.
   claim if result.revised_at == minute {
@@ -104,14 +104,14 @@ pub fn Drill.revised(self, take works: Works, minute: Minute) -> Drill {
   }
 
   network = layout.network_of(works)
-  prove if are_works_the_same { differs_only_in_orders(@plan.network, network) } by {
-    orders_change_nothing_else(@works, works)
+  prove if is_no_worse { is_as_good(@plan.network, network) } by {
+    the_network_is_as_good(@works, works)
   }
 
-  prove if are_works_the_same {
+  prove if is_no_worse {
     every group in gone { is_spared(@plan.network, group, network) }
   } by {
-    orders_spare_everyone(@plan, network)
+    everyone_is_spared(@plan, network)
   }
 
   kept = @plan.revised(network, minute) catch _ { return completed(works, Plan(network), 0) }
@@ -135,6 +135,10 @@ pub fn Drill.ordered(self, home: PlaceId, orders: Orders, minute: Minute) -> Dri
 
 // The drill with the surge switched on or off.
 pub fn Drill.with_sea(self, sea: Sea, minute: Minute) -> Drill {
+  claim result.works.sea == sea
+  claim identical(result.works.all, @works.all) and identical(result.works.orders, @works.orders)
+  claim if sea == :usual { result.revised_at == minute }
+
   var works = @works
   works.set_sea(sea)
   @revised(works, minute)

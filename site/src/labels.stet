@@ -20,7 +20,11 @@ view AllLabels() {
   <ul class="labels" aria-label="Places">
     for id, site in session.drill.island.sites key id {
       if site.kind == :junction { continue }
-      <Label place={id} at={stage.viewport.to_screen(anchor(session.drill, id))} is_flush_left={goes_east(id)}>
+      <Label
+        place={id}
+        at={stage.viewport.to_screen(anchor(session.drill, id))}
+        is_flush_left={goes_east(id)}
+      >
         if site.kind == :hilltop {
           <Beds hilltop={id}/>
         } else {
@@ -71,7 +75,9 @@ fn tag_of(neighborhood: Neighborhood) -> Tag {
   }
 }
 
-fn goes_east(place: Size) -> Bool { session.chart.puts_name_east(session.drill.island.sites[place].name) }
+fn goes_east(place: Size) -> Bool {
+  session.chart.puts_name_east(session.drill.island.sites[place].name)
+}
 
 // `at` is the middle of its top edge on the screen, or else its top left corner.
 view Label(place: Size, at: Vec2, is_flush_left: Bool = false, children: view()) {
@@ -98,7 +104,11 @@ fn anchor(drill: Drill, place: Size) -> Vec2 {
     else return site.at + vec2(0, site_art.camp_radius(F32(beds)) + 0.3)
   var southeast = site.at
   for home in neighborhood.homes { southeast = southeast.max(home.at) }
-  if goes_east(place) { vec2(southeast.x + 0.9, site.at.y) } else { vec2(site.at.x, southeast.y + 0.9) }
+  if goes_east(place) {
+    vec2(southeast.x + 0.9, site.at.y)
+  } else {
+    vec2(site.at.x, southeast.y + 0.9)
+  }
 }
 
 view Beds(hilltop: Size) {

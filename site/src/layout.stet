@@ -1,6 +1,6 @@
 // Turns the class's works, and the island that they're on, into the whole numbers that the plan is
 // made of.
-import ./homes { residents_each }
+import ./homes { Home, Neighborhood, residents_each }
 import ./island { Island, standing_shelters }
 import ./network { Dwelling, Lane, Network, Place, PlaceId }
 import ./roads { Road }
@@ -54,6 +54,11 @@ pub fn network_of(works: Works) -> Network {
       and place.orders == works.orders[id]
   }
 
+  // Each home floods when the sea, as it's set, reaches its height.
+  claim every id, place in result.places {
+    are_flooded_by(works.sea, homes_at(works.island.neighborhoods, id), place.homes)
+  }
+
   // No work puts a bed on the low ground.
   claim every id, place in result.places {
     place.beds == 0 or standing_shelters.has(id) or works.island.sites[id].kind == :hilltop
@@ -72,6 +77,21 @@ pub fn network_of(works: Works) -> Network {
 pub spec fn is_signed_by(works: Works, network: Network) -> Bool {
   every id, lane in network.lanes {
     lane.is_reversed == works.all.has(:one_way(id / 2, lane.start))
+  }
+}
+
+pub spec fn homes_at(neighborhoods: [Neighborhood], place: Int) -> [Home] {
+  last = neighborhoods.last() else return []
+  if last.place == place {
+    last.homes
+  } else {
+    homes_at(neighborhoods[..neighborhoods.size - 1], place)
+  }
+}
+
+pub spec fn are_flooded_by(sea: Sea, drawn: [Home], homes: [Dwelling]) -> Bool {
+  homes.size == drawn.size and every k, home in homes {
+    home.residents == residents_each and home.floods_at == sea.floods_at(drawn[k].height)
   }
 }
 
@@ -106,9 +126,16 @@ fn places_of(works: Works) -> List<Place> {
 
 fn bare_places(island: Island, sea: Sea) -> List<Place> {
   claim result.size == island.sites.size and every place in result { place.beds == 0 }
+  claim every id, place in result {
+    are_flooded_by(sea, homes_at(island.neighborhoods, id), place.homes)
+  }
 
   var places = List.filled(island.sites.size, Place {})
-  for neighborhood in island.neighborhoods {
+  for k, neighborhood in island.neighborhoods {
+    invariant every id, place in places {
+      are_flooded_by(sea, homes_at(island.neighborhoods[..k], id), place.homes)
+    }
+
     places[neighborhood.place].homes = neighborhood.homes.map(home => Dwelling {
       residents: residents_each,
       floods_at: sea.floods_at(home.height),

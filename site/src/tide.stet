@@ -24,4 +24,9 @@ pub fn Sea.floods_at(self, height: F32) -> Minute {
   (height / meters_a_minute).to_int_clamped(ahead, high_water + ahead) - ahead
 }
 
+pub proof fn a_surge_floods_ten_minutes_sooner(height: F32) {
+  spec (usual, surge) = (Sea.usual.floods_at(height), Sea.surge.floods_at(height))
+  claim if usual < high_water { surge == max(usual - 10, 0) } else { surge >= high_water - 10 }
+}
+
 expect [-1, 1.02, 30].map(height => Sea.usual.floods_at(F32(height))) == [0, 40, 180]
