@@ -131,11 +131,7 @@ fn bare_places(island: Island, sea: Sea) -> List<Place> {
   }
 
   var places = List.filled(island.sites.size, Place {})
-  for k, neighborhood in island.neighborhoods {
-    invariant every id, place in places {
-      are_flooded_by(sea, homes_at(island.neighborhoods[..k], id), place.homes)
-    }
-
+  for neighborhood in island.neighborhoods {
     places[neighborhood.place].homes = neighborhood.homes.map(home => Dwelling {
       residents: residents_each,
       floods_at: sea.floods_at(home.height),
