@@ -6,6 +6,9 @@ A civics class has three hours to get sixty thousand people off the low ground o
     stet prove    # proves the claims
     stet test     # runs the tests, some of them in Chromium
 
+## An open question
+Should a surge that's sprung part-way through be able to strand people who are on the road? For now it can't, since no group may be on a road that floods before it's across, and so the drill starts again instead. That's the usual result, because the planner uses each road up to its last dry minute. With no works, it happens from 18:01 on Holmsea, Long Ebb and Curlew Flats, and from 18:13 on Marram. To carry on, the rules would have to let those who have left be turned back, rerouted or stranded.
+
 ## What you can do
 - **Open a shelter** by tapping a hilltop, **reverse an inbound lane** by tapping a road, and **draw a causeway** by dragging from one dot to another. You have two shelters, six reversals and five kilometers of causeway, each span rounded up to a hundred meters. Another tap takes a work away.
 - **Open a neighborhood's sheet** by tapping its dot, or its name on the board. The sheet lists the shelters that its people go to, with how many and when they leave, and says why any have no plan. The map picks out their roads. Esc closes it.
@@ -22,7 +25,7 @@ Giving, changing or lifting an order takes effect at once too, and never starts 
 
 In a surge the sea stands a quarter of a meter higher in every minute of the drill, so each home, road and causeway floods ten minutes sooner. High water is still at 21:00, and covers a little ground that otherwise stays dry. The picture, the figures and the order of urgency all go by the sea as it's set, and so do the gains that Suggest, the cards and the sheets count. Suggest never offers to switch it. It may be switched at any minute, takes effect at once, and never changes a work or an order. Going back in time, Undo, Clear, saving and other tabs treat it as they treat works, so each island has its own. An older save opens with it off.
 
-No group is ever on a road that floods before it's across, and nobody leaves a flooded home. So if the higher sea would catch anyone who has already left, whether or not they've got there, switching it on starts the drill again, with the surge on. Otherwise they drive on, as they always do when it's switched off.
+No group is ever on a road that floods before it's across, and nobody leaves a flooded home. So if the higher sea would catch anyone who has already left, whether or not they've got there, switching it on starts the drill again, with the surge on. That goes for Undo and another tab too, and the switch's card warns of it beforehand. Otherwise they drive on, as they always do when it's switched off. Which homes they came from goes by the sea as it's set, so switching it can move a ring to another home in the same neighborhood.
 
 A sheet counts those who have left with the rest. If some have no plan, it gives the first reason that fits: they're told to wait until their cut-off or later, or every shelter that they may go to is fully booked, or else no road with room reaches the free beds in time.
 
@@ -71,6 +74,12 @@ Of the orders (works.stet, layout.stet and drill.stet):
 - Everyone who was still at home at the latest change keeps the orders that stand. Those who had left keep the trips that they had, so an order binds all who were at home when it took effect, for as long as it stands.
 - A change of orders alone never starts the drill again.
 
+Of the surge (tide.stet, works.stet, layout.stet and drill.stet):
+- Whatever floods before high water floods exactly ten minutes sooner in a surge, or at the siren if that's later. Whatever otherwise stays dry floods no sooner than 20:50.
+- The plan is given the island's own homes, each with a hundred people. They and the lanes have the flood times of the sea as it's set, so the rules of every plan hold in a surge, for those who left before it too.
+- Switching it changes no work and no order, and no work or order switches it.
+- Switching it off never starts the drill again.
+
 Of what's worked out for a sheet, for every plan (destinations.stet):
 - Each shelter that the neighborhood's people go to is listed once, with just how many go there, and the first and last minutes in which they leave.
 - There's a reason exactly when some have no plan, and it's the first of the three that fits.
@@ -90,12 +99,14 @@ Outside `planner.complete`, `Plan.book`, `parties.of_place` and the searches, th
 - That the plan refuses nobody who could have had a dry home. Its limit on those who leave after a flood is compared with a slow model that empties the homes minute by minute.
 - That each group is made up of its own share of those who leave in its minute, that its lights set out from their homes, and that the windows go dark as that minute ends.
 - That each of the four islands has sixty thousand residents, and no two roads between the same sites.
-- That no shelter floods, and that the plan is given the homes that are drawn, each with a hundred people and the flood time of its height. The plan's claims don't ask whether a shelter is dry, and take the homes as given.
-- Whatever is worked out from positions and heights: driving times, flood times that match the heights that are drawn, and that a causeway is charged for all of its length. The claims use the code's own measures there.
+- That no shelter floods, even in a surge. The plan's claims don't ask whether a shelter is dry.
+- Whatever is worked out from positions and heights: driving times, flood times that match the heights and the water that are drawn, with the surge on or off, and that a causeway is charged for all of its length. The claims use the code's own measures there.
 - That the page passes the drill the right minute, that it warns of a restart and then announces it, that each island is found as it was left, and that the arrow keys reach every site and road. Saved works name sites and roads by number, so a change to how islands are made would move them.
 - That the page gives the order that was chosen, says beforehand what it would do, and saves, shares, undoes and clears orders with the works. That a saved order that can't be given is the only one left out.
-- That Suggest only gives up when no new work would help, and counts with the orders kept.
-- That each of the four islands can be emptied, by taking every suggestion from the siren. The seeds were picked for that, and a small change to the planner or the adviser can spoil it.
+- That switching a surge on starts the drill again only if it would catch someone who has left. It's compared with a slow model that goes by the heights.
+- That the page saves, shares, undoes and clears the surge with the works, and that the tide's figure, the cards, the sheets and the board go by it.
+- That Suggest only gives up when no new work would help, and counts with the orders kept and the sea as it's set.
+- That each of the four islands can be emptied with no surge, by taking every suggestion from the siren. The seeds were picked for that, and a small change to the planner or the adviser can spoil it.
 - The picture and the page. Tests with a GPU look for the sea, roads, causeways, homes, rings, lights, shelters and a sheet's roads where the plan says that they are, and read the page's figures. They check the rings, the headcount and that a phone's names don't overlap on all four islands, and the rest on Holmsea. That GPU is drawn in software, so the frame rate on a real one hasn't been measured.
 
 ## The code
@@ -110,9 +121,9 @@ It's all in site/src.
 | Joining the two | layout, drill, playhead |
 | Drawing | world, scene, ground, road_art, home_art, site_art, lights, highlight |
 | The page's state and input | session, stage, viewport, pointer, keyboard, aim |
-| The page's views | app, map, labels, name_tags, legend, hint, wording, suggestion, finale, timeline, panel, toolbox, board, sheet, order_forms, order_marks |
+| The page's views | app, map, labels, name_tags, legend, hint, wording, suggestion, finale, timeline, surge, panel, toolbox, board, sheet, order_forms, order_marks |
 
-The page uses Stet's look, icons, data table, gestures, zoom buttons, undo, floating panel, toasts, tooltips and shortcuts. It leaves out five parts that might have fitted:
+The page uses Stet's look, icons, data table, gestures, zoom buttons, undo, floating panel, toasts, tooltips, hover card and shortcuts. It leaves out five parts that might have fitted:
 - extra/zoomable's frame takes every drag to move its picture, and here a drag may be a causeway.
 - widgets/dialog is modal, and so is its Sheet. Neither a neighborhood's sheet nor the result at high water should block the map.
 - widgets/menus has a select, but an order's choices are plain text, for which the browser's own does the job.
