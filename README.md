@@ -75,7 +75,7 @@ Of the orders (works.stet, layout.stet and drill.stet):
 - A change of orders alone never starts the drill again.
 
 Of the surge (tide.stet, works.stet, layout.stet and drill.stet):
-- Whatever floods before high water floods exactly ten minutes sooner in a surge, or at the siren if that's later. Whatever otherwise stays dry floods no sooner than 20:50.
+- Any height that floods before high water floods exactly ten minutes sooner in a surge, or at the siren if that's later. One that otherwise stays dry floods no sooner than 20:50. That a road floods with its lowest point is only tested.
 - The plan is given the island's own homes, each with a hundred people. They and the lanes have the flood times of the sea as it's set, so the rules of every plan hold in a surge, for those who left before it too.
 - Switching it changes no work and no order, and no work or order switches it.
 - Switching it off never starts the drill again.
