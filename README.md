@@ -40,56 +40,60 @@ The planner is greedy, and doesn't find the best possible plan. So a work can le
 Suggest takes whichever helps most of the shelters, the reversals, and the causeways of up to 2.7 km that end at free beds or at people with no plan. It only tries other causeways if none of those helps, so one of them may help more than what it offers. That's by design, since long causeways use up the allowance. Of two works that help as many, it takes the one with fewer people on detours.
 
 ## The rules
-The claims take their meaning from rules.stet, which reads only the network and the groups, and calls none of the code's checks. Keep the two apart.
+The claims about plans take their meaning from rules.stet, which reads only the network and the groups, and calls none of the code's checks. Keep the two apart.
 
 ### Proved
+A group is people who leave one neighborhood in the same minute, by the same route. The proofs take the roads, the driving times and the flood times as they're given. That those match the map is only tested, and so is all that the page shows.
+
 Of every plan, on any network, whatever the planner proposes (plan.stet and census.stet):
 - Every group has an unbroken route, with no waiting, from its home to its shelter.
 - No group is sent along a lane that floods before it's across.
-- Those who leave once a home has flooded never outnumber the people in the higher homes.
+- No more people are booked to leave than the homes that are still dry can send.
 - Nobody drives a lane in reverse unless it's reversed now.
 - No shelter is sent more people than it has beds. Its headcount is just those who have arrived, and by high water that's all who were booked.
-- The people who are booked into a lane in any minute never exceed its capacity. A road is two lanes.
+- No more people enter a lane in any minute than its capacity allows. A road is two lanes.
 - Residents at home, moving and sheltered total the same in every minute. Each resident is in one group, or is counted as having no plan.
 - Two groups never meet head-on, however the lanes are reversed.
 - A booking is accepted exactly when it keeps those rules, follows the lanes' signs and its neighborhood's orders, and enters each lane after the oncoming traffic that's booked there is off it. One that's refused changes nothing.
 
 Of the planner, on any network (planner.stet and routes.stet):
 - A place's cut-off time is exactly the first minute at which all of its homes have flooded, or it has no dry way on empty roads to an open shelter that it may go to.
-- It only proposes what the plan accepts, never sends a group before the minute that it's given or against its orders, and leaves earlier bookings alone.
+- It only proposes what the plan accepts, never sends a group in the past or against its orders, and leaves earlier bookings alone.
 - In each of its two rounds, it books the neighborhoods in the order in which they're cut off, and each of them a minute at a time.
-- When it's done, nobody who has no plan could still be booked within their orders, at that minute or later, by any route that passes no place twice. That's beside the bookings that it made, and other bookings might have saved more.
+- When it's done, the road space and beds that are left can't take anyone who has no plan, within their orders, by any route that passes no place twice. A different plan might still have saved more.
 - It always ends, and doesn't panic unless it runs out of stack or memory. The search for a detour recurses once for each place on a route.
 
 Of the class's works (works.stet, layout.stet and drill.stet):
 - The works that stand at any one time are within the allowances. Every lane that anyone in the plan drives in reverse is one of the reversals that stand now, so a plan never uses more than six.
-- The class's shelters are on hilltops that have no standing one, a one-way road leads to just one of its own ends, and a causeway joins two sites that nothing else does.
-- A new work is accepted exactly when it keeps those rules, and taking one away removes just that one. Causeways are measured on the island, and no caller gives a length.
-- A drill's plan is always for the works that it has now. Each lane has its road's capacity, driving time and flood time. A lane is signed as reversed exactly when a work says so, and the beds are just those of the two standing shelters and the opened ones.
-- After a change, the groups that have left keep their people, roads, directions and times, and nobody else leaves in the past. Or else the drill starts again, which it never does if their homes, shelters and roads are all as good as they were, and their reversals still stand. A lane is known by its ends, so that assumes that no lane whose number shifts has the same ends as another.
+- A new work is accepted exactly when the class can afford it and it passes the check of where a work may go. Taking one away removes just that one.
+- That check lets a shelter open only on a spare hilltop, a one-way road lead to just one of its own ends, and a causeway join only two sites that nothing else does. It's proved that the class's shelters are on hilltops and that no road is one-way both ways. The rest of the check is only tested.
+- A drill's plan is always for the shelters and reversals that stand now. A lane is reversed exactly when a work says so, and the beds are just those of the two standing shelters and the opened ones.
+- Each lane has its road's capacity, driving time and flood time. That the roads are just the island's own and the causeways that stand is only tested.
+- A change either starts the drill again, or lets those who have left keep their trips and sends nobody else in the past. Those still at home are planned afresh, so their plans may change even if the change doesn't concern them.
+- The drill never starts again if those who have left still have their reversals, and homes, shelters and roads that are as good as they were. That assumes that no two roads join the same sites.
 
 Of the orders (works.stet, layout.stet and drill.stet):
 - Orders are accepted exactly when they're for a neighborhood, any wait is until 18:01 to 20:59, and any shelter is open. Giving them changes no work, and no other neighborhood's orders.
 - Closing a shelter lifts just the orders to go there. No other work changes an order.
-- Everyone who was still at home at the latest change keeps the orders that stand. Those who had left keep the trips that they had, so an order binds all who were at home when it took effect, for as long as it stands.
+- For as long as an order stands, it binds everyone who was still at home when it took effect.
 - A change of orders alone never starts the drill again.
 
 Of the surge (tide.stet, works.stet, layout.stet and drill.stet):
 - Any height that floods before high water floods exactly ten minutes sooner in a surge, or at the siren if that's later. One that otherwise stays dry floods no sooner than 20:50. That a road floods with its lowest point is only tested.
-- The plan is given the island's own homes, each with a hundred people. They and the lanes have the flood times of the sea as it's set, so the rules of every plan hold in a surge, for those who left before it too.
+- The plan is given the island's own homes, each with a hundred people. The homes and the lanes flood by the sea as it's set. So the rules of every plan hold in a surge, even for those who left before it was switched on.
 - Switching it changes no work and no order, and no work or order switches it.
 - Switching it off never starts the drill again.
 
 Of what's worked out for a sheet, for every plan (destinations.stet):
 - Each shelter that the neighborhood's people go to is listed once, with just how many go there, and the first and last minutes in which they leave.
-- There's a reason exactly when some have no plan, and it's the first of the three that fits.
+- There's a reason exactly when some have no plan, and it's the first of the three that fits. The last, that no road has room in time, is given whenever the other two don't fit.
 
 Of the homes and their rings, for every plan (parties.stet and home_art.stet):
 - Nobody leaves a home once it has flooded. Everyone who leaves in a minute is found a home that's dry in it, and no home sends more people than it has.
 - They come from the lowest home that's dry and still has people, by when they leave.
 - A home is marked for a ring exactly when some of its own people have no plan. Any other counts as emptied in the minute when the last of them leave.
 
-Outside `planner.complete`, `Plan.book`, `parties.of_place` and the searches, the proofs are about calls that return, and don't rule out a panic. Many rely on what Stet's own library claims of itself.
+A panic is only ruled out in the planner and its searches, in booking a group, and in finding each group's homes. Many of the proofs rely on what Stet's own library claims of itself.
 
 ### Checked at run time
 - A network's lanes end at real places, and a place's homes are listed in the order in which they flood. Only a bug could break either, and it would panic.
