@@ -132,6 +132,42 @@ test "an order leaves the clock alone, and takes effect sooner when that goes ba
   expect tab.texts(css(".reason b")) == ["4,460 have no plan."] and chosen(tab) == ["30", ""]
 }
 
+test "a wait that's over changes nobody's plan, and its sheet says so" {
+  (island, minute, name, left_out) = each(
+    ("Holmsea", 27, "Netherwick", "14,470"),
+    ("Curlew Flats", 10, "Reedham", "16,600"),
+    ("Marram", 16, "Reedham", "12,000"),
+  )
+  tab = open_with(`[[29, [{"one_way": [21, 22]}]]]`)
+  tab.type("Island", island)
+  go_to(tab, minute)
+  board = tab.texts(css(".board tbody tr"))
+  expect verdict(tab) == "{left_out} have no plan"
+  tab.click(name)
+  tab.type("Wait until", "18:01")
+  expect tab.texts(css(".order-form p")) == ["It wouldn't change how many have a plan."]
+  for (button, until) in [("Give the wait", "1"), ("Undo", "")] {
+    tab.click(button)
+    expect tab.value("Wait until") == until and verdict(tab) == "{left_out} have no plan"
+    expect tab.texts(css(".board tbody tr")) == board
+  }
+
+  if island == "Marram" {
+    expect board.any(row => row.starts_with("Withy Cross ") and row.ends_with(" 970"))
+    expect board.any(row => row.starts_with("Mussel Row ") and row.ends_with(" 4,950"))
+  }
+}
+
+test "a wait that's over binds again once the clock goes back before it" {
+  tab = open_with("[]")
+  go_to(tab, 35)
+  give_wait(tab, "Samphire", "18:30")
+  go_to(tab, 30)
+  expect verdict(tab) == "14,470 have no plan"
+  go_to(tab, 10)
+  expect tab.texts(css(".reason b")) == ["2,960 have no plan."]
+}
+
 test "a saved order to a shelter that isn't open is left out" {
   tab = open_with("[]", `[[24, [[14, {"wait_until": 20}], [8, {"only_to": 5}]]]]`)
   tab.click("Dunlin")

@@ -8,6 +8,7 @@ import ./orders { Orders }
 
 // Some of Holmsea's sites.
 pub const beacon_hill = 0
+pub const kestrel_tor = 1
 pub const gorse_knoll = 3
 pub const raven_law = 5
 pub const samphire = 6

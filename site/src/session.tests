@@ -3,6 +3,7 @@ import shading { Vec2 }
 import test_tabs { BrowserTab, css, open_tab, wait }
 import ./atlas { Chart }
 import ./island { Island }
+import ./samples { kestrel_tor, raven_law }
 import ./viewer {
   first_drill, go_to, open_at, open_with, point_at, press_on, raven_law_open, verdict,
 }
@@ -133,6 +134,35 @@ test "a reversal that comes and goes while the clock stands still leaves the dri
   }
 
   expect tab.texts(css(".headcount dd")) == before
+}
+
+test "part-way through a drill, Undo brings back the plan that was there" {
+  set_time_limit(5m)
+  (tab, sites) = (open_at(27), first_drill().island.sites)
+  board = tab.texts(css(".board tbody tr"))
+  expect board.has("Tern Quay 19:17 1,030")
+  for opened in 1..=2 {
+    for hilltop in [raven_law, kestrel_tor][..opened] { press_on(tab, sites[hilltop].at) }
+    expect tab.texts(css(".tools .shelter data")) == ["{2 - opened} left"]
+    for _ in 0..opened { tab.click("Undo") }
+    expect tab.texts(css("time, .verdict")) == ["18:27", "14,470 have no plan"]
+    expect tab.texts(css(".board tbody tr")) == board
+  }
+}
+
+test "a change and its Undo leave another tab's plan as it was too" {
+  one = open_with("[]")
+  other = open_tab("/")
+  other.click("Pause")
+  for tab in [one, other] { go_to(tab, 27) }
+  one.click("Samphire")
+  one.type("Wait until", "18:40")
+  one.click("Give the wait")
+  wait(100ms)
+  expect verdict(other) != "14,470 have no plan"
+  one.click("Undo")
+  wait(100ms)
+  for tab in [one, other] { expect verdict(tab) == "14,470 have no plan" }
 }
 
 test "a save from before there were orders opens with none" {
