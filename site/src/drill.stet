@@ -103,6 +103,11 @@ pub fn Drill.revised(self, take works: Works, minute: Minute) -> Drill {
     }
   }
 
+  // A wait that's over binds nobody, so giving, changing or lifting one changes nobody's plan.
+  claim if minute >= @revised_at and bind_alike(@works, old works, minute) {
+    result.plan.groups == @plan.groups
+  }
+
   network = layout.network_of(works)
   prove if is_no_worse { is_as_good(@plan.network, network) } by {
     the_network_is_as_good(@works, works)
@@ -117,6 +122,19 @@ pub fn Drill.revised(self, take works: Works, minute: Minute) -> Drill {
   kept = @plan.revised(network, minute) catch _ { return completed(works, Plan(network), 0) }
 
   completed(works, kept, minute)
+}
+
+// Whether the two have the same works and sea, and allow the same to anyone who's at home at
+// `minute`.
+spec fn bind_alike(one: Works, other: Works, minute: Int) -> Bool {
+  identical(one.island, other.island)
+    and identical(one.all, other.all)
+    and one.sea == other.sea
+    and every home, orders in one.orders {
+      orders.only_to == other.orders[home].only_to and every later in minute..=high_water {
+        rules.is_in_time(orders, later) == rules.is_in_time(other.orders[home], later)
+      }
+    }
 }
 
 // The drill with this work added or taken away. It fails with an Objection.

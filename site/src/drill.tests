@@ -1,4 +1,4 @@
-import random
+import random { Rng }
 import ./atlas { Chart }
 import ./census
 import ./doorsteps
@@ -236,4 +236,61 @@ test "switching the surge starts the drill again just if it would catch someone 
 test "a surge that's switched off at the siren leaves the plan as it was" {
   drill = Drill(Island(each_seed()))
   expect drill.with_sea(:surge, 0).with_sea(:usual, 0).plan.groups == drill.plan.groups
+}
+
+// A work, an order, the surge or Clear. The class may not be able to afford it.
+fn some_change(drill: Drill, edit rng: Rng) -> Works {
+  var works = drill.works
+  (home, orders) = random_orders(drill, edit rng)
+  match rng.below(12) {
+    0 => works = Works(drill.island)
+    1 => works.set_sea(if works.sea == :usual { :surge } else { :usual })
+    2 | 3 | 4 => works.give(home, orders)
+    5 => works.toggle(:shelter(4 + rng.below(2)))
+    6 | 7 => works.toggle(some_causeway(drill, home))
+    8 if not works.all.is_empty() => works.toggle(copy works.all[rng.below(works.all.size)])
+    else => works.toggle(drill.work_on_road(rng.below(drill.roads.size)))
+  }
+
+  works
+}
+
+// The works pile up from one minute to the next, and the clock goes both ways.
+test "however changes and Undos are mixed in one minute, each Undo brings back the very plan" {
+  set_time_limit(5m)
+  var drill = Drill(Island(each_seed())), rng = random.new(4), minute = 0
+  for _ in 0..12 {
+    minute = (minute + rng.below(16) - 4).clamp(0, high_water)
+    if minute < drill.revised_at { drill = drill.revised(drill.works, minute) }
+    var history = List<Drill>()
+    for _ in 0..8 {
+      if rng.below(2) == 0 and history.pop() is some(was) {
+        drill = drill.revised(was.works, minute)
+        expect drill.revised_at == minute and drill.plan.groups == was.plan.groups
+        continue
+      }
+
+      changed = drill.revised(some_change(drill, edit rng) catch _ { continue }, minute)
+      if changed.revised_at == minute { history.push(replace(edit drill, changed)) }
+    }
+  }
+}
+
+test "giving, changing or lifting a wait that's over changes nobody's plan, until the clock goes back before it" {
+  set_time_limit(5m)
+  var drill = Drill(Island(each_seed())), rng = random.new(5)
+  for minute in 3..60 by 4 {
+    works = some_change(drill, edit rng) catch _ { continue }
+    drill = drill.revised(works, minute - 3)
+    (home, _) = random_orders(drill, edit rng)
+    orders = drill.works.orders[home]
+    over_at = max(minute - rng.below(3), orders.wait_until else 0)
+    for until in [some(1), some(over_at), none] {
+      waiting = drill.ordered(home, Orders { ..orders, wait_until: until }, over_at + 2)
+      expect waiting.plan.groups == drill.plan.groups
+      expect waiting.revised(waiting.works, over_at).plan.groups == drill.plan.groups
+      expect waiting.revised(waiting.works, 0).plan.groups
+        == Drill.of_works(waiting.works).plan.groups
+    }
+  }
 }
