@@ -23,6 +23,10 @@ A work takes effect at once, for those who are still at home. Works are kept whe
 
 Giving, changing or lifting an order takes effect at once too, and never starts the drill again. Those who have left drive on. Those who wait may leave in the minute that's ordered, or later. Those who are sent to one shelter may drive past others, but never end there, even if theirs is full. Going back in time, Undo, Clear, saving and other tabs treat orders as they treat works, and a saved order that can't be given is left out. Closing a shelter lifts the orders to go there and leaves any waits, and one Undo brings back both. Suggest offers only works, and it and the cards count gains with the orders kept.
 
+A change and its Undo in the same minute leave everyone's plan as it was, unless the drill started again. That goes for several changes and their Undos, for a second tap on a work, and for other tabs. A wait that's over binds nobody, so giving, changing or lifting one changes nobody's plan, until the clock goes back before it.
+
+Any other change plans afresh for those who are still at home, and once some have left, the planner may not repeat its earlier choices. So part-way through a drill, **a work that nobody uses can still move the figure,** either way, and so can an order that everyone was keeping anyway. The cards, the sheets and Suggest count that in. On Holmsea at 18:27, nobody would use a reversal between Dunlin and Osier End, but it leaves 30 fewer with a plan. It's uncommon, and the most that's been seen is 250 people, but no bound is proved. To judge a small gain, try it at the siren.
+
 In a surge the sea stands a quarter of a meter higher in every minute of the drill, so each home, road and causeway floods ten minutes sooner. High water is still at 21:00, and covers a little ground that otherwise stays dry. The picture, the figures and the order of urgency all go by the sea as it's set, and so do the gains that Suggest, the cards and the sheets count. Suggest never offers to switch it. It may be switched at any minute, takes effect at once, and never changes a work or an order. Going back in time, Undo, Clear, saving and other tabs treat it as they treat works, so each island has its own. An older save opens with it off.
 
 No group is ever on a road that floods before it's across, and nobody leaves a flooded home. So if the higher sea would catch anyone who has already left, whether or not they've got there, switching it on starts the drill again, with the surge on. That goes for Undo and another tab too, and the switch's card warns of it beforehand. Otherwise they drive on, as they always do when it's switched off. Which homes they came from goes by the sea as it's set, so switching it can move a ring to another home in the same neighborhood.
@@ -63,13 +67,14 @@ Of the planner, on any network (planner.stet and routes.stet):
 - When it's done, the road space and beds that are left can't take anyone who has no plan, within their orders, by any route that passes no place twice. A different plan might still have saved more.
 - It always ends, and doesn't panic unless it runs out of stack or memory. The search for a detour recurses once for each place on a route.
 
-Of the class's works (works.stet, layout.stet and drill.stet):
+Of the class's works (works.stet, layout.stet, draft.stet and drill.stet):
 - The works that stand at any one time are within the allowances. Every lane that anyone in the plan drives in reverse is one of the reversals that stand now, so a plan never uses more than six.
 - A new work is accepted exactly when the class can afford it and it passes the check of where a work may go. Taking one away removes just that one.
 - That check lets a shelter open only on a spare hilltop, a one-way road lead to just one of its own ends, and a causeway join only two sites that nothing else does. It's proved that the class's shelters are on hilltops and that no road is one-way both ways. The rest of the check is only tested.
 - A drill's plan is always for the shelters and reversals that stand now. A lane is reversed exactly when a work says so, and the beds are just those of the two standing shelters and the opened ones.
 - Each lane has its road's capacity, driving time and flood time. That the roads are just the island's own and the causeways that stand is only tested.
-- A change either starts the drill again, or lets those who have left keep their trips and sends nobody else in the past. Those still at home are planned afresh, so their plans may change even if the change doesn't concern them.
+- A change either starts the drill again, or lets those who have left keep their trips and sends nobody else in the past. The plans of those still at home may change even if the change doesn't concern them.
+- Going back to the works, orders and sea from before a minute's first change, straight after it and in that minute, brings back the very plan, unless either step starts the drill again. That assumes that no two roads join the same sites.
 - The drill never starts again if those who have left still have their reversals, and homes, shelters and roads that are as good as they were. That assumes that no two roads join the same sites.
 
 Of the orders (works.stet, layout.stet and drill.stet):
@@ -77,6 +82,7 @@ Of the orders (works.stet, layout.stet and drill.stet):
 - Closing a shelter lifts just the orders to go there. No other work changes an order.
 - For as long as an order stands, it binds everyone who was still at home when it took effect.
 - A change of orders alone never starts the drill again.
+- Giving, changing or lifting waits that are over changes nobody's plan.
 
 Of the surge (tide.stet, works.stet, layout.stet and drill.stet):
 - Any height that floods before high water floods exactly ten minutes sooner in a surge, or at the siren if that's later. One that otherwise stays dry floods no sooner than 20:50. That a road floods with its lowest point is only tested.
@@ -106,6 +112,7 @@ A panic is only ruled out in the planner and its searches, in booking a group, a
 - That no shelter floods, even in a surge. The plan's claims don't ask whether a shelter is dry.
 - Whatever is worked out from positions and heights: driving times, flood times that match the heights and the water that are drawn, with the surge on or off, and that a causeway is charged for all of its length. The claims use the code's own measures there.
 - That the page passes the drill the right minute, that it warns of a restart and then announces it, that each island is found as it was left, and that the arrow keys reach every site and road. Saved works name sites and roads by number, so a change to how islands are made would move them.
+- That Undo is as exact after several changes in one minute, or at the siren, and that it never starts the drill again in the minute of its change.
 - That the page gives the order that was chosen, says beforehand what it would do, and saves, shares, undoes and clears orders with the works. That a saved order that can't be given is the only one left out.
 - That switching a surge on starts the drill again only if it would catch someone who has left. It's compared with a slow model that goes by the heights.
 - That the page saves, shares, undoes and clears the surge with the works, and that the tide's figure, the cards, the sheets and the board go by it.
@@ -120,7 +127,7 @@ It's all in site/src.
 |-|-|
 | What the claims mean, and their lemmas | rules, proofs/ |
 | The rules | network, timetable, plan, parties, census, works, orders |
-| Planning | routes, planner, adviser, departures, destinations |
+| Planning | routes, planner, draft, adviser, departures, destinations |
 | The island | terrain, tide, sites, roads, homes, island, atlas |
 | Joining the two | layout, drill, playhead |
 | Drawing | world, scene, ground, road_art, home_art, site_art, lights, highlight |

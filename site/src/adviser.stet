@@ -41,7 +41,7 @@ pub fn Search.try_next(edit self, drill: Drill) -> Bool {
   work = @untried.pop() else return false
   changed = drill.toggled(work, @minute) catch _ { return true }
   gain = drill.without_a_plan() - changed.without_a_plan()
-  advice = Advice { work, gain, on_detours: changed.on_detours }
+  advice = Advice { work, gain, on_detours: changed.on_detours() }
   if advice.beats(@best) { @best = advice }
   true
 }

@@ -1,14 +1,14 @@
 // One run of the evacuation: an island, what the class has done to it, and the plan that results.
 import shading { Vec2 }
+import ./draft { Draft }
 import ./island { Island }
 import ./layout
 import ./network { Lane, LaneId, Minute, Network, PlaceId, high_water }
 import ./orders { Orders }
 import ./plan { Plan }
-import ./planner
 import ./roads { Road }
 import ./rules {
-  departure, end_of, gone_before, is_same_trip, is_spared, is_stuck, follows_its_orders,
+  bind_alike, departure, end_of, gone_before, is_same_trip, is_spared, is_stuck, follows_its_orders,
 }
 import ./tide { Sea }
 import ./works { Work, Works }
@@ -16,15 +16,19 @@ import ./works { Work, Works }
 part proofs/drill
 
 // `roads` includes the causeways. Groups that leave before `revised_at` were booked before the
-// latest change, and `on_detours` is how many people have been booked on a detour since.
+// latest change. The plan's bookings are those of `draft`, and `replaced` is the draft that stood
+// when the minute in which that one was made began.
 pub type Drill {
   pub readonly island: Frozen<Island>,
   pub readonly works: Works,
   pub readonly roads: List<Road>,
   pub readonly plan: Plan,
   pub readonly revised_at: Minute,
-  pub readonly on_detours: Int,
+  draft: Frozen<Draft>,
+  replaced: Frozen<Draft>,
 }
+  claim @plan.groups == @draft.plan.groups
+  claim @draft.from <= @revised_at and bind_alike(@draft.plan.network, @plan.network, @revised_at)
   // The plan and the roads that are drawn are those of the works that the class has now.
   claim identical(@island, @works.island) and identical(@roads, layout.roads_of(@works))
   claim layout.network_of(@works) returns _
@@ -52,30 +56,38 @@ pub fn Drill.new(take island: Island) -> Drill { Drill.of_works(Works(Frozen.of(
 
 // A drill in which these works stand from the siren.
 pub fn Drill.of_works(take works: Works) -> Drill {
-  completed(works, Plan(layout.network_of(works)), 0)
+  network = layout.network_of(works)
+  draft = Frozen.of(Draft(Plan(network), 0))
+  following(draft, draft, works, network, 0)
 }
 
-fn completed(take works: Works, take plan: Plan, from: Minute) -> Drill {
+fn following(
+  take draft: Frozen<Draft>,
+  take replaced: Frozen<Draft>,
+  take works: Works,
+  take network: Network,
+  minute: Minute,
+) -> Drill {
   proved require layout.network_of(works) returns _
-  proved require plan.network == layout.network_of(works), layout.is_signed_by(works, plan.network)
-  proved require plan.network.places.size == works.orders.size
-    and every id, place in plan.network.places { place.orders == works.orders[id] }
-  proved require every group in plan.groups { departure(group) < from }
+  proved require network == layout.network_of(works), layout.is_signed_by(works, network)
+  proved require network.places.size == works.orders.size
+    and every id, place in network.places { place.orders == works.orders[id] }
+  proved require draft.from <= minute and bind_alike(draft.plan.network, network, minute)
 
-  first_detour = planner.complete(edit plan, from)
-  on_detours = plan.groups[first_detour..].sum(group => group.people)
   Drill {
     island: works.island,
     roads: layout.roads_of(works),
     works,
-    plan,
-    revised_at: from,
-    on_detours,
+    plan: draft.value.plan_for(network, minute),
+    revised_at: minute,
+    draft,
+    replaced,
   }
 }
 
-// Plans afresh for everyone who's still at home at `minute`. If those who have left depend on
-// something that's been taken away, the drill starts again, and its `revised_at` is 0.
+// Plans afresh for everyone who's still at home at `minute`, unless the change binds nobody, or
+// puts things back as they were when the minute began. If those who have left depend on something
+// that's been taken away, the drill starts again, and its `revised_at` is 0.
 pub fn Drill.revised(self, take works: Works, minute: Minute) -> Drill {
   spec gone = gone_before(@plan.groups, minute)
   claim identical(result.works, old works)
@@ -93,22 +105,32 @@ pub fn Drill.revised(self, take works: Works, minute: Minute) -> Drill {
   claim if is_no_worse { result.revised_at == minute }
 
   // Otherwise those who have left drive on as they were, and nobody else is sent in the past.
+  spec still_gone = gone_before(result.plan.groups, minute)
   claim if result.revised_at == minute {
-    result.plan.groups.size >= gone.size and every k, group in result.plan.groups {
-      if k < gone.size {
-        is_same_trip(@plan.network, gone[k], result.plan.network, group)
-      } else {
-        departure(group) >= minute
-      }
+    still_gone.size == gone.size and every k, group in gone {
+      is_same_trip(@plan.network, group, result.plan.network, still_gone[k])
     }
   }
 
   // A wait that's over binds nobody, so giving, changing or lifting one changes nobody's plan.
-  claim if minute >= @revised_at and bind_alike(@works, old works, minute) {
+  claim if minute >= @revised_at and differ_in_past_waits(@works, old works, minute) {
     result.plan.groups == @plan.groups
   }
 
+  // This is what `undo_brings_back_the_plan` needs.
+  claim if result.revised_at == minute and minute > 0 { chooses_its_draft(self, result, minute) }
+
   network = layout.network_of(works)
+  prove if differ_in_past_waits(@works, works, minute) {
+    bind_alike(@plan.network, network, minute)
+  } by {
+    past_waits_bind_alike(@works, works, minute)
+  }
+
+  if @draft.value.serves(network, minute) {
+    return following(@draft, @replaced, works, network, minute)
+  }
+
   prove if is_no_worse { is_as_good(@plan.network, network) } by {
     the_network_is_as_good(@works, works)
   }
@@ -119,22 +141,43 @@ pub fn Drill.revised(self, take works: Works, minute: Minute) -> Drill {
     everyone_is_spared(@plan, network)
   }
 
-  kept = @plan.revised(network, minute) catch _ { return completed(works, Plan(network), 0) }
+  kept = @plan.revised(network, minute) catch _ { return Drill.of_works(works) }
 
-  completed(works, kept, minute)
+  // Only the draft from before this minute has to be kept. One that was made in this minute comes
+  // out the same again, since the same groups have left.
+  replaced = if @draft.from == minute { @replaced } else { @draft }
+  is_undone = replaced.value.serves(network, minute)
+    and replaced.plan.groups.filter(group => group.leaves_at() < minute) == kept.groups
+  draft = if is_undone { replaced } else { Frozen.of(Draft(kept, minute)) }
+  following(draft, replaced, works, network, minute)
 }
 
-// Whether the two have the same works and sea, and allow the same to anyone who's at home at
-// `minute`.
-spec fn bind_alike(one: Works, other: Works, minute: Int) -> Bool {
+spec fn differ_in_past_waits(one: Works, other: Works, minute: Int) -> Bool {
   identical(one.island, other.island)
     and identical(one.all, other.all)
     and one.sea == other.sea
-    and every home, orders in one.orders {
-      orders.only_to == other.orders[home].only_to and every later in minute..=high_water {
-        rules.is_in_time(orders, later) == rules.is_in_time(other.orders[home], later)
-      }
+    and every home, orders in one.orders { rules.are_alike(orders, other.orders[home], minute) }
+}
+
+// Undoing a minute's first change brings back the very plan, unless the drill starts again.
+pub proof fn undo_brings_back_the_plan(drill: Drill, works: Works, minute: Minute) {
+  require drill.revised_at < minute
+  require every id in 0..drill.plan.network.lanes.size { rules.has_no_twin(drill.plan.network, id) }
+
+  claim if drill.revised(works, minute) returns changed
+      and changed.revised(drill.works, minute) returns undone {
+    if changed.revised_at == minute and undone.revised_at == minute {
+      undone.plan.groups == drill.plan.groups
     }
+  }
+
+  if drill.revised(works, minute) returns changed
+      and changed.revised(drill.works, minute) returns undone {
+    if changed.revised_at == minute and undone.revised_at == minute {
+      prove undone.plan.network == drill.plan.network
+      there_and_back(drill.plan, changed.plan, undone.plan, minute)
+    }
+  }
 }
 
 // The drill with this work added or taken away. It fails with an Objection.
@@ -163,6 +206,9 @@ pub fn Drill.with_sea(self, sea: Sea, minute: Minute) -> Drill {
 }
 
 pub fn Drill.without_a_plan(self) -> Int { @plan.unplanned.sum() }
+
+// How many people the planner booked on a detour, when it last planned.
+pub fn Drill.on_detours(self) -> Int { @draft.on_detours }
 
 // What a tap on a road does. It takes down a causeway, and puts a one-way road back as it was. Any
 // other road becomes one-way in its busier direction, or uphill if neither is busier.

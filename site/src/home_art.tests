@@ -42,7 +42,7 @@ test "every home that has a plan is empty before the water reaches it" {
 
 test "homes go dark as their people leave, lowest first, though detours are booked last" {
   drill = Drill(Island(24))
-  expect drill.on_detours > 0
+  expect drill.on_detours() > 0
   for neighborhood in drill.island.neighborhoods {
     groups = drill.plan.groups.filter(group => group.home == neighborhood.place)
     homes = roofs_in(neighborhood, drill.plan)

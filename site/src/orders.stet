@@ -17,3 +17,8 @@ pub fn Orders.is_empty(self) -> Bool { @wait_until is none and @only_to is none 
 pub fn Orders.may_leave_in(self, minute: Int) -> Bool { minute >= (@wait_until else minute) }
 
 pub fn Orders.may_end_at(self, shelter: Int) -> Bool { shelter == (@only_to else shelter) }
+
+// A wait that's over binds nobody who's still at home.
+pub fn Orders.in_force_at(self, minute: Int) -> Orders {
+  if @may_leave_in(minute) { Orders { only_to: @only_to } } else { self }
+}

@@ -247,6 +247,14 @@ fn take_from_first(edit counts: List<Size>, how_many: Size, people: Size) {
   for k in 0..how_many { counts[k] -= people }
 }
 
+// The same bookings under other orders, which only bind those that are made from now on.
+pub fn Plan.with_orders_of(self, take network: Network) -> Plan {
+  proved require rules.differ_only_in_orders(@network, network)
+  claim result.network == old network and result.groups == @groups
+
+  Plan { ..self, network }
+}
+
 // A plan for a changed network, with just the groups that left home before `minute`. It fails if
 // the change takes away something that one of them needs.
 pub fn Plan.revised(self, take network: Network, minute: Minute) -> Plan {

@@ -70,6 +70,26 @@ pub spec fn follows_its_orders(network: Network, group: Group) -> Bool {
     and is_allowed(network.places[group.home].orders.only_to, group.shelter)
 }
 
+pub spec fn differ_only_in_orders(one: Network, other: Network) -> Bool {
+  one.lanes == other.lanes
+    and one.places.size == other.places.size
+    and every id, place in one.places {
+      place.homes == other.places[id].homes and place.beds == other.places[id].beds
+    }
+}
+
+// Whether the two are the same, apart from waits that are over by `minute`.
+pub spec fn are_alike(one: Orders, other: Orders, minute: Int) -> Bool {
+  one.only_to == other.only_to
+    and (one.wait_until == other.wait_until
+      or (is_in_time(one, minute) and is_in_time(other, minute)))
+}
+
+pub spec fn bind_alike(one: Network, other: Network, minute: Int) -> Bool {
+  differ_only_in_orders(one, other)
+    and every id, place in one.places { are_alike(place.orders, other.places[id].orders, minute) }
+}
+
 // ## Homes
 
 pub spec fn residents_of(place: Place) -> Int { place.homes.sum(home => home.residents) }

@@ -1,4 +1,5 @@
-// Why a change of orders, or a lower sea, takes nothing from those who have left.
+// Why a change of orders, or a lower sea, takes nothing from those who have left, and why Undo and
+// a wait that's over leave a plan as it was.
 part of drill
 
 // The two differ only in their orders, and in that things may flood later in `after`.
@@ -32,4 +33,57 @@ proof fn everyone_is_spared(plan: Plan, after: Network) {
   claim if is_as_good(plan.network, after) {
     every group in plan.groups { is_spared(plan.network, group, after) }
   }
+}
+
+proof fn past_waits_bind_alike(one: Works, other: Works, minute: Minute) {
+  require differ_in_past_waits(one, other, minute)
+  require layout.network_of(one) returns _, layout.network_of(other) returns _
+
+  spec (was, now) = (layout.network_of(one), layout.network_of(other))
+  claim bind_alike(was, now, minute)
+
+  prove identical(layout.roads_of(one), layout.roads_of(other))
+  prove every id, lane in was.lanes { lane == now.lanes[id] }
+  prove rules.differ_only_in_orders(was, now)
+}
+
+spec fn serves(draft: Draft, network: Network, minute: Int) -> Bool {
+  draft.from <= minute and bind_alike(draft.plan.network, network, minute)
+}
+
+spec fn chooses_its_draft(before: Drill, after: Drill, minute: Int) -> Bool {
+  if serves(before.draft.value, after.plan.network, minute) {
+    identical(after.draft, before.draft)
+  } else if before.draft.from != minute {
+    after.draft.from == minute and identical(after.replaced, before.draft)
+  } else if serves(before.replaced.value, after.plan.network, minute)
+      and gone_before(before.replaced.plan.groups, minute)
+        == gone_before(after.plan.groups, minute) {
+    after.plan.groups == before.replaced.plan.groups
+  } else {
+    true
+  }
+}
+
+// Lanes are known by their ends, so trips that are moved to another network and back are unchanged.
+proof fn there_and_back(was: Plan, now: Plan, again: Plan, minute: Int) {
+  spec (first, moved, back) = (
+    gone_before(was.groups, minute),
+    gone_before(now.groups, minute),
+    gone_before(again.groups, minute),
+  )
+
+  require again.network == was.network
+  require every id in 0..was.network.lanes.size { rules.has_no_twin(was.network, id) }
+  require moved.size == first.size, back.size == first.size
+  require every k, group in first { is_same_trip(was.network, group, now.network, moved[k]) }
+  require every k, group in moved { is_same_trip(now.network, group, again.network, back[k]) }
+
+  claim back == first
+
+  prove every k, group in first {
+    every j, leg in group.legs { back[k].legs[j] == leg }
+  }
+
+  prove every k, group in first { back[k] == group }
 }
