@@ -20,6 +20,20 @@ test "a suggestion is marked on the map, and does what it says" {
   expect not tab.is_visible("Do it")
 }
 
+test "a double click on a suggestion's button does its job, and nothing to the road under it" {
+  set_time_limit(5m)
+  (button, left_out, shelters) = each(("Do it", "8,700", 1), ("Not now", "12,300", 2))
+  tab = open_at(0)
+  tab.type("Island", "Long Ebb")
+  tab.click("Suggest")
+  expect becomes_true(60s, () => tab.is_visible("Do it"))
+  tab.double_click(button)
+  expect tab.texts(css(".verdict, .tools data"))
+    == ["{left_out} have no plan", "{shelters} left", "6 left", "5.0 km left"]
+  expect not tab.is_visible(button)
+  expect tab.texts(css(".labels .hilltop")).has("Chapel Down 0 / 8,000") == (button == "Do it")
+}
+
 test "a suggestion doesn't follow the class to another island" {
   set_time_limit(5m)
   tab = open_at(0)
