@@ -14,12 +14,14 @@ fn island_of(tab: BrowserTab) -> Island {
 // The drill that the page begins with.
 pub fn first_drill() -> Drill { Drill(Island(Chart.holmsea.seed)) }
 
-// Opens the page with a GPU, paused at this minute. It only draws while `look` asks it to.
-pub fn open_at(minute: Int) -> BrowserTab {
+// Opens the page with a GPU, paused at this minute. It only draws while `look` asks it to. The
+// ground is surveyed as the page loads, which a test that never looks can save the time for.
+pub fn open_at(minute: Int, will_look: Bool = true) -> BrowserTab {
   tab = open_blank_tab()
   tab.add_gpu()
   tab.resize(1400, 780)
   tab.set_frame_rate(4)
+  tab.set_gpu_drawing(will_look)
   tab.visit("/")
   wait(250ms)
   tab.set_gpu_drawing(false)
