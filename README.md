@@ -17,6 +17,7 @@ Should a surge that's sprung part-way through be able to strand people who are o
 - Point at anything to see when it floods or is cut off, and how many people a work there would help. **Suggest** (S) looks for a work that helps.
 - With only a keyboard, tab to the map. The arrows go from site to road, Enter does the work there or opens the sheet, C starts a causeway and Esc drops it.
 - Pause (P), scrub along the timeline, or go back to the siren (R). Zoom with the wheel or a pinch.
+- A double click or tap on a button over the map does that button's job once, even if it's a zoom button. For half a second after a click on any button, the map ignores a press in the same place.
 - Try the four islands. On each, the allowances are enough for everyone if they're spent at the siren. They needn't be in a surge.
 
 A work takes effect at once, for those who are still at home. Works are kept when the clock goes back, and the drill runs again by itself after high water. The browser saves each island's works, and its tabs share them. Taking away a shelter, a causeway or a reversal that people have already set out for starts the drill again, whether or not they've got there. That goes for a tap, Enter, Undo, Clear and a change from another tab. A reversal only counts for those who drive its lane in reverse.
@@ -131,7 +132,7 @@ It's all in site/src.
 | The island | terrain, tide, sites, roads, homes, island, atlas |
 | Joining the two | layout, drill, playhead |
 | Drawing | world, scene, ground, road_art, home_art, site_art, lights, highlight |
-| The page's state and input | session, stage, viewport, pointer, keyboard, aim |
+| The page's state and input | session, stage, viewport, pointer, clicks, keyboard, aim |
 | The page's views | app, map, labels, name_tags, legend, hint, wording, suggestion, finale, timeline, surge, panel, toolbox, board, sheet, order_forms, order_marks |
 
 The page uses Stet's look, icons, data table, gestures, zoom buttons, undo, floating panel, toasts, tooltips, hover card and shortcuts. It leaves out five parts that might have fitted:

@@ -2,6 +2,7 @@
 import widgets/shortcuts { Command }
 import widgets/toasts
 import widgets/tooltips
+import ./clicks
 import ./map { IslandMap }
 import ./panel { Panel }
 import ./session
@@ -35,6 +36,7 @@ view Page() {
   <main
     class="dark"
     on.keydown={if @listener.press(event, commands) is some(shortcut) { run(shortcut) }}
+    on.pointerup={clicks.note(event)}
   >
     <IslandMap/>
     <Timeline/>

@@ -169,7 +169,9 @@ fn bring_up(tab: BrowserTab, button: Str) -> (F64, F64) {
     "Run it again" | "Next island" => {
       go_to(tab, 180)
       (x, y) = middle_of(tab, button)
+      go_to(tab, 179)
       put_a_road_under(tab, x, y)
+      go_to(tab, 180)
     }
     else => for _ in 0..(if button == "Zoom in" { 0 } else { 2 }) { tab.click("Zoom in") }
   }
@@ -177,10 +179,10 @@ fn bring_up(tab: BrowserTab, button: Str) -> (F64, F64) {
   middle_of(tab, button)
 }
 
-// What the page shows after one press on a button, or two.
-fn after_pressing(button: Str, times: Int, is_finger: Bool) -> (List<Text>, F64) {
-  tab = open_at(0, will_look: false)
+// What the page shows after one press on a button, or two. It then puts the page back as it was.
+fn after_pressing(tab: BrowserTab, button: Str, times: Int, is_finger: Bool) -> (List<Text>, F64) {
   (x, y) = bring_up(tab, button)
+  wait(1s)
   if is_finger {
     for k in 0..times {
       tab.finger_down(css("main"), x + F64(k) * 3.0, y)
@@ -192,30 +194,26 @@ fn after_pressing(button: Str, times: Int, is_finger: Bool) -> (List<Text>, F64)
     tab.click(button)
   }
 
-  wait(3s)
-  shown = (
-    tab.texts(css(".verdict, .tools data, #sheet h2, .toast")),
-    tab.bounding_boxes(css(".labels li"))[0].x,
-  )
-  for slot in ["works", "orders", "seas"] { tab.store(:local, slot, none) }
-  tab.close()
-  shown
+  wait(500ms)
+  shown = tab.texts(css(".verdict, .tools data, #sheet h2, .toast"))
+  first_name = tab.bounding_boxes(css(".labels li"))[0]
+  if tab.is_enabled("Clear") { tab.click("Clear") }
+  for island in ["Marram", "Holmsea"] { tab.type("Island", island) }
+  wait(500ms)
+  (shown, first_name.x)
 }
 
 test "two quick presses on any button of the map or the result do just what one does" {
-  set_time_limit(10m)
-  button = each(
-    "Do it",
-    "Not now",
-    "Zoom in",
-    "Zoom out",
-    "Show all",
-    "Dismiss",
-    "Run it again",
-    "Next island",
-  )
-  once = after_pressing(button, 1, false)
-  for is_finger in [false, true] { expect after_pressing(button, 2, is_finger) == once }
+  set_time_limit(20m)
+  tab = open_at(0, will_look: false)
+  for button in [
+    "Do it", "Not now", "Zoom in", "Zoom out", "Show all", "Dismiss", "Run it again", "Next island",
+  ] {
+    once = after_pressing(tab, button, 1, false)
+    for is_finger in [false, true] {
+      expect (button, after_pressing(tab, button, 2, is_finger)) == (button, once)
+    }
+  }
 }
 
 test "a road that was under a button takes a click of its own a moment later" {

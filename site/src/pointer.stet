@@ -2,6 +2,7 @@
 // causeway, and any other drag moves the map.
 import extra/gestures
 import ./aim { Aim }
+import ./clicks
 import ./session
 import ./sheet
 import ./stage
@@ -13,7 +14,8 @@ const finger_reach: F32 = 14
 var pointers = gestures.Pointers.new()
 
 pub fn press(event: PointerEvent) {
-  if event.button != 0 { return }
+  // A button may go at its first click, and leave the map under the second.
+  if event.button != 0 or clicks.repeats_latest(event) { return }
   @pointers.press(event)
   session.aim_at(if @pointers.count() == 1 { aim_of(event) } else { none })
 }
@@ -32,7 +34,12 @@ pub fn move(event: PointerEvent) {
 }
 
 pub fn lift(event: PointerEvent) {
+  // A press that the map didn't take does nothing here, and goes on to `clicks.note`.
+  held = @pointers.count()
   is_tap = @pointers.lift(event)
+  if @pointers.count() == held { return }
+
+  event.stop_propagation()
   if (is_tap or session.aim is some(:joining(_, _)))
       and session.aim?.work(session.drill) is some(work) {
     session.toggle(work)
