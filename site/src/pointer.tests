@@ -4,6 +4,7 @@ import ./atlas { Chart }
 import ./home_art
 import ./island { Island }
 import ./lights
+import ./samples { raven_law, reedham }
 import ./viewer {
   color_at, first_drill, go_to, is_red, look, on_canvas, open_at, point_at, press_on, verdict,
 }
@@ -129,4 +130,20 @@ test "no press that began on one island builds anything on the next" {
     tab.finger_up()
     expect tab.texts(css(".tools data")) == ["2 left", "6 left", "5.0 km left"]
   }
+}
+
+test "Esc drops a causeway that's being drawn with the mouse, and the same drag then builds it" {
+  set_time_limit(5m)
+  (tab, sites) = (open_at(0, will_look: false), first_drill().island.sites)
+  point_at(tab, sites[raven_law].at)
+  tab.pointer_down()
+  point_at(tab, sites[reedham].at)
+  expect tab.texts(css(".hint b")) == ["New causeway"]
+  tab.press("escape")
+  (x, y) = on_canvas(tab, sites[reedham].at)
+  tab.point_at(css("canvas"), x + 1.0, y)
+  tab.pointer_up()
+  expect tab.texts(css(".tools data"))[2] == "5.0 km left" and tab.is_disabled("Undo")
+  press_on(tab, sites[raven_law].at, to: sites[reedham].at)
+  expect tab.texts(css(".tools data"))[2] == "2.9 km left"
 }

@@ -14,6 +14,7 @@ pub const raven_law = 5
 pub const samphire = 6
 pub const mussel_row = 8
 pub const tern_quay = 9
+pub const reedham = 12
 pub const dunlin = 14
 pub const osier_end = 15
 
