@@ -10,7 +10,7 @@ A civics class has three hours to get sixty thousand people off the low ground o
 Should a surge that's sprung part-way through be able to strand people who are on the road? For now it can't, since no group may be on a road that floods before it's across, and so the drill starts again instead. That's the usual result, because the planner uses each road up to its last dry minute. With no works, it happens from 18:01 on Holmsea, Long Ebb and Curlew Flats, and from 18:13 on Marram. To carry on, the rules would have to let those who have left be turned back, rerouted or stranded.
 
 ## What you can do
-- **Open a shelter** by tapping a hilltop, **reverse an inbound lane** by tapping a road, and **draw a causeway** by dragging from one dot to another. You have two shelters, six reversals and five kilometers of causeway, each span rounded up to a hundred meters. Another tap takes a work away.
+- **Open a shelter** by tapping a hilltop, **reverse an inbound lane** by tapping a road, and **draw a causeway** by dragging from one dot to another. You have two shelters, six reversals and five kilometers of causeway, each span rounded up to a hundred meters. Another tap takes a work away. After Esc, the rest of a press or a drag does nothing.
 - **Open a neighborhood's sheet** by tapping its dot, or its name on the board. The sheet lists the shelters that its people go to, with how many and when they leave, and says why any have no plan. The map picks out their roads. Esc closes it.
 - **Give departure orders** on the sheet: to wait until a minute from 18:01 to 20:59, to go only to one open shelter, or both. They use no allowance. The sheet says beforehand how many more or fewer would have a plan, and an order that harms is still allowed.
 - **Switch on a storm surge**, beside the clock, to see what the plan is worth when the forecast is wrong. It's off at first, and uses no allowance.

@@ -5,19 +5,20 @@ import widgets/tooltips
 import ./clicks
 import ./map { IslandMap }
 import ./panel { Panel }
+import ./pointer
 import ./session
 import ./sheet
 import ./suggestion
 import ./timeline { Timeline }
 
-type Shortcut = pause | rewind | suggest | undo | close_sheet
+type Shortcut = pause | rewind | suggest | undo | back_out
 
 const commands = [
   Command { id: Shortcut.pause, label: "Pause or play", keys: "p" },
   Command { id: Shortcut.rewind, label: "Back to the siren", keys: "r" },
   Command { id: Shortcut.suggest, label: "Suggest a work", keys: "s" },
   Command { id: Shortcut.undo, label: "Undo", keys: "mod+z" },
-  Command { id: Shortcut.close_sheet, label: "Close the sheet", keys: "escape" },
+  Command { id: Shortcut.back_out, label: "Drop a causeway, or close the sheet", keys: "escape" },
 ]
 
 var listener = shortcuts.Listener()
@@ -28,7 +29,7 @@ fn run(shortcut: Shortcut) {
     :rewind => session.rewind()
     :suggest => if session.without_a_plan > 0 { suggestion.ask() }
     :undo => session.undo_work()
-    :close_sheet => sheet.close()
+    :back_out => if not pointer.drop_press() { sheet.close() }
   }
 }
 

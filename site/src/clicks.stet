@@ -9,7 +9,7 @@ data Click { x: F64, y: F64, time: F64, is_second_tap: Bool }
 
 var latest: Click? = none
 
-// Call this as each press ends, unless the map took it.
+// Call this for each press that isn't for the map.
 pub fn note(event: PointerEvent) {
   is_second_tap = event.touch and repeats_latest(event)
   @latest = Click { x: event.client_x, y: event.client_y, time: event.time_stamp, is_second_tap }

@@ -1,6 +1,7 @@
 // What the keys do while the map has the focus. They can aim at all that the pointer can.
 import shading { Vec2, vec2 }
 import ./aim
+import ./pointer
 import ./session
 import ./sheet
 import ./stage
@@ -21,8 +22,9 @@ pub fn press(event: KeyEvent) {
   event.prevent_default()
 }
 
-// The page closes the sheet, unless the key was for a causeway that's being drawn.
+// The page sees to the key, unless it was for a causeway that the keys are drawing.
 fn back_out(event: KeyEvent) {
+  if pointer.is_down() { return }
   some(:loose(start, _) | :joining(start, _)) = session.aim else return session.aim_at(none)
   session.aim_at(:site(start))
   event.prevent_default()

@@ -14,8 +14,10 @@ const finger_reach: F32 = 14
 var pointers = gestures.Pointers.new()
 
 pub fn press(event: PointerEvent) {
-  // A button may go at its first click, and leave the map under the second.
-  if event.button != 0 or clicks.repeats_latest(event) { return }
+  if event.button != 0 { return }
+
+  // A button may go at its first click, and leave the map under the second, and any third.
+  if clicks.repeats_latest(event) { return clicks.note(event) }
   @pointers.press(event)
   session.aim_at(if @pointers.count() == 1 { aim_of(event) } else { none })
 }
@@ -34,12 +36,14 @@ pub fn move(event: PointerEvent) {
 }
 
 pub fn lift(event: PointerEvent) {
-  // A press that the map didn't take does nothing here, and goes on to `clicks.note`.
+  // The page notes the presses that end elsewhere.
+  event.stop_propagation()
+
+  // One that the map didn't take, or has dropped, does nothing.
   held = @pointers.count()
   is_tap = @pointers.lift(event)
   if @pointers.count() == held { return }
 
-  event.stop_propagation()
   if (is_tap or session.aim is some(:joining(_, _)))
       and session.aim?.work(session.drill) is some(work) {
     session.toggle(work)
@@ -53,6 +57,18 @@ pub fn lift(event: PointerEvent) {
 pub fn cancel(event: PointerEvent) {
   @pointers.cancel(event)
   session.aim_at(none)
+}
+
+pub fn is_down() -> Bool { @pointers.count() > 0 }
+
+// Forgets any press that's under way, so that the rest of it does nothing. Returns whether it was
+// drawing a causeway.
+pub fn drop_press() -> Bool {
+  if not is_down() { return false }
+  was_drawing = session.aim is some(:loose(_, _) | :joining(_, _))
+  @pointers = gestures.Pointers.new()
+  session.aim_at(none)
+  was_drawing
 }
 
 pub fn leave() {

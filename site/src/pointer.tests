@@ -178,6 +178,10 @@ test "after Esc, the rest of a press does no work and opens no sheet, wherever i
         }
       }
     }
+
+    // The very next press counts, even where that one ended.
+    press_on(tab, drill.roads[5].points[6].at)
+    tab.click("Undo")
   }
 }
 
