@@ -1,4 +1,4 @@
-import test_tabs { css, open_tab, wait }
+import test_tabs { BrowserTab, css, open_tab, wait }
 import ./atlas { Chart }
 import ./viewer { first_drill, go_to }
 
@@ -85,4 +85,22 @@ test "the chart rises to the people who end up sheltered, under a band for those
   points = tab.attribute(css("polygon.sheltered"), "points") else ""
   expect points.starts_with("0,60000 0,60000 ") and points.ends_with(" 180,14470 180,60000")
   expect tab.attribute(css("rect.no-plan"), "height") == "14470"
+}
+
+fn reading(tab: BrowserTab) -> Text { tab.texts(css("time"))[0] }
+
+test "Left and Right move the slider a minute at a time, running or paused" {
+  (key, presses, earliest, latest) =
+    each(("left", 10, "18:20", "18:23"), ("right", 4, "18:34", "18:36"))
+  is_paused = each(false, true)
+  tab = open_tab("/")
+  tab.click("Pause")
+  go_to(tab, 30)
+  if not is_paused { tab.click("Play") }
+  for _ in 0..presses {
+    tab.press_in("Minutes since the siren", key)
+    wait(250ms)
+  }
+
+  expect earliest <= reading(tab) <= (if is_paused { earliest } else { latest })
 }
