@@ -1,3 +1,4 @@
+import random
 import test_tabs { BrowserTab, css, open_tab, wait }
 import ./atlas { Chart }
 import ./viewer { first_drill, go_to }
@@ -103,4 +104,42 @@ test "Left and Right move the slider a minute at a time, running or paused" {
   }
 
   expect earliest <= reading(tab) <= (if is_paused { earliest } else { latest })
+}
+
+fn minutes_read(tab: BrowserTab) -> Int {
+  time = numbers_in(reading(tab).split(':').list().map(part => Text(part)))
+  (time[0] - 18) * 60 + time[1]
+}
+
+// The keys are the browser's own, so this asks for a box, which puts it in Chromium.
+test "whenever and however the slider is moved, the clock goes on reading the minute that was asked for" {
+  set_time_limit(5m)
+  (pace, is_paused) = each(("1×", false), ("4×", false), ("1×", true))
+  (tab, slider) = (open_tab("/"), "Minutes since the siren")
+  expect tab.bounding_box(slider).width > 180.0
+  tab.set_frame_rate(20)
+  tab.click(pace)
+  if is_paused { tab.click("Pause") }
+  var rng = random.new(1)
+  for start in [1, 30, 120, 178] {
+    go_to(tab, start)
+    wait(100ms)
+    expect minutes_read(tab) == start
+    for _ in 0..12 {
+      wait(rng.below(3) * rng.below(8) * 100ms)
+      (key, step) = [("left", -1), ("right", 1), ("down", -1)][rng.below(3)]
+      wanted = (minutes_read(tab) + step).clamp(0, high_water)
+      tab.press_in(slider, key)
+      wait(100ms)
+      expect minutes_read(tab) == wanted
+    }
+  }
+
+  for (end, key, wanted) in [("home", "left", 0), ("end", "right", high_water)] {
+    for one in [end, key, key] {
+      tab.press_in(slider, one)
+      wait(100ms)
+      expect minutes_read(tab) == wanted
+    }
+  }
 }
