@@ -16,7 +16,7 @@ Should a surge that's sprung part-way through be able to strand people who are o
 - **Switch on a storm surge**, beside the clock, to see what the plan is worth when the forecast is wrong. It's off at first, and uses no allowance.
 - Point at anything to see when it floods or is cut off, and how many people a work there would help. **Suggest** (S) looks for a work that helps.
 - With only a keyboard, tab to the map. The arrows go from site to road, Enter does the work there or opens the sheet, C starts a causeway and Esc drops it.
-- Pause (P), scrub along the timeline, or go back to the siren (R). Zoom with the wheel or a pinch.
+- Pause (P), scrub along the timeline, or go back to the siren (R). On the timeline, Left and Right move the clock by a minute, running or paused. Zoom with the wheel or a pinch.
 - A double click or tap on a button over the map does that button's job once, even if it's a zoom button. For half a second after a click on any button, the map ignores a press in the same place.
 - Try the four islands. On each, the allowances are enough for everyone if they're spent at the siren. They needn't be in a surge.
 

@@ -10,6 +10,7 @@ pub table Pace | label: Str | rate: F64 {
 
 const ebb_rate = 70.0
 const rest_seconds = 15.0
+const almost_a_minute = 0.999
 
 // The siren sounds at six in the evening.
 const siren_hour = 18
@@ -54,6 +55,13 @@ pub fn Playhead.ebb(edit self) { (@is_ebbing, @rested) = (true, 0.0) }
 
 pub fn Playhead.jump_to(edit self, minute: Minute) {
   (@minute, @is_ebbing, @rested) = (F64(minute), false, 0.0)
+}
+
+// A clock that's running reads the next minute as soon as it's past a whole one. So it's put where
+// it has only just begun to read this one, which for the siren is a moment before the drill.
+pub fn Playhead.scrub_to(edit self, minute: Minute) {
+  @jump_to(minute)
+  if not @is_paused and minute < high_water { @minute -= almost_a_minute }
 }
 
 pub fn time_of_day(minute: Minute) -> Text {

@@ -24,3 +24,14 @@ test "a paused clock stands still, and a quiet one hurries" {
   playhead.advance(1.0, 100)
   expect playhead.next_minute() == 105
 }
+
+test "a clock that's scrubbed reads that minute, and changes take effect from it" {
+  is_paused = each(false, true)
+  for minute in 0..=high_water {
+    var playhead = Playhead { is_paused }
+    playhead.scrub_to(minute)
+    playhead.advance(1.2, high_water)
+    expect (playhead.next_minute(), playhead.open_minute()) == (minute, minute)
+    expect playhead.is_at_high_water() == (minute == high_water)
+  }
+}

@@ -180,7 +180,7 @@ pub fn run_again() {
   @playhead.is_paused = false
 }
 
-pub fn jump_to(wanted: Int) {
-  @playhead.jump_to(wanted.clamp(0, high_water))
+pub fn scrub_to(wanted: Int) {
+  @playhead.scrub_to(wanted.clamp(0, high_water))
   replan_if_earlier()
 }

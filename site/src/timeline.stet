@@ -54,7 +54,7 @@ pub view Timeline() {
           min="0"
           max={high_water}
           value={session.minute}
-          on.input={session.jump_to(value)}
+          on.input={session.scrub_to(value)}
         />
       </div>
       <BandLegend/>
