@@ -2,8 +2,8 @@ import shading { direction, vec2 }
 import test_tabs { BrowserTab, css, open_tab, wait }
 import ./samples { dunlin, osier_end, raven_law }
 import ./viewer {
-  color_at, first_drill, go_to, is_water, look, open_at, open_with, point_at, press_on,
-  raven_law_open, sheet_of, verdict,
+  color_at, first_drill, go_to, is_water, look, open_at, open_with, play_a_frame, point_at,
+  press_on, raven_law_open, sheet_of, verdict,
 }
 
 with test_tabs
@@ -217,7 +217,7 @@ test "the switch is beside the clock on a phone, and the keys work it" {
 }
 
 test "the drawn water reaches a road in the minute that its card gives, with the surge on or off" {
-  set_time_limit(10m)
+  set_time_limit(20m)
   tab = open_at(0)
   road =
     first_drill().roads.first_where(one => one.joins(dunlin, osier_end)) else panic("no such road")
@@ -228,11 +228,18 @@ test "the drawn water reaches a road in the minute that its card gives, with the
     expect tab.texts(css(".hint .facts"))[0].contains("It floods at 18:{minute}.")
     tab.hover("Suggest")
 
-    // A road fades into the water over its first three centimeters, which take just over a minute.
-    for (now, is_under) in [(minute, false), (minute + 2, true)] {
-      go_to(tab, now)
+    for (now, is_played) in [
+      (minute - 1, false),
+      (minute - 1, true),
+      (minute, false),
+      (minute + 1, true),
+      (minute + 1, false),
+    ] {
+      go_to(tab, if is_played { now - 1 } else { now })
+      if is_played { play_a_frame(tab) }
       look(tab)
-      expect is_water(color_at(tab, lowest)) == is_under
+      expect tab.texts(css("time")) == ["18:{now}"]
+      expect (now, is_water(color_at(tab, lowest))) == (now, now > minute)
     }
 
     go_to(tab, 0)

@@ -49,6 +49,13 @@ pub fn look(tab: BrowserTab) {
   tab.set_gpu_drawing(false)
 }
 
+// Plays on from a whole minute for one frame, which is the first in which the clock reads the next.
+pub fn play_a_frame(tab: BrowserTab) {
+  tab.click("Play")
+  wait(250ms)
+  tab.click("Pause")
+}
+
 // Where a point of the island is on the canvas, while the whole island is in view.
 pub fn on_canvas(tab: BrowserTab, at: Vec2) -> (F64, F64) {
   box = tab.bounding_box(css("canvas"))
