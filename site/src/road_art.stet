@@ -12,16 +12,20 @@ const verge = srgb(0x0d1719)
 const concrete = srgb(0xe4dcff)
 const mint = srgb(0x3fe0a4)
 const warning = srgb(0x62c8ff)
+const awash = srgb(0x12568f)
 const drowned = srgb(0x06204a)
 
 // `distance` is how far along its road the strip begins. `flow` is 1 on a road that's one-way
-// toward its end, -1 on one that's one-way toward its start, and otherwise 0.
+// toward its end, -1 on one that's one-way toward its start, and otherwise 0. The whole road
+// is cut at `floods_at`. A strip goes under in one piece, at `sinks_at`, with its lower end, or
+// there'd be nothing to see on a steep one.
 pub data Strip {
   from: Point,
   to: Point,
   distance: F32,
   half_width: F32,
   floods_at: F32,
+  sinks_at: F32,
   flow: F32,
   is_causeway: Bool,
 }
@@ -50,6 +54,7 @@ fn strips_of(road: Road, sea: Sea, flow: F32) -> List<Strip> {
     distance: F32(k) * spacing,
     half_width: road.grade.half_width + abs(flow) * 0.12,
     floods_at,
+    sinks_at: F32(sea.floods_at(min(road.points[k].height, road.points[k + 1].height))),
     flow,
     is_causeway: road.grade == :causeway,
   })
@@ -62,25 +67,43 @@ pub fn Strip.quad(self, scene: Scene) -> Quad {
   Quad { center: @from.at + forward * 0.5, across: forward * 0.52, down: side }
 }
 
-pub fn Strip.color_at(self, pixel: Fragment, scene: Scene) -> Rgba {
+pub fn Strip.is_under(self, scene: Scene) -> Bool { scene.is_past(@sinks_at) }
+
+pub fn Strip.dry_color_at(self, pixel: Fragment, scene: Scene) -> Rgba? {
+  if @is_under(scene) { return none }
+  (along, aside) = @place_of(pixel)
+  (@trim(scene) * 0.6).mix(@surface(along, aside, scene), @deck(aside, scene))
+    .with_alpha(@cover(along, aside, scene))
+}
+
+// It brings its own water at first, since the ground beside it may not have flooded yet.
+pub fn Strip.wet_color_at(self, pixel: Fragment, scene: Scene) -> Rgba? {
+  if not @is_under(scene) { return none }
+  (along, aside) = @place_of(pixel)
+  depth = scene.tide - mix(@from.height, @to.height, pixel.uv.x)
+  deep = smoothstep(0.05, 0.4, depth)
+  awash.mix(drowned, deep)
+    .with_alpha(@cover(along, aside, scene) * mix(1, 0.2 + smoothstep(1.5, 0, depth) * 0.25, deep))
+}
+
+// How far along the road a pixel is, and how far from its middle.
+fn Strip.place_of(self, pixel: Fragment) -> (F32, F32) {
   offset = pixel.position_2d() - @from.at
   forward = (@to.at - @from.at).normalize_or_zero()
-  (along, aside) = (@distance + offset.dot(forward), abs(offset.cross(forward)))
+  (@distance + offset.dot(forward), abs(offset.cross(forward)))
+}
 
-  // A causeway's piers stick out on both sides.
+fn Strip.deck(self, aside: F32, scene: Scene) -> F32 { scene.cover(aside - @half_width - 0.12) }
+
+// A causeway's piers stick out on both sides.
+fn Strip.cover(self, along: F32, aside: F32, scene: Scene) -> F32 {
   piers = if @is_causeway {
     scene.cover(max(stripes(along, 1.6) - 0.16, aside - @half_width - 0.42))
   } else {
     0
   }
 
-  deck = scene.cover(aside - @half_width - 0.12)
-  color = (@trim(scene) * 0.6).mix(@surface(along, aside, scene), deck)
-
-  depth = scene.tide - mix(@from.height, @to.height, pixel.uv.x)
-  sunk = smoothstep(0, 0.03, depth)
-  color.mix(drowned, sunk)
-    .with_alpha(max(deck, piers) * mix(1, 0.2 + smoothstep(1.5, 0, depth) * 0.25, sunk))
+  max(@deck(aside, scene), piers)
 }
 
 fn Strip.surface(self, along: F32, aside: F32, scene: Scene) -> Rgb {
@@ -89,17 +112,24 @@ fn Strip.surface(self, along: F32, aside: F32, scene: Scene) -> Rgb {
   arrows = scene.cover(
     max(stripes(along * @flow + aside - scene.seconds * 1.2, 1.5) - 0.16, aside - @half_width)
   )
-  markings = max(edges, if @flow == 0 { dashes } else { arrows * 0.7 })
-  trim = @trim(scene)
-  verge.mix(trim * 0.14, scene.cover(aside - @half_width)).mix(trim * 0.75, markings)
+  markings = @markings(scene)
+  verge
+    .mix(markings * 0.14, scene.cover(aside - @half_width))
+    .mix(markings * 0.75, if @flow == 0 { dashes } else { arrows * 0.7 })
+    .mix(@trim(scene) * 0.75, edges)
 }
 
-// A road's markings blink in its last ten minutes, and go dull once it's cut.
-fn Strip.trim(self, scene: Scene) -> Rgb {
+// A road's markings go dull once it's cut.
+fn Strip.markings(self, scene: Scene) -> Rgb {
   usual = if @is_causeway { concrete } else { paint.mix(mint, abs(@flow)) }
+  if scene.minute < @floods_at { usual } else { usual * 0.5 }
+}
+
+// Its edges blink in its last ten minutes. The rest doesn't, or it would look like water.
+fn Strip.trim(self, scene: Scene) -> Rgb {
   minutes_left = @floods_at - scene.minute
   alarm = smoothstep(12, 8, minutes_left) * (0.65 + sin(scene.seconds * 5) * 0.35)
-  if minutes_left > 0 { usual.mix(warning, alarm) } else { usual * 0.5 }
+  @markings(scene).mix(warning, if minutes_left > 0 { alarm } else { 0 })
 }
 
 // The distance to the nearest of a row of lines that are `spacing` apart.

@@ -21,7 +21,7 @@ const lantern_spacing: F32 = 0.62
 // `booked` and `filled` are shares of a shelter's beds.
 pub data Marker {
   at: Vec2,
-  height: F32,
+  floods_at: F32,
   is_hilltop: Bool,
   is_open: Bool,
   booked: F32,
@@ -36,7 +36,7 @@ pub fn markers(drill: Drill, minute: Minute) -> List<Marker> {
     share = 1 / F32(max(beds, 1))
     Marker {
       at: site.at,
-      height: site.height,
+      floods_at: F32(drill.works.sea.floods_at(site.height)),
       is_hilltop: site.kind == :hilltop,
       is_open: beds > 0,
       booked: F32(drill.plan.beds_taken[id]) * share,
@@ -81,9 +81,10 @@ fn Marker.camp(self, offset: Vec2, scene: Scene) -> F32 {
 pub fn camp_radius(people: F32) -> F32 { sqrt(shelter_radius * shelter_radius + people / 900) }
 
 fn Marker.junction(self, offset: Vec2, scene: Scene) -> Rgba {
-  dry = smoothstep(0.1, 0, scene.tide - @height)
+  // It goes under with the ends of its roads, which it would otherwise hide.
+  strength: F32 = if scene.is_past(@floods_at) { 0.12 } else { 1 }
   color = plate.mix(chalk * 0.55, scene.cover(abs(offset.length() - 0.55) - 0.1))
-  color.opaque() * (scene.cover(offset.length() - 0.8) * mix(0.12, 1, dry))
+  color.opaque() * (scene.cover(offset.length() - 0.8) * strength)
 }
 
 fn Marker.open_face(self, offset: Vec2, scene: Scene) -> Rgb {

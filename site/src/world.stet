@@ -41,15 +41,16 @@ pub fn World.draw(self, canvas: HTMLCanvasElement, drill: Drill, glows: [Glow], 
       glow => glow.quad(),
       (pixel, glow) => glow.color_at(pixel),
     )
-    pass.draw_quads(
-      @strips,
-      :alpha,
-      strip => strip.quad(scene),
-      (pixel, strip) => strip.color_at(pixel, scene),
-    )
+    @draw_roads(edit pass, scene)
     @draw_homes(edit pass, scene)
     draw_evacuation(edit pass, drill, scene)
   })
+}
+
+// Where a dry road meets or crosses a flooded one, it goes on top, since it may have lights on it.
+fn World.draw_roads(self, edit pass: RenderPass, scene: Scene) {
+  pass.draw_quads(@strips, :alpha, strip => strip.quad(scene), (pixel, strip) => strip.wet_color_at(pixel, scene))
+  pass.draw_quads(@strips, :alpha, strip => strip.quad(scene), (pixel, strip) => strip.dry_color_at(pixel, scene))
 }
 
 fn World.draw_homes(self, edit pass: RenderPass, scene: Scene) {
