@@ -1,8 +1,14 @@
+import random
+import ./aim { distance_to_line }
+import ./atlas { Chart }
 import ./census
 import ./doorsteps
 import ./island { Island }
 import ./network { high_water }
-import ./samples { each_seed, fleet_green_held_back }
+import ./orders { Orders }
+import ./road_art { Strip }
+import ./samples { each_seed, fleet_green_held_back, random_orders }
+import ./tide { Sea }
 
 test "there's a light for each ten people on the road" {
   drill = Drill(Island(each_seed()))
@@ -45,6 +51,44 @@ test "a light sets out from each home in each minute that the slow model says pe
       for k, home in neighborhood.homes {
         if moved[n][k][minute] > 0 { expect tails.any(tail => (tail - home.at).length() < 0.16) }
       }
+    }
+  }
+}
+
+fn is_on(light: Light, strip: Strip) -> Bool {
+  distance_to_line(light.at, strip.from.at, strip.to.at) < strip.half_width + 0.12
+}
+
+// A dry strip is drawn over a flooded one.
+fn expect_no_light_on_water(drill: Drill) {
+  strips = road_art.strips(drill)
+  for reading in 1..=high_water {
+    wet = strips.filter(strip => strip.sinks_at < F32(reading))
+    dry = strips.filter(strip => strip.sinks_at >= F32(reading))
+    for part in [0.001, 0.5, 1.0] {
+      for light in at_minute(drill, F32(reading - 1) + F32(part)) {
+        expect not wet.any(strip => is_on(light, strip)) or dry.any(strip => is_on(light, strip))
+      }
+    }
+  }
+}
+
+test "those who leave Tern Quay aren't seen crossing a flooded causeway on the way from their doors" {
+  drill = Drill(Island(Chart.holmsea.seed)).with_sea(:surge, 0).toggled(:causeway(7, 28), 0)
+  expect_no_light_on_water(drill.ordered(7, Orders { wait_until: 89 }, 0))
+}
+
+test "whatever is built or ordered, no light is ever on a stretch that looks flooded" {
+  set_time_limit(5m)
+  (chart, sea) = (Chart.all[each(0..Chart.all.size)], each(Sea.usual, Sea.surge))
+  var drill = Drill(Island(chart.seed)).with_sea(sea, 0), rng = random.new(1)
+  for _ in 0..3 {
+    expect_no_light_on_water(drill)
+    for _ in 0..4 {
+      (home, given) = random_orders(drill, edit rng)
+      drill = drill.ordered(home, given, 0)
+      work = drill.causeway_between(home, rng.below(drill.island.sites.size)) else continue
+      drill = drill.toggled(work, 0) catch _ { continue }
     }
   }
 }
