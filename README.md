@@ -32,7 +32,7 @@ In a surge the sea stands a quarter of a meter higher in every minute of the dri
 
 No group is ever on a road that floods before it's across, and nobody leaves a flooded home. So if the higher sea would catch anyone who has already left, whether or not they've got there, switching it on starts the drill again, with the surge on. That goes for Undo and another tab too, and the switch's card warns of it beforehand. Otherwise they drive on, as they always do when it's switched off. Which homes they came from goes by the sea as it's set, so switching it can move a ring to another home in the same neighborhood.
 
-The clock shows the next whole minute, so it turns to 18:01 as soon as the drill is under way. A road or a causeway that floods at 18:43 looks dry for as long as the clock reads 18:43, since the last lights may still be on it, and its lowest stretch is under water from the moment that it reads 18:44. Each stretch of about a hundred meters goes under in one piece, with its lower end, and a dot goes under in the same way. Only a road's edges blink beforehand.
+The clock shows the next whole minute, so it turns to 18:01 as soon as the drill is under way. A road or a causeway that floods at 18:43 looks dry for as long as the clock reads 18:43, since the last lights may still be on it, and its lowest stretch is under water from the moment that it reads 18:44. Each stretch of about a hundred meters goes under in one piece, with its lower end, and a dot goes under in the same way. Only a road's edges blink beforehand. A light that crosses a flooded stretch on the way from its door to its road is hidden while it does.
 
 A sheet counts those who have left with the rest. If some have no plan, it gives the first reason that fits: they're told to wait until their cut-off or later, or every shelter that they may go to is fully booked, or else no road with room reaches the free beds in time.
 

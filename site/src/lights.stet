@@ -5,6 +5,7 @@ import ./drill { Drill }
 import ./homes { Home }
 import ./network { Group }
 import ./parties
+import ./road_art
 import ./scene { Scene }
 
 const people_each = 10
@@ -14,7 +15,14 @@ const glow_radius: F32 = 1.9
 const amber = srgb(0xffb347)
 const mint = srgb(0x6dffc4)
 
-pub data Light { at: Vec2, tail: Vec2, is_reversed: Bool }
+pub data Light { at: Vec2, tail: Vec2, is_reversed: Bool, is_on_its_road: Bool }
+
+// A light's route is dry, but the way there from its door may cross a road that isn't.
+pub fn shown(drill: Drill, minute: F32) -> List<Light> {
+  flooded = road_art.strips(drill).filter(strip => strip.sinks_at < minute)
+  at_minute(drill, minute)
+    .filter(light => light.is_on_its_road or not flooded.any(strip => strip.is_near(light.at)))
+}
 
 pub fn at_minute(drill: Drill, minute: F32) -> List<Light> {
   var lights = List<Light>()
@@ -39,7 +47,12 @@ fn light_of(drill: Drill, group: Group, person: Int, home: Home, minute: F32) ->
   (at, is_reversed) = try position(drill, group, home, time)
   (tail, _) = position(drill, group, home, time - tail_minutes) else (home.at, false)
   sway = shading.vec2(random(seed + 1) - 0.5, random(seed + 2) - 0.5) * 0.22
-  Light { at: at + sway, tail: tail + sway, is_reversed }
+  Light {
+    at: at + sway,
+    tail: tail + sway,
+    is_reversed,
+    is_on_its_road: time >= F32(group.leaves_at() + 1),
+  }
 }
 
 // Where the head of a group is, and whether that's in a reversed lane. In its first minute it's

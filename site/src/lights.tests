@@ -66,7 +66,7 @@ fn expect_no_light_on_water(drill: Drill) {
     wet = strips.filter(strip => strip.sinks_at < F32(reading))
     dry = strips.filter(strip => strip.sinks_at >= F32(reading))
     for part in [0.001, 0.5, 1.0] {
-      for light in at_minute(drill, F32(reading - 1) + F32(part)) {
+      for light in shown(drill, F32(reading - 1) + F32(part)) {
         expect not wet.any(strip => is_on(light, strip)) or dry.any(strip => is_on(light, strip))
       }
     }

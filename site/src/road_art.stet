@@ -1,6 +1,7 @@
 // Draws the roads and causeways, as many short strips.
 import graphics { Fragment }
-import shading { Quad, Rgb, Rgba, abs, fract, mix, sin, smoothstep, srgb }
+import shading { Quad, Rgb, Rgba, Vec2, abs, fract, mix, sin, smoothstep, srgb }
+import ./aim { distance_to_line }
 import ./drill { Drill }
 import ./network { high_water }
 import ./roads { Point, Road }
@@ -67,7 +68,11 @@ pub fn Strip.quad(self, scene: Scene) -> Quad {
   Quad { center: @from.at + forward * 0.5, across: forward * 0.52, down: side }
 }
 
-pub fn Strip.is_under(self, scene: Scene) -> Bool { scene.is_past(@sinks_at) }
+pub fn Strip.is_near(self, at: Vec2) -> Bool {
+  distance_to_line(at, @from.at, @to.at) < @half_width + 0.3
+}
+
+fn Strip.is_under(self, scene: Scene) -> Bool { scene.is_past(@sinks_at) }
 
 pub fn Strip.dry_color_at(self, pixel: Fragment, scene: Scene) -> Rgba? {
   if @is_under(scene) { return none }

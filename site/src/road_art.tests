@@ -1,4 +1,3 @@
-import shading { Vec2 }
 import test_tabs { css }
 import ./island { Island }
 import ./playhead { time_of_day }

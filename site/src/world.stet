@@ -71,7 +71,7 @@ fn World.draw_homes(self, edit pass: RenderPass, scene: Scene) {
 
 fn draw_evacuation(edit pass: RenderPass, drill: Drill, scene: Scene) {
   pass.draw_quads(
-    Buffer.of(lights.at_minute(drill, scene.minute)),
+    Buffer.of(lights.shown(drill, scene.minute)),
     :add,
     light => light.quad(),
     (pixel, light) => light.color_at(pixel, scene),
