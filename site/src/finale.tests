@@ -1,5 +1,5 @@
-import test_tabs { becomes_true, css, open_tab, wait }
-import ./viewer { go_to, verdict }
+import test_tabs { BrowserTab, becomes_true, css, open_tab, wait }
+import ./viewer { go_to, open_at, verdict }
 
 with test_tabs
 
@@ -28,4 +28,40 @@ test "running it again starts a paused clock" {
   go_to(tab, 180)
   tab.click("Run it again")
   expect becomes_true(20s, () => tab.texts(css("time")) == ["18:05"])
+}
+
+const starts_again =
+  "The surge would catch people who have already left, so the drill starts again."
+
+// Springs a surge, and goes to high water while its message is up.
+fn spring_a_surge(tab: BrowserTab) {
+  go_to(tab, 30)
+  tab.click("Storm surge")
+  go_to(tab, 180)
+  wait(500ms)
+  expect tab.is_visible(starts_again)
+}
+
+test "the result, a message and Mussel Row's name keep clear of each other, and both buttons work" {
+  set_time_limit(5m)
+  tab = open_at(0, will_look: false)
+  for (button, island) in [("Run it again", "holmsea"), ("Next island", "long_ebb")] {
+    for has_sheet in [true, false] {
+      tab.type("Island", "Holmsea")
+      if tab.is_enabled("Clear") { tab.click("Clear") }
+      if has_sheet { tab.click("Mussel Row") } else { tab.press("escape") }
+      spring_a_surge(tab)
+      expect tab.is_visible("40,570 are safe at high water")
+      (result, message) = (tab.bounding_box(css(".finale")), tab.bounding_box(css(".toast")))
+      name = tab.bounding_box(css(".labels li", showing: "Mussel Row"))
+      expect not result.overlaps(message)
+        and not result.overlaps(name)
+        and not message.overlaps(name)
+      tab.click(button)
+      expect tab.value("Island") == island and not tab.is_visible(button)
+      tab.click("Dismiss")
+      if tab.is_visible("Pause") { tab.click("Pause") }
+      wait(1s)
+    }
+  }
 }
