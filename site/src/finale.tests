@@ -1,4 +1,5 @@
 import test_tabs { BrowserTab, becomes_true, css, open_tab, wait }
+import ./atlas { Chart }
 import ./viewer { go_to, open_at, verdict }
 
 with test_tabs
@@ -63,5 +64,45 @@ test "the result, a message and Mussel Row's name keep clear of each other, and 
       if tab.is_visible("Pause") { tab.click("Pause") }
       wait(1s)
     }
+  }
+}
+
+// Zooming can bring a name to any part of the map, so nothing may lie over any of it.
+test "on every island and screen, the result and any message are in the window, and off the map and each other" {
+  set_time_limit(20m)
+  tab = open_at(0, will_look: false)
+  for chart in Chart.all {
+    tab.resize(1400, 780)
+    tab.type("Island", chart.title)
+    wait(6s)
+    spring_a_surge(tab)
+    for (width, height) in [
+      (1920, 1080), (1400, 780), (1024, 600), (844, 390), (768, 1024), (667, 375), (360, 700),
+      (320, 568),
+    ] {
+      tab.resize(width, height)
+      wait(250ms)
+      boxes = [".finale", ".toast", ".map"].map(part => tab.bounding_box(css(part)))
+      for k, box in boxes {
+        expect box.x >= 0.0 and box.x + box.width <= F64(width)
+        expect box.y >= 0.0 and box.y + box.height <= F64(height)
+        expect boxes[..k].all(other => not other.overlaps(box))
+      }
+
+      expect not boxes[0].overlaps(tab.bounding_box(css(".timeline")))
+      expect not tab.overflows_horizontally(css(".finale"))
+    }
+  }
+}
+
+test "the result comes and goes without moving the map or the panel's buttons" {
+  set_time_limit(5m)
+  tab = open_at(0, will_look: false)
+  for (width, height) in [(1400, 780), (390, 800)] {
+    tab.resize(width, height)
+    go_to(tab, 179)
+    before = [css(".map"), "Clear"].map(part => tab.bounding_box(part))
+    go_to(tab, 180)
+    expect [css(".map"), "Clear"].map(part => tab.bounding_box(part)) == before
   }
 }
