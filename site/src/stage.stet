@@ -94,5 +94,13 @@ fn scene_at(canvas: HTMLCanvasElement, milliseconds: F64) -> Scene {
 
   // The seconds start over each hour, before an F32 gets too coarse to move the waves smoothly.
   seconds = F32(milliseconds / 1000.0 % 3600.0)
-  Scene { camera, pixel, minute, reading: F32(session.minute), tide: sea.level(minute), highest_tide: sea.highest(), seconds }
+  Scene {
+    camera,
+    pixel,
+    minute,
+    reading: F32(session.minute),
+    tide: sea.level(minute),
+    highest_tide: sea.highest(),
+    seconds,
+  }
 }

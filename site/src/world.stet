@@ -49,8 +49,18 @@ pub fn World.draw(self, canvas: HTMLCanvasElement, drill: Drill, glows: [Glow], 
 
 // Where a dry road meets or crosses a flooded one, it goes on top, since it may have lights on it.
 fn World.draw_roads(self, edit pass: RenderPass, scene: Scene) {
-  pass.draw_quads(@strips, :alpha, strip => strip.quad(scene), (pixel, strip) => strip.wet_color_at(pixel, scene))
-  pass.draw_quads(@strips, :alpha, strip => strip.quad(scene), (pixel, strip) => strip.dry_color_at(pixel, scene))
+  pass.draw_quads(
+    @strips,
+    :alpha,
+    strip => strip.quad(scene),
+    (pixel, strip) => strip.wet_color_at(pixel, scene),
+  )
+  pass.draw_quads(
+    @strips,
+    :alpha,
+    strip => strip.quad(scene),
+    (pixel, strip) => strip.dry_color_at(pixel, scene),
+  )
 }
 
 fn World.draw_homes(self, edit pass: RenderPass, scene: Scene) {
