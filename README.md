@@ -40,6 +40,8 @@ Each home floods at its own minute, by its height, and its hundred people may le
 
 A neighborhood is cut off at the first minute at which it has no dry way to an open shelter on empty roads, or all of its homes have flooded. If it's ordered to one shelter, only that one counts, and a wait doesn't move the time. The order of urgency, the card and the departure board all use that time.
 
+The result at high water shows at the foot of the panel, and while it does, messages keep off both it and the map. The map only shrinks for it in a window that has no other room.
+
 On a small map, such as a phone's, only the neighborhoods that are ringed, have orders or have their sheet open are named, until you zoom in. A clock beside a name marks a wait, and a flag an order to one shelter.
 
 The planner is greedy, and doesn't find the best possible plan. So a work can leave fewer people with a plan, and the card by the pointer says so beforehand. It goes down its list twice: first for quick routes, and then for detours in the space that's left. By design, the order of urgency holds within each round, and not across the two. So a neighborhood that needs a detour may find that a less urgent one has taken the road or the beds.

@@ -28,10 +28,14 @@ main {
   --border: var(--rule);
   --muted-foreground: var(--faint);
   display: grid;
-  grid-template: "map panel" minmax(0, 1fr) "timeline panel" auto / minmax(0, 1fr) 340px;
+  grid-template: "map side" minmax(0, 1fr) "timeline side" auto / minmax(0, 1fr) 340px;
   height: 100dvh;
   font-variant-numeric: tabular-nums;
 }
+
+/* The result takes its room from the foot of the panel, so that nothing else moves. */
+.sidebar { grid-area: side; display: flex; flex-direction: column; }
+.mishaps { padding: 6px 16px; background: var(--popover); }
 
 .at-home { --tone: var(--at-home); }
 .moving { --tone: var(--moving); }
@@ -40,10 +44,20 @@ main {
 
 @media (max-width: 800px) {
   main .toasts { --toasts-inset: auto 12px 12px auto; }
-  main { grid-template: "map" min(55dvh, 100vw) "timeline" auto "panel" minmax(0, 1fr) / minmax(0, 1fr); }
+  main { grid-template: "map" minmax(0, min(55dvh, 100vw)) "timeline" auto "side" minmax(min-content, 1fr) / minmax(0, 1fr); }
 }
 
 .toasts { --toasts-inset: 12px 352px auto auto; }
+
+/* At high water, messages keep clear of the map's names and of the result. */
+main:has(.finale) .toasts { --toasts-inset: 0 0 auto auto; width: 340px; }
+
+@media (max-width: 800px) {
+  main:has(.finale) .toasts { --toasts-inset: auto 0 130px auto; width: auto; }
+  @supports (anchor-name: --result) {
+    main:has(.finale) .toasts { --toasts-inset: auto 0 anchor(--result top) auto; }
+  }
+}
 
 /* The pointer passes through a card, to the map under it. */
 .map-card { border-radius: 8px; padding: 9px 12px; border: 1px solid #34496b; background: #091426ee; pointer-events: none; }

@@ -1,8 +1,10 @@
-// The page: a map, a timeline under it and a panel beside it.
+// The page: a map, a timeline under it, and beside it a panel with any result at its foot.
+import notices { Notices }
 import widgets/shortcuts { Command }
 import widgets/toasts
 import widgets/tooltips
 import ./clicks
+import ./finale { Finale }
 import ./map { IslandMap }
 import ./panel { Panel }
 import ./pointer
@@ -41,7 +43,16 @@ view Page() {
   >
     <IslandMap/>
     <Timeline/>
-    <Panel/>
+    <div class="sidebar">
+      <Panel/>
+      if session.is_at_high_water {
+        <Finale/>
+
+        // These would otherwise lie over the foot of the window, as when a save fails.
+        <Notices class="mishaps"/>
+        <Notices status class="mishaps"/>
+      }
+    </div>
     <tooltips.Tooltips/>
     <toasts.ToastList/>
   </main>

@@ -106,3 +106,22 @@ test "the result comes and goes without moving the map or the panel's buttons" {
     expect [css(".map"), "Clear"].map(part => tab.bounding_box(part)) == before
   }
 }
+
+test "the message that a save has failed keeps clear of the result too" {
+  set_time_limit(5m)
+  (tab, message) = (
+    open_at(179, will_look: false),
+    css("[role=alert], [role=status]", showing: "couldn't be saved"),
+  )
+  tab.resize(390, 800)
+  tab.set_storage_full(true)
+  tab.click("Storm surge")
+  go_to(tab, 180)
+  wait(500ms)
+  for part in [".finale", ".toast", ".map"] {
+    expect not tab.bounding_box(message).overlaps(tab.bounding_box(css(part)))
+  }
+
+  tab.click("Next island")
+  expect tab.is_visible(message)
+}

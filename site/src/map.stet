@@ -2,7 +2,6 @@
 import browser
 import extra/zoomable/buttons
 import ./clicks
-import ./finale { Finale }
 import ./hint { Hint }
 import ./keyboard
 import ./labels { Labels }
@@ -44,7 +43,6 @@ pub view IslandMap() {
     } else if stage.has_gpu == false {
       <p class="notice">"This page needs WebGPU."</p>
     }
-    if session.is_at_high_water { <Finale/> }
   </div>
 }
 

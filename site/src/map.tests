@@ -166,13 +166,7 @@ fn bring_up(tab: BrowserTab, button: Str) -> (F64, F64) {
       (x, y) = middle_of(tab, button)
       put_a_road_under(tab, x, y)
     }
-    "Run it again" | "Next island" => {
-      go_to(tab, 180)
-      (x, y) = middle_of(tab, button)
-      go_to(tab, 179)
-      put_a_road_under(tab, x, y)
-      go_to(tab, 180)
-    }
+    "Run it again" | "Next island" => go_to(tab, 180)
     else => for _ in 0..(if button == "Zoom in" { 0 } else { 2 }) { tab.click("Zoom in") }
   }
 

@@ -1,5 +1,6 @@
 .panel {
-  grid-area: panel;
+  flex: 1 1 0;
+  contain: size;
   display: flex;
   flex-direction: column;
   gap: 14px;
