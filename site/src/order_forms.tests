@@ -176,6 +176,15 @@ test "a saved order to a shelter that isn't open is left out" {
   expect chosen(tab) == ["", ""]
 }
 
+test "a damaged order in a save is left out, and the good one is kept" {
+  tab = open_with("[]", `[[24, [[14, {"wait_until": "x"}], [8, {"only_to": 0}]]]]`)
+  expect verdict(tab) == "14,510 have no plan"
+  tab.click("Dunlin")
+  expect chosen(tab) == ["", ""]
+  tab.click("Mussel Row")
+  expect chosen(tab) == ["", "0"]
+}
+
 test "an order is still given when the browser has no room to save it" {
   tab = open_with(raven_law_open)
   tab.set_storage_full(true)
