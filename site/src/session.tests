@@ -1,6 +1,6 @@
 import random
 import shading { Vec2 }
-import test_tabs { BrowserTab, css, open_tab, wait }
+import test_tabs { BrowserTab, css, open_blank_tab, open_tab, wait }
 import ./atlas { Chart }
 import ./island { Island }
 import ./samples { kestrel_tor, raven_law }
@@ -195,4 +195,61 @@ test "Clear takes away an order when there are no works, in every tab" {
 
 test "saved orders that can't be read leave the works standing" {
   expect verdict(open_with(raven_law_open, "[[24,")) == "7,360 have no plan"
+}
+
+// Each of these is valid JSON, and is no work, order, sea, island or neighborhood.
+const rubbish = [
+  `"x"`,
+  "true",
+  "20.5",
+  "1e99",
+  "99999999999999999999",
+  "[]",
+  "[8]",
+  `["x", {}]`,
+  `{"x": 1, "x": 2}`,
+]
+
+// What stands on Holmsea and on Marram, both as the page opens and once it has saved again.
+fn opened_from(works: Str, orders: Str, seas: Str) -> List<List<Text>> {
+  tab = open_blank_tab()
+  for (slot, text) in [("works", works), ("orders", orders), ("seas", seas)] {
+    tab.store(:local, slot, text)
+  }
+
+  var found = List<List<Text>>()
+  for _ in 0..2 {
+    tab.visit("/")
+    tab.click("Pause")
+    for island in ["Holmsea", "Marram"] {
+      tab.type("Island", island)
+      found.push(tab.texts(css(".verdict, .tools data, .board tr:has(.order-mark)")))
+      for _ in 0..2 { tab.click("Storm surge") }
+    }
+  }
+
+  tab.close()
+  found
+}
+
+test "wherever a save is damaged, and however, all the rest of it still stands" {
+  set_time_limit(10m)
+  bad = rubbish[each(0..rubbish.size)]
+  whole = opened_from(
+    `[[24, [{"shelter": 5}]], [31, [{"shelter": 1}]]]`,
+    `[[24, [[14, {"wait_until": 20}], [8, {"only_to": 0}]]], [31, [[6, {"wait_until": 9}]]]]`,
+    `[[31, "surge"]]`,
+  )
+  expect whole[0][0] == "6,610 have no plan" and whole[1].size == 5
+  expect whole == opened_from(
+    `[?, [20, ?], [24, [?, {"shelter": ?}, {"one_way": [5, ?]}, {"shelter": 5}]], [?, []], [31, [{"shelter": 1}]]]`.replace(
+      "?",
+      bad,
+    ),
+    `[?, [20, ?], [24, [?, [9, ?], [?, {}], [6, {"wait_until": ?}], [14, {"wait_until": 20, "only_to": ?}], [8, {"wait_until": ?, "only_to": 0}]]], [31, [[6, {"wait_until": 9}]]]]`.replace(
+      "?",
+      bad,
+    ),
+    `[?, [24, ?], [?, "surge"], [31, "surge"]]`.replace("?", bad),
+  )
 }
