@@ -20,7 +20,7 @@ Should a surge that's sprung part-way through be able to strand people who are o
 - A double click or tap on a button over the map does that button's job once, even if it's a zoom button. For half a second after a click on any button, the map ignores a press in the same place.
 - Try the four islands. On each, the allowances are enough for everyone if they're spent at the siren. They needn't be in a surge.
 
-A work takes effect at once, for those who are still at home. Works are kept when the clock goes back, and the drill runs again by itself after high water. The browser saves each island's works, and its tabs share them. Taking away a shelter, a causeway or a reversal that people have already set out for starts the drill again, whether or not they've got there. That goes for a tap, Enter, Undo, Clear and a change from another tab. A reversal only counts for those who drive its lane in reverse.
+A work takes effect at once, for those who are still at home. Works are kept when the clock goes back, and the drill runs again by itself after high water. The browser saves each island's works, and its tabs share them. If a work, an order or an island in a save is damaged, only that is left out, so long as the save is still JSON. Taking away a shelter, a causeway or a reversal that people have already set out for starts the drill again, whether or not they've got there. That goes for a tap, Enter, Undo, Clear and a change from another tab. A reversal only counts for those who drive its lane in reverse.
 
 Giving, changing or lifting an order takes effect at once too, and never starts the drill again. Those who have left drive on. Those who wait may leave in the minute that's ordered, or later. Those who are sent to one shelter may drive past others, but never end there, even if theirs is full. Going back in time, Undo, Clear, saving and other tabs treat orders as they treat works, and a saved order that can't be given is left out. Closing a shelter lifts the orders to go there and leaves any waits, and one Undo brings back both. Suggest offers only works, and it and the cards count gains with the orders kept.
 
@@ -118,7 +118,7 @@ A panic is only ruled out in the planner and its searches, in booking a group, a
 - Whatever is worked out from positions and heights: driving times, flood times that match the heights and the water that are drawn, with the surge on or off, and that a causeway is charged for all of its length. The claims use the code's own measures there.
 - That the page passes the drill the right minute, that it warns of a restart and then announces it, that each island is found as it was left, and that the arrow keys reach every site and road. Saved works name sites and roads by number, so a change to how islands are made would move them.
 - That Undo is as exact after several changes in one minute, or at the siren, and that it never starts the drill again in the minute of its change.
-- That the page gives the order that was chosen, says beforehand what it would do, and saves, shares, undoes and clears orders with the works. That a saved order that can't be given is the only one left out.
+- That the page gives the order that was chosen, says beforehand what it would do, and saves, shares, undoes and clears orders with the works. That a saved work or order that's damaged, or can't be built or given, is the only one left out.
 - That switching a surge on starts the drill again only if it would catch someone who has left. It's compared with a slow model that goes by the heights.
 - That the page saves, shares, undoes and clears the surge with the works, and that the tide's figure, the cards, the sheets and the board go by it.
 - That Suggest only gives up when no new work would help, and counts with the orders kept and the sea as it's set.
@@ -136,7 +136,7 @@ It's all in site/src.
 | The island | terrain, tide, sites, roads, homes, island, atlas |
 | Joining the two | layout, drill, playhead |
 | Drawing | world, scene, ground, road_art, home_art, site_art, lights, highlight |
-| The page's state and input | session, stage, viewport, pointer, clicks, keyboard, aim |
+| The page's state and input | session, saves, stage, viewport, pointer, clicks, keyboard, aim |
 | The page's views | app, map, labels, name_tags, legend, hint, wording, suggestion, finale, timeline, surge, panel, toolbox, board, sheet, order_forms, order_marks |
 
 The page uses Stet's look, icons, data table, gestures, zoom buttons, undo, floating panel, toasts, tooltips, hover card and shortcuts. It leaves out five parts that might have fitted:

@@ -10,19 +10,34 @@ import ./island { Island }
 import ./network { Minute, PlaceId, high_water }
 import ./orders { Orders }
 import ./playhead { Pace, Playhead }
+import ./saves
 import ./tide { Sea }
 import ./works { Work, Works }
 
 // Each island's works, by its seed.
-live saved = storage.slot("works", Map<Int, List<Work>>(), on.outside_change: follow_other_tab())
+live saved = storage.slot(
+  "works",
+  Map<Int, List<Work>>(),
+  from_text: saves.read_works,
+  on.outside_change: follow_other_tab(),
+)
 
 // Each island's orders, by its seed and then by neighborhood. They have a slot to themselves, so
 // that a tab from before there were orders can still read the works.
-live saved_orders =
-  storage.slot("orders", Map<Int, Map<Int, Orders>>(), on.outside_change: follow_other_tab())
+live saved_orders = storage.slot(
+  "orders",
+  Map<Int, Map<Int, Orders>>(),
+  from_text: saves.read_orders,
+  on.outside_change: follow_other_tab(),
+)
 
 // Each island's sea, by its seed. It has a slot to itself for the same reason.
-live saved_seas = storage.slot("seas", Map<Int, Sea>(), on.outside_change: follow_other_tab())
+live saved_seas = storage.slot(
+  "seas",
+  Map<Int, Sea>(),
+  from_text: saves.read_seas,
+  on.outside_change: follow_other_tab(),
+)
 
 pub var chart = Chart.holmsea
 pub var drill = drill_on(Chart.holmsea)
