@@ -6,9 +6,6 @@ A civics class has three hours to get sixty thousand people off the low ground o
     stet prove    # proves the claims
     stet test     # runs the tests, some of them in Chromium
 
-## An open question
-Should a surge that's sprung part-way through be able to strand people who are on the road? For now it can't, since no group may be on a road that floods before it's across, and so the drill starts again instead. That's the usual result, because the planner uses each road up to its last dry minute. With no works, it happens from 18:01 on Holmsea, Long Ebb and Curlew Flats, and from 18:13 on Marram. To carry on, the rules would have to let those who have left be turned back, rerouted or stranded.
-
 ## What you can do
 - **Open a shelter** by tapping a hilltop, **reverse an inbound lane** by tapping a road, and **draw a causeway** by dragging from one dot to another. You have two shelters, six reversals and five kilometers of causeway, each span rounded up to a hundred meters. Another tap takes a work away. After Esc, the rest of a press or a drag does nothing.
 - **Open a neighborhood's sheet** by tapping its dot, or its name on the board. The sheet lists the shelters that its people go to, with how many and when they leave, and says why any have no plan. The map picks out their roads. Esc closes it.
@@ -30,7 +27,7 @@ Any other change plans afresh for those who are still at home, and once some hav
 
 In a surge the sea stands a quarter of a meter higher in every minute of the drill, so each home, road and causeway floods ten minutes sooner. High water is still at 21:00, and covers a little ground that otherwise stays dry. The picture, the figures and the order of urgency all go by the sea as it's set, and so do the gains that Suggest, the cards and the sheets count. Suggest never offers to switch it. It may be switched at any minute, takes effect at once, and never changes a work or an order. Going back in time, Undo, Clear, saving and other tabs treat it as they treat works, so each island has its own. An older save opens with it off.
 
-No group is ever on a road that floods before it's across, and nobody leaves a flooded home. So if the higher sea would catch anyone who has already left, whether or not they've got there, switching it on starts the drill again, with the surge on. That goes for Undo and another tab too, and the switch's card warns of it beforehand. Otherwise they drive on, as they always do when it's switched off. Which homes they came from goes by the sea as it's set, so switching it can move a ring to another home in the same neighborhood.
+A surge never strands anyone: no group is ever on a road that floods before it's across, and nobody leaves a flooded home. So if the higher sea would catch anyone who has already left, whether or not they've got there, switching it on starts the drill again, with the surge on. That goes for Undo and another tab too, and the switch's card warns of it beforehand. It's the usual result, since the planner uses each road up to its last dry minute. Otherwise they drive on, as they always do when it's switched off. Which homes they came from goes by the sea as it's set, so switching it can move a ring to another home in the same neighborhood.
 
 The clock shows the next whole minute, so it turns to 18:01 as soon as the drill is under way. A road or a causeway that floods at 18:43 looks dry for as long as the clock reads 18:43, since the last lights may still be on it, and its lowest stretch is under water from the moment that it reads 18:44. Each stretch of about a hundred meters goes under in one piece, with its lower end, and a dot goes under in the same way. Only a road's edges blink beforehand. A light that crosses a flooded stretch on the way from its door to its road is hidden while it does.
 
@@ -123,6 +120,9 @@ A panic is only ruled out in the planner and its searches, in booking a group, a
 - That the page saves, shares, undoes and clears the surge with the works, and that the tide's figure, the cards, the sheets and the board go by it.
 - That Suggest only gives up when no new work would help, and counts with the orders kept and the sea as it's set.
 - That each of the four islands can be emptied with no surge, by taking every suggestion from the siren. The seeds were picked for that, and a small change to the planner or the adviser can spoil it.
+- That a double click on a button does nothing to the map, that nothing is built after Esc, and that the timeline's keys move the clock by a minute.
+- That a road looks wet just when the clock is past its minute, which is looked at on Holmsea, and that no light is on a stretch that looks flooded, which is worked out on all four islands.
+- That the result, a message and the map keep clear of each other, on the four islands and in eight sizes of window.
 - The picture and the page. Tests with a GPU look for the sea, roads, causeways, homes, rings, lights, shelters and a sheet's roads where the plan says that they are, and read the page's figures. They check the rings, the headcount and that a phone's names don't overlap on all four islands, and the rest on Holmsea. That GPU is drawn in software, so the frame rate on a real one hasn't been measured.
 
 ## The code
