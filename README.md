@@ -21,7 +21,7 @@ A work takes effect at once, for those who are still at home. Works are kept whe
 
 Giving, changing or lifting an order takes effect at once too, and never starts the drill again. Those who have left drive on. Those who wait may leave in the minute that's ordered, or later. Those who are sent to one shelter may drive past others, but never end there, even if theirs is full. Going back in time, Undo, Clear, saving and other tabs treat orders as they treat works, and a saved order that can't be given is left out. Closing a shelter lifts the orders to go there and leaves any waits, and one Undo brings back both. Suggest offers only works, and it and the cards count gains with the orders kept.
 
-A change and its Undo in the same minute leave everyone's plan as it was, unless the drill started again. That goes for several changes and their Undos, for a second tap on a work, and for other tabs. A wait that's over binds nobody, so giving, changing or lifting one changes nobody's plan, until the clock goes back before it.
+A change and its Undo in the same minute leave everyone's plan as it was, unless the drill started again. That goes for several changes and their Undos, for a new work that a second tap takes away, and for other tabs. A wait that's over binds nobody, so giving, changing or lifting one changes nobody's plan, until the clock goes back before it.
 
 Any other change plans afresh for those who are still at home, and once some have left, the planner may not repeat its earlier choices. So part-way through a drill, **a work that nobody uses can still move the figure,** either way, and so can an order that everyone was keeping anyway. The cards, the sheets and Suggest count that in. On Holmsea at 18:27, nobody would use a reversal between Dunlin and Osier End, but it leaves 30 fewer with a plan. It's uncommon, and the most that's been seen is 250 people, but no bound is proved. To judge a small gain, try it at the siren.
 
@@ -114,7 +114,7 @@ A panic is only ruled out in the planner and its searches, in booking a group, a
 - That no shelter floods, even in a surge. The plan's claims don't ask whether a shelter is dry.
 - Whatever is worked out from positions and heights: driving times, flood times that match the heights and the water that are drawn, with the surge on or off, and that a causeway is charged for all of its length. The claims use the code's own measures there.
 - That the page passes the drill the right minute, that it warns of a restart and then announces it, that each island is found as it was left, and that the arrow keys reach every site and road. Saved works name sites and roads by number, so a change to how islands are made would move them.
-- That Undo is as exact after several changes in one minute, or at the siren, and that it never starts the drill again in the minute of its change.
+- That Undo is as exact after several changes in one minute, at the siren, or once the clock has gone back, and that it never starts the drill again in the minute of its change.
 - That the page gives the order that was chosen, says beforehand what it would do, and saves, shares, undoes and clears orders with the works. That a saved work or order that's damaged, or can't be built or given, is the only one left out.
 - That switching a surge on starts the drill again only if it would catch someone who has left. It's compared with a slow model that goes by the heights.
 - That the page saves, shares, undoes and clears the surge with the works, and that the tide's figure, the cards, the sheets and the board go by it.

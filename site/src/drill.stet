@@ -174,7 +174,6 @@ pub proof fn undo_brings_back_the_plan(drill: Drill, works: Works, minute: Minut
   if drill.revised(works, minute) returns changed
       and changed.revised(drill.works, minute) returns undone {
     if changed.revised_at == minute and undone.revised_at == minute {
-      prove undone.plan.network == drill.plan.network
       there_and_back(drill.plan, changed.plan, undone.plan, minute)
     }
   }

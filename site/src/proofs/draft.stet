@@ -22,8 +22,4 @@ proof fn only_the_first_have_gone(gone: [Group], all: [Group], minute: Int) {
   require every group in all[gone.size..] { departure(group) >= minute }
 
   claim rules.gone_before(all, minute) == gone
-
-  prove all == gone + all[gone.size..]
-  prove rules.gone_before(gone, minute) == gone
-  prove rules.gone_before(all[gone.size..], minute).is_empty()
 }

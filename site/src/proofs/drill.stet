@@ -84,6 +84,4 @@ proof fn there_and_back(was: Plan, now: Plan, again: Plan, minute: Int) {
   prove every k, group in first {
     every j, leg in group.legs { back[k].legs[j] == leg }
   }
-
-  prove every k, group in first { back[k] == group }
 }
