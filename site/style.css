@@ -28,14 +28,10 @@ main {
   --border: var(--rule);
   --muted-foreground: var(--faint);
   display: grid;
-  grid-template: "map side" minmax(0, 1fr) "timeline side" auto / minmax(0, 1fr) 340px;
+  grid-template: "map panel" minmax(0, 1fr) "timeline panel" auto / minmax(0, 1fr) 340px;
   height: 100dvh;
   font-variant-numeric: tabular-nums;
 }
-
-/* The result takes its room from the foot of the panel, so that nothing else moves. */
-.sidebar { grid-area: side; display: flex; flex-direction: column; }
-.mishaps { padding: 6px 16px; background: var(--popover); }
 
 .at-home { --tone: var(--at-home); }
 .moving { --tone: var(--moving); }
@@ -44,18 +40,23 @@ main {
 
 @media (max-width: 800px) {
   main .toasts { --toasts-inset: auto 12px 12px auto; }
-  main { grid-template: "map" minmax(0, min(55dvh, 100vw)) "timeline" auto "side" minmax(min-content, 1fr) / minmax(0, 1fr); }
+  main { grid-template: "map" min(55dvh, 100vw) "timeline" auto "panel" minmax(0, 1fr) / minmax(0, 1fr); }
 }
 
 .toasts { --toasts-inset: 12px 352px auto auto; }
 
-/* At high water, messages keep clear of the map's names and of the result. */
-main:has(.finale) .toasts { --toasts-inset: 0 0 auto auto; width: 340px; }
+/* The result takes its room from the foot of the panel, so that nothing else moves. Messages keep
+   off both it and the map while it shows. */
+main:has(.result) { grid-template: "map panel" minmax(0, 1fr) "map result" auto "timeline result" auto / minmax(0, 1fr) 340px; }
+main:has(.result) .toasts { --toasts-inset: 0 0 auto auto; width: 340px; }
+.result { grid-area: result; display: grid; anchor-name: --result; background: var(--popover); }
+.mishaps { padding: 6px 16px; }
 
 @media (max-width: 800px) {
-  main:has(.finale) .toasts { --toasts-inset: auto 0 130px auto; width: auto; }
+  main:has(.result) { grid-template: "map" minmax(0, min(55dvh, 100vw)) "timeline" auto "panel" minmax(32px, 1fr) "result" auto / minmax(0, 1fr); }
+  main:has(.result) .toasts { --toasts-inset: auto 0 130px auto; width: auto; }
   @supports (anchor-name: --result) {
-    main:has(.finale) .toasts { --toasts-inset: auto 0 anchor(--result top) auto; }
+    main:has(.result) .toasts { --toasts-inset: auto 0 anchor(--result top) auto; }
   }
 }
 

@@ -42,17 +42,17 @@ view Page() {
     on.pointerup={clicks.note(event)}
   >
     <IslandMap/>
-    <Timeline/>
-    <div class="sidebar">
-      <Panel/>
-      if session.is_at_high_water {
+    if session.is_at_high_water {
+      <div class="result">
         <Finale/>
 
         // These would otherwise lie over the foot of the window, as when a save fails.
         <Notices class="mishaps"/>
         <Notices status class="mishaps"/>
-      }
-    </div>
+      </div>
+    }
+    <Timeline/>
+    <Panel/>
     <tooltips.Tooltips/>
     <toasts.ToastList/>
   </main>

@@ -1,12 +1,10 @@
 .finale {
-  anchor-name: --result;
   display: flex;
   flex-wrap: wrap;
   align-items: center;
   gap: 8px;
   padding: 12px 16px;
   border: 1px solid var(--no-plan);
-  background: var(--popover);
 }
 
 .all-safe { border-color: var(--sheltered); }

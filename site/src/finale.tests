@@ -95,7 +95,7 @@ test "on every island and screen, the result and any message are in the window, 
   }
 }
 
-test "the result comes and goes without moving the map or the panel's buttons" {
+test "the result comes and goes without moving the map or the panel's buttons, and is next after the map for the keys" {
   set_time_limit(5m)
   tab = open_at(0, will_look: false)
   for (width, height) in [(1400, 780), (390, 800)] {
@@ -104,6 +104,8 @@ test "the result comes and goes without moving the map or the panel's buttons" {
     before = [css(".map"), "Clear"].map(part => tab.bounding_box(part))
     go_to(tab, 180)
     expect [css(".map"), "Clear"].map(part => tab.bounding_box(part)) == before
+    tab.press_in("Show all", "tab")
+    expect tab.is_focused("Run it again")
   }
 }
 

@@ -1,6 +1,5 @@
 .panel {
-  flex: 1 1 0;
-  contain: size;
+  grid-area: panel;
   display: flex;
   flex-direction: column;
   gap: 14px;
