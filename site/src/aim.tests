@@ -1,9 +1,12 @@
 import shading { vec2 }
 import ./island { Island }
-import ./samples { each_seed }
+import ./samples {
+  beacon_hill, drill_on, each_chart, each_seed, gorse_knoll, holmsea, kestrel_tor, reedham,
+  windmill_top, withy_cross,
+}
 
 test "every site and every road can be aimed at, and the open sea can't" {
-  drill = Drill(Island(each(24, 20, 31, 29)))
+  drill = drill_on(each_chart())
   for id, site in drill.island.sites { expect at_point(drill, site.at + 0.5, 1.2) == Aim.site(id) }
   for id, road in drill.roads {
     expect road.points.any(point => at_point(drill, point.at + 0.3, 1.2) == Aim.road(id))
@@ -13,17 +16,17 @@ test "every site and every road can be aimed at, and the open sea can't" {
 }
 
 test "only a hilltop with no standing shelter can be opened" {
-  drill = Drill(Island(24))
-  expect [0, 1, 3, 7].map(id => Aim.site(id).work(drill))
-    == [none, some(Work.shelter(1)), none, none]
+  drill = holmsea()
+  expect [beacon_hill, kestrel_tor, gorse_knoll, withy_cross].map(id => Aim.site(id).work(drill))
+    == [none, some(Work.shelter(kestrel_tor)), none, none]
 }
 
 test "a causeway snaps to a site near its end, but not to the one that it began at" {
-  drill = Drill(Island(24))
-  (start, end) = (drill.island.sites[12].at, drill.island.sites[4].at)
-  expect drawing_from(drill, 12, end + 2) == Aim.joining(12, 4)
-  expect drawing_from(drill, 12, start + 1) == Aim.loose(12, start + 1)
-  expect Aim.joining(12, 4).work(drill) == Work.causeway(12, 4)
+  drill = holmsea()
+  (start, end) = (drill.island.sites[reedham].at, drill.island.sites[windmill_top].at)
+  expect drawing_from(drill, reedham, end + 2) == Aim.joining(reedham, windmill_top)
+  expect drawing_from(drill, reedham, start + 1) == Aim.loose(reedham, start + 1)
+  expect Aim.joining(reedham, windmill_top).work(drill) == Work.causeway(reedham, windmill_top)
 }
 
 fn reached_by_arrows(drill: Drill, from: Aim) -> List<Aim> {
@@ -43,8 +46,9 @@ fn reached_by_arrows(drill: Drill, from: Aim) -> List<Aim> {
 test "from any site, the arrows reach every site, road and causeway, and every end for a new one" {
   set_time_limit(2m)
   var drill = Drill(Island(each_seed()))
+  home = drill.island.neighborhoods[1].place
   for end in 0..drill.island.sites.size {
-    drill = drill.toggled(:causeway(7, end), 0) catch _ { continue }
+    drill = drill.toggled(:causeway(home, end), 0) catch _ { continue }
   }
 
   sites = drill.island.sites.size

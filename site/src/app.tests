@@ -1,12 +1,11 @@
 // What the GPU draws. Each test looks at the picture where the rules say that something should be.
 import shading { Vec2, vec2 }
-import test_tabs { BrowserTab, css, open_tab, wait }
+import test_tabs { BrowserTab, open_tab, wait }
 import ./atlas { Chart }
-import ./drill { Drill }
 import ./home_art
-import ./island { Island }
 import ./lights
-import ./viewer { color_at, first_drill, go_to, is_red, is_water, look, open_at }
+import ./samples { beacon_hill, drill_on, fleet_green, holmsea, raven_law }
+import ./viewer { color_at, go_to, is_red, is_water, look, open_at }
 
 with test_tabs
 
@@ -14,7 +13,7 @@ const open_sea = vec2(-55, -45)
 
 test "the tide covers each neighborhood when it reaches its height, and never a hilltop" {
   set_time_limit(20m)
-  (tab, island) = (open_at(0), first_drill().island)
+  (tab, island) = (open_at(0), holmsea().island)
   for minute in [0, 100, 180] {
     go_to(tab, minute)
     look(tab)
@@ -28,7 +27,7 @@ test "the tide covers each neighborhood when it reaches its height, and never a 
 
 test "a road that crosses a creek is drawn, until the tide covers it" {
   set_time_limit(5m)
-  (tab, island) = (open_at(0), first_drill().island)
+  (tab, island) = (open_at(0), holmsea().island)
   points = island.roads.flat_map(road => road.points)
   bridge = points.min_by(point => island.terrain.height(point.at)) else panic("no roads")
   expect island.terrain.height(bridge.at) < 0
@@ -41,7 +40,7 @@ test "a road that crosses a creek is drawn, until the tide covers it" {
 
 test "homes are lit until their people leave, and those with no plan are ringed" {
   set_time_limit(5m)
-  (tab, roofs) = (open_at(0), home_art.roofs(first_drill()))
+  (tab, roofs) = (open_at(0), home_art.roofs(holmsea()))
   for is_ringed in [true, false] {
     // A neighbor's ring, or a wide one, could be mistaken for a home's own.
     margin: F32 = if is_ringed { 3 } else { 10 }
@@ -65,7 +64,7 @@ test "a wide ring goes round each neighborhood's homes that have no plan" {
   set_time_limit(5m)
   tab = open_at(0)
   look(tab)
-  for beacon in home_art.beacons(first_drill()) {
+  for beacon in home_art.beacons(holmsea()) {
     expect any k in 0..12 {
       is_red(color_at(tab, beacon.at + shading.direction(F32(k) * 0.52) * beacon.radius))
     }
@@ -77,7 +76,7 @@ test "on each island, a neighborhood's highest home is ringed just if some of it
   set_time_limit(20m)
   tab = open_at(0)
   for chart in Chart.all {
-    drill = Drill(Island(chart.seed))
+    drill = drill_on(chart)
     tab.type("Island", chart.title)
     look(tab)
     for neighborhood in drill.island.neighborhoods {
@@ -91,7 +90,8 @@ test "on each island, a neighborhood's highest home is ringed just if some of it
 test "a home that floods with its people in it is ringed, though higher ones are emptied" {
   set_time_limit(5m)
   tab = open_at(0)
-  tab.store(:local, "works", `[[24, [{"one_way": [2, 11]}, {"one_way": [10, 11]}]]]`)
+  fleet_greens_roads_lead_in = `[[24, [{"one_way": [2, 11]}, {"one_way": [10, 11]}]]]`
+  tab.store(:local, "works", fleet_greens_roads_lead_in)
 
   // The ground is surveyed as the page loads, and that needs the GPU to be drawing.
   tab.set_gpu_drawing(true)
@@ -101,8 +101,8 @@ test "a home that floods with its people in it is ringed, though higher ones are
   go_to(tab, 50)
   tab.click("Clear")
   look(tab)
-  fleet_green = first_drill().island.neighborhoods.filter(one => one.place == 11)[0]
-  for k, home in fleet_green.homes[..12] {
+  homes = holmsea().island.neighborhoods.filter(one => one.place == fleet_green)[0].homes
+  for k, home in homes[..12] {
     // A neighbor's ring may touch a home's own, but not all the way round.
     is_ringed = every turn in 0..6 {
       is_red(color_at(tab, home.at + shading.direction(F32(turn)) * 0.64))
@@ -114,7 +114,7 @@ test "a home that floods with its people in it is ringed, though higher ones are
 
 test "the roads are dark at the siren, and then have a light wherever people are" {
   set_time_limit(5m)
-  (tab, drill) = (open_at(0), first_drill())
+  (tab, drill) = (open_at(0), holmsea())
   on_open_road = lights.at_minute(drill, 20)
     .filter(light => drill.island.sites.all(site => (site.at - light.at).length() > 8))
   sample = on_open_road.chunks(on_open_road.size / 10).map(chunk => chunk[0].at)
@@ -133,23 +133,23 @@ fn has_lanterns(tab: BrowserTab, hilltop: Vec2) -> Bool {
 
 test "an open shelter shows a house, a gauge and a camp that grow, and a closed one doesn't" {
   set_time_limit(5m)
-  (tab, sites) = (open_at(0), first_drill().island.sites)
+  (tab, sites) = (open_at(0), holmsea().island.sites)
   look(tab)
-  expect color_at(tab, sites[0].at + vec2(0.4, -0.3)).r > 220
-  expect color_at(tab, sites[5].at + vec2(0.5, -0.5)).r < 60
-  expect color_at(tab, sites[0].at + vec2(1.8, 0)).g < 140
-  expect not has_lanterns(tab, sites[0].at)
+  expect color_at(tab, sites[beacon_hill].at + vec2(0.4, -0.3)).r > 220
+  expect color_at(tab, sites[raven_law].at + vec2(0.5, -0.5)).r < 60
+  expect color_at(tab, sites[beacon_hill].at + vec2(1.8, 0)).g < 140
+  expect not has_lanterns(tab, sites[beacon_hill].at)
   go_to(tab, 180)
   look(tab)
-  expect color_at(tab, sites[0].at + vec2(1.8, 0)).g > 220
-  expect has_lanterns(tab, sites[0].at)
+  expect color_at(tab, sites[beacon_hill].at + vec2(1.8, 0)).g > 220
+  expect has_lanterns(tab, sites[beacon_hill].at)
 }
 
 test "a junction is a dark dot in a pale ring" {
   set_time_limit(5m)
   tab = open_at(0)
   look(tab)
-  for site in first_drill().island.sites.filter(one => one.kind == :junction) {
+  for site in holmsea().island.sites.filter(one => one.kind == :junction) {
     expect color_at(tab, site.at).g < 50 and color_at(tab, site.at + vec2(0.55, 0)).g > 90
   }
 }
@@ -161,7 +161,7 @@ test "the picture comes back after the GPU is lost" {
   tab.set_gpu_drawing(true)
   wait(7s)
   expect is_water(color_at(tab, open_sea))
-  expect not is_water(color_at(tab, first_drill().island.sites[0].at + vec2(3, 3)))
+  expect not is_water(color_at(tab, holmsea().island.sites[beacon_hill].at + vec2(3, 3)))
 }
 
 test "a browser without WebGPU is told so" {

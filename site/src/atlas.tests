@@ -1,11 +1,10 @@
 import ./adviser { Search }
-import ./drill { Drill }
-import ./island { Island }
+import ./samples { drill_on, each_chart }
 import ./tide { Sea }
 
 test "each island starts with people left out, and the adviser's works give everyone a plan" {
   set_time_limit(2m)
-  var drill = Drill(Island(Chart.all[each(0..Chart.all.size)].seed))
+  var drill = drill_on(each_chart())
   expect drill.without_a_plan() > 10_000
   while drill.without_a_plan() > 0 {
     var search = Search(drill, 0)
@@ -26,7 +25,7 @@ test "each island starts with people left out, and the adviser's works give ever
 test "on each island, with works, the last of every group is across before its road is wet" {
   set_time_limit(2m)
   sea = each(Sea.usual, Sea.surge)
-  var drill = Drill(Island(Chart.all[each(0..Chart.all.size)].seed)).with_sea(sea, 0)
+  var drill = drill_on(each_chart()).with_sea(sea, 0)
   for minute in [0, 5, 10, 15, 20] {
     var search = Search(drill, minute)
     while search.try_next(drill) {}

@@ -1,12 +1,11 @@
-import ./island { Island }
 import ./orders { Orders }
 import ./playhead { time_of_day }
 import ./samples {
-  beacon_hill, dunlin, gorse_knoll, mussel_row, osier_end, raven_law, samphire, tern_quay,
+  beacon_hill, dunlin, gorse_knoll, holmsea, mussel_row, osier_end, raven_law, samphire, tern_quay,
 }
 
 test "each row accounts for all of its residents, and none leaves after it's cut off" {
-  drill = Drill(Island(24))
+  drill = holmsea()
   rows = of_drill(drill)
   expect rows.size == 12 and rows.map(row => row.cut_off) == rows.map(row => row.cut_off).sorted()
   for row in rows {
@@ -16,7 +15,7 @@ test "each row accounts for all of its residents, and none leaves after it's cut
 }
 
 test "on Holmsea, Mussel Row goes on leaving after its lowest home floods" {
-  rows = of_drill(Drill(Island(24)))
+  rows = of_drill(holmsea())
   expect rows[..5].map(row => "{row.name} {time_of_day(row.cut_off)}") == [
     "Samphire 18:41", "Withy Cross 18:46", "Fleet Green 19:01", "Saltings 19:02",
     "Mussel Row 19:06",
@@ -24,7 +23,7 @@ test "on Holmsea, Mussel Row goes on leaving after its lowest home floods" {
   expect rows[4].unplanned == 0
 }
 
-fn with_raven_law() -> Drill { Drill(Island(24)).toggled(:shelter(raven_law), 0) }
+fn with_raven_law() -> Drill { holmsea().toggled(:shelter(raven_law), 0) }
 
 fn row_of(drill: Drill, home: PlaceId) -> Departures {
   of_drill(drill).first_where(row => row.place == home) else panic("no such neighborhood")
@@ -64,7 +63,7 @@ test "Tern Quay is third once it's sent to Raven Law" {
 }
 
 test "Samphire has one minute if it waits until 18:40, and none a minute later" {
-  bare = Drill(Island(24))
+  bare = holmsea()
   row = row_of(bare.ordered(samphire, Orders { wait_until: 40 }, 0), samphire)
   expect (row.leaving[40], row.unplanned) == (40, 5560)
   late = bare.ordered(samphire, Orders { wait_until: 41 }, 0)
@@ -72,7 +71,7 @@ test "Samphire has one minute if it waits until 18:40, and none a minute later" 
 }
 
 test "a wait that's given at 18:10 holds back only those at home, until the clock goes back" {
-  drill = Drill(Island(24)).ordered(samphire, Orders { wait_until: 30 }, 10)
+  drill = holmsea().ordered(samphire, Orders { wait_until: 30 }, 10)
   row = row_of(drill, samphire)
   expect [row.leaving[..10], row.leaving[10..30], row.leaving[30..41]].map(span => span.sum())
     == [1500, 0, 1140]

@@ -1,14 +1,12 @@
-import ./atlas { Chart }
-import ./drill { Drill }
 import ./home_art
-import ./island { Island }
 import ./orders { Orders }
 import ./samples {
-  beacon_hill, gorse_knoll, mussel_row, osier_end, raven_law, samphire, tern_quay, village,
+  beacon_hill, drill_on, gorse_knoll, holmsea, mussel_row, osier_end, raven_law, samphire,
+  tern_quay, village,
 }
 
 test "Samphire's people go to two shelters, and forty find no road" {
-  plan = Drill(Island(24)).plan
+  plan = holmsea().plan
   expect of_home(plan, samphire) == [
     Destination { shelter: beacon_hill, people: 3360, first: 0, last: 40 },
     Destination { shelter: gorse_knoll, people: 2200, first: 0, last: 27 },
@@ -18,14 +16,14 @@ test "Samphire's people go to two shelters, and forty find no road" {
 }
 
 test "on Marram, every ringed neighborhood is short of beds" {
-  drill = Drill(Island(Chart.marram.seed))
+  drill = drill_on(:marram)
   ringed = drill.island.neighborhoods.filter(one => drill.plan.unplanned[one.place] > 0)
   expect ringed.size > 0
   expect ringed.all(one => why_unplanned(drill.plan, one.place) == Reason.no_beds)
 }
 
 test "only the shelter that a neighborhood is sent to counts for it" {
-  opened = Drill(Island(24)).toggled(:shelter(raven_law), 0)
+  opened = holmsea().toggled(:shelter(raven_law), 0)
   late = opened.ordered(osier_end, Orders { only_to: raven_law }, 0).plan
   expect of_home(late, osier_end).is_empty() and why_unplanned(late, osier_end) == Reason.no_beds
   early = opened.ordered(tern_quay, Orders { only_to: raven_law }, 0).plan
@@ -33,7 +31,7 @@ test "only the shelter that a neighborhood is sent to counts for it" {
 }
 
 test "a wait is the reason from the minute of the cut-off, and then every home is ringed" {
-  bare = Drill(Island(24))
+  bare = holmsea()
   expect why_unplanned(bare.ordered(samphire, Orders { wait_until: 40 }, 0).plan, samphire)
     == Reason.no_road
   late = bare.ordered(samphire, Orders { wait_until: 41 }, 0)

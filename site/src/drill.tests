@@ -2,7 +2,11 @@ import random { Rng }
 import ./atlas { Chart }
 import ./census
 import ./doorsteps
-import ./samples { each_seed, random_orders }
+import ./samples {
+  beacon_hill, chapel_down, drill_on, each_seed, holmsea, kestrel_tor, kestrel_tor_junction,
+  netherwick, one_way_from, random_orders, raven_law, reedham, road_between, tern_quay_junction,
+  windmill_top,
+}
 
 test "sixty thousand residents are at home, moving or sheltered in every minute" {
   drill = Drill(Island(each_seed()))
@@ -30,8 +34,9 @@ test "a causeway is a new road that floods with its lower end, and a tap takes i
   sea = each(Sea.usual, Sea.surge)
   drill = Drill(Island(1)).with_sea(sea, 0)
   expect drill.causeway_between(drill.roads[0].end, drill.roads[0].start) is none
-  expect drill.causeway_between(7, 7) is none
-  work = some_causeway(drill, 7)
+  home = drill.island.neighborhoods[1].place
+  expect drill.causeway_between(home, home) is none
+  work = some_causeway(drill, home)
   built = drill.toggled(work, 0)
   expect built.roads.size == drill.roads.size + 1
   road = built.roads[drill.roads.size]
@@ -49,17 +54,17 @@ fn some_causeway(drill: Drill, from: PlaceId) -> Work {
 }
 
 test "closing a shelter that people have left for starts the drill again" {
-  opened = Drill(Island(1)).toggled(:shelter(4), 30)
-  expect opened.plan.beds_taken[4] > 0
-  expect opened.toggled(:shelter(4), 30).revised_at == 30
-  expect opened.toggled(:shelter(4), 100).revised_at == 0
+  opened = Drill(Island(1)).toggled(:shelter(windmill_top), 30)
+  expect opened.plan.beds_taken[windmill_top] > 0
+  expect opened.toggled(:shelter(windmill_top), 30).revised_at == 30
+  expect opened.toggled(:shelter(windmill_top), 100).revised_at == 0
 }
 
 test "changes made during a drill never recall a group, or send one in the past" {
   var drill = Drill(Island(each(1, 2))), rng = random.new(each(1..=3))
   for minute in 5..100 by 8 {
     work = match rng.below(4) {
-      0 => Work.shelter(1 + rng.below(2))
+      0 => Work.shelter([kestrel_tor, chapel_down][rng.below(2)])
       1 => some_causeway(drill, rng.below(drill.island.sites.size))
       else => drill.work_on_road(rng.below(drill.roads.size))
     }
@@ -78,8 +83,9 @@ test "changes made during a drill never recall a group, or send one in the past"
 }
 
 test "taking down an unused causeway doesn't disturb the people on a later one" {
-  var drill = Drill(Island(24))
-  (unused, used) = (Work.causeway(19, 28), Work.causeway(12, 4))
+  var drill = holmsea()
+  (unused, used) =
+    (Work.causeway(kestrel_tor_junction, tern_quay_junction), Work.causeway(reedham, windmill_top))
   drill = drill.toggled(used, 0).toggled(unused, 30)
 
   // The unused one goes first, so that taking it down changes the other's lane numbers.
@@ -91,14 +97,13 @@ test "taking down an unused causeway doesn't disturb the people on a later one" 
   expect drill.revised_at == 30 and census.count(drill.plan, 30).moving == moving
 }
 
-// On Holmsea, from Netherwick to Beacon Hill.
-const reversal = Work.one_way(5, 0)
-
 test "taking away a reversal that people have left for starts the drill again, across or not" {
-  bare = Drill(Island(24))
+  bare = holmsea()
+  road = road_between(bare, netherwick, beacon_hill)
+  reversal = Work.one_way(road, beacon_hill)
   reversed = bare.toggled(reversal, 0)
   expect reversed.plan.groups.all(
-    group => group.legs.all(leg => leg.lane / 2 != 5 or leg.exits < 150)
+    group => group.legs.all(leg => leg.lane / 2 != road or leg.exits < 150)
   )
   again = reversed.toggled(reversal, each(10, 150))
   expect (again.revised_at, again.works.reversals_left()) == (0, 6)
@@ -107,7 +112,8 @@ test "taking away a reversal that people have left for starts the drill again, a
 }
 
 test "the drill runs on when a reversal goes before anyone has left for it" {
-  bare = Drill(Island(24))
+  bare = holmsea()
+  reversal = one_way_from(bare, netherwick, beacon_hill)
   again = bare.toggled(reversal, 10).toggled(reversal, 10)
   expect again.revised_at == 10
   expect again.plan.groups.filter(group => group.leaves_at() < 10)
@@ -154,7 +160,7 @@ test "an order binds all who were at home when it took effect, and never disturb
     before = copy drill
     if rng.below(3) == 0 {
       work = if rng.below(2) == 0 {
-        Work.shelter(4 + rng.below(2))
+        Work.shelter([windmill_top, raven_law][rng.below(2)])
       } else {
         drill.work_on_road(rng.below(drill.roads.size))
       }
@@ -200,7 +206,7 @@ fn catches_anyone(drill: Drill, sea: Sea, minute: Int) -> Bool {
 test "with no works, a surge starts the drill again from the first minute that it would catch anyone" {
   (chart, too_late) =
     each((Chart.holmsea, 1), (Chart.long_ebb, 1), (Chart.marram, 13), (Chart.curlew, 1))
-  drill = Drill(Island(chart.seed))
+  drill = drill_on(chart)
   expect not catches_anyone(drill, :surge, too_late - 1) and catches_anyone(drill, :surge, too_late)
   expect drill.with_sea(:surge, too_late - 1).revised_at == too_late - 1
   for minute in [too_late, 90, high_water] {
@@ -246,7 +252,7 @@ fn some_change(drill: Drill, edit rng: Rng) -> Works {
     0 => works = Works(drill.island)
     1 => works.set_sea(if works.sea == :usual { :surge } else { :usual })
     2 | 3 | 4 => works.give(home, orders)
-    5 => works.toggle(:shelter(4 + rng.below(2)))
+    5 => works.toggle(:shelter([windmill_top, raven_law][rng.below(2)]))
     6 | 7 => works.toggle(some_causeway(drill, home))
     8 if not works.all.is_empty() => works.toggle(copy works.all[rng.below(works.all.size)])
     else => works.toggle(drill.work_on_road(rng.below(drill.roads.size)))

@@ -1,13 +1,13 @@
 import ./doorsteps
 import ./island { Island }
-import ./samples { each_seed, fleet_green_held_back }
+import ./samples { each_seed, fleet_green_held_back, holmsea, mussel_row, raven_law }
 
 // Each island as it begins and after a shelter is opened during the drill, and one drill in which a
 // low home is ringed and higher ones aren't.
 fn each_drill() -> Drill {
   if each(false, true) { return fleet_green_held_back() }
   drill = Drill(Island(each_seed()))
-  if each(false, true) { drill.toggled(:shelter(5), 20) } else { drill }
+  if each(false, true) { drill.toggled(:shelter(raven_law), 20) } else { drill }
 }
 
 // How many leave each home in each minute, by the slow model.
@@ -41,7 +41,7 @@ test "every home that has a plan is empty before the water reaches it" {
 }
 
 test "homes go dark as their people leave, lowest first, though detours are booked last" {
-  drill = Drill(Island(24))
+  drill = holmsea()
   expect drill.on_detours() > 0
   for neighborhood in drill.island.neighborhoods {
     groups = drill.plan.groups.filter(group => group.home == neighborhood.place)
@@ -65,7 +65,7 @@ test "each home goes dark when the last of its own people leave, and one that ke
 }
 
 test "on Holmsea, no home in Mussel Row is ringed" {
-  drill = Drill(Island(24))
-  row = drill.island.neighborhoods.filter(one => drill.island.sites[one.place].name == "Mussel Row")
+  drill = holmsea()
+  row = drill.island.neighborhoods.filter(one => one.place == mussel_row)
   expect roofs_in(row[0], drill.plan).all(roof => not roof.is_ringed())
 }

@@ -36,11 +36,11 @@ test "a map that's zoomed in follows the arrows" {
   set_time_limit(5m)
   tab = open_at(0)
   for _ in 0..2 { tab.click("Zoom in") }
-  raven_law = css(".labels li:nth-child(6)")
-  expect tab.bounding_box(raven_law).x < 0.0
+  name = css(".labels li:nth-child(6)")
+  expect tab.bounding_box(name).x < 0.0
   tab.press_in("Zoom in", "shift+tab")
   for _ in 0..5 { tab.press("left") }
   expect tab.texts(css(".hint b")) == ["Raven Law"]
-  label = tab.bounding_box(raven_law)
+  label = tab.bounding_box(name)
   expect (label.x + label.width / 2.0 - tab.bounding_box(css("canvas")).width / 2.0).abs() < 2.0
 }

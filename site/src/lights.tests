@@ -1,13 +1,15 @@
 import random
 import ./aim { distance_to_line }
-import ./atlas { Chart }
 import ./census
 import ./doorsteps
 import ./island { Island }
 import ./network { high_water }
 import ./orders { Orders }
 import ./road_art { Strip }
-import ./samples { each_seed, fleet_green_held_back, random_orders }
+import ./samples {
+  drill_on, each_chart, each_seed, fleet_green_held_back, holmsea, random_orders,
+  tern_quay_junction, withy_cross,
+}
 import ./tide { Sea }
 
 test "there's a light for each ten people on the road" {
@@ -74,14 +76,14 @@ fn expect_no_light_on_water(drill: Drill) {
 }
 
 test "those who leave Tern Quay aren't seen crossing a flooded causeway on the way from their doors" {
-  drill = Drill(Island(Chart.holmsea.seed)).with_sea(:surge, 0).toggled(:causeway(7, 28), 0)
-  expect_no_light_on_water(drill.ordered(7, Orders { wait_until: 89 }, 0))
+  drill = holmsea().with_sea(:surge, 0).toggled(:causeway(withy_cross, tern_quay_junction), 0)
+  expect_no_light_on_water(drill.ordered(withy_cross, Orders { wait_until: 89 }, 0))
 }
 
 test "whatever is built or ordered, no light is ever on a stretch that looks flooded" {
   set_time_limit(5m)
-  (chart, sea) = (Chart.all[each(0..Chart.all.size)], each(Sea.usual, Sea.surge))
-  var drill = Drill(Island(chart.seed)).with_sea(sea, 0), rng = random.new(1)
+  (chart, sea) = (each_chart(), each(Sea.usual, Sea.surge))
+  var drill = drill_on(chart).with_sea(sea, 0), rng = random.new(1)
   for _ in 0..3 {
     expect_no_light_on_water(drill)
     for _ in 0..4 {

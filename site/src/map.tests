@@ -1,22 +1,26 @@
 import shading { vec2 }
 import test_tabs { BrowserTab, becomes_true, css, wait }
 import ./atlas { Chart }
+import ./samples {
+  beacon_hill, chapel_down, holmsea, kestrel_tor, mussel_row, netherwick, road_between,
+  windmill_top, withy_cross,
+}
 import ./viewport { Viewport }
-import ./viewer { color_at, first_drill, go_to, look, on_canvas, open_at, press_on }
+import ./viewer { go_to, look, on_canvas, open_at, press_on }
 
 with test_tabs
 
 test "labels stand by their places, with the beds taken and the people left out" {
   set_time_limit(5m)
-  (tab, drill) = (open_at(180), first_drill())
+  (tab, drill) = (open_at(180), holmsea())
   expect tab.texts(css(".labels .hilltop"))[..2] == [
-    "Beacon Hill {drill.plan.beds_taken[0].with_commas()} / 24,000",
+    "Beacon Hill {drill.plan.beds_taken[beacon_hill].with_commas()} / 24,000",
     "Kestrel Tor 8,000 beds, closed",
   ]
   expect tab.texts(css(".labels .stranded"))
     == drill.plan.unplanned.filter(people => people > 0).map(people => people.with_commas())
-  label = tab.bounding_boxes(css(".labels li"))[4]
-  (x, y) = on_canvas(tab, drill.island.sites[4].at)
+  label = tab.bounding_boxes(css(".labels li"))[windmill_top]
+  (x, y) = on_canvas(tab, drill.island.sites[windmill_top].at)
   expect (label.x + label.width / 2.0 - x).abs() < 2.0 and 0.0 < label.y - y < 20.0
 }
 
@@ -26,12 +30,16 @@ test "the map zooms in, is dragged, and shows the whole island again" {
   before = tab.bounding_boxes(css(".labels li"))
   tab.click("Zoom in")
   zoomed = tab.bounding_boxes(css(".labels li"))
-  expect ((zoomed[8].y - zoomed[7].y) - (before[8].y - before[7].y) * 2.0).abs() < 3.0
+  expect (
+    (zoomed[mussel_row].y - zoomed[withy_cross].y)
+      - (before[mussel_row].y - before[withy_cross].y) * 2.0
+  ).abs() < 3.0
   tab.point_at(css("canvas"), 20.0, 20.0)
   tab.pointer_down()
   tab.point_at(css("canvas"), 20.0, 80.0)
   tab.pointer_up()
-  expect (tab.bounding_boxes(css(".labels li"))[7].y - zoomed[7].y - 60.0).abs() < 2.0
+  expect (tab.bounding_boxes(css(".labels li"))[withy_cross].y - zoomed[withy_cross].y - 60.0).abs()
+    < 2.0
   tab.click("Zoom out")
   expect tab.bounding_boxes(css(".labels li")) == before
 }
@@ -49,7 +57,7 @@ fn is_lantern(tab: BrowserTab, x: F64, y: F64) -> Bool { tab.color_at(css("canva
 
 test "a full shelter's label is clear of its lanterns" {
   set_time_limit(5m)
-  (tab, hilltop) = (open_at(180), first_drill().island.sites[0].at)
+  (tab, hilltop) = (open_at(180), holmsea().island.sites[beacon_hill].at)
   look(tab)
   label = tab.bounding_box(css(".labels li", text: "Beacon Hill 24,000 / 24,000"))
   (x, among) = on_canvas(tab, hilltop + vec2(0, 4.34))
@@ -79,7 +87,8 @@ test "a phone's map names the neighborhoods that are ringed, have orders or have
 test "on a phone, all of each island's names fit on the map, and none covers another" {
   set_time_limit(5m)
   tab = open_at(0)
-  all_waiting = List.filled_by(12, k => "[{k + 6}, \{\"wait_until\": 179}]").join(", ")
+  all_waiting =
+    holmsea().island.neighborhoods.map(one => "[{one.place}, \{\"wait_until\": 179}]").join(", ")
   tab.store(
     :local,
     "orders",
@@ -109,7 +118,7 @@ test "on a phone, all of each island's names fit on the map, and none covers ano
 
 test "on Holmsea, Mussel Row's name is clear of every road, site and home, however long it gets" {
   set_time_limit(10m)
-  (tab, island) = (open_at(0), first_drill().island)
+  (tab, island) = (open_at(0), holmsea().island)
   spots = island.roads.flat_map(road => road.points.map(point => point.at))
     + island.neighborhoods.flat_map(one => one.homes.map(home => home.at))
   tab.click("Mussel Row")
@@ -143,10 +152,10 @@ fn middle_of(tab: BrowserTab, button: Str) -> (F64, F64) {
 // Zooms in on the road from Netherwick to Beacon Hill, until it's under this point.
 fn put_a_road_under(tab: BrowserTab, x: F64, y: F64) {
   for _ in 0..2 { tab.click("Zoom in") }
-  (map, drill) = (tab.bounding_box(css("canvas")), first_drill())
+  (map, drill) = (tab.bounding_box(css("canvas")), holmsea())
   var view = Viewport(drill.island, vec2(F32(map.width), F32(map.height)))
   view.zoom_by(4.0)
-  road = view.to_screen(drill.roads[5].points[6].at)
+  road = view.to_screen(drill.roads[road_between(drill, netherwick, beacon_hill)].points[6].at)
   tab.point_at(css("canvas"), F64(road.x), F64(road.y))
   tab.pointer_down()
   tab.point_at(css("canvas"), x, y)
@@ -162,7 +171,10 @@ fn bring_up(tab: BrowserTab, button: Str) -> (F64, F64) {
       expect becomes_true(60s, () => tab.is_visible(button))
     }
     "Dismiss" => {
-      for hilltop in [1, 2, 4] { press_on(tab, first_drill().island.sites[hilltop].at) }
+      for hilltop in [kestrel_tor, chapel_down, windmill_top] {
+        press_on(tab, holmsea().island.sites[hilltop].at)
+      }
+
       (x, y) = middle_of(tab, button)
       put_a_road_under(tab, x, y)
     }

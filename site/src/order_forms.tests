@@ -1,8 +1,6 @@
 import test_tabs { BrowserTab, css, open_tab, wait }
-import ./samples { raven_law }
-import ./viewer {
-  first_drill, go_to, open_at, open_with, press_on, raven_law_open, sheet_of, verdict,
-}
+import ./samples { beacon_hill, gorse_knoll, holmsea, raven_law }
+import ./viewer { go_to, open_at, open_with, press_on, raven_law_open, sheet_of, verdict }
 
 with test_tabs
 
@@ -86,13 +84,13 @@ test "two tabs that give orders in turn keep each other's" {
   wait(100ms)
   other.click("Give the shelter order")
   wait(100ms)
-  for tab in [one, other] { expect chosen(tab) == ["20", "3"] }
+  for tab in [one, other] { expect chosen(tab) == ["20", "{gorse_knoll}"] }
   expect verdict(one) == verdict(other) and one.is_disabled("Undo")
 }
 
 test "closing a shelter lifts the order to go there, and one Undo brings back both" {
   set_time_limit(5m)
-  (tab, hilltop) = (open_at(0), first_drill().island.sites[raven_law].at)
+  (tab, hilltop) = (open_at(0), holmsea().island.sites[raven_law].at)
   press_on(tab, hilltop)
   give_shelter(tab, "Osier End", "Raven Law")
   expect sheet_of(tab)
@@ -103,7 +101,7 @@ test "closing a shelter lifts the order to go there, and one Undo brings back bo
   expect (facts(tab), verdict(tab)) == ("4,000 residents, cut off at 19:49.", "14,470 have no plan")
   expect chosen(tab) == ["", ""]
   tab.click("Undo")
-  expect verdict(tab) == "7,670 have no plan" and chosen(tab) == ["", "5"]
+  expect verdict(tab) == "7,670 have no plan" and chosen(tab) == ["", "{raven_law}"]
 }
 
 test "an order that harms is allowed, and can be changed" {
@@ -182,7 +180,7 @@ test "a damaged order in a save is left out, and the good one is kept" {
   tab.click("Dunlin")
   expect chosen(tab) == ["", ""]
   tab.click("Mussel Row")
-  expect chosen(tab) == ["", "0"]
+  expect chosen(tab) == ["", "{beacon_hill}"]
 }
 
 test "an order is still given when the browser has no room to save it" {

@@ -3,7 +3,7 @@ import ./drill { Drill }
 import ./island { Island }
 import ./network { Group, Leg, high_water }
 import ./planner
-import ./samples { Few, dwellings, each_seed, hamlet, uphill, village }
+import ./samples { Few, dwellings, each_seed, hamlet, raven_law, uphill, village }
 
 test "a group that's booked later but leaves sooner comes from the lower home" {
   var network = village()
@@ -68,7 +68,7 @@ fn expect_as_modeled(plan: Plan, place: PlaceId, homes: [Dwelling]) {
 
 test "on any island, people come from the homes that the slow model says" {
   var drill = Drill(Island(each_seed()))
-  if each(false, true) { drill = drill.toggled(:shelter(5), 45) }
+  if each(false, true) { drill = drill.toggled(:shelter(raven_law), 45) }
   for neighborhood in drill.island.neighborhoods {
     expect_as_modeled(drill.plan, neighborhood.place, doorsteps.homes_of(neighborhood))
   }

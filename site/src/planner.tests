@@ -1,11 +1,13 @@
 import random
-import ./atlas { Chart }
 import ./doorsteps
 import ./drill { Drill }
 import ./island { Island }
 import ./network { Lane, Leg, Place }
 import ./orders { Orders }
-import ./samples { Few, Homes, dwellings, each_seed, one_home, random_orders, uphill, village }
+import ./samples {
+  Few, Homes, drill_on, dwellings, each_chart, each_seed, one_home, random_orders, raven_law,
+  spare_hilltops, uphill, village,
+}
 import ./tide { Sea }
 
 fn planned(take network: Network, from: Minute = 0) -> Plan {
@@ -147,9 +149,12 @@ test "on any network, nobody is left who could have driven to a free bed" (
 }
 
 test "on each island, nobody is left who could have driven to a free bed" {
-  drill = Drill(Island(Chart.all[each(0..Chart.all.size)].seed))
+  drill = drill_on(each_chart())
   expect_no_route_is_missed(drill.plan, 0)
-  expect_no_route_is_missed(drill.toggled(:shelter(each(1, 2, 4, 5)), 12).plan, 12)
+  expect_no_route_is_missed(
+    drill.toggled(:shelter(spare_hilltops[each(0..spare_hilltops.size)]), 12).plan,
+    12,
+  )
 }
 
 test "a group takes the slow way to a junction, if the road on is full for those who take the quick one" {
@@ -236,13 +241,13 @@ test "on any network, the most urgent are given the quickest routes, and none do
 }
 
 test "on each island, the most urgent are given the quickest routes, and none doubles back" {
-  drill = Drill(Island(Chart.all[each(0..Chart.all.size)].seed))
+  drill = drill_on(each_chart())
   expect_the_urgent_go_first(drill.toggled(drill.work_on_road(20), 0).plan.network, each(0, 25))
 }
 
 test "on each island, with orders, the most urgent go first and nobody is left who could have gone" {
   set_time_limit(2m)
-  var drill = Drill(Island(Chart.all[each(0..Chart.all.size)].seed)).toggled(:shelter(5), 0)
+  var drill = drill_on(each_chart()).toggled(:shelter(raven_law), 0)
   var rng = random.new(each(1, 2))
   for _ in 0..8 {
     (home, orders) = random_orders(drill, edit rng)
@@ -258,7 +263,7 @@ test "on any island, everyone leaves a dry home, and nobody in one is left while
   set_time_limit(2m)
   sea = each(Sea.usual, Sea.surge)
   var drill = Drill(Island(each_seed())).with_sea(sea, 0)
-  if each(false, true) { drill = drill.toggled(:shelter(5), 45) }
+  if each(false, true) { drill = drill.toggled(:shelter(raven_law), 45) }
   for neighborhood in drill.island.neighborhoods {
     homes = doorsteps.homes_of(neighborhood, sea: sea)
     leaving = doorsteps.leaving_by_minute(drill.plan.groups, neighborhood.place)

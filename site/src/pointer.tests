@@ -4,17 +4,18 @@ import ./atlas { Chart }
 import ./home_art
 import ./island { Island }
 import ./lights
-import ./samples { raven_law, reedham }
-import ./viewer {
-  color_at, first_drill, go_to, is_red, look, on_canvas, open_at, point_at, press_on, verdict,
+import ./samples {
+  beacon_hill, chapel_down, holmsea, mussel_row, mussel_row_junction, netherwick, raven_law,
+  reedham, road_between, windmill_top,
 }
+import ./viewer { color_at, go_to, is_red, look, on_canvas, open_at, point_at, press_on, verdict }
 
 with test_tabs
 
 test "a tap on a hilltop opens its shelter and clears rings, and Undo brings them back" {
   set_time_limit(5m)
-  (tab, drill) = (open_at(0), first_drill())
-  hilltop = drill.island.sites[5].at
+  (tab, drill) = (open_at(0), holmsea())
+  hilltop = drill.island.sites[raven_law].at
   point_at(tab, hilltop)
   expect tab.texts(css(".hint > *"))
     == ["Raven Law", "It has room for 8,000.", "Open the shelter", "7,110 more would have a plan."]
@@ -23,7 +24,7 @@ test "a tap on a hilltop opens its shelter and clears rings, and Undo brings the
   expect tab.texts(css(".tools data")) == ["1 left", "6 left", "5.0 km left"]
   look(tab)
   expect color_at(tab, hilltop + vec2(0.4, -0.3)).r > 220
-  ringed = home_art.roofs(drill.toggled(:shelter(5), 0)).filter(roof => roof.is_ringed())
+  ringed = home_art.roofs(drill.toggled(:shelter(raven_law), 0)).filter(roof => roof.is_ringed())
   saved = home_art.roofs(drill).first_where(
     roof => roof.is_ringed() and ringed.all(other => (other.home.at - roof.home.at).length() > 10)
   ) else panic("the shelter helps somebody")
@@ -36,8 +37,9 @@ test "a tap on a hilltop opens its shelter and clears rings, and Undo brings the
 
 test "a road glows under the pointer, and a tap makes it one-way, with green lights" {
   set_time_limit(5m)
-  (tab, drill) = (open_at(0), first_drill())
-  road = drill.roads[41]
+  (tab, drill) = (open_at(0), holmsea())
+  id = road_between(drill, mussel_row, mussel_row_junction)
+  road = drill.roads[id]
   (from, to) = (road.points[5].at, road.points[6].at)
   edge = from + (to - from).normalize_or_zero().perpendicular() * (road.grade.half_width + 0.12)
   beside = edge + (edge - from) * 0.4
@@ -51,7 +53,7 @@ test "a road glows under the pointer, and a tap makes it one-way, with green lig
   expect tab.texts(css(".tools data"))[1] == "5 left"
   go_to(tab, 15)
   look(tab)
-  reversed = lights.at_minute(drill.toggled(drill.work_on_road(41), 0), 15)
+  reversed = lights.at_minute(drill.toggled(drill.work_on_road(id), 0), 15)
     .filter(light => light.is_reversed)
   lit = color_at(tab, reversed[reversed.size / 2].at)
   expect lit.g > 230 and lit.g > lit.r
@@ -61,8 +63,8 @@ test "a road glows under the pointer, and a tap makes it one-way, with green lig
 
 test "a drag between sites builds a causeway, and taking it down once it's used starts again" {
   set_time_limit(5m)
-  (tab, sites) = (open_at(0), first_drill().island.sites)
-  (start, end) = (sites[12].at, sites[4].at)
+  (tab, sites) = (open_at(0), holmsea().island.sites)
+  (start, end) = (sites[reedham].at, sites[windmill_top].at)
   middle = start.mix(end, 0.6)
   look(tab)
   before = color_at(tab, middle)
@@ -80,13 +82,13 @@ test "a drag between sites builds a causeway, and taking it down once it's used 
 
 test "a late shelter helps fewer, until the clock goes back, and a third can't be opened" {
   set_time_limit(5m)
-  (tab, sites) = (open_at(170), first_drill().island.sites)
-  press_on(tab, sites[5].at)
+  (tab, sites) = (open_at(170), holmsea().island.sites)
+  press_on(tab, sites[raven_law].at)
   expect verdict(tab) == "14,470 have no plan"
   tab.click("Back to the siren")
   expect verdict(tab) == "7,360 have no plan"
-  press_on(tab, sites[2].at)
-  press_on(tab, sites[4].at)
+  press_on(tab, sites[chapel_down].at)
+  press_on(tab, sites[windmill_top].at)
   expect tab.is_visible("There's no staff for another shelter.")
   tab.click("Clear")
   expect verdict(tab) == "14,470 have no plan"
@@ -94,8 +96,9 @@ test "a late shelter helps fewer, until the clock goes back, and a third can't b
 
 test "a pinch that begins on a hilltop zooms, and builds nothing" {
   set_time_limit(5m)
-  (tab, sites) = (open_at(0), first_drill().island.sites)
-  ((x, y), (end_x, end_y)) = (on_canvas(tab, sites[4].at), on_canvas(tab, sites[12].at))
+  (tab, sites) = (open_at(0), holmsea().island.sites)
+  ((x, y), (end_x, end_y)) =
+    (on_canvas(tab, sites[windmill_top].at), on_canvas(tab, sites[reedham].at))
   tab.finger_down(css("canvas"), x, y)
   tab.finger_down(css("canvas"), x + 30.0, y, finger: 2)
   tab.finger_move(css("canvas"), end_x, end_y)
@@ -108,7 +111,9 @@ test "a drag from a junction that the next island doesn't have ends quietly" {
   set_time_limit(5m)
   tab = open_at(0)
   tab.type("Island", "Curlew Flats")
-  (x, y) = on_canvas(tab, Island(Chart.curlew.seed).sites[35].at)
+  junction = 35
+  expect junction >= holmsea().island.sites.size
+  (x, y) = on_canvas(tab, Island(Chart.curlew.seed).sites[junction].at)
   tab.finger_down(css("canvas"), x, y)
   expect tab.texts(css(".hint b")) == ["Junction"]
   tab.type("Island", "Holmsea")
@@ -118,8 +123,7 @@ test "a drag from a junction that the next island doesn't have ends quietly" {
 
 test "no press that began on one island builds anything on the next" {
   set_time_limit(20m)
-  (tab, sites, next_sites) =
-    (open_at(0), first_drill().island.sites, Island(Chart.long_ebb.seed).sites)
+  (tab, sites, next_sites) = (open_at(0), holmsea().island.sites, Island(Chart.long_ebb.seed).sites)
   for id, site in sites {
     tab.type("Island", "Holmsea")
     (x, y) = on_canvas(tab, site.at)
@@ -134,7 +138,7 @@ test "no press that began on one island builds anything on the next" {
 
 test "Esc drops a causeway that's being drawn with the mouse, and the same drag then builds it" {
   set_time_limit(5m)
-  (tab, sites) = (open_at(0, will_look: false), first_drill().island.sites)
+  (tab, sites) = (open_at(0, will_look: false), holmsea().island.sites)
   point_at(tab, sites[raven_law].at)
   tab.pointer_down()
   point_at(tab, sites[reedham].at)
@@ -151,9 +155,10 @@ test "Esc drops a causeway that's being drawn with the mouse, and the same drag 
 // A finger leaves the focus where it was, so there the page hears the key, and not the map.
 test "after Esc, the rest of a press does no work and opens no sheet, wherever it began or ends" {
   set_time_limit(20m)
-  (tab, drill) = (open_at(0, will_look: false), first_drill())
+  (tab, drill) = (open_at(0, will_look: false), holmsea())
   (hilltop, home) = (drill.island.sites[raven_law].at, drill.island.sites[reedham].at)
-  spots = [hilltop, home, drill.roads[5].points[6].at].map(at => on_canvas(tab, at))
+  road = drill.roads[road_between(drill, netherwick, beacon_hill)].points[6].at
+  spots = [hilltop, home, road].map(at => on_canvas(tab, at))
   for is_finger in [true, false] {
     for from in spots {
       for at_escape in spots {
@@ -180,14 +185,14 @@ test "after Esc, the rest of a press does no work and opens no sheet, wherever i
     }
 
     // The very next press counts, even where that one ended.
-    press_on(tab, drill.roads[5].points[6].at)
+    press_on(tab, road)
     tab.click("Undo")
   }
 }
 
 test "Esc leaves a sheet open when it drops a causeway, and a right click builds none" {
   set_time_limit(5m)
-  (tab, sites) = (open_at(0, will_look: false), first_drill().island.sites)
+  (tab, sites) = (open_at(0, will_look: false), holmsea().island.sites)
   press_on(tab, sites[reedham].at)
   point_at(tab, sites[raven_law].at)
   tab.pointer_down()
@@ -196,7 +201,7 @@ test "Esc leaves a sheet open when it drops a causeway, and a right click builds
   tab.pointer_up()
   expect tab.texts(css("#sheet h2")) == ["Reedham"]
 
-  point_at(tab, sites[4].at)
+  point_at(tab, sites[windmill_top].at)
   for key in ["c", "left"] { tab.press(key) }
   expect tab.texts(css(".hint .order")) == ["Build the causeway"]
   tab.right_click(css("canvas"))

@@ -1,14 +1,15 @@
 import test_tabs { css }
-import ./island { Island }
 import ./playhead { time_of_day }
-import ./samples { kestrel_tor, mussel_row, raven_law, reedham }
-import ./viewer { color_at, first_drill, go_to, is_water, look, open_at, play_a_frame, press_on }
+import ./samples {
+  drill_on, holmsea, kestrel_tor, mussel_row, osier_end, raven_law, reedham, road_between,
+}
+import ./viewer { color_at, go_to, is_water, look, open_at, play_a_frame, press_on }
 
 test "a one-way road's arrows point at the end that it leads to" {
-  drill = Drill(Island(24))
-  toward = each(drill.roads[3].start, drill.roads[3].end)
-  arrows = strips(drill.toggled(:one_way(3, toward), 0)).filter(strip => strip.flow != 0)
-  expect arrows.size == drill.roads[3].points.size - 1
+  drill = holmsea()
+  (road, toward) = (road_between(drill, reedham, osier_end), each(reedham, osier_end))
+  arrows = strips(drill.toggled(:one_way(road, toward), 0)).filter(strip => strip.flow != 0)
+  expect arrows.size == drill.roads[road].points.size - 1
   expect arrows.all(strip => {
     ((strip.to.at - strip.from.at) * strip.flow).dot(
       drill.island.sites[toward].at - strip.from.at.mix(strip.to.at, 0.5)
@@ -17,7 +18,7 @@ test "a one-way road's arrows point at the end that it leads to" {
 }
 
 test "in a surge, each road's markings blink and go dull in the minute that the plan has" {
-  drill = Drill(Island(20)).with_sea(:surge, 0)
+  drill = drill_on(:long_ebb).with_sea(:surge, 0)
   var planned = List<F32>()
   for id, road in drill.roads {
     minute = drill.plan.network.lanes[id * 2].floods_at
@@ -38,7 +39,7 @@ fn lowest_stretch(road: Road) -> Vec2 {
 test "every road and causeway looks dry until its minute, and wet as soon as the clock reads the next"
     with test_tabs {
   set_time_limit(20m)
-  var (tab, drill) = (open_at(0), first_drill())
+  var (tab, drill) = (open_at(0), holmsea())
   for (start, end) in [(raven_law, reedham), (mussel_row, kestrel_tor)] {
     press_on(tab, drill.island.sites[start].at, to: drill.island.sites[end].at)
     drill = drill.toggled(:causeway(start, end), 0)

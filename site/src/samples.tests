@@ -3,20 +3,66 @@ import random { Rng }
 import ./atlas { Chart }
 import ./drill { Drill }
 import ./island { Island }
-import ./network { Dwelling, Group, Lane, Leg, Minute, Network, Place, high_water }
+import ./network { Dwelling, Group, Lane, Leg, Minute, Network, Place, PlaceId, high_water }
 import ./orders { Orders }
+import ./works { Work }
 
-// Some of Holmsea's sites.
+// The hilltops, which have the same numbers on every island.
 pub const beacon_hill = 0
 pub const kestrel_tor = 1
+pub const chapel_down = 2
 pub const gorse_knoll = 3
+pub const windmill_top = 4
 pub const raven_law = 5
+
+pub const hilltops: List<PlaceId> = [
+  beacon_hill,
+  kestrel_tor,
+  chapel_down,
+  gorse_knoll,
+  windmill_top,
+  raven_law,
+]
+
+pub const spare_hilltops: List<PlaceId> = [kestrel_tor, chapel_down, windmill_top, raven_law]
+
+// Some of Holmsea's neighborhoods.
 pub const samphire = 6
+pub const withy_cross = 7
 pub const mussel_row = 8
 pub const tern_quay = 9
+pub const fleet_green = 11
 pub const reedham = 12
 pub const dunlin = 14
 pub const osier_end = 15
+pub const netherwick = 16
+pub const cockle_bay = 17
+
+// Some of Holmsea's junctions, each by a place that it has a road to.
+pub const raven_law_junction = 18
+pub const kestrel_tor_junction = 19
+pub const samphire_junction = 21
+pub const reedham_junction = 24
+pub const gorse_knoll_junction = 25
+pub const tern_quay_junction = 28
+pub const mussel_row_junction = 29
+
+pub fn road_between(drill: Drill, a: PlaceId, b: PlaceId) -> Size {
+  drill.roads.find_where(road => road.joins(a, b)) else panic("no such road")
+}
+
+// The work that makes the road between two sites one-way.
+pub fn one_way_from(drill: Drill, from: PlaceId, toward: PlaceId) -> Work {
+  :one_way(road_between(drill, from, toward), toward)
+}
+
+// One of the class's islands, with no works.
+pub fn drill_on(chart: Chart) -> Drill { Drill(Island(chart.seed)) }
+
+// The drill that the page begins with.
+pub fn holmsea() -> Drill { drill_on(:holmsea) }
+
+pub fn each_chart() -> Chart { Chart.all[each(0..Chart.all.size)] }
 
 // Every island that the class plays, and a few others.
 pub fn each_seed() -> Int {
@@ -81,14 +127,17 @@ pub fn dwellings(homes: Homes) -> List<Dwelling> {
 // On Holmsea, both of Fleet Green's roads lead inward until 18:50, so its lowest home floods with
 // its people in it, and the next nine are emptied.
 pub fn fleet_green_held_back() -> Drill {
-  bare = Drill(Island(Chart.holmsea.seed))
-  bare.toggled(:one_way(2, 11), 0).toggled(:one_way(10, 11), 0).revised(bare.works, 50)
+  bare = holmsea()
+  bare
+    .toggled(one_way_from(bare, dunlin, fleet_green), 0)
+    .toggled(one_way_from(bare, raven_law_junction, fleet_green), 0)
+    .revised(bare.works, 50)
 }
 
 // Either order, both or neither, for any neighborhood.
 pub fn random_orders(drill: Drill, edit rng: Rng) -> (Size, Orders) {
   homes = drill.island.neighborhoods
-  open = [0, 1, 2, 3, 4, 5].filter(id => drill.plan.network.places[id].beds > 0)
+  open = hilltops.filter(id => drill.plan.network.places[id].beds > 0)
   home = homes[rng.below(homes.size)].place
   var orders = Orders {}
   if rng.below(2) == 0 { orders.wait_until = 1 + rng.below(90) }

@@ -3,17 +3,17 @@ import shading { Vec2 }
 import test_tabs { BrowserTab, css, open_blank_tab, open_tab, wait }
 import ./atlas { Chart }
 import ./island { Island }
-import ./samples { kestrel_tor, raven_law }
-import ./viewer {
-  first_drill, go_to, open_at, open_with, point_at, press_on, raven_law_open, verdict,
+import ./samples {
+  beacon_hill, hilltops, holmsea, kestrel_tor, netherwick, raven_law, road_between,
 }
+import ./viewer { go_to, open_at, open_with, point_at, press_on, raven_law_open, verdict }
 
 with test_tabs
 
 test "an island's works are still there after a look at another, or a reload" {
   set_time_limit(5m)
   tab = open_at(0)
-  press_on(tab, first_drill().island.sites[5].at)
+  press_on(tab, holmsea().island.sites[raven_law].at)
   tab.type("Island", "Marram")
   expect verdict(tab) == "12,000 have no plan"
   tab.type("Island", "Holmsea")
@@ -46,9 +46,9 @@ test "whatever is built, undone or cleared, each island is found as it was left"
       match rng.below(8) {
         0 => if tab.is_enabled("Clear") { tab.click("Clear") }
         1 => if tab.is_enabled("Undo") { tab.click("Undo") }
-        2 | 3 => press_on(tab, island.sites[rng.below(6)].at)
+        2 | 3 => press_on(tab, island.sites[rng.below(hilltops.size)].at)
         4 | 5 => press_on(tab, island.roads[rng.below(island.roads.size)].points[6].at)
-        else => press_on(tab, site, to: island.sites[rng.below(6)].at)
+        else => press_on(tab, site, to: island.sites[rng.below(hilltops.size)].at)
       }
     }
 
@@ -80,14 +80,16 @@ test "a work is still built when the browser has no room to save it" {
   set_time_limit(5m)
   tab = open_at(0)
   tab.set_storage_full(true)
-  press_on(tab, first_drill().island.sites[5].at)
+  press_on(tab, holmsea().island.sites[raven_law].at)
   expect verdict(tab) == "7,360 have no plan"
 }
 
 const starts_again = "People were counting on that, so the drill starts again."
 
-// On Holmsea, a point on the road from Netherwick to Beacon Hill.
-fn netherwick_road() -> Vec2 { first_drill().roads[5].point_on_lane(0.5, true) }
+fn netherwick_road() -> Vec2 {
+  bare = holmsea()
+  bare.roads[road_between(bare, netherwick, beacon_hill)].point_on_lane(0.5, true)
+}
 
 test "however a reversal is taken from people who have left, the card warns and the drill starts again" {
   set_time_limit(10m)
@@ -138,7 +140,7 @@ test "a reversal that comes and goes while the clock stands still leaves the dri
 
 test "part-way through a drill, Undo brings back the plan that was there" {
   set_time_limit(5m)
-  (tab, sites) = (open_at(27), first_drill().island.sites)
+  (tab, sites) = (open_at(27), holmsea().island.sites)
   board = tab.texts(css(".board tbody tr"))
   expect board.has("Tern Quay 19:17 1,030")
   for opened in 1..=2 {

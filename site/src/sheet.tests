@@ -1,9 +1,7 @@
 import test_tabs { BrowserTab, css, wait }
 import ./drill { Drill }
-import ./samples { dunlin, raven_law, samphire }
-import ./viewer {
-  color_at, first_drill, go_to, look, on_canvas, open_at, open_with, press_on, sheet_of,
-}
+import ./samples { dunlin, holmsea, raven_law, reedham, samphire, samphire_junction, windmill_top }
+import ./viewer { color_at, go_to, look, on_canvas, open_at, open_with, press_on, sheet_of }
 
 with test_tabs
 
@@ -34,9 +32,9 @@ test "Esc or the button closes a sheet, and the focus goes back to the board" {
 
 test "a tap on a neighborhood's dot opens its sheet, and a drag from it draws a causeway" {
   set_time_limit(5m)
-  (tab, sites) = (open_at(0), first_drill().island.sites)
-  press_on(tab, sites[12].at, to: sites[4].at)
-  press_on(tab, sites[21].at)
+  (tab, sites) = (open_at(0), holmsea().island.sites)
+  press_on(tab, sites[reedham].at, to: sites[windmill_top].at)
+  press_on(tab, sites[samphire_junction].at)
   expect sheet_of(tab) == [] and tab.texts(css(".tools data"))[2] == "2.9 km left"
   press_on(tab, sites[dunlin].at)
   expect sheet_of(tab)[0] == "Dunlin"
@@ -77,7 +75,7 @@ fn is_picked_out(tab: BrowserTab, drill: Drill, id: Size) -> Bool {
 
 test "the map picks out just the roads that the sheet's people use, as the plan changes" {
   set_time_limit(5m)
-  (tab, bare) = (open_at(0), first_drill())
+  (tab, bare) = (open_at(0), holmsea())
   tab.click("Samphire")
   var seen = List<List<Bool>>()
   for drill in [bare, bare.toggled(:shelter(raven_law), 0)] {
@@ -98,7 +96,7 @@ test "on a phone, a tap opens a sheet that's in view and leaves the map clear" {
   tab = open_at(0)
   tab.resize(390, 760)
   wait(500ms)
-  (x, y) = on_canvas(tab, first_drill().island.sites[samphire].at)
+  (x, y) = on_canvas(tab, holmsea().island.sites[samphire].at)
   tab.finger_down(css("canvas"), x + 4.0, y)
   tab.finger_up()
   (map, header) = (tab.bounding_box(css("canvas")), tab.bounding_box(css("#sheet header")))

@@ -1,6 +1,7 @@
 import shading { vec2 }
 import test_tabs { becomes_true, css }
-import ./viewer { color_at, first_drill, go_to, look, open_at, verdict }
+import ./samples { holmsea, raven_law }
+import ./viewer { color_at, go_to, look, open_at, verdict }
 
 with test_tabs
 
@@ -13,7 +14,7 @@ test "a suggestion is marked on the map, and does what it says" {
   expect tab.texts(css(".suggestion > :is(b, p)"))
     == ["Open the shelter", "7,110 more would have a plan."]
   look(tab)
-  glow = color_at(tab, first_drill().island.sites[5].at + vec2(0, -2.48))
+  glow = color_at(tab, holmsea().island.sites[raven_law].at + vec2(0, -2.48))
   expect glow.r > 170 and glow.r > glow.b + 50
   tab.click("Do it")
   expect verdict(tab) == "7,360 have no plan"

@@ -1,9 +1,9 @@
 import shading { direction, vec2 }
 import test_tabs { BrowserTab, css, open_tab, wait }
-import ./samples { dunlin, osier_end, raven_law }
+import ./samples { dunlin, holmsea, osier_end, raven_law, road_between }
 import ./viewer {
-  color_at, first_drill, go_to, is_water, look, open_at, open_with, play_a_frame, point_at,
-  press_on, raven_law_open, sheet_of, verdict,
+  color_at, go_to, is_water, look, open_at, open_with, play_a_frame, point_at, press_on,
+  raven_law_open, sheet_of, verdict,
 }
 
 with test_tabs
@@ -69,7 +69,7 @@ test "a surge is shared, saved and cleared with the works and orders, and never 
   (tab, other) = (open_at(0), open_tab("/"))
   other.click("Pause")
   tab.click("Storm surge")
-  press_on(tab, first_drill().island.sites[raven_law].at)
+  press_on(tab, holmsea().island.sites[raven_law].at)
   expect verdict(tab) == "12,240 have no plan"
   tab.click("Dunlin")
   tab.type("Wait until", "18:20")
@@ -218,9 +218,8 @@ test "the switch is beside the clock on a phone, and the keys work it" {
 
 test "the drawn water reaches a road in the minute that its card gives, with the surge on or off" {
   set_time_limit(20m)
-  tab = open_at(0)
-  road =
-    first_drill().roads.first_where(one => one.joins(dunlin, osier_end)) else panic("no such road")
+  (tab, drill) = (open_at(0), holmsea())
+  road = drill.roads[road_between(drill, dunlin, osier_end)]
   bank = road.points.sorted_by(point => point.height)
   lowest = bank[0].at.mix(bank[1].at, 0.5)
   for minute in [53, 43] {
@@ -249,7 +248,7 @@ test "the drawn water reaches a road in the minute that its card gives, with the
 
 test "at high water, a surge is drawn over ground that otherwise stays dry" {
   set_time_limit(5m)
-  (tab, island) = (open_at(0), first_drill().island)
+  (tab, island) = (open_at(0), holmsea().island)
 
   // The strip between the two seas is narrow, so these are where it's a whole pixel wide.
   spots = List

@@ -1,7 +1,8 @@
 import random
 import test_tabs { BrowserTab, css, open_tab, wait }
 import ./atlas { Chart }
-import ./viewer { first_drill, go_to }
+import ./samples { holmsea }
+import ./viewer { go_to }
 
 with test_tabs
 
@@ -24,7 +25,7 @@ test "the clock runs, pauses, speeds up and goes back to the siren" {
 }
 
 test "the headcount follows the slider" {
-  (tab, drill) = (open_tab("/"), first_drill())
+  (tab, drill) = (open_tab("/"), holmsea())
   expect tab.texts(css(".headcount dd")) == ["60,000", "0", "0"]
   expect tab.texts(css(".verdict")) == ["14,470 have no plan"]
   go_to(tab, 40)

@@ -2,7 +2,6 @@
 import shading { Vec2, vec2 }
 import test_tabs { BrowserTab, TestColor, css, open_blank_tab, wait }
 import ./atlas { Chart }
-import ./drill { Drill }
 import ./island { Island }
 import ./viewport { Viewport }
 
@@ -10,9 +9,6 @@ fn island_of(tab: BrowserTab) -> Island {
   chart = Chart.from_name(tab.value("Island")) else panic("no such island")
   Island(chart.seed)
 }
-
-// The drill that the page begins with.
-pub fn first_drill() -> Drill { Drill(Island(Chart.holmsea.seed)) }
 
 // Opens the page with a GPU, paused at this minute. It only draws while `look` asks it to. The
 // ground is surveyed as the page loads, which a test that never looks can save the time for.

@@ -1,5 +1,7 @@
+import ./samples { holmsea }
+
 test "every home is in view at first, on a wide screen or a tall one" {
-  (island, size) = (Island(24), each(vec2(1600, 700), vec2(390, 600)))
+  (island, size) = (holmsea().island, each(vec2(1600, 700), vec2(390, 600)))
   viewport = Viewport(island, size)
   for home in island.neighborhoods.flat_map(neighborhood => neighborhood.homes) {
     at = viewport.to_screen(home.at)
@@ -8,7 +10,7 @@ test "every home is in view at first, on a wide screen or a tall one" {
 }
 
 test "zooming keeps what's under the pointer there, and zooming out comes home" {
-  first = Viewport(Island(24), vec2(800, 600))
+  first = Viewport(holmsea().island, vec2(800, 600))
   var viewport = copy first
   viewport.follow(Motion { x: 300.0, y: 200.0, scale: 3.0 })
   expect (viewport.to_screen(first.to_island(300.0, 200.0)) - vec2(300, 200)).length() < 0.1

@@ -1,6 +1,8 @@
 import shading { vec2 }
-import ./atlas { Chart }
-import ./samples { beacon_hill, dunlin, mussel_row, raven_law }
+import ./samples {
+  beacon_hill, dunlin, each_chart, gorse_knoll_junction, holmsea, kestrel_tor_junction, mussel_row,
+  raven_law, reedham, samphire, samphire_junction, windmill_top, withy_cross,
+}
 import ./sites { Site }
 
 // An island whose sites 2, 3 and 4 are 3 km, 2.1 km and 2 km from site 1, with no road to it.
@@ -31,7 +33,7 @@ test "each allowance can be spent exactly, and is given back when a work is take
 }
 
 test "every causeway is charged for all that's built, and for less than 100 meters more" {
-  works = Works(Frozen.of(Island(Chart.all[each(0..Chart.all.size)].seed)))
+  works = Works(Frozen.of(Island(each_chart().seed)))
   for start in 0..works.island.sites.size {
     for end in 0..works.island.sites.size {
       if start == end { continue }
@@ -42,32 +44,36 @@ test "every causeway is charged for all that's built, and for less than 100 mete
 }
 
 test "a causeway of 5,046 meters is more than the class can afford" {
-  var works = Works(Frozen.of(Island(Chart.holmsea.seed)))
-  expect roads.causeway(works.island.sites, 19, 25).length() > 50.4
-  expect works.toggle(:causeway(19, 25)) fails Objection.causeway
+  var works = Works(holmsea().island)
+  expect roads.causeway(works.island.sites, kestrel_tor_junction, gorse_knoll_junction).length()
+    > 50.4
+  expect works.toggle(
+    :causeway(kestrel_tor_junction, gorse_knoll_junction)
+  ) fails Objection.causeway
 }
 
 test "a work that makes no sense where it is, or doubles another, is refused" {
-  var works = Works(Frozen.of(Island(Chart.holmsea.seed)))
-  (start, end) = (works.island.roads[0].start, works.island.roads[0].end)
-  works.toggle(:causeway(12, 4))
-  works.toggle(:one_way(0, start))
+  var works = Works(holmsea().island)
+  (road, other_road) = (0, 1)
+  (start, end) = (works.island.roads[road].start, works.island.roads[road].end)
+  works.toggle(:causeway(reedham, windmill_top))
+  works.toggle(:one_way(road, start))
 
-  // Site 21 is a junction that floods at 18:41, and the shelter on site 0 is always open.
+  // The junction floods at 18:41, and Beacon Hill's shelter is always open.
   work = each(
-    Work.shelter(21),
-    :shelter(0),
-    :causeway(4, 12),
-    :causeway(7, 7),
+    Work.shelter(samphire_junction),
+    :shelter(beacon_hill),
+    :causeway(windmill_top, reedham),
+    :causeway(withy_cross, withy_cross),
     :causeway(start, end),
-    :one_way(0, end),
-    :one_way(1, 21),
+    :one_way(road, end),
+    :one_way(other_road, samphire_junction),
   )
   expect works.toggle(work) fails _
 }
 
 test "a neighborhood may wait from 18:01 to 20:59, and be sent to any open shelter, and no more" {
-  var works = Works(Frozen.of(Island(Chart.holmsea.seed)))
+  var works = Works(holmsea().island)
   for until in [1, 179] {
     works.give(dunlin, Orders { wait_until: until, only_to: beacon_hill })
   }
@@ -79,14 +85,14 @@ test "a neighborhood may wait from 18:01 to 20:59, and be sent to any open shelt
     (dunlin, Orders { only_to: mussel_row }),
     (dunlin, Orders { only_to: -1 }),
     (beacon_hill, Orders { wait_until: 20 }),
-    (21, Orders { wait_until: 20 }),
+    (samphire_junction, Orders { wait_until: 20 }),
     (99, Orders { wait_until: 20 }),
   )
   expect works.give(home, orders) fails Objection.order
 }
 
 test "closing a shelter lifts the orders to go there, and leaves the rest" {
-  var works = Works(Frozen.of(Island(Chart.holmsea.seed)))
+  var works = Works(holmsea().island)
   works.toggle(:shelter(raven_law))
   works.give(dunlin, Orders { wait_until: 20, only_to: raven_law })
   works.give(mussel_row, Orders { only_to: beacon_hill })
@@ -102,13 +108,13 @@ test "a saved order that can't be given is left out, even beside one that can" {
     [
       (dunlin, Orders { wait_until: 20, only_to: raven_law }),
       (mussel_row, Orders { only_to: raven_law }),
-      (6, Orders { wait_until: -5, only_to: beacon_hill }),
+      (samphire, Orders { wait_until: -5, only_to: beacon_hill }),
       (-1, Orders { wait_until: 20 }),
       (beacon_hill, Orders { wait_until: 20 }),
     ],
     pair => pair,
   )
-  given = Works.restored(Frozen.of(Island(Chart.holmsea.seed)), [], saved).orders_given()
+  given = Works.restored(holmsea().island, [], saved).orders_given()
   expect given.map((home, orders) => (home, orders))
-    == [(6, Orders { only_to: beacon_hill }), (dunlin, Orders { wait_until: 20 })]
+    == [(samphire, Orders { only_to: beacon_hill }), (dunlin, Orders { wait_until: 20 })]
 }
