@@ -2,10 +2,16 @@ import random { Rng }
 import ./atlas { Chart }
 import ./census
 import ./doorsteps
+import ./network { Group }
 import ./samples {
   beacon_hill, chapel_down, drill_on, each_seed, holmsea, kestrel_tor, kestrel_tor_junction,
   netherwick, one_way_from, random_orders, raven_law, reedham, road_between, tern_quay_junction,
   windmill_top,
+}
+
+// The groups that have left home by the time that this minute begins.
+fn left_before(drill: Drill, minute: Int) -> List<Group> {
+  drill.plan.groups.filter(group => group.leaves_at() < minute)
 }
 
 test "sixty thousand residents are at home, moving or sheltered in every minute" {
@@ -74,8 +80,7 @@ test "changes made during a drill never recall a group, or send one in the past"
       expect drill.works.all.has(work)
       expect work is not :one_way(_, _) or reversals_used(drill, minute).has(work)
     } else {
-      expect changed.plan.groups.filter(group => group.leaves_at() < minute)
-        == drill.plan.groups.filter(group => group.leaves_at() < minute)
+      expect left_before(changed, minute) == left_before(drill, minute)
     }
 
     drill = changed
@@ -116,14 +121,12 @@ test "the drill runs on when a reversal goes before anyone has left for it" {
   reversal = one_way_from(bare, netherwick, beacon_hill)
   again = bare.toggled(reversal, 10).toggled(reversal, 10)
   expect again.revised_at == 10
-  expect again.plan.groups.filter(group => group.leaves_at() < 10)
-    == bare.plan.groups.filter(group => group.leaves_at() < 10)
+  expect left_before(again, 10) == left_before(bare, 10)
 }
 
 // The roads that these groups drive in reverse, as the works that would allow it.
 fn reversals_used(drill: Drill, before: Int) -> List<Work> {
-  drill.plan.groups
-    .filter(group => group.leaves_at() < before)
+  left_before(drill, before)
     .flat_map(group => group.legs.filter(leg => leg.is_reversed))
     .map(leg => Work.one_way(leg.lane / 2, drill.plan.network.exit_of(leg)))
 }
@@ -170,8 +173,7 @@ test "an order binds all who were at home when it took effect, and never disturb
       (home, orders) = random_orders(drill, edit rng)
       drill = drill.ordered(home, orders, minute)
       expect drill.revised_at == minute
-      expect drill.plan.groups.filter(group => group.leaves_at() < minute)
-        == before.plan.groups.filter(group => group.leaves_at() < minute)
+      expect left_before(drill, minute) == left_before(before, minute)
       if orders.wait_until != before.works.orders[home].wait_until { waits_since[home] = minute }
       if orders.only_to != before.works.orders[home].only_to { sent_since[home] = minute }
     }
@@ -192,7 +194,7 @@ test "an order binds all who were at home when it took effect, and never disturb
 // A slow model of whether this sea would catch anyone who left before `minute`, on a road or at
 // home. It goes by the heights that are drawn, and not by the plan's flood times.
 fn catches_anyone(drill: Drill, sea: Sea, minute: Int) -> Bool {
-  gone = drill.plan.groups.filter(group => group.leaves_at() < minute)
+  gone = left_before(drill, minute)
   surge: F32 = if sea == :surge { 0.25 } else { 0 }
   gone.any(group => group.legs.any(leg => {
     drill.roads[leg.lane / 2].points.any(point => point.height < F32(leg.exits + 1) * 0.025 + surge)
@@ -231,8 +233,7 @@ test "switching the surge starts the drill again just if it would catch someone 
     sea = if drill.works.sea == :usual { Sea.surge } else { Sea.usual }
     switched = drill.with_sea(sea, minute)
     expect switched.revised_at == if catches_anyone(drill, sea, minute) { 0 } else { minute }
-    expect switched.plan.groups.filter(group => group.leaves_at() < switched.revised_at)
-      == drill.plan.groups.filter(group => group.leaves_at() < switched.revised_at)
+    expect left_before(switched, switched.revised_at) == left_before(drill, switched.revised_at)
     expect not catches_anyone(switched, sea, high_water)
     expect (switched.works.all, switched.works.orders) == (drill.works.all, drill.works.orders)
     (drill, minute) = (switched, min(switched.revised_at + rng.below(12), high_water))

@@ -1,6 +1,6 @@
 import test_tabs { BrowserTab, becomes_true, css, open_tab, wait }
 import ./atlas { Chart }
-import ./viewer { go_to, open_at, verdict }
+import ./viewer { go_to, open_at, restarted_by_a_surge, verdict }
 
 with test_tabs
 
@@ -31,16 +31,13 @@ test "running it again starts a paused clock" {
   expect becomes_true(20s, () => tab.texts(css("time")) == ["18:05"])
 }
 
-const starts_again =
-  "The surge would catch people who have already left, so the drill starts again."
-
 // Springs a surge, and goes to high water while its message is up.
 fn spring_a_surge(tab: BrowserTab) {
   go_to(tab, 30)
   tab.click("Storm surge")
   go_to(tab, 180)
   wait(500ms)
-  expect tab.is_visible(starts_again)
+  expect tab.is_visible(restarted_by_a_surge)
 }
 
 test "the result, a message and Mussel Row's name keep clear of each other, and both buttons work" {

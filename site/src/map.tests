@@ -6,7 +6,9 @@ import ./samples {
   windmill_top, withy_cross,
 }
 import ./viewport { Viewport }
-import ./viewer { go_to, look, on_canvas, open_at, press_on }
+import ./viewer {
+  dunlin_waits_and_mussel_row_is_sent, give_shelter, go_to, look, on_canvas, open_at, press_on,
+}
 
 with test_tabs
 
@@ -48,7 +50,7 @@ test "the map marks the neighborhoods that have orders" {
   set_time_limit(5m)
   tab = open_at(0)
   expect tab.count(css(".labels .order-mark")) == 0
-  tab.store(:local, "orders", `[[24, [[14, {"wait_until": 20}], [8, {"only_to": 0}]]]]`)
+  tab.store(:local, "orders", dunlin_waits_and_mussel_row_is_sent)
   wait(250ms)
   expect tab.texts(css(".labels li:has(.order-mark) b")) == ["Mussel Row", "Dunlin"]
 }
@@ -78,8 +80,7 @@ test "a phone's map names the neighborhoods that are ringed, have orders or have
   expect tab.texts(css(".labels b")).sorted() == ringed
   tab.click("Mussel Row")
   expect tab.texts(css(".labels .picked-out")) == ["Mussel Row"]
-  tab.type("Go only to", "Beacon Hill")
-  tab.click("Give the shelter order")
+  give_shelter(tab, "Mussel Row", "Beacon Hill")
   tab.press("escape")
   expect tab.texts(css(".labels li:has(.order-mark)")) == ["Mussel Row"]
 }

@@ -1,24 +1,11 @@
-import test_tabs { BrowserTab, css, open_tab, wait }
+import test_tabs { css, open_tab, wait }
 import ./samples { beacon_hill, gorse_knoll, holmsea, raven_law }
-import ./viewer { go_to, open_at, open_with, press_on, raven_law_open, sheet_of, verdict }
+import ./viewer {
+  chosen, give_shelter, give_wait, go_to, open_at, open_with, pick_wait, press_on, raven_law_open,
+  sheet_facts, sheet_of, verdict,
+}
 
 with test_tabs
-
-fn give_wait(tab: BrowserTab, name: Str, until: Str) {
-  tab.click(name)
-  tab.type("Wait until", until)
-  tab.click("Give the wait")
-}
-
-fn give_shelter(tab: BrowserTab, name: Str, shelter: Str) {
-  tab.click(name)
-  tab.type("Go only to", shelter)
-  tab.click("Give the shelter order")
-}
-
-fn chosen(tab: BrowserTab) -> List<Text> { [tab.value("Wait until"), tab.value("Go only to")] }
-
-fn facts(tab: BrowserTab) -> Text { tab.texts(css("#sheet hgroup p"))[0] }
 
 test "the sheet says what giving, changing or lifting an order would do, and then it does" {
   tab = open_with(raven_law_open)
@@ -28,7 +15,7 @@ test "the sheet says what giving, changing or lifting an order would do, and the
   expect tab.texts(css(".order-form p")) == ["650 more would have a plan."]
   expect verdict(tab) == "7,360 have no plan"
   tab.click("Give the wait")
-  expect verdict(tab) == "6,710 have no plan" and facts(tab).ends_with("cut off at 19:32.")
+  expect verdict(tab) == "6,710 have no plan" and sheet_facts(tab).ends_with("cut off at 19:32.")
   expect tab.texts(css(".reason b")) == ["670 have no plan."]
   expect tab.texts(css("#sheet td:nth-child(3)")).min() == "18:20"
   expect tab.texts(css(".lifting p")) == ["650 fewer would have a plan."]
@@ -49,8 +36,7 @@ test "a wait is from 18:01 to 20:59, and only open shelters are offered" {
 
 test "a choice that wasn't given goes when its shelter closes, or another sheet opens" {
   tab = open_with(raven_law_open)
-  tab.click("Dunlin")
-  tab.type("Wait until", "18:20")
+  pick_wait(tab, "Dunlin", "18:20")
   tab.type("Go only to", "Raven Law")
   tab.click("Clear")
   expect chosen(tab) == ["20", ""] and tab.is_disabled("Give the shelter order")
@@ -95,10 +81,12 @@ test "closing a shelter lifts the order to go there, and one Undo brings back bo
   give_shelter(tab, "Osier End", "Raven Law")
   expect sheet_of(tab)
     == ["Osier End", "Nobody leaves.", "4,000 have no plan. No beds are left where it may go."]
-  expect (facts(tab), verdict(tab)) == ("4,000 residents, cut off at 19:31.", "7,670 have no plan")
+  expect (sheet_facts(tab), verdict(tab))
+    == ("4,000 residents, cut off at 19:31.", "7,670 have no plan")
   expect tab.texts(css(".board td:first-child"))[7..9] == ["Osier End", "Dunlin"]
   press_on(tab, hilltop)
-  expect (facts(tab), verdict(tab)) == ("4,000 residents, cut off at 19:49.", "14,470 have no plan")
+  expect (sheet_facts(tab), verdict(tab))
+    == ("4,000 residents, cut off at 19:49.", "14,470 have no plan")
   expect chosen(tab) == ["", ""]
   tab.click("Undo")
   expect verdict(tab) == "7,670 have no plan" and chosen(tab) == ["", "{raven_law}"]
@@ -136,13 +124,13 @@ test "a wait that's over changes nobody's plan, and its sheet says so" {
     ("Curlew Flats", 10, "Reedham", "16,600"),
     ("Marram", 16, "Reedham", "12,000"),
   )
-  tab = open_with(`[[29, [{"one_way": [21, 22]}]]]`)
+  a_reversal_on_curlew_flats = `[[29, [{"one_way": [21, 22]}]]]`
+  tab = open_with(a_reversal_on_curlew_flats)
   tab.type("Island", island)
   go_to(tab, minute)
   board = tab.texts(css(".board tbody tr"))
   expect verdict(tab) == "{left_out} have no plan"
-  tab.click(name)
-  tab.type("Wait until", "18:01")
+  pick_wait(tab, name, "18:01")
   expect tab.texts(css(".order-form p")) == ["It wouldn't change how many have a plan."]
   for (button, until) in [("Give the wait", "1"), ("Undo", "")] {
     tab.click(button)

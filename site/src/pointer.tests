@@ -8,7 +8,10 @@ import ./samples {
   beacon_hill, chapel_down, holmsea, mussel_row, mussel_row_junction, netherwick, raven_law,
   reedham, road_between, windmill_top,
 }
-import ./viewer { color_at, go_to, is_red, look, on_canvas, open_at, point_at, press_on, verdict }
+import ./viewer {
+  color_at, go_to, is_red, look, on_canvas, open_at, point_at, press_on, restarted_by_a_lost_work,
+  verdict,
+}
 
 with test_tabs
 
@@ -76,7 +79,7 @@ test "a drag between sites builds a causeway, and taking it down once it's used 
   go_to(tab, 60)
   press_on(tab, middle)
   wait(2s)
-  expect tab.is_visible("People were counting on that, so the drill starts again.")
+  expect tab.is_visible(restarted_by_a_lost_work)
   expect (tab.texts(css("time"))[0], verdict(tab)) == ("18:00", "14,470 have no plan")
 }
 

@@ -1,12 +1,15 @@
 import random
 import shading { Vec2 }
-import test_tabs { BrowserTab, css, open_blank_tab, open_tab, wait }
+import test_tabs { css, open_blank_tab, open_tab, wait }
 import ./atlas { Chart }
 import ./island { Island }
 import ./samples {
   beacon_hill, hilltops, holmsea, kestrel_tor, netherwick, raven_law, road_between,
 }
-import ./viewer { go_to, open_at, open_with, point_at, press_on, raven_law_open, verdict }
+import ./viewer {
+  give_wait, go_to, open_at, open_with, point_at, press_on, raven_law_open,
+  restarted_by_a_lost_work, standing, verdict,
+}
 
 with test_tabs
 
@@ -21,8 +24,6 @@ test "an island's works are still there after a look at another, or a reload" {
   tab.reload()
   expect verdict(tab) == "7,360 have no plan"
 }
-
-fn standing(tab: BrowserTab) -> List<Text> { tab.texts(css(".verdict, .tools data")) }
 
 test "whatever is built, undone or cleared, each island is found as it was left" {
   set_time_limit(20m)
@@ -57,7 +58,8 @@ test "whatever is built, undone or cleared, each island is found as it was left"
 }
 
 test "two tabs share an island's works, and neither erases another island's" {
-  one = open_with(`[[24, [{"shelter": 5}]], [31, [{"shelter": 1}]]]`)
+  shelters_on_holmsea_and_marram = `[[24, [{"shelter": 5}]], [31, [{"shelter": 1}]]]`
+  one = open_with(shelters_on_holmsea_and_marram)
   other = open_tab("/")
   expect verdict(other) == "7,360 have no plan"
   other.click("Clear")
@@ -84,8 +86,6 @@ test "a work is still built when the browser has no room to save it" {
   expect verdict(tab) == "7,360 have no plan"
 }
 
-const starts_again = "People were counting on that, so the drill starts again."
-
 fn netherwick_road() -> Vec2 {
   bare = holmsea()
   bare.roads[road_between(bare, netherwick, beacon_hill)].point_on_lane(0.5, true)
@@ -100,7 +100,7 @@ test "however a reversal is taken from people who have left, the card warns and 
     point_at(tab, road)
     expect tab.texts(css(".hint :is(.order, .outcome)"))
       == ["Make it two-way again", "The drill would start again."]
-    expect not tab.is_visible(starts_again)
+    expect not tab.is_visible(restarted_by_a_lost_work)
     match way {
       "tap" => press_on(tab, road)
       "enter" => tab.press_in(css("canvas"), "enter")
@@ -108,19 +108,20 @@ test "however a reversal is taken from people who have left, the card warns and 
     }
 
     wait(3s)
-    expect tab.is_visible(starts_again)
+    expect tab.is_visible(restarted_by_a_lost_work)
     expect tab.texts(css("time, .tools .reversal data")) == ["18:00", "6 left"]
     wait(20s)
   }
 }
 
 test "the drill starts again when another tab takes away a reversal that people have left for" {
-  one = open_with(`[[24, [{"one_way": [5, 0]}]]]`)
+  netherwicks_road_reversed = `[[24, [{"one_way": [5, 0]}]]]`
+  one = open_with(netherwicks_road_reversed)
   go_to(one, 10)
   expect one.texts(css("time, .tools .reversal data")) == ["18:10", "5 left"]
   open_tab("/").click("Clear")
   wait(1s)
-  expect one.is_visible(starts_again)
+  expect one.is_visible(restarted_by_a_lost_work)
   expect one.texts(css("time, .tools .reversal data")) == ["18:00", "6 left"]
 }
 
@@ -132,7 +133,7 @@ test "a reversal that comes and goes while the clock stands still leaves the dri
     press_on(tab, road)
     wait(1s)
     expect tab.texts(css("time, .tools .reversal data")) == ["18:10", left]
-    expect not tab.is_visible(starts_again)
+    expect not tab.is_visible(restarted_by_a_lost_work)
   }
 
   expect tab.texts(css(".headcount dd")) == before
@@ -157,9 +158,7 @@ test "a change and its Undo leave another tab's plan as it was too" {
   other = open_tab("/")
   other.click("Pause")
   for tab in [one, other] { go_to(tab, 27) }
-  one.click("Samphire")
-  one.type("Wait until", "18:40")
-  one.click("Give the wait")
+  give_wait(one, "Samphire", "18:40")
   wait(100ms)
   expect verdict(other) != "14,470 have no plan"
   one.click("Undo")
@@ -172,7 +171,8 @@ test "a save from before there were orders opens with none" {
 }
 
 test "saved orders hold in a second tab, and Clear and Undo treat them as works" {
-  one = open_with(raven_law_open, `[[24, [[8, {"only_to": 0}], [14, {"wait_until": 20}]]]]`)
+  mussel_row_is_sent_and_dunlin_waits = `[[24, [[8, {"only_to": 0}], [14, {"wait_until": 20}]]]]`
+  one = open_with(raven_law_open, mussel_row_is_sent_and_dunlin_waits)
   other = open_tab("/")
   other.click("Pause")
   for (button, left_out) in [("Clear", "14,470"), ("Undo", "6,610")] {
@@ -188,7 +188,8 @@ test "saved orders hold in a second tab, and Clear and Undo treat them as works"
 }
 
 test "Clear takes away an order when there are no works, in every tab" {
-  one = open_with("[]", `[[24, [[6, {"wait_until": 41}]]]]`)
+  samphire_waits_too_long = `[[24, [[6, {"wait_until": 41}]]]]`
+  one = open_with("[]", samphire_waits_too_long)
   expect verdict(one) == "17,210 have no plan"
   open_tab("/").click("Clear")
   wait(100ms)

@@ -1,7 +1,7 @@
 import shading { vec2 }
 import test_tabs { becomes_true, css }
 import ./samples { holmsea, raven_law }
-import ./viewer { color_at, go_to, look, open_at, verdict }
+import ./viewer { color_at, go_to, look, open_at, standing, verdict }
 
 with test_tabs
 
@@ -29,8 +29,7 @@ test "a double click on a suggestion's button does its job, and nothing to the r
   tab.click("Suggest")
   expect becomes_true(60s, () => tab.is_visible("Do it"))
   tab.double_click(button)
-  expect tab.texts(css(".verdict, .tools data"))
-    == ["{left_out} have no plan", "{shelters} left", "6 left", "5.0 km left"]
+  expect standing(tab) == ["{left_out} have no plan", "{shelters} left", "6 left", "5.0 km left"]
   expect not tab.is_visible(button)
   expect tab.texts(css(".labels .hilltop")).has("Chapel Down 0 / 8,000") == (button == "Do it")
 }

@@ -2,24 +2,22 @@ import shading { direction, vec2 }
 import test_tabs { BrowserTab, css, open_tab, wait }
 import ./samples { dunlin, holmsea, osier_end, raven_law, road_between }
 import ./viewer {
-  color_at, go_to, is_water, look, open_at, open_with, play_a_frame, point_at, press_on,
-  raven_law_open, sheet_of, verdict,
+  color_at, dunlin_waits, go_to, is_water, look, open_at, open_with, pick_wait, play_a_frame,
+  point_at, press_on, raven_law_open, restarted_by_a_surge, sheet_facts, sheet_of, verdict,
 }
 
 with test_tabs
 
 fn is_on(tab: BrowserTab) -> Bool { tab.is_checked("Storm surge") }
 
-fn facts(tab: BrowserTab) -> Text { tab.texts(css("#sheet hgroup p"))[0] }
-
 test "a surge moves the cut-offs, the sheet and the board, uses no allowance, and can be undone" {
   tab = open_with("[]")
   tab.click("Samphire")
   expect not is_on(tab) and verdict(tab) == "14,470 have no plan"
-  expect facts(tab).ends_with("cut off at 18:41.")
+  expect sheet_facts(tab).ends_with("cut off at 18:41.")
   tab.click("Storm surge")
   expect is_on(tab) and verdict(tab) == "19,430 have no plan"
-  expect facts(tab).ends_with("cut off at 18:31.")
+  expect sheet_facts(tab).ends_with("cut off at 18:31.")
   expect sheet_of(tab)[1..] == [
     "Beacon Hill 2,660 18:00 18:30",
     "Gorse Knoll 1,400 18:00 18:17",
@@ -71,8 +69,7 @@ test "a surge is shared, saved and cleared with the works and orders, and never 
   tab.click("Storm surge")
   press_on(tab, holmsea().island.sites[raven_law].at)
   expect verdict(tab) == "12,240 have no plan"
-  tab.click("Dunlin")
-  tab.type("Wait until", "18:20")
+  pick_wait(tab, "Dunlin", "18:20")
   expect tab.texts(css(".order-form p")) == ["110 more would have a plan."]
   tab.click("Give the wait")
   wait(100ms)
@@ -100,8 +97,7 @@ test "a surge is shared, saved and cleared with the works and orders, and never 
 test "two tabs that act in turn keep each other's surge and orders" {
   (one, other) = (open_with(raven_law_open), open_tab("/"))
   other.click("Pause")
-  other.click("Dunlin")
-  other.type("Wait until", "18:20")
+  pick_wait(other, "Dunlin", "18:20")
   one.click("Storm surge")
   wait(100ms)
   other.click("Give the wait")
@@ -111,7 +107,8 @@ test "two tabs that act in turn keep each other's surge and orders" {
 }
 
 test "a wait stands though the surge cuts its neighborhood off first" {
-  tab = open_with("[]", `[[24, [[6, {"wait_until": 35}]]]]`)
+  samphire_waits = `[[24, [[6, {"wait_until": 35}]]]]`
+  tab = open_with("[]", samphire_waits)
   tab.click("Samphire")
   expect tab.texts(css(".reason b")) == ["{(5600 - 590).with_commas()} have no plan."]
   tab.click("Storm surge")
@@ -129,7 +126,7 @@ test "when a surge is switched off those who have left drive on, and it stays of
   tab.click("Storm surge")
   wait(1s)
   tab.click("Samphire")
-  expect tab.texts(css("time, .headcount dd")) == before and facts(tab).ends_with("at 18:41.")
+  expect tab.texts(css("time, .headcount dd")) == before and sheet_facts(tab).ends_with("at 18:41.")
   expect tab.texts(css(".verdict, .reason b")) == ["15,740 have no plan", "800 have no plan."]
   tab.click("Back to the siren")
   expect not is_on(tab) and verdict(tab) == "14,470 have no plan"
@@ -145,9 +142,6 @@ test "a surge that catches nobody who has left leaves the clock alone" {
   wait(1s)
   expect verdict(tab) == "14,700 have no plan" and tab.texts(css("time, .headcount dd")) == before
 }
-
-const starts_again =
-  "The surge would catch people who have already left, so the drill starts again."
 
 test "the card warns from the minute that a surge would catch someone who has left" {
   tab = open_with("[]")
@@ -169,19 +163,19 @@ test "the card warns from the minute that a surge would catch someone who has le
 }
 
 test "however a surge comes on that would catch someone who has left, the drill starts again with it on" {
-  tab = open_with(raven_law_open, `[[24, [[14, {"wait_until": 20}]]]]`)
+  tab = open_with(raven_law_open, dunlin_waits)
   way = each("Storm surge", "Undo", "another tab")
   for _ in 0..2 { tab.click("Storm surge") }
   go_to(tab, 30)
-  expect not tab.is_visible(starts_again)
+  expect not tab.is_visible(restarted_by_a_surge)
   if way == "another tab" { open_tab("/").click("Storm surge") } else { tab.click(way) }
   wait(1s)
-  expect tab.is_visible(starts_again) and tab.texts(css("time")) == ["18:00"]
+  expect tab.is_visible(restarted_by_a_surge) and tab.texts(css("time")) == ["18:00"]
   expect is_on(tab) and verdict(tab) == "12,130 have no plan"
 }
 
 test "a save from before there were surges opens with it off, as does one that can't be read" {
-  tab = open_with(raven_law_open, `[[24, [[14, {"wait_until": 20}]]]]`)
+  tab = open_with(raven_law_open, dunlin_waits)
   if each(false, true) {
     tab.store(:local, "seas", `[[24, "tsunami"]]`)
     tab.reload()

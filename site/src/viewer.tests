@@ -83,9 +83,51 @@ pub fn press_on(tab: BrowserTab, at: Vec2, to: Vec2? = none) {
 
 pub fn verdict(tab: BrowserTab) -> Text { tab.texts(css(".verdict"))[0] }
 
+// The verdict, and what's left of each allowance.
+pub fn standing(tab: BrowserTab) -> List<Text> { tab.texts(css(".verdict, .tools data")) }
+
+// The two messages that say why the drill has gone back to the siren.
+pub const restarted_by_a_lost_work = "People were counting on that, so the drill starts again."
+
+pub const restarted_by_a_surge =
+  "The surge would catch people who have already left, so the drill starts again."
+
+// ## Saves
+// These are written out, so that the tests notice if a save that people have stops opening. Each
+// begins with Holmsea's seed.
+
 pub const raven_law_open = `[[24, [{"shelter": 5}]]]`
+pub const dunlin_waits = `[[24, [[14, {"wait_until": 20}]]]]`
+
+pub const dunlin_waits_and_mussel_row_is_sent =
+  `[[24, [[14, {"wait_until": 20}], [8, {"only_to": 0}]]]]`
+
+// ## Sheets and orders
 
 // The open sheet's name, its rows and any reason, or nothing if none is open.
 pub fn sheet_of(tab: BrowserTab) -> List<Text> {
   tab.texts(css("#sheet :is(h2, tbody tr, .nobody, .reason)"))
+}
+
+// How many live in the open sheet's neighborhood, and when it's cut off.
+pub fn sheet_facts(tab: BrowserTab) -> Text { tab.texts(css("#sheet hgroup p"))[0] }
+
+// What the open sheet's two fields hold.
+pub fn chosen(tab: BrowserTab) -> List<Text> { [tab.value("Wait until"), tab.value("Go only to")] }
+
+// Opens a neighborhood's sheet and picks a wait, without giving it.
+pub fn pick_wait(tab: BrowserTab, name: Str, until: Str) {
+  tab.click(name)
+  tab.type("Wait until", until)
+}
+
+pub fn give_wait(tab: BrowserTab, name: Str, until: Str) {
+  pick_wait(tab, name, until)
+  tab.click("Give the wait")
+}
+
+pub fn give_shelter(tab: BrowserTab, name: Str, shelter: Str) {
+  tab.click(name)
+  tab.type("Go only to", shelter)
+  tab.click("Give the shelter order")
 }
