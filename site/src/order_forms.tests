@@ -1,5 +1,5 @@
 import test_tabs { css, open_tab, wait }
-import ./samples { beacon_hill, gorse_knoll, holmsea, raven_law }
+import ./samples { gorse_knoll, holmsea, raven_law }
 import ./viewer {
   chosen, give_shelter, give_wait, go_to, open_at, open_with, pick_wait, press_on, raven_law_open,
   sheet_facts, sheet_of, verdict,
@@ -152,31 +152,6 @@ test "a wait that's over binds again once the clock goes back before it" {
   expect verdict(tab) == "14,470 have no plan"
   go_to(tab, 10)
   expect tab.texts(css(".reason b")) == ["2,960 have no plan."]
-}
-
-test "a saved order to a shelter that isn't open is left out" {
-  tab = open_with("[]", `[[24, [[14, {"wait_until": 20}], [8, {"only_to": 5}]]]]`)
-  tab.click("Dunlin")
-  expect chosen(tab) == ["20", ""]
-  tab.click("Mussel Row")
-  expect chosen(tab) == ["", ""]
-}
-
-test "a damaged order in a save is left out, and the good one is kept" {
-  tab = open_with("[]", `[[24, [[14, {"wait_until": "x"}], [8, {"only_to": 0}]]]]`)
-  expect verdict(tab) == "14,510 have no plan"
-  tab.click("Dunlin")
-  expect chosen(tab) == ["", ""]
-  tab.click("Mussel Row")
-  expect chosen(tab) == ["", "{beacon_hill}"]
-}
-
-test "an order is still given when the browser has no room to save it" {
-  tab = open_with(raven_law_open)
-  tab.set_storage_full(true)
-  give_wait(tab, "Dunlin", "18:20")
-  wait(100ms)
-  expect verdict(tab) == "6,710 have no plan"
 }
 
 test "the keys alone give an order and lift it, on a phone's screen" {

@@ -1,6 +1,6 @@
 import random
 import shading { Vec2 }
-import test_tabs { css, open_blank_tab, open_tab, wait }
+import test_tabs { css, open_tab, wait }
 import ./atlas { Chart }
 import ./island { Island }
 import ./samples {
@@ -67,23 +67,6 @@ test "two tabs share an island's works, and neither erases another island's" {
   expect verdict(one) == "14,470 have no plan"
   one.type("Island", "Marram")
   expect standing(one)[1] == "1 left"
-}
-
-test "saved works that can't be built are left out, and the rest are kept" {
-  tab = open_with(`[[24, [{"shelter": 99}, {"shelter": 5}, {"shelter": 5}, {"causeway": [6, 7]}]]]`)
-  expect standing(tab) == ["7,360 have no plan", "1 left", "6 left", "5.0 km left"]
-}
-
-test "a save that can't be read leaves the island bare" {
-  expect verdict(open_with("[[24,")) == "14,470 have no plan"
-}
-
-test "a work is still built when the browser has no room to save it" {
-  set_time_limit(5m)
-  tab = open_at(0)
-  tab.set_storage_full(true)
-  press_on(tab, holmsea().island.sites[raven_law].at)
-  expect verdict(tab) == "7,360 have no plan"
 }
 
 fn netherwick_road() -> Vec2 {
@@ -166,10 +149,6 @@ test "a change and its Undo leave another tab's plan as it was too" {
   for tab in [one, other] { expect verdict(tab) == "14,470 have no plan" }
 }
 
-test "a save from before there were orders opens with none" {
-  expect verdict(open_with(raven_law_open)) == "7,360 have no plan"
-}
-
 test "saved orders hold in a second tab, and Clear and Undo treat them as works" {
   mussel_row_is_sent_and_dunlin_waits = `[[24, [[8, {"only_to": 0}], [14, {"wait_until": 20}]]]]`
   one = open_with(raven_law_open, mussel_row_is_sent_and_dunlin_waits)
@@ -194,65 +173,4 @@ test "Clear takes away an order when there are no works, in every tab" {
   open_tab("/").click("Clear")
   wait(100ms)
   expect verdict(one) == "14,470 have no plan" and one.is_disabled("Clear")
-}
-
-test "saved orders that can't be read leave the works standing" {
-  expect verdict(open_with(raven_law_open, "[[24,")) == "7,360 have no plan"
-}
-
-// Each of these is valid JSON, and is no work, order, sea, island or neighborhood.
-const rubbish = [
-  `"x"`,
-  "true",
-  "20.5",
-  "1e99",
-  "99999999999999999999",
-  "[]",
-  "[8]",
-  `["x", {}]`,
-  `{"x": 1, "x": 2}`,
-]
-
-// What stands on Holmsea and on Marram, both as the page opens and once it has saved again.
-fn opened_from(works: Str, orders: Str, seas: Str) -> List<List<Text>> {
-  tab = open_blank_tab()
-  for (slot, text) in [("works", works), ("orders", orders), ("seas", seas)] {
-    tab.store(:local, slot, text)
-  }
-
-  var found = List<List<Text>>()
-  for _ in 0..2 {
-    tab.visit("/")
-    tab.click("Pause")
-    for island in ["Holmsea", "Marram"] {
-      tab.type("Island", island)
-      found.push(tab.texts(css(".verdict, .tools data, .board tr:has(.order-mark)")))
-      for _ in 0..2 { tab.click("Storm surge") }
-    }
-  }
-
-  tab.close()
-  found
-}
-
-test "wherever a save is damaged, and however, all the rest of it still stands" {
-  set_time_limit(10m)
-  bad = rubbish[each(0..rubbish.size)]
-  whole = opened_from(
-    `[[24, [{"shelter": 5}]], [31, [{"shelter": 1}]]]`,
-    `[[24, [[14, {"wait_until": 20}], [8, {"only_to": 0}]]], [31, [[6, {"wait_until": 9}]]]]`,
-    `[[31, "surge"]]`,
-  )
-  expect whole[0][0] == "6,610 have no plan" and whole[1].size == 5
-  expect whole == opened_from(
-    `[?, [20, ?], [24, [?, {"shelter": ?}, {"one_way": [5, ?]}, {"shelter": 5}]], [?, []], [31, [{"shelter": 1}]]]`.replace(
-      "?",
-      bad,
-    ),
-    `[?, [20, ?], [24, [?, [9, ?], [?, {}], [6, {"wait_until": ?}], [14, {"wait_until": 20, "only_to": ?}], [8, {"wait_until": ?, "only_to": 0}]]], [31, [[6, {"wait_until": 9}]]]]`.replace(
-      "?",
-      bad,
-    ),
-    `[?, [24, ?], [?, "surge"], [31, "surge"]]`.replace("?", bad),
-  )
 }

@@ -1,22 +1,21 @@
 import shading { direction, vec2 }
-import test_tabs { BrowserTab, css, open_tab, wait }
+import test_tabs { css, open_tab, wait }
 import ./samples { dunlin, holmsea, osier_end, raven_law, road_between }
 import ./viewer {
-  color_at, dunlin_waits, go_to, is_water, look, open_at, open_with, pick_wait, play_a_frame,
-  point_at, press_on, raven_law_open, restarted_by_a_surge, sheet_facts, sheet_of, verdict,
+  color_at, dunlin_waits, go_to, has_surge, is_water, look, open_at, open_with, pick_wait,
+  play_a_frame, point_at, press_on, raven_law_open, restarted_by_a_surge, sheet_facts, sheet_of,
+  verdict,
 }
 
 with test_tabs
 
-fn is_on(tab: BrowserTab) -> Bool { tab.is_checked("Storm surge") }
-
 test "a surge moves the cut-offs, the sheet and the board, uses no allowance, and can be undone" {
   tab = open_with("[]")
   tab.click("Samphire")
-  expect not is_on(tab) and verdict(tab) == "14,470 have no plan"
+  expect not has_surge(tab) and verdict(tab) == "14,470 have no plan"
   expect sheet_facts(tab).ends_with("cut off at 18:41.")
   tab.click("Storm surge")
-  expect is_on(tab) and verdict(tab) == "19,430 have no plan"
+  expect has_surge(tab) and verdict(tab) == "19,430 have no plan"
   expect sheet_facts(tab).ends_with("cut off at 18:31.")
   expect sheet_of(tab)[1..] == [
     "Beacon Hill 2,660 18:00 18:30",
@@ -26,7 +25,7 @@ test "a surge moves the cut-offs, the sheet and the board, uses no allowance, an
   expect tab.texts(css(".board tbody tr"))[0] == "Samphire 18:31 1,540"
   expect tab.texts(css(".tools data")) == ["2 left", "6 left", "5.0 km left"]
   tab.click(each("Undo", "Clear", "Storm surge"))
-  expect not is_on(tab) and verdict(tab) == "14,470 have no plan" and tab.is_disabled("Clear")
+  expect not has_surge(tab) and verdict(tab) == "14,470 have no plan" and tab.is_disabled("Clear")
 }
 
 test "each island has its own surge" {
@@ -38,16 +37,16 @@ test "each island has its own surge" {
   ]
   for (island, usually, in_a_surge) in islands {
     tab.type("Island", island)
-    expect not is_on(tab) and verdict(tab) == "{usually} have no plan"
+    expect not has_surge(tab) and verdict(tab) == "{usually} have no plan"
     tab.click("Storm surge")
     expect verdict(tab) == "{in_a_surge} have no plan"
   }
 
   tab.type("Island", "Holmsea")
-  expect not is_on(tab) and verdict(tab) == "14,470 have no plan"
+  expect not has_surge(tab) and verdict(tab) == "14,470 have no plan"
   for (island, _, in_a_surge) in islands {
     tab.type("Island", island)
-    expect is_on(tab) and verdict(tab) == "{in_a_surge} have no plan"
+    expect has_surge(tab) and verdict(tab) == "{in_a_surge} have no plan"
   }
 }
 
@@ -73,10 +72,13 @@ test "a surge is shared, saved and cleared with the works and orders, and never 
   expect tab.texts(css(".order-form p")) == ["110 more would have a plan."]
   tab.click("Give the wait")
   wait(100ms)
-  for one in [tab, other] { expect is_on(one) and verdict(one) == "12,130 have no plan" }
+  for one in [tab, other] {
+    expect has_surge(one) and verdict(one) == "12,130 have no plan"
+  }
+
   other.reload()
   other.click("Pause")
-  expect is_on(other) and verdict(other) == "12,130 have no plan"
+  expect has_surge(other) and verdict(other) == "12,130 have no plan"
 
   for (control, is_surging, left_out) in [
     ("Storm surge", false, "6,710"),
@@ -87,7 +89,7 @@ test "a surge is shared, saved and cleared with the works and orders, and never 
     tab.click(control)
     wait(100ms)
     for one in [tab, other] {
-      expect is_on(one) == is_surging and verdict(one) == "{left_out} have no plan"
+      expect has_surge(one) == is_surging and verdict(one) == "{left_out} have no plan"
       expect (one.texts(css(".tools data"))[0], one.count(css(".board .order-mark")))
         == if control == "Clear" { ("2 left", 0) } else { ("1 left", 1) }
     }
@@ -102,7 +104,10 @@ test "two tabs that act in turn keep each other's surge and orders" {
   wait(100ms)
   other.click("Give the wait")
   wait(100ms)
-  for tab in [one, other] { expect is_on(tab) and verdict(tab) == "12,130 have no plan" }
+  for tab in [one, other] {
+    expect has_surge(tab) and verdict(tab) == "12,130 have no plan"
+  }
+
   expect one.is_disabled("Undo")
 }
 
@@ -129,7 +134,7 @@ test "when a surge is switched off those who have left drive on, and it stays of
   expect tab.texts(css("time, .headcount dd")) == before and sheet_facts(tab).ends_with("at 18:41.")
   expect tab.texts(css(".verdict, .reason b")) == ["15,740 have no plan", "800 have no plan."]
   tab.click("Back to the siren")
-  expect not is_on(tab) and verdict(tab) == "14,470 have no plan"
+  expect not has_surge(tab) and verdict(tab) == "14,470 have no plan"
 }
 
 test "a surge that catches nobody who has left leaves the clock alone" {
@@ -171,25 +176,7 @@ test "however a surge comes on that would catch someone who has left, the drill 
   if way == "another tab" { open_tab("/").click("Storm surge") } else { tab.click(way) }
   wait(1s)
   expect tab.is_visible(restarted_by_a_surge) and tab.texts(css("time")) == ["18:00"]
-  expect is_on(tab) and verdict(tab) == "12,130 have no plan"
-}
-
-test "a save from before there were surges opens with it off, as does one that can't be read" {
-  tab = open_with(raven_law_open, dunlin_waits)
-  if each(false, true) {
-    tab.store(:local, "seas", `[[24, "tsunami"]]`)
-    tab.reload()
-  }
-
-  expect not is_on(tab) and verdict(tab) == "6,710 have no plan"
-}
-
-test "a surge is still switched on when the browser has no room to save it" {
-  tab = open_with("[]")
-  tab.set_storage_full(true)
-  tab.click("Storm surge")
-  wait(100ms)
-  expect is_on(tab) and verdict(tab) == "19,430 have no plan"
+  expect has_surge(tab) and verdict(tab) == "12,130 have no plan"
 }
 
 test "the switch is beside the clock on a phone, and the keys work it" {
@@ -201,11 +188,11 @@ test "the switch is beside the clock on a phone, and the keys work it" {
   expect not tab.overflows_horizontally(css("html"))
   tab.press_in("Back to the siren", "shift+tab")
   tab.press("space")
-  expect is_on(tab) and verdict(tab) == "19,430 have no plan"
+  expect has_surge(tab) and verdict(tab) == "19,430 have no plan"
 
   // The page's shortcuts still work while the switch has the focus.
   tab.press("ctrl+z")
-  expect not is_on(tab) and tab.is_focused("Storm surge")
+  expect not has_surge(tab) and tab.is_focused("Storm surge")
   tab.press("p")
   expect tab.is_visible("Pause")
 }

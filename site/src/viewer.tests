@@ -86,6 +86,8 @@ pub fn verdict(tab: BrowserTab) -> Text { tab.texts(css(".verdict"))[0] }
 // The verdict, and what's left of each allowance.
 pub fn standing(tab: BrowserTab) -> List<Text> { tab.texts(css(".verdict, .tools data")) }
 
+pub fn has_surge(tab: BrowserTab) -> Bool { tab.is_checked("Storm surge") }
+
 // The two messages that say why the drill has gone back to the siren.
 pub const restarted_by_a_lost_work = "People were counting on that, so the drill starts again."
 
