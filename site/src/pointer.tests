@@ -1,17 +1,22 @@
+import json
 import shading { vec2 }
-import test_tabs { css, wait }
+import test_tabs { BrowserTab, css, wait }
 import ./atlas { Chart }
+import ./drill { Drill }
 import ./home_art
 import ./island { Island }
 import ./lights
+import ./network { PlaceId }
 import ./samples {
-  beacon_hill, chapel_down, holmsea, mussel_row, mussel_row_junction, netherwick, raven_law,
-  reedham, road_between, windmill_top,
+  beacon_hill, chapel_down, cockle_bay_junction, holmsea, mussel_row, mussel_row_junction,
+  netherwick, on_road, one_way_from, open_sea, raven_law, raven_law_junction, reedham, road_between,
+  windmill_top,
 }
 import ./viewer {
   color_at, go_to, is_red, look, on_canvas, open_at, point_at, press_on, restarted_by_a_lost_work,
-  verdict,
+  standing, verdict,
 }
+import ./works { Work }
 
 with test_tabs
 
@@ -209,4 +214,61 @@ test "Esc leaves a sheet open when it drops a causeway, and a right click builds
   expect tab.texts(css(".hint .order")) == ["Build the causeway"]
   tab.right_click(css("canvas"))
   expect tab.is_disabled("Undo")
+}
+
+// The works that the page has saved for Holmsea.
+fn saved_works(tab: BrowserTab) -> List<Work> {
+  text = tab.stored(:local, "works") else panic("nothing is saved")
+  json.decode<Map<Int, List<Work>>>(text).get(Chart.holmsea.seed) else panic("nothing for Holmsea")
+}
+
+// How many people are booked to drive from a site to the next.
+fn driving(drill: Drill, from: PlaceId, to: PlaceId) -> Int {
+  network = drill.plan.network
+  drill.plan.groups
+    .filter(
+      group => group.legs.any(
+        leg => network.entrance_of(leg) == from and network.exit_of(leg) == to
+      )
+    )
+    .sum(group => group.people)
+}
+
+test "a tap makes a road one-way in its busier direction, even if that's downhill and does harm" {
+  set_time_limit(5m)
+  (tab, drill) = (open_at(0, will_look: false), holmsea())
+  expect driving(drill, windmill_top, netherwick) == 1720
+  expect driving(drill, netherwick, windmill_top) == 450
+  point_at(tab, on_road(windmill_top, netherwick))
+  expect tab.texts(css(".hint .outcome")) == ["280 fewer would have a plan."]
+  press_on(tab, on_road(windmill_top, netherwick))
+  expect saved_works(tab) == [one_way_from(drill, windmill_top, netherwick)]
+  expect verdict(tab) == "14,750 have no plan"
+}
+
+test "a tap makes a road that nobody drives one-way uphill" {
+  set_time_limit(5m)
+  (tab, drill) = (open_at(0, will_look: false), holmsea())
+  below: List<PlaceId> = [raven_law_junction, cockle_bay_junction]
+  for junction in below {
+    expect driving(drill, junction, raven_law) + driving(drill, raven_law, junction) == 0
+    press_on(tab, on_road(junction, raven_law))
+  }
+
+  expect saved_works(tab) == below.map(junction => one_way_from(drill, junction, raven_law))
+  expect standing(tab) == ["14,470 have no plan", "2 left", "4 left", "5.0 km left"]
+}
+
+test "a drag that ends at sea builds nothing, and nor does a tap on a standing shelter" {
+  set_time_limit(5m)
+  (tab, sites) = (open_at(0, will_look: false), holmsea().island.sites)
+  point_at(tab, sites[raven_law].at)
+  tab.pointer_down()
+  point_at(tab, open_sea)
+  expect tab.texts(css(".hint > *")) == ["New causeway", "End it on another dot, or on a hilltop."]
+  tab.pointer_up()
+  point_at(tab, sites[beacon_hill].at)
+  expect tab.texts(css(".hint > *")) == ["Beacon Hill", "24,000 of its 24,000 beds are booked."]
+  press_on(tab, sites[beacon_hill].at)
+  expect standing(tab)[1..] == ["2 left", "6 left", "5.0 km left"] and tab.is_disabled("Undo")
 }

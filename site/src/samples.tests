@@ -1,5 +1,6 @@
 // A small network for the tests of the rules, and the islands to try them on.
 import random { Rng }
+import shading { Vec2, vec2 }
 import ./atlas { Chart }
 import ./drill { Drill }
 import ./island { Island }
@@ -42,10 +43,14 @@ pub const cockle_bay = 17
 pub const raven_law_junction = 18
 pub const kestrel_tor_junction = 19
 pub const samphire_junction = 21
+pub const cockle_bay_junction = 22
 pub const reedham_junction = 24
 pub const gorse_knoll_junction = 25
 pub const tern_quay_junction = 28
 pub const mussel_row_junction = 29
+
+// A point off Holmsea's coast.
+pub const open_sea = vec2(-55, -45)
 
 pub fn road_between(drill: Drill, a: PlaceId, b: PlaceId) -> Size {
   drill.roads.find_where(road => road.joins(a, b)) else panic("no such road")
@@ -61,6 +66,12 @@ pub fn drill_on(chart: Chart) -> Drill { Drill(Island(chart.seed)) }
 
 // The drill that the page begins with.
 pub fn holmsea() -> Drill { drill_on(:holmsea) }
+
+// A point halfway along one of Holmsea's roads.
+pub fn on_road(a: PlaceId, b: PlaceId) -> Vec2 {
+  drill = holmsea()
+  drill.roads[road_between(drill, a, b)].point_on_lane(0.5, true)
+}
 
 pub fn each_chart() -> Chart { Chart.all[each(0..Chart.all.size)] }
 

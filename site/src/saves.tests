@@ -1,10 +1,27 @@
-// Saves that are old or damaged, and a browser that has no room for them. The saves are written out
-// here: 24 is Holmsea's seed and 31 is Marram's, and samples.tests names the sites.
-import test_tabs { css, open_blank_tab, wait }
+// What's saved, saves that are old or damaged, and a browser that has no room for them. In the
+// saves here, 24 is Holmsea's seed and 31 is Marram's, and samples.tests names the sites.
+import test_tabs { BrowserTab, css, open_blank_tab, wait }
 import ./samples { beacon_hill, holmsea, raven_law }
 import ./viewer {
   chosen, dunlin_waits, give_wait, has_surge, open_at, open_with, press_on, raven_law_open,
   standing, verdict,
+}
+
+fn saves_in(tab: BrowserTab) -> List<Text?> {
+  ["works", "orders", "seas"].map(slot => tab.stored(:local, slot))
+}
+
+test "the works, the orders and the sea each have a save, which Clear empties" with test_tabs {
+  set_time_limit(5m)
+  tab = open_at(0, will_look: false)
+  press_on(tab, holmsea().island.sites[raven_law].at)
+  give_wait(tab, "Dunlin", "18:20")
+  tab.click("Storm surge")
+  expect verdict(tab) == "12,130 have no plan"
+  expect saves_in(tab)
+    == [`[[24,[{"shelter":5}]]]`, `[[24,[[14,{"wait_until":20}]]]]`, `[[24,"surge"]]`]
+  tab.click("Clear")
+  expect saves_in(tab) == ["[[24,[]]]", "[[24,[]]]", `[[24,"usual"]]`]
 }
 
 // ## Old and damaged saves

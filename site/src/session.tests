@@ -1,10 +1,10 @@
 import random
-import shading { Vec2 }
 import test_tabs { css, open_tab, wait }
 import ./atlas { Chart }
 import ./island { Island }
 import ./samples {
-  beacon_hill, hilltops, holmsea, kestrel_tor, netherwick, raven_law, road_between,
+  beacon_hill, chapel_down, dunlin, hilltops, holmsea, kestrel_tor, netherwick, on_road, osier_end,
+  raven_law, windmill_top,
 }
 import ./viewer {
   give_wait, go_to, open_at, open_with, point_at, press_on, raven_law_open,
@@ -69,14 +69,9 @@ test "two tabs share an island's works, and neither erases another island's" {
   expect standing(one)[1] == "1 left"
 }
 
-fn netherwick_road() -> Vec2 {
-  bare = holmsea()
-  bare.roads[road_between(bare, netherwick, beacon_hill)].point_on_lane(0.5, true)
-}
-
 test "however a reversal is taken from people who have left, the card warns and the drill starts again" {
   set_time_limit(10m)
-  (tab, road) = (open_at(0), netherwick_road())
+  (tab, road) = (open_at(0), on_road(netherwick, beacon_hill))
   for (way, minute) in [("tap", 10), ("tap", 150), ("enter", 10), ("Undo", 10), ("Clear", 10)] {
     press_on(tab, road)
     go_to(tab, minute)
@@ -110,7 +105,7 @@ test "the drill starts again when another tab takes away a reversal that people 
 
 test "a reversal that comes and goes while the clock stands still leaves the drill as it was" {
   set_time_limit(5m)
-  (tab, road) = (open_at(10), netherwick_road())
+  (tab, road) = (open_at(10), on_road(netherwick, beacon_hill))
   before = tab.texts(css(".headcount dd"))
   for left in ["5 left", "6 left"] {
     press_on(tab, road)
@@ -173,4 +168,41 @@ test "Clear takes away an order when there are no works, in every tab" {
   open_tab("/").click("Clear")
   wait(100ms)
   expect verdict(one) == "14,470 have no plan" and one.is_disabled("Clear")
+}
+
+test "choosing another island keeps the works, and forgets Undo" {
+  set_time_limit(5m)
+  tab = open_at(0, will_look: false)
+  press_on(tab, holmsea().island.sites[raven_law].at)
+  for island in ["Marram", "Holmsea"] { tab.type("Island", island) }
+  expect standing(tab)[..2] == ["7,360 have no plan", "1 left"]
+  expect tab.is_disabled("Undo") and tab.is_enabled("Clear")
+}
+
+test "a work that's refused takes no Undo" {
+  set_time_limit(5m)
+  (tab, sites) = (open_at(0, will_look: false), holmsea().island.sites)
+  for hilltop in [raven_law, chapel_down, windmill_top] { press_on(tab, sites[hilltop].at) }
+  expect tab.is_visible("There's no staff for another shelter.")
+  expect verdict(tab) == "6,330 have no plan"
+  tab.click("Undo")
+  expect verdict(tab) == "7,360 have no plan"
+  tab.click("Undo")
+  expect verdict(tab) == "14,470 have no plan" and tab.is_disabled("Undo")
+}
+
+test "a reversal that nobody uses can move the figure, and Undo is only exact in its minute" {
+  set_time_limit(5m)
+  (tab, road) = (open_at(27, will_look: false), on_road(dunlin, osier_end))
+  point_at(tab, road)
+  expect tab.texts(css(".hint .outcome")) == ["30 fewer would have a plan."]
+  for left_out in ["14,500", "14,470", "14,500"] {
+    press_on(tab, road)
+    expect verdict(tab) == "{left_out} have no plan"
+  }
+
+  go_to(tab, 28)
+  tab.click("Undo")
+  expect tab.texts(css("time, .verdict, .tools .reversal data"))
+    == ["18:28", "14,500 have no plan", "6 left"]
 }

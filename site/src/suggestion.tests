@@ -1,5 +1,5 @@
 import shading { vec2 }
-import test_tabs { becomes_true, css }
+import test_tabs { becomes_true, css, wait }
 import ./samples { holmsea, raven_law }
 import ./viewer { color_at, go_to, look, open_at, standing, verdict }
 
@@ -43,6 +43,22 @@ test "a suggestion doesn't follow the class to another island" {
   tab.type("Island", "Marram")
   expect not tab.is_visible("Do it")
   expect verdict(tab) == "12,000 have no plan"
+}
+
+test "a suggestion goes when the surge is switched on, and Undo doesn't bring it back" {
+  set_time_limit(5m)
+  tab = open_at(0, will_look: false)
+  tab.press("s")
+  expect becomes_true(60s, () => tab.is_visible("Do it"))
+  expect tab.texts(css(".suggestion > :is(b, p)"))
+    == ["Open the shelter", "7,110 more would have a plan."]
+  for control in ["Storm surge", "Undo"] {
+    tab.click(control)
+    wait(1s)
+    expect tab.count(css(".suggestion")) == 0
+  }
+
+  expect verdict(tab) == "14,470 have no plan"
 }
 
 test "when it's too late for any work, the adviser says so" {

@@ -4,12 +4,10 @@ import test_tabs { BrowserTab, open_tab, wait }
 import ./atlas { Chart }
 import ./home_art
 import ./lights
-import ./samples { beacon_hill, drill_on, fleet_green, holmsea, raven_law }
+import ./samples { beacon_hill, drill_on, fleet_green, holmsea, open_sea, raven_law }
 import ./viewer { color_at, go_to, is_red, is_water, look, open_at }
 
 with test_tabs
-
-const open_sea = vec2(-55, -45)
 
 test "the tide covers each neighborhood when it reaches its height, and never a hilltop" {
   set_time_limit(20m)
