@@ -1,5 +1,4 @@
 // The page's state: the drill that's running, and the time in it.
-import storage
 import extra/undo
 import widgets/toasts
 import ./aim { Aim }
@@ -13,31 +12,6 @@ import ./playhead { Pace, Playhead }
 import ./saves
 import ./tide { Sea }
 import ./works { Work, Works }
-
-// Each island's works, by its seed.
-live saved = storage.slot(
-  "works",
-  Map<Int, List<Work>>(),
-  from_text: saves.read_works,
-  on.outside_change: follow_other_tab(),
-)
-
-// Each island's orders, by its seed and then by neighborhood. They have a slot to themselves, so
-// that a tab from before there were orders can still read the works.
-live saved_orders = storage.slot(
-  "orders",
-  Map<Int, Map<Int, Orders>>(),
-  from_text: saves.read_orders,
-  on.outside_change: follow_other_tab(),
-)
-
-// Each island's sea, by its seed. It has a slot to itself for the same reason.
-live saved_seas = storage.slot(
-  "seas",
-  Map<Int, Sea>(),
-  from_text: saves.read_seas,
-  on.outside_change: follow_other_tab(),
-)
 
 pub var chart = Chart.holmsea
 pub var drill = drill_on(Chart.holmsea)
@@ -84,7 +58,7 @@ fn adopt(take next: Drill) {
 }
 
 fn drill_on(chosen: Chart) -> Drill {
-  Drill.of_works(saved_works(chosen, Frozen.of(Island(chosen.seed))))
+  Drill.of_works(saves.load(chosen, Frozen.of(Island(chosen.seed))))
 }
 
 pub fn choose(next: Chart) {
@@ -133,35 +107,16 @@ pub fn clear_works() {
   set_works(Works(@drill.island))
 }
 
-fn saved_works(chosen: Chart, take island: Frozen<Island>) -> Works {
-  Works.restored(
-    island,
-    @saved.value.get(chosen.seed) else [],
-    @saved_orders.value.get(chosen.seed) else Map(),
-    @saved_seas.value.get(chosen.seed) else :usual,
-  )
-}
-
 // Otherwise the next work or Undo here would erase what was built there.
-fn follow_other_tab() {
-  works = saved_works(@chart, @drill.island)
-  if works.all == @drill.works.all
-      and works.orders == @drill.works.orders
-      and works.sea == @drill.works.sea {
-    return
-  }
-
+pub fn follow_other_tab() {
+  works = saves.load(@chart, @drill.island)
+  if works.is_same_as(@drill.works) { return }
   @history.clear()
   plan_for(works)
 }
 
 fn set_works(take works: Works) {
-  seed = @chart.seed
-
-  // The orders go first, or another tab could see a shelter open beside an old order to go there.
-  @saved_orders.change(it => it[seed] = works.orders_given())
-  @saved.change(it => it[seed] = copy works.all)
-  @saved_seas.change(it => it[seed] = works.sea)
+  saves.store(@chart, works)
   plan_for(works)
 }
 

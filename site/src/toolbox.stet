@@ -49,13 +49,7 @@ pub view Toolbox() {
       >
         "Undo"
       </button>
-      <button
-        class="ghost"
-        disabled={
-          @works.all.is_empty() and @works.orders_given().is_empty() and @works.sea == :usual
-        }
-        on.click={session.clear_works()}
-      >
+      <button class="ghost" disabled={@works.is_bare()} on.click={session.clear_works()}>
         "Clear"
       </button>
     </div>

@@ -130,6 +130,14 @@ pub fn Works.restored(
   works
 }
 
+// Whether the class has done the same to one island in both.
+pub fn Works.is_same_as(self, other: Works) -> Bool {
+  @all == other.all and @orders == other.orders and @sea == other.sea
+}
+
+// Whether there's nothing for Clear to take away.
+pub fn Works.is_bare(self) -> Bool { @is_same_as(Works(@island)) }
+
 // The orders of just the neighborhoods that have any.
 pub fn Works.orders_given(self) -> Map<Int, Orders> {
   var given = Map<Int, Orders>()
