@@ -3,7 +3,9 @@ import notices { Notices }
 import widgets/shortcuts { Command }
 import widgets/toasts
 import widgets/tooltips
+import ./changes
 import ./clicks
+import ./clock
 import ./finale { Finale }
 import ./map { IslandMap }
 import ./panel { Panel }
@@ -27,10 +29,10 @@ var listener = shortcuts.Listener()
 
 fn run(shortcut: Shortcut) {
   match shortcut {
-    :pause => session.toggle_pause()
-    :rewind => session.rewind()
+    :pause => clock.toggle_pause()
+    :rewind => clock.rewind()
     :suggest => if session.without_a_plan > 0 { suggestion.ask() }
-    :undo => session.undo_work()
+    :undo => changes.undo_last()
     :back_out => if not pointer.drop_press() { sheet.close() }
   }
 }
@@ -42,7 +44,7 @@ view Page() {
     on.pointerup={clicks.note(event)}
   >
     <IslandMap/>
-    if session.is_at_high_water {
+    if clock.is_at_high_water {
       <div class="result">
         <Finale/>
 

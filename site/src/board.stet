@@ -1,5 +1,6 @@
 // The departure board: when each neighborhood leaves, and when the water cuts it off.
 import extra/data_table
+import ./clock
 import ./departures { Departures }
 import ./network { high_water }
 import ./order_marks { OrderMarks }
@@ -38,7 +39,7 @@ pub view Board() {
             <OrderMarks home={row.place}/>
           </span>
           "leaving" => <Stagger row={row}/>
-          "cut_off" => <span class.passed={session.minute >= row.cut_off}>
+          "cut_off" => <span class.passed={clock.minute >= row.cut_off}>
             {time_of_day(row.cut_off)}
           </span>
           else => if row.unplanned > 0 { <b>{row.unplanned.with_commas()}</b> } else { "0" }
@@ -53,7 +54,7 @@ view Stagger(row: Departures) {
     <rect class="water" x={row.cut_off} width={high_water} height={tallest_bar}/>
     if row.wait_until is some(until) { <rect class="wait" width={until} height={tallest_bar}/> }
     <polygon points={skyline(row.leaving)}/>
-    <rect class="now" x={session.minute} width="1.5" height={tallest_bar}/>
+    <rect class="now" x={clock.minute} width="1.5" height={tallest_bar}/>
   </svg>
 }
 

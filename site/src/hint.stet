@@ -2,6 +2,7 @@
 import shading { Vec2 }
 import widgets/floating
 import ./aim { Aim }
+import ./clock
 import ./session
 import ./stage
 import ./wording
@@ -9,7 +10,7 @@ import ./wording
 pub view Hint(aim: Aim) {
   live caption = wording.caption(session.drill, aim)
   live work = aim.work(session.drill)
-  live outcome = @work.map(one => wording.outcome(session.drill, one, session.open_minute))
+  live outcome = @work.map(one => wording.outcome(session.drill, one, clock.open_minute))
 
   <Card id="hint" at={aim.position(session.drill)}>
     <b>{@caption.title}</b>

@@ -1,6 +1,7 @@
 // What the keys do while the map has the focus. They can aim at all that the pointer can.
 import shading { Vec2, vec2 }
 import ./aim
+import ./changes
 import ./pointer
 import ./session
 import ./sheet
@@ -43,7 +44,7 @@ fn do_work() {
   if aimed.home(session.drill) is some(home) { return sheet.open(home, :keys) }
   work = aimed.work(session.drill) else return
   at = aimed.position(session.drill)
-  session.toggle(work)
+  changes.toggle(work)
 
   // A causeway that comes or goes clears the aim, and the keys would lose their place.
   session.aim_at(aim.nearest_to(session.drill, at))

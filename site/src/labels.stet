@@ -2,6 +2,7 @@
 // plan.
 import shading { Vec2, vec2 }
 import ./census
+import ./clock
 import ./drill { Drill }
 import ./homes { Neighborhood }
 import ./layout
@@ -113,7 +114,7 @@ fn anchor(drill: Drill, place: Size) -> Vec2 {
 
 view Beds(hilltop: Size) {
   live beds = session.drill.plan.network.places[hilltop].beds
-  live inside = census.sheltered_at(session.drill.plan, hilltop, session.minute)
+  live inside = census.sheltered_at(session.drill.plan, hilltop, clock.minute)
 
   if @beds > 0 {
     <small class="open">"{@inside.with_commas()} / {@beds.with_commas()}"</small>

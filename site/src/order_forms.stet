@@ -1,5 +1,7 @@
 // The part of a sheet where orders are given, changed and lifted. It says beforehand what each
 // would do.
+import ./changes
+import ./clock
 import ./network { PlaceId }
 import ./orders { Orders, first_wait, last_wait }
 import ./playhead { time_of_day }
@@ -69,7 +71,7 @@ view OrderForm(home: PlaceId, kind: Kind, choices: [Choice], standing: Int?) {
   }
 
   fn give(number: Int?) {
-    session.give(home, orders_with(home, kind, number))
+    changes.give(home, orders_with(home, kind, number))
     @picked = none
     Window.focus("order-{kind.name}")
   }
@@ -113,7 +115,7 @@ view OrderForm(home: PlaceId, kind: Kind, choices: [Choice], standing: Int?) {
 }
 
 view Outcome(home: PlaceId, orders: Orders) {
-  live outcome = wording.outcome_of_orders(session.drill, home, orders, session.open_minute)
+  live outcome = wording.outcome_of_orders(session.drill, home, orders, clock.open_minute)
 
   <p class={@outcome.tone.name}>{@outcome.text}</p>
 }

@@ -1,6 +1,8 @@
 // The panel beside the map.
 import ./atlas { Chart }
 import ./board { Board }
+import ./changes
+import ./clock
 import ./session
 import ./sheet { Sheet }
 import ./toolbox { Toolbox }
@@ -9,7 +11,7 @@ pub view Panel() {
   <aside class="panel">
     <header>
       <h1>"Ahead of the High Water"</h1>
-      <select aria-label="Island" value={session.chart} on.change={session.choose(value)}>
+      <select aria-label="Island" value={session.chart} on.change={changes.choose_island(value)}>
         for chart in Chart.all { <option value={chart.name}>{chart.title}</option> }
       </select>
     </header>
@@ -34,10 +36,10 @@ view Headcount() {
       }
     </p>
     <dl>
-      <div class="at-home"><dt>"At home"</dt><dd>{session.counted.at_home.with_commas()}</dd></div>
-      <div class="moving"><dt>"Moving"</dt><dd>{session.counted.moving.with_commas()}</dd></div>
+      <div class="at-home"><dt>"At home"</dt><dd>{clock.counted.at_home.with_commas()}</dd></div>
+      <div class="moving"><dt>"Moving"</dt><dd>{clock.counted.moving.with_commas()}</dd></div>
       <div class="sheltered">
-        <dt>"Sheltered"</dt><dd>{session.counted.sheltered.with_commas()}</dd>
+        <dt>"Sheltered"</dt><dd>{clock.counted.sheltered.with_commas()}</dd>
       </div>
     </dl>
   </section>

@@ -2,6 +2,7 @@
 // causeway, and any other drag moves the map.
 import extra/gestures
 import ./aim { Aim }
+import ./changes
 import ./clicks
 import ./session
 import ./sheet
@@ -46,7 +47,7 @@ pub fn lift(event: PointerEvent) {
 
   if (is_tap or session.aim is some(:joining(_, _)))
       and session.aim?.work(session.drill) is some(work) {
-    session.toggle(work)
+    changes.toggle(work)
   } else if is_tap and session.aim?.home(session.drill) is some(home) {
     sheet.open(home, :pointer)
   }

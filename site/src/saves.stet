@@ -2,9 +2,9 @@
 import json { Json, Node }
 import storage
 import ./atlas { Chart }
+import ./changes
 import ./island { Island }
 import ./orders { Orders }
-import ./session
 import ./tide { Sea }
 import ./works { Work, Works }
 
@@ -13,7 +13,7 @@ live saved_works = storage.slot(
   "works",
   Map<Int, List<Work>>(),
   from_text: read_works,
-  on.outside_change: session.follow_other_tab(),
+  on.outside_change: changes.follow_other_tab(),
 )
 
 // Each island's orders, by its seed and then by neighborhood. They have a slot to themselves, so
@@ -22,7 +22,7 @@ live saved_orders = storage.slot(
   "orders",
   Map<Int, Map<Int, Orders>>(),
   from_text: read_orders,
-  on.outside_change: session.follow_other_tab(),
+  on.outside_change: changes.follow_other_tab(),
 )
 
 // Each island's sea, by its seed. It has a slot to itself for the same reason.
@@ -30,7 +30,7 @@ live saved_seas = storage.slot(
   "seas",
   Map<Int, Sea>(),
   from_text: read_seas,
-  on.outside_change: session.follow_other_tab(),
+  on.outside_change: changes.follow_other_tab(),
 )
 
 // `island` is the one that `chart` stands for.

@@ -5,6 +5,7 @@ import graphics
 import shading { Vec2, gray, srgb, vec2 }
 import extra/gestures { Motion }
 import ./aim { Aim }
+import ./clock
 import ./ground
 import ./highlight
 import ./scene { Scene }
@@ -90,7 +91,7 @@ fn size_of(canvas: HTMLCanvasElement) -> Vec2 {
 fn scene_at(canvas: HTMLCanvasElement, milliseconds: F64) -> Scene {
   camera = @viewport.camera()
   pixel = camera.size.y / F32(max(canvas.height, 1))
-  (minute, sea) = (F32(session.playhead.minute), session.drill.works.sea)
+  (minute, sea) = (F32(clock.playhead.minute), session.drill.works.sea)
 
   // The seconds start over each hour, before an F32 gets too coarse to move the waves smoothly.
   seconds = F32(milliseconds / 1000.0 % 3600.0)
@@ -98,7 +99,7 @@ fn scene_at(canvas: HTMLCanvasElement, milliseconds: F64) -> Scene {
     camera,
     pixel,
     minute,
-    reading: F32(session.minute),
+    reading: F32(clock.minute),
     tide: sea.level(minute),
     highest_tide: sea.highest(),
     seconds,

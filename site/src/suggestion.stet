@@ -2,6 +2,8 @@
 import widgets/toasts
 import ./adviser { Search }
 import ./aim { Aim }
+import ./changes
+import ./clock
 import ./hint { Card }
 import ./session
 import ./stage
@@ -27,7 +29,7 @@ pub action ask() {
 
   @offer = none
   edition = session.edition
-  var search = Search(session.drill, session.open_minute), tries = 0
+  var search = Search(session.drill, clock.open_minute), tries = 0
   while search.try_next(session.drill) {
     tries += 1
     if tries % tries_a_frame == 0 { _ = await Window.next_frame() }
@@ -41,14 +43,14 @@ pub action ask() {
 }
 
 pub view Suggestion(offered: Work) {
-  live outcome = wording.outcome(session.drill, offered, session.open_minute)
+  live outcome = wording.outcome(session.drill, offered, clock.open_minute)
 
   <Card id="suggestion" at={Aim.of_work(offered).position(session.drill)}>
     <div class="suggestion" role="status">
       <b>{wording.order(session.drill, offered)}</b>
       <p class.good={@outcome.tone == :good}>{@outcome.text}</p>
       <div class="row">
-        <button class="primary small" autofocus on.click={session.toggle(offered)}>"Do it"</button>
+        <button class="primary small" autofocus on.click={changes.toggle(offered)}>"Do it"</button>
         <button class="ghost small" on.click={@offer = none}>"Not now"</button>
       </div>
     </div>

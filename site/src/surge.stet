@@ -1,6 +1,8 @@
 // The switch for a storm surge, with a card that warns if it would start the drill again.
 import widgets/floating
 import widgets/tooltips
+import ./changes
+import ./clock
 import ./session
 
 // A plain tooltip would keep its first words while the clock ran on.
@@ -12,7 +14,7 @@ pub view SurgeSwitch() {
           type="checkbox"
           role="switch"
           checked={session.drill.works.sea == :surge}
-          on.change={session.set_sea(if checked { :surge } else { :usual })}
+          on.change={changes.set_sea(if checked { :surge } else { :usual })}
         />
         "Storm surge"
       </label>
@@ -24,7 +26,7 @@ pub view SurgeSwitch() {
 // This plans the drill afresh each minute, but only while the card shows.
 view Outlook() {
   live would_restart =
-    session.drill.with_sea(:surge, session.open_minute).revised_at < session.open_minute
+    session.drill.with_sea(:surge, clock.open_minute).revised_at < clock.open_minute
 
   <p class="outlook" class.restart={@would_restart}>
     if @would_restart {

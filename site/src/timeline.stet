@@ -1,6 +1,7 @@
 // The bar under the map, with the clock, its buttons and a chart of the whole plan to scrub along.
 import icons { Icon }
 import ./census
+import ./clock
 import ./legend { BandLegend }
 import ./network { high_water }
 import ./playhead { Pace, time_of_day }
@@ -10,12 +11,12 @@ import ./surge { SurgeSwitch }
 const chart_step = 2
 
 pub view Timeline() {
-  live is_paused = session.playhead.is_paused
+  live is_paused = clock.playhead.is_paused
 
   <footer class="timeline">
     <div class="clock">
-      <time>{time_of_day(session.minute)}</time>
-      <small>"Tide +{session.drill.works.sea.level(F32(session.minute)).to_fixed(1)} m"</small>
+      <time>{time_of_day(clock.minute)}</time>
+      <small>"Tide +{session.drill.works.sea.level(F32(clock.minute)).to_fixed(1)} m"</small>
     </div>
     <SurgeSwitch/>
     <div class="transport">
@@ -24,7 +25,7 @@ pub view Timeline() {
         aria-label="Back to the siren"
         data-tip="Back to the siren, keeping your works and orders"
         data-tip-keys="R"
-        on.click={session.rewind()}
+        on.click={clock.rewind()}
       >
         <Icon name={icons.skip_back}/>
       </button>
@@ -33,13 +34,13 @@ pub view Timeline() {
         aria-label={if @is_paused { "Play" } else { "Pause" }}
         data-tip="Pause or play"
         data-tip-keys="P"
-        on.click={session.toggle_pause()}
+        on.click={clock.toggle_pause()}
       >
         <Icon name={if @is_paused { icons.play } else { icons.pause }}/>
       </button>
       <div class="segmented" role="group" aria-label="Speed">
         for pace in Pace.all {
-          <button aria-pressed={pace == session.playhead.pace} on.click={session.set_pace(pace)}>
+          <button aria-pressed={pace == clock.playhead.pace} on.click={clock.set_pace(pace)}>
             {pace.label}
           </button>
         }
@@ -53,8 +54,8 @@ pub view Timeline() {
           aria-label="Minutes since the siren"
           min="0"
           max={high_water}
-          value={session.minute}
-          on.input={session.scrub_to(value)}
+          value={clock.minute}
+          on.input={clock.scrub_to(value)}
         />
       </div>
       <BandLegend/>
@@ -78,7 +79,7 @@ view Forecast() {
       class="sheltered"
       points={area(@counts.map(counted => counted.at_home + counted.moving), @everyone)}
     />
-    <rect class="to-come" x={session.minute} width={high_water} height={@everyone}/>
+    <rect class="to-come" x={clock.minute} width={high_water} height={@everyone}/>
   </svg>
 }
 

@@ -1,5 +1,6 @@
 // Says what the class can do and how much of it is left.
 import icons { Icon }
+import ./changes
 import ./session
 import ./suggestion
 import ./wording
@@ -42,16 +43,10 @@ pub view Toolbox() {
       >
         "Suggest"
       </button>
-      <button
-        class="ghost"
-        disabled={not session.history.can_undo()}
-        on.click={session.undo_work()}
-      >
+      <button class="ghost" disabled={not changes.can_undo} on.click={changes.undo_last()}>
         "Undo"
       </button>
-      <button class="ghost" disabled={@works.is_bare()} on.click={session.clear_works()}>
-        "Clear"
-      </button>
+      <button class="ghost" disabled={@works.is_bare()} on.click={changes.clear()}>"Clear"</button>
     </div>
   </section>
 }
