@@ -44,6 +44,11 @@ pub fn Draft.serves(self, network: Network, minute: Minute) -> Bool {
     }
 }
 
+// Whether these are just the groups that it has leave before `minute`.
+pub fn Draft.has_sent(self, groups: [Group], minute: Minute) -> Bool {
+  @plan.groups.filter(group => group.leaves_at() < minute) == groups
+}
+
 // Its bookings, as a plan for a network that it serves.
 pub fn Draft.plan_for(self, take network: Network, minute: Minute) -> Plan {
   proved require @from <= minute and bind_alike(@plan.network, network, minute)

@@ -16,8 +16,8 @@ import ./works { Work, Works }
 part proofs/drill
 
 // `roads` includes the causeways. Groups that leave before `revised_at` were booked before the
-// latest change. The plan's bookings are those of `draft`, and `replaced` is the draft that stood
-// when the minute in which that one was made began.
+// latest change. The plan's bookings are those of `draft`. `draft_for_undo` is the one that stood
+// before the minute in which that was made, so that undoing the minute's changes can go back to it.
 pub type Drill {
   pub readonly island: Frozen<Island>,
   pub readonly works: Works,
@@ -25,7 +25,7 @@ pub type Drill {
   pub readonly plan: Plan,
   pub readonly revised_at: Minute,
   draft: Frozen<Draft>,
-  replaced: Frozen<Draft>,
+  draft_for_undo: Frozen<Draft>,
 }
   claim @plan.groups == @draft.plan.groups
   claim @draft.from <= @revised_at and bind_alike(@draft.plan.network, @plan.network, @revised_at)
@@ -58,12 +58,13 @@ pub fn Drill.new(take island: Island) -> Drill { Drill.of_works(Works(Frozen.of(
 pub fn Drill.of_works(take works: Works) -> Drill {
   network = layout.network_of(works)
   draft = Frozen.of(Draft(Plan(network), 0))
-  following(draft, draft, works, network, 0)
+  Drill.of_draft(draft, draft, works, network, 0)
 }
 
-fn following(
+// A drill that goes by this draft from `minute` on. `network` is the one that the works make.
+fn Drill.of_draft(
   take draft: Frozen<Draft>,
-  take replaced: Frozen<Draft>,
+  take draft_for_undo: Frozen<Draft>,
   take works: Works,
   take network: Network,
   minute: Minute,
@@ -81,13 +82,12 @@ fn following(
     plan: draft.value.plan_for(network, minute),
     revised_at: minute,
     draft,
-    replaced,
+    draft_for_undo,
   }
 }
 
-// Plans afresh for everyone who's still at home at `minute`, unless the change binds nobody, or
-// puts things back as they were when the minute began. If those who have left depend on something
-// that's been taken away, the drill starts again, and its `revised_at` is 0.
+// The drill once these works have taken effect at `minute`. It keeps its draft, starts again, goes
+// back to an earlier draft or plans afresh. If it starts again, its `revised_at` is 0.
 pub fn Drill.revised(self, take works: Works, minute: Minute) -> Drill {
   spec gone = gone_before(@plan.groups, minute)
   claim identical(result.works, old works)
@@ -99,10 +99,7 @@ pub fn Drill.revised(self, take works: Works, minute: Minute) -> Drill {
   }
 
   // So a change of orders alone never starts it again, and nor does switching the surge off.
-  spec is_no_worse = identical(old works.island, @works.island)
-    and identical(old works.all, @works.all)
-    and ((old works.sea) == @works.sea or (old works.sea) == :usual)
-  claim if is_no_worse { result.revised_at == minute }
+  claim if is_no_worse(old works, @works) { result.revised_at == minute }
 
   // Otherwise those who have left drive on as they were, and nobody else is sent in the past.
   spec still_gone = gone_before(result.plan.groups, minute)
@@ -117,39 +114,41 @@ pub fn Drill.revised(self, take works: Works, minute: Minute) -> Drill {
     result.plan.groups == @plan.groups
   }
 
-  // This is what `undo_brings_back_the_plan` needs.
-  claim if result.revised_at == minute and minute > 0 { chooses_its_draft(self, result, minute) }
+  // Undo is exact, since a minute's first change keeps the draft that it replaces, and a change
+  // that puts things back goes back to that.
+  claim if result.revised_at == minute and minute > 0 { keeps_the_way_back(self, result, minute) }
 
   network = layout.network_of(works)
-  prove if differ_in_past_waits(@works, works, minute) {
-    bind_alike(@plan.network, network, minute)
-  } by {
-    past_waits_bind_alike(@works, works, minute)
-  }
+  proof some_changes_are_harmless(self, works, minute)
 
+  // Keep the draft, if the change binds nobody.
   if @draft.value.serves(network, minute) {
-    return following(@draft, @replaced, works, network, minute)
+    return Drill.of_draft(@draft, @draft_for_undo, works, network, minute)
   }
 
-  prove if is_no_worse { is_as_good(@plan.network, network) } by {
-    the_network_is_as_good(@works, works)
+  // Start again, if those who have left need something that has gone.
+  under_way = @plan.revised(network, minute) catch _ { return Drill.of_works(works) }
+
+  // Go back to the draft that the minute began with, if things are as they were then.
+  earlier = @draft_before(minute)
+  if earlier.value.serves(network, minute) and earlier.value.has_sent(under_way.groups, minute) {
+    return Drill.of_draft(earlier, earlier, works, network, minute)
   }
 
-  prove if is_no_worse {
-    every group in gone { is_spared(@plan.network, group, network) }
-  } by {
-    everyone_is_spared(@plan, network)
-  }
+  // Otherwise plan afresh for those who are still at home.
+  Drill.of_draft(Frozen.of(Draft(under_way, minute)), earlier, works, network, minute)
+}
 
-  kept = @plan.revised(network, minute) catch _ { return Drill.of_works(works) }
+// The draft that stood when this minute began. Those that are made during it needn't be kept. Each
+// comes out the same again, since the same groups have left.
+fn Drill.draft_before(self, minute: Minute) -> Frozen<Draft> {
+  if @draft.from == minute { @draft_for_undo } else { @draft }
+}
 
-  // Only the draft from before this minute has to be kept. One that was made in this minute comes
-  // out the same again, since the same groups have left.
-  replaced = if @draft.from == minute { @replaced } else { @draft }
-  is_undone = replaced.value.serves(network, minute)
-    and replaced.plan.groups.filter(group => group.leaves_at() < minute) == kept.groups
-  draft = if is_undone { replaced } else { Frozen.of(Draft(kept, minute)) }
-  following(draft, replaced, works, network, minute)
+spec fn is_no_worse(after: Works, before: Works) -> Bool {
+  identical(after.island, before.island)
+    and identical(after.all, before.all)
+    and (after.sea == before.sea or after.sea == :usual)
 }
 
 spec fn differ_in_past_waits(one: Works, other: Works, minute: Int) -> Bool {

@@ -2,6 +2,26 @@
 // a wait that's over leave a plan as it was.
 part of drill
 
+// Past waits bind nobody, and works that are no worse spare everyone who has left.
+proof fn some_changes_are_harmless(drill: Drill, works: Works, minute: Minute) {
+  require layout.network_of(works) returns _
+
+  spec (was, now) = (drill.plan.network, layout.network_of(works))
+  claim if differ_in_past_waits(drill.works, works, minute) { bind_alike(was, now, minute) }
+  claim if is_no_worse(works, drill.works) {
+    every group in gone_before(drill.plan.groups, minute) { is_spared(was, group, now) }
+  }
+
+  if differ_in_past_waits(drill.works, works, minute) {
+    past_waits_bind_alike(drill.works, works, minute)
+  }
+
+  if is_no_worse(works, drill.works) {
+    the_network_is_as_good(drill.works, works)
+    everyone_is_spared(drill.plan, now)
+  }
+}
+
 // The two differ only in their orders, and in that things may flood later in `after`.
 spec fn is_as_good(before: Network, after: Network) -> Bool {
   after.lanes.size == before.lanes.size
@@ -16,8 +36,7 @@ spec fn is_as_good(before: Network, after: Network) -> Bool {
 }
 
 proof fn the_network_is_as_good(before: Works, after: Works) {
-  require identical(before.island, after.island), identical(before.all, after.all)
-  require after.sea == before.sea or after.sea == :usual
+  require is_no_worse(after, before)
   require layout.network_of(before) returns _, layout.network_of(after) returns _
 
   spec (was, now) = (layout.network_of(before), layout.network_of(after))
@@ -51,15 +70,18 @@ spec fn serves(draft: Draft, network: Network, minute: Int) -> Bool {
   draft.from <= minute and bind_alike(draft.plan.network, network, minute)
 }
 
-spec fn chooses_its_draft(before: Drill, after: Drill, minute: Int) -> Bool {
+// Whether a change at `minute` leaves Undo a way back to the draft that the minute began with. One
+// that binds nobody keeps the draft. Otherwise the minute's first change sets that draft aside, and
+// a later one takes its bookings up again, if it serves and has sent the same people so far.
+spec fn keeps_the_way_back(before: Drill, after: Drill, minute: Int) -> Bool {
   if serves(before.draft.value, after.plan.network, minute) {
     identical(after.draft, before.draft)
   } else if before.draft.from != minute {
-    after.draft.from == minute and identical(after.replaced, before.draft)
-  } else if serves(before.replaced.value, after.plan.network, minute)
-      and gone_before(before.replaced.plan.groups, minute)
+    after.draft.from == minute and identical(after.draft_for_undo, before.draft)
+  } else if serves(before.draft_for_undo.value, after.plan.network, minute)
+      and gone_before(before.draft_for_undo.plan.groups, minute)
         == gone_before(after.plan.groups, minute) {
-    after.plan.groups == before.replaced.plan.groups
+    after.plan.groups == before.draft_for_undo.plan.groups
   } else {
     true
   }
