@@ -39,7 +39,7 @@ pub type Drill {
   claim every group in @plan.groups {
     every leg in group.legs {
       if leg.is_reversed {
-        @works.all.has(:one_way(leg.lane / 2, end_of(@plan.network, leg)))
+        layout.is_one_way(@works, leg.lane, end_of(@plan.network, leg))
       }
     }
   }
@@ -215,7 +215,8 @@ pub fn Drill.work_on_road(self, id: Size) -> Work {
   if road.grade == :causeway { return :causeway(road.start, road.end) }
   if @works.one_way_toward(id) is some(toward) { return :one_way(id, toward) }
 
-  (out, back) = (@plan.logs[id * 2].entering.sum(), @plan.logs[id * 2 + 1].entering.sum())
+  (out_lane, back_lane) = layout.lanes_of(id)
+  (out, back) = (@plan.logs[out_lane].entering.sum(), @plan.logs[back_lane].entering.sum())
   is_uphill = @island.sites[road.end].height > @island.sites[road.start].height
   :one_way(id, if out > back or (out == back and is_uphill) { road.end } else { road.start })
 }
@@ -228,6 +229,6 @@ pub fn Drill.causeway_between(self, a: PlaceId, b: PlaceId) -> Work? {
 
 // `along` runs from 0 at the lane's start to 1 at its end.
 pub fn Drill.point_on_lane(self, lane: LaneId, along: F32) -> Vec2 {
-  is_right = lane % 2 == 0
-  @roads[lane / 2].point_on_lane(if is_right { along } else { 1 - along }, is_right)
+  is_right = layout.leads_out(lane)
+  @roads[layout.road_of(lane)].point_on_lane(if is_right { along } else { 1 - along }, is_right)
 }

@@ -3,6 +3,7 @@ import graphics { Fragment }
 import shading { Quad, Rgb, Rgba, Vec2, smoothstep, srgb }
 import ./aim { Aim, distance_to_line }
 import ./drill { Drill }
+import ./layout
 import ./network { PlaceId }
 import ./roads { Road }
 import ./site_art { shelter_radius }
@@ -58,7 +59,7 @@ fn routes_of(drill: Drill, place: PlaceId, color: Rgb) -> List<Glow> {
   var used = Set<Size>()
   for group in drill.plan.groups {
     if group.home != place and group.shelter != place { continue }
-    for leg in group.legs { used.add(leg.lane / 2) }
+    for leg in group.legs { used.add(layout.road_of(leg.lane)) }
   }
 
   var found = List<Glow>()

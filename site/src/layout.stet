@@ -2,7 +2,7 @@
 // made of.
 import ./homes { Home, Neighborhood, residents_each }
 import ./island { Island, standing_shelters }
-import ./network { Dwelling, Lane, Network, Place, PlaceId }
+import ./network { Dwelling, Lane, LaneId, Network, Place, PlaceId }
 import ./roads { Road }
 import ./tide { Sea }
 import ./works { Work, Works }
@@ -24,7 +24,14 @@ fn roads_with(island: Island, works: [Work]) -> List<Road> {
   all
 }
 
-// Lane 2k is the side of road k that leads from its start to its end, and 2k + 1 leads back.
+// Lane 2k is the side of road k that leads out, from its start to its end, and 2k + 1 leads back.
+// The claims here count for themselves, and other code asks these three.
+pub fn lanes_of(road: Size) -> (LaneId, LaneId) { (road * 2, road * 2 + 1) }
+
+pub fn road_of(lane: LaneId) -> Size { lane / 2 }
+
+pub fn leads_out(lane: LaneId) -> Bool { lane % 2 == 0 }
+
 pub fn network_of(works: Works) -> Network {
   spec all = roads_of(works)
   claim result.lanes.size == all.size * 2
@@ -75,9 +82,12 @@ pub fn network_of(works: Works) -> Network {
 }
 
 pub spec fn is_signed_by(works: Works, network: Network) -> Bool {
-  every id, lane in network.lanes {
-    lane.is_reversed == works.all.has(:one_way(id / 2, lane.start))
-  }
+  every id, lane in network.lanes { lane.is_reversed == is_one_way(works, id, lane.start) }
+}
+
+// Whether a work makes this lane's road one-way toward this place.
+pub spec fn is_one_way(works: Works, lane: LaneId, toward: Int) -> Bool {
+  works.all.has(:one_way(lane / 2, toward))
 }
 
 pub spec fn homes_at(neighborhoods: [Neighborhood], place: Int) -> [Home] {

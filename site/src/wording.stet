@@ -68,7 +68,8 @@ fn road_caption(drill: Drill, id: Size) -> Caption {
 // This goes by the road's fuller direction, and a one-way road is only full when both lanes are.
 fn minutes_full(drill: Drill, road: Size) -> Int {
   capacity = drill.roads[road].grade.capacity
-  (out, back) = (drill.plan.logs[road * 2].entering, drill.plan.logs[road * 2 + 1].entering)
+  (out_lane, back_lane) = layout.lanes_of(road)
+  (out, back) = (drill.plan.logs[out_lane].entering, drill.plan.logs[back_lane].entering)
   if drill.works.one_way_toward(road) is none {
     return max(out.count(people => people == capacity), back.count(people => people == capacity))
   }
