@@ -41,10 +41,10 @@ pub fn nearest_to(drill: Drill, at: Vec2) -> Aim {
 // is the sum of the ways across and down, so that some arrow always gets nearer to any goal.
 pub fn Aim.step(self, drill: Drill, arrow: Vec2) -> Aim {
   from = @position(drill)
-  stops = match self {
-    :loose(start, _) | :joining(start, _) =>
-      drill.island.sites.map(site => drawing_from(drill, start, site.at))
-    else => sites_and_roads(drill)
+  stops = if @drawn_from() is some(start) {
+    drill.island.sites.map(site => drawing_from(drill, start, site.at))
+  } else {
+    sites_and_roads(drill)
   }
 
   ahead = stops
@@ -59,12 +59,17 @@ fn sites_and_roads(drill: Drill) -> List<Aim> {
     + List.filled_by(drill.roads.size, id => Aim.road(id))
 }
 
+// Where the causeway begins, if one is being drawn.
+pub fn Aim.drawn_from(self) -> PlaceId? {
+  match self {
+    :loose(start, _) | :joining(start, _) => start
+    :site(_) | :road(_) => none
+  }
+}
+
 // Where a causeway begins, if one is being drawn or could be from here.
 pub fn Aim.causeway_start(self) -> PlaceId? {
-  match self {
-    :site(start) | :loose(start, _) | :joining(start, _) => start
-    :road(_) => none
-  }
+  if self is :site(id) { id } else { @drawn_from() }
 }
 
 pub fn Aim.work(self, drill: Drill) -> Work? {

@@ -6,26 +6,32 @@ import widgets/tooltips
 import ./changes
 import ./clicks
 import ./clock
+import ./escape
 import ./finale { Finale }
 import ./map { IslandMap }
 import ./panel { Panel }
-import ./pointer
 import ./session
-import ./sheet
 import ./suggestion
 import ./timeline { Timeline }
 
-type Shortcut = pause | rewind | suggest | undo | back_out
+type Shortcut = pause | rewind | suggest | undo
 
 const commands = [
   Command { id: Shortcut.pause, label: "Pause or play", keys: "p" },
   Command { id: Shortcut.rewind, label: "Back to the siren", keys: "r" },
   Command { id: Shortcut.suggest, label: "Suggest a work", keys: "s" },
   Command { id: Shortcut.undo, label: "Undo", keys: "mod+z" },
-  Command { id: Shortcut.back_out, label: "Drop a causeway, or close the sheet", keys: "escape" },
 ]
 
 var listener = shortcuts.Listener()
+
+fn press(event: KeyEvent) {
+  if @listener.press(event, commands) is some(shortcut) {
+    run(shortcut)
+  } else {
+    escape.press(event)
+  }
+}
 
 fn run(shortcut: Shortcut) {
   match shortcut {
@@ -33,16 +39,11 @@ fn run(shortcut: Shortcut) {
     :rewind => clock.rewind()
     :suggest => if session.without_a_plan > 0 { suggestion.ask() }
     :undo => changes.undo_last()
-    :back_out => if not pointer.drop_press() { sheet.close() }
   }
 }
 
 view Page() {
-  <main
-    class="dark"
-    on.keydown={if @listener.press(event, commands) is some(shortcut) { run(shortcut) }}
-    on.pointerup={clicks.note(event)}
-  >
+  <main class="dark" on.keydown={press(event)} on.pointerup={clicks.note(event)}>
     <IslandMap/>
     if clock.is_at_high_water {
       <div class="result">

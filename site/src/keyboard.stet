@@ -1,8 +1,8 @@
-// What the keys do while the map has the focus. They can aim at all that the pointer can.
+// What the keys do while the map has the focus. They can aim at all that the pointer can. Esc is
+// in escape.stet.
 import shading { Vec2, vec2 }
 import ./aim
 import ./changes
-import ./pointer
 import ./session
 import ./sheet
 import ./stage
@@ -16,20 +16,10 @@ pub fn press(event: KeyEvent) {
     "ArrowDown" => step(vec2(0, 1))
     "Enter" => if not event.repeat { do_work() }
     "c" | "C" => begin_causeway()
-    "Escape" => return back_out(event)
     else => return
   }
 
   event.prevent_default()
-}
-
-// The page sees to the key, unless it was for a causeway that the keys are drawing.
-fn back_out(event: KeyEvent) {
-  if pointer.is_down() { return }
-  some(:loose(start, _) | :joining(start, _)) = session.aim else return session.aim_at(none)
-  session.aim_at(:site(start))
-  event.prevent_default()
-  event.stop_propagation()
 }
 
 fn step(arrow: Vec2) {

@@ -62,14 +62,10 @@ pub fn cancel(event: PointerEvent) {
 
 pub fn is_down() -> Bool { @pointers.count() > 0 }
 
-// Forgets any press that's under way, so that the rest of it does nothing. Returns whether it was
-// drawing a causeway.
-pub fn drop_press() -> Bool {
-  if not is_down() { return false }
-  was_drawing = session.aim is some(:loose(_, _) | :joining(_, _))
+// Forgets the press that's under way, so that the rest of it does nothing.
+pub fn drop_press() {
   @pointers = gestures.Pointers.new()
   session.aim_at(none)
-  was_drawing
 }
 
 pub fn leave() {
