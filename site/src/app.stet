@@ -43,20 +43,22 @@ fn run(shortcut: Shortcut) {
 }
 
 view Page() {
-  <main class="dark" on.keydown={press(event)} on.pointerup={clicks.note(event)}>
+  <main class="dark" on.keydown={press(event)}>
     <IslandMap/>
-    if clock.is_at_high_water {
-      <div class="result">
-        <Finale/>
+    <clicks.Controls>
+      if clock.is_at_high_water {
+        <div class="result">
+          <Finale/>
 
-        // These would otherwise lie over the foot of the window, as when a save fails.
-        <Notices class="mishaps"/>
-        <Notices status class="mishaps"/>
-      </div>
-    }
-    <Timeline/>
-    <Panel/>
-    <tooltips.Tooltips/>
-    <toasts.ToastList/>
+          // These would otherwise lie over the foot of the window, as when a save fails.
+          <Notices class="mishaps"/>
+          <Notices status class="mishaps"/>
+        </div>
+      }
+      <Timeline/>
+      <Panel/>
+      <tooltips.Tooltips/>
+      <toasts.ToastList/>
+    </clicks.Controls>
   </main>
 }

@@ -1,6 +1,5 @@
 // The map: the canvas, and what's shown over it.
 import browser
-import extra/zoomable/buttons
 import ./clicks
 import ./hint { Hint }
 import ./keyboard
@@ -34,33 +33,20 @@ pub view IslandMap() {
     <p id="map-keys" class="keys">
       "Arrows aim. Enter does the work, or opens a sheet. C starts a causeway, and Esc drops it."
     </p>
-    if stage.has_gpu == true {
-      <RoadLegend/>
-      <Labels/>
-      if suggestion.work is some(work) { <Suggestion offered={work}/> }
-      if session.aim is some(aim) { <Hint aim={aim}/> }
-      <ZoomButtons/>
-    } else if stage.has_gpu == false {
-      <p class="notice">"This page needs WebGPU."</p>
-    }
-  </div>
-}
-
-// A double click zooms once. A button doesn't say which click it had, so the zoom waits until that
-// has bubbled up.
-view ZoomButtons() {
-  var asked: F64? = none
-
-  <div
-    role="presentation"
-    on.click={
-      if @asked.take() is some(scale) and not clicks.is_second(event) { stage.zoom_by(scale) }
-    }
-  >
-    <buttons.Buttons
-      can_zoom_in={stage.viewport.zoom < most_zoom}
-      can_zoom_out={stage.viewport.zoom > 1}
-      on.zoom={@asked = value}
-    />
+    <clicks.Controls>
+      if stage.has_gpu == true {
+        <RoadLegend/>
+        <Labels/>
+        if suggestion.work is some(work) { <Suggestion offered={work}/> }
+        if session.aim is some(aim) { <Hint aim={aim}/> }
+        <clicks.ZoomButtons
+          can_zoom_in={stage.viewport.zoom < most_zoom}
+          can_zoom_out={stage.viewport.zoom > 1}
+          on.zoom={stage.zoom_by(value)}
+        />
+      } else if stage.has_gpu == false {
+        <p class="notice">"This page needs WebGPU."</p>
+      }
+    </clicks.Controls>
   </div>
 }

@@ -15,10 +15,7 @@ const finger_reach: F32 = 14
 var pointers = gestures.Pointers.new()
 
 pub fn press(event: PointerEvent) {
-  if event.button != 0 { return }
-
-  // A button may go at its first click, and leave the map under the second, and any third.
-  if clicks.repeats_latest(event) { return clicks.note(event) }
+  if event.button != 0 or clicks.absorb(event) { return }
   @pointers.press(event)
   session.aim_at(if @pointers.count() == 1 { aim_of(event) } else { none })
 }
@@ -37,10 +34,7 @@ pub fn move(event: PointerEvent) {
 }
 
 pub fn lift(event: PointerEvent) {
-  // The page notes the presses that end elsewhere.
-  event.stop_propagation()
-
-  // One that the map didn't take, or has dropped, does nothing.
+  // A press that the map didn't take, or has dropped, does nothing.
   held = @pointers.count()
   is_tap = @pointers.lift(event)
   if @pointers.count() == held { return }
