@@ -1,6 +1,7 @@
 // What the pointer or the keys are aimed at on the map, and the work that could be done there.
-import shading { Vec2, saturate }
+import shading { Vec2 }
 import ./drill { Drill }
+import ./geometry { distance_to_line }
 import ./network { PlaceId }
 import ./roads { Road }
 import ./site_art { shelter_radius }
@@ -128,9 +129,4 @@ fn distance_to_road(road: Road, at: Vec2) -> F32 {
   }
 
   least
-}
-
-pub fn distance_to_line(at: Vec2, from: Vec2, to: Vec2) -> F32 {
-  along = saturate((at - from).dot(to - from) / ((to - from).length_squared() + 0.0001))
-  (at - from.mix(to, along)).length()
 }

@@ -1,8 +1,9 @@
 // Draws a glow under whatever is aimed at, or has its sheet open.
 import graphics { Fragment }
 import shading { Quad, Rgb, Rgba, Vec2, smoothstep, srgb }
-import ./aim { Aim, distance_to_line }
+import ./aim { Aim }
 import ./drill { Drill }
+import ./geometry { distance_to_line }
 import ./layout
 import ./network { PlaceId }
 import ./roads { Road }

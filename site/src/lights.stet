@@ -5,7 +5,7 @@ import ./drill { Drill }
 import ./homes { Home }
 import ./network { Group }
 import ./parties
-import ./road_art
+import ./road_art { Strip }
 import ./scene { Scene }
 
 const people_each = 10
@@ -17,10 +17,11 @@ const mint = srgb(0x6dffc4)
 
 pub data Light { at: Vec2, tail: Vec2, is_reversed: Bool, is_on_its_road: Bool }
 
-// A light's route is dry, but the way there from its door may cross a road that isn't.
-pub fn shown(drill: Drill, minute: F32) -> List<Light> {
-  flooded = road_art.strips(drill).filter(strip => strip.sinks_at < minute)
-  at_minute(drill, minute)
+// A light's route is dry, but the way there from its door may cross a road that isn't. `strips`
+// are the drill's.
+pub fn shown(drill: Drill, strips: [Strip], scene: Scene) -> List<Light> {
+  flooded = strips.filter(strip => scene.looks_flooded(strip.sinks_at))
+  at_minute(drill, scene.minute)
     .filter(light => light.is_on_its_road or not flooded.any(strip => strip.is_near(light.at)))
 }
 

@@ -1,11 +1,10 @@
 import random
-import ./aim { distance_to_line }
 import ./census
 import ./doorsteps
+import ./geometry { distance_to_line }
 import ./island { Island }
 import ./network { high_water }
 import ./orders { Orders }
-import ./road_art { Strip }
 import ./samples {
   drill_on, each_chart, each_seed, fleet_green_held_back, holmsea, random_orders,
   tern_quay_junction, withy_cross,
@@ -61,6 +60,12 @@ fn is_on(light: Light, strip: Strip) -> Bool {
   distance_to_line(light.at, strip.from.at, strip.to.at) < strip.half_width + 0.12
 }
 
+// Only the time matters to which lights are shown.
+fn scene_at(minute: F32, reading: Int) -> Scene {
+  camera = shading.Camera2d { top_left: Vec2.zero(), size: shading.vec2(1, 1) }
+  Scene { camera, pixel: 1, minute, reading: F32(reading), tide: 0, highest_tide: 0, seconds: 0 }
+}
+
 // A dry strip is drawn over a flooded one.
 fn expect_no_light_on_water(drill: Drill) {
   strips = road_art.strips(drill)
@@ -68,7 +73,7 @@ fn expect_no_light_on_water(drill: Drill) {
     wet = strips.filter(strip => strip.sinks_at < F32(reading))
     dry = strips.filter(strip => strip.sinks_at >= F32(reading))
     for part in [0.001, 0.5, 1.0] {
-      for light in shown(drill, F32(reading - 1) + F32(part)) {
+      for light in shown(drill, strips, scene_at(F32(reading - 1) + F32(part), reading)) {
         expect not wet.any(strip => is_on(light, strip)) or dry.any(strip => is_on(light, strip))
       }
     }

@@ -1,8 +1,8 @@
 // Draws the roads and causeways, as many short strips.
 import graphics { Fragment }
 import shading { Quad, Rgb, Rgba, Vec2, abs, fract, mix, sin, smoothstep, srgb }
-import ./aim { distance_to_line }
 import ./drill { Drill }
+import ./geometry { distance_to_line }
 import ./network { high_water }
 import ./roads { Point, Road }
 import ./scene { Scene }
@@ -16,16 +16,19 @@ const warning = srgb(0x62c8ff)
 const awash = srgb(0x12568f)
 const drowned = srgb(0x06204a)
 
+// This is so long after high water that a road that stays dry never blinks.
+const never_cut: F32 = 9999
+
 // `distance` is how far along its road the strip begins. `flow` is 1 on a road that's one-way
 // toward its end, -1 on one that's one-way toward its start, and otherwise 0. The whole road
-// is cut at `floods_at`. A strip goes under in one piece, at `sinks_at`, with its lower end, or
+// is cut at `cut_at`. A strip goes under in one piece, at `sinks_at`, with its lower end, or
 // there'd be nothing to see on a steep one.
 pub data Strip {
   from: Point,
   to: Point,
   distance: F32,
   half_width: F32,
-  floods_at: F32,
+  cut_at: F32,
   sinks_at: F32,
   flow: F32,
   is_causeway: Bool,
@@ -47,14 +50,14 @@ pub fn strips(drill: Drill) -> List<Strip> {
 
 fn strips_of(road: Road, sea: Sea, flow: F32) -> List<Strip> {
   minute = road.floods_at(sea)
-  floods_at: F32 = if minute < high_water { F32(minute) } else { 9999 }
+  cut_at = if minute < high_water { F32(minute) } else { never_cut }
   spacing = road.length() / F32(road.points.size - 1)
   List.filled_by(road.points.size - 1, k => Strip {
     from: road.points[k],
     to: road.points[k + 1],
     distance: F32(k) * spacing,
     half_width: road.grade.half_width + abs(flow) * 0.12,
-    floods_at,
+    cut_at,
     sinks_at: F32(sea.floods_at(min(road.points[k].height, road.points[k + 1].height))),
     flow,
     is_causeway: road.grade == :causeway,
@@ -72,10 +75,8 @@ pub fn Strip.is_near(self, at: Vec2) -> Bool {
   distance_to_line(at, @from.at, @to.at) < @half_width + 0.3
 }
 
-fn Strip.is_under(self, scene: Scene) -> Bool { scene.is_past(@sinks_at) }
-
 pub fn Strip.dry_color_at(self, pixel: Fragment, scene: Scene) -> Rgba? {
-  if @is_under(scene) { return none }
+  if scene.looks_flooded(@sinks_at) { return none }
   (along, aside) = @place_of(pixel)
   (@trim(scene) * 0.6).mix(@surface(along, aside, scene), @deck(aside, scene))
     .with_alpha(@cover(along, aside, scene))
@@ -83,7 +84,7 @@ pub fn Strip.dry_color_at(self, pixel: Fragment, scene: Scene) -> Rgba? {
 
 // It brings its own water at first, since the ground beside it may not have flooded yet.
 pub fn Strip.wet_color_at(self, pixel: Fragment, scene: Scene) -> Rgba? {
-  if not @is_under(scene) { return none }
+  if not scene.looks_flooded(@sinks_at) { return none }
   (along, aside) = @place_of(pixel)
   depth = scene.tide - mix(@from.height, @to.height, pixel.uv.x)
   deep = smoothstep(0.05, 0.4, depth)
@@ -127,12 +128,12 @@ fn Strip.surface(self, along: F32, aside: F32, scene: Scene) -> Rgb {
 // A road's markings go dull once it's cut.
 fn Strip.markings(self, scene: Scene) -> Rgb {
   usual = if @is_causeway { concrete } else { paint.mix(mint, abs(@flow)) }
-  if scene.minute < @floods_at { usual } else { usual * 0.5 }
+  if scene.minute < @cut_at { usual } else { usual * 0.5 }
 }
 
 // Its edges blink in its last ten minutes. The rest doesn't, or it would look like water.
 fn Strip.trim(self, scene: Scene) -> Rgb {
-  minutes_left = @floods_at - scene.minute
+  minutes_left = @cut_at - scene.minute
   alarm = smoothstep(12, 8, minutes_left) * (0.65 + sin(scene.seconds * 5) * 0.35)
   @markings(scene).mix(warning, if minutes_left > 0 { alarm } else { 0 })
 }

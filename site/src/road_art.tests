@@ -19,13 +19,14 @@ test "a one-way road's arrows point at the end that it leads to" {
 
 test "in a surge, each road's markings blink and go dull in the minute that the plan has" {
   drill = drill_on(:long_ebb).with_sea(:surge, 0)
+  stays_dry: F32 = 9999
   var planned = List<F32>()
   for id, road in drill.roads {
     minute = drill.plan.network.lanes[id * 2].floods_at
-    planned.grow_by(road.points.size - 1, if minute < high_water { F32(minute) } else { 9999 })
+    planned.grow_by(road.points.size - 1, if minute < high_water { F32(minute) } else { stays_dry })
   }
 
-  expect strips(drill).map(strip => strip.floods_at) == planned
+  expect strips(drill).map(strip => strip.cut_at) == planned
 }
 
 // The middle of the strip that falls to a road's lowest point.

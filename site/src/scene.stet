@@ -17,6 +17,7 @@ pub data Scene {
 // How much of a pixel a shape covers, given how far outside the shape the pixel is.
 pub fn Scene.cover(self, outside: F32) -> F32 { smoothstep(@pixel * 0.7, @pixel * -0.7, outside) }
 
-// Whether to show something under water. Lights may be on a road until the clock stops reading the
-// minute in which it floods, so there's no time for it to fade.
-pub fn Scene.is_past(self, floods_at: F32) -> Bool { @reading > floods_at }
+// The one test of whether a stretch of road or a dot is shown under water, given the minute in
+// which the water reaches it. Lights may be on a road until the clock stops reading that minute, so
+// there's no time for it to fade.
+pub fn Scene.looks_flooded(self, sinks_at: F32) -> Bool { @reading > sinks_at }

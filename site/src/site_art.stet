@@ -18,10 +18,11 @@ const hearth = srgb(0xffe2a8)
 pub const shelter_radius: F32 = 2.3
 const lantern_spacing: F32 = 0.62
 
-// `booked` and `filled` are shares of a shelter's beds.
+// A dot goes under at `sinks_at`, as a strip of road does. `booked` and `filled` are shares of a
+// shelter's beds.
 pub data Marker {
   at: Vec2,
-  floods_at: F32,
+  sinks_at: F32,
   is_hilltop: Bool,
   is_open: Bool,
   booked: F32,
@@ -36,7 +37,7 @@ pub fn markers(drill: Drill, minute: Minute) -> List<Marker> {
     share = 1 / F32(max(beds, 1))
     Marker {
       at: site.at,
-      floods_at: F32(drill.works.sea.floods_at(site.height)),
+      sinks_at: F32(drill.works.sea.floods_at(site.height)),
       is_hilltop: site.kind == :hilltop,
       is_open: beds > 0,
       booked: F32(drill.plan.beds_taken[id]) * share,
@@ -82,7 +83,7 @@ pub fn camp_radius(people: F32) -> F32 { sqrt(shelter_radius * shelter_radius + 
 
 fn Marker.junction(self, offset: Vec2, scene: Scene) -> Rgba {
   // It goes under with the ends of its roads, which it would otherwise hide.
-  strength: F32 = if scene.is_past(@floods_at) { 0.12 } else { 1 }
+  strength: F32 = if scene.looks_flooded(@sinks_at) { 0.12 } else { 1 }
   color = plate.mix(chalk * 0.55, scene.cover(abs(offset.length() - 0.55) - 0.1))
   color.opaque() * (scene.cover(offset.length() - 0.8) * strength)
 }

@@ -13,19 +13,23 @@ import ./road_art { Strip }
 import ./scene { Scene }
 import ./site_art
 
-// What's kept on the GPU for as long as the plan stays the same.
+// What's kept for as long as the plan stays the same. It's on the GPU, apart from `strip_list`,
+// which the lights go by.
 pub type World {
   relief: Texture,
   strips: Buffer<Strip>,
+  strip_list: List<Strip>,
   roofs: Buffer<Roof>,
   beacons: Buffer<Beacon>,
 }
 
 // `relief` is the island's `ground.survey`.
 pub fn World.new(take relief: Texture, drill: Drill) -> World {
+  strip_list = road_art.strips(drill)
   World {
     relief,
-    strips: Buffer.of(road_art.strips(drill)),
+    strips: Buffer.of(strip_list),
+    strip_list,
     roofs: Buffer.of(home_art.roofs(drill)),
     beacons: Buffer.of(home_art.beacons(drill)),
   }
@@ -43,7 +47,7 @@ pub fn World.draw(self, canvas: HTMLCanvasElement, drill: Drill, glows: [Glow], 
     )
     @draw_roads(edit pass, scene)
     @draw_homes(edit pass, scene)
-    draw_evacuation(edit pass, drill, scene)
+    @draw_evacuation(edit pass, drill, scene)
   })
 }
 
@@ -79,9 +83,9 @@ fn World.draw_homes(self, edit pass: RenderPass, scene: Scene) {
   )
 }
 
-fn draw_evacuation(edit pass: RenderPass, drill: Drill, scene: Scene) {
+fn World.draw_evacuation(self, edit pass: RenderPass, drill: Drill, scene: Scene) {
   pass.draw_quads(
-    Buffer.of(lights.shown(drill, scene.minute)),
+    Buffer.of(lights.shown(drill, @strip_list, scene)),
     :add,
     light => light.quad(),
     (pixel, light) => light.color_at(pixel, scene),
