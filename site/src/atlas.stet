@@ -1,12 +1,19 @@
 // The islands that the class can choose from. Their seeds were picked so that nobody has to be left
 // behind, which atlas.tests shows for each.
+import ./name_tags { Side }
+import ./network { PlaceId }
 
-pub table Chart | title: Str     | seed: Int {
-  holmsea       | "Holmsea"      | 24
-  long_ebb      | "Long Ebb"     | 20
-  marram        | "Marram"       | 31
-  curlew        | "Curlew Flats" | 29
+// On Holmsea, this neighborhood's name would hide a junction if it were below its homes.
+const mussel_row = 8
+
+// `name_sides` has the neighborhoods whose names don't go below them.
+pub table Chart | title: Str     | seed: Int | name_sides: List<(PlaceId, Side)> {
+  holmsea       | "Holmsea"      | 24        | [(mussel_row, :east)]
+  long_ebb      | "Long Ebb"     | 20        | []
+  marram        | "Marram"       | 31        | []
+  curlew        | "Curlew Flats" | 29        | []
 }
 
-// Whether a place's name goes to the east of its homes, since below them it would hide a junction.
-pub fn Chart.puts_name_east(self, name: Str) -> Bool { self == :holmsea and name == "Mussel Row" }
+pub fn Chart.side_of_name(self, place: PlaceId) -> Side {
+  @name_sides.first_where(pair => pair.0 == place)?.1 else :below
+}

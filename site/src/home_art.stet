@@ -5,6 +5,7 @@ import shading {
   Quad, Rgba, Vec2, abs, direction, exp, fract, mix, random, saturate, sin, smoothstep, srgb, vec2,
 }
 import ./drill { Drill }
+import ./geometry { bounds_of }
 import ./homes { Home, Neighborhood }
 import ./network { Minute }
 import ./parties { gone_from }
@@ -89,8 +90,8 @@ pub fn beacons(drill: Drill) -> List<Beacon> {
 }
 
 fn around(spots: [Vec2]) -> Beacon? {
-  var (low, high) = (try spots.first(), spots[0])
-  for spot in spots { (low, high) = (low.min(spot), high.max(spot)) }
+  if spots.is_empty() { return none }
+  (low, high) = bounds_of(spots)
   at = low.mix(high, 0.5)
   Beacon { at, radius: (try spots.map(spot => (spot - at).length()).max()) + 1.4 }
 }

@@ -12,7 +12,8 @@ li {
   text-shadow: 0 0 3px #000, 0 0 5px #000, 0 1px 1px #000;
 }
 
-li.flush-left { translate: none; }
+/* A label hangs by the middle of its top edge, or by its corner if it's east of its homes. */
+li.east { translate: none; }
 li.hilltop { flex-direction: column; align-items: center; gap: 0; }
 li.hilltop:has(.open) { padding: 0 4px; border-radius: 4px; background: #07121fd0; line-height: 13px; }
 li.neighborhood { padding: 0 0 0 4px; border-radius: 4px; background: #07121fb0; }

@@ -4,9 +4,10 @@ import shading { Vec2, vec2 }
 import ./census
 import ./clock
 import ./drill { Drill }
+import ./geometry { bounds_of }
 import ./homes { Neighborhood }
 import ./layout
-import ./name_tags { Patch, Tag }
+import ./name_tags { Patch, Side, Tag }
 import ./order_marks { OrderMarks }
 import ./session
 import ./site_art
@@ -21,10 +22,11 @@ view AllLabels() {
   <ul class="labels" aria-label="Places">
     for id, site in session.drill.island.sites key id {
       if site.kind == :junction { continue }
+      side = session.chart.side_of_name(id)
       <Label
         place={id}
-        at={stage.viewport.to_screen(anchor(session.drill, id))}
-        is_flush_left={goes_east(id)}
+        at={stage.viewport.to_screen(anchor(session.drill, id, side))}
+        class={side.name}
       >
         if site.kind == :hilltop {
           <Beds hilltop={id}/>
@@ -63,34 +65,33 @@ view FewLabels() {
 fn tag_of(neighborhood: Neighborhood) -> Tag {
   (site, orders) =
     (session.drill.island.sites[neighborhood.place], session.drill.works.orders[neighborhood.place])
-  var (low, high) = (site.at, site.at)
-  for home in neighborhood.homes { (low, high) = (low.min(home.at), high.max(home.at)) }
+  (low, high) = extent_of(session.drill, neighborhood)
   marks = [orders.wait_until, orders.only_to].count(order => order is not none)
   Tag {
-    homes: Patch {
-      low: stage.viewport.to_screen(low - 0.9),
-      high: stage.viewport.to_screen(high + 0.9),
-    },
+    homes: Patch { low: stage.viewport.to_screen(low), high: stage.viewport.to_screen(high) },
     width: F32(site.name.size * 6 + marks * 13 + 10),
-    goes_east: goes_east(neighborhood.place),
+    side: session.chart.side_of_name(neighborhood.place),
   }
 }
 
-fn goes_east(place: Size) -> Bool {
-  session.chart.puts_name_east(session.drill.island.sites[place].name)
+// The corners of the ground that a neighborhood's name keeps off, round its dot and its homes.
+fn extent_of(drill: Drill, neighborhood: Neighborhood) -> (Vec2, Vec2) {
+  dot = drill.island.sites[neighborhood.place].at
+  (low, high) = bounds_of(neighborhood.homes.map(home => home.at))
+  (low.min(dot) - 0.9, high.max(dot) + 0.9)
 }
 
-// `at` is the middle of its top edge on the screen, or else its top left corner.
-view Label(place: Size, at: Vec2, is_flush_left: Bool = false, children: view()) {
+// It hangs from the point `at` on the screen, as labels.css says.
+view Label(place: Size, at: Vec2, children: view(), ...li) {
   live site = session.drill.island.sites[place]
 
   <li
     class={@site.kind.name}
-    class.flush-left={is_flush_left}
     class.ringed={session.drill.plan.unplanned[place] > 0}
     class.picked-out={session.sheet_home == place}
     style.left="{F64(at.x).round()}px"
     style.top="{F64(at.y).round()}px"
+    ...
   >
     <b>{@site.name}</b>
     children()
@@ -99,17 +100,12 @@ view Label(place: Size, at: Vec2, is_flush_left: Bool = false, children: view())
 
 // A label hangs under the lanterns that its shelter would have if it were full, or under or
 // beside its neighborhood's homes so as not to hide any.
-fn anchor(drill: Drill, place: Size) -> Vec2 {
+fn anchor(drill: Drill, place: Size, side: Side) -> Vec2 {
   (site, beds) = (drill.island.sites[place], drill.plan.network.places[place].beds)
   neighborhood = drill.island.neighborhoods.first_where(one => one.place == place)
     else return site.at + vec2(0, site_art.camp_radius(F32(beds)) + 0.3)
-  var southeast = site.at
-  for home in neighborhood.homes { southeast = southeast.max(home.at) }
-  if goes_east(place) {
-    vec2(southeast.x + 0.9, site.at.y)
-  } else {
-    vec2(site.at.x, southeast.y + 0.9)
-  }
+  (_, southeast) = extent_of(drill, neighborhood)
+  side.anchor(site.at, southeast)
 }
 
 view Beds(hilltop: Size) {
