@@ -1,11 +1,11 @@
 // The evacuation plan. Only this module can change one, so its rules hold whatever a planner
 // proposes and whatever the class builds.
-import ./network { Group, LaneId, Leg, Minute, Network, PlaceId, high_water }
+import ./network { Group, Leg, Minute, Network, PlaceId, high_water }
 import ./orders { Orders }
 import ./rules {
   bound_for, can_take, coming_from, departure, follows_its_orders, follows_the_signs, gone_before,
-  has_dry_homes, has_its_reversals, is_busy, is_lane_spared, is_same_lane, is_same_trip, is_spared,
-  is_unbroken, leaving_from, never_meet, residents_above, residents_of, traffic,
+  has_dry_homes, has_its_reversals, is_busy, is_lane_spared, is_same_trip, is_spared, is_unbroken,
+  leaving_from, never_meet, residents_above, residents_of, traffic,
 }
 import ./timetable { LaneLog }
 

@@ -3,7 +3,7 @@
 import ./network { Group, Minute, Network, PlaceId, high_water }
 import ./plan { Plan }
 import ./routes { Route, Signposts }
-import ./rules { can_take, departure, coming_from, follows_its_orders, follows_the_signs, is_stuck }
+import ./rules { can_take, departure, follows_its_orders, follows_the_signs, is_stuck }
 
 part proofs/planner
 

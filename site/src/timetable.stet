@@ -1,5 +1,5 @@
 // The space that's been reserved on each lane, minute by minute.
-import ./network { Group, LaneId, Leg, Minute, high_water }
+import ./network { Group, Leg, high_water }
 import ./rules { drives, enters }
 
 // `entering` has the people who are booked into a lane in each minute. The other two are the first
