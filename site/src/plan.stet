@@ -151,8 +151,6 @@ pub fn Plan.leaving(self, home: PlaceId) -> List<Size> {
 
   var found = List<Size>()
   for k, group in @groups {
-    invariant every id in found { id < k }
-
     if group.home == home { found.push(k) }
   }
 

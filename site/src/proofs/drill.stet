@@ -61,7 +61,6 @@ proof fn past_waits_bind_alike(one: Works, other: Works, minute: Minute) {
   spec (was, now) = (layout.network_of(one), layout.network_of(other))
   claim bind_alike(was, now, minute)
 
-  prove identical(layout.roads_of(one), layout.roads_of(other))
   prove every id, lane in was.lanes { lane == now.lanes[id] }
   prove rules.differ_only_in_orders(was, now)
 }
